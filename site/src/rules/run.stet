@@ -1,0 +1,74 @@
+// Glass is described as a bending machine would be told to make it: by a list of bends, each of
+// which starts where the last one ended, and in the same direction. So a run has no way to hold a
+// corner, a gap or a branch. Its numbers are whole, so that the rules about them are exact.
+import ./glass { Glass }
+
+pub type Microns = Size
+pub type Microradians = Int
+
+// The glass is first rolled about its own axis, and then follows an arc that turns it by `turn`.
+pub data Bend { length: Microns, turn: Microradians = 0, roll: Microradians = 0 }
+
+// An arc's radius is its length divided by its turn. This says that it's no less than the glass's
+// tightest, without dividing by zero.
+pub spec fn is_gentle(bend: Bend, glass: Glass) -> Bool {
+  bend.length * 1000 >= bend.turn.abs() * glass.tightest_radius
+}
+
+pub type Run {
+  pub readonly glass: Glass,
+  pub readonly bends: List<Bend> = [],
+  pub readonly length: Microns = 0,
+}
+  claim every bend in @bends { is_gentle(bend, @glass) }
+  claim @length == @bends.sum(bend => bend.length)
+
+pub fn Run.new(glass: Glass) -> Run { Run { glass } }
+
+// Goes on for `length`, and turns by as much of `radians` as the glass can take in that distance.
+pub fn Run.steer(edit self, length: Microns, radians: F64) {
+  most = length * 1000 / @glass.tightest_radius
+  @add(Bend { length, turn: microradians(radians).clamp(-most, most) })
+}
+
+// Turns by `radians`, in as little length as the glass can.
+pub fn Run.curl(edit self, radians: F64) {
+  turn = microradians(radians)
+  @add(Bend { length: (turn.abs() * @glass.tightest_radius).ceil_div(1000), turn })
+}
+
+pub fn Run.go_straight(edit self, length: Microns) { @add(Bend { length }) }
+
+pub fn Run.roll(edit self, radians: F64) { @add(Bend { length: 0, roll: microradians(radians) }) }
+
+fn Run.add(edit self, bend: Bend) {
+  proved require is_gentle(bend, @glass)
+
+  @bends.push(bend)
+  @length += bend.length
+}
+
+pub fn Run.part(self, from: Size, to: Size) -> Run {
+  require from <= to <= @bends.size
+
+  bends: List<Bend> = @bends[from..to]
+  Run { glass: @glass, bends, length: bends.sum(bend => bend.length) }
+}
+
+// The same shape from its other end, for a run that lies flat and so has no rolls.
+pub fn Run.reversed(self) -> Run {
+  bends = @bends.reversed().map(bend => Bend { length: bend.length, turn: -bend.turn })
+  Run { glass: @glass, bends, length: @length }
+}
+
+pub fn microns(millimeters: F64) -> Microns {
+  (millimeters * 1000.0).round().to_int() else panic("a length has to be a number")
+}
+
+pub fn millimeters(length: Microns) -> F64 { F64(length) / 1000.0 }
+
+fn microradians(radians: F64) -> Microradians {
+  (radians * 1e6).round().to_int() else panic("an angle has to be a number")
+}
+
+pub fn radians(angle: Microradians) -> F64 { F64(angle) / 1e6 }

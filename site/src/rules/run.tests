@@ -1,0 +1,16 @@
+test "steering gives a gentle turn in full, and holds back a sharp one" {
+  var run = Run(:standard)
+  run.steer(9000, 0.1)
+  run.steer(9000, 3.0)
+  run.steer(9000, -3.0)
+
+  // 9 mm of an 18 mm circle is half a radian.
+  expect run.bends.map(bend => bend.turn) == [100_000, 500_000, -500_000]
+  expect run.length == 27_000
+}
+
+test "a curl is as long as that much of the tightest circle" {
+  var run = Run(:heavy)
+  run.curl(-2.0)
+  expect run.bends == [Bend { length: 50_000, turn: -2_000_000 }]
+}
