@@ -1,0 +1,128 @@
+// Turns a pen stroke into glass, in two stages. The line is first relaxed wherever it's too tight,
+// and then a run of glass is steered along it. Only the looks depend on the first stage, since
+// steering can't make a bend that's too tight, whatever it's asked to follow.
+import math { pi }
+import vectors { Vec2 }
+import ./glass { Glass }
+import ./line { length_of, respaced, turn_at }
+import ./pose { Point, Pose }
+import ./run { Microns, Run, millimeters }
+
+const steps_per_radius = 4
+const most_rounds = 60
+
+// The line is relaxed a little more than it has to be, which leaves the glass room to follow it.
+const slack = 1.04
+
+// These count points from the tip of a hairpin. Its width is measured at the first, its arms move
+// most at the second, and they rejoin the pen's line at the third.
+const hairpin_throat = 6
+const hairpin_shoulder = 4
+const hairpin_reach = 26
+
+// Glass that lies flat on the face of the sign.
+pub data Curve { start: Pose, run: Run }
+
+// Each bend of a curve is this long.
+pub fn step_length(glass: Glass) -> Microns { glass.tightest_radius * 1000 / steps_per_radius }
+
+pub fn ease(points: [Point], glass: Glass) -> Curve {
+  require not points.is_empty()
+
+  spacing = millimeters(step_length(glass))
+  var guide = respaced(points, spacing)
+  for _ in 0..most_rounds {
+    sharpest = length_of(guide) / F64(guide.size - 1) / glass.radius()
+    tips = tight_tips(guide, sharpest)
+    if tips.is_empty() { break }
+    for tip in tips { open_hairpin(edit guide, tip, glass.radius()) }
+    for _ in 0..4 { round_corners(edit guide, sharpest / slack) }
+    guide = respaced(guide, spacing)
+  }
+
+  follow(guide, glass)
+}
+
+// The sharpest point of each bend that turns by more than `sharpest` at one point.
+fn tight_tips(guide: [Point], sharpest: F64) -> List<Size> {
+  var turns = List.filled(guide.size, 0.0), tips = List<Size>()
+  for i in 1..guide.size - 1 { turns[i] = turn_at(guide, i).abs() }
+  for i, turn in turns {
+    if turn <= sharpest { continue }
+    nearby = turns[max(i - 3, 0)..min(i + 4, turns.size)]
+    if nearby.all(other => other <= turn) { tips.push(i) }
+  }
+
+  tips
+}
+
+// Rounding alone would eat a narrow hairpin away, such as the stem of a handwritten i. So its two
+// arms are nudged apart, until there's room to turn between them.
+fn open_hairpin(edit guide: List<Point>, tip: Size, radius: F64) {
+  reach = min(hairpin_throat, min(tip, guide.size - 1 - tip))
+  (before, after) = (guide[tip - reach], guide[tip + reach])
+  needed = 2.0 * radius * (F64(reach) / F64(steps_per_radius)).sin()
+  if (after - before).length() >= needed { return }
+
+  outward = (guide[tip] - before.mix(after, 0.5)).normalize_or_zero()
+  across = outward.perpendicular() * if turn_at(guide, tip) < 0.0 { -1.0 } else { 1.0 }
+  nudge = across * (min(needed - (after - before).dot(across), radius) * 0.12)
+  for distance in 1..hairpin_reach {
+    shift = nudge * share_of_nudge(distance)
+    if tip + distance < guide.size { guide[tip + distance] += shift }
+    if distance <= tip { guide[tip - distance] -= shift }
+  }
+}
+
+// This rises quickly to 1 and fades slowly, so that a hairpin opens to a teardrop and not a knob.
+fn share_of_nudge(distance: Int) -> F64 {
+  if distance < hairpin_shoulder {
+    return (pi / 2.0 * F64(distance) / F64(hairpin_shoulder)).sin()
+  }
+
+  faded = F64(distance - hairpin_shoulder) / F64(hairpin_reach - hairpin_shoulder)
+  0.5 + 0.5 * (pi * faded).cos()
+}
+
+// Pulls in each point that turns too sharply. Its neighbors give way a little, which keeps the
+// corner from shrinking as far.
+fn round_corners(edit guide: List<Point>, sharpest: F64) {
+  for i in 1..guide.size - 1 {
+    turn = turn_at(guide, i).abs()
+    if turn <= sharpest { continue }
+    pull = (guide[i - 1].mix(guide[i + 1], 0.5) - guide[i]) * (1.0 - sharpest / turn)
+    guide[i] += pull * 0.6
+    guide[i - 1] -= pull * 0.2
+    guide[i + 1] -= pull * 0.2
+  }
+}
+
+// Steers glass along the guide a step at a time, always toward a point that's a little way ahead.
+// Even a dot gets one step.
+fn follow(guide: [Point], glass: Glass) -> Curve {
+  step = step_length(glass)
+  (spacing, last) = (millimeters(step), guide.size - 1)
+  opening = guide[1] - guide[0]
+  start = Pose.on_face(guide[0], opening.y.atan2(opening.x))
+  var run = Run(glass), pose = start, target = 1
+
+  // The glass may fall behind the guide, so it gets a few spare steps in which to reach the end.
+  while target < last + 2 * steps_per_radius {
+    target += 1
+    while target < last and seen_from(pose, guide[target]).length() < 1.5 * spacing { target += 1 }
+    aim = seen_from(pose, guide[min(target, last)])
+    if target > last and aim.x < spacing / 2.0 and not run.bends.is_empty() { break }
+
+    // This is the turn of the arc that would pass through the target.
+    run.steer(step, 2.0 * aim.y * spacing / max(aim.length_squared(), spacing * spacing))
+    pose = pose.after(run.bends[run.bends.size - 1..])
+  }
+
+  Curve { start, run }
+}
+
+// How far the point is ahead of the pose, and how far to its side.
+fn seen_from(pose: Pose, point: Point) -> Point {
+  offset = point - pose.at.xy()
+  Vec2 { x: offset.dot(pose.heading.xy()), y: offset.dot(pose.side.xy()) }
+}

@@ -1,0 +1,57 @@
+import vectors { vec2 }
+import ./helpers { points, tightest_radius }
+import ./line { distance_to }
+import ./pose { Spot }
+
+fn spots_of(curve: Curve) -> List<Spot> {
+  var pose = curve.start
+  pose.trace(curve.run.bends)
+}
+
+fn eased(pen: [Point], glass: Glass) -> List<Point> {
+  spots_of(ease(pen, glass)).map(spot => spot.xy())
+}
+
+// How far any point of the first line is from the second.
+fn strays(line: [Point], other: [Point]) -> F64 {
+  respaced(line, 4.0).map(point => distance_to(other, point)).max() else 0.0
+}
+
+test "a gentle curve is left as it was drawn" {
+  arc = List.filled_by(80, i => vec2((F64(i) / 20.0).cos(), (F64(i) / 20.0).sin()) * 100.0)
+  glass = eased(arc, :standard)
+  expect strays(glass, arc) < 2.5 and strays(arc, glass) < 2.5
+}
+
+test "a corner is rounded about as tightly as the glass allows" {
+  for glass in Glass.all {
+    pen = points([(0, 0), (300, 0), (300, 300)])
+    radius = tightest_radius(spots_of(ease(pen, glass)))
+    expect glass.radius() - 0.01 <= radius <= glass.radius() * 1.2
+
+    // A perfect quarter circle would miss the corner by 0.41 of its radius.
+    expect strays(pen, eased(pen, glass)) < glass.radius() * 0.5
+  }
+}
+
+test "a line that doubles back on itself keeps its height" {
+  glass = eased(points([(0, 300), (0, 0), (0, 300)]), :standard)
+  expect glass.any(point => point.y < 18.0)
+  expect (glass[glass.size - 1] - vec2(0.0, 300.0)).length() < 5.0
+}
+
+test "a dot becomes one short step of glass" {
+  expect ease(points([(40, 40)]), :standard).run.length == 4500
+}
+
+test "no scribble makes a bend that measures too tight" (pen: List<(u8, u8)>, glass: Glass) {
+  scribble = points([(0, 0)] + pen.map(((x, y)) => (Int(x), Int(y))))
+  expect tightest_radius(spots_of(ease(scribble, glass))) >= glass.radius() - 0.01
+}
+
+test "the glass stays near the pen, and reaches all of it" (pen: [(u8, u8); 6], glass: Glass) {
+  scribble = points(pen.map(((x, y)) => (Int(x) * 3, Int(y) * 3)))
+  line = eased(scribble, glass)
+  expect strays(line, scribble) < glass.radius() * 3.0
+  expect strays(scribble, line) < glass.radius() * 3.0
+}

@@ -1,0 +1,15 @@
+import vectors { vec2 }
+import ./helpers { points }
+
+test "respacing spreads points evenly round a corner, and skips repeats" {
+  expect respaced(points([(0, 0), (20, 0), (20, 0), (20, 20)]), 10.0)
+    == points([(0, 0), (10, 0), (20, 0), (20, 10), (20, 20)])
+}
+
+expect respaced(points([(5, 5)]), 10.0) == points([(5, 5), (5, 5)])
+
+test "the distance to a line is to its nearest part, which may be an end" {
+  line = points([(0, 0), (100, 0)])
+  expect distance_to(line, vec2(50.0, 7.0)) == 7.0
+  expect distance_to(line, vec2(103.0, 4.0)) == 5.0
+}
