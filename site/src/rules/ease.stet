@@ -20,14 +20,17 @@ const hairpin_throat = 6
 const hairpin_shoulder = 4
 const hairpin_reach = 26
 
-// Glass that lies flat on the face of the sign.
-pub data Curve { start: Pose, run: Run }
+// Glass that lies flat on the face of the sign, in one or more steps of equal length.
+pub type Curve { pub readonly start: Pose, pub readonly run: Run }
+  claim not @run.bends.is_empty()
+  claim every bend in @run.bends { bend.length == step_length(@run.glass) }
+  claim @run.length == @run.bends.size * step_length(@run.glass)
 
-// Each bend of a curve is this long.
 pub fn step_length(glass: Glass) -> Microns { glass.tightest_radius * 1000 / steps_per_radius }
 
 pub fn ease(points: [Point], glass: Glass) -> Curve {
   require not points.is_empty()
+  claim result.run.glass == glass
 
   spacing = millimeters(step_length(glass))
   var guide = respaced(points, spacing)
@@ -100,6 +103,8 @@ fn round_corners(edit guide: List<Point>, sharpest: F64) {
 // Steers glass along the guide a step at a time, always toward a point that's a little way ahead.
 // Even a dot gets one step.
 fn follow(guide: [Point], glass: Glass) -> Curve {
+  claim result.run.glass == glass
+
   step = step_length(glass)
   (spacing, last) = (millimeters(step), guide.size - 1)
   opening = guide[1] - guide[0]

@@ -1,5 +1,8 @@
 import vectors { vec2 }
-import ./pose { Point, Spot }
+import ./color { Color }
+import ./ease { ease }
+import ./piece { Stroke }
+import ./pose { Point, Pose, Spot }
 
 pub fn points(pairs: [(Int, Int)]) -> List<Point> { pairs.map(((x, y)) => vec2(F64(x), F64(y))) }
 
@@ -16,4 +19,15 @@ pub fn tightest_radius(spots: [Spot]) -> F64 {
   }
 
   tightest
+}
+
+pub fn is_same_pose(a: Pose, b: Pose) -> Bool {
+  (a.at - b.at).length() < 0.1
+    and (a.heading - b.heading).length() < 0.001
+    and (a.side - b.side).length() < 0.001
+}
+
+// A level stroke of 12 mm glass, which is drawn leftward if its length is negative.
+pub fn bar(x: Int, y: Int, length: Int, color: Color = :pink) -> Stroke {
+  Stroke { color, curve: ease(points([(x, y), (x + length, y)]), :standard) }
 }

@@ -1,13 +1,13 @@
 import math { pi }
 import vectors { vec2 }
-import ./run { Run }
+import ./run { Run, quarter_turn }
 
 fn is_at(pose: Pose, x: F64, y: F64, z: F64) -> Bool { (pose.at - vec3(x, y, z)).length() < 0.01 }
 
 test "a quarter turn on the face goes clockwise" {
   var run = Run(:standard)
   run.go_straight(100_000)
-  run.curl(pi / 2.0)
+  run.curl(quarter_turn)
   end = Pose.on_face(vec2(10.0, 20.0), 0.0).after(run.bends)
   expect is_at(end, 128.0, 38.0, 0.0)
   expect end.bearing().is_near(pi / 2.0, 1e-5)
@@ -15,14 +15,14 @@ test "a quarter turn on the face goes clockwise" {
 
 test "after a quarter roll, the same turn goes back toward the wall" {
   var run = Run(:standard)
-  run.roll(pi / 2.0)
-  run.curl(pi / 2.0)
+  run.roll(quarter_turn)
+  run.curl(quarter_turn)
   expect is_at(Pose.on_face(vec2(0.0, 0.0), 0.0).after(run.bends), 18.0, 0.0, 18.0)
 }
 
 test "a traced circle keeps its radius, and comes back to its start" {
   var run = Run(:slim)
-  run.curl(2.0 * pi)
+  run.curl(4 * quarter_turn)
   var pose = Pose.on_face(vec2(0.0, 0.0), 0.0)
   spots = pose.trace(run.bends)
   expect spots.size > 20

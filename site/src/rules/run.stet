@@ -6,6 +6,8 @@ import ./glass { Glass }
 pub type Microns = Size
 pub type Microradians = Int
 
+pub const quarter_turn = 1_570_796
+
 // The glass is first rolled about its own axis, and then follows an arc that turns it by `turn`.
 pub data Bend { length: Microns, turn: Microradians = 0, roll: Microradians = 0 }
 
@@ -31,15 +33,18 @@ pub fn Run.steer(edit self, length: Microns, radians: F64) {
   @add(Bend { length, turn: microradians(radians).clamp(-most, most) })
 }
 
-// Turns by `radians`, in as little length as the glass can.
-pub fn Run.curl(edit self, radians: F64) {
-  turn = microradians(radians)
-  @add(Bend { length: (turn.abs() * @glass.tightest_radius).ceil_div(1000), turn })
+// Turns in as little length as the glass can.
+pub fn Run.curl(edit self, turn: Microradians) {
+  @add(Bend { length: curl_length(@glass, turn), turn })
+}
+
+pub fn curl_length(glass: Glass, turn: Microradians) -> Microns {
+  (turn.abs() * glass.tightest_radius).ceil_div(1000)
 }
 
 pub fn Run.go_straight(edit self, length: Microns) { @add(Bend { length }) }
 
-pub fn Run.roll(edit self, radians: F64) { @add(Bend { length: 0, roll: microradians(radians) }) }
+pub fn Run.roll(edit self, roll: Microradians) { @add(Bend { length: 0, roll }) }
 
 fn Run.add(edit self, bend: Bend) {
   proved require is_gentle(bend, @glass)
@@ -67,7 +72,7 @@ pub fn microns(millimeters: F64) -> Microns {
 
 pub fn millimeters(length: Microns) -> F64 { F64(length) / 1000.0 }
 
-fn microradians(radians: F64) -> Microradians {
+pub fn microradians(radians: F64) -> Microradians {
   (radians * 1e6).round().to_int() else panic("an angle has to be a number")
 }
 

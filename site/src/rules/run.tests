@@ -11,6 +11,6 @@ test "steering gives a gentle turn in full, and holds back a sharp one" {
 
 test "a curl is as long as that much of the tightest circle" {
   var run = Run(:heavy)
-  run.curl(-2.0)
+  run.curl(-2_000_000)
   expect run.bends == [Bend { length: 50_000, turn: -2_000_000 }]
 }

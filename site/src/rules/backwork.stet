@@ -1,0 +1,89 @@
+// The glass behind the face of the sign. Each stroke rises to the face through an elbow, and dives
+// back through another. From there the tube goes on either by a link to the next stroke's elbow, or
+// straight to the wall, where it ends in an electrode.
+import math { pi, tau }
+import vectors { Vec3, vec3 }
+import ./glass { Glass }
+import ./pose { Point, Pose }
+import ./run { Microns, Run, curl_length, microns, microradians, quarter_turn }
+
+// The sign stands this many bend radii out from the wall, which clears the deepest link.
+const radii_to_wall = 4
+
+pub fn wall_depth(glass: Glass) -> F64 { F64(radii_to_wall) * glass.radius() }
+
+pub fn elbow_length(glass: Glass) -> Microns { curl_length(glass, quarter_turn) }
+
+pub fn electrode_length(glass: Glass) -> Microns {
+  (radii_to_wall - 1) * glass.tightest_radius * 1000
+}
+
+pub fn rising_elbow(glass: Glass) -> Run {
+  claim result.glass == glass and result.length == elbow_length(glass)
+
+  var run = Run(glass)
+  run.curl(quarter_turn)
+  run.roll(-quarter_turn)
+  run
+}
+
+pub fn diving_elbow(glass: Glass) -> Run {
+  claim result.glass == glass and result.length == elbow_length(glass)
+
+  var run = Run(glass)
+  run.roll(quarter_turn)
+  run.curl(quarter_turn)
+  run
+}
+
+pub fn electrode(glass: Glass) -> Run {
+  claim result.glass == glass and result.length == electrode_length(glass)
+
+  var run = Run(glass)
+  run.go_straight(electrode_length(glass))
+  run
+}
+
+// Seen from the front, where the glass comes up to a stroke's start, and goes down after its end.
+pub fn foot_before(start: Pose, glass: Glass) -> Point {
+  (start.at - start.heading * glass.radius()).xy()
+}
+
+pub fn foot_after(end: Pose, glass: Glass) -> Point { (end.at + end.heading * glass.radius()).xy() }
+
+// Where a tube has to leave the wall, for an electrode and an elbow to bring it to `start`.
+pub fn wall_pose(start: Pose, glass: Glass) -> Pose {
+  at = Vec3.of(foot_before(start, glass), wall_depth(glass))
+  Pose { at, heading: vec3(0.0, 0.0, -1.0), side: start.heading }
+}
+
+// The U of glass that joins the elbow after `end` to the elbow before `start`.
+pub fn link(end: Pose, start: Pose, glass: Glass) -> Run {
+  claim result.glass == glass
+
+  across = foot_before(start, glass) - foot_after(end, glass)
+  bearing = across.y.atan2(across.x)
+  flare = microradians(flare_for(across.length(), glass))
+  var run = Run(glass)
+  run.roll(microradians((bearing - end.bearing() - pi).floor_mod(tau)))
+  run.curl(-flare)
+  run.curl(quarter_turn + flare)
+  run.go_straight(microns(straight_for(across.length(), glass)))
+  run.curl(quarter_turn + flare)
+  run.curl(-flare)
+  run.roll(microradians((bearing + pi - start.bearing()).floor_mod(tau)))
+  run
+}
+
+// The length of a link whose feet are `distance` apart, in millimeters, without making it.
+pub fn link_length(distance: F64, glass: Glass) -> F64 {
+  (pi + 4.0 * flare_for(distance, glass)) * glass.radius() + straight_for(distance, glass)
+}
+
+// If the feet are too close for a U, its sides first flare out by this angle, like a keyhole's.
+fn flare_for(distance: F64, glass: Glass) -> F64 {
+  if distance >= 2.0 * glass.radius() { return 0.0 }
+  (0.5 + distance / (4.0 * glass.radius())).acos()
+}
+
+fn straight_for(distance: F64, glass: Glass) -> F64 { max(distance - 2.0 * glass.radius(), 0.0) }

@@ -1,0 +1,35 @@
+import ./backwork { foot_after, foot_before }
+import ./helpers { bar, is_same_pose }
+
+// With 12 mm glass, a step is 4.5 mm, and the electrodes and elbows take 164.55 mm of each tube.
+const meter = Limits { glass: :standard, length: 1000 }
+
+fn spans(length: Int) -> List<(Int, Int)> {
+  pieces_of(bar(0, 0, length), 0, meter).map(piece => (Int(piece.span.from), Int(piece.span.to)))
+}
+
+test "a stroke is whole up to the last step that fits" {
+  expect spans(833) == [(0, 185)]
+  expect spans(837) == [(0, 93), (93, 186)]
+}
+
+test "a long stroke is cut into even pieces" {
+  expect spans(1800) == [(0, 134), (134, 267), (267, 400)]
+}
+
+test "the two sides of a cut leave room for each other's glass" {
+  [left, right] = pieces_of(bar(0, 0, 900), 0, meter) else panic("there should be two")
+  expect not left.start.is_cut and left.end.is_cut and right.start.is_cut and not right.end.is_cut
+  gap = foot_before(right.start.pose, :standard) - foot_after(left.end.pose, :standard)
+  expect gap.x.is_near(18.0, 0.01)
+}
+
+test "a reversed piece runs from its old end to its old start" {
+  piece = pieces_of(bar(0, 0, 900), 0, meter)[0]
+  backward = piece.reversed()
+  expect backward.start.is_cut and not backward.end.is_cut
+  expect is_same_pose(
+    backward.start.pose.after(backward.run.bends),
+    piece.start.pose.turned_around(),
+  )
+}
