@@ -5,7 +5,7 @@ import ./color { Color }
 import ./ease { Curve, step_length }
 import ./limits { Limits }
 import ./pose { Pose }
-import ./run { Microns, Run }
+import ./run { Run }
 
 // Each side of a cut leaves the face this many steps early, so that the two elbows don't touch.
 const setback = 6
@@ -30,13 +30,23 @@ pub data Tip { pose: Pose, is_cut: Bool }
 pub data Piece { span: Span, color: Color, start: Tip, end: Tip, run: Run }
 
 // This includes the elbow at each tip.
-pub fn Piece.length(self) -> Microns { @run.length + 2 * elbow_length(@run.glass) }
+pub fn Piece.length(self) -> Int { @run.length + 2 * elbow_length(@run.glass) }
 
 pub spec fn Piece.fits(self, limits: Limits) -> Bool {
   @run.glass == limits.glass and @run.length + 2 * elbow_length(limits.glass) <= limits.room()
 }
 
+// Whether it's the same glass as the other, in either direction.
+pub spec fn Piece.is_like(self, other: Piece) -> Bool {
+  @span == other.span
+    and @color == other.color
+    and @run.glass == other.run.glass
+    and @run.length == other.run.length
+}
+
 pub fn Piece.reversed(self) -> Piece {
+  claim result.is_like(self)
+
   start = Tip { ..@end, pose: @end.pose.turned_around() }
   end = Tip { ..@start, pose: @start.pose.turned_around() }
   Piece { ..self, start, end, run: @run.reversed() }

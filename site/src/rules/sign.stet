@@ -1,0 +1,119 @@
+// Makes a whole sign from its strokes. The brief's rules about strokes are claimed here, and those
+// about a single tube are in tube.stet.
+import ./backwork { foot_after, foot_before }
+import ./color { Color }
+import ./glass { Glass }
+import ./limits { Limits }
+import ./piece { Piece, Span, Stroke, pieces_of }
+import ./tour { Stop, short_tour }
+import ./tube { Tube, tubes_along }
+
+pub spec fn carriers(pieces: [Piece], stroke: Int, step: Int) -> Int {
+  pieces.count(piece => piece.span.covers(stroke, step))
+}
+
+pub spec fn belongs(piece: Piece, strokes: [Stroke], limits: Limits) -> Bool {
+  piece.span.stroke < strokes.size
+    and piece.is_from(strokes[piece.span.stroke], limits)
+    and piece.fits(limits)
+}
+
+pub fn make_tubes(strokes: [Stroke], limits: Limits) -> List<Tube> {
+  require every stroke in strokes { stroke.curve.run.glass == limits.glass }
+
+  // Every step of every stroke is in exactly one piece of one tube.
+  claim every index, stroke in strokes {
+    every step in 0..stroke.steps() {
+      carriers(result.flat_map(tube => tube.pieces), index, step) == 1
+    }
+  }
+
+  // The tubes hold nothing else, no stroke changes color, and one that fits in a tube isn't cut.
+  claim every piece in result.flat_map(tube => tube.pieces) { belongs(piece, strokes, limits) }
+  claim every tube in result { tube.limits == limits }
+
+  pieces = all_pieces(strokes, limits)
+  var tubes = List<Tube>()
+  for done, color in Color.all {
+    invariant every index, stroke in strokes {
+      every step in 0..stroke.steps() {
+        carriers(tubes.flat_map(tube => tube.pieces), index, step)
+          == if Int(stroke.color) < done { 1 } else { 0 }
+      }
+    }
+
+    invariant every piece in tubes.flat_map(tube => tube.pieces) { belongs(piece, strokes, limits) }
+
+    spec before = tubes.flat_map(tube => tube.pieces)
+    route = route_for(color, pieces, strokes, limits)
+    tubes.append(tubes_along(route, color, limits))
+    prove identical(tubes.flat_map(tube => tube.pieces), before + route)
+  }
+
+  tubes
+}
+
+fn route_for(color: Color, pieces: [Piece], strokes: [Stroke], limits: Limits) -> List<Piece> {
+  proved require every piece in pieces { belongs(piece, strokes, limits) }
+  claim every piece in result { piece.color == color and belongs(piece, strokes, limits) }
+  claim every index, stroke in strokes {
+    every step in 0..stroke.steps() {
+      carriers(result, index, step)
+        == if stroke.color == color { carriers(pieces, index, step) } else { 0 }
+    }
+  }
+
+  routed(pieces.filter(piece => piece.color == color), limits.glass)
+}
+
+fn all_pieces(strokes: [Stroke], limits: Limits) -> List<Piece> {
+  proved require every stroke in strokes { stroke.curve.run.glass == limits.glass }
+  claim every piece in result { belongs(piece, strokes, limits) }
+  claim every index, stroke in strokes {
+    every step in 0..stroke.steps() { carriers(result, index, step) == 1 }
+  }
+
+  var pieces = List<Piece>()
+  for done, next in strokes {
+    invariant every piece in pieces { belongs(piece, strokes, limits) }
+    invariant every index, stroke in strokes {
+      every step in 0..stroke.steps() {
+        carriers(pieces, index, step) == if index < done { 1 } else { 0 }
+      }
+    }
+
+    pieces.append(pieces_of(next, done, limits))
+  }
+
+  pieces
+}
+
+// The search only says how to turn and sort the pieces, so no slip in it could lose or repeat one.
+fn routed(pieces: [Piece], glass: Glass) -> List<Piece> {
+  claim every stroke: Int {
+    every step: Int {
+      carriers(result, stroke, step) == carriers(pieces, stroke, step)
+    }
+  }
+
+  claim every piece in result {
+    any given in pieces { piece.is_like(given) }
+  }
+
+  var places = Map<Span, Size>(), backward = Set<Span>()
+  for place, stop in short_tour(stops_for(pieces, glass), glass) {
+    places[pieces[stop.index].span] = place
+    if stop.is_reversed { backward.add(pieces[stop.index].span) }
+  }
+
+  turned = pieces.map(piece => if backward.has(piece.span) { piece.reversed() } else { piece })
+  turned.sorted_by(piece => places.get(piece.span) else panic("the tour left out a piece"))
+}
+
+fn stops_for(pieces: [Piece], glass: Glass) -> List<Stop> {
+  List.filled_by(pieces.size, index => Stop {
+    index,
+    entry: foot_before(pieces[index].start.pose, glass),
+    exit: foot_after(pieces[index].end.pose, glass),
+  })
+}

@@ -1,0 +1,84 @@
+import ./backwork { wall_depth }
+import ./ease { ease }
+import ./helpers { bar, points, tightest_radius }
+import ./limits { LengthLimit }
+import ./line { distance_to }
+import ./pose { Spot }
+import ./run { millimeters }
+
+fn strokes_in(tubes: [Tube]) -> List<List<Int>> {
+  tubes.map(tube => tube.pieces.map(piece => Int(piece.span.stroke)).sorted()).sorted()
+}
+
+expect make_tubes([], Limits {}).is_empty()
+
+test "strokes are linked by color, however they were interleaved" {
+  tubes = make_tubes([bar(0, 0, 90), bar(0, 100, 90, :blue), bar(0, 200, 90)], Limits {})
+  expect strokes_in(tubes) == [[0, 2], [1]]
+  expect tubes.map(tube => tube.color) == [:blue, :pink]
+}
+
+test "a stroke is turned round to shorten its link" {
+  [tube] =
+    make_tubes([bar(0, 0, 450), bar(0, 100, 450)], Limits {}) else panic("there should be one")
+
+  // Two quarter circles of 18 mm, and the 64 mm between them.
+  expect millimeters(tube.links[0].length).is_near(56.55 + 64.0, 0.01)
+  expect tube.lit_length() == 900_000
+
+  // There are also four elbows, and two electrodes of 54 mm.
+  expect millimeters(tube.length()).is_near(900.0 + 120.55 + 4.0 * 28.275 + 108.0, 0.01)
+}
+
+test "a tube that's a millimeter too long is divided at its link, and not in a stroke" {
+  strokes = [bar(0, 0, 450), bar(0, 100, 450)]
+  expect strokes_in(make_tubes(strokes, Limits { length: 1242 })) == [[0, 1]]
+  expect strokes_in(make_tubes(strokes, Limits { length: 1241 })) == [[0], [1]]
+}
+
+test "only a stroke that's too long by itself is cut" {
+  tubes = make_tubes([bar(0, 0, 1350), bar(0, 700, 810)], Limits { length: 1000 })
+  expect strokes_in(tubes) == [[0], [0], [1]]
+}
+
+// This follows each tube from one electrode to the other, as the page does to draw it.
+test "traced tubes are gentle, end on the wall, and light up just their strokes" (
+  pens: [([(u8, u8); 3], Bool); 4],
+  glass: Glass,
+  length: LengthLimit,
+) {
+  strokes = pens.map(((pen, is_red)) => Stroke {
+    color: if is_red { :red } else { :blue },
+    curve: ease(points(pen.map(((x, y)) => (Int(x) * 2, Int(y) * 2))), glass),
+  })
+
+  var lit = List<(Color, List<Spot>)>()
+  for tube in make_tubes(strokes, Limits { glass, length }) {
+    var pose = tube.start(), whole: List<Spot> = [tube.start().at]
+    for section in tube.sections() {
+      spots = pose.trace(section.run.bends)
+      whole.extend(spots[1..])
+      if section.finish is :lit { lit.push((tube.color, spots)) }
+    }
+
+    expect tightest_radius(whole) >= glass.radius() - 0.01
+    expect pose.at.z.is_near(wall_depth(glass), 0.1)
+    expect List.filled_by(whole.size - 1, i => (whole[i + 1] - whole[i]).length()).sum()
+      <= F64(length)
+  }
+
+  lines = strokes.map(stroke => {
+    var pose = copy stroke.curve.start
+    (stroke.color, pose.trace(stroke.curve.run.bends))
+  })
+
+  // The elbows at a cut go straight on, where the stroke may have curved away.
+  expect is_covered(lines, lit, glass.radius()) and is_covered(lit, lines, glass.radius())
+}
+
+fn is_covered(lines: [(Color, List<Spot>)], by_lines: [(Color, List<Spot>)], within: F64) -> Bool {
+  flat = by_lines.map(((color, spots)) => (color, spots.map(spot => spot.xy())))
+  lines.all(((color, spots)) => spots.all(spot => {
+    flat.any(((other, line)) => other == color and distance_to(line, spot.xy()) < within)
+  }))
+}
