@@ -1,3 +1,5 @@
+import json { Json }
+
 // What a tube can be filled and coated with. `glow` is its light, `core` is the paler middle of a
 // lit tube, and `unlit` is how the glass looks by day.
 pub table Color | label: Str | glow: Literal | core: Literal | unlit: Literal {
@@ -11,3 +13,5 @@ pub table Color | label: Str | glow: Literal | core: Literal | unlit: Literal {
   pink          | "Pink"     | "#ff2e9a"     | "#ffe3f2"     | "#f5a3c7"
   white         | "White"    | "#ffe9cf"     | "#ffffff"     | "#f4f1ea"
 }
+
+pub Color is Json

@@ -1,0 +1,56 @@
+import vectors { vec2 }
+import ../rules/helpers { points }
+import ./wall { Area }
+
+fn shape(lines: [List<(Int, Int)>]) -> Shape {
+  Shape { color: :red, lines: lines.map(line => Line(points(line))) }
+}
+
+fn box(left: F64, top: F64, right: F64, bottom: F64) -> Area {
+  Area { low: vec2(left, top), high: vec2(right, bottom) }
+}
+
+test "a shape that's pushed off the wall stops at the edge, and keeps its size" {
+  slash = shape([[(100, 100), (300, 200)]])
+  expect slash.moved(vec2(50.0, 10.0)).area() == box(150.0, 110.0, 350.0, 210.0)
+  expect slash.moved(vec2(-900.0, 5000.0)).area() == box(30.0, 770.0, 230.0, 870.0)
+}
+
+test "a shape grows about its middle until it fills the wall, and can't shrink to nothing" {
+  slash = shape([[(700, 400), (900, 500)]])
+  expect slash.scaled(2.0).area() == box(600.0, 350.0, 1000.0, 550.0)
+  expect slash.scaled(50.0).area() == box(30.0, 65.0, 1570.0, 835.0)
+  expect slash.scaled(0.1) == slash
+}
+
+test "a dot can be moved and scaled" {
+  expect shape([[(50, 50)]]).scaled(2.0).moved(vec2(5.0, 0.0)) == shape([[(55, 50)]])
+}
+
+test "the nearest shape within reach is the one that's picked" {
+  drawing = Drawing {
+    shapes: [shape([[(100, 100), (300, 100)]]), shape([[(100, 130), (300, 130)]])],
+  }
+
+  expect drawing.shape_at(vec2(200.0, 110.0)) == 0
+  expect drawing.shape_at(vec2(200.0, 120.0)) == 1
+  expect drawing.shape_at(vec2(200.0, 160.0)) is none
+}
+
+test "a fast eraser takes the strokes that it jumps over, and leaves the rest of their shapes" {
+  (crossed, missed) = (points([(200, 100), (200, 300)]), points([(600, 100), (600, 300)]))
+  drawing = Drawing {
+    shapes: [Shape { color: :red, lines: [crossed, missed] }, shape([[(300, 200)]])],
+  }
+
+  erased = drawing.lines_between(vec2(100.0, 200.0), vec2(400.0, 200.0))
+  expect drawing.without(erased).shapes == [Shape { color: :red, lines: [missed] }]
+}
+
+test "a drawing is too full with one stroke or one meter too many" {
+  (dot, meter) = (shape([[(50, 50)]]), shape([[(100, 50), (1100, 50)]]))
+  expect not Drawing { shapes: List.filled(150, dot) }.is_too_full()
+  expect Drawing { shapes: List.filled(151, dot) }.is_too_full()
+  expect not Drawing { shapes: List.filled(50, meter) }.is_too_full()
+  expect Drawing { shapes: List.filled(51, meter) }.is_too_full()
+}
