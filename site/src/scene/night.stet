@@ -1,0 +1,63 @@
+// The sign after dark. The wall is drawn in its daylight colors, and this multiplies it by the
+// light that falls on it.
+import ../drawing/wall { wall_height, wall_width }
+import ../rules/pose { Point }
+import ./glasswork { TracedTube }
+
+pub view Night(tubes: List<TracedTube>, width: F64, slant: Point) {
+  <defs>
+    <Blur id="spill" amount={95.0}/>
+    <Blur id="wash" amount={34.0}/>
+    <Blur id="halo" amount={width}/>
+    <Blur id="soften" amount={width / 9.0}/>
+  </defs>
+  <g style.mix-blend-mode="multiply">
+    <rect width={wall_width} height={wall_height} fill="#211f31"/>
+    <g filter="url(#spill)" stroke-width="130" opacity="0.8">
+      for tube in tubes { <Light tube={tube} slant={slant}/> }
+    </g>
+    <g filter="url(#wash)" stroke-width="52">
+      for tube in tubes { <Light tube={tube} slant={slant}/> }
+    </g>
+  </g>
+  <g stroke-width={width}>
+    for tube in tubes {
+      <path d={tube.path(:electrode, slant)} stroke="#0d0b10" opacity="0.7"/>
+      <path d={tube.path(:painted, slant)} stroke="#0d0b10" opacity="0.55"/>
+      <path d={tube.path(:lit, slant)} stroke={tube.color.unlit} opacity="0.22"/>
+    }
+  </g>
+  <g filter="url(#halo)" stroke-width={width * 2.0} style.mix-blend-mode="screen">
+    for tube in tubes { <Light tube={tube} slant={slant}/> }
+  </g>
+  <g class="lit" stroke-width={width}>
+    for tube in tubes { <Light tube={tube} slant={slant}/> }
+  </g>
+  <g filter="url(#soften)" stroke-width={width * 0.55}>
+    for tube in tubes { <Light tube={tube} slant={slant} is_core={true}/> }
+  </g>
+}
+
+// The tubes strike one after another, each with a stutter.
+view Light(tube: TracedTube, slant: Point, is_core: Bool = false) {
+  <path
+    class="flicker"
+    style.animation-delay="{tube.number * 170 % 600}ms"
+    d={tube.path(:lit, slant)}
+    stroke={if is_core { tube.color.core } else { tube.color.glow }}
+  />
+}
+
+pub view Blur(id: Literal, amount: F64) {
+  <filter
+    id={id}
+    filterUnits="userSpaceOnUse"
+    x="0"
+    y="0"
+    width={wall_width}
+    height={wall_height}
+    color-interpolation-filters="sRGB"
+  >
+    <feGaussianBlur stdDeviation={amount}/>
+  </filter>
+}
