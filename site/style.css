@@ -8,6 +8,16 @@
   padding: 0 1.25rem 3rem;
 }
 
+.app > header {
+  display: flex;
+  flex-wrap: wrap;
+  align-items: center;
+  gap: 0.5rem 1.25rem;
+  padding-block: 0.9rem;
+
+  .actions { display: flex; gap: 0.35rem; margin-inline-start: auto }
+}
+
 h1 {
   font-size: 1.45rem;
   white-space: nowrap;
@@ -18,12 +28,81 @@ h1 {
   }
 }
 
+main {
+  display: grid;
+  grid-template-columns: minmax(0, 1fr) 18.5rem;
+  align-items: start;
+  gap: 1.5rem;
+}
+
+aside, aside section { display: grid; gap: 1.1rem }
+
+fieldset {
+  display: flex;
+  flex-direction: row;
+  gap: 0.3rem;
+  min-width: 0;
+  padding: 0;
+  border: 0;
+}
+
+legend { margin-bottom: 0.45rem; padding: 0; font-size: 0.875rem; font-weight: 500 }
+legend .muted { font-weight: 400 }
+
 .stage {
   position: relative;
   overflow: hidden;
-  border-radius: 12px;
+  border-radius: 6px;
+  user-select: none;
 
   svg { display: block; width: 100% }
+}
+
+.sheet {
+  position: absolute;
+  inset: 0;
+  fill: none;
+  stroke-linecap: round;
+  stroke-linejoin: round;
+  cursor: crosshair;
+  touch-action: none;
+  will-change: transform;
+}
+
+.invitation {
+  position: absolute;
+  inset: 50% auto auto 50%;
+  translate: -50% -50%;
+  padding: 0.4em 1em;
+  border-radius: 2em;
+  background: rgb(0 0 0 / 0.55);
+  color: #f1e6ec;
+  font-size: clamp(1rem, 2vw, 1.5rem);
+  font-style: italic;
+  white-space: nowrap;
+}
+
+/* A swatch is a ring of lit tube, which fills in once it's chosen. */
+.swatch {
+  flex: 1;
+  max-width: 2.75rem;
+  min-height: 0;
+  aspect-ratio: 1;
+  padding: 0;
+  border: 3px solid currentColor;
+  border-radius: 50%;
+  box-shadow: 0 0 6px -1px currentColor, inset 0 0 6px -1px currentColor;
+  scale: 0.85;
+  transition: scale 120ms;
+
+  &:hover { scale: 1 }
+
+  &[aria-pressed="true"] {
+    border-color: white;
+    background: currentColor;
+    box-shadow: 0 0 14px currentColor;
+    scale: 1;
+  }
 }
 
 /* A tube goes dark only twice as it strikes, which keeps it under three flashes a second. */

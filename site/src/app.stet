@@ -1,12 +1,50 @@
-import ./scene/scene { Scene }
+import icons { Icon }
+import widgets/toasts
+import ./drawing/drawing { Drawing }
+import ./hand
+import ./stage { Stage }
+import ./studio
+import ./toolbox { Toolbox }
 
 view Page() {
   <div class="app dark">
-    <header>
-      <h1>"Bend It in " <em>"Neon"</em></h1>
-    </header>
+    <Header/>
     <main>
-      <div class="stage"><Scene/></div>
+      <Stage/>
+      <aside><Toolbox/></aside>
     </main>
+    <toasts.ToastList/>
   </div>
+}
+
+view Header() {
+  <header>
+    <h1>"Bend It in " <em>"Neon"</em></h1>
+    <p class="muted">"Write on the wall, and it's bent in glass."</p>
+    <div class="actions">
+      <button
+        class="ghost icon"
+        aria-label="Undo"
+        disabled={not studio.can_undo}
+        on.click={hand.undo()}
+      >
+        <Icon name={icons.undo_2}/>
+      </button>
+      <button
+        class="ghost icon"
+        aria-label="Redo"
+        disabled={not studio.can_redo}
+        on.click={hand.redo()}
+      >
+        <Icon name={icons.redo_2}/>
+      </button>
+      <button
+        class="primary"
+        disabled={studio.drawing.shapes.is_empty()}
+        on.click={hand.start_from(Drawing {})}
+      >
+        "Clear the wall"
+      </button>
+    </div>
+  </header>
 }

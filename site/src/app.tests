@@ -1,8 +1,114 @@
-import test_tabs { css, open_tab }
+import test_tabs { css, open_blank_tab, open_tab }
+import ./helpers { begin_drag, drag, lit_tubes, open_empty_wall, parts_of, spans }
 
 with test_tabs
 
-test "the page opens on a lit sign" {
+test "the page opens on a lit sign, and a cleared wall invites writing" {
   tab = open_tab("/")
-  expect tab.count(css(".lit path")) > 3
+  expect lit_tubes(tab) > 3 and not tab.is_visible("Write your name here")
+  tab.click("Clear the wall")
+  expect lit_tubes(tab) == 0 and tab.is_visible("Write your name here")
+  expect tab.is_disabled("Clear the wall")
+}
+
+test "a stroke lights up where it was drawn, in the chosen color" {
+  tab = open_empty_wall()
+  tab.click("Green")
+  drag(tab, [(200, 300), (700, 300), (700, 600)])
+  expect spans(tab, ".lit path", [200, 300, 700, 600])
+  expect tab.attribute(css(".lit path"), "stroke") == "#27f06c"
+}
+
+test "strokes of one color share a tube that's dark between them, and another color doesn't" {
+  tab = open_empty_wall()
+  drag(tab, [(200, 300), (500, 300)])
+  drag(tab, [(200, 400), (500, 400)])
+  expect parts_of(tab, ".lit path").size == 2 and lit_tubes(tab) == 1
+  tab.click("Blue")
+  drag(tab, [(200, 500), (500, 500)])
+  expect lit_tubes(tab) == 2
+}
+
+test "a tap makes a dot, and a stroke that leaves the wall stops at its edge" {
+  tab = open_empty_wall()
+  drag(tab, [(400, 400)])
+  expect spans(tab, ".lit path", [400, 400, 400, 400])
+  tab.click("Undo")
+  drag(tab, [(1400, 400), (1700, 400)])
+  expect spans(tab, ".lit path", [1400, 400, 1570, 400])
+}
+
+test "Shift draws a straight line" {
+  tab = open_empty_wall()
+  tab.key_down("shift")
+  drag(tab, [(200, 300), (400, 800), (600, 300)])
+  expect spans(tab, ".lit path", [200, 300, 600, 300])
+}
+
+test "Undo and Redo go back and forth, even over clearing the wall" {
+  tab = open_tab("/")
+  at_first = lit_tubes(tab)
+  expect tab.is_disabled("Undo") and tab.is_disabled("Redo")
+  tab.click("Clear the wall")
+  drag(tab, [(200, 300), (500, 300)])
+  tab.click("Undo")
+  expect lit_tubes(tab) == 0
+  tab.click("Undo")
+  expect lit_tubes(tab) == at_first
+  tab.click("Redo")
+  tab.click("Redo")
+  expect lit_tubes(tab) == 1 and tab.is_disabled("Redo")
+}
+
+test "a second finger doesn't join the stroke, and a canceled touch leaves nothing" {
+  tab = open_blank_tab()
+  tab.add_touch_screen()
+  tab.visit("/")
+  tab.click("Clear the wall")
+  tab.finger_down(css(".sheet"), 200.0, 200.0)
+  tab.finger_down(css(".sheet"), 900.0, 700.0, finger: 2)
+  tab.finger_move(css(".sheet"), 900.0, 800.0, finger: 2)
+  tab.finger_up(finger: 2)
+  tab.finger_move(css(".sheet"), 600.0, 200.0)
+  tab.finger_up()
+  expect spans(tab, ".lit path", [200, 200, 600, 200])
+
+  tab.finger_down(css(".sheet"), 200.0, 500.0)
+  tab.finger_move(css(".sheet"), 600.0, 500.0)
+  expect tab.count(css(".pen")) == 1
+  tab.cancel_touch()
+  expect tab.count(css(".pen")) == 0 and spans(tab, ".lit path", [200, 200, 600, 200])
+}
+
+test "the sign is still there after a reload" {
+  tab = open_empty_wall()
+  drag(tab, [(200, 300), (500, 350)])
+  tab.reload()
+  expect spans(tab, ".lit path", [200, 300, 500, 350])
+}
+
+test "two tabs share the sign, and neither can undo the other's work" {
+  first = open_empty_wall()
+  second = open_tab("/")
+  begin_drag(first, [(200, 300), (500, 300)])
+  drag(second, [(200, 400), (500, 400)])
+  expect first.is_disabled("Undo")
+  first.pointer_up()
+  expect spans(second, ".lit path", [200, 300, 500, 400])
+}
+
+test "a saved sign that makes no sense gives way to the example" {
+  tab = open_tab("/")
+  at_first = lit_tubes(tab)
+  tab.store(:local, "sign", `{"drawing":{"shapes":[{"color":"red","lines":[[]]}]}}`)
+  tab.reload()
+  expect lit_tubes(tab) == at_first
+}
+
+test "drawing goes on when the browser can't save" {
+  tab = open_empty_wall()
+  tab.set_storage_full(true)
+  drag(tab, [(200, 300), (500, 300)])
+  drag(tab, [(200, 400), (500, 400)])
+  expect spans(tab, ".lit path", [200, 300, 500, 400])
 }

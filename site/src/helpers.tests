@@ -1,0 +1,40 @@
+import test_tabs { BrowserTab, css, open_tab }
+
+pub fn open_empty_wall() -> BrowserTab {
+  tab = open_tab("/")
+  tab.click("Clear the wall")
+  tab
+}
+
+// Presses at the first place and moves through the rest, without letting go. They're in
+// millimeters on the wall.
+pub fn begin_drag(tab: BrowserTab, places: [(Int, Int)]) {
+  for i, (x, y) in places {
+    tab.point_at(css(".sheet"), F64(x), F64(y))
+    if i == 0 { tab.pointer_down() }
+  }
+}
+
+pub fn drag(tab: BrowserTab, places: [(Int, Int)]) {
+  begin_drag(tab, places)
+  tab.pointer_up()
+}
+
+pub fn lit_tubes(tab: BrowserTab) -> Int { tab.count(css(".lit path")) }
+
+// The points of each part of a path that the page drew.
+pub fn parts_of(tab: BrowserTab, selector: Str) -> List<List<(F64, F64)>> {
+  path = tab.attribute(css(selector), "d") else panic("there's no such path")
+  path.split('M').list()[1..].map(part => part.words().list()[1..].map(pair => {
+    (x, y) = pair.cut(',')
+    (x.to_float() else panic("bad x"), y?.to_float() else panic("bad y"))
+  }))
+}
+
+// Whether a path's points reach these left, top, right and bottom edges, to within a step of glass.
+pub fn spans(tab: BrowserTab, selector: Str, edges: [Int; 4]) -> Bool {
+  points = parts_of(tab, selector).flat_map(part => part)
+  (xs, ys) = (points.map(it => it.0), points.map(it => it.1))
+  found = [xs.min(), ys.min(), xs.max(), ys.max()]
+  List.filled_by(4, i => (found[i] else 0.0).is_near(F64(edges[i]), 5.0)).all(it => it)
+}

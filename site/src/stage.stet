@@ -1,0 +1,48 @@
+// The wall, and the clear sheet over it that follows the pointer. They're separate pictures, so
+// that the browser needn't blur all the light again each time the pen moves.
+import vectors { vec2 }
+import ./drawing/wall { wall_height, wall_width }
+import ./hand
+import ./rules/pose { Point }
+import ./scene/glasswork { path_through }
+import ./scene/scene { Scene }
+import ./studio
+
+pub view Stage() {
+  <div class="stage">
+    <Scene/>
+    if studio.drawing.shapes.is_empty() and hand.gesture is :idle {
+      <p class="invitation">"Write your name here"</p>
+    }
+    <Sheet/>
+  </div>
+}
+
+view Sheet() {
+  // Only the pointer that began a gesture carries it on, so a resting palm can't join in.
+  var pointer = 0
+
+  fn press(event: PointerEvent) {
+    if event.button != 0 or (hand.gesture is not :idle and event.id != @pointer) { return }
+    @pointer = event.id
+    hand.press(point_of(event))
+  }
+
+  <svg
+    class="sheet"
+    viewBox="0 0 {wall_width} {wall_height}"
+    aria-hidden="true"
+    on.pointerdown={press(event)}
+    on.pointermove={if event.id == @pointer { hand.drag(point_of(event), event.shift) }}
+    on.pointerup={if event.id == @pointer { hand.release() }}
+    on.pointercancel={if event.id == @pointer { hand.cancel() }}
+  >
+    if hand.gesture is :writing(points) {
+      path = path_through(points)
+      <path d={path} stroke={hand.color.glow} stroke-width="12" opacity="0.6"/>
+      <path class="pen" d={path} stroke={hand.color.core} stroke-width="4"/>
+    }
+  </svg>
+}
+
+fn point_of(event: PointerEvent) -> Point { vec2(event.x, event.y) * (wall_width / event.width) }
