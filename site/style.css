@@ -49,6 +49,22 @@ fieldset {
 legend { margin-bottom: 0.45rem; padding: 0; font-size: 0.875rem; font-weight: 500 }
 legend .muted { font-weight: 400 }
 
+.view-bar {
+  display: flex;
+  flex-wrap: wrap;
+  align-items: center;
+  gap: 0.5rem 1.5rem;
+  margin-bottom: 0.6rem;
+
+  [role="tablist"] { margin-inline-end: auto; border: 0 }
+  label { display: flex; align-items: center; gap: 0.6rem; white-space: nowrap }
+  input[type="range"] { width: 8rem }
+}
+
+.viewer [role="tabpanel"] { margin: 0; padding: 0 }
+
+.caption { margin-top: 0.6rem; font-size: 0.875rem }
+
 .stage {
   position: relative;
   overflow: hidden;

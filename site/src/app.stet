@@ -2,15 +2,15 @@ import icons { Icon }
 import widgets/toasts
 import ./drawing/drawing { Drawing }
 import ./hand
-import ./stage { Stage }
 import ./studio
 import ./toolbox { Toolbox }
+import ./viewer { Viewer }
 
 view Page() {
   <div class="app dark">
     <Header/>
     <main>
-      <Stage/>
+      <Viewer/>
       <aside><Toolbox/></aside>
     </main>
     <toasts.ToastList/>

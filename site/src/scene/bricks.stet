@@ -1,4 +1,5 @@
 import random
+import ../rules/pose { Point }
 
 // These are a real brick's sizes with its mortar, in millimeters.
 const brick_length = 225.0
@@ -27,7 +28,7 @@ fn lay_bricks() -> List<Brick> {
 
 const wall = lay_bricks()
 
-pub view Bricks(shift_x: F64, shift_y: F64) {
+pub view Bricks(shift: Point) {
   <defs>
     <filter id="grit" x="0" y="0" width="1" height="1">
       <feTurbulence
@@ -42,7 +43,7 @@ pub view Bricks(shift_x: F64, shift_y: F64) {
       <rect width="400" height="400" fill="black" filter="url(#grit)"/>
     </pattern>
   </defs>
-  <g transform="translate({shift_x} {shift_y})">
+  <g transform="translate({shift.x} {shift.y})">
     <rect x="-200" y="-100" width="2000" height="1100" fill="#5d524c"/>
     for i, brick in wall key i {
       (width, height) = (brick_length - mortar, brick_height - mortar)

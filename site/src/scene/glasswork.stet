@@ -3,6 +3,12 @@ import ../rules/color { Color }
 import ../rules/pose { Point, Spot }
 import ../rules/tube { Finish, Tube }
 
+// A post holds up the glass about this often, counted in traced spots.
+const spots_per_post = 70
+
+// A stretch with fewer spots than this is too short to need a post or an arrow.
+const least_marked = 16
+
 pub data Stretch { finish: Finish, spots: List<Spot> }
 
 // The id stays the same while other colors change, so that only new glass flickers on.
@@ -41,11 +47,46 @@ pub fn TracedTube.path(self, finish: Finish, slant: Point) -> Text {
     .join("")
 }
 
+pub fn TracedTube.ends(self, slant: Point) -> List<Point> {
+  last = @stretches[@stretches.size - 1].spots
+  [flatten(@stretches[0].spots[0], slant), flatten(last[last.size - 1], slant)]
+}
+
+// The path of the tube's shadow, on a wall that's `depth` behind the face.
+pub fn TracedTube.shadow(self, slant: Point, depth: F64, sunlight: Point) -> Text {
+  spots = @stretches.flat_map(stretch => stretch.spots)
+  path_through(spots.map(spot => spot.xy() + sunlight * (depth - spot.z) + slant * depth))
+}
+
+pub fn TracedTube.posts(self) -> List<Point> {
+  @long_strokes().flat_map(spots => {
+    count = spots.size.ceil_div(spots_per_post)
+    List.filled_by(count, i => spots[spots.size * (2 * i + 1) / (2 * count)].xy())
+  })
+}
+
+// The middle of each stroke, and the direction in which the tube goes there, in degrees.
+pub fn TracedTube.arrows(self) -> List<(Point, Int)> {
+  @long_strokes().map(spots => {
+    step = spots[spots.size / 2 + 1] - spots[spots.size / 2 - 1]
+    (
+      spots[spots.size / 2].xy(),
+      step.y.atan2(step.x).to_degrees().round().to_int_clamped().floor_mod(360),
+    )
+  })
+}
+
+fn TracedTube.long_strokes(self) -> List<List<Spot>> {
+  @stretches
+    .filter(stretch => stretch.finish is :lit and stretch.spots.size >= least_marked)
+    .map(stretch => stretch.spots)
+}
+
 pub fn Stretch.path(self, slant: Point) -> Text {
   path_through(@spots.map(spot => flatten(spot, slant)))
 }
 
-pub fn flatten(spot: Spot, slant: Point) -> Point { spot.xy() + slant * spot.z }
+fn flatten(spot: Spot, slant: Point) -> Point { spot.xy() + slant * spot.z }
 
 // The first point comes twice, so that a path of one point is still drawn as a dot.
 pub fn path_through(points: [Point]) -> Text {

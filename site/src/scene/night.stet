@@ -2,9 +2,12 @@
 // light that falls on it.
 import ../drawing/wall { wall_height, wall_width }
 import ../rules/pose { Point }
+import ./blur { Blur }
 import ./glasswork { TracedTube }
 
-pub view Night(tubes: List<TracedTube>, width: F64, slant: Point) {
+pub view Night(tubes: List<TracedTube>, width: F64, slant: Point, is_on: Bool) {
+  live burning = if is_on { tubes } else { [] }
+
   <defs>
     <Blur id="spill" amount={95.0}/>
     <Blur id="wash" amount={34.0}/>
@@ -14,10 +17,10 @@ pub view Night(tubes: List<TracedTube>, width: F64, slant: Point) {
   <g style.mix-blend-mode="multiply">
     <rect width={wall_width} height={wall_height} fill="#211f31"/>
     <g filter="url(#spill)" stroke-width="130" opacity="0.8">
-      for tube in tubes { <Light tube={tube} slant={slant}/> }
+      for tube in @burning { <Light tube={tube} slant={slant}/> }
     </g>
     <g filter="url(#wash)" stroke-width="52">
-      for tube in tubes { <Light tube={tube} slant={slant}/> }
+      for tube in @burning { <Light tube={tube} slant={slant}/> }
     </g>
   </g>
   <g stroke-width={width}>
@@ -28,13 +31,13 @@ pub view Night(tubes: List<TracedTube>, width: F64, slant: Point) {
     }
   </g>
   <g filter="url(#halo)" stroke-width={width * 2.0} style.mix-blend-mode="screen">
-    for tube in tubes { <Light tube={tube} slant={slant}/> }
+    for tube in @burning { <Light tube={tube} slant={slant}/> }
   </g>
   <g class="lit" stroke-width={width}>
-    for tube in tubes { <Light tube={tube} slant={slant}/> }
+    for tube in @burning { <Light tube={tube} slant={slant}/> }
   </g>
   <g filter="url(#soften)" stroke-width={width * 0.55}>
-    for tube in tubes { <Light tube={tube} slant={slant} is_core={true}/> }
+    for tube in @burning { <Light tube={tube} slant={slant} is_core={true}/> }
   </g>
 }
 
@@ -46,18 +49,4 @@ view Light(tube: TracedTube, slant: Point, is_core: Bool = false) {
     d={tube.path(:lit, slant)}
     stroke={if is_core { tube.color.core } else { tube.color.glow }}
   />
-}
-
-pub view Blur(id: Literal, amount: F64) {
-  <filter
-    id={id}
-    filterUnits="userSpaceOnUse"
-    x="0"
-    y="0"
-    width={wall_width}
-    height={wall_height}
-    color-interpolation-filters="sRGB"
-  >
-    <feGaussianBlur stdDeviation={amount}/>
-  </filter>
 }

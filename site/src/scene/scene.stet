@@ -1,17 +1,19 @@
 // The picture of the sign. It's styled by attributes alone, so that it stands by itself as a file.
-import vectors { vec2 }
 import ../drawing/wall { wall_height, wall_width }
 import ../rules/backwork { wall_depth }
 import ../studio
+import ../viewing
 import ./bricks { Bricks }
+import ./daylight { Daylight }
 import ./glasswork { trace_tubes }
 import ./night { Night }
+import ./pattern { Pattern }
 
 live traced = trace_tubes(studio.tubes)
 
 pub view Scene() {
-  live slant = vec2(0.3, 0.2)
-  live shift = @slant * wall_depth(studio.glass)
+  live width = F64(studio.glass.diameter)
+  live depth = wall_depth(studio.glass)
 
   <svg
     id="scene"
@@ -22,7 +24,16 @@ pub view Scene() {
     stroke-linecap="round"
     stroke-linejoin="round"
   >
-    <Bricks shift_x={@shift.x} shift_y={@shift.y}/>
-    <Night tubes={@traced} width={F64(studio.glass.diameter)} slant={@slant}/>
+    if viewing.shown is not :pattern { <Bricks shift={viewing.slant * @depth}/> }
+    match viewing.shown {
+      :night => <Night
+        tubes={@traced}
+        width={@width}
+        slant={viewing.slant}
+        is_on={viewing.is_switched_on}
+      />
+      :daylight => <Daylight tubes={@traced} width={@width} slant={viewing.slant} depth={@depth}/>
+      :pattern => <Pattern tubes={@traced} width={@width} pen_lines={studio.drawing.lines()}/>
+    }
   </svg>
 }

@@ -1,0 +1,76 @@
+// The full-size drawing that a glass bender would work over. It shows the pen's line beside the
+// glass, and the order and direction in which each tube is bent.
+import vectors { vec2 }
+import ../drawing/shape { Line }
+import ../drawing/wall { wall_height, wall_width }
+import ./glasswork { TracedTube, path_through }
+
+const head_on = vec2(0.0, 0.0)
+
+pub view Pattern(tubes: List<TracedTube>, width: F64, pen_lines: List<Line>) {
+  <Paper/>
+  for tube in tubes {
+    <g>
+      <path
+        class="painted"
+        d={tube.path(:painted, head_on)}
+        stroke="#2b2a33"
+        stroke-width="3"
+        stroke-dasharray="7 8"
+      />
+      <path d={tube.path(:lit, head_on)} stroke="#2b2a33" stroke-width={width + 3.0}/>
+      <path
+        class="glass"
+        d={tube.path(:lit, head_on)}
+        stroke={tube.color.unlit}
+        stroke-width={width}
+      />
+    </g>
+  }
+  <path
+    class="pencil"
+    d={pen_lines.map(line => path_through(line)).join("")}
+    stroke="#2b2a33"
+    stroke-width="1.5"
+    opacity="0.75"
+  />
+  for tube in tubes { <Markings tube={tube} width={width}/> }
+}
+
+view Paper() {
+  <defs>
+    <pattern id="grid" width="100" height="100" patternUnits="userSpaceOnUse">
+      <path d="M0 50H100M50 0V100" stroke="#e4dcc8"/>
+      <path d="M0 0H100V100H0Z" stroke="#d2c8ae" stroke-width="1.5"/>
+    </pattern>
+  </defs>
+  <rect width={wall_width} height={wall_height} fill="#f5efdf"/>
+  <rect width={wall_width} height={wall_height} fill="url(#grid)"/>
+  <path d="M100 862v12h100v-12" stroke="#6d6657" stroke-width="2"/>
+  <text x="212" y="876" fill="#6d6657" font-size="20" font-family="sans-serif">"100 mm"</text>
+}
+
+view Markings(tube: TracedTube, width: F64) {
+  <g font-size="20" font-family="sans-serif" font-weight="bold" text-anchor="middle">
+    for i, (at, degrees) in tube.arrows() key i {
+      <path
+        class="arrow"
+        d="M-5 -7L4 0L-5 7"
+        stroke="#2b2a33"
+        stroke-width="3"
+        transform="translate({at.x} {at.y}) rotate({degrees}) scale({width / 12.0})"
+      />
+    }
+    for i, end in tube.ends(head_on) key i {
+      <circle
+        cx={end.x}
+        cy={end.y}
+        r="15"
+        fill={tube.color.unlit}
+        stroke="#2b2a33"
+        stroke-width="2"
+      />
+      <text class="end-number" x={end.x} y={end.y + 7.0} fill="#17161c">"{tube.number}"</text>
+    }
+  </g>
+}

@@ -1,0 +1,61 @@
+// The wall, with the choices of how to look at it.
+import icons { Icon }
+import widgets/tabs
+import ./stage { Stage }
+import ./viewing { View }
+
+pub view Viewer() {
+  <section class="viewer" aria-label="The sign">
+    <div class="view-bar">
+      <tabs.Tabs
+        id="views"
+        aria-label="View"
+        items={View.all}
+        selected={viewing.shown}
+        on.select={viewing.show(value)}
+      >
+        view label(choice) {
+          match choice {
+            :night => <Icon name={icons.moon}/>
+            :daylight => <Icon name={icons.sun}/>
+            :pattern => <Icon name={icons.ruler}/>
+          }
+          {choice.label}
+        }
+      </tabs.Tabs>
+      if viewing.shown is :night {
+        <label>
+          "Power"
+          <input
+            type="checkbox"
+            role="switch"
+            checked={viewing.is_switched_on}
+            on.change={viewing.set_switch(checked)}
+          />
+        </label>
+      }
+      if viewing.shown is not :pattern {
+        <label>
+          "Walk past"
+          <input
+            type="range"
+            min="-55"
+            max="55"
+            value={viewing.angle}
+            on.input={viewing.stand_at(value)}
+          />
+        </label>
+      }
+    </div>
+    <tabs.Panel id="views">
+      <Stage/>
+      <p class="caption muted">{caption(viewing.shown)}</p>
+    </tabs.Panel>
+  </section>
+}
+
+table caption(shown: View) -> Str {
+  :night    => "Only your strokes glow. The links between them are in the dark."
+  :daylight => "The black glass links one stroke to the next, and each tube ends in two white sockets."
+  :pattern  => "The thin line is your pen's, and dashes are painted links. Each tube has its number at both ends."
+}

@@ -1,0 +1,23 @@
+// How the sign is being looked at. None of it is saved.
+import vectors { vec2 }
+
+pub table View | label: Str {
+  night        | "Night"
+  daylight     | "Daylight"
+  pattern      | "Pattern"
+}
+
+pub var shown = View.night
+pub var is_switched_on = true
+
+// How far to the right of the sign the viewer stands, in degrees.
+pub var angle = 20
+
+// The viewer is a little below the sign, as on a sidewalk.
+pub live slant = vec2(F64(@angle).to_radians().tan(), 0.22)
+
+pub fn show(chosen: View) { @shown = chosen }
+
+pub fn set_switch(is_on: Bool) { @is_switched_on = is_on }
+
+pub fn stand_at(degrees: Int) { @angle = degrees }
