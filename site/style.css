@@ -13,8 +13,9 @@
   flex-wrap: wrap;
   align-items: center;
   gap: 0.5rem 1.25rem;
-  padding-block: 0.9rem;
+  padding-block: 0.9rem 0.5rem;
 
+  h1, p { margin: 0 }
   .actions { display: flex; gap: 0.35rem; margin-inline-start: auto }
 }
 
@@ -32,10 +33,27 @@ main {
   display: grid;
   grid-template-columns: minmax(0, 1fr) 18.5rem;
   align-items: start;
-  gap: 1.5rem;
+  grid-template-rows: auto 1fr;
+  gap: 1.1rem 1.5rem;
 }
 
-aside, aside section { display: grid; gap: 1.1rem }
+aside, aside section, .tubes { display: grid; grid-template-columns: minmax(0, 1fr); gap: 1.1rem }
+aside { grid-row: span 2; padding-top: 0.5rem }
+aside section + section { padding-top: 1.1rem; border-top: 1px solid var(--border) }
+aside .segmented { flex: 1; display: flex }
+aside .segmented button { flex: 1; padding-inline: 0 }
+aside .muted { font-weight: 400 }
+
+.bulb {
+  display: inline-block;
+  width: 1.4em;
+  height: 0.35em;
+  margin-inline-end: 0.6em;
+  border-radius: 1em;
+  background: currentColor;
+  box-shadow: 0 0 8px currentColor;
+  vertical-align: middle;
+}
 
 fieldset {
   display: flex;
@@ -47,7 +65,6 @@ fieldset {
 }
 
 legend { margin-bottom: 0.45rem; padding: 0; font-size: 0.875rem; font-weight: 500 }
-legend .muted { font-weight: 400 }
 
 .view-bar {
   display: flex;

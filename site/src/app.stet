@@ -5,13 +5,15 @@ import ./hand
 import ./studio
 import ./toolbox { Toolbox }
 import ./viewer { Viewer }
+import ./workshop { GlassChoices, TubeList }
 
 view Page() {
   <div class="app dark">
     <Header/>
     <main>
       <Viewer/>
-      <aside><Toolbox/></aside>
+      <aside><Toolbox/><GlassChoices/></aside>
+      <TubeList/>
     </main>
     <toasts.ToastList/>
   </div>

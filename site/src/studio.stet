@@ -6,7 +6,8 @@ import widgets/toasts
 import ./drawing/drawing { Drawing }
 import ./drawing/examples { Example }
 import ./drawing/shape { Shape }
-import ./rules/limits { Limits }
+import ./rules/glass { Glass }
+import ./rules/limits { LengthLimit, Limits }
 import ./rules/sign { make_tubes }
 
 data Saved { drawing: Drawing, limits: Limits = Limits {} }
@@ -62,5 +63,9 @@ pub fn redo() {
   var restored = copy @drawing
   if @history.redo(edit restored) { save(restored) }
 }
+
+pub fn set_glass(chosen: Glass) { @saved.change(it => it.limits.glass = chosen) }
+
+pub fn set_length_limit(limit: LengthLimit) { @saved.change(it => it.limits.length = limit) }
 
 fn save(next: Drawing) { @saved.change(it => it.drawing = copy next) }

@@ -49,7 +49,14 @@ pub view Viewer() {
     </div>
     <tabs.Panel id="views">
       <Stage/>
-      <p class="caption muted">{caption(viewing.shown)}</p>
+      <p class="caption muted">
+        if viewing.spotlight is some(number) {
+          "This is tube {number} by itself. "
+          <button class="link" on.click={viewing.toggle_spotlight(number)}>"Show them all"</button>
+        } else {
+          {caption(viewing.shown)}
+        }
+      </p>
     </tabs.Panel>
   </section>
 }

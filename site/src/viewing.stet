@@ -1,5 +1,6 @@
 // How the sign is being looked at. None of it is saved.
 import vectors { vec2 }
+import ./studio
 
 pub table View | label: Str {
   night        | "Night"
@@ -15,6 +16,20 @@ pub var angle = 20
 
 // The viewer is a little below the sign, as on a sidewalk.
 pub live slant = vec2(F64(@angle).to_radians().tan(), 0.22)
+
+// The number of the one tube that's shown, if the rest are hidden.
+pub var spotlight: Int? = none
+
+// A change to the sign numbers its tubes afresh, and mustn't happen out of sight.
+task end_spotlight {
+  restart on studio.drawing, studio.limits
+
+  @spotlight = none
+}
+
+pub fn toggle_spotlight(number: Int) {
+  @spotlight = if @spotlight == number { none } else { number }
+}
 
 pub fn show(chosen: View) { @shown = chosen }
 

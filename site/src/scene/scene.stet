@@ -9,7 +9,10 @@ import ./glasswork { trace_tubes }
 import ./night { Night }
 import ./pattern { Pattern }
 
-live traced = trace_tubes(studio.tubes)
+live all_traced = trace_tubes(studio.tubes)
+
+live traced =
+  @all_traced.filter(tube => viewing.spotlight is none or viewing.spotlight == tube.number)
 
 pub view Scene() {
   live width = F64(studio.glass.diameter)

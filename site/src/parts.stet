@@ -1,0 +1,61 @@
+// The figures for the list of tubes.
+import fields
+import ./rules/color { Color }
+import ./rules/run { Microns }
+import ./rules/tube { Tube }
+
+// `unlit` is the glass that's painted out, and the electrodes.
+pub data Part {
+  number: Int,
+  color: Color,
+  strokes: Int,
+  cut_strokes: Int,
+  lit: Int,
+  unlit: Int,
+  length: Int,
+}
+
+pub Part is fields.Fields
+
+pub fn parts_list(tubes: [Tube]) -> List<Part> {
+  List.filled_by(tubes.size, index => {
+    tube = tubes[index]
+    cut_strokes = tube.pieces.count(piece => piece.start.is_cut or piece.end.is_cut)
+    (lit, length) = (centimeters(tube.lit_length()), centimeters(tube.length()))
+    Part {
+      number: index + 1,
+      color: tube.color,
+      strokes: tube.pieces.size - cut_strokes,
+      cut_strokes,
+      lit,
+      unlit: length - lit,
+      length,
+    }
+  })
+}
+
+// Lengths are rounded once, here, so that the figures on the page add up.
+fn centimeters(length: Microns) -> Int { (length + 5000) / 10_000 }
+
+pub fn meters(length_in_centimeters: Int) -> Text {
+  "{length_in_centimeters / 100}.{(length_in_centimeters % 100).zero_pad(2)} m"
+}
+
+pub fn Part.contents(self) -> Text {
+  match (@strokes, @cut_strokes) {
+    (_, 0) => "{@strokes}"
+    (0, _) => "{@cut_strokes} cut"
+    else => "{@strokes} and {@cut_strokes} cut"
+  }
+}
+
+// How many strokes were too long for any tube.
+pub fn count_cut_strokes(tubes: [Tube]) -> Int {
+  tubes.sum(
+    tube => tube.pieces.count(
+      piece => piece.span.from == 0 and (piece.start.is_cut or piece.end.is_cut)
+    )
+  )
+}
+
+expect meters(205) == "2.05 m"

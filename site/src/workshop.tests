@@ -1,0 +1,82 @@
+import test_tabs { BrowserTab, css }
+import ./helpers { drag, lit_tubes, open_empty_wall, parts_of, spans }
+
+with test_tabs
+
+fn totals(tab: BrowserTab) -> List<Text> { tab.texts(css(".stats dd")) }
+
+fn rows(tab: BrowserTab) -> List<Text> { tab.texts(css("tbody tr")) }
+
+// With 12 mm glass, each stroke has 57 mm of elbows and each tube 108 mm of electrodes. The pink
+// link is 121 mm. So the blue tube is 435 mm long, and the pink one 1,242 mm.
+fn open_three_bars() -> BrowserTab {
+  tab = open_empty_wall()
+  drag(tab, [(200, 300), (650, 300)])
+  tab.click("Blue")
+  drag(tab, [(200, 600), (470, 600)])
+  tab.click("Pink")
+  drag(tab, [(200, 400), (650, 400)])
+  tab
+}
+
+test "an empty wall has no glass" {
+  tab = open_empty_wall()
+  expect totals(tab) == ["0", "0", "0.00 m", "0.00 m"]
+  expect tab.is_visible("There's no glass yet. Write something on the wall.")
+}
+
+test "each tube is listed with its lengths, and they add up" {
+  tab = open_three_bars()
+  expect rows(tab) == ["No. 1 Blue 1 0.27 m 0.16 m 0.43 m", "No. 2 Pink 2 0.90 m 0.34 m 1.24 m"]
+  expect totals(tab) == ["2", "1", "1.17 m", "1.67 m"]
+}
+
+test "a shorter limit divides a tube at its link, and is remembered" {
+  tab = open_three_bars()
+  tab.type("Longest tube", "1300")
+  expect lit_tubes(tab) == 2
+  tab.type("Longest tube", "1200")
+  tab.reload()
+  expect tab.texts(css(".limit")) == ["1.20 m"] and lit_tubes(tab) == 3
+  expect rows(tab)[1..]
+    == ["No. 2 Pink 1 0.45 m 0.16 m 0.61 m", "No. 3 Pink 1 0.45 m 0.16 m 0.61 m"]
+  expect totals(tab) == ["3", "0", "1.17 m", "1.65 m"]
+  expect not tab.is_visible(css(".alert"))
+}
+
+test "a stroke that's too long is cut, and the page says so" {
+  tab = open_empty_wall()
+  drag(tab, [(200, 300), (1100, 300)])
+  tab.type("Longest tube", "1000")
+  expect tab.has_text(css(".alert"), "1 stroke is too long for one tube")
+
+  // Each half is 450 mm, less 27 mm at the cut, where an elbow of 28 mm is lit.
+  expect rows(tab)
+    == ["No. 1 Pink 1 cut 0.45 m 0.14 m 0.59 m", "No. 2 Pink 1 cut 0.45 m 0.14 m 0.59 m"]
+}
+
+test "thicker glass is drawn thicker, and rounds a corner more" {
+  tab = open_empty_wall()
+  drag(tab, [(200, 200), (600, 200), (600, 600)])
+  for (label, width, radius) in [("8 mm", "8", 12), ("15 mm", "15", 25)] {
+    tab.click(label)
+    expect tab.attribute(css(".lit"), "stroke-width") == width
+    expect tab.is_visible("bends to a {radius} mm radius")
+
+    // A quarter circle misses its corner by 0.41 of its radius.
+    miss =
+      parts_of(tab, ".lit path")[0].map(((x, y)) => (x - 600.0).hypot(y - 200.0)).min() else 0.0
+    expect miss.is_near(0.41 * F64(radius), 2.5)
+  }
+}
+
+test "one tube can be shown by itself, until the sign changes" {
+  tab = open_three_bars()
+  tab.click("Show only tube 1")
+  expect lit_tubes(tab) == 1 and spans(tab, ".lit path", [200, 600, 470, 600])
+  tab.click("Show them all")
+  expect lit_tubes(tab) == 2
+  tab.click("Show only tube 2")
+  tab.click("Undo")
+  expect lit_tubes(tab) == 2 and not tab.is_visible("Show them all")
+}
