@@ -102,6 +102,22 @@ legend { margin-bottom: 0.45rem; padding: 0; font-size: 0.875rem; font-weight: 5
   will-change: transform;
 }
 
+.sheet.with-mover { cursor: move }
+.sheet.with-eraser { cursor: cell }
+.frame { stroke: white; stroke-width: 2.5; stroke-dasharray: 8 9; filter: drop-shadow(0 0 1.5px black) }
+.erased { stroke: #16141a; stroke-width: 26; opacity: 0.8 }
+
+/* The options keep their height, so that picking a shape doesn't shift the controls below. */
+.tool-options {
+  display: flex;
+  align-items: center;
+  gap: 0.4rem;
+  min-height: 2.6rem;
+  margin-top: 0.4rem;
+
+  button { flex: 1 }
+}
+
 .invitation {
   position: absolute;
   inset: 50% auto auto 50%;

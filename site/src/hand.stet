@@ -2,31 +2,82 @@
 // that's interrupted can just be forgotten.
 import ./drawing/drawing { Drawing }
 import ./drawing/pen { extend_stroke, finish_stroke }
-import ./drawing/shape { Shape }
+import ./drawing/shape { Line, Shape }
 import ./drawing/wall { on_wall }
 import ./rules/color { Color }
 import ./rules/pose { Point }
 import ./studio
 
-pub type Gesture = idle | writing(List<Point>)
+pub table Tool | label: Str {
+  pen          | "Write"
+  mover        | "Move"
+  eraser       | "Erase"
+}
 
+pub type Gesture =
+  | idle
+  | writing(List<Point>)
+  | moving(from: Point, to: Point)
+  | erasing(last: Point, lines: List<Line>)
+
+// A press that moves less than this many millimeters only picks a shape.
+const least_drag = 6.0
+
+pub var tool = Tool.pen
 pub var color = Color.pink
 pub var gesture = Gesture.idle
 
-pub fn choose_color(chosen: Color) { @color = chosen }
+// This is the shape itself and not its index, so that Undo or another tab can't make it another.
+var picked: Shape? = none
 
-pub fn press(point: Point) { @gesture = :writing([on_wall(point)]) }
+live selected_index =
+  @picked.map(shape => studio.drawing.shapes.find_last_where(other => other == shape)) else none
+
+pub live selected = if @selected_index is none { none } else { @picked }
+
+pub fn choose_tool(chosen: Tool) {
+  let_go()
+  @tool = chosen
+}
+
+pub fn choose_color(chosen: Color) {
+  @color = chosen
+  if @selected is some(shape) { replace_selected(Shape { ..shape, color: chosen }) }
+}
+
+pub fn press(point: Point) {
+  match @tool {
+    :pen => @gesture = :writing([on_wall(point)])
+    :eraser => @gesture = :erasing(point, studio.drawing.lines_between(point, point))
+    :mover => {
+      select(studio.drawing.shape_at(point))
+      @gesture = :moving(point, point)
+    }
+  }
+}
 
 pub fn drag(point: Point, is_straight: Bool) {
-  if edit @gesture is :writing(points) {
-    if is_straight { points.truncate(1) }
-    extend_stroke(edit points, on_wall(point))
+  match edit @gesture {
+    :idle => {}
+    :writing(points) => {
+      if is_straight { points.truncate(1) }
+      extend_stroke(edit points, on_wall(point))
+    }
+    :moving(_, to) => to = point
+    :erasing(last, lines) => {
+      touched = studio.drawing.lines_between(last, point).filter(line => not lines.has(line))
+      lines.append(touched)
+      last = point
+    }
   }
 }
 
 pub fn release() {
-  if @gesture is :writing(points) {
-    studio.add(Shape { color: @color, lines: [finish_stroke(points)] })
+  match @gesture {
+    :idle => {}
+    :writing(points) => studio.add(Shape { color: @color, lines: [finish_stroke(points)] })
+    :moving(from, to) => if (to - from).length() >= least_drag { move_selected(to - from) }
+    :erasing(_, lines) => studio.change_to(studio.drawing.without(lines))
   }
 
   cancel()
@@ -34,17 +85,49 @@ pub fn release() {
 
 pub fn cancel() { @gesture = :idle }
 
-pub fn undo() {
+pub fn let_go() {
   cancel()
+  @picked = none
+}
+
+fn select(index: Size?) {
+  @picked = index.map(at => studio.drawing.shapes[at])
+  if @picked is some(shape) { @color = shape.color }
+}
+
+pub fn move_selected(offset: Point) {
+  if @selected is some(shape) { replace_selected(shape.moved(offset)) }
+}
+
+pub fn scale_selected(factor: F64) {
+  if @selected is some(shape) { replace_selected(shape.scaled(factor)) }
+}
+
+pub fn delete_selected() {
+  index = @selected_index else return
+  start_from(Drawing {
+    shapes: studio.drawing.shapes[..index] + studio.drawing.shapes[index + 1..],
+  })
+}
+
+fn replace_selected(shape: Shape) {
+  index = @selected_index else return
+  var next = copy studio.drawing
+  next.shapes[index] = shape
+  if studio.change_to(next) { @picked = shape }
+}
+
+pub fn undo() {
+  let_go()
   studio.undo()
 }
 
 pub fn redo() {
-  cancel()
+  let_go()
   studio.redo()
 }
 
 pub fn start_from(drawing: Drawing) {
-  cancel()
+  let_go()
   studio.change_to(drawing)
 }

@@ -1,10 +1,13 @@
 // The wall, and the clear sheet over it that follows the pointer. They're separate pictures, so
 // that the browser needn't blur all the light again each time the pen moves.
 import vectors { vec2 }
+import ./drawing/drawing { reach }
+import ./drawing/shape { Shape }
 import ./drawing/wall { wall_height, wall_width }
 import ./hand
+import ./rules/color { Color }
 import ./rules/pose { Point }
-import ./scene/glasswork { path_through }
+import ./scene/glasswork { path_along }
 import ./scene/scene { Scene }
 import ./studio
 
@@ -29,7 +32,7 @@ view Sheet() {
   }
 
   <svg
-    class="sheet"
+    class="sheet with-{hand.tool.name}"
     viewBox="0 0 {wall_width} {wall_height}"
     aria-hidden="true"
     on.pointerdown={press(event)}
@@ -37,12 +40,42 @@ view Sheet() {
     on.pointerup={if event.id == @pointer { hand.release() }}
     on.pointercancel={if event.id == @pointer { hand.cancel() }}
   >
-    if hand.gesture is :writing(points) {
-      path = path_through(points)
-      <path d={path} stroke={hand.color.glow} stroke-width="12" opacity="0.6"/>
-      <path class="pen" d={path} stroke={hand.color.core} stroke-width="4"/>
-    }
+    <Preview/>
   </svg>
+}
+
+view Preview() {
+  match hand.gesture {
+    :idle => if hand.selected is some(shape) { <Frame shape={shape}/> }
+    :writing(points) => <Ink lines={[points]} color={hand.color}/>
+    :moving(from, to) => if hand.selected is some(shape) {
+      moved = shape.moved(to - from)
+      <Ink lines={moved.lines} color={moved.color}/>
+      <Frame shape={moved}/>
+    }
+    :erasing(at, lines) => {
+      <path class="erased" d={path_along(lines)}/>
+      <circle class="frame" cx={at.x} cy={at.y} r={reach}/>
+    }
+  }
+}
+
+view Ink(lines: List<List<Point>>, color: Color) {
+  <path d={path_along(lines)} stroke={color.glow} stroke-width="12" opacity="0.6"/>
+  <path class="pen" d={path_along(lines)} stroke={color.core} stroke-width="4"/>
+}
+
+view Frame(shape: Shape) {
+  live area = shape.area().grown(reach)
+
+  <rect
+    class="frame"
+    x={@area.low.x}
+    y={@area.low.y}
+    width={@area.extent().x}
+    height={@area.extent().y}
+    rx="12"
+  />
 }
 
 fn point_of(event: PointerEvent) -> Point { vec2(event.x, event.y) * (wall_width / event.width) }

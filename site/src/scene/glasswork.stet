@@ -88,6 +88,8 @@ pub fn Stretch.path(self, slant: Point) -> Text {
 
 fn flatten(spot: Spot, slant: Point) -> Point { spot.xy() + slant * spot.z }
 
+pub fn path_along(lines: [List<Point>]) -> Text { lines.map(line => path_through(line)).join("") }
+
 // The first point comes twice, so that a path of one point is still drawn as a dot.
 pub fn path_through(points: [Point]) -> Text {
   pairs = points.map(point => "{point.x.to_fixed(1)},{point.y.to_fixed(1)}")

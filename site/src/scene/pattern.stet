@@ -3,7 +3,7 @@
 import vectors { vec2 }
 import ../drawing/shape { Line }
 import ../drawing/wall { wall_height, wall_width }
-import ./glasswork { TracedTube, path_through }
+import ./glasswork { TracedTube, path_along }
 
 const head_on = vec2(0.0, 0.0)
 
@@ -29,7 +29,7 @@ pub view Pattern(tubes: List<TracedTube>, width: F64, pen_lines: List<Line>) {
   }
   <path
     class="pencil"
-    d={pen_lines.map(line => path_through(line)).join("")}
+    d={path_along(pen_lines)}
     stroke="#2b2a33"
     stroke-width="1.5"
     opacity="0.75"
