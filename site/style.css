@@ -131,6 +131,26 @@ legend { margin-bottom: 0.45rem; padding: 0; font-size: 0.875rem; font-weight: 5
   white-space: nowrap;
 }
 
+.words {
+  display: grid;
+  grid-template-columns: minmax(0, 1fr) auto;
+  gap: 0.4rem;
+
+  button { align-self: end }
+  small { grid-column: 1 / -1 }
+}
+
+.stamps button { flex: 1; height: 2.75rem; padding: 0 }
+
+.stamps svg {
+  width: 1.75rem;
+  height: 1.75rem;
+  fill: none;
+  stroke-width: 7;
+  stroke-linecap: round;
+  stroke-linejoin: round;
+}
+
 /* A swatch is a ring of lit tube, which fills in once it's chosen. */
 .swatch {
   flex: 1;

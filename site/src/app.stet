@@ -1,6 +1,8 @@
 import icons { Icon }
+import widgets/menus
 import widgets/toasts
 import ./drawing/drawing { Drawing }
+import ./drawing/examples { Example }
 import ./hand
 import ./studio
 import ./toolbox { Toolbox }
@@ -40,6 +42,14 @@ view Header() {
       >
         <Icon name={icons.redo_2}/>
       </button>
+      <menus.Menu class="ghost">
+        view label() { "Examples" <Icon name={icons.chevron_down}/> }
+        for example in Example.all {
+          <menus.MenuItem on.click={hand.start_from(example.drawing())}>
+            {example.label}
+          </menus.MenuItem>
+        }
+      </menus.Menu>
       <button
         class="primary"
         disabled={studio.drawing.shapes.is_empty()}

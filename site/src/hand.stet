@@ -2,6 +2,7 @@
 // that's interrupted can just be forgotten.
 import ./drawing/drawing { Drawing }
 import ./drawing/pen { extend_stroke, finish_stroke }
+import ./drawing/placing { find_room }
 import ./drawing/shape { Line, Shape }
 import ./drawing/wall { on_wall }
 import ./rules/color { Color }
@@ -115,6 +116,12 @@ fn replace_selected(shape: Shape) {
   var next = copy studio.drawing
   next.shapes[index] = shape
   if studio.change_to(next) { @picked = shape }
+}
+
+// Adds a word or a picture wherever there's room. Returns false if the wall is full.
+pub fn place(lines: [List<Point>]) -> ignorable Bool {
+  let_go()
+  studio.add(find_room(studio.drawing, lines, @color))
 }
 
 pub fn undo() {

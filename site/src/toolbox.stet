@@ -1,14 +1,23 @@
 // The controls for drawing.
 import icons { Icon }
+import ./drawing/lettering { write }
+import ./drawing/stamps { Stamp }
+import ./drawing/wall { Area }
 import ./hand { Tool }
 import ./rules/color { Color }
+import ./scene/glasswork { path_along }
 
 const size_step = 1.15
+
+// More letters than this would be too small to bend.
+const most_letters = 18
 
 pub view Toolbox() {
   <section aria-label="Drawing">
     <Tools/>
     <Colors/>
+    <Words/>
+    <Stamps/>
   </section>
 }
 
@@ -55,6 +64,53 @@ view Colors() {
         aria-pressed={hand.color == color}
         on.click={hand.choose_color(color)}
       ></button>
+    }
+  </fieldset>
+}
+
+view Words() {
+  var words = ""
+  var problem: Text? = none
+
+  fn add() {
+    if @words.is_blank() { return }
+    lines = write(@words.trim()) catch unknown {
+      @problem = "There's no “{unknown.letter}” in this alphabet, but you could draw one."
+      return
+    }
+
+    if hand.place(lines) { @words = "" }
+  }
+
+  <form class="words" on.submit={add()} on.input={@problem = none}>
+    <label>
+      "Or type some words"
+      <input
+        placeholder="Rosie's Diner"
+        maxlength={most_letters}
+        autocomplete="off"
+        value={edit @words}
+      />
+    </label>
+    <button disabled={@words.is_blank()}>"Add"</button>
+    if @problem is some(message) { <small class="danger" role="alert">{message}</small> }
+  </form>
+}
+
+view Stamps() {
+  <fieldset class="stamps">
+    <legend>"Add a picture"</legend>
+    for stamp in Stamp.all {
+      lines = stamp.lines()
+      area = Area.around(lines.flat_map(line => line)).grown(6.0)
+      <button aria-label="Add {stamp.name}" on.click={hand.place(stamp.lines())}>
+        <svg
+          viewBox="{area.low.x} {area.low.y} {area.extent().x} {area.extent().y}"
+          aria-hidden="true"
+        >
+          <path d={path_along(lines)} stroke={hand.color.glow}/>
+        </svg>
+      </button>
     }
   </fieldset>
 }

@@ -1,5 +1,5 @@
 import test_tabs { BrowserTab, css, open_tab }
-import ./helpers { begin_drag, drag, lit_tubes, open_empty_wall, spans }
+import ./helpers { begin_drag, drag, lit_tubes, open_empty_wall, parts_of, spans }
 
 with test_tabs
 
@@ -63,4 +63,64 @@ test "the eraser takes the strokes that it crosses, as one step to undo" {
   drag(tab, [(1000, 800)])
   tab.click("Undo")
   expect spans(tab, ".lit path", [200, 300, 600, 500])
+}
+
+test "typed words are set in the chosen color, and the field is cleared" {
+  tab = open_empty_wall()
+  expect tab.is_disabled("Add")
+  tab.click("Aqua")
+  tab.type("Or type some words", " Hi ")
+  tab.press("enter")
+  expect tab.value("Or type some words") == ""
+
+  // The H has three strokes, and the i has two.
+  expect parts_of(tab, ".lit path").size == 5
+  expect tab.attribute(css(".lit path"), "stroke") == "#19e0f0"
+}
+
+test "a letter that the alphabet lacks is named, and the words are kept to mend" {
+  tab = open_empty_wall()
+  tab.type("Or type some words", "5€")
+  tab.click("Add")
+  expect tab.is_visible("There's no “€” in this alphabet, but you could draw one.")
+  expect tab.value("Or type some words") == "5€" and lit_tubes(tab) == 0
+  tab.type("Or type some words", "5")
+  expect not tab.is_visible(css("[role=alert].danger"))
+}
+
+test "a picture that's added twice lands in two places" {
+  tab = open_empty_wall()
+  tab.click("Add heart")
+  tab.click("Blue")
+  tab.click("Add heart")
+  (blue, pink) =
+    (parts_of(tab, ".lit path:first-child")[0], parts_of(tab, ".lit path:last-child")[0])
+  expect blue.all(((x, y)) => pink.all(((px, py)) => (x - px).hypot(y - py) > 20.0))
+}
+
+test "a full wall refuses more, says why, and keeps the words" {
+  set_time_limit(120s)
+  tab = open_empty_wall()
+  for _ in 0..5 {
+    tab.type("Or type some words", ":::::::::::::::")
+    tab.click("Add")
+  }
+
+  full = "That's more glass than this wall can take. Erase something to make room."
+  expect not tab.is_visible(full)
+  tab.type("Or type some words", ".")
+  tab.click("Add")
+  expect tab.is_visible(full) and tab.value("Or type some words") == "."
+}
+
+test "an example replaces the sign, and Undo brings the sign back" {
+  tab = open_empty_wall()
+  drag(tab, [(200, 300), (500, 300)])
+  for label in ["Café", "Hello, in one stroke", "Open all night"] {
+    tab.click("Examples")
+    tab.click(label)
+    expect lit_tubes(tab) > 1
+    tab.click("Undo")
+    expect spans(tab, ".lit path", [200, 300, 500, 300])
+  }
 }

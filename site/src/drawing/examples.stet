@@ -34,16 +34,16 @@ pub fn Example.drawing(self) -> Drawing {
     :bar => [
       shape(:pink, read_outline(joined_open), 1020, 335, 3.4),
       shape(:aqua, words("all night"), 1200, 690, 1.65),
-      shape(:yellow, read_outline(Stamp.cocktail.outline()), 290, 460, 4.4),
+      shape(:yellow, Stamp.cocktail.lines(), 290, 460, 4.4),
     ]
     :cafe => [
-      shape(:white, read_outline(Stamp.cup.outline()), 340, 400, 4.0),
+      shape(:white, Stamp.cup.lines(), 340, 400, 4.0),
       shape(:orange, words("Café"), 1050, 380, 3.8),
-      shape(:green, read_outline(Stamp.arrow.outline()), 1200, 720, 3.2),
+      shape(:green, Stamp.arrow.lines(), 1200, 720, 3.2),
     ]
     :hello => [
       shape(:blue, read_outline(joined_hello), 660, 440, 3.9),
-      shape(:red, read_outline(Stamp.heart.outline()), 1370, 340, 2.6),
+      shape(:red, Stamp.heart.lines(), 1370, 340, 2.6),
     ]
   }
 

@@ -3,7 +3,7 @@
 import vectors { vec2 }
 import ../rules/pose { Point }
 
-const points_per_curve = 12
+const points_per_curve = 24
 
 pub fn read_outline(outline: Str) -> List<List<Point>> {
   var lines = List<List<Point>>()
@@ -43,4 +43,4 @@ fn curve(start: Point, pull: Point, push: Point, end: Point) -> List<Point> {
 }
 
 expect read_outline("M0 0 L10 5 M3 4") == [[vec2(0.0, 0.0), vec2(10.0, -5.0)], [vec2(3.0, -4.0)]]
-expect read_outline("M0 0 C0 8 8 8 8 0")[0][6] == vec2(4.0, -6.0)
+expect read_outline("M0 0 C0 8 8 8 8 0")[0][12] == vec2(4.0, -6.0)

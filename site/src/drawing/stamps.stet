@@ -1,14 +1,12 @@
-// Ready-made pictures, each about as tall as a capital letter.
-pub table Stamp | label: Str {
-  heart         | "heart"
-  star          | "star"
-  moon          | "moon"
-  cocktail      | "cocktail"
-  cup           | "cup"
-  arrow         | "arrow"
-}
+import ../rules/pose { Point }
+import ./outline { read_outline }
 
-pub table Stamp.outline(self) -> Str {
+// Ready-made pictures, each about as tall as a capital letter.
+pub type Stamp = heart | star | moon | cocktail | cup | arrow
+
+pub fn Stamp.lines(self) -> List<List<Point>> { read_outline(@outline()) }
+
+table Stamp.outline(self) -> Str {
   :heart    => "M48 72 C38 104 0 100 0 66 C0 40 30 20 50 -2 C70 20 100 40 100 66 C100 100 64 104 54 76"
   :star     => "M47 87 L52 102 L65 64 L106 62 L74 38 L85 -1 L52 22 L19 -1 L30 38 L-2 62 L39 64 L45 80"
   :moon     => "M48 98 C-16 92 -14 0 52 0 C68 0 82 8 92 24 M86 28 C44 18 24 62 52 92"
