@@ -1,6 +1,10 @@
 import icons { Icon }
 import widgets/menus
+import widgets/shortcuts
 import widgets/toasts
+import widgets/tooltips
+import ./commands { commands, run_command }
+import ./download { download_scene }
 import ./drawing/drawing { Drawing }
 import ./drawing/examples { Example }
 import ./hand
@@ -10,7 +14,12 @@ import ./viewer { Viewer }
 import ./workshop { GlassChoices, TubeList }
 
 view Page() {
-  <div class="app dark">
+  var listener = shortcuts.Listener()
+
+  <div
+    class="app dark"
+    on.keydown={if @listener.press(event, commands) is some(chosen) { run_command(chosen) }}
+  >
     <Header/>
     <main>
       <Viewer/>
@@ -18,6 +27,7 @@ view Page() {
       <TubeList/>
     </main>
     <toasts.ToastList/>
+    <tooltips.Tooltips/>
   </div>
 }
 
@@ -29,6 +39,7 @@ view Header() {
       <button
         class="ghost icon"
         aria-label="Undo"
+        data-tip="Undo"
         disabled={not studio.can_undo}
         on.click={hand.undo()}
       >
@@ -37,11 +48,29 @@ view Header() {
       <button
         class="ghost icon"
         aria-label="Redo"
+        data-tip="Redo"
         disabled={not studio.can_redo}
         on.click={hand.redo()}
       >
         <Icon name={icons.redo_2}/>
       </button>
+      <button
+        class="ghost icon"
+        aria-label="Download"
+        data-tip="Download this view as SVG"
+        on.click={download_scene()}
+      >
+        <Icon name={icons.download}/>
+      </button>
+      <menus.Popover
+        class="ghost icon wide-only"
+        aria-label="Shortcuts"
+        data-tip="Shortcuts"
+        popup_label="Keyboard shortcuts"
+      >
+        view label() { <Icon name={icons.keyboard}/> }
+        <shortcuts.Sheet commands={commands}/>
+      </menus.Popover>
       <menus.Menu class="ghost">
         view label() { "Examples" <Icon name={icons.chevron_down}/> }
         for example in Example.all {

@@ -112,3 +112,48 @@ test "drawing goes on when the browser can't save" {
   drag(tab, [(200, 400), (500, 400)])
   expect spans(tab, ".lit path", [200, 300, 500, 400])
 }
+
+test "Escape, Redo or another tool drops the stroke that's in hand" {
+  tab = open_empty_wall()
+  for key in ["escape", "control+shift+z", "e"] {
+    begin_drag(tab, [(200, 300), (500, 300)])
+    expect tab.count(css(".pen")) == 1
+    tab.press(key)
+    tab.pointer_up()
+    expect tab.count(css(".pen")) == 0 and lit_tubes(tab) == 0
+  }
+}
+
+test "a shape can be picked, nudged, deleted and brought back from the keyboard" {
+  tab = open_empty_wall()
+  drag(tab, [(200, 300), (500, 300)])
+  drag(tab, [(200, 400), (500, 400)])
+  for key in ["n", "n", "shift+down", "shift+right"] { tab.press(key) }
+  expect spans(tab, ".lit path", [200, 300, 520, 420])
+  for key in ["n", "shift+up", "shift+left"] { tab.press(key) }
+  expect spans(tab, ".lit path", [180, 280, 520, 420])
+  tab.press("backspace")
+  expect spans(tab, ".lit path", [220, 420, 520, 420])
+  tab.press("control+z")
+  expect spans(tab, ".lit path", [180, 280, 520, 420])
+}
+
+test "a key that's typed in the field isn't a shortcut" {
+  tab = open_tab("/")
+  tab.press_in("Or type some words", "3")
+  expect lit_tubes(tab) > 0
+  tab.press_in("Power", "3")
+  expect tab.is_visible(css(".pencil"))
+}
+
+test "the download is the view that's showing, at its real size" {
+  tab = open_empty_wall()
+  drag(tab, [(200, 300), (500, 300)])
+  tab.click("Pattern")
+  tab.click("Download")
+  [file] = tab.downloads() else panic("there should be one file")
+  expect file.name == "neon-pattern.svg"
+  expect file.text()
+    .starts_with(`<svg width="1600mm" height="900mm" xmlns="http://www.w3.org/2000/svg"`)
+  expect file.text().contains(tab.attribute(css(".glass"), "d") else "no glass")
+}

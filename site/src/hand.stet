@@ -91,6 +91,14 @@ pub fn let_go() {
   @picked = none
 }
 
+pub fn pick_next() {
+  count = studio.drawing.shapes.size
+  if count == 0 { return }
+  next = ((@selected_index else count - 1) + 1) % count
+  choose_tool(:mover)
+  select(next)
+}
+
 fn select(index: Size?) {
   @picked = index.map(at => studio.drawing.shapes[at])
   if @picked is some(shape) { @color = shape.color }
