@@ -2,8 +2,9 @@
 
 @palette { color: #ff2e9a }
 
+/* The page is only as wide as lets the whole wall show at once. */
 .app {
-  max-width: 1560px;
+  max-width: max(68rem, (100dvh - 9.5rem) * 16 / 9 + 22.5rem);
   margin-inline: auto;
   padding: 0 1.25rem 3rem;
 }
@@ -37,12 +38,16 @@ main {
   gap: 1.1rem 1.5rem;
 }
 
-aside, aside section, .tubes { display: grid; grid-template-columns: minmax(0, 1fr); gap: 1.1rem }
+aside, aside section { display: grid; grid-template-columns: minmax(0, 1fr); gap: 1.1rem }
 aside { grid-row: span 2; padding-top: 0.5rem }
 aside section + section { padding-top: 1.1rem; border-top: 1px solid var(--border) }
 aside .segmented { flex: 1; display: flex }
 aside .segmented button { flex: 1; padding-inline: 0 }
 aside .muted { font-weight: 400 }
+
+.stats { display: grid; grid-template-columns: 1fr 1fr; gap: 0.7rem 1rem; margin: 0 }
+.stats > div { padding: 0; border: 0 }
+.stats dd { font-size: 1.35rem }
 
 .bulb {
   display: inline-block;
@@ -73,7 +78,8 @@ legend { margin-bottom: 0.45rem; padding: 0; font-size: 0.875rem; font-weight: 5
   gap: 0.5rem 1.5rem;
   margin-bottom: 0.6rem;
 
-  [role="tablist"] { margin-inline-end: auto; border: 0 }
+  [role="tablist"] { gap: 0.25rem; margin-inline-end: auto }
+  [role="tab"] { padding-inline: 0.5rem }
   label { display: flex; align-items: center; gap: 0.6rem; white-space: nowrap }
   input[type="range"] { width: 8rem }
 }
@@ -82,13 +88,15 @@ legend { margin-bottom: 0.45rem; padding: 0; font-size: 0.875rem; font-weight: 5
 
 .caption { margin-top: 0.6rem; font-size: 0.875rem }
 
+/* Each picture is a layer of its own, so the pen's moves don't repaint the light. */
 .stage {
   position: relative;
   overflow: hidden;
   border-radius: 6px;
+  box-shadow: 0 0 0 1px var(--border);
   user-select: none;
 
-  svg { display: block; width: 100% }
+  svg { display: block; width: 100%; will-change: transform }
 }
 
 .sheet {
@@ -99,7 +107,6 @@ legend { margin-bottom: 0.45rem; padding: 0; font-size: 0.875rem; font-weight: 5
   stroke-linejoin: round;
   cursor: crosshair;
   touch-action: none;
-  will-change: transform;
 }
 
 .sheet.with-mover { cursor: move }
@@ -174,14 +181,28 @@ legend { margin-bottom: 0.45rem; padding: 0; font-size: 0.875rem; font-weight: 5
   }
 }
 
-/* A tube goes dark only twice as it strikes, which keeps it under three flashes a second. */
+@media (max-width: 60rem) {
+  .tagline { display: none }
+  main { grid-template: none / minmax(0, 1fr) }
+  aside { grid-row: auto }
+}
+
+@media (max-width: 36rem) {
+  .app { padding-inline: 0.75rem }
+  .app > header .actions { flex: 1 0 100%; justify-content: space-between }
+  .stage { margin-inline: -0.75rem; border-radius: 0 }
+  .view-bar [role="tablist"] { flex: 1 0 100% }
+}
+
+/* A tube dips only twice as it strikes, since faster flashing can do harm.
+   Animating plain opacity under a blur leaves dark squares in Chromium. */
 @keyframes flicker {
-  0% { opacity: 0 }
-  8% { opacity: 0.8 }
-  16% { opacity: 0.1 }
-  42% { opacity: 1 }
-  54% { opacity: 0.3 }
-  66%, 100% { opacity: 1 }
+  0% { stroke-opacity: 0 }
+  8% { stroke-opacity: 0.8 }
+  16% { stroke-opacity: 0.1 }
+  42% { stroke-opacity: 1 }
+  54% { stroke-opacity: 0.3 }
+  66%, 100% { stroke-opacity: 1 }
 }
 
 @media (prefers-reduced-motion: no-preference) {

@@ -3,7 +3,7 @@ import widgets/menus
 import widgets/shortcuts
 import widgets/toasts
 import widgets/tooltips
-import ./commands { commands, run_command }
+import ./commands { commands, other_keys, run_command }
 import ./download { download_scene }
 import ./drawing/drawing { Drawing }
 import ./drawing/examples { Example }
@@ -11,19 +11,25 @@ import ./hand
 import ./studio
 import ./toolbox { Toolbox }
 import ./viewer { Viewer }
-import ./workshop { GlassChoices, TubeList }
+import ./workshop { GlassChoices, Totals, TubeList }
 
 view Page() {
   var listener = shortcuts.Listener()
 
   <div
     class="app dark"
-    on.keydown={if @listener.press(event, commands) is some(chosen) { run_command(chosen) }}
+    on.keydown={
+      if @listener.press(event, commands + other_keys) is some(chosen) { run_command(chosen) }
+    }
   >
     <Header/>
     <main>
       <Viewer/>
-      <aside><Toolbox/><GlassChoices/></aside>
+      <aside>
+        <Toolbox/>
+        <GlassChoices/>
+        <Totals/>
+      </aside>
       <TubeList/>
     </main>
     <toasts.ToastList/>
@@ -34,7 +40,7 @@ view Page() {
 view Header() {
   <header>
     <h1>"Bend It in " <em>"Neon"</em></h1>
-    <p class="muted">"Write on the wall, and it's bent in glass."</p>
+    <p class="muted tagline">"Write on the wall, and it's bent in glass."</p>
     <div class="actions">
       <button
         class="ghost icon"

@@ -136,6 +136,8 @@ test "a shape can be picked, nudged, deleted and brought back from the keyboard"
   expect spans(tab, ".lit path", [220, 420, 520, 420])
   tab.press("control+z")
   expect spans(tab, ".lit path", [180, 280, 520, 420])
+  for key in ["n", "n", "delete"] { tab.press(key) }
+  expect spans(tab, ".lit path", [180, 280, 480, 280])
 }
 
 test "a key that's typed in the field isn't a shortcut" {
@@ -156,4 +158,9 @@ test "the download is the view that's showing, at its real size" {
   expect file.text()
     .starts_with(`<svg width="1600mm" height="900mm" xmlns="http://www.w3.org/2000/svg"`)
   expect file.text().contains(tab.attribute(css(".glass"), "d") else "no glass")
+}
+
+test "the page stands up to random use" {
+  set_time_limit(120s)
+  open_tab("/").run_random_steps(80)
 }

@@ -32,6 +32,12 @@ pub const commands: List<Command<Action>> = [
   Command { id: :let_go, label: "Let go, or drop the stroke in hand", keys: "escape" },
 ]
 
+// These work too, but would only repeat themselves in the list that's shown.
+pub const other_keys: List<Command<Action>> = [
+  Command { id: :redo, label: "Redo", keys: "mod+y" },
+  Command { id: :delete, label: "Delete it", keys: "delete" },
+]
+
 const nudge_millimeters = 20.0
 
 pub fn run_command(chosen: Action) {

@@ -1,10 +1,12 @@
 // The choice of glass, and the list of tubes that the sign comes to.
 import extra/data_table
-import ./parts { Part, count_cut_strokes, meters, parts_list }
+import ./parts { count_cut_strokes, meters, parts_list }
 import ./rules/glass { Glass }
 import ./rules/limits { LengthLimit, longest_limit, shortest_limit }
 import ./studio
 import ./viewing
+
+live parts = parts_list(studio.tubes)
 
 pub view GlassChoices() {
   fn set_limit(millimeters: Int) {
@@ -14,7 +16,7 @@ pub view GlassChoices() {
   <section aria-label="Glass">
     <fieldset>
       <legend>
-        "Glass " <span class="muted">"bends to a {studio.glass.tightest_radius} mm radius"</span>
+        "Glass " <span class="muted">"bends to a radius of {studio.glass.tightest_radius} mm"</span>
       </legend>
       <div class="segmented">
         for glass in Glass.all {
@@ -42,11 +44,10 @@ pub view GlassChoices() {
   </section>
 }
 
-pub view TubeList() {
-  live parts = parts_list(studio.tubes)
+pub view Totals() {
   live cut_count = count_cut_strokes(studio.tubes)
 
-  <section class="tubes" aria-label="Tubes">
+  <section aria-label="Totals">
     <dl class="stats">
       <div><dt>"Tubes"</dt><dd>"{@parts.size}"</dd></div>
       <div><dt>"Hidden links"</dt><dd>"{studio.tubes.sum(tube => tube.links.size)}"</dd></div>
@@ -59,26 +60,25 @@ pub view TubeList() {
         "To hide the division, lift the pen partway or allow a longer tube."
       </p>
     }
-    <PartsTable parts={@parts}/>
   </section>
 }
 
-view PartsTable(parts: List<Part>) {
+pub view TubeList() {
   live columns = [
-    data_table.column("number", "Tube"),
+    data_table.column("number", "Tube", width: 90),
     data_table.column("color", "Color"),
-    data_table.column("strokes", "Strokes", numeric: true),
-    data_table.column("lit", "Lit", numeric: true),
-    data_table.column("unlit", "Unlit", numeric: true),
-    data_table.column("length", "Length", numeric: true),
+    data_table.column("strokes", "Strokes", width: 110, numeric: true),
+    data_table.column("lit", "Lit", width: 110, numeric: true),
+    data_table.column("unlit", "Unlit", width: 110, numeric: true),
+    data_table.column("length", "Length", width: 110, numeric: true),
   ]
-  live table = data_table.table(parts, part => "{part.number}", @columns, is_paged: false)
+  live table = data_table.table(@parts, part => "{part.number}", @columns, is_paged: false)
 
   <data_table.Table
     table={@table}
+    class="tubes"
     label="Tubes"
     empty="There's no glass yet. Write something on the wall."
-    cards={false}
   >
     view cell(part, field) {
       match field {
@@ -94,11 +94,16 @@ view PartsTable(parts: List<Part>) {
 }
 
 view SpotlightButton(number: Int) {
+  fn toggle() {
+    viewing.toggle_spotlight(number)
+    Window.scroll_into_view("scene")
+  }
+
   <button
     class="small"
     aria-label="Show only tube {number}"
     aria-pressed={viewing.spotlight == number}
-    on.click={viewing.toggle_spotlight(number)}
+    on.click={toggle()}
   >
     "No. {number}"
   </button>

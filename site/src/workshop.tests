@@ -1,4 +1,4 @@
-import test_tabs { BrowserTab, css }
+import test_tabs { BrowserTab, css, open_tab }
 import ./helpers { drag, lit_tubes, open_empty_wall, parts_of, spans }
 
 with test_tabs
@@ -61,7 +61,7 @@ test "thicker glass is drawn thicker, and rounds a corner more" {
   for (label, width, radius) in [("8 mm", "8", 12), ("15 mm", "15", 25)] {
     tab.click(label)
     expect tab.attribute(css(".lit"), "stroke-width") == width
-    expect tab.is_visible("bends to a {radius} mm radius")
+    expect tab.is_visible("bends to a radius of {radius} mm")
 
     // A quarter circle misses its corner by 0.41 of its radius.
     miss =
@@ -79,4 +79,11 @@ test "one tube can be shown by itself, until the sign changes" {
   tab.click("Show only tube 2")
   tab.click("Undo")
   expect lit_tubes(tab) == 2 and not tab.is_visible("Show them all")
+}
+
+test "the page fits a phone" {
+  tab = open_tab("/")
+  tab.resize(360, 740)
+  expect not tab.overflows_horizontally(css("html"))
+  expect tab.bounding_box(css(".sheet")).width >= 340.0
 }

@@ -15,7 +15,8 @@ pub view Night(tubes: List<TracedTube>, width: F64, slant: Point, is_on: Bool) {
     <Blur id="soften" amount={width / 9.0}/>
   </defs>
   <g style.mix-blend-mode="multiply">
-    <rect width={wall_width} height={wall_height} fill="#211f31"/>
+    // The dark overlaps the edges, or a sliver of bright wall could show there.
+    <rect x="-10" y="-10" width={wall_width + 20.0} height={wall_height + 20.0} fill="#29273c"/>
     <g filter="url(#spill)" stroke-width="130" opacity="0.8">
       for tube in @burning { <Light tube={tube} slant={slant}/> }
     </g>
@@ -45,7 +46,7 @@ pub view Night(tubes: List<TracedTube>, width: F64, slant: Point, is_on: Bool) {
 view Light(tube: TracedTube, slant: Point, is_core: Bool = false) {
   <path
     class="flicker"
-    style.animation-delay="{tube.number * 170 % 600}ms"
+    style.animation-delay="{tube.number * 130 % 400}ms"
     d={tube.path(:lit, slant)}
     stroke={if is_core { tube.color.core } else { tube.color.glow }}
   />
