@@ -28,17 +28,17 @@ pub fn tubes_along(route: [Piece], color: Color, limits: Limits) -> List<Tube> {
   claim identical(result.flat_map(tube => tube.pieces), route)
   claim every tube in result { tube.limits == limits }
 
-  if route.is_empty() { return [] }
-  links = List.filled_by(
-    route.size - 1,
-    i => link(route[i].end.pose, route[i + 1].start.pose, limits.glass),
-  )
-  bounds = divide(Chain {
-    pieces: route.map(piece => Microns(piece.length())),
-    links: links.map(run => run.length),
-    room: limits.room(),
-  })
+  // A tube is only divided if it has to be: no other choice of links would make fewer.
+  claim every other: List<Size> {
+    if not route.is_empty()
+        and chain_of(route, links_along(route, limits), limits).is_divided_by(other, route.size) {
+      result.size <= other.size - 1
+    }
+  }
 
+  if route.is_empty() { return [] }
+  links = links_along(route, limits)
+  bounds = divide(chain_of(route, links, limits))
   var tubes = List<Tube>()
   for i in 1..bounds.size {
     invariant identical(tubes.flat_map(tube => tube.pieces), route[..bounds[i - 1]])
@@ -48,6 +48,21 @@ pub fn tubes_along(route: [Piece], color: Color, limits: Limits) -> List<Tube> {
   }
 
   tubes
+}
+
+fn links_along(route: [Piece], limits: Limits) -> List<Run> {
+  List.filled_by(
+    route.size - 1,
+    i => link(route[i].end.pose, route[i + 1].start.pose, limits.glass),
+  )
+}
+
+fn chain_of(route: [Piece], links: [Run], limits: Limits) -> Chain {
+  Chain {
+    pieces: route.map(piece => Microns(piece.length())),
+    links: links.map(run => run.length),
+    room: limits.room(),
+  }
 }
 
 // Where the first of the sections begins.
