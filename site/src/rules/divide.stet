@@ -41,6 +41,8 @@ pub fn divide(chain: Chain) -> List<Size> {
   var plans: List<Plan> = [Plan { bounds: [0], glass: 0 }]
   for count in 1..chain.pieces.size + 1 {
     invariant plans.size == count
+
+    // Each plan is the best there is for as many pieces as its index.
     invariant every i, plan in plans { chain.is_best_divided_by(plan.bounds, i) }
 
     plans.push(next_plan(chain, plans))
@@ -75,7 +77,6 @@ fn next_plan(chain: Chain, plans: [Plan]) -> Plan {
     if chain.is_divided_by(other, to) { plans[best].bounds.size < other.size }
   } by {
     if chain.is_divided_by(other, to) {
-      prove other.size > 1 and chain.fits(other[other.size - 2], to)
       prove chain.is_divided_by(other[..other.size - 1], other[other.size - 2])
     }
   }

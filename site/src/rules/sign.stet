@@ -42,12 +42,8 @@ pub fn make_tubes(strokes: [Stroke], limits: Limits) -> List<Tube> {
       }
     }
 
-    invariant every piece in tubes.flat_map(tube => tube.pieces) { belongs(piece, strokes, limits) }
-
-    spec before = tubes.flat_map(tube => tube.pieces)
     route = route_for(color, pieces, strokes, limits)
     tubes.append(tubes_along(route, color, limits))
-    prove identical(tubes.flat_map(tube => tube.pieces), before + route)
   }
 
   tubes
@@ -75,7 +71,6 @@ fn all_pieces(strokes: [Stroke], limits: Limits) -> List<Piece> {
 
   var pieces = List<Piece>()
   for done, next in strokes {
-    invariant every piece in pieces { belongs(piece, strokes, limits) }
     invariant every index, stroke in strokes {
       every step in 0..stroke.steps() {
         carriers(pieces, index, step) == if index < done { 1 } else { 0 }

@@ -83,9 +83,7 @@ pub fn Tube.sections(self) -> List<Section> {
 
   end = Section { finish: :electrode, run: electrode(@limits.glass) }
   var middle = sections_of(@pieces[0])
-  prove identical(@pieces[..1], [@pieces[0]])
   for i, run in @links {
-    invariant middle.size > 0
     invariant every section in middle {
       section.finish is not :electrode and section.run.glass == @limits.glass
     }
