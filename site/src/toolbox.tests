@@ -124,3 +124,12 @@ test "an example replaces the sign, and Undo brings the sign back" {
     expect spans(tab, ".lit path", [200, 300, 500, 300])
   }
 }
+
+test "picking a shape takes up its color" {
+  tab = open_empty_wall()
+  drag(tab, [(400, 300), (800, 500)])
+  tab.click("Blue")
+  tab.click("Move")
+  drag(tab, [(600, 400)])
+  expect tab.attribute("Pink", "aria-pressed") == "true"
+}

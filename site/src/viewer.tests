@@ -58,3 +58,25 @@ test "a corner is eased in the glass, and stays sharp in the pen's line" {
   )
   expect top_of.0 < 210.0 and top_of.0 + 3.0 < top_of.1 < 235.0
 }
+
+test "by day, the link is black and behind the face, and the glass has its unlit color" {
+  tab = open_two_bars()
+  tab.click("Daylight")
+  tab.type("Walk past", "45")
+  expect tab.attribute(css(".glass path:nth-child(2)"), "stroke") == "#f5a3c7"
+  expect tab.attribute(css(".painted path:nth-child(2)"), "stroke") == "#1d1d21"
+
+  // The link runs 36 mm back, so from 45 degrees it seems to be that much further right.
+  link = parts_of(tab, ".painted path:first-child")[1]
+  expect link.map(it => it.0).max() == 704.0
+}
+
+test "the pattern numbers its tubes as the list does" {
+  tab = open_two_bars()
+  tab.click("Blue")
+  drag(tab, [(200, 600), (650, 600)])
+  tab.click("Pattern")
+  expect tab.texts(css(".end-number")) == ["1", "1", "2", "2"]
+  expect tab.texts(css(".end-number[y='607']")) == ["1", "1"]
+  expect tab.texts(css("tbody tr"))[0].starts_with("No. 1 Blue")
+}

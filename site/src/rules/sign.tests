@@ -30,6 +30,12 @@ test "a stroke is turned round to shorten its link" {
   expect millimeters(tube.length()).is_near(900.0 + 120.55 + 4.0 * 28.275 + 108.0, 0.01)
 }
 
+test "strokes that were drawn out of order are linked to their neighbors" {
+  tubes = make_tubes([bar(400, 0, 90), bar(0, 0, 90), bar(600, 0, 90), bar(200, 0, 90)], Limits {})
+  order = tubes[0].pieces.map(piece => Int(piece.span.stroke))
+  expect order == [1, 3, 0, 2] or order == [2, 0, 3, 1]
+}
+
 test "a tube that's a millimeter too long is divided at its link, and not in a stroke" {
   strokes = [bar(0, 0, 450), bar(0, 100, 450)]
   expect strokes_in(make_tubes(strokes, Limits { length: 1242 })) == [[0, 1]]
