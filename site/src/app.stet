@@ -42,49 +42,17 @@ view Header() {
     <h1>"Bend It in " <em>"Neon"</em></h1>
     <p class="muted tagline">"Write on the wall, and it's bent in glass."</p>
     <div class="actions">
-      <button
-        class="ghost icon"
-        aria-label="Undo"
-        data-tip="Undo"
-        disabled={not studio.can_undo}
-        on.click={hand.undo()}
-      >
+      <IconButton label="Undo" disabled={not studio.can_undo} on.click={hand.undo()}>
         <Icon name={icons.undo_2}/>
-      </button>
-      <button
-        class="ghost icon"
-        aria-label="Redo"
-        data-tip="Redo"
-        disabled={not studio.can_redo}
-        on.click={hand.redo()}
-      >
+      </IconButton>
+      <IconButton label="Redo" disabled={not studio.can_redo} on.click={hand.redo()}>
         <Icon name={icons.redo_2}/>
-      </button>
-      <button
-        class="ghost icon"
-        aria-label="Download"
-        data-tip="Download this view as SVG"
-        on.click={download_scene()}
-      >
+      </IconButton>
+      <IconButton label="Download" on.click={download_scene()}>
         <Icon name={icons.download}/>
-      </button>
-      <menus.Popover
-        class="ghost icon wide-only"
-        aria-label="Shortcuts"
-        data-tip="Shortcuts"
-        popup_label="Keyboard shortcuts"
-      >
-        view label() { <Icon name={icons.keyboard}/> }
-        <shortcuts.Sheet commands={commands}/>
-      </menus.Popover>
-      <menus.Menu class="ghost">
-        view label() { "Examples" <Icon name={icons.chevron_down}/> }
-        for example in Example.all {
-          <menus.MenuItem on.click={hand.start_from(example.drawing())}>
-            {example.label}
-          </menus.MenuItem>
-        }
-      </menus.Menu>
+      </IconButton>
+      <ShortcutList/>
+      <ExampleMenu/>
       <button
         class="primary"
         disabled={studio.drawing.shapes.is_empty()}
@@ -94,4 +62,29 @@ view Header() {
       </button>
     </div>
   </header>
+}
+
+view IconButton(label: Str, children: view(), ...button) {
+  <button class="ghost icon" aria-label={label} data-tip="{label}" ...>children()</button>
+}
+
+view ShortcutList() {
+  <menus.Popover
+    class="ghost icon wide-only"
+    aria-label="Shortcuts"
+    data-tip="Shortcuts"
+    popup_label="Keyboard shortcuts"
+  >
+    view label() { <Icon name={icons.keyboard}/> }
+    <shortcuts.Sheet commands={commands}/>
+  </menus.Popover>
+}
+
+view ExampleMenu() {
+  <menus.Menu class="ghost">
+    view label() { "Examples" <Icon name={icons.chevron_down}/> }
+    for example in Example.all {
+      <menus.MenuItem on.click={hand.start_from(example.drawing())}>{example.label}</menus.MenuItem>
+    }
+  </menus.Menu>
 }

@@ -22,10 +22,9 @@ pub fn find_room(drawing: Drawing, lines: [List<Point>], color: Color) -> Shape 
   for wanted in scales {
     scale = min(wanted, largest_scale(area, drawable.grown(-clearance)))
     half = area.extent() * (scale / 2.0)
-    if middles.first_where(
-      middle => is_clear(Area { low: middle - half, high: middle + half }, taken)
-    ) is some(middle) {
-      return Shape.placed(color, lines, middle, scale)
+    for middle in middles {
+      room = Area { low: middle - half, high: middle + half }
+      if is_clear(room, taken) { return Shape.placed(color, lines, middle, scale) }
     }
   }
 

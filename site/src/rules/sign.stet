@@ -8,10 +8,12 @@ import ./piece { Piece, Span, Stroke, pieces_of }
 import ./tour { Stop, short_tour }
 import ./tube { Tube, tubes_along }
 
+// How many of the pieces carry this step of this stroke.
 pub spec fn carriers(pieces: [Piece], stroke: Int, step: Int) -> Int {
   pieces.count(piece => piece.span.covers(stroke, step))
 }
 
+// Whether the piece is true to one of the strokes, and is short enough for a tube.
 pub spec fn belongs(piece: Piece, strokes: [Stroke], limits: Limits) -> Bool {
   piece.span.stroke < strokes.size
     and piece.is_from(strokes[piece.span.stroke], limits)
