@@ -1,6 +1,5 @@
 import vectors { vec2 }
-import ./helpers { points, tightest_radius }
-import ./line { distance_to }
+import ./helpers { points, strays, tightest_radius }
 import ./pose { Spot }
 
 fn spots_of(curve: Curve) -> List<Spot> {
@@ -10,11 +9,6 @@ fn spots_of(curve: Curve) -> List<Spot> {
 
 fn eased(pen: [Point], glass: Glass) -> List<Point> {
   spots_of(ease(pen, glass)).map(spot => spot.xy())
-}
-
-// How far any point of the first line is from the second.
-fn strays(line: [Point], other: [Point]) -> F64 {
-  respaced(line, 4.0).map(point => distance_to(other, point)).max() else 0.0
 }
 
 test "a gentle curve is left as it was drawn" {

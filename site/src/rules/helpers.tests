@@ -1,10 +1,21 @@
 import vectors { vec2 }
 import ./color { Color }
 import ./ease { ease }
+import ./line { distance_to, respaced }
 import ./piece { Stroke }
 import ./pose { Point, Pose, Spot }
 
 pub fn points(pairs: [(Int, Int)]) -> List<Point> { pairs.map(((x, y)) => vec2(F64(x), F64(y))) }
+
+// Corners that go down and up by turns, from (200, 350).
+pub fn zigzag(corners: Size, across: Int, down: Int) -> List<(Int, Int)> {
+  List.filled_by(corners, i => (200 + i * across, 350 + i % 2 * down))
+}
+
+// How far any point of the first line is from the second.
+pub fn strays(line: [Point], other: [Point]) -> F64 {
+  respaced(line, 4.0).map(point => distance_to(other, point)).max() else 0.0
+}
 
 // Measures traced glass without looking at its bends, by the circle through each three spots.
 pub fn tightest_radius(spots: [Spot]) -> F64 {
