@@ -1,5 +1,7 @@
+import random
 import vectors { vec2 }
-import ../rules/helpers { points }
+import ../rules/helpers { gap_in_radii, points }
+import ./helpers as writing { joined_up }
 import ./wall { Area }
 
 fn shape(lines: [List<(Int, Int)>]) -> Shape {
@@ -53,4 +55,10 @@ test "a drawing is too full with one stroke or one meter too many" {
   expect Drawing { shapes: List.filled(151, dot) }.is_too_full()
   expect not Drawing { shapes: List.filled(50, meter) }.is_too_full()
   expect Drawing { shapes: List.filled(51, meter) }.is_too_full()
+}
+
+test "the glass keeps to joined-up writing of any size" (seed: u32, glass: Glass) {
+  var rng = random.new(seed)
+  word = rng.sample(["a", "e", "h", "i", "l", "m", "m", "n", "n", "r", "u", "w"], 7).join("")
+  expect gap_in_radii(joined_up(word, 0.1 + 0.6 * rng.float()), glass) <= 3.0
 }

@@ -1,5 +1,6 @@
+import random
 import vectors { vec2 }
-import ./helpers { points, strays, tightest_radius }
+import ./helpers { gap_in_radii, points, strays, tightest_radius, zigzag }
 import ./pose { Spot }
 
 fn spots_of(curve: Curve) -> List<Spot> {
@@ -48,4 +49,21 @@ test "the glass stays near the pen, and reaches all of it" (pen: [(u8, u8); 6], 
   line = eased(scribble, glass)
   expect strays(line, scribble) < glass.radius() * 3.0
   expect strays(scribble, line) < glass.radius() * 3.0
+}
+
+test "the glass keeps to a zigzag of any size" (seed: u32, glass: Glass) {
+  var rng = random.new(seed)
+  corners = zigzag(2 + rng.below(39), rng.below(3 * glass.tightest_radius), rng.below(160))
+  expect gap_in_radii(points(corners), glass) <= 3.0
+}
+
+// Each scribble has its own longest stride, so that some are all tremor and some are all hairpins.
+test "the glass keeps to a long scribble of any size" (seed: u32, glass: Glass) {
+  var rng = random.new(seed), pen = points([(800, 450)])
+  stride = 10.0 * glass.radius() * rng.float()
+  for _ in 0..rng.below(60) {
+    pen.push(pen[pen.size - 1] + vec2(rng.float() - 0.5, rng.float() - 0.5) * stride)
+  }
+
+  expect gap_in_radii(pen, glass) <= 3.0
 }

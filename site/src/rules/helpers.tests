@@ -1,6 +1,7 @@
 import vectors { vec2 }
 import ./color { Color }
 import ./ease { ease }
+import ./glass { Glass }
 import ./line { distance_to, respaced }
 import ./piece { Stroke }
 import ./pose { Point, Pose, Spot }
@@ -15,6 +16,14 @@ pub fn zigzag(corners: Size, across: Int, down: Int) -> List<(Int, Int)> {
 // How far any point of the first line is from the second.
 pub fn strays(line: [Point], other: [Point]) -> F64 {
   respaced(line, 4.0).map(point => distance_to(other, point)).max() else 0.0
+}
+
+// How far a stroke's glass gets from the pen's line, or that from the glass, in bend radii.
+pub fn gap_in_radii(pen: [Point], glass: Glass) -> F64 {
+  curve = ease(pen, glass)
+  var pose = copy curve.start
+  lit = pose.trace(curve.run.bends).map(spot => spot.xy())
+  max(strays(lit, pen), strays(pen, lit)) / glass.radius()
 }
 
 // Measures traced glass without looking at its bends, by the circle through each three spots.
