@@ -9,6 +9,7 @@ import ./pose { Point, Pose }
 import ./run { Microns, Run, millimeters }
 
 const steps_per_radius = 4
+const radii_per_step = 1.0 / F64(steps_per_radius)
 const most_rounds = 60
 
 // The line is relaxed a little more than it has to be, which leaves the glass room to follow it.
@@ -19,6 +20,12 @@ const slack = 1.04
 const hairpin_throat = 6
 const hairpin_shoulder = 4
 const hairpin_reach = 26
+
+// How far ahead the glass aims, in bend radii. The longest lead is more than 1, or the glass could
+// circle a point forever. It also keeps a new target, which is a step farther on, within √3, and
+// from there even a turn right round stays within 3 of it.
+const short_lead = 0.375
+const longest_lead = 1.4
 
 // Glass that lies flat on the face of the sign, in one or more steps of equal length.
 pub type Curve { pub readonly start: Pose, pub readonly run: Run }
@@ -101,29 +108,41 @@ fn round_corners(edit guide: List<Point>, sharpest: F64) {
 }
 
 // Steers glass along the guide a step at a time, always toward a point that's a little way ahead.
-// Even a dot gets one step.
+// That target only moves on once the glass has come near it, so the glass reaches all of the guide
+// and can't be left behind. Even a dot gets one step.
 fn follow(guide: [Point], glass: Glass) -> Curve {
   claim result.run.glass == glass
 
   step = step_length(glass)
-  (spacing, last) = (millimeters(step), guide.size - 1)
+  last = guide.size - 1
   opening = guide[1] - guide[0]
   start = Pose.on_face(guide[0], opening.y.atan2(opening.x))
   var run = Run(glass), pose = start, target = 1
+  loop {
+    aim = seen_from(pose, guide[target]) / glass.radius()
+    if target < last and (aim.length() < short_lead or is_passed(aim)) {
+      target += 1
+      continue
+    }
 
-  // The glass may fall behind the guide, so it gets a few spare steps in which to reach the end.
-  while target < last + 2 * steps_per_radius {
-    target += 1
-    while target < last and seen_from(pose, guide[target]).length() < 1.5 * spacing { target += 1 }
-    aim = seen_from(pose, guide[min(target, last)])
-    if target > last and aim.x < spacing / 2.0 and not run.bends.is_empty() { break }
-
-    // This is the turn of the arc that would pass through the target.
-    run.steer(step, 2.0 * aim.y * spacing / max(aim.length_squared(), spacing * spacing))
+    if is_passed(aim) and not run.bends.is_empty() { return Curve { start, run } }
+    run.steer(step, turn_toward(aim))
     pose = pose.after(run.bends[run.bends.size - 1..])
   }
+}
 
-  Curve { start, run }
+// Whether the glass has come level with a point, near enough that it needn't turn back for it. Here
+// and below, the point is as seen from the glass, in bend radii.
+fn is_passed(aim: Point) -> Bool { aim.x < radii_per_step / 2.0 and aim.length() < longest_lead }
+
+// One step's turn along the arc that passes through the point. If that's behind, the arc could be
+// of any size, so the glass turns as hard as it can instead.
+fn turn_toward(aim: Point) -> F64 {
+  if aim.x < 0.0 {
+    return if aim.y < 0.0 { -pi } else { pi }
+  }
+
+  2.0 * aim.y * radii_per_step / max(aim.length_squared(), radii_per_step * radii_per_step)
 }
 
 // How far the point is ahead of the pose, and how far to its side.

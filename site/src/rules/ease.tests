@@ -58,12 +58,29 @@ test "the glass keeps to a zigzag of any size" (seed: u32, glass: Glass) {
 }
 
 // Each scribble has its own longest stride, so that some are all tremor and some are all hairpins.
-test "the glass keeps to a long scribble of any size" (seed: u32, glass: Glass) {
+fn long_scribble(seed: u32, glass: Glass) -> List<Point> {
   var rng = random.new(seed), pen = points([(800, 450)])
   stride = 10.0 * glass.radius() * rng.float()
   for _ in 0..rng.below(60) {
     pen.push(pen[pen.size - 1] + vec2(rng.float() - 0.5, rng.float() - 0.5) * stride)
   }
 
-  expect gap_in_radii(pen, glass) <= 3.0
+  pen
+}
+
+test "the glass keeps to a long scribble of any size" (seed: u32, glass: Glass) {
+  expect gap_in_radii(long_scribble(seed, glass), glass) <= 3.0
+}
+
+test "steering keeps to a guide that hasn't been relaxed at all" (seed: u32, glass: Glass) {
+  pen = long_scribble(seed, glass)
+  guide = respaced(pen, millimeters(step_length(glass)))
+  line = spots_of(follow(guide, glass)).map(spot => spot.xy())
+  expect max(strays(line, pen), strays(pen, line)) <= 3.0 * glass.radius()
+}
+
+test "glass that's sent straight back turns round at once" {
+  line = spots_of(follow(respaced(points([(0, 0), (90, 0), (0, 0)]), 4.5), :standard))
+  expect line.all(spot => spot.x <= 90.0 + 18.0 * 1.5)
+  expect line[line.size - 1].length() <= 18.0 * 1.5
 }
