@@ -84,3 +84,9 @@ test "glass that's sent straight back turns round at once" {
   expect line.all(spot => spot.x <= 90.0 + 18.0 * 1.5)
   expect line[line.size - 1].length() <= 18.0 * 1.5
 }
+
+test "a short, dense zigzag doesn't end in a large hook" {
+  expect gap_in_radii(points(zigzag(6, 6, 120)), :heavy) <= 3.0
+  expect gap_in_radii(points(zigzag(10, 16, 110)), :heavy) <= 3.0
+  expect gap_in_radii(points(zigzag(10, 18, 70)), :standard) <= 3.0
+}
