@@ -1,10 +1,11 @@
 // Turns a pen stroke into glass, in two stages. The line is first relaxed wherever it's too tight,
-// and then a run of glass is steered along it. Only the looks depend on the first stage, since
-// steering can't make a bend that's too tight, whatever it's asked to follow.
+// and then a run of glass is steered along it. Only the looks depend on the first stage. Steering
+// can't make a bend that's too tight, whatever it's asked to follow, and the relaxed line is given
+// up if it leads the glass astray.
 import math { pi }
 import vectors { Vec2 }
 import ./glass { Glass }
-import ./line { length_of, respaced, turn_at }
+import ./line { length_of, respaced, stays_near, turn_at }
 import ./pose { Point, Pose }
 import ./run { Microns, Run, millimeters }
 
@@ -27,6 +28,10 @@ const hairpin_reach = 26
 const short_lead = 0.375
 const longest_lead = 1.4
 
+// How far relaxing may take the glass from the pen's line, in bend radii. Three are allowed, but a
+// hook of more than two already looks wrong, and measuring only at each step needs some margin.
+const most_drift = 2.0
+
 // Glass that lies flat on the face of the sign, in one or more steps of equal length.
 pub type Curve { pub readonly start: Pose, pub readonly run: Run }
   claim not @run.bends.is_empty()
@@ -35,12 +40,29 @@ pub type Curve { pub readonly start: Pose, pub readonly run: Run }
 
 pub fn step_length(glass: Glass) -> Microns { glass.tightest_radius * 1000 / steps_per_radius }
 
+// The glass stays within three bend radii of the pen's line, and that within three of the glass.
 pub fn ease(points: [Point], glass: Glass) -> Curve {
   require not points.is_empty()
   claim result.run.glass == glass
 
+  pen = respaced(points, millimeters(step_length(glass)))
+  curve = follow(relaxed(pen, glass), glass, short_lead)
+  if curve.keeps_to(pen) { return curve }
+
+  // The pen's own line still has its corners, so the glass needs all the warning that it can get.
+  follow(pen, glass, longest_lead)
+}
+
+fn Curve.keeps_to(self, pen: [Point]) -> Bool {
+  var pose = copy @start
+  line = pose.trace(@run.bends).map(spot => spot.xy())
+  within = most_drift * @run.glass.radius()
+  stays_near(line, pen, within) and stays_near(pen, line, within)
+}
+
+fn relaxed(pen: [Point], glass: Glass) -> List<Point> {
   spacing = millimeters(step_length(glass))
-  var guide = respaced(points, spacing)
+  var guide: List<Point> = pen
   for _ in 0..most_rounds {
     sharpest = length_of(guide) / F64(guide.size - 1) / glass.radius()
     tips = tight_tips(guide, sharpest)
@@ -50,7 +72,7 @@ pub fn ease(points: [Point], glass: Glass) -> Curve {
     guide = respaced(guide, spacing)
   }
 
-  follow(guide, glass)
+  guide
 }
 
 // The sharpest point of each bend that turns by more than `sharpest` at one point.
@@ -107,10 +129,10 @@ fn round_corners(edit guide: List<Point>, sharpest: F64) {
   }
 }
 
-// Steers glass along the guide a step at a time, always toward a point that's a little way ahead.
-// That target only moves on once the glass has come near it, so the glass reaches all of the guide
-// and can't be left behind. Even a dot gets one step.
-fn follow(guide: [Point], glass: Glass) -> Curve {
+// Steers glass along the guide a step at a time, always toward a point that's about `lead` radii
+// ahead. That target only moves on once the glass has come near it, so the glass reaches all of the
+// guide and can't be left behind. Even a dot gets one step.
+fn follow(guide: [Point], glass: Glass, lead: F64) -> Curve {
   claim result.run.glass == glass
 
   step = step_length(glass)
@@ -120,7 +142,7 @@ fn follow(guide: [Point], glass: Glass) -> Curve {
   var run = Run(glass), pose = start, target = 1
   loop {
     aim = seen_from(pose, guide[target]) / glass.radius()
-    if target < last and (aim.length() < short_lead or is_passed(aim)) {
+    if target < last and (aim.length() < lead or is_passed(aim)) {
       target += 1
       continue
     }

@@ -75,12 +75,14 @@ test "the glass keeps to a long scribble of any size" (seed: u32, glass: Glass) 
 test "steering keeps to a guide that hasn't been relaxed at all" (seed: u32, glass: Glass) {
   pen = long_scribble(seed, glass)
   guide = respaced(pen, millimeters(step_length(glass)))
-  line = spots_of(follow(guide, glass)).map(spot => spot.xy())
-  expect max(strays(line, pen), strays(pen, line)) <= 3.0 * glass.radius()
+  for lead in [short_lead, longest_lead] {
+    line = spots_of(follow(guide, glass, lead)).map(spot => spot.xy())
+    expect max(strays(line, pen), strays(pen, line)) <= 3.0 * glass.radius()
+  }
 }
 
 test "glass that's sent straight back turns round at once" {
-  line = spots_of(follow(respaced(points([(0, 0), (90, 0), (0, 0)]), 4.5), :standard))
+  line = spots_of(follow(respaced(points([(0, 0), (90, 0), (0, 0)]), 4.5), :standard, short_lead))
   expect line.all(spot => spot.x <= 90.0 + 18.0 * 1.5)
   expect line[line.size - 1].length() <= 18.0 * 1.5
 }
@@ -89,4 +91,11 @@ test "a short, dense zigzag doesn't end in a large hook" {
   expect gap_in_radii(points(zigzag(6, 6, 120)), :heavy) <= 3.0
   expect gap_in_radii(points(zigzag(10, 16, 110)), :heavy) <= 3.0
   expect gap_in_radii(points(zigzag(10, 18, 70)), :standard) <= 3.0
+}
+
+test "glass isn't kept if it goes too far, or if it stops short" {
+  (short, long) = (points([(0, 0), (90, 0)]), points([(0, 0), (135, 0)]))
+  expect ease(long, :standard).keeps_to(respaced(long, 4.5))
+  expect not ease(long, :standard).keeps_to(respaced(short, 4.5))
+  expect not ease(short, :standard).keeps_to(respaced(long, 4.5))
 }

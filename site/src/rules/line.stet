@@ -46,6 +46,23 @@ pub fn distance_to(points: [Point], point: Point) -> F64 {
   nearest
 }
 
+// Whether each of the points is within `distance` of one of the others. Each search goes on from
+// where the last one ended, so this is quick for two lines that run side by side.
+pub fn stays_near(points: [Point], others: [Point], distance: F64) -> Bool {
+  require not others.is_empty()
+
+  var at = 0
+  for point in points {
+    first = at
+    while (others[at] - point).length() > distance {
+      at = (at + 1) % others.size
+      if at == first { return false }
+    }
+  }
+
+  true
+}
+
 // The angle by which the line turns at a point that isn't one of its ends. Clockwise is positive.
 pub fn turn_at(points: [Point], index: Size) -> F64 {
   (before, after) = (points[index] - points[index - 1], points[index + 1] - points[index])

@@ -13,3 +13,14 @@ test "the distance to a line is to its nearest part, which may be an end" {
   expect distance_to(line, vec2(50.0, 7.0)) == 7.0
   expect distance_to(line, vec2(103.0, 4.0)) == 5.0
 }
+
+test "points stay near others if each has one in reach, whatever their order" (
+  these: [(u8, u8); 3],
+  those: [(u8, u8); 8],
+  distance: u8,
+) {
+  line = points(these.map(((x, y)) => (Int(x), Int(y))))
+  others = points(those.map(((x, y)) => (Int(x), Int(y))))
+  expect stays_near(line, others, F64(distance))
+    == line.all(point => others.any(other => (other - point).length() <= F64(distance)))
+}
