@@ -1,7 +1,11 @@
 import random
 import vectors { vec2 }
 import ../rules/helpers { gap_in_radii, points }
+import ./examples { Example }
 import ./helpers as writing { joined_up }
+import ./lettering { write }
+import ./placing { find_room }
+import ./stamps { Stamp }
 import ./wall { Area }
 
 fn shape(lines: [List<(Int, Int)>]) -> Shape {
@@ -61,4 +65,13 @@ test "the glass keeps to joined-up writing of any size" (seed: u32, glass: Glass
   var rng = random.new(seed)
   word = rng.sample(["a", "e", "h", "i", "l", "m", "m", "n", "n", "r", "u", "w"], 7).join("")
   expect gap_in_radii(joined_up(word, 0.1 + 0.6 * rng.float()), glass) <= 3.0
+}
+
+test "the glass keeps much closer to the examples, pictures and typed words" {
+  var shapes = Example.all.flat_map(example => example.drawing().shapes)
+  for stamp in Stamp.all { shapes.push(find_room(Drawing {}, stamp.lines(), :red)) }
+  shapes.push(find_room(Drawing {}, write("Waxy MNZ 247"), :red))
+  for line in Drawing { shapes }.lines() {
+    for glass in Glass.all { expect gap_in_radii(line, glass) < 1.1 }
+  }
 }
