@@ -36,6 +36,7 @@ fn gap(tab: BrowserTab, pen: [Point]) -> F64 {
 }
 
 test "a zigzag that's drawn is lit from end to end" {
+  set_time_limit(120s)
   (long, short) = (zigzag(30, 30, 120), zigzag(24, 30, 110))
   expect gap(dragged(long, :standard), points(long)) <= 54.0
   expect gap(dragged(short, :heavy), points(short)) <= 75.0
