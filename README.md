@@ -27,16 +27,22 @@ These are proved for any strokes, glass and limit, in site/src/rules. The proofs
 
 These are only tested.
 
-- The glass stays close to the pen's line, and each link lands on the next stroke.
+- **The glass stays within three bend radii of what you drew, and reaches all of it.** That's 36, 45, 54 and 75 mm for glass of 8, 10, 12 and 15 mm. Seen from the front, no point of a stroke's lit glass is farther than that from its pen line, and no point of the line is farther from the glass. A stroke that has to be cut is measured before the cut. The tests try zigzags, scribbles and joined-up words of many sizes.
+- The examples, pictures and typed words stay within about one bend radius.
+- Each link lands on the next stroke.
 - The arcs are traced and drawn where they should be. A test measures the bends of the traced glass again.
 - The links are short. The search is never worse than the order of drawing, and on six strokes it nearly always finds the best order, but it may miss that.
 - Of the divisions that give the fewest tubes, the one with the least glass is chosen.
 - Everything on the page: its tools, undo, saving, figures and views.
 
+## Writing that's too tight
+
+A stroke is never refused or broken up for being too tight. Its corners are rounded and its hairpins opened, and wiggles that are too small for the glass are flattened or left out. The glass is then measured against the pen's line. If they're more than two bend radii apart, the whole stroke is bent again straight from that line, which can give it more loops. Small joined-up writing may be hard to read either way, so write larger or choose finer glass.
+
 ## What the brief left open
 
-- "Exactly one tube" and the length limit can't both hold for a stroke that's longer than the limit. The limit wins. The stroke is cut into even pieces, and the page says so.
-- Glass of 8, 10, 12 and 15 mm bends to a radius of 12, 15, 18 and 25 mm. The limit goes from 0.6 to 4 m. These are plausible figures, and not a glassmaker's.
+- "Exactly one tube" and the length limit can't both hold for a stroke that's longer than the limit. The limit wins, as the owner has agreed. The stroke is cut into even pieces, and the page says so.
+- Glass of 8, 10, 12 and 15 mm bends to a radius of 12, 15, 18 and 25 mm. The limit goes from 0.6 to 4 m. These are plausible figures, and not a glassmaker's. The owner has accepted the radii.
 - A link bends back toward the wall, runs across and comes forward again. So from straight ahead, as in the pattern, it can seem to have corners.
 - Tubes that cross or touch aren't moved apart, as a real bender would have to do.
 - The wall takes up to 150 strokes and 50 m of line.
