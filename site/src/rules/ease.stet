@@ -34,7 +34,7 @@ const most_drift = 2.0
 
 // Glass that lies flat on the face of the sign, in one or more steps of equal length.
 pub type Curve { pub readonly start: Pose, pub readonly run: Run }
-  claim not @run.bends.is_empty()
+  claim not @run.bends.is_empty() and @run.is_flat()
   claim every bend in @run.bends { bend.length == step_length(@run.glass) }
   claim @run.length == @run.bends.size * step_length(@run.glass)
 
@@ -141,6 +141,9 @@ fn follow(guide: [Point], glass: Glass, lead: F64) -> Curve {
   start = Pose.on_face(guide[0], opening.y.atan2(opening.x))
   var run = Run(glass), pose = start, target = 1
   loop {
+    invariant run.glass == glass and run.is_flat() and run.length == run.bends.size * step
+    invariant every bend in run.bends { bend.length == step }
+
     aim = seen_from(pose, guide[target]) / glass.radius()
     if target < last and (aim.length() < lead or is_passed(aim)) {
       target += 1

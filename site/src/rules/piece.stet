@@ -36,30 +36,49 @@ pub spec fn Piece.fits(self, limits: Limits) -> Bool {
   @run.glass == limits.glass and @run.length + 2 * elbow_length(limits.glass) <= limits.room()
 }
 
-// Whether it's the same glass as the other, in either direction.
-pub spec fn Piece.is_like(self, other: Piece) -> Bool {
+// Whether it's the same glass as the other, in the same place, but made from its other end.
+pub spec fn Piece.is_reverse_of(self, other: Piece) -> Bool {
   @span == other.span
     and @color == other.color
-    and @run.glass == other.run.glass
-    and @run.length == other.run.length
+    and @start.is_cut == other.end.is_cut
+    and @end.is_cut == other.start.is_cut
+    and @start.pose.is_opposite(other.end.pose)
+    and @end.pose.is_opposite(other.start.pose)
+    and @run.is_reverse_of(other.run)
+}
+
+pub spec fn Piece.is_like(self, other: Piece) -> Bool {
+  identical(self, other) or @is_reverse_of(other)
 }
 
 pub fn Piece.reversed(self) -> Piece {
-  claim result.is_like(self)
+  proved require @run.is_flat()
+  claim result.is_reverse_of(self)
 
   start = Tip { ..@end, pose: @end.pose.turned_around() }
   end = Tip { ..@start, pose: @start.pose.turned_around() }
   Piece { ..self, start, end, run: @run.reversed() }
 }
 
-// Whether the piece is from this stroke, in its color, and is all of it if that would fit.
-pub spec fn Piece.is_from(self, stroke: Stroke, limits: Limits) -> Bool {
+// Whether the piece is the stroke's own glass for its span, bend for bend, in the stroke's color
+// and in its place on the wall. All that it leaves out is the setback at each cut.
+pub spec fn Piece.lies_along(self, stroke: Stroke) -> Bool {
+  bends = stroke.curve.run.bends
+  from = if @start.is_cut { @span.from + setback } else { @span.from }
+  to = if @end.is_cut { @span.to - setback } else { @span.to }
   @color == stroke.color
-    and @span.from < @span.to <= stroke.steps()
-    and (not stroke.fits(limits)
-      or (@span.from == 0
-        and @span.to == stroke.steps()
-        and @run.length == stroke.curve.run.length))
+    and @start.is_cut == (@span.from > 0)
+    and @end.is_cut == (@span.to < bends.size)
+    and from < to
+    and @span.to <= bends.size
+    and @run.bends == bends[from..to]
+    and identical(@start.pose, stroke.curve.start.after(bends[..from]))
+    and identical(@end.pose, @start.pose.after(@run.bends))
+}
+
+// Whether the piece lies along this stroke, and is all of it if that would fit.
+pub spec fn Piece.is_from(self, stroke: Stroke, limits: Limits) -> Bool {
+  @lies_along(stroke) and if stroke.fits(limits) { not @start.is_cut and not @end.is_cut }
 }
 
 // Returns as few pieces as will fit, all of about the same length.
@@ -78,6 +97,7 @@ pub fn pieces_of(stroke: Stroke, index: Size, limits: Limits) -> List<Piece> {
   while from < stroke.steps() {
     invariant 0 <= from <= stroke.steps()
       and (from == 0 or from == stroke.steps() or not stroke.fits(limits))
+    invariant from == 0 or from == stroke.steps() or stroke.steps() - from > 2 * setback
     invariant every piece in pieces {
       piece.span.stroke == index and piece.is_from(stroke, limits) and piece.fits(limits)
     }
@@ -100,16 +120,18 @@ fn even_share(total: Size, most: Size) -> Size {
   claim 0 < result <= min(total, most)
   claim if total <= most { result == total }
 
+  // Neither this share nor what's left is a scrap.
+  claim if total > most { 2 * result >= most and 2 * (total - result + 1) >= most }
+
   total.ceil_div(total.ceil_div(most))
 }
 
 fn piece_at(stroke: Stroke, span: Span) -> Piece {
-  claim result.span == span and result.color == stroke.color
+  proved require span.from < span.to <= stroke.steps()
+  proved require span.to - span.from == stroke.steps() or span.to - span.from > 2 * setback
+  claim result.span == span and result.lies_along(stroke)
   claim result.run.glass == stroke.curve.run.glass
   claim result.run.length <= (span.to - span.from) * step_length(result.run.glass)
-  claim if span.from == 0 and span.to == stroke.steps() {
-    result.run.length == stroke.curve.run.length
-  }
 
   (starts_at_cut, ends_at_cut) = (span.from > 0, span.to < stroke.steps())
   from = if starts_at_cut { span.from + setback } else { span.from }

@@ -1,5 +1,7 @@
 import ./backwork { foot_after, foot_before }
-import ./helpers { bar, is_same_pose }
+import ./ease { ease }
+import ./glass { Glass }
+import ./helpers { bar, is_same_pose, points }
 
 // With 12 mm glass, a step is 4.5 mm, and the electrodes and elbows take 164.55 mm of each tube.
 const meter = Limits { glass: :standard, length: 1000 }
@@ -32,4 +34,31 @@ test "a reversed piece runs from its old end to its old start" {
     backward.start.pose.after(backward.run.bends),
     piece.start.pose.turned_around(),
   )
+}
+
+// The claims compare a piece's bends and tips with its stroke's. This checks where those lead.
+test "either way round, a piece passes through each place that its stroke does" (
+  pen: [(u8, u8); 5],
+  glass: Glass,
+) {
+  curve = ease(points(pen.map(((x, y)) => (Int(x) * 3, Int(y) * 3))), glass)
+  places = places_along(curve.start, curve.run)
+  for piece in pieces_of(Stroke { color: :red, curve }, 0, Limits { glass, length: 600 }) {
+    from = if piece.span.from == 0 { 0 } else { piece.span.from + 6 }
+    to = if piece.span.to == places.size - 1 { piece.span.to } else { piece.span.to - 6 }
+    backward = piece.reversed()
+    forward_places = places_along(piece.start.pose, piece.run)
+    backward_places = places_along(backward.start.pose, backward.run).reversed()
+    expect forward_places.size == to - from + 1 and backward_places.size == to - from + 1
+    for i, place in places[from..to + 1] {
+      expect is_same_pose(forward_places[i], place)
+      expect is_same_pose(backward_places[i].turned_around(), place)
+    }
+  }
+}
+
+fn places_along(start: Pose, run: Run) -> List<Pose> {
+  var places: List<Pose> = [start]
+  for bend in run.bends { places.push(places[places.size - 1].after([bend])) }
+  places
 }

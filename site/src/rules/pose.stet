@@ -21,9 +21,16 @@ pub fn Pose.on_face(at: Point, bearing: F64) -> Pose {
 
 pub fn Pose.bearing(self) -> F64 { @heading.y.atan2(@heading.x) }
 
+// Whether it's in the same place as the other, and faces the other way.
+pub spec fn Pose.is_opposite(self, other: Pose) -> Bool {
+  identical(@at, other.at) and identical(@heading, -other.heading) and identical(@side, -other.side)
+}
+
 pub fn Pose.turned_around(self) -> Pose { Pose { at: @at, heading: -@heading, side: -@side } }
 
 pub fn Pose.after(self, bends: [Bend]) -> Pose {
+  claim never panics
+
   var pose = self
   for bend in bends {
     pose = pose.rolled(radians(bend.roll)).along(millimeters(bend.length), radians(bend.turn))

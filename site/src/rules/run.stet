@@ -60,8 +60,27 @@ pub fn Run.part(self, from: Size, to: Size) -> Run {
   Run { glass: @glass, bends, length: bends.sum(bend => bend.length) }
 }
 
-// The same shape from its other end, for a run that lies flat and so has no rolls.
+// A run that has no rolls stays in one plane.
+pub spec fn Run.is_flat(self) -> Bool {
+  every bend in @bends { bend.roll == 0 }
+}
+
+// Whether it has the other's bends from last to first, each turning the other way.
+pub spec fn Run.is_reverse_of(self, other: Run) -> Bool {
+  @glass == other.glass
+    and @length == other.length
+    and @bends.size == other.bends.size
+    and every i, bend in @bends {
+      twin = other.bends[@bends.size - 1 - i]
+      bend.length == twin.length and bend.turn == -twin.turn and bend.roll == 0 and twin.roll == 0
+    }
+}
+
+// The same shape from its other end.
 pub fn Run.reversed(self) -> Run {
+  proved require @is_flat()
+  claim result.is_reverse_of(self)
+
   bends = @bends.reversed().map(bend => Bend { length: bend.length, turn: -bend.turn })
   Run { glass: @glass, bends, length: @length }
 }

@@ -13,11 +13,16 @@ pub spec fn carriers(pieces: [Piece], stroke: Int, step: Int) -> Int {
   pieces.count(piece => piece.span.covers(stroke, step))
 }
 
-// Whether the piece is true to one of the strokes, and is short enough for a tube.
-pub spec fn belongs(piece: Piece, strokes: [Stroke], limits: Limits) -> Bool {
+// Whether the piece is from one of the strokes, as that was drawn, and is short enough for a tube.
+pub spec fn is_as_drawn(piece: Piece, strokes: [Stroke], limits: Limits) -> Bool {
   piece.span.stroke < strokes.size
     and piece.is_from(strokes[piece.span.stroke], limits)
     and piece.fits(limits)
+}
+
+// A tube may take such a piece in either direction.
+pub spec fn belongs(piece: Piece, strokes: [Stroke], limits: Limits) -> Bool {
+  any drawn: Piece { is_as_drawn(drawn, strokes, limits) and piece.is_like(drawn) }
 }
 
 pub fn make_tubes(strokes: [Stroke], limits: Limits) -> List<Tube> {
@@ -30,7 +35,8 @@ pub fn make_tubes(strokes: [Stroke], limits: Limits) -> List<Tube> {
     }
   }
 
-  // The tubes hold nothing else, no stroke changes color, and one that fits in a tube isn't cut.
+  // The tubes hold nothing else, no stroke changes its color, shape or place, and one that fits in
+  // a tube isn't cut.
   claim every piece in result.flat_map(tube => tube.pieces) { belongs(piece, strokes, limits) }
   claim every tube in result { tube.limits == limits }
 
@@ -52,8 +58,9 @@ pub fn make_tubes(strokes: [Stroke], limits: Limits) -> List<Tube> {
 }
 
 fn route_for(color: Color, pieces: [Piece], strokes: [Stroke], limits: Limits) -> List<Piece> {
-  proved require every piece in pieces { belongs(piece, strokes, limits) }
-  claim every piece in result { piece.color == color and belongs(piece, strokes, limits) }
+  proved require every piece in pieces { is_as_drawn(piece, strokes, limits) }
+  claim every piece in result { piece.color == color and piece.fits(limits) }
+  claim every piece in result { belongs(piece, strokes, limits) }
   claim every index, stroke in strokes {
     every step in 0..stroke.steps() {
       carriers(result, index, step)
@@ -66,7 +73,7 @@ fn route_for(color: Color, pieces: [Piece], strokes: [Stroke], limits: Limits) -
 
 fn all_pieces(strokes: [Stroke], limits: Limits) -> List<Piece> {
   proved require every stroke in strokes { stroke.curve.run.glass == limits.glass }
-  claim every piece in result { belongs(piece, strokes, limits) }
+  claim every piece in result { is_as_drawn(piece, strokes, limits) }
   claim every index, stroke in strokes {
     every step in 0..stroke.steps() { carriers(result, index, step) == 1 }
   }
@@ -87,6 +94,7 @@ fn all_pieces(strokes: [Stroke], limits: Limits) -> List<Piece> {
 
 // The search only says how to turn and sort the pieces, so no slip in it could lose or repeat one.
 fn routed(pieces: [Piece], glass: Glass) -> List<Piece> {
+  proved require every piece in pieces { piece.run.is_flat() }
   claim every stroke: Int {
     every step: Int {
       carriers(result, stroke, step) == carriers(pieces, stroke, step)
