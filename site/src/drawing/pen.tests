@@ -1,4 +1,4 @@
-import ../rules/helpers { points }
+import ../rules/helpers { gap_in_radii, points }
 
 test "a trembling pointer adds no points" {
   var stroke = List<Point>()
@@ -12,4 +12,11 @@ test "a trembling pointer adds no points" {
 test "a finished stroke keeps its ends, and loses little of a corner" {
   expect finish_stroke(points([(100, 100), (500, 100), (500, 120)]))
     == points([(100, 100), (490, 100), (500, 105), (500, 120)])
+}
+
+// The turn leaves the same point twice, and rounding puts the line's middle a hair before it.
+test "a stroke that goes out and comes back the same way can be bent" {
+  for out in [[(228, 211), (206, 207), (257, 223)], [(213, 216), (226, 225), (343, 348)]] {
+    expect gap_in_radii(finish_stroke(points(out + [out[1], out[0]])), :standard) <= 3.0
+  }
 }

@@ -18,6 +18,9 @@ pub fn respaced(points: [Point], spacing: F64) -> List<Point> {
   var spread: List<Point> = [points[0]], passed = 0.0
   for i in 1..points.size {
     edge = (points[i] - points[i - 1]).length()
+
+    // Rounding can leave the next place a hair before a repeated point, which has no direction.
+    if edge == 0.0 { continue }
     while spread.size < count {
       beyond = length * F64(spread.size) / F64(count) - passed
       if beyond >= edge { break }

@@ -1,3 +1,4 @@
+import random
 import vectors { vec2 }
 import ./helpers { points }
 
@@ -7,6 +8,16 @@ test "respacing spreads points evenly round a corner, and skips repeats" {
 }
 
 expect respaced(points([(5, 5)]), 10.0) == points([(5, 5), (5, 5)])
+
+// Such a line's middle falls on its repeated point, to within rounding.
+test "respacing keeps to a line that stops and retraces itself" (seed: u32) {
+  var rng = random.new(seed)
+  for _ in 0..20 {
+    out = points([(0, 0), (rng.below(30), rng.below(30)), (rng.below(200), rng.below(200))])
+    line = out + out.reversed()
+    expect respaced(line, 4.5).all(point => distance_to(line, point) < 1e-6)
+  }
+}
 
 test "the distance to a line is to its nearest part, which may be an end" {
   line = points([(0, 0), (100, 0)])
