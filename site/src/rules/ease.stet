@@ -7,7 +7,7 @@ import vectors { Vec2 }
 import ./glass { Glass }
 import ./line { length_of, respaced, stays_near, turn_at }
 import ./pose { Point, Pose }
-import ./run { Microns, Run, millimeters }
+import ./run { Microns, Run, millimeters, too_much_glass }
 
 const steps_per_radius = 4
 const radii_per_step = 1.0 / F64(steps_per_radius)
@@ -32,11 +32,19 @@ const longest_lead = 1.4
 // hook of more than two already looks wrong, and measuring only at each step needs some margin.
 const most_drift = 2.0
 
+// The glass needs fewer steps than this to reach a target: 26 make a full circle, and 19 the
+// longest arc from there. So this only makes sure that steering ends.
+const most_steps_per_target = 64
+
 // Glass that lies flat on the face of the sign, in one or more steps of equal length.
 pub type Curve { pub readonly start: Pose, pub readonly run: Run }
-  claim not @run.bends.is_empty() and @run.is_flat()
-  claim every bend in @run.bends { bend.length == step_length(@run.glass) }
-  claim @run.length == @run.bends.size * step_length(@run.glass)
+  claim not @run.bends.is_empty() and is_in_steps(@run)
+
+pub spec fn is_in_steps(run: Run) -> Bool {
+  run.is_flat()
+    and run.length == run.bends.size * step_length(run.glass)
+    and every bend in run.bends { bend.length == step_length(run.glass) }
+}
 
 pub fn step_length(glass: Glass) -> Microns { glass.tightest_radius * 1000 / steps_per_radius }
 
@@ -44,6 +52,8 @@ pub fn step_length(glass: Glass) -> Microns { glass.tightest_radius * 1000 / ste
 pub fn ease(points: [Point], glass: Glass) -> Curve {
   require not points.is_empty()
   claim result.run.glass == glass
+  claim terminates
+  claim never panics except [too_much_glass]
 
   pen = respaced(points, millimeters(step_length(glass)))
   curve = follow(relaxed(pen, glass), glass, short_lead)
@@ -61,6 +71,9 @@ fn Curve.keeps_to(self, pen: [Point]) -> Bool {
 }
 
 fn relaxed(pen: [Point], glass: Glass) -> List<Point> {
+  require pen.size >= 2
+  claim result.size >= 2
+
   spacing = millimeters(step_length(glass))
   var guide: List<Point> = pen
   for _ in 0..most_rounds {
@@ -77,9 +90,12 @@ fn relaxed(pen: [Point], glass: Glass) -> List<Point> {
 
 // The sharpest point of each bend that turns by more than `sharpest` at one point.
 fn tight_tips(guide: [Point], sharpest: F64) -> List<Size> {
+  claim every tip in result { 0 < tip < guide.size - 1 }
+
   var turns = List.filled(guide.size, 0.0), tips = List<Size>()
   for i in 1..guide.size - 1 { turns[i] = turn_at(guide, i).abs() }
-  for i, turn in turns {
+  for i in 1..guide.size - 1 {
+    turn = turns[i]
     if turn <= sharpest { continue }
     nearby = turns[max(i - 3, 0)..min(i + 4, turns.size)]
     if nearby.all(other => other <= turn) { tips.push(i) }
@@ -91,6 +107,9 @@ fn tight_tips(guide: [Point], sharpest: F64) -> List<Size> {
 // Rounding alone would eat a narrow hairpin away, such as the stem of a handwritten i. So its two
 // arms are nudged apart, until there's room to turn between them.
 fn open_hairpin(edit guide: List<Point>, tip: Size, radius: F64) {
+  require 0 < tip < guide.size - 1
+  claim guide.size == old guide.size
+
   reach = min(hairpin_throat, min(tip, guide.size - 1 - tip))
   (before, after) = (guide[tip - reach], guide[tip + reach])
   needed = 2.0 * radius * (F64(reach) / F64(steps_per_radius)).sin()
@@ -119,6 +138,8 @@ fn share_of_nudge(distance: Int) -> F64 {
 // Pulls in each point that turns too sharply. Its neighbors give way a little, which keeps the
 // corner from shrinking as far.
 fn round_corners(edit guide: List<Point>, sharpest: F64) {
+  claim guide.size == old guide.size
+
   for i in 1..guide.size - 1 {
     turn = turn_at(guide, i).abs()
     if turn <= sharpest { continue }
@@ -133,27 +154,29 @@ fn round_corners(edit guide: List<Point>, sharpest: F64) {
 // ahead. That target only moves on once the glass has come near it, so the glass reaches all of the
 // guide and can't be left behind. Even a dot gets one step.
 fn follow(guide: [Point], glass: Glass, lead: F64) -> Curve {
+  require guide.size >= 2
   claim result.run.glass == glass
 
   step = step_length(glass)
   last = guide.size - 1
   opening = guide[1] - guide[0]
   start = Pose.on_face(guide[0], opening.y.atan2(opening.x))
-  var run = Run(glass), pose = start, target = 1
-  loop {
-    invariant run.glass == glass and run.is_flat() and run.length == run.bends.size * step
-    invariant every bend in run.bends { bend.length == step }
+  var run = Run(glass), pose = start
+  for target in 1..guide.size {
+    invariant run.glass == glass and is_in_steps(run) and (target <= last or run.bends.size > 0)
 
-    aim = seen_from(pose, guide[target]) / glass.radius()
-    if target < last and (aim.length() < lead or is_passed(aim)) {
-      target += 1
-      continue
+    for taken in 0..most_steps_per_target {
+      invariant run.glass == glass and is_in_steps(run) and (taken == 0 or run.bends.size > 0)
+
+      aim = seen_from(pose, guide[target]) / glass.radius()
+      if target < last and aim.length() < lead { break }
+      if is_passed(aim) and (target < last or not run.bends.is_empty()) { break }
+      run.steer(step, turn_toward(aim))
+      pose = pose.after(run.bends[run.bends.size - 1..])
     }
-
-    if is_passed(aim) and not run.bends.is_empty() { return Curve { start, run } }
-    run.steer(step, turn_toward(aim))
-    pose = pose.after(run.bends[run.bends.size - 1..])
   }
+
+  Curve { start, run }
 }
 
 // Whether the glass has come level with a point, near enough that it needn't turn back for it. Here

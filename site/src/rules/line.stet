@@ -12,6 +12,9 @@ pub fn length_of(points: [Point]) -> F64 {
 // ends, so it has at least two points.
 pub fn respaced(points: [Point], spacing: F64) -> List<Point> {
   require not points.is_empty()
+  claim result.size >= 2
+  claim identical(result[0], points[0])
+  claim identical(result[result.size - 1], points[points.size - 1])
 
   length = length_of(points)
   count = (length / spacing).round().to_int_clamped(low: 1)
@@ -56,10 +59,16 @@ pub fn stays_near(points: [Point], others: [Point], distance: F64) -> Bool {
 
   var at = 0
   for point in points {
-    first = at
+    invariant 0 <= at < others.size
+
+    var misses = 0
     while (others[at] - point).length() > distance {
-      at = (at + 1) % others.size
-      if at == first { return false }
+      invariant 0 <= at < others.size and 0 <= misses < others.size
+      decreases others.size - misses
+
+      at = if at + 1 == others.size { 0 } else { at + 1 }
+      misses += 1
+      if misses == others.size { return false }
     }
   }
 
@@ -68,6 +77,8 @@ pub fn stays_near(points: [Point], others: [Point], distance: F64) -> Bool {
 
 // The angle by which the line turns at a point that isn't one of its ends. Clockwise is positive.
 pub fn turn_at(points: [Point], index: Size) -> F64 {
+  require 0 < index < points.size - 1
+
   (before, after) = (points[index] - points[index - 1], points[index + 1] - points[index])
 
   // Two evenly spread points only meet where the line doubles straight back between them.

@@ -41,6 +41,8 @@ pub fn Pose.after(self, bends: [Bend]) -> Pose {
 
 // Follows the bends, and returns spots along them from the first to the last.
 pub fn Pose.trace(edit self, bends: [Bend]) -> List<Spot> {
+  claim not result.is_empty()
+
   var spots: List<Spot> = [@at]
   for bend in bends {
     self = @rolled(radians(bend.roll))

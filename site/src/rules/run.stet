@@ -29,8 +29,8 @@ pub fn Run.new(glass: Glass) -> Run { Run { glass } }
 
 // Goes on for `length`, and turns by as much of `radians` as the glass can take in that distance.
 pub fn Run.steer(edit self, length: Microns, radians: F64) {
-  most = length * 1000 / @glass.tightest_radius
-  @add(Bend { length, turn: microradians(radians).clamp(-most, most) })
+  most = (length.checked_mul(1000) else too_much_glass()) / @glass.tightest_radius
+  @add(Bend { length, turn: (radians * 1e6).round().to_int_clamped(-most, most) })
 }
 
 // Turns in as little length as the glass can.
@@ -50,8 +50,11 @@ fn Run.add(edit self, bend: Bend) {
   proved require is_gentle(bend, @glass)
 
   @bends.push(bend)
-  @length += bend.length
+  @length = Microns.of(@length + bend.length) else too_much_glass()
 }
+
+// The sums of lengths have room for thousands of kilometers, and the wall takes 50 m.
+pub fn too_much_glass() -> never { panic("there's too much glass to add up") }
 
 pub fn Run.part(self, from: Size, to: Size) -> Run {
   require from <= to <= @bends.size

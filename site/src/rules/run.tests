@@ -9,6 +9,12 @@ test "steering gives a gentle turn in full, and holds back a sharp one" {
   expect run.length == 27_000
 }
 
+test "steering turns as hard as it can for an angle that's too large to count" {
+  var run = Run(:standard)
+  for angle in [1e300, -F64.infinity()] { run.steer(9000, angle) }
+  expect run.bends.map(bend => bend.turn) == [500_000, -500_000]
+}
+
 test "a curl is as long as that much of the tightest circle" {
   var run = Run(:heavy)
   run.curl(-2_000_000)
