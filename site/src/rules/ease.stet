@@ -5,7 +5,7 @@
 import math { pi }
 import vectors { Vec2 }
 import ./glass { Glass }
-import ./line { length_of, respaced, stays_near, turn_at }
+import ./line { is_within, length_of, respaced, stays_near, stays_within, turn_at }
 import ./pose { Point, Pose }
 import ./run { Microns, Run, millimeters, too_much_glass }
 
@@ -23,14 +23,17 @@ const hairpin_shoulder = 4
 const hairpin_reach = 26
 
 // How far ahead the glass aims, in bend radii. The longest lead is more than 1, or the glass could
-// circle a point forever. It also keeps a new target, which is a step farther on, within √3, and
-// from there even a turn right round stays within 3 of it.
+// circle a point forever. It's also short enough that when the next target is behind, a turn right
+// round stays within 2.87 of either that target or the last.
 const short_lead = 0.375
 const longest_lead = 1.4
 
 // How far relaxing may take the glass from the pen's line, in bend radii. Three are allowed, but a
-// hook of more than two already looks wrong, and measuring only at each step needs some margin.
+// hook of more than two already looks wrong.
 const most_drift = 2.0
+
+// How far any glass may go. It's only measured at each step, so half a step is kept in hand.
+const farthest_drift = 3.0 - radii_per_step / 2.0
 
 // The glass needs fewer steps than this to reach a target: 26 make a full circle, and 19 the
 // longest arc from there. So this only makes sure that steering ends.
@@ -48,26 +51,53 @@ pub spec fn is_in_steps(run: Run) -> Bool {
 
 pub fn step_length(glass: Glass) -> Microns { glass.tightest_radius * 1000 / steps_per_radius }
 
-// The glass stays within three bend radii of the pen's line, and that within three of the glass.
+// Whether the end of each step is within 2⅞ bend radii of a point of the pen's line, and points all
+// along that line are within 2 of the end of a step. Steps are a quarter of a radius long, and the
+// points are about as close, so what lies between them is within three radii too.
+pub spec fn Curve.is_true_to(self, points: [Point]) -> Bool {
+  require not points.is_empty()
+
+  pen = respaced(points, millimeters(step_length(@run.glass)))
+  is_within(@line(), pen, 2.875 * @run.glass.radius())
+    and is_within(pen, @line(), 2.0 * @run.glass.radius())
+}
+
 pub fn ease(points: [Point], glass: Glass) -> Curve {
   require not points.is_empty()
-  claim result.run.glass == glass
+  claim result.run.glass == glass and result.is_true_to(points)
   claim terminates
-  claim never panics except [too_much_glass]
+  claim never panics except [went_astray, too_much_glass]
 
   pen = respaced(points, millimeters(step_length(glass)))
   curve = follow(relaxed(pen, glass), glass, short_lead)
-  if curve.keeps_to(pen) { return curve }
+  if curve.keeps_to(pen, most_drift) {
+    proof stays_within(curve.line(), pen, 2.0 * glass.radius(), 2.875 * glass.radius())
+    return curve
+  }
 
   // The pen's own line still has its corners, so the glass needs all the warning that it can get.
-  follow(pen, glass, longest_lead)
+  direct = follow(pen, glass, longest_lead)
+  if not direct.keeps_to(pen, farthest_drift) { went_astray() }
+  direct
 }
 
-fn Curve.keeps_to(self, pen: [Point]) -> Bool {
+// The comment on `longest_lead` says why no stroke should come to this.
+fn went_astray() -> never { panic("the glass couldn't be kept to the pen's line") }
+
+// Whether the glass stays within `drift` bend radii of the pen's line, and reaches all of it.
+fn Curve.keeps_to(self, pen: [Point], drift: F64) -> Bool {
+  require not pen.is_empty()
+
+  (line, radius) = (@line(), @run.glass.radius())
+  stays_near(line, pen, drift * radius) and stays_near(pen, line, most_drift * radius)
+}
+
+// Where the glass starts, and where it is after each step.
+fn Curve.line(self) -> List<Point> {
+  claim not result.is_empty()
+
   var pose = copy @start
-  line = pose.trace(@run.bends).map(spot => spot.xy())
-  within = most_drift * @run.glass.radius()
-  stays_near(line, pen, within) and stays_near(pen, line, within)
+  pose.trace(@run.bends).map(spot => spot.xy())
 }
 
 fn relaxed(pen: [Point], glass: Glass) -> List<Point> {

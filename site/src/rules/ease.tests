@@ -95,7 +95,46 @@ test "a short, dense zigzag doesn't end in a large hook" {
 
 test "glass isn't kept if it goes too far, or if it stops short" {
   (short, long) = (points([(0, 0), (90, 0)]), points([(0, 0), (135, 0)]))
-  expect ease(long, :standard).keeps_to(respaced(long, 4.5))
-  expect not ease(long, :standard).keeps_to(respaced(short, 4.5))
-  expect not ease(short, :standard).keeps_to(respaced(long, 4.5))
+  expect ease(long, :standard).keeps_to(respaced(long, 4.5), most_drift)
+  expect not ease(long, :standard).keeps_to(respaced(short, 4.5), most_drift)
+  expect not ease(short, :standard).keeps_to(respaced(long, 4.5), most_drift)
+}
+
+test "glass that's steered by a line that isn't made of numbers doesn't pass its measure" {
+  pen = [vec2(0.0, 0.0), vec2(F64.nan(), 0.0)]
+  expect not follow(pen, :standard, longest_lead).keeps_to(pen, farthest_drift)
+}
+
+// A search of seven million strokes took the second try to 2.82 radii at most, as this one does.
+test "steering stays within its measure when it's turned round at the worst moment" {
+  pen = [
+    vec2(48.58007819592639, 54.715153585700115),
+    vec2(56.40223951011153, 34.85905865529649),
+    vec2(39.3137602912429, 41.56443288595208),
+    vec2(20.633221460602638, 58.16648543566223),
+    vec2(43.45266843428804, 35.011145982003086),
+    vec2(46.00693329179486, 18.352805051045028),
+    vec2(56.687507137306156, 3.044311919255846),
+  ]
+  guide = respaced(pen, 4.5)
+  curve = follow(guide, :standard, longest_lead)
+  expect curve.keeps_to(guide, farthest_drift) and not curve.keeps_to(guide, 2.8)
+  expect strays(curve.line(), pen) <= 54.0
+}
+
+// Random strokes seldom come near the limit, so this keeps each nudge that makes a stroke worse.
+test "a search for the worst stroke finds none that the second try would give up on" (seed: u32) {
+  set_time_limit(120s)
+  var rng = random.new(seed), worst = 0.0
+  var pen = List.filled_by(5, _ => vec2(rng.float(), rng.float()) * 70.0)
+  for _ in 0..100 {
+    var nudged = copy pen
+    nudged[rng.below(5)] += vec2(rng.float() - 0.5, rng.float() - 0.5) * 30.0 * rng.float()
+    guide = respaced(nudged, 4.5)
+    curve = follow(guide, :standard, longest_lead)
+    expect curve.keeps_to(guide, farthest_drift)
+    gap = strays(curve.line(), nudged)
+    expect gap <= 54.0
+    if gap >= worst { (pen, worst) = (nudged, gap) }
+  }
 }

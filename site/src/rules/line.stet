@@ -52,23 +52,40 @@ pub fn distance_to(points: [Point], point: Point) -> F64 {
   nearest
 }
 
-// Whether each of the points is within `distance` of one of the others. Each search goes on from
-// where the last one ended, so this is quick for two lines that run side by side.
+// Whether each of the points is within `distance` of one of the others.
+pub spec fn is_within(points: [Point], others: [Point], distance: F64) -> Bool {
+  every point in points {
+    any other in others { (other - point).length() <= distance }
+  }
+}
+
+pub proof fn stays_within(points: [Point], others: [Point], near: F64, far: F64) {
+  require is_within(points, others, near), near <= far
+  claim is_within(points, others, far)
+}
+
+// Each search goes on from where the last one ended, so this is quick for two lines that run side
+// by side. A point that isn't a number is near nothing.
 pub fn stays_near(points: [Point], others: [Point], distance: F64) -> Bool {
   require not others.is_empty()
+  claim result == is_within(points, others, distance)
 
   var at = 0
-  for point in points {
-    invariant 0 <= at < others.size
+  for done, point in points {
+    invariant 0 <= at < others.size and is_within(points[..done], others, distance)
 
-    var misses = 0
-    while (others[at] - point).length() > distance {
-      invariant 0 <= at < others.size and 0 <= misses < others.size
-      decreases others.size - misses
+    first = at
+    while not (others[at] - point).length() <= distance {
+      invariant 0 <= at < others.size
+      invariant every i, other in others {
+        is_tried = if first <= at { first <= i < at } else { first <= i or i < at }
+        if is_tried { not (other - point).length() <= distance }
+      }
+
+      decreases if at < first { first - at } else { first - at + others.size }
 
       at = if at + 1 == others.size { 0 } else { at + 1 }
-      misses += 1
-      if misses == others.size { return false }
+      if at == first { return false }
     }
   }
 

@@ -1,5 +1,6 @@
 import math { pi }
 import vectors { vec2 }
+import ./glass { Glass }
 import ./run { Run, quarter_turn }
 
 fn is_at(pose: Pose, x: F64, y: F64, z: F64) -> Bool { (pose.at - vec3(x, y, z)).length() < 0.01 }
@@ -28,6 +29,15 @@ test "a traced circle keeps its radius, and comes back to its start" {
   expect spots.size > 20
   expect spots.all(spot => (spot - vec3(0.0, 15.0, 0.0)).length().is_near(15.0, 0.01))
   expect is_at(pose, 0.0, 0.0, 0.0)
+}
+
+test "tracing gives a spot after each gentle step" (turns: List<i8>, glass: Glass) {
+  var run = Run(glass)
+  for turn in turns { run.steer(glass.tightest_radius * 250, F64(turn) / 100.0) }
+  start = Pose.on_face(vec2(3.0, 4.0), 1.0)
+  var pose = copy start
+  expect pose.trace(run.bends)
+    == List.filled_by(turns.size + 1, i => start.after(run.bends[..i]).at)
 }
 
 test "a reversed run leads back to where the run began" (turns: List<i8>) {
