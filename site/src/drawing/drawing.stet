@@ -1,10 +1,12 @@
 // What the person has drawn, before any of it is bent.
 import json { Json }
-import ../rules/ease { ease }
+import ../rules/color { Color }
+import ../rules/ease { ease, went_astray }
 import ../rules/glass { Glass }
 import ../rules/line { distance_to, respaced }
 import ../rules/piece { Stroke }
 import ../rules/pose { Point }
+import ../rules/run { too_much_glass }
 import ./shape { Line, Shape }
 
 // These keep the page quick. The ink is in millimeters.
@@ -24,11 +26,39 @@ pub fn Drawing.is_too_full(self) -> Bool {
     or @shapes.sum(shape => shape.ink()) > most_ink
 }
 
+// Each of the pen's lines, with the color of the shape that it's in.
+spec fn colored_lines(shapes: [Shape]) -> [(Color, Line)] {
+  shapes.flat_map(shape => shape.lines.map(line => (shape.color, line)))
+}
+
+// Whether there's one stroke for each line, which has that line's color and keeps to it.
+spec fn are_bent_from(strokes: [Stroke], lines: [(Color, Line)]) -> Bool {
+  strokes.size == lines.size and every i, (color, line) in lines {
+    strokes[i].color == color and strokes[i].curve.is_true_to(line)
+  }
+}
+
 pub fn Drawing.eased(self, glass: Glass) -> List<Stroke> {
-  @shapes.flat_map(shape => shape.lines.map(line => Stroke {
-    color: shape.color,
-    curve: ease(line, glass),
-  }))
+  claim are_bent_from(result, colored_lines(@shapes))
+  claim every stroke in result { stroke.curve.run.glass == glass }
+  claim terminates
+  claim never panics except [went_astray, too_much_glass]
+
+  var strokes = List<Stroke>()
+  for done, shape in @shapes {
+    invariant are_bent_from(strokes, colored_lines(@shapes[..done]))
+
+    strokes.append(strokes_of(shape, glass))
+  }
+
+  strokes
+}
+
+fn strokes_of(shape: Shape, glass: Glass) -> List<Stroke> {
+  claim are_bent_from(result, shape.lines.map(line => (shape.color, line)))
+  claim every stroke in result { stroke.curve.run.glass == glass }
+
+  shape.lines.map(line => Stroke { color: shape.color, curve: ease(line, glass) })
 }
 
 // The index of the nearest shape that's within reach. A later one wins a tie, as it's on top.

@@ -4,9 +4,10 @@ import ../rules/helpers { gap_in_radii, points }
 import ./examples { Example }
 import ./helpers as writing { joined_up }
 import ./lettering { write }
+import ./pen { extend_stroke, finish_stroke }
 import ./placing { find_room }
 import ./stamps { Stamp }
-import ./wall { Area }
+import ./wall { Area, on_wall }
 
 fn shape(lines: [List<(Int, Int)>]) -> Shape {
   Shape { color: :red, lines: lines.map(line => Line(points(line))) }
@@ -59,6 +60,22 @@ test "a drawing is too full with one stroke or one meter too many" {
   expect Drawing { shapes: List.filled(151, dot) }.is_too_full()
   expect not Drawing { shapes: List.filled(50, meter) }.is_too_full()
   expect Drawing { shapes: List.filled(51, meter) }.is_too_full()
+}
+
+test "each line is eased to a stroke in its shape's color, even a dot or a repeat" {
+  (dot, dash) = ([(50, 50)], [(100, 100), (190, 100)])
+  drawing = Drawing { shapes: [shape([dash, dot]), Shape { ..shape([dash]), color: :blue }] }
+  expect drawing.eased(:standard).map(stroke => (stroke.color, Int(stroke.steps())))
+    == [(:red, 20), (:red, 1), (:blue, 20)]
+}
+
+// With so few places to go, the pointer keeps stopping, doubling back and running off the wall.
+test "the glass keeps to a pointer that goes over the same places" (seed: u32, glass: Glass) {
+  var rng = random.new(seed), pointer = List<Point>()
+  places = points(List.filled_by(4, _ => (rng.below(200), rng.below(200))))
+  for _ in 0..=rng.below(5) { extend_stroke(edit pointer, on_wall(places[rng.below(4)])) }
+  for place in pointer.reversed() { extend_stroke(edit pointer, place) }
+  expect gap_in_radii(finish_stroke(pointer), glass) <= 3.0
 }
 
 test "the glass keeps to joined-up writing of any size" (seed: u32, glass: Glass) {

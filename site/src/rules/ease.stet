@@ -55,6 +55,8 @@ pub fn step_length(glass: Glass) -> Microns { glass.tightest_radius * 1000 / ste
 // along that line are within 2 of the end of a step. Steps are a quarter of a radius long, and the
 // points are about as close, so what lies between them is within three radii too.
 pub spec fn Curve.is_true_to(self, points: [Point]) -> Bool {
+  opaque
+
   require not points.is_empty()
 
   pen = respaced(points, millimeters(step_length(@run.glass)))
@@ -82,7 +84,7 @@ pub fn ease(points: [Point], glass: Glass) -> Curve {
 }
 
 // The comment on `longest_lead` says why no stroke should come to this.
-fn went_astray() -> never { panic("the glass couldn't be kept to the pen's line") }
+pub fn went_astray() -> never { panic("the glass couldn't be kept to the pen's line") }
 
 // Whether the glass stays within `drift` bend radii of the pen's line, and reaches all of it.
 fn Curve.keeps_to(self, pen: [Point], drift: F64) -> Bool {
