@@ -5,7 +5,7 @@ import ./color { Color }
 import ./glass { Glass }
 import ./limits { Limits }
 import ./piece { Piece, Span, Stroke, pieces_of }
-import ./tour { Stop, short_tour }
+import ./tour { Stop, same_stops_cover, short_tour }
 import ./tube { Tube, tubes_along }
 
 // How many of the pieces carry this step of this stroke.
@@ -105,8 +105,13 @@ fn routed(pieces: [Piece], glass: Glass) -> List<Piece> {
     any given in pieces { piece.is_like(given) }
   }
 
+  claim never panics
+
   var places = Map<Span, Size>(), backward = Set<Span>()
-  for place, stop in short_tour(stops_for(pieces, glass), glass) {
+  tour = tour_of(pieces, glass)
+  for place, stop in tour {
+    invariant every passed in tour[..place] { places.has(pieces[passed.index].span) }
+
     places[pieces[stop.index].span] = place
     if stop.is_reversed { backward.add(pieces[stop.index].span) }
   }
@@ -115,7 +120,28 @@ fn routed(pieces: [Piece], glass: Glass) -> List<Piece> {
   turned.sorted_by(piece => places.get(piece.span) else panic("the tour left out a piece"))
 }
 
+fn tour_of(pieces: [Piece], glass: Glass) -> List<Stop> {
+  claim every stop in result { stop.index < pieces.size }
+  claim every index in 0..pieces.size {
+    any stop in result { stop.index == index }
+  }
+
+  stops = stops_for(pieces, glass)
+  tour = short_tour(stops, glass)
+  proof same_stops_cover(tour, stops)
+  proof same_stops_cover(stops, tour)
+  prove every index in 0..pieces.size {
+    any stop in tour { stop.index == index }
+  } by {
+    prove stops[index].index == index
+  }
+
+  tour
+}
+
 fn stops_for(pieces: [Piece], glass: Glass) -> List<Stop> {
+  claim result.size == pieces.size and every i, stop in result { stop.index == i }
+
   List.filled_by(pieces.size, index => Stop {
     index,
     entry: foot_before(pieces[index].start.pose, glass),

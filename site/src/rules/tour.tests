@@ -54,3 +54,13 @@ test "tours of six strokes are within a twentieth of the best, and nearly always
 
   expect misses <= 2
 }
+
+test "the search settles on a full wall's strokes, well before it runs out of rounds" {
+  set_time_limit(120s)
+  var rng = random.new(7), rounds = 0
+  var tour = stops_of(
+    List.filled_by(150, _ => (rng.below(1600), rng.below(900), rng.below(1600), rng.below(900)))
+  )
+  while improve_once(edit tour, :slim) { rounds += 1 }
+  expect 1 < rounds < most_rounds / 10
+}
