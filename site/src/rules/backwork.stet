@@ -5,7 +5,7 @@ import math { pi, tau }
 import vectors { Vec3, vec3 }
 import ./glass { Glass }
 import ./pose { Point, Pose }
-import ./run { Microns, Run, curl_length, microns, microradians, quarter_turn }
+import ./run { Microns, Microradians, Run, curl_length, microns, microradians, quarter_turn }
 
 // The sign stands this many bend radii out from the wall, which clears the deepest link.
 const radii_to_wall = 4
@@ -63,17 +63,23 @@ pub fn link(end: Pose, start: Pose, glass: Glass) -> Run {
 
   across = foot_before(start, glass) - foot_after(end, glass)
   bearing = across.y.atan2(across.x)
-  flare = microradians(flare_for(across.length(), glass))
+  flare = microradians(flare_for(across.length(), glass)) else link_is_lost()
   var run = Run(glass)
-  run.roll(microradians((bearing - end.bearing() - pi).floor_mod(tau)))
+  run.roll(roll_by(bearing - end.bearing() - pi))
   run.curl(-flare)
   run.curl(quarter_turn + flare)
-  run.go_straight(microns(straight_for(across.length(), glass)))
+  run.go_straight(microns(straight_for(across.length(), glass)) else link_is_lost())
   run.curl(quarter_turn + flare)
   run.curl(-flare)
-  run.roll(microradians((bearing + pi - start.bearing()).floor_mod(tau)))
+  run.roll(roll_by(bearing + pi - start.bearing()))
   run
 }
+
+fn roll_by(angle: F64) -> Microradians { microradians(angle.floor_mod(tau)) else link_is_lost() }
+
+// This takes a tip whose place or direction isn't a number. The prover can't follow sines and
+// arctangents, so it can't rule that out.
+pub fn link_is_lost() -> never { panic("a link's angles and length have to be numbers") }
 
 // The length of a link whose feet are `distance` apart, in millimeters, without making it.
 pub fn link_length(distance: F64, glass: Glass) -> F64 {

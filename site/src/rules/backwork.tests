@@ -1,5 +1,5 @@
 import vectors { vec2 }
-import ./helpers { is_same_pose, tightest_radius }
+import ./helpers { is_same_pose, points, tightest_radius }
 import ./run { millimeters }
 
 fn pose(x: i8, y: i8, bearing: i8) -> Pose {
@@ -24,6 +24,27 @@ test "a link stays behind the face, and lands on the next stroke" (
   distance = (foot_before(start, glass) - foot_after(end, glass)).length()
   expect millimeters(made.length).is_near(link_length(distance, glass), 0.01)
 }
+
+// The proofs leave open whether a link's figures are numbers, so this tries the odd distances and
+// the angles at which a roll wraps round.
+test "a link lands from any distance, however its ends are squared up" {
+  for glass in Glass.all {
+    radius = glass.radius()
+    for distance in [0.0, 1e-300, 1e-9, 2.0 * radius - 1e-14, 2.0 * radius, 1900.0] {
+      for quarters in 0..64 {
+        (leaving, across, arriving) =
+          (facing(quarters), facing(quarters / 4), facing(quarters / 16))
+        end = Pose.on_face(-leaving * radius, leaving.y.atan2(leaving.x))
+        start = Pose.on_face(across * distance + arriving * radius, arriving.y.atan2(arriving.x))
+        bends =
+          diving_elbow(glass).bends + link(end, start, glass).bends + rising_elbow(glass).bends
+        expect is_same_pose(end.after(bends), start)
+      }
+    }
+  }
+}
+
+fn facing(quarters: Int) -> Point { points([(1, 0), (0, 1), (-1, 0), (0, -1)])[quarters % 4] }
 
 test "a link whose feet are in the same place is a keyhole" {
   made = link(pose(0, 0, 0), pose(36, 0, 0), :standard)

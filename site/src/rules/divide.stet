@@ -1,5 +1,5 @@
 // Chooses the links at which to divide a chain of pieces that's too long for one tube.
-import ./run { Microns }
+import ./run { Microns, joined }
 
 // The lengths of some pieces, and of the link after each but the last. `room` is what a tube holds.
 pub data Chain { pieces: List<Microns>, links: List<Microns>, room: Microns }
@@ -30,7 +30,7 @@ pub spec fn Chain.is_best_divided_by(self, bounds: [Size], count: Int) -> Bool {
 }
 
 // A way to divide the start of the chain, and how much glass it takes.
-type Plan { bounds: List<Size>, glass: Int }
+type Plan { bounds: List<Size>, glass: Microns }
 
 // Makes as few tubes as it can. Of the ways to do that, it takes the one that needs the least
 // glass, since the link at a division is never made.
@@ -58,16 +58,16 @@ fn next_plan(chain: Chain, plans: [Plan]) -> Plan {
   claim chain.is_best_divided_by(result.bounds, plans.size)
 
   to = plans.size
-  var best = to - 1, length = Int(chain.pieces[to - 1])
-  var least_glass = plans[best].glass + length
+  var best = to - 1, length = chain.pieces[to - 1]
+  var least_glass = joined(plans[best].glass, length)
   for from in reverse 0..to - 1 {
     invariant length == chain.length(from, to) and chain.fits(best, to)
     invariant every other in from..to {
       if chain.fits(other, to) { plans[best].bounds.size <= plans[other].bounds.size }
     }
 
-    length += chain.pieces[from] + chain.links[from]
-    glass = plans[from].glass + length
+    length = joined(length, joined(chain.pieces[from], chain.links[from]))
+    glass = joined(plans[from].glass, length)
     is_better = (plans[from].bounds.size, glass) < (plans[best].bounds.size, least_glass)
     if length <= chain.room and is_better { (best, least_glass) = (from, glass) }
   }

@@ -62,3 +62,11 @@ fn places_along(start: Pose, run: Run) -> List<Pose> {
   for bend in run.bends { places.push(places[places.size - 1].after([bend])) }
   places
 }
+
+test "a stroke that's just too long for the shortest tube leaves glass on both sides of its cut" {
+  for (glass, steps) in [(Glass.fine, 164), (:slim, 124), (:standard, 97), (:heavy, 60)] {
+    curve = ease(points([(0, 0), (steps * glass.tightest_radius / 4, 0)]), glass)
+    pieces = pieces_of(Stroke { color: :red, curve }, 0, Limits { glass, length: 600 })
+    expect pieces.map(piece => Int(piece.run.bends.size)) == [(steps + 1) / 2 - 6, steps / 2 - 6]
+  }
+}

@@ -7,6 +7,10 @@ pub type Microns = Size
 pub type Microradians = Int
 
 pub const quarter_turn = 1_570_796
+const full_turn = 6_283_185
+
+// An angle of up to two turns either way, which is more than any one bend needs.
+pub type Turn = Microradians where -2 * full_turn <= it <= 2 * full_turn
 
 // The glass is first rolled about its own axis, and then follows an arc that turns it by `turn`.
 pub data Bend { length: Microns, turn: Microradians = 0, roll: Microradians = 0 }
@@ -34,11 +38,9 @@ pub fn Run.steer(edit self, length: Microns, radians: F64) {
 }
 
 // Turns in as little length as the glass can.
-pub fn Run.curl(edit self, turn: Microradians) {
-  @add(Bend { length: curl_length(@glass, turn), turn })
-}
+pub fn Run.curl(edit self, turn: Turn) { @add(Bend { length: curl_length(@glass, turn), turn }) }
 
-pub fn curl_length(glass: Glass, turn: Microradians) -> Microns {
+pub fn curl_length(glass: Glass, turn: Turn) -> Microns {
   (turn.abs() * glass.tightest_radius).ceil_div(1000)
 }
 
@@ -50,10 +52,14 @@ fn Run.add(edit self, bend: Bend) {
   proved require is_gentle(bend, @glass)
 
   @bends.push(bend)
-  @length = Microns.of(@length + bend.length) else too_much_glass()
+  @length = joined(@length, bend.length)
 }
 
-// The sums of lengths have room for thousands of kilometers, and the wall takes 50 m.
+pub fn joined(length: Microns, more: Microns) -> Microns {
+  Microns.of(length + more) else too_much_glass()
+}
+
+// The sums of lengths have room for millions of kilometers, and the wall takes 50 m.
 pub fn too_much_glass() -> never { panic("there's too much glass to add up") }
 
 pub fn Run.part(self, from: Size, to: Size) -> Run {
@@ -88,14 +94,18 @@ pub fn Run.reversed(self) -> Run {
   Run { glass: @glass, bends, length: @length }
 }
 
-pub fn microns(millimeters: F64) -> Microns {
-  (millimeters * 1000.0).round().to_int() else panic("a length has to be a number")
+// This is none if it's negative, too large or not a number.
+pub fn microns(millimeters: F64) -> Microns? {
+  Microns.of(try (millimeters * 1000.0).round().to_int())
 }
 
 pub fn millimeters(length: Microns) -> F64 { F64(length) / 1000.0 }
 
-pub fn microradians(radians: F64) -> Microradians {
-  (radians * 1e6).round().to_int() else panic("an angle has to be a number")
+// This is none if it's more than a full turn, or not a number.
+pub fn microradians(radians: F64) -> Microradians? {
+  claim if result is some(angle) { -full_turn <= angle <= full_turn }
+
+  (radians * 1e6).round().to_int(low: -full_turn, high: full_turn)
 }
 
 pub fn radians(angle: Microradians) -> F64 { F64(angle) / 1e6 }

@@ -1,10 +1,11 @@
 // Makes a whole sign from its strokes. The brief's rules about strokes are claimed here, and those
 // about a single tube are in tube.stet.
-import ./backwork { foot_after, foot_before }
+import ./backwork { foot_after, foot_before, link_is_lost }
 import ./color { Color }
 import ./glass { Glass }
 import ./limits { Limits }
 import ./piece { Piece, Span, Stroke, pieces_of }
+import ./run { too_much_glass }
 import ./tour { Stop, same_stops_cover, short_tour }
 import ./tube { Tube, tubes_along }
 
@@ -39,6 +40,9 @@ pub fn make_tubes(strokes: [Stroke], limits: Limits) -> List<Tube> {
   // a tube isn't cut.
   claim every piece in result.flat_map(tube => tube.pieces) { belongs(piece, strokes, limits) }
   claim every tube in result { tube.limits == limits }
+
+  claim terminates
+  claim never panics except [link_is_lost, too_much_glass]
 
   pieces = all_pieces(strokes, limits)
   var tubes = List<Tube>()
