@@ -16,7 +16,25 @@ pub type Tube {
   claim @pieces.size == @links.size + 1
   claim every piece in @pieces { piece.color == @color and piece.run.glass == @limits.glass }
   claim every run in @links { run.glass == @limits.glass }
-  claim @pieces.sum(piece => piece.length()) + @links.sum(run => run.length) <= @limits.room()
+  claim are_linked(@pieces, @links, @limits)
+  claim length_of_tube(@pieces, @links, @limits) <= @limits.length * 1000
+
+// Whether each link was made to go from the end of its piece to the start of the next.
+spec fn are_linked(pieces: [Piece], links: [Run], limits: Limits) -> Bool {
+  pieces.size == links.size + 1
+    and every i, run in links { is_link(run, pieces[i], pieces[i + 1], limits) }
+}
+
+spec fn is_link(run: Run, before: Piece, after: Piece, limits: Limits) -> Bool {
+  link(before.end.pose, after.start.pose, limits.glass) returns _
+    and identical(run, link(before.end.pose, after.start.pose, limits.glass))
+}
+
+spec fn length_of_tube(pieces: [Piece], links: [Run], limits: Limits) -> Int {
+  pieces.sum(piece => piece.length())
+    + links.sum(run => run.length)
+    + 2 * electrode_length(limits.glass)
+}
 
 pub type Finish = lit | painted | electrode
 
@@ -51,6 +69,9 @@ pub fn tubes_along(route: [Piece], color: Color, limits: Limits) -> List<Tube> {
 }
 
 fn links_along(route: [Piece], limits: Limits) -> List<Run> {
+  require not route.is_empty()
+  claim are_linked(route, result, limits)
+
   List.filled_by(
     route.size - 1,
     i => link(route[i].end.pose, route[i + 1].start.pose, limits.glass),
@@ -80,6 +101,15 @@ pub fn Tube.sections(self) -> List<Section> {
   }
 
   claim result.sum(section => section.run.length) <= @limits.length * 1000
+  claim result.sum(section => section.run.length) == length_of_tube(@pieces, @links, @limits)
+
+  // Each piece is lit and has an elbow at each tip, which is dark unless it's at a cut. The link
+  // that follows is dark.
+  claim result.size == 4 * @pieces.size + 1
+  claim every i, piece in @pieces { shows(result[4 * i + 1..4 * i + 4], piece) }
+  claim every i, run in @links { result[4 * i + 4] == Section { finish: :painted, run } }
+
+  claim never panics
 
   end = Section { finish: :electrode, run: electrode(@limits.glass) }
   var middle = sections_of(@pieces[0])
@@ -91,6 +121,12 @@ pub fn Tube.sections(self) -> List<Section> {
     invariant middle.sum(section => section.run.length)
       == @pieces[..i + 1].sum(piece => piece.length()) + @links[..i].sum(other => other.length)
 
+    invariant middle.size == 4 * i + 3
+    invariant every k in 0..i + 1 { shows(middle[4 * k..4 * k + 3], @pieces[k]) }
+    invariant every k in 0..i {
+      middle[4 * k + 3] == Section { finish: :painted, run: @links[k] }
+    }
+
     middle.push(Section { finish: :painted, run })
     middle.append(sections_of(@pieces[i + 1]))
   }
@@ -98,7 +134,18 @@ pub fn Tube.sections(self) -> List<Section> {
   [end] + middle + [end]
 }
 
+spec fn shows(sections: [Section], piece: Piece) -> Bool {
+  sections.size == 3
+    and sections[0].run == rising_elbow(piece.run.glass)
+    and (sections[0].finish is :lit) == piece.start.is_cut
+    and sections[1].run == piece.run
+    and sections[1].finish is :lit
+    and sections[2].run == diving_elbow(piece.run.glass)
+    and (sections[2].finish is :lit) == piece.end.is_cut
+}
+
 fn sections_of(piece: Piece) -> List<Section> {
+  claim shows(result, piece)
   claim result.size > 0 and result.sum(section => section.run.length) == piece.length()
   claim every section in result {
     section.finish is not :electrode and section.run.glass == piece.run.glass
