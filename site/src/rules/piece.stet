@@ -1,6 +1,6 @@
 // A piece is what a tube carries of a stroke. That's the whole stroke, unless no tube could be that
 // long. Then there's no hidden link to divide it at, so it's cut where it shows.
-import ./backwork { elbow_length }
+import ./backwork { elbow_length, electrode_length }
 import ./color { Color }
 import ./ease { Curve, step_length }
 import ./limits { Limits }
@@ -14,8 +14,10 @@ pub data Stroke { color: Color, curve: Curve }
 
 pub fn Stroke.steps(self) -> Size { @curve.run.bends.size }
 
+// Whether it could be a tube by itself, with an elbow and an electrode at each end.
 pub spec fn Stroke.fits(self, limits: Limits) -> Bool {
-  @curve.run.length + 2 * elbow_length(limits.glass) <= limits.room()
+  ends = 2 * (elbow_length(limits.glass) + electrode_length(limits.glass))
+  @curve.run.length + ends <= limits.length * 1000
 }
 
 // Some of the steps of the stroke that has this index.

@@ -7,7 +7,7 @@ import ./limits { Limits }
 import ./piece { Piece, Span, Stroke, pieces_of }
 import ./run { too_much_glass }
 import ./tour { Stop, same_stops_cover, short_tour }
-import ./tube { Tube, tubes_along }
+import ./tube { Tube, are_fewest, tubes_along }
 
 // How many of the pieces carry this step of this stroke.
 pub spec fn carriers(pieces: [Piece], stroke: Int, step: Int) -> Int {
@@ -41,6 +41,11 @@ pub fn make_tubes(strokes: [Stroke], limits: Limits) -> List<Tube> {
   claim every piece in result.flat_map(tube => tube.pieces) { belongs(piece, strokes, limits) }
   claim every tube in result { tube.limits == limits }
 
+  // A tube is only divided if it has to be: no other choice of links would make fewer of its color.
+  claim every color: Color {
+    are_fewest(result.filter(tube => tube.color == color), limits)
+  }
+
   claim terminates
   claim never panics except [link_is_lost, too_much_glass]
 
@@ -54,8 +59,21 @@ pub fn make_tubes(strokes: [Stroke], limits: Limits) -> List<Tube> {
       }
     }
 
+    invariant every tube in tubes { Int(tube.color) < done }
+    invariant every other: Color {
+      are_fewest(tubes.filter(tube => tube.color == other), limits)
+    }
+
     route = route_for(color, pieces, strokes, limits)
-    tubes.append(tubes_along(route, color, limits))
+    made = tubes_along(route, color, limits)
+    prove every other: Color {
+      identical(
+        (tubes + made).filter(tube => tube.color == other),
+        if other == color { made } else { tubes.filter(tube => tube.color == other) },
+      )
+    }
+
+    tubes.append(made)
   }
 
   tubes

@@ -42,6 +42,15 @@ test "a tube that's a millimeter too long is divided at its link, and not in a s
   expect strokes_in(make_tubes(strokes, Limits { length: 1241 })) == [[0], [1]]
 }
 
+test "tubes aren't divided while their links would fit" {
+  strokes = List.filled_by(6, row => bar(0, row * 100, 450))
+
+  // One bar and its elbows take 506.55 mm, a link 120.55 mm and the electrodes 108 mm.
+  for (length, count) in [(1241, 6), (1242, 3), (1868, 3), (1869, 2), (3750, 2), (3751, 1)] {
+    expect make_tubes(strokes, Limits { length: LengthLimit(length) }).size == count
+  }
+}
+
 test "only a stroke that's too long by itself is cut" {
   tubes = make_tubes([bar(0, 0, 1350), bar(0, 700, 810)], Limits { length: 1000 })
   expect strokes_in(tubes) == [[0], [0], [1]]

@@ -40,29 +40,45 @@ pub type Finish = lit | painted | electrode
 
 pub data Section { finish: Finish, run: Run }
 
+// Whether no fewer tubes could carry the same pieces in the same order, within these limits.
+pub spec fn are_fewest(tubes: [Tube], limits: Limits) -> Bool {
+  every others: List<Tube> {
+    if carry(others, tubes.flat_map(tube => tube.pieces), limits) { tubes.size <= others.size }
+  }
+}
+
+spec fn carry(tubes: [Tube], route: [Piece], limits: Limits) -> Bool {
+  identical(tubes.flat_map(tube => tube.pieces), route)
+    and every tube in tubes { tube.limits == limits }
+}
+
 // Links the pieces in the order given, and divides them into as few tubes as that order allows.
 pub fn tubes_along(route: [Piece], color: Color, limits: Limits) -> List<Tube> {
   proved require every piece in route { piece.color == color and piece.fits(limits) }
   claim identical(result.flat_map(tube => tube.pieces), route)
   claim every tube in result { tube.limits == limits }
 
-  // A tube is only divided if it has to be: no other choice of links would make fewer.
-  claim every other: List<Size> {
-    if not route.is_empty()
-        and chain_of(route, links_along(route, limits), limits).is_divided_by(other, route.size) {
-      result.size <= other.size - 1
-    }
-  }
+  claim every tube in result { tube.color == color }
+  claim are_fewest(result, limits)
 
   if route.is_empty() { return [] }
   links = links_along(route, limits)
-  bounds = divide(chain_of(route, links, limits))
+  chain = chain_of(route, links, limits)
+  bounds = divide(chain)
   var tubes = List<Tube>()
   for i in 1..bounds.size {
     invariant identical(tubes.flat_map(tube => tube.pieces), route[..bounds[i - 1]])
 
     (from, to) = (bounds[i - 1], bounds[i])
     tubes.push(Tube { limits, color, pieces: route[from..to], links: links[from..to - 1] })
+  }
+
+  prove every others: List<Tube> {
+    if carry(others, route, limits) { tubes.size <= others.size }
+  } by {
+    if others.size < tubes.size {
+      tubes_divide(others, route, links, chain, limits, route.size)
+    }
   }
 
   tubes
@@ -79,11 +95,72 @@ fn links_along(route: [Piece], limits: Limits) -> List<Run> {
 }
 
 fn chain_of(route: [Piece], links: [Run], limits: Limits) -> Chain {
+  claim measures(result, route, links, limits)
+
   Chain {
     pieces: route.map(piece => Microns(piece.length())),
     links: links.map(run => run.length),
     room: limits.room(),
   }
+}
+
+spec fn measures(chain: Chain, route: [Piece], links: [Run], limits: Limits) -> Bool {
+  chain.pieces.size == route.size
+    and chain.links.size == links.size
+    and chain.room == limits.length * 1000 - 2 * electrode_length(limits.glass)
+    and (every i, piece in route { chain.pieces[i] == piece.length() })
+    and every i, run in links { chain.links[i] == run.length }
+}
+
+// Any tubes that carry the start of a route give a way to divide that much of its chain.
+proof fn tubes_divide(
+  tubes: [Tube],
+  route: [Piece],
+  links: [Run],
+  chain: Chain,
+  limits: Limits,
+  count: Size,
+) {
+  require are_linked(route, links, limits), measures(chain, route, links, limits)
+  require count <= route.size, carry(tubes, route[..count], limits), tubes.size < route.size
+  claim any bounds: List<Size> {
+    bounds.size == tubes.size + 1 and chain.is_divided_by(bounds, count)
+  }
+
+  decreases tubes.size
+
+  if tubes.size == 0 {
+    prove chain.is_divided_by([0], count)
+  } else {
+    last = tubes[tubes.size - 1]
+    from = count - last.pieces.size
+    prove identical(
+      route[..count],
+      tubes[..tubes.size - 1].flat_map(tube => tube.pieces) + last.pieces,
+    )
+    prove identical(last.pieces, route[from..count])
+    tube_fits(last, route, links, chain, from, count)
+    tubes_divide(tubes[..tubes.size - 1], route, links, chain, limits, from)
+    prove every bounds: List<Size> {
+      if bounds.size == tubes.size and chain.is_divided_by(bounds, from) {
+        chain.is_divided_by(bounds + [count], count)
+      }
+    }
+  }
+}
+
+proof fn tube_fits(tube: Tube, route: [Piece], links: [Run], chain: Chain, from: Int, to: Int) {
+  require are_linked(route, links, tube.limits), measures(chain, route, links, tube.limits)
+  require 0 <= from < to <= route.size, identical(tube.pieces, route[from..to])
+  claim chain.fits(from, to)
+
+  prove every i, run in tube.links { run.length == links[from + i].length } by {
+    prove is_link(run, route[from + i], route[from + i + 1], tube.limits)
+    prove is_link(links[from + i], route[from + i], route[from + i + 1], tube.limits)
+  }
+
+  prove chain.links[from..to - 1] == tube.links.map(run => run.length)
+  prove chain.pieces[from..to].sum() == tube.pieces.sum(piece => piece.length())
 }
 
 // Where the first of the sections begins.
