@@ -18,6 +18,17 @@ pub data Part {
 pub Part is fields.Fields
 
 pub fn parts_list(tubes: [Tube]) -> List<Part> {
+  claim result.size == tubes.size
+  claim every i, part in result {
+    part.number == i + 1
+      and part.color == tubes[i].color
+      and part.strokes + part.cut_strokes == tubes[i].pieces.size
+      and part.lit + part.unlit == part.length
+      and (part.length * 10_000 - tubes[i].length()).abs() <= 5000
+  }
+
+  claim never panics
+
   List.filled_by(tubes.size, index => {
     tube = tubes[index]
     cut_strokes = tube.pieces.count(piece => piece.start.is_cut or piece.end.is_cut)

@@ -19,6 +19,12 @@ test "a long stroke is cut into even pieces" {
   expect spans(1800) == [(0, 134), (134, 267), (267, 400)]
 }
 
+test "a stroke is cut into as few pieces as fit, which differ by a step at most" (length: u16) {
+  sizes = spans(Int(length % 6000)).map(((from, to)) => to - from)
+  expect sizes.size == sizes.sum().ceil_div(185)
+  expect sizes.all(size => sizes.all(other => size - other <= 1))
+}
+
 test "the two sides of a cut leave room for each other's glass" {
   [left, right] = pieces_of(bar(0, 0, 900), 0, meter) else panic("there should be two")
   expect not left.start.is_cut and left.end.is_cut and right.start.is_cut and not right.end.is_cut

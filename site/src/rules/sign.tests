@@ -1,10 +1,11 @@
-import ./backwork { wall_depth }
+import ./backwork { link, wall_depth }
 import ./ease { ease }
 import ./helpers { bar, points, tightest_radius }
 import ./limits { LengthLimit }
 import ./line { distance_to }
 import ./pose { Spot }
 import ./run { millimeters }
+import ./tour { tour_length }
 
 fn strokes_in(tubes: [Tube]) -> List<List<Int>> {
   tubes.map(tube => tube.pieces.map(piece => Int(piece.span.stroke)).sorted()).sorted()
@@ -34,6 +35,23 @@ test "strokes that were drawn out of order are linked to their neighbors" {
   tubes = make_tubes([bar(400, 0, 90), bar(0, 0, 90), bar(600, 0, 90), bar(200, 0, 90)], Limits {})
   order = tubes[0].pieces.map(piece => Int(piece.span.stroke))
   expect order == [1, 3, 0, 2] or order == [2, 0, 3, 1]
+}
+
+test "the pieces are put in the order and direction that the search chose" (
+  bars: [(u8, u8, i8); 6],
+) {
+  strokes = bars.map(((x, y, length)) => bar(Int(x) * 3, Int(y) * 3, Int(length)))
+  pieces = all_pieces(strokes, Limits {})
+  stops = stops_for(pieces, :standard)
+  length = linked_length(routed(pieces, :standard))
+  expect length.is_near(tour_length(short_tour(stops, :standard), :standard), 0.1)
+  expect length <= linked_length(pieces) + 0.1
+}
+
+fn linked_length(route: [Piece]) -> F64 {
+  List
+    .filled_by(route.size - 1, i => link(route[i].end.pose, route[i + 1].start.pose, :standard))
+    .sum(run => millimeters(run.length))
 }
 
 test "a tube that's a millimeter too long is divided at its link, and not in a stroke" {

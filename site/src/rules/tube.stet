@@ -240,8 +240,15 @@ fn elbow_finish(tip: Tip) -> Finish {
   if tip.is_cut { :lit } else { :painted }
 }
 
-pub fn Tube.length(self) -> Microns { @sections().sum(section => section.run.length) }
+pub fn Tube.length(self) -> Microns {
+  claim result == length_of_tube(@pieces, @links, @limits)
+  claim never panics
+
+  @sections().sum(section => section.run.length)
+}
 
 pub fn Tube.lit_length(self) -> Microns {
+  claim result <= @length()
+
   @sections().filter(section => section.finish is :lit).sum(section => section.run.length)
 }

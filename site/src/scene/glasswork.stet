@@ -15,6 +15,10 @@ pub data Stretch { finish: Finish, spots: List<Spot> }
 pub data TracedTube { key id: Text, number: Int, color: Color, stretches: List<Stretch> }
 
 pub fn trace_tubes(tubes: [Tube]) -> List<TracedTube> {
+  claim result.size == tubes.size
+  claim every i, traced in result { traced.number == i + 1 and traced.color == tubes[i].color }
+  claim never panics
+
   List.filled_by(tubes.size, index => {
     tube = tubes[index]
     place = tubes[..index].count(other => other.color == tube.color)

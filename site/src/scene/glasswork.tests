@@ -1,0 +1,102 @@
+import random
+import ../drawing/drawing { Drawing }
+import ../drawing/shape { Line, Shape }
+import ../rules/backwork { wall_depth }
+import ../rules/glass { Glass }
+import ../rules/helpers { points, tightest_radius, zigzag }
+import ../rules/limits { Limits }
+import ../rules/line { distance_to, respaced }
+import ../rules/sign { make_tubes }
+
+// Strokes of three corners, none of which is longer than 430 mm.
+fn scattered(seed: u32, count: Size, colors: Int) -> Drawing {
+  var rng = random.new(seed)
+  Drawing {
+    shapes: List.filled_by(count, _ => {
+      (x, y) = (30 + rng.below(1380), 30 + rng.below(680))
+      corners = List.filled_by(3, _ => (x + rng.below(150), y + rng.below(150)))
+      Shape { color: Color.all[rng.below(colors)], lines: [Line(points(corners))] }
+    }),
+  }
+}
+
+fn lit_lines(tubes: [TracedTube]) -> List<(Color, List<Point>)> {
+  tubes.flat_map(tube => {
+    tube.stretches
+      .filter(stretch => stretch.finish is :lit)
+      .map(stretch => (tube.color, stretch.spots.map(spot => spot.xy())))
+  })
+}
+
+// Measures what's drawn against the rules, from its spots alone.
+fn check_tube(tube: TracedTube, limits: Limits) {
+  var whole: List<Spot> = [tube.stretches[0].spots[0]]
+  for i, stretch in tube.stretches {
+    expect (stretch.finish is :electrode) == (i == 0 or i == tube.stretches.size - 1)
+    expect stretch.spots[0] == whole[whole.size - 1]
+    expect stretch.spots.all(spot => spot.z > -0.1)
+    whole.extend(stretch.spots[1..])
+  }
+
+  for end in [whole[0], whole[whole.size - 1]] {
+    expect end.z.is_near(wall_depth(limits.glass), 0.1)
+  }
+
+  expect tightest_radius(whole) >= limits.glass.radius() - 0.01
+  expect List.filled_by(whole.size - 1, i => (whole[i + 1] - whole[i]).length()).sum()
+    <= F64(limits.length)
+}
+
+// A tube is traced in one go from its first electrode, so a slip in any link moves all that
+// follows.
+fn check_sign(drawing: Drawing, limits: Limits) {
+  strokes = drawing.eased(limits.glass)
+  tubes = trace_tubes(make_tubes(strokes, limits))
+  for tube in tubes { check_tube(tube, limits) }
+
+  var unmatched = lit_lines(tubes)
+  for stroke in strokes {
+    var pose = copy stroke.curve.start
+    line = pose.trace(stroke.curve.run.bends).map(spot => spot.xy())
+    found = unmatched.find_where(((color, lit)) => {
+      color == stroke.color and (is_same_line(lit, line) or is_same_line(lit.reversed(), line))
+    })
+
+    unmatched.remove(found else panic("a stroke isn't lit"))
+  }
+
+  expect unmatched.is_empty()
+}
+
+fn is_same_line(line: [Point], other: [Point]) -> Bool {
+  line.size == other.size
+    and List.filled_by(line.size, i => (line[i] - other[i]).length()).all(gap => gap < 0.1)
+}
+
+test "each stroke is lit once, in its color and its place, and nothing else is" (
+  seed: u32,
+  glass: Glass,
+  length: u16,
+) {
+  check_sign(scattered(seed, 8, 2), Limits { glass, length: 1000 + Int(length % 3001) })
+}
+
+test "that's still so on a full wall of one color" {
+  set_time_limit(120s)
+  drawing = scattered(7, 150, 1)
+  expect not drawing.is_too_full()
+  check_sign(drawing, Limits { glass: :fine, length: 4000 })
+}
+
+test "one stroke that takes nearly all of the ink is lit all along, in tubes that keep the rules" {
+  set_time_limit(120s)
+  pen = points(zigzag(98, 14, 500))
+  drawing = Drawing { shapes: [Shape { color: :red, lines: [Line(pen)] }] }
+  expect drawing.shapes[0].ink() > 48_000.0 and not drawing.is_too_full()
+  limits = Limits { glass: :heavy, length: 600 }
+  tubes = trace_tubes(make_tubes(drawing.eased(:heavy), limits))
+  for tube in tubes { check_tube(tube, limits) }
+  lit = lit_lines(tubes).flat_map(it => it.1)
+  expect lit.all(point => distance_to(pen, point) <= 75.0)
+  expect respaced(pen, 50.0).all(point => lit.any(other => (other - point).length() <= 75.0))
+}
