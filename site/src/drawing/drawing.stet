@@ -45,12 +45,7 @@ pub fn Drawing.eased(self, glass: Glass) -> List<Stroke> {
   claim never panics except [went_astray, too_much_glass]
 
   var strokes = List<Stroke>()
-  for done, shape in @shapes {
-    invariant are_bent_from(strokes, colored_lines(@shapes[..done]))
-
-    strokes.append(strokes_of(shape, glass))
-  }
-
+  for shape in @shapes { strokes.append(strokes_of(shape, glass)) }
   strokes
 }
 

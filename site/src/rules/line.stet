@@ -71,12 +71,10 @@ pub fn stays_near(points: [Point], others: [Point], distance: F64) -> Bool {
   claim result == is_within(points, others, distance)
 
   var at = 0
-  for done, point in points {
-    invariant 0 <= at < others.size and is_within(points[..done], others, distance)
-
+  for point in points {
     first = at
     while not (others[at] - point).length() <= distance {
-      invariant 0 <= at < others.size
+      // None of those from `first` round to `at` is near enough.
       invariant every i, other in others {
         is_tried = if first <= at { first <= i < at } else { first <= i or i < at }
         if is_tried { not (other - point).length() <= distance }

@@ -32,6 +32,7 @@ pub type Run {
 pub fn Run.new(glass: Glass) -> Run { Run { glass } }
 
 // Goes on for `length`, and turns by as much of `radians` as the glass can take in that distance.
+// An angle that isn't a number gives the hardest turn, so the caller has to measure where that led.
 pub fn Run.steer(edit self, length: Microns, radians: F64) {
   most = (length.checked_mul(1000) else too_much_glass()) / @glass.tightest_radius
   @add(Bend { length, turn: (radians * 1e6).round().to_int_clamped(-most, most) })

@@ -60,12 +60,11 @@ pub fn make_tubes(strokes: [Stroke], limits: Limits) -> List<Tube> {
     }
 
     invariant every tube in tubes { Int(tube.color) < done }
-    invariant every other: Color {
-      are_fewest(tubes.filter(tube => tube.color == other), limits)
-    }
 
     route = route_for(color, pieces, strokes, limits)
     made = tubes_along(route, color, limits)
+
+    // The new tubes are all there are of their color, and the other colors keep theirs.
     prove every other: Color {
       identical(
         (tubes + made).filter(tube => tube.color == other),
@@ -142,6 +141,7 @@ fn routed(pieces: [Piece], glass: Glass) -> List<Piece> {
   turned.sorted_by(piece => places.get(piece.span) else panic("the tour left out a piece"))
 }
 
+// Each stop in the tour is a piece, and each piece has a stop.
 fn tour_of(pieces: [Piece], glass: Glass) -> List<Stop> {
   claim every stop in result { stop.index < pieces.size }
   claim every index in 0..pieces.size {
@@ -151,13 +151,6 @@ fn tour_of(pieces: [Piece], glass: Glass) -> List<Stop> {
   stops = stops_for(pieces, glass)
   tour = short_tour(stops, glass)
   proof same_stops_cover(tour, stops)
-  proof same_stops_cover(stops, tour)
-  prove every index in 0..pieces.size {
-    any stop in tour { stop.index == index }
-  } by {
-    prove stops[index].index == index
-  }
-
   tour
 }
 

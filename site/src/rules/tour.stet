@@ -40,9 +40,7 @@ pub proof fn same_stops_cover(tour: [Stop], other: [Stop]) {
   require has_same_stops(tour, other)
   claim is_covered_by(tour, other)
 
-  prove every stop in tour { visits(other, stop.index) > 0 } by {
-    prove visits(tour, stop.index) > 0
-  }
+  prove every stop in tour { visits(other, stop.index) > 0 }
 }
 
 // The result's links are never longer than they'd be in the order given.
@@ -54,8 +52,6 @@ pub fn short_tour(stops: [Stop], glass: Glass) -> List<Stop> {
   var best = improved(stops, glass)
   if stops.size < 3 { return best }
   for first in 0..min(stops.size, restart_budget / stops.size + 1) {
-    invariant has_same_stops(best, stops)
-
     tour = improved(nearest_first(stops, first, glass), glass)
     if tour_length(tour, glass) < tour_length(best, glass) - least_saving { best = tour }
   }
@@ -120,8 +116,6 @@ fn improved(stops: [Stop], glass: Glass) -> List<Stop> {
 
   var tour: List<Stop> = stops
   for _ in 0..most_rounds {
-    invariant has_same_stops(tour, stops)
-
     if not improve_once(edit tour, glass) { break }
   }
 
@@ -137,8 +131,6 @@ fn improve_once(edit tour: List<Stop>, glass: Glass) -> Bool {
     invariant has_same_stops(tour, old tour)
 
     for to in from + 1..=tour.size {
-      invariant has_same_stops(tour, old tour)
-
       if reverse_if_shorter(edit tour, from, to, glass) { has_changed = true }
       if to - from <= longest_move and move_if_shorter(edit tour, from, to, glass) {
         has_changed = true

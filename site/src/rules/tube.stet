@@ -6,6 +6,8 @@ import ./piece { Piece, Tip }
 import ./pose { Pose }
 import ./run { Microns, Run, is_gentle }
 
+part proofs/tube
+
 // Pieces of one color, with a link from each to the next.
 pub type Tube {
   pub readonly limits: Limits,
@@ -56,9 +58,7 @@ spec fn carry(tubes: [Tube], route: [Piece], limits: Limits) -> Bool {
 pub fn tubes_along(route: [Piece], color: Color, limits: Limits) -> List<Tube> {
   proved require every piece in route { piece.color == color and piece.fits(limits) }
   claim identical(result.flat_map(tube => tube.pieces), route)
-  claim every tube in result { tube.limits == limits }
-
-  claim every tube in result { tube.color == color }
+  claim every tube in result { tube.limits == limits and tube.color == color }
   claim are_fewest(result, limits)
 
   if route.is_empty() { return [] }
@@ -73,6 +73,7 @@ pub fn tubes_along(route: [Piece], color: Color, limits: Limits) -> List<Tube> {
     tubes.push(Tube { limits, color, pieces: route[from..to], links: links[from..to - 1] })
   }
 
+  // Any fewer tubes would give a better division of the chain than the best.
   prove every others: List<Tube> {
     if carry(others, route, limits) { tubes.size <= others.size }
   } by {
@@ -102,65 +103,6 @@ fn chain_of(route: [Piece], links: [Run], limits: Limits) -> Chain {
     links: links.map(run => run.length),
     room: limits.room(),
   }
-}
-
-spec fn measures(chain: Chain, route: [Piece], links: [Run], limits: Limits) -> Bool {
-  chain.pieces.size == route.size
-    and chain.links.size == links.size
-    and chain.room == limits.length * 1000 - 2 * electrode_length(limits.glass)
-    and (every i, piece in route { chain.pieces[i] == piece.length() })
-    and every i, run in links { chain.links[i] == run.length }
-}
-
-// Any tubes that carry the start of a route give a way to divide that much of its chain.
-proof fn tubes_divide(
-  tubes: [Tube],
-  route: [Piece],
-  links: [Run],
-  chain: Chain,
-  limits: Limits,
-  count: Size,
-) {
-  require are_linked(route, links, limits), measures(chain, route, links, limits)
-  require count <= route.size, carry(tubes, route[..count], limits), tubes.size < route.size
-  claim any bounds: List<Size> {
-    bounds.size == tubes.size + 1 and chain.is_divided_by(bounds, count)
-  }
-
-  decreases tubes.size
-
-  if tubes.size == 0 {
-    prove chain.is_divided_by([0], count)
-  } else {
-    last = tubes[tubes.size - 1]
-    from = count - last.pieces.size
-    prove identical(
-      route[..count],
-      tubes[..tubes.size - 1].flat_map(tube => tube.pieces) + last.pieces,
-    )
-    prove identical(last.pieces, route[from..count])
-    tube_fits(last, route, links, chain, from, count)
-    tubes_divide(tubes[..tubes.size - 1], route, links, chain, limits, from)
-    prove every bounds: List<Size> {
-      if bounds.size == tubes.size and chain.is_divided_by(bounds, from) {
-        chain.is_divided_by(bounds + [count], count)
-      }
-    }
-  }
-}
-
-proof fn tube_fits(tube: Tube, route: [Piece], links: [Run], chain: Chain, from: Int, to: Int) {
-  require are_linked(route, links, tube.limits), measures(chain, route, links, tube.limits)
-  require 0 <= from < to <= route.size, identical(tube.pieces, route[from..to])
-  claim chain.fits(from, to)
-
-  prove every i, run in tube.links { run.length == links[from + i].length } by {
-    prove is_link(run, route[from + i], route[from + i + 1], tube.limits)
-    prove is_link(links[from + i], route[from + i], route[from + i + 1], tube.limits)
-  }
-
-  prove chain.links[from..to - 1] == tube.links.map(run => run.length)
-  prove chain.pieces[from..to].sum() == tube.pieces.sum(piece => piece.length())
 }
 
 // Where the first of the sections begins.

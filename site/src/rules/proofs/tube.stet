@@ -1,0 +1,55 @@
+// Why the best division of a chain gives the fewest tubes: any other tubes would divide it too.
+part of tube
+
+// Whether the chain has the lengths of these pieces and links, and all the room that a tube does.
+spec fn measures(chain: Chain, route: [Piece], links: [Run], limits: Limits) -> Bool {
+  chain.pieces.size == route.size
+    and chain.links.size == links.size
+    and chain.room == limits.length * 1000 - 2 * electrode_length(limits.glass)
+    and (every i, piece in route { chain.pieces[i] == piece.length() })
+    and every i, run in links { chain.links[i] == run.length }
+}
+
+// Any tubes that carry the start of a route give a way to divide that much of its chain.
+proof fn tubes_divide(
+  tubes: [Tube],
+  route: [Piece],
+  links: [Run],
+  chain: Chain,
+  limits: Limits,
+  count: Size,
+) {
+  require are_linked(route, links, limits), measures(chain, route, links, limits)
+  require count <= route.size, carry(tubes, route[..count], limits), tubes.size < route.size
+  claim any bounds: List<Size> {
+    bounds.size == tubes.size + 1 and chain.is_divided_by(bounds, count)
+  }
+
+  decreases tubes.size
+
+  if tubes.size == 0 {
+    prove chain.is_divided_by([0], count)
+  } else {
+    last = tubes[tubes.size - 1]
+    from = count - last.pieces.size
+    prove identical(
+      route[..count],
+      tubes[..tubes.size - 1].flat_map(tube => tube.pieces) + last.pieces,
+    )
+    tube_fits(last, route, links, chain, from, count)
+    tubes_divide(tubes[..tubes.size - 1], route, links, chain, limits, from)
+    prove every bounds: List<Size> {
+      if bounds.size == tubes.size and chain.is_divided_by(bounds, from) {
+        chain.is_divided_by(bounds + [count], count)
+      }
+    }
+  }
+}
+
+proof fn tube_fits(tube: Tube, route: [Piece], links: [Run], chain: Chain, from: Int, to: Int) {
+  require are_linked(route, links, tube.limits), measures(chain, route, links, tube.limits)
+  require 0 <= from < to <= route.size, identical(tube.pieces, route[from..to])
+  claim chain.fits(from, to)
+
+  prove chain.links[from..to - 1] == tube.links.map(run => run.length)
+}
