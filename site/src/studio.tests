@@ -1,6 +1,7 @@
 import test_tabs { BrowserTab, open_tab }
 import vectors { vec2 }
 import ./drawing/helpers as writing { joined_up }
+import ./drawing/pen { finish_stroke }
 import ./drawing/shape { Line }
 import ./helpers { drag, lit_tubes, open_empty_wall, parts_of }
 import ./rules/helpers as rules { points, strays, zigzag }
@@ -52,6 +53,11 @@ test "a small word in joined-up writing is lit from end to end" {
   (small, larger) = (joined_up("minimum", 0.35), joined_up("minimum", 0.5))
   expect gap(opened(small, :slim), small) <= 45.0
   expect gap(opened(larger, :standard), larger) <= 54.0
+}
+
+test "a stroke that was saved lights up, though it comes back exactly the way it went" {
+  line = finish_stroke(points([(213, 216), (226, 225), (343, 348), (226, 225), (213, 216)]))
+  expect gap(opened(line, :standard), line) <= 54.0
 }
 
 test "a corner that has room is just rounded" {
