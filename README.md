@@ -17,23 +17,33 @@ It's written in Stet, whose pages are experimental. It has only been tried in Ch
 
 ## The rules
 
-These are proved for any strokes, glass and limit, in site/src/rules. The proofs are about the tubes that are returned, and don't show that the code can't panic.
+These are proved for any drawing, glass and limit. The claims are in site/src/rules, and on `Drawing.eased`.
 
-- **Every stroke belongs to exactly one tube,** whole and in its own color. The one exception is a stroke that's too long for any tube. That's cut into pieces, and each part of it is in exactly one tube.
-- **Every tube has one color and two ends.** It's one chain of glass, with an electrode at each end and nowhere else.
+- **Each line that you draw becomes one stroke,** in its color.
+- **Every stroke belongs to exactly one tube,** whole and in its own color. The tube has the stroke's own bends, from the stroke's own start, or the same backward from its end. The one exception is a stroke that's too long for any tube. That's cut into pieces, each of which is in exactly one tube. They have all of its bends, but for a bend radius and a half on each side of a cut, which makes room for the elbows.
+- **Every tube has one color and two ends.** It's one chain of glass, with an electrode at each end and nowhere else. Its strokes are lit and its links are painted out. So are its elbows, except at a cut.
 - **No bend is tighter than the glass allows.** That includes the links and the elbows behind the sign. A tube is kept as a list of arcs, each of which goes on from the last, so it can't have a corner.
-- **No tube is longer than the limit,** counting its links and electrodes.
-- **A tube is divided at a hidden link when possible.** A stroke that fits in a tube is never cut. Once a color's strokes are in order, no other choice of links would give fewer tubes.
+- **No tube is longer than the limit,** counting its links and electrodes. The length that's worked out for the list is that one, to the nearest centimeter.
+- **A tube is divided at a hidden link when possible.** A stroke that fits in a tube is never cut. No fewer tubes could carry a color's strokes in the order and directions that were chosen, with links of this shape.
+- **Bending a sign always ends.** It can only panic in three places: if a stroke's glass fails the measure below, if a link's angles or length aren't numbers within range, or if the lengths add up to millions of kilometers. Tracing the tubes and working out their list can't panic.
+
+The proofs stop at arcs, and at the points where they start. The prover can't follow sines, so where the arcs lead is only tested, and so is that the first two of those panics never happen. A panic there would leave the wall blank.
+
+This is checked on every call.
+
+- **The glass stays within three bend radii of what you drew, and reaches all of it.** That's 36, 45, 54 and 75 mm for glass of 8, 10, 12 and 15 mm. Seen from the front, no point of a stroke's lit glass is farther than that from its pen line, and no point of the line is farther from the glass. A stroke that has to be cut is measured before the cut.
+  - The glass and the line are compared about every quarter of a radius, with a margin for what lies between. It's proved that no glass is used unless it has passed, and that the comparison misses none of those points. Finding the points is only tested.
+  - That every stroke does pass is only tested, on zigzags, scribbles, retraced lines and joined-up words, and by a search for the worst. The measure allows 2.875 radii, and the worst that was found is 2.82.
 
 These are only tested.
 
-- **The glass stays within three bend radii of what you drew, and reaches all of it.** That's 36, 45, 54 and 75 mm for glass of 8, 10, 12 and 15 mm. Seen from the front, no point of a stroke's lit glass is farther than that from its pen line, and no point of the line is farther from the glass. A stroke that has to be cut is measured before the cut. The tests try zigzags, scribbles and joined-up words of many sizes.
 - The examples, pictures and typed words stay within about one bend radius.
-- Each link lands on the next stroke.
-- The arcs are traced and drawn where they should be. A test measures the bends of the traced glass again.
+- Each link lands on the next stroke, and stays behind the face.
+- The arcs are traced and drawn where they should be. Tests measure the traced glass against the rules again, up to a full wall.
 - The links are short. The search is never worse than the order of drawing, and on six strokes it nearly always finds the best order, but it may miss that.
 - Of the divisions that give the fewest tubes, the one with the least glass is chosen.
-- Everything on the page: its tools, undo, saving, figures and views.
+- A stroke that's too long is cut into even pieces, and as few as would fit before room is made for the elbows.
+- Everything on the page: its tools, undo, saving, figures and views, and that it passes your drawing, glass and limit to the rules.
 
 ## Writing that's too tight
 
