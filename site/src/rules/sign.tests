@@ -74,6 +74,12 @@ test "only a stroke that's too long by itself is cut" {
   expect strokes_in(tubes) == [[0], [0], [1]]
 }
 
+// Each half has 423 mm of the stroke, and 165 mm of elbows and electrodes.
+test "a stroke that two tubes can hold is cut only once" {
+  tubes = make_tubes([bar(0, 0, 900)], Limits { length: 600 })
+  expect tubes.map(tube => Int(tube.length())) == [587_550, 587_550]
+}
+
 // This follows each tube from one electrode to the other, as the page does to draw it.
 test "traced tubes are gentle, end on the wall, and light up just their strokes" (
   pens: [([(u8, u8); 3], Bool); 4],
