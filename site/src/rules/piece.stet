@@ -20,6 +20,13 @@ pub spec fn Stroke.fits(self, limits: Limits) -> Bool {
   @curve.run.length + ends <= limits.length * 1000
 }
 
+// Whether this many tubes have room for all the steps that the cuts between them would leave.
+spec fn Stroke.fits_in(self, tubes: Int, limits: Limits) -> Bool {
+  ends = 2 * (elbow_length(limits.glass) + electrode_length(limits.glass))
+  steps_per_tube = (limits.length * 1000 - ends) / step_length(limits.glass)
+  @steps() - (tubes - 1) * 2 * setback <= tubes * steps_per_tube
+}
+
 // Some of the steps of the stroke that has this index.
 pub data Span { stroke: Size, from: Size, to: Size }
 
@@ -93,6 +100,9 @@ pub fn pieces_of(stroke: Stroke, index: Size, limits: Limits) -> List<Piece> {
   claim every step in 0..stroke.steps() {
     result.count(piece => piece.span.covers(index, step)) == 1
   }
+
+  // Every cut shows, so there's never one more than there has to be.
+  claim every fewer in 1..result.size { not stroke.fits_in(fewer, limits) }
 
   most = (limits.room() - 2 * elbow_length(limits.glass)) / step_length(limits.glass)
   var pieces = List<Piece>(), from = 0
