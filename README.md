@@ -24,7 +24,7 @@ These are proved for any drawing, glass and limit. The claims are in site/src/ru
 - **Every tube has one color and two ends.** It's one chain of glass, with an electrode at each end and nowhere else. Its strokes are lit and its links are painted out. So are its elbows, except at a cut.
 - **No bend is tighter than the glass allows.** That includes the links and the elbows behind the sign. A tube is kept as a list of arcs, each of which goes on from the last, so it can't have a corner.
 - **No tube is longer than the limit,** counting its links and electrodes. The length that's worked out for the list is that one, to the nearest centimeter.
-- **A tube is divided at a hidden link when possible.** A stroke that fits in a tube is never cut. No fewer tubes could carry a color's strokes in the order and directions that were chosen, with links of this shape.
+- **A tube is divided at a hidden link when possible.** A stroke that fits in a tube is never cut, and `pieces_of`, which does all the cutting, cuts a longer one into as few pieces as tubes could hold. No fewer tubes could carry a color's strokes in the order and directions that were chosen, with links of this shape.
 - **Bending a sign always ends.** It can only panic in three places: if a stroke's glass fails the measure below, if a link's angles or length aren't numbers within range, or if the lengths add up to millions of kilometers. Tracing the tubes and working out their list can't panic.
 
 The proofs stop at arcs, and at the points where they start. The prover can't follow sines, so where the arcs lead is only tested, and so is that the first two of those panics never happen. A panic there would leave the wall blank.
@@ -42,7 +42,7 @@ These are only tested.
 - The arcs are traced and drawn where they should be. Tests measure the traced glass against the rules again, up to a full wall.
 - The links are short. The search is never worse than the order of drawing, and on six strokes it nearly always finds the best order, but it may miss that.
 - Of the divisions that give the fewest tubes, the one with the least glass is chosen.
-- A stroke that's too long is cut into even pieces, and as few as would fit before room is made for the elbows.
+- The pieces of a stroke that's cut are even.
 - Everything on the page: its tools, undo, saving, figures and views, and that it passes your drawing, glass and limit to the rules.
 
 ## Writing that's too tight

@@ -105,11 +105,20 @@ pub fn pieces_of(stroke: Stroke, index: Size, limits: Limits) -> List<Piece> {
   claim every fewer in 1..result.size { not stroke.fits_in(fewer, limits) }
 
   most = (limits.room() - 2 * elbow_length(limits.glass)) / step_length(limits.glass)
+  shares = shares_of(stroke.steps(), most)
   var pieces = List<Piece>(), from = 0
-  while from < stroke.steps() {
-    invariant 0 <= from <= stroke.steps()
-      and (from == 0 or from == stroke.steps() or not stroke.fits(limits))
-    invariant from == 0 or from == stroke.steps() or stroke.steps() - from > 2 * setback
+  for done, share in shares {
+    invariant from
+      == if done == 0 {
+        0
+      } else if done == shares.size {
+        stroke.steps()
+      } else {
+        stroke.steps() - shares[done..].sum() - (2 * (shares.size - done) - 1) * setback
+      }
+
+    invariant done == 0 or from > 0
+    invariant pieces.size == done
     invariant every piece in pieces {
       piece.span.stroke == index and piece.is_from(stroke, limits) and piece.fits(limits)
     }
@@ -118,7 +127,7 @@ pub fn pieces_of(stroke: Stroke, index: Size, limits: Limits) -> List<Piece> {
       pieces.count(piece => piece.span.covers(index, step)) == if step < from { 1 } else { 0 }
     }
 
-    to = from + even_share(stroke.steps() - from, most)
+    to = from + setback_if(done > 0) + share + setback_if(done < shares.size - 1)
     pieces.push(piece_at(stroke, Span { stroke: index, from, to }))
     from = to
   }
@@ -126,28 +135,42 @@ pub fn pieces_of(stroke: Stroke, index: Size, limits: Limits) -> List<Piece> {
   pieces
 }
 
-// The size of the largest share, if `total` is split evenly in as few shares as `most` allows.
-fn even_share(total: Size, most: Size) -> Size {
-  require total > 0, most > 0
-  claim 0 < result <= min(total, most)
-  claim if total <= most { result == total }
+fn setback_if(is_cut: Bool) -> Size {
+  if is_cut { setback } else { 0 }
+}
 
-  // Neither this share nor what's left is a scrap.
-  claim if total > most { 2 * result >= most and 2 * (total - result + 1) >= most }
+// How many of a stroke's steps each piece keeps, if a tube has room for `most`.
+fn shares_of(steps: Size, most: Size) -> List<Size> {
+  require steps > 0, most > 4 * setback
+  claim result.size > 0 and result.sum() == steps - (result.size - 1) * 2 * setback
+  claim every share in result { 0 < share <= most }
+  claim every fewer in 1..result.size { steps - (fewer - 1) * 2 * setback > fewer * most }
+  claim if steps <= most { result.size == 1 }
 
-  total.ceil_div(total.ceil_div(most))
+  // There's one cut fewer than there are pieces, and each leaves out two setbacks.
+  count = (steps + 2 * setback).ceil_div(most + 2 * setback)
+  var shares = List<Size>(), left = steps - (count - 1) * 2 * setback
+  for done in 0..count {
+    invariant count - done <= left <= (count - done) * most
+    invariant shares.size == done and shares.sum() + left == steps - (count - 1) * 2 * setback
+
+    share = left.ceil_div(count - done)
+    shares.push(share)
+    left -= share
+  }
+
+  shares
 }
 
 fn piece_at(stroke: Stroke, span: Span) -> Piece {
-  proved require span.from < span.to <= stroke.steps()
-  proved require span.to - span.from == stroke.steps() or span.to - span.from > 2 * setback
+  spec kept = span.to - span.from - setback_if(span.from > 0) - setback_if(span.to < stroke.steps())
+  proved require span.to <= stroke.steps() and kept > 0
   claim result.span == span and result.lies_along(stroke)
   claim result.run.glass == stroke.curve.run.glass
-  claim result.run.length <= (span.to - span.from) * step_length(result.run.glass)
+  claim result.run.length == kept * step_length(result.run.glass)
 
   (starts_at_cut, ends_at_cut) = (span.from > 0, span.to < stroke.steps())
-  from = if starts_at_cut { span.from + setback } else { span.from }
-  to = if ends_at_cut { span.to - setback } else { span.to }
+  (from, to) = (span.from + setback_if(starts_at_cut), span.to - setback_if(ends_at_cut))
   run = stroke.curve.run.part(from, to)
   pose = stroke.curve.start.after(stroke.curve.run.bends[..from])
   start = Tip { pose, is_cut: starts_at_cut }

@@ -15,13 +15,22 @@ test "a stroke is whole up to the last step that fits" {
   expect spans(837) == [(0, 93), (93, 186)]
 }
 
+// The middle piece gives up six steps at each end, so the three keep 126, 125 and 125.
 test "a long stroke is cut into even pieces" {
-  expect spans(1800) == [(0, 134), (134, 267), (267, 400)]
+  expect spans(1800) == [(0, 132), (132, 269), (269, 400)]
+}
+
+test "a stroke is cut only once up to the last step that two tubes hold" {
+  expect spans(1719) == [(0, 191), (191, 382)]
+  expect spans(1723).size == 3
 }
 
 test "a stroke is cut into as few pieces as fit, which differ by a step at most" (length: u16) {
-  sizes = spans(Int(length % 6000)).map(((from, to)) => to - from)
-  expect sizes.size == sizes.sum().ceil_div(185)
+  stroke = bar(0, 0, Int(length % 6000))
+  sizes = pieces_of(stroke, 0, meter).map(piece => Int(piece.run.bends.size))
+
+  // The first tube takes 185 steps. Each one after it takes as many, and its cut leaves out 12.
+  expect sizes.size == 1 + max(stroke.steps() - 185, 0).ceil_div(197)
   expect sizes.all(size => sizes.all(other => size - other <= 1))
 }
 
