@@ -69,6 +69,14 @@ test "tubes aren't divided while their links would fit" {
   }
 }
 
+// As one chain, the top two would be linked at their left ends, to come out beside the third.
+test "a tube's strokes are linked at their nearest ends, whatever is in the next tube" {
+  strokes = [bar(0, 0, 450), bar(180, 100, 270), bar(810, 100, 900)]
+  tubes = make_tubes(strokes, Limits { length: 1300 })
+  expect strokes_in(tubes) == [[0, 1], [2]]
+  expect tubes.flat_map(tube => tube.links).map(run => Int(run.length)) == [120_550]
+}
+
 test "only a stroke that's too long by itself is cut" {
   tubes = make_tubes([bar(0, 0, 1350), bar(0, 700, 810)], Limits { length: 1000 })
   expect strokes_in(tubes) == [[0], [0], [1]]
