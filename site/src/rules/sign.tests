@@ -1,3 +1,4 @@
+import random
 import ./backwork { link, wall_depth }
 import ./ease { ease }
 import ./helpers { bar, points, tightest_radius }
@@ -46,6 +47,20 @@ test "the pieces are put in the order and direction that the search chose" (
   length = linked_length(routed(pieces, :standard))
   expect length.is_near(tour_length(short_tour(stops, :standard), :standard), 0.1)
   expect length <= linked_length(pieces) + 0.1
+}
+
+test "turning part of a tube round wouldn't shorten its links" (seed: u32, length: LengthLimit) {
+  var rng = random.new(seed)
+  strokes = List.filled_by(12, _ => bar(rng.below(600), rng.below(600), rng.below(600) - 300))
+  for tube in make_tubes(strokes, Limits { length }) {
+    (pieces, made) = (tube.pieces, tube.links.sum(run => millimeters(run.length)))
+    for to in 1..=pieces.size {
+      for from in 0..to {
+        turned = pieces[from..to].reversed().map(piece => piece.reversed())
+        expect made <= linked_length(pieces[..from] + turned + pieces[to..]) + 0.1
+      }
+    }
+  }
 }
 
 fn linked_length(route: [Piece]) -> F64 {
