@@ -40,7 +40,7 @@ These are only tested.
 - The examples, pictures and typed words stay within about one bend radius.
 - Each link lands on the next stroke, and stays behind the face.
 - The arcs are traced and drawn where they should be. Tests measure the traced glass against the rules again, up to a full wall.
-- The links are short. The search is never worse than the order of drawing, and on six strokes it nearly always finds the best order, but it may miss that.
+- The links are short. A search orders all of a color's strokes, and then each tube's by themselves. It's never worse than the order that it starts from, and on six strokes it nearly always finds the best order, but it may miss that.
 - Of the divisions that give the fewest tubes, the one with the least glass is chosen.
 - The pieces of a stroke that's cut are even.
 - Everything on the page: its tools, undo, saving, figures and views, and that it passes your drawing, glass and limit to the rules.

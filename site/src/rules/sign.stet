@@ -9,9 +9,20 @@ import ./run { too_much_glass }
 import ./tour { Stop, same_stops_cover, short_tour }
 import ./tube { Tube, are_fewest, tubes_along }
 
+// The tubes settle in a few rounds of routing. This only makes sure that it ends.
+const most_rounds = 20
+
 // How many of the pieces carry this step of this stroke.
 pub spec fn carriers(pieces: [Piece], stroke: Int, step: Int) -> Int {
   pieces.count(piece => piece.span.covers(stroke, step))
+}
+
+spec fn carry_the_same(pieces: [Piece], others: [Piece]) -> Bool {
+  every stroke: Int {
+    every step: Int {
+      carriers(pieces, stroke, step) == carriers(others, stroke, step)
+    }
+  }
 }
 
 // Whether the piece is from one of the strokes, as that was drawn, and is short enough for a tube.
@@ -89,7 +100,59 @@ fn route_for(color: Color, pieces: [Piece], strokes: [Stroke], limits: Limits) -
     }
   }
 
-  routed(pieces.filter(piece => piece.color == color), limits.glass)
+  first = routed(pieces.filter(piece => piece.color == color), limits.glass)
+  var route = copy first
+  for _ in 0..most_rounds {
+    invariant every piece in route {
+      piece.color == color and piece.fits(limits) and piece.run.is_flat()
+    }
+
+    invariant every piece in route { belongs(piece, strokes, limits) }
+    invariant carry_the_same(route, first)
+
+    // Shorter links may allow a better division, whose tubes then have to be routed in their turn.
+    next = routed_by_tube(tubes_along(route, color, limits), limits.glass)
+    if next == route { break }
+    prove every piece in next { belongs(piece, strokes, limits) } by {
+      prove every given in route {
+        if piece.is_like(given) { belongs(piece, strokes, limits) }
+      } by {
+        if piece.is_like(given) { still_belongs(piece, given, strokes, limits) }
+      }
+    }
+
+    route = next
+  }
+
+  route
+}
+
+proof fn still_belongs(piece: Piece, given: Piece, strokes: [Stroke], limits: Limits) {
+  require piece.is_like(given), belongs(given, strokes, limits)
+  claim belongs(piece, strokes, limits)
+
+  prove every drawn: Piece {
+    if given.is_like(drawn) { piece.is_like(drawn) }
+  }
+}
+
+// The link at a division is never made, so it should have no say in how either tube is routed.
+fn routed_by_tube(tubes: [Tube], glass: Glass) -> List<Piece> {
+  spec pieces = tubes.flat_map(tube => tube.pieces)
+  proved require every piece in pieces { piece.run.is_flat() }
+  claim carry_the_same(result, pieces)
+  claim every piece in result {
+    any given in pieces { piece.is_like(given) }
+  }
+
+  var route = List<Piece>()
+  for done, next in tubes {
+    invariant carry_the_same(route, tubes[..done].flat_map(tube => tube.pieces))
+
+    route.append(routed(next.pieces, glass))
+  }
+
+  route
 }
 
 fn all_pieces(strokes: [Stroke], limits: Limits) -> List<Piece> {
@@ -116,12 +179,7 @@ fn all_pieces(strokes: [Stroke], limits: Limits) -> List<Piece> {
 // The search only says how to turn and sort the pieces, so no slip in it could lose or repeat one.
 fn routed(pieces: [Piece], glass: Glass) -> List<Piece> {
   proved require every piece in pieces { piece.run.is_flat() }
-  claim every stroke: Int {
-    every step: Int {
-      carriers(result, stroke, step) == carriers(pieces, stroke, step)
-    }
-  }
-
+  claim carry_the_same(result, pieces)
   claim every piece in result {
     any given in pieces { piece.is_like(given) }
   }

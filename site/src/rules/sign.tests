@@ -63,6 +63,14 @@ test "turning part of a tube round wouldn't shorten its links" (seed: u32, lengt
   }
 }
 
+test "a full wall's tubes have settled before the rounds run out" {
+  set_time_limit(120s)
+  var rng = random.new(7)
+  strokes = List.filled_by(150, _ => bar(rng.below(1600), rng.below(900), rng.below(600) - 300))
+  tubes = make_tubes(strokes, Limits {})
+  expect routed_by_tube(tubes, :standard) == tubes.flat_map(tube => tube.pieces)
+}
+
 fn linked_length(route: [Piece]) -> F64 {
   List
     .filled_by(route.size - 1, i => link(route[i].end.pose, route[i + 1].start.pose, :standard))
