@@ -140,6 +140,13 @@ test "a shape can be picked, nudged, deleted and brought back from the keyboard"
   expect spans(tab, ".lit path", [180, 280, 480, 280])
 }
 
+test "the keyboard can pick a shape that was drawn between two that are alike" {
+  tab = open_empty_wall()
+  for x in [200, 500, 200] { drag(tab, [(x, 300)]) }
+  for key in ["n", "n", "delete"] { tab.press(key) }
+  expect spans(tab, ".lit path", [200, 300, 200, 300])
+}
+
 test "a key that's typed in the field isn't a shortcut" {
   tab = open_tab("/")
   tab.press_in("Or type some words", "3")
