@@ -1,6 +1,6 @@
 // What the person is doing to the drawing. A gesture changes nothing until it's finished, so one
 // that's interrupted can just be forgotten.
-import ./drawing/drawing { Drawing }
+import ./drawing/drawing { Drawing, Pick }
 import ./drawing/pen { extend_stroke, finish_stroke }
 import ./drawing/placing { find_room }
 import ./drawing/shape { Line, Shape }
@@ -28,13 +28,11 @@ pub var tool = Tool.pen
 pub var color = Color.pink
 pub var gesture = Gesture.idle
 
-// This is the shape itself and not its index, so that Undo or another tab can't make it another.
-var picked: Shape? = none
+var picked: Pick? = none
 
-live selected_index =
-  @picked.map(shape => studio.drawing.shapes.find_last_where(other => other == shape)) else none
+live selected_index = @picked.map(pick => studio.drawing.index_of(pick)) else none
 
-pub live selected = if @selected_index is none { none } else { @picked }
+pub live selected = if @selected_index is none { none } else { @picked?.shape }
 
 pub fn choose_tool(chosen: Tool) {
   let_go()
@@ -100,8 +98,8 @@ pub fn pick_next() {
 }
 
 fn select(index: Size?) {
-  @picked = index.map(at => studio.drawing.shapes[at])
-  if @picked is some(shape) { @color = shape.color }
+  @picked = index.map(at => Pick { index: at, shape: studio.drawing.shapes[at] })
+  if @picked is some(pick) { @color = pick.shape.color }
 }
 
 pub fn move_selected(offset: Point) {
@@ -123,7 +121,7 @@ fn replace_selected(shape: Shape) {
   index = @selected_index else return
   var next = copy studio.drawing
   next.shapes[index] = shape
-  if studio.change_to(next) { @picked = shape }
+  if studio.change_to(next) { @picked = Pick { index, shape } }
 }
 
 // Adds a word or a picture wherever there's room. Returns false if the wall is full.

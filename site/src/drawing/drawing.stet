@@ -67,6 +67,22 @@ pub fn Drawing.shape_at(self, point: Point) -> Size? {
   found
 }
 
+// A shape, and its index when it was picked. The index tells it from an exact copy, and the shape
+// finds it again if another tab has changed the drawing.
+pub data Pick { index: Size, shape: Shape }
+
+pub fn Drawing.index_of(self, pick: Pick) -> Size? {
+  claim if result is some(index) {
+    @shapes.get(index) == pick.shape
+  } else {
+    not @shapes.has(pick.shape)
+  }
+
+  claim if @shapes.get(pick.index) == pick.shape { result == pick.index }
+
+  @shapes.find_last_where(shape => shape == pick.shape)
+}
+
 // The strokes that an eraser would touch on its way between two points.
 pub fn Drawing.lines_between(self, from: Point, to: Point) -> List<Line> {
   path = respaced([from, to], reach / 2.0)
