@@ -80,6 +80,7 @@ pub fn Drawing.index_of(self, pick: Pick) -> Size? {
 
   claim if @shapes.get(pick.index) == pick.shape { result == pick.index }
 
+  if @shapes.get(pick.index) == pick.shape { return pick.index }
   @shapes.find_last_where(shape => shape == pick.shape)
 }
 
