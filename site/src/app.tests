@@ -45,6 +45,15 @@ test "Shift draws a straight line" {
   expect spans(tab, ".lit path", [200, 300, 600, 300])
 }
 
+test "pressing Shift partway through a stroke keeps what's been drawn" {
+  tab = open_empty_wall()
+  begin_drag(tab, [(200, 300), (200, 700), (600, 700)])
+  tab.key_down("shift")
+  tab.point_at(css(".sheet"), 900.0, 300.0)
+  tab.pointer_up()
+  expect spans(tab, ".lit path", [200, 300, 900, 700])
+}
+
 test "Undo and Redo go back and forth, even over clearing the wall" {
   tab = open_tab("/")
   at_first = lit_tubes(tab)
