@@ -54,6 +54,27 @@ test "pressing Shift partway through a stroke keeps what's been drawn" {
   expect spans(tab, ".lit path", [200, 300, 900, 700])
 }
 
+test "whenever Shift is held, a stroke keeps all but the middles of its straight parts" {
+  set_time_limit(120s)
+  tab = open_empty_wall()
+  places = [(300.0, 700.0), (500.0, 200.0), (700.0, 600.0), (900.0, 300.0)]
+  for pattern in 0..16 {
+    is_held = List.filled_by(places.size, i => (pattern >> i) % 2 == 1)
+    var kept: List<(F64, F64)> = [(100.0, 100.0)]
+    begin_drag(tab, [(100, 100)])
+    for i, (x, y) in places {
+      if is_held[i] { tab.key_down("shift") }
+      tab.point_at(css(".sheet"), x, y)
+      if is_held[i] { tab.key_up("shift") }
+      if not (is_held[i] and is_held.get(i + 1) == true) { kept.push((x, y)) }
+    }
+
+    expect parts_of(tab, ".pen") == [kept]
+    tab.press("escape")
+    tab.pointer_up()
+  }
+}
+
 test "Undo and Redo go back and forth, even over clearing the wall" {
   tab = open_tab("/")
   at_first = lit_tubes(tab)
