@@ -15,9 +15,10 @@ pub table Tool | label: Str {
   eraser       | "Erase"
 }
 
+// `kept` counts the points up to the last that was drawn freehand, where a straight line starts.
 pub type Gesture =
   | idle
-  | writing(List<Point>)
+  | writing(points: List<Point>, kept: Size)
   | moving(from: Point, to: Point)
   | erasing(last: Point, lines: List<Line>)
 
@@ -46,7 +47,7 @@ pub fn choose_color(chosen: Color) {
 
 pub fn press(point: Point) {
   match @tool {
-    :pen => @gesture = :writing([on_wall(point)])
+    :pen => @gesture = :writing([on_wall(point)], 1)
     :eraser => @gesture = :erasing(point, studio.drawing.lines_between(point, point))
     :mover => {
       select(studio.drawing.shape_at(point))
@@ -58,9 +59,10 @@ pub fn press(point: Point) {
 pub fn drag(point: Point, is_straight: Bool) {
   match edit @gesture {
     :idle => {}
-    :writing(points) => {
-      if is_straight { points.truncate(1) }
+    :writing(points, kept) => {
+      if is_straight { points.truncate(kept) }
       extend_stroke(edit points, on_wall(point))
+      if not is_straight { kept = points.size }
     }
     :moving(_, to) => to = point
     :erasing(last, lines) => {
@@ -74,7 +76,7 @@ pub fn drag(point: Point, is_straight: Bool) {
 pub fn release() {
   match @gesture {
     :idle => {}
-    :writing(points) => studio.add(Shape { color: @color, lines: [finish_stroke(points)] })
+    :writing(points, _) => studio.add(Shape { color: @color, lines: [finish_stroke(points)] })
     :moving(from, to) => if (to - from).length() >= least_drag { move_selected(to - from) }
     :erasing(_, lines) => studio.change_to(studio.drawing.without(lines))
   }

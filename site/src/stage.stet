@@ -47,7 +47,7 @@ view Sheet() {
 view Preview() {
   match hand.gesture {
     :idle => if hand.selected is some(shape) { <Frame shape={shape}/> }
-    :writing(points) => <Ink lines={[points]} color={hand.color}/>
+    :writing(points, _) => <Ink lines={[points]} color={hand.color}/>
     :moving(from, to) => if hand.selected is some(shape) {
       moved = shape.moved(to - from)
       <Ink lines={moved.lines} color={moved.color}/>
