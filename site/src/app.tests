@@ -1,4 +1,4 @@
-import test_tabs { css, open_blank_tab, open_tab }
+import test_tabs { BrowserTab, css, open_blank_tab, open_tab }
 import ./helpers { begin_drag, drag, lit_tubes, open_empty_wall, parts_of, spans }
 
 with test_tabs
@@ -90,11 +90,16 @@ test "Undo and Redo go back and forth, even over clearing the wall" {
   expect lit_tubes(tab) == 1 and tab.is_disabled("Redo")
 }
 
-test "a second finger doesn't join the stroke, and a canceled touch leaves nothing" {
+fn open_empty_touch_wall() -> BrowserTab {
   tab = open_blank_tab()
   tab.add_touch_screen()
   tab.visit("/")
   tab.click("Clear the wall")
+  tab
+}
+
+test "a second finger doesn't join the stroke, and a canceled touch leaves nothing" {
+  tab = open_empty_touch_wall()
   tab.finger_down(css(".sheet"), 200.0, 200.0)
   tab.finger_down(css(".sheet"), 900.0, 700.0, finger: 2)
   tab.finger_move(css(".sheet"), 900.0, 800.0, finger: 2)
@@ -108,6 +113,15 @@ test "a second finger doesn't join the stroke, and a canceled touch leaves nothi
   expect tab.count(css(".pen")) == 1
   tab.cancel_touch()
   expect tab.count(css(".pen")) == 0 and spans(tab, ".lit path", [200, 200, 600, 200])
+}
+
+// A test has no pen, but the page treats a pen and a mouse alike.
+test "a palm that lands first doesn't stop the pen from writing" {
+  tab = open_empty_touch_wall()
+  tab.finger_down(css(".sheet"), 900.0, 700.0)
+  drag(tab, [(200, 300), (500, 300)])
+  tab.finger_up()
+  expect spans(tab, ".lit path", [200, 300, 500, 300])
 }
 
 test "the sign is still there after a reload" {
