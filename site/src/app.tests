@@ -124,6 +124,28 @@ test "a palm that lands first doesn't stop the pen from writing" {
   expect spans(tab, ".lit path", [200, 300, 500, 300])
 }
 
+test "whenever a palm lands and lifts, only the pen writes" {
+  set_time_limit(120s)
+  (lands, lifts) = (each(0..=1), each(1..=3))
+  tab = open_empty_touch_wall()
+  for step in 0..=3 {
+    if step == lands { tab.finger_down(css(".sheet"), 900.0, 700.0) }
+    if lands <= step <= lifts {
+      tab.finger_move(css(".sheet"), 950.0 + 50.0 * F64(step), 700.0)
+    }
+
+    if step == lifts { tab.finger_up() }
+    match step {
+      0 => begin_drag(tab, [(200, 300)])
+      1 => tab.point_at(css(".sheet"), 500.0, 300.0)
+      2 => tab.pointer_up()
+      else => {}
+    }
+  }
+
+  expect spans(tab, ".lit path", [200, 300, 500, 300])
+}
+
 test "the sign is still there after a reload" {
   tab = open_empty_wall()
   drag(tab, [(200, 300), (500, 350)])
