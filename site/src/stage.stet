@@ -22,12 +22,16 @@ pub view Stage() {
 }
 
 view Sheet() {
-  // Only the pointer that began a gesture carries it on, so a resting palm can't join in.
+  // Only the pointer that began a gesture carries it on, so a resting palm can't join in. The palm
+  // may land first, so a touch gives way to a pen or a mouse.
   var pointer = 0
+  var is_touch = false
 
   fn press(event: PointerEvent) {
-    if event.button != 0 or (hand.gesture is not :idle and event.id != @pointer) { return }
+    is_free = hand.gesture is :idle or event.id == @pointer or (@is_touch and not event.touch)
+    if event.button != 0 or not is_free { return }
     @pointer = event.id
+    @is_touch = event.touch
     hand.press(point_of(event))
   }
 
