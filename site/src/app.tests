@@ -213,6 +213,14 @@ test "the keyboard can pick a shape that was drawn between two that are alike" {
   expect spans(tab, ".lit path", [200, 300, 200, 300])
 }
 
+test "a shape can be nudged just after a view is chosen" {
+  tab = open_empty_wall()
+  drag(tab, [(200, 300), (500, 300)])
+  tab.click("Pattern")
+  for key in ["n", "shift+right"] { tab.press(key) }
+  expect tab.is_visible(css(".pencil")) and spans(tab, ".pencil", [220, 300, 520, 300])
+}
+
 test "a key that's typed in the field isn't a shortcut" {
   tab = open_tab("/")
   tab.press_in("Or type some words", "3")
