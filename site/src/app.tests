@@ -221,6 +221,18 @@ test "a shape can be nudged just after a view is chosen" {
   expect tab.is_visible(css(".pencil")) and spans(tab, ".pencil", [220, 300, 520, 300])
 }
 
+test "a shape can be picked and nudged, whichever kind of control had the focus" {
+  set_time_limit(120s)
+  tab = open_empty_wall()
+  drag(tab, [(200, 300), (500, 300)])
+  for i, control in ["Undo", "Examples", "Night", "Power", "Longest tube", "Show only tube 1"] {
+    tab.focus(control)
+    for key in ["n", "shift+right", "shift+down"] { tab.press(key) }
+    moved = 20 * (i + 1)
+    expect spans(tab, ".lit path", [200 + moved, 300 + moved, 500 + moved, 300 + moved])
+  }
+}
+
 test "a key that's typed in the field isn't a shortcut" {
   tab = open_tab("/")
   tab.press_in("Or type some words", "3")
