@@ -46,7 +46,12 @@ pub fn run_command(chosen: Action) {
     :redo => hand.redo()
     :use(tool) => hand.choose_tool(tool)
     :look(shown) => viewing.show(shown)
-    :pick_next => hand.pick_next()
+    :pick_next => {
+      hand.pick_next()
+
+      // A tab or a menu that kept the focus would take the arrow keys for itself.
+      Window.focus("stage")
+    }
     :nudge(x, y) => hand.move_selected(vec2(x, y) * nudge_millimeters)
     :delete => hand.delete_selected()
     :let_go => hand.let_go()

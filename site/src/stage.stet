@@ -12,7 +12,7 @@ import ./scene/scene { Scene }
 import ./studio
 
 pub view Stage() {
-  <div class="stage">
+  <div id="stage" class="stage" tabindex="-1">
     <Scene/>
     if studio.drawing.shapes.is_empty() and hand.gesture is :idle {
       <p class="invitation">"Write your name here"</p>
