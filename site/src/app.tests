@@ -163,6 +163,22 @@ test "two tabs share the sign, and neither can undo the other's work" {
   expect spans(second, ".lit path", [200, 300, 500, 400])
 }
 
+test "a cleared sign can still be brought back after another tab has chosen other glass" {
+  first = open_empty_wall()
+  open_tab("/").click("8 mm")
+  expect first.is_enabled("Undo")
+  first.click("Undo")
+  expect lit_tubes(first) > 3 and first.attribute("8 mm", "aria-pressed") == "true"
+}
+
+test "a new stroke doesn't wipe out one from another tab that hasn't been heard of yet" {
+  tab = open_empty_wall()
+  saved = `{"drawing":{"shapes":[{"color":"pink","lines":[[{"x":100,"y":100}]]}]}}`
+  tab.store(:local, "sign", saved, is_heard: false)
+  drag(tab, [(200, 300), (500, 300)])
+  expect spans(tab, ".lit path", [100, 100, 500, 300])
+}
+
 test "a saved sign that makes no sense gives way to the example" {
   tab = open_tab("/")
   at_first = lit_tubes(tab)
