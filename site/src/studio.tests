@@ -4,6 +4,7 @@ import ./drawing/helpers as writing { joined_up }
 import ./drawing/pen { finish_stroke }
 import ./drawing/shape { Line }
 import ./helpers { drag, lit_tubes, open_empty_wall, parts_of }
+import ./rules/color { Color }
 import ./rules/helpers as rules { points, strays, zigzag }
 import ./rules/pose { Point }
 
@@ -64,4 +65,77 @@ test "a corner that has room is just rounded" {
   corner = [(300, 300), (600, 300), (600, 600)]
   tab = dragged(corner, :heavy)
   expect lit_tubes(tab) == 1 and gap(tab, points(corner)) <= 12.0
+}
+
+fn bar_at(y: Int, color: Color) -> Shape {
+  Shape { color, lines: [Line(points([(200, y), (500, y)]))] }
+}
+
+fn save_elsewhere(
+  tab: BrowserTab,
+  shapes: [Shape],
+  limits: Limits = Limits {},
+  is_heard: Bool = true,
+) {
+  tab.store(
+    :local,
+    "sign",
+    json.encode(Saved { drawing: Drawing { shapes }, limits }),
+    is_heard: is_heard,
+  )
+}
+
+fn saved_in(tab: BrowserTab) -> Saved {
+  json.decode<Saved>(tab.stored(:local, "sign") else panic("nothing is saved"))
+}
+
+// Leaves a pink bar picked at 300 mm, which Undo would move up by 20 and Redo down.
+fn make_history(tab: BrowserTab) {
+  save_elsewhere(tab, [bar_at(280, :pink)])
+  for key in ["n", "shift+down", "shift+down", "control+z", "n"] { tab.press(key) }
+}
+
+type Step = write | add | erase | nudge | delete | undo | redo | clear_and_undo
+
+test "no step loses another tab's stroke, whether or not it has been heard of" {
+  set_time_limit(120s)
+  (tab, is_heard) = (open_tab("/"), each(true, false))
+  for step in Step.all {
+    make_history(tab)
+    save_elsewhere(tab, [bar_at(700, :blue), bar_at(300, :pink)], is_heard: is_heard)
+    match step {
+      :write | :erase => {
+        tab.press(if step is :write { "w" } else { "e" })
+        drag(tab, [(300, 300)])
+      }
+      :add => tab.click("Add heart")
+      :nudge => tab.press("shift+up")
+      :delete => tab.press("delete")
+      :undo => tab.press("control+z")
+      :redo => tab.press("control+y")
+      :clear_and_undo => for label in ["Clear the wall", "Undo"] { tab.click(label) }
+    }
+
+    shapes = saved_in(tab).drawing.shapes
+    expect shapes.first() == bar_at(700, :blue)
+    expect match step {
+      :write | :add => shapes.size == 3
+      :erase | :delete => shapes.size == 1
+      :nudge => shapes[1..] == [bar_at(280, :pink)]
+      :undo | :redo | :clear_and_undo => shapes[1..] == [bar_at(300, :pink)]
+    }
+  }
+}
+
+test "Undo and Redo outlast another tab's choice of glass or limit, and leave it alone" {
+  set_time_limit(120s)
+  (tab, is_heard) = (open_tab("/"), each(true, false))
+  for limits in [Limits { glass: :heavy }, Limits { length: 900 }] {
+    for (key, y) in [("control+z", 280), ("control+y", 320)] {
+      make_history(tab)
+      save_elsewhere(tab, [bar_at(300, :pink)], limits: limits, is_heard: is_heard)
+      tab.press(key)
+      expect saved_in(tab) == Saved { drawing: Drawing { shapes: [bar_at(y, :pink)] }, limits }
+    }
+  }
 }
