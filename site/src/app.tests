@@ -193,6 +193,8 @@ test "drawing goes on when the browser can't save" {
   drag(tab, [(200, 300), (500, 300)])
   drag(tab, [(200, 400), (500, 400)])
   expect spans(tab, ".lit path", [200, 300, 500, 400])
+  tab.click("Undo")
+  expect spans(tab, ".lit path", [200, 300, 500, 300])
 }
 
 test "Escape, Redo or another tool drops the stroke that's in hand" {

@@ -78,7 +78,7 @@ pub fn release() {
     :idle => {}
     :writing(points, _) => studio.add(Shape { color: @color, lines: [finish_stroke(points)] })
     :moving(from, to) => if (to - from).length() >= least_drag { move_selected(to - from) }
-    :erasing(_, lines) => studio.change_to(studio.drawing.without(lines))
+    :erasing(_, lines) => studio.change(drawing => drawing.without(lines))
   }
 
   cancel()
@@ -113,17 +113,14 @@ pub fn scale_selected(factor: F64) {
 }
 
 pub fn delete_selected() {
-  index = @selected_index else return
-  start_from(Drawing {
-    shapes: studio.drawing.shapes[..index] + studio.drawing.shapes[index + 1..],
-  })
+  pick = @picked else return
+  studio.change(drawing => drawing.replacing(pick, []))
+  let_go()
 }
 
 fn replace_selected(shape: Shape) {
-  index = @selected_index else return
-  var next = copy studio.drawing
-  next.shapes[index] = shape
-  if studio.change_to(next) { @picked = Pick { index, shape } }
+  pick = @picked else return
+  if studio.change(drawing => drawing.replacing(pick, [shape])) { @picked = Pick { ..pick, shape } }
 }
 
 // Adds a word or a picture wherever there's room. Returns false if the wall is full.
@@ -144,5 +141,5 @@ pub fn redo() {
 
 pub fn start_from(drawing: Drawing) {
   let_go()
-  studio.change_to(drawing)
+  studio.change(_ => drawing)
 }

@@ -15,11 +15,13 @@ Saved is Json
 
 var history = History<Drawing>.new(max_steps: 200)
 
-// Undoing past another tab's change would erase it.
+// The drawing as this tab last saved it, which is where its history leads.
+var last_saved = Drawing {}
+
 live saved = storage.slot(
   "sign",
   Saved { drawing: Example.bar.drawing() },
-  on.outside_change: @history.clear(),
+  on.outside_change: drop_stale_history(),
 )
 
 pub live drawing = @saved.value.drawing
@@ -32,8 +34,11 @@ pub live glass = @limits.glass
 live strokes = @drawing.eased(@glass)
 pub live tubes = make_tubes(@strokes, @limits)
 
-// Makes this the drawing, as one step to undo. Returns false if it's too much for the wall.
-pub fn change_to(next: Drawing) -> ignorable Bool {
+// Changes the drawing, as one step to undo. Returns false if that's too much for the wall. It
+// starts from what's saved, since this tab may not yet have heard of another's change.
+pub fn change(changed: fn(Drawing) -> Drawing) -> ignorable Bool {
+  @saved.read_again()
+  next = changed(@drawing)
   if next.is_too_full() {
     toasts.show(
       "That's more glass than this wall can take. Erase something to make room.",
@@ -51,15 +56,17 @@ pub fn change_to(next: Drawing) -> ignorable Bool {
 }
 
 pub fn add(shape: Shape) -> ignorable Bool {
-  change_to(Drawing { shapes: @drawing.shapes + [shape] })
+  change(newest => Drawing { shapes: newest.shapes + [shape] })
 }
 
 pub fn undo() {
+  @saved.read_again()
   var restored = copy @drawing
   if @history.undo(edit restored) { save(restored) }
 }
 
 pub fn redo() {
+  @saved.read_again()
   var restored = copy @drawing
   if @history.redo(edit restored) { save(restored) }
 }
@@ -68,4 +75,12 @@ pub fn set_glass(chosen: Glass) { @saved.change(it => it.limits.glass = chosen) 
 
 pub fn set_length_limit(limit: LengthLimit) { @saved.change(it => it.limits.length = limit) }
 
-fn save(next: Drawing) { @saved.change(it => it.drawing = copy next) }
+fn save(next: Drawing) {
+  @last_saved = next
+  @saved.change(it => it.drawing = copy next)
+}
+
+// Undoing past another tab's change to the drawing would erase it.
+fn drop_stale_history() {
+  if @drawing != @last_saved { @history.clear() }
+}

@@ -84,6 +84,12 @@ pub fn Drawing.index_of(self, pick: Pick) -> Size? {
   @shapes.find_last_where(shape => shape == pick.shape)
 }
 
+// Puts the shapes in place of the picked one, unless that has gone.
+pub fn Drawing.replacing(self, pick: Pick, shapes: [Shape]) -> Drawing {
+  index = @index_of(pick) else return self
+  Drawing { shapes: @shapes[..index] + shapes + @shapes[index + 1..] }
+}
+
 // The strokes that an eraser would touch on its way between two points.
 pub fn Drawing.lines_between(self, from: Point, to: Point) -> List<Line> {
   path = respaced([from, to], reach / 2.0)
