@@ -81,6 +81,16 @@ test "one tube can be shown by itself, until the sign changes" {
   expect lit_tubes(tab) == 2 and not tab.is_visible("Show them all")
 }
 
+test "the eraser leaves a hidden stroke that crosses the tube that's shown" {
+  tab = open_three_bars()
+  tab.click("Red")
+  drag(tab, [(300, 500), (300, 700)])
+  tab.click("Show only tube 1")
+  tab.click("Erase")
+  drag(tab, [(300, 600)])
+  expect totals(tab) == ["2", "1", "1.17 m", "1.67 m"]
+}
+
 test "the page fits a phone" {
   tab = open_tab("/")
   tab.resize(360, 740)
