@@ -91,6 +91,29 @@ test "the eraser leaves a hidden stroke that crosses the tube that's shown" {
   expect totals(tab) == ["2", "1", "1.17 m", "1.67 m"]
 }
 
+test "whichever tube is shown, an eraser that crosses them all takes just that one" {
+  set_time_limit(120s)
+  tab = open_three_bars()
+  tab.click("Erase")
+  for (limit, count) in [("2400", 2), ("1200", 3)] {
+    tab.type("Longest tube", limit)
+    for number in 1..=count {
+      tab.click("Show only tube {number}")
+      shown = lit_rows(tab)
+      drag(tab, [(300, 200), (300, 700)])
+      expect (shown + lit_rows(tab)).sorted() == [300, 400, 600]
+      tab.click("Undo")
+    }
+  }
+}
+
+// How far down the wall each lit bar is.
+fn lit_rows(tab: BrowserTab) -> List<Int> {
+  List
+    .filled_by(lit_tubes(tab), i => parts_of(tab, ".lit path:nth-child({i + 1})"))
+    .flat_map(bars => bars.map(bar => bar[0].1.round().to_int_clamped()))
+}
+
 test "the page fits a phone" {
   tab = open_tab("/")
   tab.resize(360, 740)
