@@ -12,7 +12,7 @@ It's written in Stet, whose pages are experimental. It has only been tried in Ch
 
 - **Write** on the wall with a mouse, a pen or a finger, or type some words, or add a picture. Hold Shift to go straight from where the pen is. **Move** drags, resizes and recolors, and **Erase** rubs out strokes.
 - **Night** shows the sign lit, and **Daylight** shows the glasswork. In either, **Walk past** lets you see behind it. **Pattern** is the bender's drawing, with your pen's line over the glass.
-- Choose the **glass** and the **longest tube**, and the list below the wall gives each tube's length. A tube's number shows it by itself.
+- Choose the **glass** and the **longest tube**, and the list below the wall gives each tube's length. A tube's number shows it by itself, and the eraser then leaves the hidden strokes alone, unless one is an exact copy of a stroke that it takes.
 - **Download** saves the view as an SVG at its real size, which is 1.6 by 0.9 m. The sign is kept in your browser.
 
 ## The rules

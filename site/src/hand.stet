@@ -8,6 +8,7 @@ import ./drawing/wall { on_wall }
 import ./rules/color { Color }
 import ./rules/pose { Point }
 import ./studio
+import ./viewing
 
 pub table Tool | label: Str {
   pen          | "Write"
@@ -48,7 +49,7 @@ pub fn choose_color(chosen: Color) {
 pub fn press(point: Point) {
   match @tool {
     :pen => @gesture = :writing([on_wall(point)], 1)
-    :eraser => @gesture = :erasing(point, studio.drawing.lines_between(point, point))
+    :eraser => @gesture = :erasing(point, rubbed(point, point))
     :mover => {
       select(studio.drawing.shape_at(point))
       @gesture = :moving(point, point)
@@ -66,11 +67,15 @@ pub fn drag(point: Point, is_straight: Bool) {
     }
     :moving(_, to) => to = point
     :erasing(last, lines) => {
-      touched = studio.drawing.lines_between(last, point).filter(line => not lines.has(line))
+      touched = rubbed(last, point).filter(line => not lines.has(line))
       lines.append(touched)
       last = point
     }
   }
+}
+
+fn rubbed(from: Point, to: Point) -> List<Line> {
+  studio.drawing.lines_between(from, to).filter(line => viewing.is_in_sight(line))
 }
 
 pub fn release() {

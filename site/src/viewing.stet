@@ -1,5 +1,6 @@
 // How the sign is being looked at. None of it is saved.
 import vectors { vec2 }
+import ./drawing/shape { Line }
 import ./studio
 
 pub table View | label: Str {
@@ -29,6 +30,13 @@ task end_spotlight {
 
 pub fn toggle_spotlight(number: Int) {
   @spotlight = if @spotlight == number { none } else { number }
+}
+
+// Whether any of this line's glass is in a tube that's shown.
+pub fn is_in_sight(line: Line) -> Bool {
+  number = @spotlight else return true
+  lines = studio.drawing.lines()
+  studio.tubes[number - 1].pieces.any(piece => lines[piece.span.stroke] == line)
 }
 
 pub fn show(chosen: View) { @shown = chosen }
