@@ -128,7 +128,11 @@ pub fn pieces_of(stroke: Stroke, index: Size, limits: Limits) -> List<Piece> {
     }
 
     to = from + setback_if(done > 0) + share + setback_if(done < shares.size - 1)
-    pieces.push(piece_at(stroke, Span { stroke: index, from, to }))
+    next = piece_at(stroke, Span { stroke: index, from, to })
+
+    // Without this step, the proof that the piece fits takes a long search.
+    prove next.run.length == share * step_length(limits.glass) and next.fits(limits)
+    pieces.push(next)
     from = to
   }
 

@@ -107,7 +107,6 @@ fn route_for(color: Color, pieces: [Piece], strokes: [Stroke], limits: Limits) -
       piece.color == color and piece.fits(limits) and piece.run.is_flat()
     }
 
-    invariant every piece in route { belongs(piece, strokes, limits) }
     invariant carry_the_same(route, first)
 
     // Shorter links may allow a better division, whose tubes then have to be routed in their turn.
@@ -130,10 +129,6 @@ fn route_for(color: Color, pieces: [Piece], strokes: [Stroke], limits: Limits) -
 proof fn still_belongs(piece: Piece, given: Piece, strokes: [Stroke], limits: Limits) {
   require piece.is_like(given), belongs(given, strokes, limits)
   claim belongs(piece, strokes, limits)
-
-  prove every drawn: Piece {
-    if given.is_like(drawn) { piece.is_like(drawn) }
-  }
 }
 
 // The link at a division is never made, so it should have no say in how either tube is routed.
