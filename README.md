@@ -8,12 +8,24 @@ It's written in Stet, whose pages are experimental. It has only been tried in Ch
     stet prove
     stet test     # most of the page's tests need Chromium
 
+## Questions for the owner
+
+The brief doesn't settle these. Each says what the page does now, and what it could do.
+
+1. **Should a cleared sign outlast a reload?** "Clear the wall" and the examples replace the sign without asking, and Undo lasts only as long as the tab. The page could ask first, or save the last sign that was replaced.
+2. **Should a stroke that overfills the wall be kept in part?** It's dropped whole, with a notice, when the pen lifts. The pen could stop at the limit.
+3. **Should the picture be larger than the wall?** Where a stroke doubles back along the very edge, the middle of 15 mm glass can go about 11 mm past it, and that part is missing from the pattern and its download. A border would mend that, but the file would no longer be 1.6 by 0.9 m.
+4. **Does the sign have to be buildable as it's shown?** Tubes that cross or touch pass through each other. So can the two sides of a link whose feet meet, and that link goes about 1 mm into the wall. A bender would set them at different depths, which takes more glass.
+5. **Should the keyboard be able to draw, and to erase one stroke of a word?** It can type, add pictures, and move, resize, recolor or delete a whole shape. The rest would need a cursor on the wall.
+6. **Are fewer tubes always better than shorter links?** A link may cross the whole wall to save one tube. And "fewest" is for the order that was chosen, so another order might need fewer. A price for each tube would settle both.
+7. **Should glass that fails its measure be shown with a warning?** It's a panic now, though no stroke is known to cause it.
+
 ## Using it
 
-- **Write** on the wall with a mouse, a pen or a finger, or type some words, or add a picture. Hold Shift to go straight from where the pen is. **Move** drags, resizes and recolors, and **Erase** rubs out strokes.
+- **Write** on the wall with a mouse, a pen or a finger, or type some words, or add a picture. Hold Shift to go straight from where the pen is. **Move** drags, resizes and recolors, and **Erase** rubs out strokes. A pen or a mouse takes over from a touch, so you can rest your hand first.
 - **Night** shows the sign lit, and **Daylight** shows the glasswork. In either, **Walk past** lets you see behind it. **Pattern** is the bender's drawing, with your pen's line over the glass.
 - Choose the **glass** and the **longest tube**, and the list below the wall gives each tube's length. A tube's number shows it by itself, and the eraser then leaves the hidden strokes alone, unless one is an exact copy of a stroke that it takes.
-- **Download** saves the view as an SVG at its real size, which is 1.6 by 0.9 m. The sign is kept in your browser.
+- **Download** saves the view as an SVG at its real size, which is 1.6 by 0.9 m. The sign is kept in your browser, and its tabs share it. A change to the drawing in one tab empties the others' Undo.
 
 ## The rules
 
@@ -37,13 +49,14 @@ This is checked on every call.
 
 These are only tested.
 
-- The examples, pictures and typed words stay within about one bend radius.
+- The examples, pictures and short typed words stay within about one bend radius. A long line of wide capitals is set smaller, and 18 Ws stray by 1.7.
 - Each link lands on the next stroke, and stays behind the face.
 - The arcs are traced and drawn where they should be. Tests measure the traced glass against the rules again, up to a full wall.
 - The links are short. A search orders all of a color's strokes, and then each tube's by themselves. It's never worse than the order that it starts from, and on six strokes it nearly always finds the best order, but it may miss that.
 - Of the divisions that give the fewest tubes, the one with the least glass is chosen.
 - The pieces of a stroke that's cut are even.
-- Everything on the page: its tools, undo, saving, figures and views, and that it passes your drawing, glass and limit to the rules.
+- The list's figures for lit and unlit glass. Only their sum is proved.
+- Everything else on the page: its tools, undo, saving, figures and views, and that it passes your drawing, glass and limit to the rules.
 
 ## Writing that's too tight
 
@@ -54,7 +67,6 @@ A stroke is never refused or broken up for being too tight. Its corners are roun
 - "Exactly one tube" and the length limit can't both hold for a stroke that's longer than the limit. The limit wins, as the owner has agreed. The stroke is cut into even pieces, and the page says so.
 - Glass of 8, 10, 12 and 15 mm bends to a radius of 12, 15, 18 and 25 mm. The limit goes from 0.6 to 4 m. These are plausible figures, and not a glassmaker's. The owner has accepted the radii.
 - A link bends back toward the wall, runs across and comes forward again. So from straight ahead, as in the pattern, it can seem to have corners.
-- Tubes that cross or touch aren't moved apart, as a real bender would have to do.
 - The wall takes up to 150 strokes and 50 m of line.
 
 ## The code

@@ -7,7 +7,8 @@ import ./glass { Glass }
 import ./pose { Point, Pose }
 import ./run { Microns, Microradians, Run, curl_length, microns, microradians, quarter_turn }
 
-// The sign stands this many bend radii out from the wall, which clears the deepest link.
+// The sign stands this many bend radii out from the wall. The middle of the deepest link is at
+// 3.73.
 const radii_to_wall = 4
 
 pub fn wall_depth(glass: Glass) -> F64 { F64(radii_to_wall) * glass.radius() }
