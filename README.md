@@ -8,18 +8,6 @@ It's written in Stet, whose pages are experimental. It has only been tried in Ch
     stet prove
     stet test     # most of the page's tests need Chromium
 
-## Questions for the owner
-
-The brief doesn't settle these. Each says what the page does now, and what it could do.
-
-1. **Should a cleared sign outlast a reload?** "Clear the wall" and the examples replace the sign without asking, and Undo lasts only as long as the tab. The page could ask first, or save the last sign that was replaced.
-2. **Should a stroke that overfills the wall be kept in part?** It's dropped whole, with a notice, when the pen lifts. The pen could stop at the limit.
-3. **Should the picture be larger than the wall?** Where a stroke doubles back along the very edge, the middle of 15 mm glass can go about 11 mm past it, and that part is missing from the pattern and its download. A border would mend that, but the file would no longer be 1.6 by 0.9 m.
-4. **Does the sign have to be buildable as it's shown?** Tubes that cross or touch pass through each other. So can the two sides of a link whose feet meet, and that link goes about 1 mm into the wall. A bender would set them at different depths, which takes more glass.
-5. **Should the keyboard be able to draw, and to erase one stroke of a word?** It can type, add pictures, and move, resize, recolor or delete a whole shape. The rest would need a cursor on the wall.
-6. **Are fewer tubes always better than shorter links?** A link may cross the whole wall to save one tube. And "fewest" is for the order that was chosen, so another order might need fewer. A price for each tube would settle both.
-7. **Should glass that fails its measure be shown with a warning?** It's a panic now, though no stroke is known to cause it.
-
 ## Using it
 
 - **Write** on the wall with a mouse, a pen or a finger, or type some words, or add a picture. Hold Shift to go straight from where the pen is. **Move** drags, resizes and recolors, and **Erase** rubs out strokes. A pen or a mouse takes over from a touch, so you can rest your hand first.
@@ -67,7 +55,10 @@ A stroke is never refused or broken up for being too tight. Its corners are roun
 - "Exactly one tube" and the length limit can't both hold for a stroke that's longer than the limit. The limit wins, as the owner has agreed. The stroke is cut into even pieces, and the page says so.
 - Glass of 8, 10, 12 and 15 mm bends to a radius of 12, 15, 18 and 25 mm. The limit goes from 0.6 to 4 m. These are plausible figures, and not a glassmaker's. The owner has accepted the radii.
 - A link bends back toward the wall, runs across and comes forward again. So from straight ahead, as in the pattern, it can seem to have corners.
-- The wall takes up to 150 strokes and 50 m of line.
+- The wall takes up to 150 strokes and 50 m of line. A stroke that overfills it is dropped whole, with a notice, when the pen lifts.
+- The keyboard doesn't draw, or erase one stroke of a word. It can type, add pictures, and move, resize, recolor or delete a whole shape.
+- Fewer tubes beat shorter links, so a link may cross the whole wall to save one. "Fewest" is for the order that was chosen, and another order might need fewer.
+- For now, glass may pass through glass. Tubes that cross or touch do, and so can the two sides of a link whose feet meet, which also goes about 1 mm into the wall. A bender would set them at different depths, which takes more glass.
 
 ## The code
 
