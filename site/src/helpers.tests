@@ -20,6 +20,25 @@ pub fn drag(tab: BrowserTab, places: [(Int, Int)]) {
   tab.pointer_up()
 }
 
+// A red line, and exactly the same line in blue.
+pub fn open_red_under_blue() -> BrowserTab {
+  tab = open_empty_wall()
+  for color in ["Red", "Blue"] {
+    tab.click(color)
+    drag(tab, [(300, 450), (900, 450)])
+  }
+
+  tab
+}
+
+pub fn type_words(tab: BrowserTab, words: Str) {
+  tab.type("Or type some words", words)
+  tab.click("Add")
+}
+
+// The tubes, the links, the lit glass and all of the glass.
+pub fn totals(tab: BrowserTab) -> List<Text> { tab.texts(css(".stats dd")) }
+
 pub fn lit_tubes(tab: BrowserTab) -> Int { tab.count(css(".lit path")) }
 
 // The points of each part of a path that the page drew.

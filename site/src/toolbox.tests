@@ -1,5 +1,7 @@
 import test_tabs { BrowserTab, css, open_tab }
-import ./helpers { begin_drag, drag, lit_tubes, open_empty_wall, parts_of, spans }
+import ./helpers {
+  begin_drag, drag, lit_tubes, open_empty_wall, open_red_under_blue, parts_of, spans,
+}
 
 with test_tabs
 
@@ -21,6 +23,14 @@ test "a shape is dragged to a new place, as one step to undo" {
   // Picking it was no step at all.
   tab.click("Undo")
   expect lit_tubes(tab) == 0
+}
+
+test "of two shapes that are equally near, Move takes the later" {
+  tab = open_red_under_blue()
+  tab.click("Move")
+  drag(tab, [(600, 450), (600, 650)])
+  expect spans(tab, ".lit path[stroke='{Color.blue.glow}']", [300, 650, 900, 650])
+  expect spans(tab, ".lit path[stroke='{Color.red.glow}']", [300, 450, 900, 450])
 }
 
 test "a picked shape can be resized, recolored and deleted" {

@@ -1,9 +1,7 @@
 import test_tabs { BrowserTab, css, open_tab }
-import ./helpers { drag, lit_tubes, open_empty_wall, parts_of, spans }
+import ./helpers { drag, lit_tubes, open_empty_wall, parts_of, spans, totals, type_words }
 
 with test_tabs
-
-fn totals(tab: BrowserTab) -> List<Text> { tab.texts(css(".stats dd")) }
 
 fn rows(tab: BrowserTab) -> List<Text> { tab.texts(css("tbody tr")) }
 
@@ -44,6 +42,14 @@ test "a shorter limit divides a tube at its link, and is remembered" {
   expect not tab.is_visible(css(".alert"))
 }
 
+// One round of routing would leave 6.74 m.
+test "a word's tubes are routed again until their links stop getting shorter" {
+  tab = open_empty_wall()
+  tab.type("Longest tube", "1800")
+  type_words(tab, "VACANCY")
+  expect totals(tab) == ["4", "6", "4.44 m", "6.45 m"]
+}
+
 test "a stroke that's too long is cut, and the page says so" {
   tab = open_empty_wall()
   drag(tab, [(200, 300), (1100, 300)])
@@ -79,6 +85,25 @@ test "one tube can be shown by itself, until the sign changes" {
   tab.click("Show only tube 2")
   tab.click("Undo")
   expect lit_tubes(tab) == 2 and not tab.is_visible("Show them all")
+}
+
+test "a longer limit shows the whole sign again, though the tube that was shown has gone" {
+  tab = open_empty_wall()
+  for y in [300, 500] { drag(tab, [(200, y), (500, y)]) }
+  tab.type("Longest tube", "600")
+  expect totals(tab) == ["2", "0", "0.60 m", "0.94 m"]
+  tab.click("Show only tube 2")
+  tab.type("Longest tube", "2400")
+  expect lit_tubes(tab) == 1 and spans(tab, ".lit path", [200, 300, 500, 500])
+  expect totals(tab) == ["1", "1", "0.60 m", "1.04 m"]
+}
+
+test "other glass shows the whole sign again" {
+  tab = open_three_bars()
+  tab.click("Show only tube 2")
+  expect lit_tubes(tab) == 1
+  tab.click("8 mm")
+  expect lit_tubes(tab) == 2
 }
 
 test "the eraser leaves a hidden stroke that crosses the tube that's shown" {
