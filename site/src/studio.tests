@@ -3,7 +3,7 @@ import vectors { vec2 }
 import ./drawing/helpers as writing { joined_up }
 import ./drawing/pen { finish_stroke }
 import ./drawing/shape { Line }
-import ./helpers { drag, lit_tubes, open_empty_wall, parts_of }
+import ./helpers { drag, lit_tubes, open_empty_wall, parts_of, totals, type_words }
 import ./rules/color { Color }
 import ./rules/helpers as rules { points, strays, zigzag }
 import ./rules/pose { Point }
@@ -138,4 +138,46 @@ test "Undo and Redo outlast another tab's choice of glass or limit, and leave it
       expect saved_in(tab) == Saved { drawing: Drawing { shapes: [bar_at(y, :pink)] }, limits }
     }
   }
+}
+
+const bring_back = "Bring back my sign"
+
+fn open_example(tab: BrowserTab, example: Example) {
+  tab.click("Examples")
+  tab.click(example.label)
+}
+
+test "a sign outlasts clearing, examples and a reload, and bringing it back can be undone" {
+  tab = open_empty_wall()
+  type_words(tab, "Rosie's Diner")
+  rosie = saved_in(tab).drawing
+  figures: List<Text> = ["4", "15", "3.83 m", "6.85 m"]
+  expect rosie.lines().size == 19 and totals(tab) == figures
+  tab.click("Clear the wall")
+  for example in [Example.cafe, :hello] { open_example(tab, example) }
+  tab.click("Clear the wall")
+  tab.reload()
+  expect lit_tubes(tab) == 0
+  for _ in 0..2 {
+    tab.click(bring_back)
+    expect saved_in(tab).drawing == rosie and totals(tab) == figures
+    tab.click("Undo")
+    expect lit_tubes(tab) == 0
+  }
+}
+
+test "the opening example isn't kept, and a sign that's brought back keeps the one it replaces" {
+  tab = open_empty_wall()
+  expect not tab.is_visible(bring_back)
+  type_words(tab, "Rosie's Diner")
+  rosie = saved_in(tab).drawing
+  tab.click("Clear the wall")
+  type_words(tab, "VACANCY")
+  vacancy = saved_in(tab).drawing
+  expect tab.is_visible(bring_back)
+  tab.click(bring_back)
+  expect saved_in(tab).drawing == rosie
+  tab.reload()
+  tab.click(bring_back)
+  expect saved_in(tab).drawing == vacancy
 }
