@@ -1,3 +1,4 @@
+import random
 import test_tabs { BrowserTab, open_tab }
 import vectors { vec2 }
 import ./drawing/helpers as writing { joined_up }
@@ -180,4 +181,95 @@ test "the opening example isn't kept, and a sign that's brought back keeps the o
   tab.reload()
   tab.click(bring_back)
   expect saved_in(tab).drawing == vacancy
+}
+
+type Move = draw | clear | example | bring_back | undo | redo | reload
+
+// A step of history: the drawing that it leads to, and whether it replaces the whole sign.
+data Jump { to: Drawing, replaces: Bool }
+
+// The rule, in plain lists. Undo and Redo replace the sign if the step that they take did.
+data Model { wall: Drawing, kept: Drawing? = none, back: List<Jump> = [], forth: List<Jump> = [] }
+
+// Returns the jump that would take this one back.
+fn Model.jump(edit self, jump: Jump) -> Jump {
+  left = replace(edit @wall, jump.to)
+  others = [Drawing {}, Example.bar.drawing(), Example.cafe.drawing(), Example.hello.drawing()]
+  if jump.replaces and not others.has(left) { @kept = copy left }
+  Jump { ..jump, to: left }
+}
+
+fn Model.step(edit self, jump: Jump) {
+  if jump.to == @wall { return }
+  undone = @jump(jump)
+  @back.push(undone)
+  @forth = []
+}
+
+fn make_move(tab: BrowserTab, edit model: Model, move: Move, y: Int) {
+  match move {
+    :draw => {
+      drag(tab, [(200, y), (500, y)])
+      drawn = Drawing { shapes: model.wall.shapes + [bar_at(y, :pink)] }
+      model.step(Jump { to: drawn, replaces: false })
+    }
+    :clear => if tab.is_enabled("Clear the wall") {
+      tab.click("Clear the wall")
+      model.step(Jump { to: Drawing {}, replaces: true })
+    }
+    :example => {
+      example = Example.all[y % Example.all.size]
+      open_example(tab, example)
+      model.step(Jump { to: example.drawing(), replaces: true })
+    }
+    :bring_back => if model.kept is some(kept) {
+      tab.click(bring_back)
+      model.step(Jump { to: kept, replaces: true })
+    }
+    :undo => if model.back.pop() is some(jump) {
+      tab.click("Undo")
+      undone = model.jump(jump)
+      model.forth.push(undone)
+    }
+    :redo => if model.forth.pop() is some(jump) {
+      tab.click("Redo")
+      undone = model.jump(jump)
+      model.back.push(undone)
+    }
+    :reload => {
+      tab.reload()
+      (model.back, model.forth) = ([], [])
+    }
+  }
+}
+
+// Whatever the moves were, it ends by fetching the kept sign after a reload.
+fn check_moves(moves: [Move]) {
+  tab = open_empty_wall()
+  var model = Model { wall: Example.bar.drawing() }
+  model.step(Jump { to: Drawing {}, replaces: true })
+  for i, move in moves + [:reload, :bring_back] {
+    make_move(tab, edit model, move, 100 + 10 * i)
+    expect tab.is_visible(bring_back) == (model.kept is not none)
+    expect saved_in(tab).drawing == model.wall
+  }
+}
+
+test "the last sign of one's own that was replaced can always be brought back" (seed: u32) {
+  set_time_limit(120s)
+  var rng = random.new(seed)
+  check_moves(List.filled_by(24, _ => Move.all[rng.below(Move.all.size)]))
+}
+
+test "Undo and Redo keep a sign that they replace, and not one that they only edit" {
+  set_time_limit(120s)
+  moves: List<Move> = each(
+    [:draw, :clear, :draw, :bring_back, :undo],
+    [:draw, :clear, :draw, :bring_back, :undo, :redo],
+    [:draw, :clear, :draw, :clear, :undo, :undo, :undo, :redo],
+    [:draw, :clear, :draw, :draw, :undo, :undo, :redo, :redo],
+    [:draw, :clear, :undo, :undo],
+    [:example, :draw, :example, :reload, :clear],
+  )
+  check_moves(moves)
 }
