@@ -17,6 +17,7 @@
   padding-block: 0.9rem 0.5rem;
 
   h1, p { margin: 0 }
+  .tagline { flex: 1 }
   .actions { display: flex; gap: 0.35rem; margin-inline-start: auto }
 }
 
@@ -189,7 +190,8 @@ legend { margin-bottom: 0.45rem; padding: 0; font-size: 0.875rem; font-weight: 5
 
 @media (max-width: 36rem) {
   .app { padding-inline: 0.75rem }
-  .app > header .actions { flex: 1 0 100%; justify-content: space-between }
+  .app > header .actions { flex: 1 0 100%; flex-wrap: wrap; justify-content: space-between }
+  .bring-back { order: 1; flex: 1 0 100% }
   .stage { margin-inline: -0.75rem; border-radius: 0 }
   .view-bar [role="tablist"] { flex: 1 0 100% }
 }

@@ -42,6 +42,9 @@ view Header() {
     <h1>"Bend It in " <em>"Neon"</em></h1>
     <p class="muted tagline">"Write on the wall, and it's bent in glass."</p>
     <div class="actions">
+      if studio.can_bring_back {
+        <button class="bring-back" on.click={hand.bring_back()}>"Bring back my sign"</button>
+      }
       <IconButton label="Undo" disabled={not studio.can_undo} on.click={hand.undo()}>
         <Icon name={icons.undo_2}/>
       </IconButton>

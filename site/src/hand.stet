@@ -146,5 +146,10 @@ pub fn redo() {
 
 pub fn start_from(drawing: Drawing) {
   let_go()
-  studio.change(_ => drawing)
+  studio.start_from(drawing)
+}
+
+pub fn bring_back() {
+  let_go()
+  studio.bring_back()
 }

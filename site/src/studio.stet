@@ -10,13 +10,19 @@ import ./rules/glass { Glass }
 import ./rules/limits { LengthLimit, Limits }
 import ./rules/sign { make_tubes }
 
-data Saved { drawing: Drawing, limits: Limits = Limits {} }
+// `kept` is the last sign of the person's own that was replaced. It's saved in one write with the
+// drawing that took its place, so a failed save can't lose it.
+data Saved { drawing: Drawing, limits: Limits = Limits {}, kept: Drawing? = none }
 Saved is Json
 
-var history = History<Drawing>.new(max_steps: 200)
+// A drawing, and whether the step that led to it replaced the whole sign. Undoing or redoing such a
+// step replaces a sign too.
+data Version { drawing: Drawing, is_replacement: Bool = false }
+
+var history = History<Version>.new(max_steps: 200)
 
 // The drawing as this tab last saved it, which is where its history leads.
-var last_saved = Drawing {}
+var last_saved = Version { drawing: Drawing {} }
 
 live saved = storage.slot(
   "sign",
@@ -26,6 +32,7 @@ live saved = storage.slot(
 
 pub live drawing = @saved.value.drawing
 pub live limits = @saved.value.limits
+pub live can_bring_back = @saved.value.kept is not none
 pub live can_undo = @history.can_undo()
 pub live can_redo = @history.can_redo()
 
@@ -47,12 +54,25 @@ pub fn change(changed: fn(Drawing) -> Drawing) -> ignorable Bool {
     return false
   }
 
-  if next != @drawing {
-    @history.record(@drawing)
-    save(next)
-  }
-
+  step_to(Version { drawing: next })
   true
+}
+
+// Replaces the whole sign, as one step to undo.
+pub fn start_from(next: Drawing) {
+  @saved.read_again()
+  step_to(Version { drawing: next, is_replacement: true })
+}
+
+pub fn bring_back() {
+  @saved.read_again()
+  if @saved.value.kept is some(kept) { start_from(kept) }
+}
+
+fn step_to(next: Version) {
+  if next.drawing == @drawing { return }
+  @history.record(Version { ..@last_saved, drawing: @drawing })
+  save(next, next.is_replacement)
 }
 
 pub fn add(shape: Shape) -> ignorable Bool {
@@ -61,26 +81,33 @@ pub fn add(shape: Shape) -> ignorable Bool {
 
 pub fn undo() {
   @saved.read_again()
-  var restored = copy @drawing
-  if @history.undo(edit restored) { save(restored) }
+  var restored = copy @last_saved
+  if @history.undo(edit restored) { save(restored, @last_saved.is_replacement) }
 }
 
 pub fn redo() {
   @saved.read_again()
-  var restored = copy @drawing
-  if @history.redo(edit restored) { save(restored) }
+  var restored = copy @last_saved
+  if @history.redo(edit restored) { save(restored, restored.is_replacement) }
 }
 
 pub fn set_glass(chosen: Glass) { @saved.change(it => it.limits.glass = chosen) }
 
 pub fn set_length_limit(limit: LengthLimit) { @saved.change(it => it.limits.length = limit) }
 
-fn save(next: Drawing) {
+fn save(next: Version, is_replacing: Bool) {
   @last_saved = next
-  @saved.change(it => it.drawing = copy next)
+  @saved.change(it => {
+    if is_replacing and is_own(it.drawing) { it.kept = copy it.drawing }
+    it.drawing = copy next.drawing
+  })
+}
+
+fn is_own(sign: Drawing) -> Bool {
+  not sign.shapes.is_empty() and Example.all.all(example => example.drawing() != sign)
 }
 
 // Undoing past another tab's change to the drawing would erase it.
 fn drop_stale_history() {
-  if @drawing != @last_saved { @history.clear() }
+  if @drawing != @last_saved.drawing { @history.clear() }
 }

@@ -1,5 +1,5 @@
 import random
-import test_tabs { BrowserTab, open_tab }
+import test_tabs { BrowserTab, css, open_tab }
 import vectors { vec2 }
 import ./drawing/helpers as writing { joined_up }
 import ./drawing/pen { finish_stroke }
@@ -141,7 +141,7 @@ test "Undo and Redo outlast another tab's choice of glass or limit, and leave it
   }
 }
 
-const bring_back = "Bring back my sign"
+const offer = "Bring back my sign"
 
 fn open_example(tab: BrowserTab, example: Example) {
   tab.click("Examples")
@@ -160,7 +160,7 @@ test "a sign outlasts clearing, examples and a reload, and bringing it back can 
   tab.reload()
   expect lit_tubes(tab) == 0
   for _ in 0..2 {
-    tab.click(bring_back)
+    tab.click(offer)
     expect saved_in(tab).drawing == rosie and totals(tab) == figures
     tab.click("Undo")
     expect lit_tubes(tab) == 0
@@ -169,17 +169,17 @@ test "a sign outlasts clearing, examples and a reload, and bringing it back can 
 
 test "the opening example isn't kept, and a sign that's brought back keeps the one it replaces" {
   tab = open_empty_wall()
-  expect not tab.is_visible(bring_back)
+  expect not tab.is_visible(offer)
   type_words(tab, "Rosie's Diner")
   rosie = saved_in(tab).drawing
   tab.click("Clear the wall")
   type_words(tab, "VACANCY")
   vacancy = saved_in(tab).drawing
-  expect tab.is_visible(bring_back)
-  tab.click(bring_back)
+  expect tab.is_visible(offer)
+  tab.click(offer)
   expect saved_in(tab).drawing == rosie
   tab.reload()
-  tab.click(bring_back)
+  tab.click(offer)
   expect saved_in(tab).drawing == vacancy
 }
 
@@ -223,7 +223,7 @@ fn make_move(tab: BrowserTab, edit model: Model, move: Move, y: Int) {
       model.step(Jump { to: example.drawing(), replaces: true })
     }
     :bring_back => if model.kept is some(kept) {
-      tab.click(bring_back)
+      tab.click(offer)
       model.step(Jump { to: kept, replaces: true })
     }
     :undo => if model.back.pop() is some(jump) {
@@ -250,14 +250,15 @@ fn check_moves(moves: [Move]) {
   model.step(Jump { to: Drawing {}, replaces: true })
   for i, move in moves + [:reload, :bring_back] {
     make_move(tab, edit model, move, 100 + 10 * i)
-    expect tab.is_visible(bring_back) == (model.kept is not none)
+    expect tab.is_visible(offer) == (model.kept is not none)
     expect saved_in(tab).drawing == model.wall
   }
 }
 
-test "the last sign of one's own that was replaced can always be brought back" (seed: u32) {
+// A run takes seconds, so the seeds are few.
+test "the last sign of one's own that was replaced can always be brought back" {
   set_time_limit(120s)
-  var rng = random.new(seed)
+  var rng = random.new(each(0..8))
   check_moves(List.filled_by(24, _ => Move.all[rng.below(Move.all.size)]))
 }
 
@@ -272,4 +273,47 @@ test "Undo and Redo keep a sign that they replace, and not one that they only ed
     [:example, :draw, :example, :reload, :clear],
   )
   check_moves(moves)
+}
+
+test "a sign that was saved before any was kept opens, and can be kept even if it's too full" {
+  set_time_limit(120s)
+  dots = List.filled_by(151, i => `[{"x":` + "{100 + 9 * i}" + `,"y":100}]`).join(",")
+  tab = open_tab("/")
+  tab.store(
+    :local,
+    "sign",
+    `{"drawing":{"shapes":[{"color":"red","lines":[`
+      + dots
+      + `]}]},`
+      + `"limits":{"glass":"fine","length":900}}`,
+  )
+  tab.reload()
+  before = totals(tab)
+  expect tab.texts(css(".limit")) == ["0.90 m"] and not tab.is_visible(offer)
+  for label in ["Clear the wall", offer] { tab.click(label) }
+  expect totals(tab) == before and saved_in(tab).drawing.lines().size == 151
+}
+
+test "another tab's sign is kept, and brought back, whether or not it has been heard of" {
+  (tab, is_heard) = (open_tab("/"), each(true, false))
+  save_elsewhere(tab, [bar_at(700, :blue)], is_heard: is_heard)
+  tab.click("Clear the wall")
+  expect saved_in(tab).kept?.shapes == [bar_at(700, :blue)]
+
+  (red, green) =
+    (Drawing { shapes: [bar_at(100, :red)] }, Drawing { shapes: [bar_at(200, :green)] })
+  tab.store(:local, "sign", json.encode(Saved { drawing: red, kept: green }), is_heard: is_heard)
+  tab.click(offer)
+  expect saved_in(tab) == Saved { drawing: green, kept: red }
+}
+
+test "when the browser can't save, a cleared sign can be brought back, or is there after a reload" {
+  tab = open_empty_wall()
+  drag(tab, [(200, 300), (500, 300)])
+  tab.set_storage_full(true)
+  for label in ["Clear the wall", offer] { tab.click(label) }
+  expect lit_tubes(tab) == 1
+  tab.click("Clear the wall")
+  tab.reload()
+  expect lit_tubes(tab) == 1
 }

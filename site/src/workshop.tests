@@ -144,4 +144,6 @@ test "the page fits a phone" {
   tab.resize(360, 740)
   expect not tab.overflows_horizontally(css("html"))
   expect tab.bounding_box(css(".sheet")).width >= 340.0
+  for label in ["Add heart", "Clear the wall"] { tab.click(label) }
+  expect tab.is_visible("Bring back my sign") and not tab.overflows_horizontally(css("html"))
 }
