@@ -1,8 +1,14 @@
-import test_tabs { BrowserTab, css }
+import json
+import random
+import test_tabs { BrowserTab, css, open_tab }
 import vectors { vec2 }
-import ./drawing/wall { Area }
+import ./drawing/drawing { Drawing }
+import ./drawing/shape { Line, Shape }
+import ./drawing/wall { Area, on_wall }
 import ./helpers { drag, open_empty_wall, totals }
+import ./rules/color { Color }
 import ./rules/glass { Glass }
+import ./rules/limits { Limits }
 import ./rules/pose { Point }
 
 with test_tabs
@@ -84,4 +90,54 @@ test "the pattern shows a link, an end and a hairpin that go past the wall's edg
   tab.click("Clear the wall")
   drag(tab, [(500, 30), (900, 30), (500, 30)])
   expect check_nothing_is_cut_off(tab, :heavy) == shown
+}
+
+// Small scribbles that are pressed against the edges and into the corners.
+fn open_crowded_edges(limits: Limits, seed: Int) -> BrowserTab {
+  var rng = random.new(seed)
+  shapes = List.filled_by(72, i => {
+    edge = vec2(F64(rng.below(2)) * wall_width, F64(rng.below(2)) * wall_height)
+    anywhere = vec2(rng.float() * wall_width, rng.float() * wall_height)
+    middle = [edge, vec2(edge.x, anywhere.y), vec2(anywhere.x, edge.y)][i % 3]
+    line = List.filled_by(1 + rng.below(6), _ => {
+      on_wall(middle + vec2(rng.float() - 0.5, rng.float() - 0.5) * 200.0)
+    })
+
+    Shape { color: Color.all[rng.below(3)], lines: [Line(line)] }
+  })
+
+  tab = open_tab("/")
+  (drawing, chosen) = (json.encode(Drawing { shapes }), json.encode(limits))
+  tab.store(:local, "sign", "\{\"drawing\":{drawing},\"limits\":{chosen}}")
+  tab.click("Pattern")
+  tab
+}
+
+test "the pattern cuts nothing off, whatever is drawn along the edges" {
+  set_time_limit(120s)
+  limits = each(
+    Limits { glass: :fine, length: 600 },
+    Limits { glass: :slim },
+    Limits { glass: :standard },
+    Limits { glass: :heavy, length: 600 },
+    Limits { glass: :heavy, length: 4000 },
+  )
+  _ = check_nothing_is_cut_off(open_crowded_edges(limits, limits.length), limits.glass)
+}
+
+// This goes by the screen's pixels, so it doesn't take the page's word for its scale.
+test "in every view, a line lands under the pen" {
+  tab = open_empty_wall()
+  (view, line) = each(("Night", ".lit path"), ("Daylight", ".glass"), ("Pattern", ".pencil"))
+  tab.click(view)
+  stage = tab.bounding_box(css(".stage"))
+  tab.point_at(css(".stage"), 130.0, 90.0)
+  tab.pointer_down()
+  tab.point_at(css(".stage"), 700.0, 400.0)
+  in_hand = tab.bounding_box(css(".pen"))
+  tab.pointer_up()
+  for box in [in_hand, tab.bounding_box(css(line))] {
+    expect (box.x - stage.x).is_near(130.0, 3.0) and (box.y - stage.y).is_near(90.0, 3.0)
+    expect box.width.is_near(570.0, 4.0) and box.height.is_near(310.0, 4.0)
+  }
 }
