@@ -14,7 +14,7 @@ It's written in Stet, whose pages are experimental. It has only been tried in Ch
 - **Night** shows the sign lit, and **Daylight** shows the glasswork. In either, **Walk past** lets you see behind it. **Pattern** is the bender's drawing, with your pen's line over the glass.
 - Choose the **glass** and the **longest tube**, and the list below the wall gives each tube's length. A tube's number shows it by itself, and the eraser then leaves the hidden strokes alone, unless one is an exact copy of a stroke that it takes.
 - **Clear the wall** and the **Examples** replace the sign. The last sign of your own that was replaced is kept, even after a reload, and **Bring back my sign** restores its drawing, in the glass and limit that are chosen now. Only one is kept. An empty wall or an unchanged example isn't your own, and never displaces it. Bringing a sign back keeps the one that it replaces by the same rule, and so does undoing or redoing any of these steps. Erasing or deleting is only an edit, and keeps nothing.
-- **Download** saves the view as an SVG at its real size, which is 1.6 by 0.9 m. The sign is kept in your browser, and its tabs share it. A change to the drawing in one tab empties the others' Undo.
+- **Download** saves the view as an SVG at its real size. Night and Daylight are the wall, which is 1.6 by 0.9 m. Pattern is 2 by 1.125 m for every sign, since glass and numbers can go past the wall's edge. Its grid covers just the wall. The sign is kept in your browser, and its tabs share it. A change to the drawing in one tab empties the others' Undo.
 
 ## The rules
 
@@ -41,6 +41,7 @@ These are only tested.
 - The examples, pictures and short typed words stay within about one bend radius. A long line of wide capitals is set smaller, and 18 Ws stray by 1.7.
 - Each link lands on the next stroke, and stays behind the face.
 - The arcs are traced and drawn where they should be. Tests measure the traced glass against the rules again, up to a full wall.
+- The pattern and its download show all of the glass and every number, at real size.
 - The links are short. A search orders all of a color's strokes, and then each tube's by themselves. It's never worse than the order that it starts from, and on six strokes it nearly always finds the best order, but it may miss that.
 - Of the divisions that give the fewest tubes, the one with the least glass is chosen.
 - The pieces of a stroke that's cut are even.

@@ -267,8 +267,15 @@ test "the download is the view that's showing, at its real size" {
   [file] = tab.downloads() else panic("there should be one file")
   expect file.name == "neon-pattern.svg"
   expect file.text()
-    .starts_with(`<svg width="1600mm" height="900mm" xmlns="http://www.w3.org/2000/svg"`)
+    .starts_with(`<svg width="2000mm" height="1125mm" xmlns="http://www.w3.org/2000/svg"`)
   expect file.text().contains(tab.attribute(css(".glass"), "d") else "no glass")
+  for view in ["Night", "Daylight"] {
+    tab.click(view)
+    tab.click("Download")
+    text = tab.downloads().last()?.text() else "no file"
+    expect text.starts_with(`<svg width="1600mm" height="900mm" `)
+    expect text.contains(`viewBox="0 0 1600 900"`)
+  }
 }
 
 test "the page stands up to random use" {

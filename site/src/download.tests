@@ -4,7 +4,7 @@ import test_tabs { BrowserTab, css, open_tab }
 import vectors { vec2 }
 import ./drawing/drawing { Drawing }
 import ./drawing/shape { Line, Shape }
-import ./drawing/wall { Area, on_wall }
+import ./drawing/wall { Area, on_wall, wall_height, wall_width }
 import ./helpers { drag, open_empty_wall, totals }
 import ./rules/color { Color }
 import ./rules/glass { Glass }

@@ -3,13 +3,13 @@
 import vectors { vec2 }
 import ./drawing/drawing { reach }
 import ./drawing/shape { Shape }
-import ./drawing/wall { wall_height, wall_width }
 import ./hand
 import ./rules/color { Color }
 import ./rules/pose { Point }
 import ./scene/glasswork { path_along }
 import ./scene/scene { Scene }
 import ./studio
+import ./viewing
 
 pub view Stage() {
   <div id="stage" class="stage" tabindex="-1">
@@ -37,7 +37,7 @@ view Sheet() {
 
   <svg
     class="sheet with-{hand.tool.name}"
-    viewBox="0 0 {wall_width} {wall_height}"
+    viewBox={viewing.picture.view_box()}
     aria-hidden="true"
     on.pointerdown={press(event)}
     on.pointermove={if event.id == @pointer { hand.drag(point_of(event), event.shift) }}
@@ -82,4 +82,6 @@ view Frame(shape: Shape) {
   />
 }
 
-fn point_of(event: PointerEvent) -> Point { vec2(event.x, event.y) * (wall_width / event.width) }
+fn point_of(event: PointerEvent) -> Point {
+  viewing.picture.low + vec2(event.x, event.y) * (viewing.picture.extent().x / event.width)
+}

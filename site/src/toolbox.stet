@@ -104,10 +104,7 @@ view Stamps() {
       lines = stamp.lines()
       area = Area.around(lines.flat_map(line => line)).grown(6.0)
       <button aria-label="Add {stamp.name}" on.click={hand.place(stamp.lines())}>
-        <svg
-          viewBox="{area.low.x} {area.low.y} {area.extent().x} {area.extent().y}"
-          aria-hidden="true"
-        >
+        <svg viewBox={area.view_box()} aria-hidden="true">
           <path d={path_along(lines)} stroke={hand.color.glow}/>
         </svg>
       </button>

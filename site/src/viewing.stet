@@ -1,6 +1,7 @@
 // How the sign is being looked at. None of it is saved.
 import vectors { vec2 }
 import ./drawing/shape { Line }
+import ./drawing/wall { paper, whole_wall }
 import ./studio
 
 pub table View | label: Str {
@@ -11,6 +12,9 @@ pub table View | label: Str {
 
 pub var shown = View.night
 pub var is_switched_on = true
+
+// What the picture takes in, on the screen and as a file.
+pub live picture = if @shown is :pattern { paper } else { whole_wall }
 
 // How far to the right of the sign the viewer stands, in degrees.
 pub var angle = 20

@@ -15,6 +15,13 @@ pub const drawable = Area {
   high: vec2(wall_width - margin, wall_height - margin),
 }
 
+pub const whole_wall = Area { low: vec2(0.0, 0.0), high: vec2(wall_width, wall_height) }
+
+// The pattern's paper. Glass may be three bend radii from the pen's line, an elbow goes on for one
+// and a link flares by another, so the side of 15 mm glass can be 104 mm past the wall's edge. The
+// paper has the wall's proportions, so that the page doesn't shift when the view changes.
+pub const paper = Area { low: whole_wall.high * -0.125, high: whole_wall.high * 1.125 }
+
 pub fn Area.around(points: [Point]) -> Area {
   require not points.is_empty()
 
@@ -31,6 +38,8 @@ pub fn Area.extent(self) -> Point { @high - @low }
 pub fn Area.middle(self) -> Point { @low.mix(@high, 0.5) }
 
 pub fn Area.grown(self, by: F64) -> Area { Area { low: @low - by, high: @high + by } }
+
+pub fn Area.view_box(self) -> Text { "{@low.x} {@low.y} {@extent().x} {@extent().y}" }
 
 pub fn Area.has(self, point: Point) -> Bool {
   @low.x <= point.x <= @high.x and @low.y <= point.y <= @high.y

@@ -1,11 +1,14 @@
 import random
+import vectors { vec2 }
 import ../drawing/drawing { Drawing }
 import ../drawing/shape { Line, Shape }
-import ../rules/backwork { wall_depth }
+import ../drawing/wall { drawable, paper }
+import ../rules/backwork { diving_elbow, link, rising_elbow, wall_depth }
 import ../rules/glass { Glass }
 import ../rules/helpers { points, tightest_radius, zigzag }
 import ../rules/limits { Limits }
 import ../rules/line { distance_to, respaced }
+import ../rules/pose { Pose }
 import ../rules/sign { make_tubes }
 
 // Strokes of three corners, none of which is longer than 430 mm.
@@ -99,4 +102,25 @@ test "one stroke that takes nearly all of the ink is lit all along, in tubes tha
   lit = lit_lines(tubes).flat_map(it => it.1)
   expect lit.all(point => distance_to(pen, point) <= 75.0)
   expect respaced(pen, 50.0).all(point => lit.any(other => (other - point).length() <= 75.0))
+}
+
+// No stroke is known to go this far, but its measure would let it. The next stroke starts a little
+// further in, at each distance that makes a link flare.
+test "the paper has room for a link from glass that has strayed as far as it may" {
+  for glass in Glass.all {
+    radius = glass.radius()
+    room = paper.grown(-F64(glass.diameter) / 2.0 - 1.5)
+    for corner in [drawable.grown(3.0 * radius).low, drawable.grown(3.0 * radius).high] {
+      inward = (drawable.middle() - corner).map(n => if n < 0.0 { -1.0 } else { 1.0 })
+      for way in [vec2(inward.x, 0.0), vec2(0.0, inward.y)] {
+        for step in 0..50 {
+          var pose = Pose.on_face(corner, (-way.y).atan2(-way.x))
+          start = Pose.on_face(corner + way * (0.01 + F64(step)), way.y.atan2(way.x))
+          bends =
+            diving_elbow(glass).bends + link(pose, start, glass).bends + rising_elbow(glass).bends
+          expect pose.trace(bends).all(spot => room.has(spot.xy()))
+        }
+      }
+    }
+  }
 }

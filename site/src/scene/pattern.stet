@@ -2,7 +2,7 @@
 // glass, and the order and direction in which each tube is bent.
 import vectors { vec2 }
 import ../drawing/shape { Line }
-import ../drawing/wall { wall_height, wall_width }
+import ../drawing/wall { paper, wall_height, wall_width }
 import ./glasswork { TracedTube, path_along }
 
 const head_on = vec2(0.0, 0.0)
@@ -44,7 +44,7 @@ view Paper() {
       <path d="M0 0H100V100H0Z" stroke="#d2c8ae" stroke-width="1.5"/>
     </pattern>
   </defs>
-  <rect width={wall_width} height={wall_height} fill="#f5efdf"/>
+  <rect x={paper.low.x} y={paper.low.y} width={paper.extent().x} height={paper.extent().y} fill="#f5efdf"/>
   <rect width={wall_width} height={wall_height} fill="url(#grid)"/>
   <path d="M100 862v12h100v-12" stroke="#6d6657" stroke-width="2"/>
   <text x="212" y="876" fill="#6d6657" font-size="20" font-family="sans-serif">"100 mm"</text>

@@ -1,5 +1,4 @@
 // The picture of the sign. It's styled by attributes alone, so that it stands by itself as a file.
-import ../drawing/wall { wall_height, wall_width }
 import ../rules/backwork { wall_depth }
 import ../studio
 import ../viewing
@@ -20,7 +19,7 @@ pub view Scene() {
 
   <svg
     id="scene"
-    viewBox="0 0 {wall_width} {wall_height}"
+    viewBox={viewing.picture.view_box()}
     role="img"
     aria-label="The sign, with {studio.tubes.size.with_noun("tube", "tubes")}"
     fill="none"
