@@ -141,3 +141,21 @@ test "in every view, a line lands under the pen" {
     expect box.width.is_near(570.0, 4.0) and box.height.is_near(310.0, 4.0)
   }
 }
+
+// How many of the circles are partly under a later one.
+fn count_covered(circles: [Point]) -> Int {
+  List
+    .filled_by(
+      circles.size,
+      i => circles[i + 1..].any(later => (later - circles[i]).length() < 32.0),
+    )
+    .count(is_covered => is_covered)
+}
+
+test "the numbers on each side of a cut don't cover each other" {
+  tab = open_pattern([[(200, 300), (1500, 300)]])
+  tab.click("8 mm")
+  tab.type("Longest tube", "1000")
+  circles = circles_of(download(tab))
+  expect circles.size == 4 and count_covered(circles) == 0
+}
