@@ -55,6 +55,16 @@ fn circles_of(tags: [Text]) -> List<Point> {
     .map(tag => vec2(numbers(attribute(tag, "cx"))[0], numbers(attribute(tag, "cy"))[0]))
 }
 
+// How many of the circles are partly under a later one.
+fn count_covered(circles: [Point]) -> Int {
+  List
+    .filled_by(
+      circles.size,
+      i => circles[i + 1..].any(later => (later - circles[i]).length() < 32.0),
+    )
+    .count(is_covered => is_covered)
+}
+
 // Checks the file and the screen, and returns the part of the plane that they show.
 fn check_nothing_is_cut_off(tab: BrowserTab, glass: Glass) -> Area {
   tags = download(tab)
@@ -70,6 +80,7 @@ fn check_nothing_is_cut_off(tab: BrowserTab, glass: Glass) -> Area {
   ) == []
   expect "{circles.size / 2}" == totals(tab)[0]
   expect circles.filter(point => not shown.grown(-16.0).has(point)) == []
+  expect count_covered(circles) == 0
 
   (stage, scene) = (tab.bounding_box(css(".stage")), tab.bounding_box(css("#scene")))
   expect stage == scene and tab.attribute(css("#scene"), "viewBox") == attribute(tags[1], "viewBox")
@@ -140,16 +151,6 @@ test "in every view, a line lands under the pen" {
     expect (box.x - stage.x).is_near(130.0, 3.0) and (box.y - stage.y).is_near(90.0, 3.0)
     expect box.width.is_near(570.0, 4.0) and box.height.is_near(310.0, 4.0)
   }
-}
-
-// How many of the circles are partly under a later one.
-fn count_covered(circles: [Point]) -> Int {
-  List
-    .filled_by(
-      circles.size,
-      i => circles[i + 1..].any(later => (later - circles[i]).length() < 32.0),
-    )
-    .count(is_covered => is_covered)
 }
 
 test "the numbers on each side of a cut don't cover each other" {
