@@ -51,7 +51,7 @@ fn points_of(tags: [Text], class: Str) -> List<Point> {
 
 fn circles_of(tags: [Text]) -> List<Point> {
   tags
-    .filter(tag => tag.starts_with("circle") and attribute(tag, "r") == "15")
+    .filter(tag => tag.starts_with("circle"))
     .map(tag => vec2(numbers(attribute(tag, "cx"))[0], numbers(attribute(tag, "cy"))[0]))
 }
 
@@ -159,4 +159,8 @@ test "the numbers on each side of a cut don't cover each other" {
   tab.type("Longest tube", "1000")
   circles = circles_of(download(tab))
   expect circles.size == 4 and count_covered(circles) == 0
+
+  // The one that has stepped aside is joined to its end, which is on the stroke.
+  [end, _, at] = points_of(download(tab), "leader") else panic("there should be one leader")
+  expect end.y == 300.0 and end.x.is_near(850.0, 12.0) and (at - circles[2]).length() < 0.1
 }

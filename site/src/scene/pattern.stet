@@ -3,7 +3,8 @@
 import vectors { vec2 }
 import ../drawing/shape { Line }
 import ../drawing/wall { paper, wall_height, wall_width }
-import ./glasswork { TracedTube, path_along }
+import ./glasswork { TracedTube, path_along, path_through }
+import ./labels { Label, labels_of }
 
 const head_on = vec2(0.0, 0.0)
 
@@ -34,7 +35,8 @@ pub view Pattern(tubes: List<TracedTube>, width: F64, pen_lines: List<Line>) {
     stroke-width="1.5"
     opacity="0.75"
   />
-  for tube in tubes { <Markings tube={tube} width={width}/> }
+  for tube in tubes { <Arrows tube={tube} width={width}/> }
+  <Numbers labels={labels_of(tubes)}/>
 }
 
 view Paper() {
@@ -44,14 +46,20 @@ view Paper() {
       <path d="M0 0H100V100H0Z" stroke="#d2c8ae" stroke-width="1.5"/>
     </pattern>
   </defs>
-  <rect x={paper.low.x} y={paper.low.y} width={paper.extent().x} height={paper.extent().y} fill="#f5efdf"/>
+  <rect
+    x={paper.low.x}
+    y={paper.low.y}
+    width={paper.extent().x}
+    height={paper.extent().y}
+    fill="#f5efdf"
+  />
   <rect width={wall_width} height={wall_height} fill="url(#grid)"/>
   <path d="M100 862v12h100v-12" stroke="#6d6657" stroke-width="2"/>
   <text x="212" y="876" fill="#6d6657" font-size="20" font-family="sans-serif">"100 mm"</text>
 }
 
-view Markings(tube: TracedTube, width: F64) {
-  <g font-size="20" font-family="sans-serif" font-weight="bold" text-anchor="middle">
+view Arrows(tube: TracedTube, width: F64) {
+  <g>
     for i, (at, degrees) in tube.arrows() key i {
       <path
         class="arrow"
@@ -61,16 +69,28 @@ view Markings(tube: TracedTube, width: F64) {
         transform="translate({at.x} {at.y}) rotate({degrees}) scale({width / 12.0})"
       />
     }
-    for i, end in tube.ends(head_on) key i {
-      <circle
-        cx={end.x}
-        cy={end.y}
-        r="15"
-        fill={tube.color.unlit}
-        stroke="#2b2a33"
-        stroke-width="2"
-      />
-      <text class="end-number" x={end.x} y={end.y + 7.0} fill="#17161c">"{tube.number}"</text>
+  </g>
+}
+
+view Numbers(labels: List<Label>) {
+  <g stroke="#2b2a33" stroke-width="2">
+    for i, label in labels key i {
+      if label.at != label.end {
+        <path class="leader" d={path_through([label.end, label.at])}/>
+        <path d={path_through([label.end])} stroke-width="8"/>
+      }
+    }
+    for i, label in labels key i {
+      <circle cx={label.at.x} cy={label.at.y} r="15" fill={label.color.unlit}/>
+    }
+  </g>
+  <g font-family="sans-serif" font-weight="bold" text-anchor="middle" fill="#17161c">
+    for i, label in labels key i {
+      // Three digits have to be smaller, to stay in their circle.
+      (size, drop) = if label.number < 100 { (20, 7.0) } else { (14, 5.0) }
+      <text class="end-number" x={label.at.x} y={label.at.y + drop} font-size={size}>
+        "{label.number}"
+      </text>
     }
   </g>
 }
