@@ -1,5 +1,7 @@
 import test_tabs { BrowserTab, css, open_tab }
-import ./helpers { drag, lit_tubes, open_empty_wall, parts_of, spans, totals, type_words }
+import ./helpers {
+  drag, lit_tubes, open_empty_wall, open_red_under_blue, parts_of, spans, totals, type_words,
+}
 
 with test_tabs
 
@@ -130,6 +132,15 @@ test "whichever tube is shown, an eraser that crosses them all takes just that o
       tab.click("Undo")
     }
   }
+}
+
+test "the eraser leaves a hidden stroke that's exactly like the one that it takes" {
+  (number, left) = each((1, "Blue"), (2, "Red"))
+  tab = open_red_under_blue()
+  tab.click("Show only tube {number}")
+  tab.click("Erase")
+  drag(tab, [(600, 400), (600, 500)])
+  expect rows(tab) == ["No. 1 {left} 1 0.60 m 0.16 m 0.76 m"]
 }
 
 // How far down the wall each lit bar is.
