@@ -141,6 +141,41 @@ test "Undo and Redo outlast another tab's choice of glass or limit, and leave it
   }
 }
 
+// Two or three shapes, made from two bars in two colors, so that most strokes have a copy: in
+// another color, another shape or their own. A limit of 0.6 m gives each stroke a tube.
+test "the eraser takes the strokes of the tube that's shown, whatever copies of them there are" {
+  set_time_limit(120s)
+  var rng = random.new(each(0..6))
+  shapes = List.filled_by(2 + rng.below(2), _ => Shape {
+    color: Color.all[rng.below(2)],
+    lines: List.filled_by(1 + rng.below(2), _ => bar_at(300 + 100 * rng.below(2), :red).lines[0]),
+  })
+
+  (tab, chosen) = (open_tab("/"), Limits { length: each(600, 4000) })
+  made = make_tubes(Drawing { shapes }.eased(:standard), chosen)
+  tab.click("Erase")
+  for i, tube in made {
+    save_elsewhere(tab, shapes, limits: chosen)
+    tab.click("Show only tube {i + 1}")
+    drag(tab, [(300, 200), (300, 500)])
+    var hidden = strokes_in(shapes)
+    for index in tube.pieces.map(piece => piece.span.stroke).sorted().reversed() {
+      hidden.remove(index)
+    }
+
+    expect strokes_in(saved_in(tab).drawing.shapes) == hidden
+  }
+
+  // With no tube chosen, every copy is in sight.
+  save_elsewhere(tab, shapes, limits: chosen)
+  drag(tab, [(300, 200), (300, 500)])
+  expect saved_in(tab).drawing.shapes == []
+}
+
+fn strokes_in(shapes: [Shape]) -> List<(Color, Line)> {
+  shapes.flat_map(shape => shape.lines.map(line => (shape.color, line)))
+}
+
 const offer = "Bring back my sign"
 
 fn open_example(tab: BrowserTab, example: Example) {
