@@ -1,9 +1,9 @@
 // What the person is doing to the drawing. A gesture changes nothing until it's finished, so one
 // that's interrupted can just be forgotten.
-import ./drawing/drawing { Drawing, Pick }
+import ./drawing/drawing { Drawing, Mark, Pick }
 import ./drawing/pen { extend_stroke, finish_stroke }
 import ./drawing/placing { find_room }
-import ./drawing/shape { Line, Shape }
+import ./drawing/shape { Shape }
 import ./drawing/wall { on_wall }
 import ./rules/color { Color }
 import ./rules/pose { Point }
@@ -21,7 +21,7 @@ pub type Gesture =
   | idle
   | writing(points: List<Point>, kept: Size)
   | moving(from: Point, to: Point)
-  | erasing(last: Point, lines: List<Line>)
+  | erasing(last: Point, marks: List<Mark>)
 
 // A press that moves less than this many millimeters only picks a shape.
 const least_drag = 6.0
@@ -66,16 +66,16 @@ pub fn drag(point: Point, is_straight: Bool) {
       if not is_straight { kept = points.size }
     }
     :moving(_, to) => to = point
-    :erasing(last, lines) => {
-      touched = rubbed(last, point).filter(line => not lines.has(line))
-      lines.append(touched)
+    :erasing(last, marks) => {
+      touched = rubbed(last, point).filter(mark => not marks.has(mark))
+      marks.append(touched)
       last = point
     }
   }
 }
 
-fn rubbed(from: Point, to: Point) -> List<Line> {
-  studio.drawing.lines_between(from, to).filter(line => viewing.is_in_sight(line))
+fn rubbed(from: Point, to: Point) -> List<Mark> {
+  studio.drawing.marks_between(from, to).filter(mark => viewing.is_in_sight(mark.index))
 }
 
 pub fn release() {
@@ -83,7 +83,7 @@ pub fn release() {
     :idle => {}
     :writing(points, _) => studio.add(Shape { color: @color, lines: [finish_stroke(points)] })
     :moving(from, to) => if (to - from).length() >= least_drag { move_selected(to - from) }
-    :erasing(_, lines) => studio.change(drawing => drawing.without(lines))
+    :erasing(_, marks) => studio.change(drawing => drawing.without(marks))
   }
 
   cancel()

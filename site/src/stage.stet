@@ -57,8 +57,8 @@ view Preview() {
       <Ink lines={moved.lines} color={moved.color}/>
       <Frame shape={moved}/>
     }
-    :erasing(at, lines) => {
-      <path class="erased" d={path_along(lines)}/>
+    :erasing(at, marks) => {
+      <path class="erased" d={path_along(marks.map(mark => mark.line))}/>
       <circle class="frame" cx={at.x} cy={at.y} r={reach}/>
     }
   }

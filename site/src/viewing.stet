@@ -1,6 +1,5 @@
 // How the sign is being looked at. None of it is saved.
 import vectors { vec2 }
-import ./drawing/shape { Line }
 import ./drawing/wall { paper, whole_wall }
 import ./studio
 
@@ -36,11 +35,10 @@ pub fn toggle_spotlight(number: Int) {
   @spotlight = if @spotlight == number { none } else { number }
 }
 
-// Whether any of this line's glass is in a tube that's shown.
-pub fn is_in_sight(line: Line) -> Bool {
+// Whether the line that has this index has any glass in a tube that's shown.
+pub fn is_in_sight(index: Size) -> Bool {
   number = @spotlight else return true
-  lines = studio.drawing.lines()
-  studio.tubes[number - 1].pieces.any(piece => lines[piece.span.stroke] == line)
+  studio.tubes[number - 1].pieces.any(piece => piece.span.stroke == index)
 }
 
 pub fn show(chosen: View) { @shown = chosen }

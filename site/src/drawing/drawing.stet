@@ -90,17 +90,41 @@ pub fn Drawing.replacing(self, pick: Pick, shapes: [Shape]) -> Drawing {
   Drawing { shapes: @shapes[..index] + shapes + @shapes[index + 1..] }
 }
 
-// The strokes that an eraser would touch on its way between two points.
-pub fn Drawing.lines_between(self, from: Point, to: Point) -> List<Line> {
-  path = respaced([from, to], reach / 2.0)
-  @lines().filter(line => path.any(point => distance_to(line, point) <= reach))
+// A line, its color and its index among the drawing's lines. As with a pick, the index tells it
+// from an exact copy, and the rest finds it again.
+pub data Mark { index: Size, color: Color, line: Line }
+
+fn Drawing.marks(self) -> List<Mark> {
+  var marks = List<Mark>()
+  for shape in @shapes {
+    for line in shape.lines {
+      marks.push(Mark { index: marks.size, color: shape.color, line })
+    }
+  }
+
+  marks
 }
 
-pub fn Drawing.without(self, erased: [Line]) -> Drawing {
-  var shapes = List<Shape>()
+// The strokes that an eraser would touch on its way between two points.
+pub fn Drawing.marks_between(self, from: Point, to: Point) -> List<Mark> {
+  path = respaced([from, to], reach / 2.0)
+  @marks().filter(mark => path.any(point => distance_to(mark.line, point) <= reach))
+}
+
+// Each mark takes away one line, unless that has already gone.
+pub fn Drawing.without(self, erased: [Mark]) -> Drawing {
+  var left = @marks()
+  for mark in erased {
+    moved = left.find_last_where(other => other.color == mark.color and other.line == mark.line)
+    if (left.find(mark) else moved) is some(at) { left.remove(at) }
+  }
+
+  var shapes = List<Shape>(), first = 0
   for shape in @shapes {
-    lines = shape.lines.filter(line => not erased.has(line))
+    next = first + shape.lines.size
+    lines = left.filter(mark => first <= mark.index < next).map(mark => mark.line)
     if not lines.is_empty() { shapes.push(Shape { color: shape.color, lines }) }
+    first = next
   }
 
   Drawing { shapes }

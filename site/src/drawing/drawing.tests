@@ -50,8 +50,18 @@ test "a fast eraser takes the strokes that it jumps over, and leaves the rest of
     shapes: [Shape { color: :red, lines: [crossed, missed] }, shape([[(300, 200)]])],
   }
 
-  erased = drawing.lines_between(vec2(100.0, 200.0), vec2(400.0, 200.0))
+  erased = drawing.marks_between(vec2(100.0, 200.0), vec2(400.0, 200.0))
   expect drawing.without(erased).shapes == [Shape { color: :red, lines: [missed] }]
+}
+
+test "an erased stroke is found again after another tab's change, and its copies are left" {
+  (dot, other) = (shape([[(300, 200)]]), shape([[(900, 200)]]))
+  blue_dot = Shape { ..dot, color: :blue }
+  erased = Drawing { shapes: [dot, dot] }.marks_between(vec2(300.0, 200.0), vec2(300.0, 200.0))
+  changed = Drawing { shapes: [other, other, dot, dot, blue_dot] }
+  expect changed.without(erased).shapes == [other, other, blue_dot]
+  expect changed.without(erased[..1]).shapes == [other, other, dot, blue_dot]
+  expect Drawing { shapes: [blue_dot] }.without(erased).shapes == [blue_dot]
 }
 
 test "a drawing is too full with one stroke or one meter too many" {
