@@ -1,0 +1,59 @@
+// forced_faults.sh runs these on a copy of the page. There, a stroke that starts 451 mm down fails
+// its measure, and a level one at 452 mm loses any link.
+import test_tabs { BrowserTab, css }
+import ./helpers { drag, lit_tubes, open_empty_wall, parts_of, spans, totals }
+
+with test_tabs
+
+const redraw = "1 stroke couldn't be bent, and is marked with stripes. Erase it and redraw it."
+const no_links =
+  "The strokes couldn't be linked, so only your pen's lines are shown. Undo, or erase a stroke."
+
+fn open_bars(rows: [Int]) -> BrowserTab {
+  tab = open_empty_wall()
+  for y in rows { drag(tab, [(200, y), (500, y)]) }
+  tab
+}
+
+fn erase(tab: BrowserTab, y: Int) {
+  tab.click("Erase")
+  drag(tab, [(300, y)])
+}
+
+// How far down the wall each part of these paths starts.
+fn rows_of(tab: BrowserTab, selector: Str) -> List<Int> {
+  List
+    .filled_by(tab.count(css(selector)), i => parts_of(tab, "{selector}:nth-child({i + 1})"))
+    .flat_map(parts => parts.map(part => part[0].1.round().to_int_clamped()))
+    .sorted()
+}
+
+fn lit_rows(tab: BrowserTab) -> List<Int> { rows_of(tab, ".lit path") }
+
+fn marked_rows(tab: BrowserTab) -> List<Int> { rows_of(tab, ".unbent path:first-child") }
+
+test "a stroke that's forced astray is marked, and the others are lit and listed" {
+  tab = open_bars([300, 451, 500])
+  for _ in 0..2 {
+    expect lit_rows(tab) == [300, 500] and spans(tab, ".unbent path:first-child", [200, 451, 500, 451])
+    expect tab.texts(css("tbody tr")) == ["No. 1 Pink 2 0.60 m 0.44 m 1.04 m"]
+    expect tab.is_visible(redraw)
+    tab.reload()
+  }
+
+  erase(tab, 451)
+  expect not tab.is_visible(redraw) and marked_rows(tab) == [] and lit_rows(tab) == [300, 500]
+}
+
+test "with a link forced to be lost, the pen's lines show, and Erase and Undo work" {
+  tab = open_bars([300, 600, 452])
+  expect tab.is_visible(no_links) and marked_rows(tab) == [300, 452, 600] and lit_tubes(tab) == 0
+  tab.click("Undo")
+  expect not tab.is_visible(no_links) and marked_rows(tab) == [] and lit_rows(tab) == [300, 600]
+  tab.click("Redo")
+  tab.reload()
+  erase(tab, 600)
+  expect tab.is_visible(no_links) and marked_rows(tab) == [300, 452]
+  erase(tab, 452)
+  expect not tab.is_visible(no_links) and lit_rows(tab) == [300] and totals(tab)[0] == "1"
+}
