@@ -42,7 +42,7 @@ pub fn Drawing.eased(self, glass: Glass) -> List<Stroke> {
   claim are_bent_from(result, colored_lines(@shapes))
   claim every stroke in result { stroke.curve.run.glass == glass }
   claim terminates
-  claim never panics except [went_astray, too_much_glass]
+  claim never panics except [too_much_glass]
 
   var strokes = List<Stroke>()
   for shape in @shapes { strokes.append(strokes_of(shape, glass)) }

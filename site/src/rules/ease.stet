@@ -68,7 +68,7 @@ pub fn ease(points: [Point], glass: Glass) -> Curve {
   require not points.is_empty()
   claim result.run.glass == glass and result.is_true_to(points)
   claim terminates
-  claim never panics except [went_astray, too_much_glass]
+  claim never panics except [too_much_glass]
 
   pen = respaced(points, millimeters(step_length(glass)))
   curve = follow(relaxed(pen, glass), glass, short_lead)

@@ -58,7 +58,7 @@ pub fn make_tubes(strokes: [Stroke], limits: Limits) -> List<Tube> {
   }
 
   claim terminates
-  claim never panics except [link_is_lost, too_much_glass]
+  claim never panics except [too_much_glass]
 
   pieces = all_pieces(strokes, limits)
   var tubes = List<Tube>()
