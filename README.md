@@ -6,7 +6,7 @@ It's written in Stet, whose pages are experimental. It has only been tried in Ch
 
     stet run      # serves it at http://127.0.0.1:8080, and needs Node 22.15 or later
     stet prove
-    stet test     # most of the page's tests need Chromium
+    stet test     # most of the page's tests need Chromium, and --scripts adds the forced faults
 
 ## Using it
 
@@ -18,17 +18,17 @@ It's written in Stet, whose pages are experimental. It has only been tried in Ch
 
 ## The rules
 
-These are proved for any drawing, glass and limit. The claims are in site/src/rules, and on `Drawing.eased`.
+These are proved for any drawing, glass and limit. If a link is lost, as described below, there are no tubes for them to hold of. The claims are in site/src/rules, and on `Drawing.eased`.
 
-- **Each line that you draw becomes one stroke,** in its color.
+- **Each line that you draw becomes one stroke,** in its color, unless that line's own glass fails the measure below.
 - **Every stroke belongs to exactly one tube,** whole and in its own color. The tube has the stroke's own bends, from the stroke's own start, or the same backward from its end. The one exception is a stroke that's too long for any tube. That's cut into pieces, each of which is in exactly one tube. They have all of its bends, but for a bend radius and a half on each side of a cut, which makes room for the elbows.
 - **Every tube has one color and two ends.** It's one chain of glass, with an electrode at each end and nowhere else. Its strokes are lit and its links are painted out. So are its elbows, except at a cut.
 - **No bend is tighter than the glass allows.** That includes the links and the elbows behind the sign. A tube is kept as a list of arcs, each of which goes on from the last, so it can't have a corner.
 - **No tube is longer than the limit,** counting its links and electrodes. The length that's worked out for the list is that one, to the nearest centimeter.
 - **A tube is divided at a hidden link when possible.** A stroke that fits in a tube is never cut, and `pieces_of`, which does all the cutting, cuts a longer one into as few pieces as tubes could hold. No fewer tubes could carry a color's strokes in the order and directions that were chosen, with links of this shape.
-- **Bending a sign always ends.** It can only panic in three places: if a stroke's glass fails the measure below, if a link's angles or length aren't numbers within range, or if the lengths add up to millions of kilometers. Tracing the tubes and working out their list can't panic.
+- **Bending a sign always ends.** It can only panic if the lengths add up to millions of kilometers. Tracing the tubes and working out their list can't panic.
 
-The proofs stop at arcs, and at the points where they start. The prover can't follow sines, so where the arcs lead is only tested, and so is that the first two of those panics never happen. A panic there would leave the wall blank.
+The proofs stop at arcs, and at the points where they start. The prover can't follow sines, so where the arcs lead is only tested, and so is that no stroke fails its measure and no link is lost.
 
 This is checked on every call.
 
@@ -51,6 +51,13 @@ These are only tested.
 ## Writing that's too tight
 
 A stroke is never refused or broken up for being too tight. Its corners are rounded and its hairpins opened, and wiggles that are too small for the glass are flattened or left out. The glass is then measured against the pen's line. If they're more than two bend radii apart, the whole stroke is bent again straight from that line, which can give it more loops. Small joined-up writing may be hard to read either way, so write larger or choose finer glass.
+
+## If a stroke can't be bent
+
+No real stroke is known to cause either of these. So they're only tested by test/forced_faults.sh, which forces them in a copy of the page.
+
+- A stroke whose glass fails its measure gets none. It shows as a striped pen line in every view, with a notice to redraw it, and can be erased. The other strokes are lit and listed. While one tube is shown by itself, the striped line is hidden too.
+- A link is lost if its angles or length aren't numbers within range. The sign then has no tubes, and all of your pen's lines show in stripes, with a notice. Erase and Undo still work.
 
 ## What the brief left open
 

@@ -88,6 +88,7 @@ legend { margin-bottom: 0.45rem; padding: 0; font-size: 0.875rem; font-weight: 5
 .viewer [role="tabpanel"] { margin: 0; padding: 0 }
 
 .caption { margin-top: 0.6rem; font-size: 0.875rem }
+.viewer .alert { margin-top: 0.6rem }
 
 /* Each picture is a layer of its own, so the pen's moves don't repaint the light. */
 .stage {

@@ -45,6 +45,30 @@ test "a stroke that's forced astray is marked, and the others are lit and listed
   expect not tab.is_visible(redraw) and marked_rows(tab) == [] and lit_rows(tab) == [300, 500]
 }
 
+test "strokes that are forced astray are marked in every view, and counted" {
+  tab = open_bars([451, 451])
+  for view in ["Night", "Daylight", "Pattern"] {
+    tab.click(view)
+    expect marked_rows(tab) == [451, 451] and totals(tab) == ["0", "0", "0.00 m", "0.00 m"]
+    expect tab.has_text(css(".alert"), "2 strokes couldn't be bent")
+  }
+}
+
+test "wherever the stroke that's forced astray was drawn, the eraser takes just the tube that's shown" {
+  rows: List<Int> = each([451, 300, 600], [300, 451, 600], [300, 600, 451])
+  tab = open_bars(rows)
+  tab.type("Longest tube", "600")
+  tab.click("Erase")
+  for number in 1..=2 {
+    tab.click("Show only tube {number}")
+    shown = lit_rows(tab)
+    expect shown.size == 1 and marked_rows(tab) == []
+    drag(tab, [(300, 200), (300, 700)])
+    expect (shown + lit_rows(tab)).sorted() == [300, 600] and marked_rows(tab) == [451]
+    tab.click("Undo")
+  }
+}
+
 test "with a link forced to be lost, the pen's lines show, and Erase and Undo work" {
   tab = open_bars([300, 600, 452])
   expect tab.is_visible(no_links) and marked_rows(tab) == [300, 452, 600] and lit_tubes(tab) == 0

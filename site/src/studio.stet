@@ -6,9 +6,12 @@ import widgets/toasts
 import ./drawing/drawing { Drawing }
 import ./drawing/examples { Example }
 import ./drawing/shape { Shape }
+import ./rules/backwork { LostLink }
 import ./rules/glass { Glass }
 import ./rules/limits { LengthLimit, Limits }
+import ./rules/piece { Stroke }
 import ./rules/sign { make_tubes }
+import ./rules/tube { Tube }
 
 // `kept` is the last sign of the person's own that was replaced. It's saved in one write with the
 // drawing that took its place, so a failed save can't lose it.
@@ -38,8 +41,26 @@ pub live can_redo = @history.can_redo()
 
 // Easing is the slow part, so it has its own value, which doesn't follow the length limit.
 pub live glass = @limits.glass
-live strokes = @drawing.eased(@glass)
-pub live tubes = make_tubes(@strokes, @limits)
+live eased = @drawing.eased(@glass)
+live linked = link_up(@eased.filter_map(stroke => stroke), @limits)
+pub live tubes = @linked else []
+pub live has_lost_link = @linked is none
+
+// The pen's lines that get no glass.
+pub live unbent = @drawing.marks()
+  .filter(mark => @has_lost_link or @eased[mark.index] is none)
+  .map(mark => mark.line)
+
+fn link_up(strokes: [Stroke], chosen: Limits) -> List<Tube>? {
+  make_tubes(strokes, chosen) catch LostLink(_) { return none }
+}
+
+// Whether the tube has any of the glass of the line that has this index. Its pieces count only the
+// lines that were bent.
+pub fn carries(tube: Tube, index: Size) -> Bool {
+  stroke = @eased[..index].count(earlier => earlier is not none)
+  @eased[index] is not none and tube.pieces.any(piece => piece.span.stroke == stroke)
+}
 
 // Changes the drawing, as one step to undo. Returns false if that's too much for the wall. It
 // starts from what's saved, since this tab may not yet have heard of another's change.

@@ -1,7 +1,7 @@
 import random
 import test_tabs { BrowserTab, css, open_tab }
 import vectors { vec2 }
-import ./drawing/helpers as writing { joined_up }
+import ./drawing/helpers as writing { all_eased, joined_up }
 import ./drawing/pen { finish_stroke }
 import ./drawing/shape { Line }
 import ./helpers { drag, lit_tubes, open_empty_wall, parts_of, totals, type_words }
@@ -152,7 +152,7 @@ test "the eraser takes the strokes of the tube that's shown, whatever copies of 
   })
 
   (tab, chosen) = (open_tab("/"), Limits { length: each(600, 4000) })
-  made = make_tubes(Drawing { shapes }.eased(:standard), chosen)
+  made = make_tubes(all_eased(Drawing { shapes }, :standard), chosen)
   tab.click("Erase")
   for i, tube in made {
     save_elsewhere(tab, shapes, limits: chosen)

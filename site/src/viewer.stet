@@ -2,6 +2,7 @@
 import icons { Icon }
 import widgets/tabs
 import ./stage { Stage }
+import ./studio
 import ./viewing { View }
 
 pub view Viewer() {
@@ -49,6 +50,7 @@ pub view Viewer() {
     </div>
     <tabs.Panel id="views">
       <Stage/>
+      <UnbentNotice/>
       <p class="caption muted">
         if viewing.spotlight is some(number) {
           "This is tube {number} by itself. "
@@ -59,6 +61,20 @@ pub view Viewer() {
       </p>
     </tabs.Panel>
   </section>
+}
+
+view UnbentNotice() {
+  if studio.has_lost_link {
+    <p class="alert warning" role="status">
+      "The strokes couldn't be linked, so only your pen's lines are shown. Undo, or erase a stroke."
+    </p>
+  } else if not studio.unbent.is_empty() {
+    (verb, them) = if studio.unbent.size == 1 { ("is", "it") } else { ("are", "them") }
+    <p class="alert warning" role="status">
+      "{studio.unbent.size.with_noun("stroke", "strokes")} couldn't be bent, and {verb} marked with stripes. "
+      "Erase {them} and redraw {them}."
+    </p>
+  }
 }
 
 table caption(shown: View) -> Str {

@@ -38,7 +38,7 @@ pub fn toggle_spotlight(number: Int) {
 // Whether the line that has this index has any glass in a tube that's shown.
 pub fn is_in_sight(index: Size) -> Bool {
   number = @spotlight else return true
-  studio.tubes[number - 1].pieces.any(piece => piece.span.stroke == index)
+  studio.carries(studio.tubes[number - 1], index)
 }
 
 pub fn show(chosen: View) { @shown = chosen }

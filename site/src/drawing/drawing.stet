@@ -1,7 +1,7 @@
 // What the person has drawn, before any of it is bent.
 import json { Json }
 import ../rules/color { Color }
-import ../rules/ease { ease, went_astray }
+import ../rules/ease { Astray, ease }
 import ../rules/glass { Glass }
 import ../rules/line { distance_to, respaced }
 import ../rules/piece { Stroke }
@@ -31,29 +31,44 @@ spec fn colored_lines(shapes: [Shape]) -> [(Color, Line)] {
   shapes.flat_map(shape => shape.lines.map(line => (shape.color, line)))
 }
 
-// Whether there's one stroke for each line, which has that line's color and keeps to it.
-spec fn are_bent_from(strokes: [Stroke], lines: [(Color, Line)]) -> Bool {
+// Whether each line has a stroke, which has its color and keeps to it, unless that line's own glass
+// fails its measure.
+spec fn are_bent_from(strokes: [Stroke?], lines: [(Color, Line)], glass: Glass) -> Bool {
   strokes.size == lines.size and every i, (color, line) in lines {
-    strokes[i].color == color and strokes[i].curve.is_true_to(line)
+    if strokes[i] is some(stroke) {
+      stroke.color == color and stroke.curve.is_true_to(line)
+    } else {
+      ease(line, glass) fails _
+    }
   }
 }
 
-pub fn Drawing.eased(self, glass: Glass) -> List<Stroke> {
-  claim are_bent_from(result, colored_lines(@shapes))
-  claim every stroke in result { stroke.curve.run.glass == glass }
+pub fn Drawing.eased(self, glass: Glass) -> List<Stroke?> {
+  claim are_bent_from(result, colored_lines(@shapes), glass)
+  claim every found in result {
+    if found is some(stroke) { stroke.curve.run.glass == glass }
+  }
+
   claim terminates
   claim never panics except [too_much_glass]
 
-  var strokes = List<Stroke>()
+  var strokes = List<Stroke?>()
   for shape in @shapes { strokes.append(strokes_of(shape, glass)) }
   strokes
 }
 
-fn strokes_of(shape: Shape, glass: Glass) -> List<Stroke> {
-  claim are_bent_from(result, shape.lines.map(line => (shape.color, line)))
-  claim every stroke in result { stroke.curve.run.glass == glass }
+fn strokes_of(shape: Shape, glass: Glass) -> List<Stroke?> {
+  claim are_bent_from(result, shape.lines.map(line => (shape.color, line)), glass)
+  claim every found in result {
+    if found is some(stroke) { stroke.curve.run.glass == glass }
+  }
 
-  shape.lines.map(line => Stroke { color: shape.color, curve: ease(line, glass) })
+  shape.lines.map(line => stroke_of(line, shape.color, glass))
+}
+
+fn stroke_of(line: Line, color: Color, glass: Glass) -> Stroke? {
+  curve = ease(line, glass) catch Astray(_) { return none }
+  Stroke { color, curve }
 }
 
 // The index of the nearest shape that's within reach. A later one wins a tie, as it's on top.
@@ -94,7 +109,7 @@ pub fn Drawing.replacing(self, pick: Pick, shapes: [Shape]) -> Drawing {
 // from an exact copy, and the rest finds it again.
 pub data Mark { index: Size, color: Color, line: Line }
 
-fn Drawing.marks(self) -> List<Mark> {
+pub fn Drawing.marks(self) -> List<Mark> {
   var marks = List<Mark>()
   for shape in @shapes {
     for line in shape.lines {

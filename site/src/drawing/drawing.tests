@@ -2,7 +2,7 @@ import random
 import vectors { vec2 }
 import ../rules/helpers { gap_in_radii, points }
 import ./examples { Example }
-import ./helpers as writing { joined_up }
+import ./helpers as writing { all_eased, joined_up }
 import ./lettering { write }
 import ./pen { extend_stroke, finish_stroke }
 import ./placing { find_room }
@@ -75,7 +75,7 @@ test "a drawing is too full with one stroke or one meter too many" {
 test "each line is eased to a stroke in its shape's color, even a dot or a repeat" {
   (dot, dash) = ([(50, 50)], [(100, 100), (190, 100)])
   drawing = Drawing { shapes: [shape([dash, dot]), Shape { ..shape([dash]), color: :blue }] }
-  expect drawing.eased(:standard).map(stroke => (stroke.color, Int(stroke.steps())))
+  expect all_eased(drawing, :standard).map(stroke => (stroke.color, Int(stroke.steps())))
     == [(:red, 20), (:red, 1), (:blue, 20)]
 }
 

@@ -1,4 +1,6 @@
 import vectors { vec2 }
+import ../rules/glass { Glass }
+import ../rules/piece { Stroke }
 import ../rules/pose { Point }
 import ./drawing { Drawing }
 import ./lettering { write }
@@ -10,4 +12,8 @@ pub fn joined_up(word: Str, scale: F64) -> List<Point> {
   find_room(Drawing {}, write(word), :pink).lines
     .filter(line => Area.around(line).extent().length() > 20.0)
     .flat_map(line => line.map(point => on_wall(vec2(800.0, 450.0).mix(point, scale))))
+}
+
+pub fn all_eased(drawing: Drawing, glass: Glass) -> List<Stroke> {
+  drawing.eased(glass).map(stroke => stroke else panic("a stroke failed its measure"))
 }

@@ -60,7 +60,7 @@ pub fn wall_pose(start: Pose, glass: Glass) -> Pose {
 
 // The U of glass that joins the elbow after `end` to the elbow before `start`.
 pub fn link(end: Pose, start: Pose, glass: Glass) -> Run {
-  claim result.glass == glass
+  claim if succeeds { result.glass == glass }
 
   across = foot_before(start, glass) - foot_after(end, glass)
   bearing = across.y.atan2(across.x)
@@ -78,9 +78,12 @@ pub fn link(end: Pose, start: Pose, glass: Glass) -> Run {
 
 fn roll_by(angle: F64) -> Microradians { microradians(angle.floor_mod(tau)) else link_is_lost() }
 
+// A link's angles or length weren't numbers.
+pub data LostLink {}
+
 // This takes a tip whose place or direction isn't a number. The prover can't follow sines and
 // arctangents, so it can't rule that out.
-pub fn link_is_lost() -> never { panic("a link's angles and length have to be numbers") }
+fn link_is_lost() -> never { fail LostLink {} }
 
 // The length of a link whose feet are `distance` apart, in millimeters, without making it.
 pub fn link_length(distance: F64, glass: Glass) -> F64 {

@@ -58,3 +58,7 @@ test "an electrode and an elbow lead from the wall to a stroke" (bearing: i8, gl
   bends = electrode(glass).bends + rising_elbow(glass).bends
   expect is_same_pose(wall_pose(start, glass).after(bends), start)
 }
+
+test "a link to a place that isn't a number is lost" {
+  expect link(pose(0, 0, 0), Pose.on_face(vec2(F64.nan(), 0.0), 0.0), :standard) fails LostLink {}
+}

@@ -64,9 +64,9 @@ pub spec fn Curve.is_true_to(self, points: [Point]) -> Bool {
     and is_within(pen, @line(), 2.0 * @run.glass.radius())
 }
 
-pub fn ease(points: [Point], glass: Glass) -> Curve {
+pub fn ease(points: [Point], glass: Glass) -> Curve fails Astray {
   require not points.is_empty()
-  claim result.run.glass == glass and result.is_true_to(points)
+  claim if succeeds { result.run.glass == glass and result.is_true_to(points) }
   claim terminates
   claim never panics except [too_much_glass]
 
@@ -83,8 +83,11 @@ pub fn ease(points: [Point], glass: Glass) -> Curve {
   direct
 }
 
+// The glass couldn't be kept to the pen's line.
+pub data Astray {}
+
 // The comment on `longest_lead` says why no stroke should come to this.
-pub fn went_astray() -> never { panic("the glass couldn't be kept to the pen's line") }
+fn went_astray() -> never { fail Astray {} }
 
 // Whether the glass stays within `drift` bend radii of the pen's line, and reaches all of it.
 fn Curve.keeps_to(self, pen: [Point], drift: F64) -> Bool {

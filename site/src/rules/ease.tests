@@ -103,6 +103,7 @@ test "glass isn't kept if it goes too far, or if it stops short" {
 test "glass that's steered by a line that isn't made of numbers doesn't pass its measure" {
   pen = [vec2(0.0, 0.0), vec2(F64.nan(), 0.0)]
   expect not follow(pen, :standard, longest_lead).keeps_to(pen, farthest_drift)
+  expect ease(pen, :standard) fails Astray {}
 }
 
 // A search of seven million strokes took the second try to 2.82 radii at most, as this one does.

@@ -1,6 +1,6 @@
 // Makes a whole sign from its strokes. The brief's rules about strokes are claimed here, and those
 // about a single tube are in tube.stet.
-import ./backwork { foot_after, foot_before, link_is_lost }
+import ./backwork { LostLink, foot_after, foot_before }
 import ./color { Color }
 import ./glass { Glass }
 import ./limits { Limits }
@@ -37,24 +37,33 @@ pub spec fn belongs(piece: Piece, strokes: [Stroke], limits: Limits) -> Bool {
   any drawn: Piece { is_as_drawn(drawn, strokes, limits) and piece.is_like(drawn) }
 }
 
-pub fn make_tubes(strokes: [Stroke], limits: Limits) -> List<Tube> {
+pub fn make_tubes(strokes: [Stroke], limits: Limits) -> List<Tube> fails LostLink {
   require every stroke in strokes { stroke.curve.run.glass == limits.glass }
 
   // Every step of every stroke is in exactly one piece of one tube.
-  claim every index, stroke in strokes {
-    every step in 0..stroke.steps() {
-      carriers(result.flat_map(tube => tube.pieces), index, step) == 1
+  claim if succeeds {
+    every index, stroke in strokes {
+      every step in 0..stroke.steps() {
+        carriers(result.flat_map(tube => tube.pieces), index, step) == 1
+      }
     }
   }
 
   // The tubes hold nothing else, no stroke changes its color, shape or place, and one that fits in
   // a tube isn't cut.
-  claim every piece in result.flat_map(tube => tube.pieces) { belongs(piece, strokes, limits) }
-  claim every tube in result { tube.limits == limits }
+  claim if succeeds {
+    every piece in result.flat_map(tube => tube.pieces) { belongs(piece, strokes, limits) }
+  }
+
+  claim if succeeds {
+    every tube in result { tube.limits == limits }
+  }
 
   // A tube is only divided if it has to be: no other choice of links would make fewer of its color.
-  claim every color: Color {
-    are_fewest(result.filter(tube => tube.color == color), limits)
+  claim if succeeds {
+    every color: Color {
+      are_fewest(result.filter(tube => tube.color == color), limits)
+    }
   }
 
   claim terminates
@@ -91,12 +100,20 @@ pub fn make_tubes(strokes: [Stroke], limits: Limits) -> List<Tube> {
 
 fn route_for(color: Color, pieces: [Piece], strokes: [Stroke], limits: Limits) -> List<Piece> {
   proved require every piece in pieces { is_as_drawn(piece, strokes, limits) }
-  claim every piece in result { piece.color == color and piece.fits(limits) }
-  claim every piece in result { belongs(piece, strokes, limits) }
-  claim every index, stroke in strokes {
-    every step in 0..stroke.steps() {
-      carriers(result, index, step)
-        == if stroke.color == color { carriers(pieces, index, step) } else { 0 }
+  claim if succeeds {
+    every piece in result { piece.color == color and piece.fits(limits) }
+  }
+
+  claim if succeeds {
+    every piece in result { belongs(piece, strokes, limits) }
+  }
+
+  claim if succeeds {
+    every index, stroke in strokes {
+      every step in 0..stroke.steps() {
+        carriers(result, index, step)
+          == if stroke.color == color { carriers(pieces, index, step) } else { 0 }
+      }
     }
   }
 

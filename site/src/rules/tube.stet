@@ -29,7 +29,9 @@ spec fn are_linked(pieces: [Piece], links: [Run], limits: Limits) -> Bool {
 
 spec fn is_link(run: Run, before: Piece, after: Piece, limits: Limits) -> Bool {
   link(before.end.pose, after.start.pose, limits.glass) returns _
-    and identical(run, link(before.end.pose, after.start.pose, limits.glass))
+    and if link(before.end.pose, after.start.pose, limits.glass) returns made {
+      identical(run, made)
+    }
 }
 
 spec fn length_of_tube(pieces: [Piece], links: [Run], limits: Limits) -> Int {
@@ -57,9 +59,12 @@ spec fn carry(tubes: [Tube], route: [Piece], limits: Limits) -> Bool {
 // Links the pieces in the order given, and divides them into as few tubes as that order allows.
 pub fn tubes_along(route: [Piece], color: Color, limits: Limits) -> List<Tube> {
   proved require every piece in route { piece.color == color and piece.fits(limits) }
-  claim identical(result.flat_map(tube => tube.pieces), route)
-  claim every tube in result { tube.limits == limits and tube.color == color }
-  claim are_fewest(result, limits)
+  claim if succeeds { identical(result.flat_map(tube => tube.pieces), route) }
+  claim if succeeds {
+    every tube in result { tube.limits == limits and tube.color == color }
+  }
+
+  claim if succeeds { are_fewest(result, limits) }
 
   if route.is_empty() { return [] }
   links = links_along(route, limits)
@@ -87,7 +92,10 @@ pub fn tubes_along(route: [Piece], color: Color, limits: Limits) -> List<Tube> {
 
 fn links_along(route: [Piece], limits: Limits) -> List<Run> {
   require not route.is_empty()
-  claim are_linked(route, result, limits)
+  claim if succeeds { are_linked(route, result, limits) }
+  claim if succeeds {
+    every run in result { run.glass == limits.glass }
+  }
 
   List.filled_by(
     route.size - 1,

@@ -1,6 +1,7 @@
 import random
 import vectors { vec2 }
 import ../drawing/drawing { Drawing }
+import ../drawing/helpers as writing { all_eased }
 import ../drawing/shape { Line, Shape }
 import ../drawing/wall { drawable, paper }
 import ../rules/backwork { diving_elbow, link, rising_elbow, wall_depth }
@@ -53,7 +54,7 @@ fn check_tube(tube: TracedTube, limits: Limits) {
 // A tube is traced in one go from its first electrode, so a slip in any link moves all that
 // follows.
 fn check_sign(drawing: Drawing, limits: Limits) {
-  strokes = drawing.eased(limits.glass)
+  strokes = all_eased(drawing, limits.glass)
   tubes = trace_tubes(make_tubes(strokes, limits))
   for tube in tubes { check_tube(tube, limits) }
 
@@ -97,7 +98,7 @@ test "one stroke that takes nearly all of the ink is lit all along, in tubes tha
   drawing = Drawing { shapes: [Shape { color: :red, lines: [Line(pen)] }] }
   expect drawing.shapes[0].ink() > 48_000.0 and not drawing.is_too_full()
   limits = Limits { glass: :heavy, length: 600 }
-  tubes = trace_tubes(make_tubes(drawing.eased(:heavy), limits))
+  tubes = trace_tubes(make_tubes(all_eased(drawing, :heavy), limits))
   for tube in tubes { check_tube(tube, limits) }
   lit = lit_lines(tubes).flat_map(it => it.1)
   expect lit.all(point => distance_to(pen, point) <= 75.0)

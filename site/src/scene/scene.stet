@@ -7,6 +7,7 @@ import ./daylight { Daylight }
 import ./glasswork { trace_tubes }
 import ./night { Night }
 import ./pattern { Pattern }
+import ./unbent { Unbent }
 
 live all_traced = trace_tubes(studio.tubes)
 
@@ -37,5 +38,6 @@ pub view Scene() {
       :daylight => <Daylight tubes={@traced} width={@width} slant={viewing.slant} depth={@depth}/>
       :pattern => <Pattern tubes={@traced} width={@width} pen_lines={studio.drawing.lines()}/>
     }
+    if viewing.spotlight is none { <Unbent lines={studio.unbent}/> }
   </svg>
 }
