@@ -11,16 +11,16 @@ It's written in Stet, whose pages are experimental. It has only been tried in Ch
 ## Using it
 
 - **Write** on the wall with a mouse, a pen or a finger, or type some words, or add a picture. Hold Shift to go straight from where the pen is. **Move** drags, resizes and recolors, and **Erase** rubs out strokes. A pen or a mouse takes over from a touch, so you can rest your hand first.
-- **Night** shows the sign lit, and **Daylight** shows the glasswork. In either, **Walk past** lets you see behind it. **Pattern** is the bender's drawing, with your pen's line over the glass. A number that would cover another steps aside, with a line to its end.
+- **Night** shows the sign lit, and **Daylight** shows the glasswork. In either, **Walk past** lets you see behind it. **Pattern** is the bender's drawing, with your pen's line over the glass. A number that would cover another steps aside, with a line to its end. Numbers lie over the glass, so on a crowded sign, show a tube by itself to follow it.
 - Choose the **glass** and the **longest tube**, and the list below the wall gives each tube's length. A tube's number shows it by itself, and the eraser then leaves the hidden strokes alone, even an exact copy of one that it takes.
 - **Clear the wall** and the **Examples** replace the sign. The last sign of your own that was replaced is kept, even after a reload, and **Bring back my sign** restores its drawing, in the glass and limit that are chosen now. Only one is kept. An empty wall or an unchanged example isn't your own, and never displaces it. Bringing a sign back keeps the one that it replaces by the same rule, and so does undoing or redoing any of these steps. Erasing or deleting is only an edit, and keeps nothing.
 - **Download** saves the view as an SVG at its real size. Night and Daylight are the wall, which is 1.6 by 0.9 m. Pattern is 2 by 1.125 m for every sign, since glass and numbers can go past the wall's edge. Its grid covers just the wall. The sign is kept in your browser, and its tabs share it. A change to the drawing in one tab empties the others' Undo.
 
 ## The rules
 
-These are proved for any drawing, glass and limit. If a link is lost, as described below, there are no tubes for them to hold of. The claims are in site/src/rules, and on `Drawing.eased`.
+These are proved for any drawing, glass and limit. Those about tubes say nothing if a link is lost (see below), as the sign then has none. The claims are in site/src/rules, and on `Drawing.eased`.
 
-- **Each line that you draw becomes one stroke,** in its color, unless that line's own glass fails the measure below.
+- **Each line that you draw becomes one stroke,** in its color, unless `ease` gives up on that very line. That it only gives up on glass that fails the measure below is only tested.
 - **Every stroke belongs to exactly one tube,** whole and in its own color. The tube has the stroke's own bends, from the stroke's own start, or the same backward from its end. The one exception is a stroke that's too long for any tube. That's cut into pieces, each of which is in exactly one tube. They have all of its bends, but for a bend radius and a half on each side of a cut, which makes room for the elbows.
 - **Every tube has one color and two ends.** It's one chain of glass, with an electrode at each end and nowhere else. Its strokes are lit and its links are painted out. So are its elbows, except at a cut.
 - **No bend is tighter than the glass allows.** That includes the links and the elbows behind the sign. A tube is kept as a list of arcs, each of which goes on from the last, so it can't have a corner.
@@ -41,7 +41,8 @@ These are only tested.
 - The examples, pictures and short typed words stay within about one bend radius. A long line of wide capitals is set smaller, and 18 Ws stray by 1.7.
 - Each link lands on the next stroke, and stays behind the face.
 - The arcs are traced and drawn where they should be. Tests measure the traced glass against the rules again, up to a full wall.
-- The pattern and its download show all of the glass and every number, at real size.
+- The pattern and its download cut off no glass and no number, and are at real size.
+- The last sign of your own that was replaced can always be brought back. Runs of edits, Undo, Redo and reloads are compared with a model.
 - The links are short. A search orders all of a color's strokes, and then each tube's by themselves. It's never worse than the order that it starts from, and on six strokes it nearly always finds the best order, but it may miss that.
 - Of the divisions that give the fewest tubes, the one with the least glass is chosen.
 - The pieces of a stroke that's cut are even.
@@ -76,7 +77,7 @@ No real stroke is known to cause either of these. So they're only tested by test
 | rules/ | From strokes to tubes. Start at sign.stet |
 | drawing/ | What the person has drawn, the alphabet and the pictures |
 | scene/ | The three views, in SVG |
-| studio.stet, hand.stet, viewing.stet | The saved sign, the gesture in hand, and the choice of view |
+| studio.stet, hand.stet, viewing.stet | The saved sign and the kept one, the gesture in hand, and the choice of view |
 | The rest | The controls, and the figures that they show |
 
 The page uses Stet's look, icons, tabs, menus, tooltips, toasts, shortcuts, undo and data table. It leaves out extra/zoomable, which pans on a drag, since a drag on the wall has to draw.
