@@ -49,6 +49,19 @@ These are only tested.
 - The list's figures for lit and unlit glass. Only their sum is proved.
 - Everything else on the page: its tools, undo, saving, figures and views, and that it passes your drawing, glass and limit to the rules.
 
+## Glass over glass
+
+Two runs of glass **clash** where their middle lines come closer, in space, than the glass's diameter. That covers lit glass, elbows, links and electrodes, in different tubes or more than half of the tightest circle apart along one. Glass that goes into the wall clashes too, except where an electrode ends. Posts and sockets don't count, and a gap of under 2 mm may be taken for a clash.
+
+The page clears clashes by itself, and never alters your pen's lines.
+
+- It may set a stroke or part of one at another depth, up to eight bend radii from the wall, and reshape or reroute links, elbows and electrodes. The bend radius holds in space.
+- From the front, lit glass stays within half a bend radius of where it would lie flat. A stroke's end may stop up to a radius and a half short, where that clears a clash.
+- All added glass counts in the list and toward the limit. Clearing a clash beats fewer tubes and shorter links, but no stroke is cut to clear one.
+- A sign that's 2 mm clear when it lies flat is left as it is. The same drawing, glass and limit always give the same sign.
+
+**Depth** is the distance from the wall to the middle line of the foremost glass. In Daylight and Pattern, each clash that's left is inside a ring, **Clashes** counts the rings, and a notice says that the sign can't be bent as shown. Pattern states the usual distance from the wall, and gives the distance of each stroke that leaves it.
+
 ## Writing that's too tight
 
 A stroke is never refused or broken up for being too tight. Its corners are rounded and its hairpins opened, and wiggles that are too small for the glass are flattened or left out. The glass is then measured against the pen's line. If they're more than two bend radii apart, the whole stroke is bent again straight from that line, which can give it more loops. Small joined-up writing may be hard to read either way, so write larger or choose finer glass.
@@ -68,7 +81,6 @@ No real stroke is known to cause either of these. So they're only tested by test
 - The wall takes up to 150 strokes and 50 m of line. A stroke that overfills it is dropped whole, with a notice, when the pen lifts.
 - The keyboard doesn't draw, or erase one stroke of a word. It can type, add pictures, and move, resize, recolor or delete a whole shape.
 - Fewer tubes beat shorter links, so a link may cross the whole wall to save one. "Fewest" is for the order that was chosen, and another order might need fewer.
-- For now, glass may pass through glass. Tubes that cross or touch do, and so can the two sides of a link whose feet meet, which also goes about 1 mm into the wall. A bender would set them at different depths, which takes more glass.
 
 ## The code
 
