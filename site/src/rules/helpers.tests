@@ -1,3 +1,5 @@
+import math { pi }
+import random
 import vectors { vec2 }
 import ./color { Color }
 import ./ease { ease }
@@ -5,6 +7,8 @@ import ./glass { Glass }
 import ./line { distance_to, respaced }
 import ./piece { Stroke }
 import ./pose { Point, Pose, Spot }
+import ./run { Bend, millimeters }
+import ./tube { Tube }
 
 pub fn points(pairs: [(Int, Int)]) -> List<Point> { pairs.map(((x, y)) => vec2(F64(x), F64(y))) }
 
@@ -50,4 +54,67 @@ pub fn is_same_pose(a: Pose, b: Pose) -> Bool {
 // A level stroke of 12 mm glass, which is drawn leftward if its length is negative.
 pub fn bar(x: Int, y: Int, length: Int, color: Color = :pink) -> Stroke {
   Stroke { color, curve: ease(points([(x, y), (x + length, y)]), :standard) }
+}
+
+// A point of a tube's middle line, and how far along the tube it is.
+pub data Sample { tube: Size, along: F64, at: Spot, is_electrode: Bool }
+
+// The tubes' true arcs, at least once a millimeter.
+pub fn samples_of(tubes: [Tube]) -> List<Sample> {
+  var samples = List<Sample>()
+  for index, tube in tubes {
+    var pose = tube.start(), along = 0.0
+    for section in tube.sections() {
+      is_electrode = section.finish is :electrode
+      for bend in section.run.bends {
+        parts = bend.length.ceil_div(1000)
+        for part in 0..parts {
+          start = Bend { ..bend, length: bend.length * part / parts, turn: bend.turn * part / parts }
+          at = pose.after([start]).at
+          samples.push(
+            Sample { tube: index, along: along + millimeters(start.length), at, is_electrode }
+          )
+        }
+
+        pose = pose.after([bend])
+        along += millimeters(bend.length)
+      }
+    }
+  }
+
+  samples
+}
+
+// The samples that clash by the ticket's words, if the glass has to be `spare` millimeters clear.
+pub fn measured_clashes(tubes: [Tube], glass: Glass, spare: F64 = 0.0) -> List<Sample> {
+  (samples, diameter) = (samples_of(tubes), F64(glass.diameter))
+  var cells = Map<(Int, Int), List<Sample>>()
+  for sample in samples {
+    (column, row) = cell_of(sample.at)
+    for x in column - 1..=column + 1 {
+      for y in row - 1..=row + 1 { cells.get_or_insert((x, y), []).push(sample) }
+    }
+  }
+
+  samples.filter(sample => {
+    from_wall = 4.0 * glass.radius() - sample.at.z
+    if not sample.is_electrode and from_wall < diameter / 2.0 + spare { return true }
+    (cells.get(cell_of(sample.at)) else panic("a sample is in its own cell")).any(other => {
+      (other.tube != sample.tube or (other.along - sample.along).abs() > pi * glass.radius())
+        and (other.at - sample.at).length() < diameter + spare
+    })
+  })
+}
+
+fn cell_of(spot: Spot) -> (Int, Int) {
+  ((spot.x / 17.0).floor().to_int_clamped(), (spot.y / 17.0).floor().to_int_clamped())
+}
+
+// Strokes of up to three corners in two colors, all within a square of this size.
+pub fn tangle(seed: u32, count: Size, size: Int, glass: Glass) -> List<Stroke> {
+  var rng = random.new(seed)
+  List.filled_by(count, _ => {
+    corners = List.filled_by(1 + rng.below(5), _ => (30 + rng.below(size), 30 + rng.below(size)))
+    Stroke { color: Color.all[rng.below(2)], curve: ease(points(corners), glass) }
+  })
 }

@@ -1,0 +1,76 @@
+// A stretch of the glass's middle line, in a form that's quick to measure against other glass.
+import ./glass { Glass }
+import ./pose { Spot }
+
+// Spots are at most this many bend radii apart, which is a little more than a step of a stroke.
+const radii_per_spot = 0.26
+
+// Spots that are this many apart are less than 4.2 radii apart along the glass, which has to come
+// most of the way round a circle before it can meet itself.
+const neighbors = 16
+
+// `low` and `high` are the corners of a box around the spots.
+pub type Strand { pub readonly spots: List<Spot>, spacing: F64, low: Spot, high: Spot }
+
+// Fills in the longer edges of some traced glass.
+pub fn Strand.new(traced: [Spot], glass: Glass) -> Strand {
+  require not traced.is_empty()
+
+  spacing = radii_per_spot * glass.radius()
+  var spots: List<Spot> = [traced[0]], low = traced[0], high = traced[0]
+  for i in 1..traced.size {
+    (from, to) = (traced[i - 1], traced[i])
+    parts = (distance(from, to) / spacing).ceil().to_int_clamped(low: 1)
+    for part in 1..parts { spots.push(from.mix(to, F64(part) / F64(parts))) }
+    spots.push(to)
+    (low, high) = (low.min(to), high.max(to))
+  }
+
+  Strand { spots, spacing, low, high }
+}
+
+// If this is false, no spot of either is within `gap` of the other.
+pub fn Strand.may_meet(self, other: Strand, gap: F64) -> Bool {
+  @may_reach(other.low, other.high, gap)
+}
+
+// Whether any of its spots is closer than `gap` to this one.
+pub fn Strand.meets(self, spot: Spot, gap: F64) -> Bool {
+  @may_reach(spot, spot, gap) and @meets_between(0, @spots.size, spot, gap)
+}
+
+// Whether the spot that has this index is closer than `gap` to another part of the strand.
+pub fn Strand.meets_itself(self, index: Size, gap: F64) -> Bool {
+  require index < @spots.size
+
+  @meets_between(0, index - neighbors + 1, @spots[index], gap)
+    or @meets_between(index + neighbors, @spots.size, @spots[index], gap)
+}
+
+fn Strand.may_reach(self, low: Spot, high: Spot, gap: F64) -> Bool {
+  low.x < @high.x + gap
+    and high.x > @low.x - gap
+    and low.y < @high.y + gap
+    and high.y > @low.y - gap
+    and low.z < @high.z + gap
+    and high.z > @low.z - gap
+}
+
+// From a spot that's far off, it skips those that are too few steps along to be near.
+fn Strand.meets_between(self, from: Size, to: Int, spot: Spot, gap: F64) -> Bool {
+  require to <= @spots.size
+
+  var at = from
+  while at < to {
+    room = distance(@spots[at], spot) - gap
+    if room < 0.0 { return true }
+    at = min(at + 1 + (room / @spacing).to_int_clamped(0, to), to)
+  }
+
+  false
+}
+
+// This is the innermost step of every search, so it makes no vector.
+fn distance(a: Spot, b: Spot) -> F64 {
+  ((a.x - b.x) * (a.x - b.x) + (a.y - b.y) * (a.y - b.y) + (a.z - b.z) * (a.z - b.z)).sqrt()
+}
