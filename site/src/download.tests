@@ -1,11 +1,12 @@
-import json
 import random
-import test_tabs { BrowserTab, css, open_tab }
+import test_tabs { BrowserTab, css }
 import vectors { vec2 }
 import ./drawing/drawing { Drawing }
 import ./drawing/shape { Line, Shape }
 import ./drawing/wall { Area, on_wall, wall_height, wall_width }
-import ./helpers { drag, open_empty_wall, totals }
+import ./helpers {
+  attribute, download, drag, middle_of, numbers, open_empty_wall, open_saved, points_of, totals,
+}
 import ./rules/color { Color }
 import ./rules/glass { Glass }
 import ./rules/limits { Limits }
@@ -21,38 +22,11 @@ fn open_pattern(strokes: [List<(Int, Int)>]) -> BrowserTab {
   tab
 }
 
-// The tags of the file that Download gives.
-fn download(tab: BrowserTab) -> List<Text> {
-  tab.click("Download")
-  file = tab.downloads().last() else panic("there should be a file")
-  file.text().split('<').list().map(tag => Text(tag))
-}
-
-fn attribute(tag: Str, name: Str) -> Str {
-  rest = tag.cut_text(" {name}=\"").1 else panic("there's no such attribute")
-  rest.cut('"').0
-}
-
-fn numbers(text: Str) -> List<F64> {
-  text
-    .replace("mm", "")
-    .replace("M", " ")
-    .replace(",", " ")
-    .words()
-    .list()
-    .map(word => word.to_float() else panic("that's no number"))
-}
-
-fn points_of(tags: [Text], class: Str) -> List<Point> {
-  tags
-    .filter(tag => tag.contains("class=\"{class}\""))
-    .flat_map(tag => numbers(attribute(tag, "d")).chunks(2).map(pair => vec2(pair[0], pair[1])))
-}
-
+// The middles of the tubes' numbers.
 fn circles_of(tags: [Text]) -> List<Point> {
   tags
-    .filter(tag => tag.starts_with("circle"))
-    .map(tag => vec2(numbers(attribute(tag, "cx"))[0], numbers(attribute(tag, "cy"))[0]))
+    .filter(tag => tag.starts_with("circle") and not tag.contains("clash"))
+    .map(tag => middle_of(tag))
 }
 
 // How many of the circles are partly under a later one.
@@ -117,9 +91,7 @@ fn open_crowded_edges(limits: Limits, seed: Int) -> BrowserTab {
     Shape { color: Color.all[rng.below(3)], lines: [Line(line)] }
   })
 
-  tab = open_tab("/")
-  (drawing, chosen) = (json.encode(Drawing { shapes }), json.encode(limits))
-  tab.store(:local, "sign", "\{\"drawing\":{drawing},\"limits\":{chosen}}")
+  tab = open_saved(Drawing { shapes }, limits)
   tab.click("Pattern")
   tab
 }

@@ -1,5 +1,6 @@
 // The figures for the list of tubes.
 import fields
+import ./rules/backwork { wall_depth }
 import ./rules/color { Color }
 import ./rules/run { Microns }
 import ./rules/tube { Tube }
@@ -67,6 +68,16 @@ pub fn count_cut_strokes(tubes: [Tube]) -> Int {
       piece => piece.span.from == 0 and (piece.start.is_cut or piece.end.is_cut)
     )
   )
+}
+
+// How many millimeters it is from the wall to the middle line of the foremost glass.
+pub fn depth_of(tubes: [Tube]) -> Int {
+  var depth = 0.0
+  for tube in tubes {
+    for spot in tube.spots() { depth = max(depth, wall_depth(tube.limits.glass) - spot.z) }
+  }
+
+  depth.round().to_int_clamped()
 }
 
 expect meters(205) == "2.05 m"

@@ -7,9 +7,11 @@ import ./drawing/drawing { Drawing }
 import ./drawing/examples { Example }
 import ./drawing/shape { Shape }
 import ./rules/backwork { LostLink }
+import ./rules/clash { clashes_in }
 import ./rules/glass { Glass }
 import ./rules/limits { LengthLimit, Limits }
 import ./rules/piece { Stroke }
+import ./rules/rings { rings_around }
 import ./rules/sign { make_tubes }
 import ./rules/tube { Tube }
 
@@ -45,6 +47,7 @@ live eased = @drawing.eased(@glass)
 live linked = link_up(@eased.filter_map(stroke => stroke), @limits)
 pub live tubes = @linked else []
 pub live has_lost_link = @linked is none
+pub live rings = rings_around(clashes_in(@tubes))
 
 // The pen's lines that get no glass.
 pub live unbent = @drawing.marks()

@@ -51,6 +51,7 @@ pub view Viewer() {
     <tabs.Panel id="views">
       <Stage/>
       <UnbentNotice/>
+      <ClashNotice/>
       <p class="caption muted">
         if viewing.spotlight is some(number) {
           "This is tube {number} by itself. "
@@ -73,6 +74,15 @@ view UnbentNotice() {
     <p class="alert warning" role="status">
       "{studio.unbent.size.with_noun("stroke", "strokes")} couldn't be bent, and {verb} marked with stripes. "
       "Erase {them} and redraw {them}."
+    </p>
+  }
+}
+
+view ClashNotice() {
+  if not studio.rings.is_empty() {
+    <p class="alert warning" role="status">
+      "This sign can't be bent as shown, since its glass clashes. Daylight and Pattern ring each place. "
+      "Try larger writing or finer glass, or move things apart."
     </p>
   }
 }

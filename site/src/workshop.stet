@@ -1,6 +1,6 @@
 // The choice of glass, and the list of tubes that the sign comes to.
 import extra/data_table
-import ./parts { count_cut_strokes, meters, parts_list }
+import ./parts { count_cut_strokes, depth_of, meters, parts_list }
 import ./rules/glass { Glass }
 import ./rules/limits { LengthLimit, longest_limit, shortest_limit }
 import ./studio
@@ -46,6 +46,7 @@ pub view GlassChoices() {
 
 pub view Totals() {
   live cut_count = count_cut_strokes(studio.tubes)
+  live depth = depth_of(studio.tubes)
 
   <section aria-label="Totals">
     <dl class="stats">
@@ -53,6 +54,8 @@ pub view Totals() {
       <div><dt>"Hidden links"</dt><dd>"{studio.tubes.sum(tube => tube.links.size)}"</dd></div>
       <div><dt>"Lit glass"</dt><dd>{meters(@parts.sum(part => part.lit))}</dd></div>
       <div><dt>"All glass"</dt><dd>{meters(@parts.sum(part => part.length))}</dd></div>
+      <div><dt>"Depth"</dt><dd>"{@depth} mm"</dd></div>
+      <div><dt>"Clashes"</dt><dd>"{studio.rings.size}"</dd></div>
     </dl>
     if @cut_count > 0 {
       <p class="alert warning" role="status">

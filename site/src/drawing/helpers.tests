@@ -1,10 +1,14 @@
 import vectors { vec2 }
+import ../rules/color { Color }
 import ../rules/glass { Glass }
+import ../rules/helpers { points }
 import ../rules/piece { Stroke }
 import ../rules/pose { Point }
 import ./drawing { Drawing }
 import ./lettering { write }
+import ./pen { finish_stroke }
 import ./placing { find_room }
+import ./shape { Shape }
 import ./wall { Area, on_wall }
 
 // A word as it's typed on an empty wall, but shrunk, and in one stroke that leaves out its dots.
@@ -16,4 +20,9 @@ pub fn joined_up(word: Str, scale: F64) -> List<Point> {
 
 pub fn all_eased(drawing: Drawing, glass: Glass) -> List<Stroke> {
   drawing.eased(glass).map(stroke => stroke else panic("a stroke failed its measure"))
+}
+
+// A shape of one stroke, as the pen draws it through these places.
+pub fn drawn(color: Color, places: [(Int, Int)]) -> Shape {
+  Shape { color, lines: [finish_stroke(points(places))] }
 }

@@ -21,7 +21,7 @@ pub data Clash { tube: Size, at: Spot }
 
 // They come in order along each tube.
 pub fn clashes_in(tubes: [Tube]) -> List<Clash> {
-  strands = tubes.map(tube => strand_of(tube))
+  strands = tubes.map(tube => Strand(tube.spots(), tube.limits.glass))
   var clashes = List<Clash>()
   for index, tube in tubes {
     (strand, gap) = (strands[index], least_gap(tube.limits.glass))
@@ -39,11 +39,6 @@ pub fn clashes_in(tubes: [Tube]) -> List<Clash> {
   }
 
   clashes
-}
-
-fn strand_of(tube: Tube) -> Strand {
-  var pose = tube.start()
-  Strand(pose.trace(tube.sections().flat_map(section => section.run.bends)), tube.limits.glass)
 }
 
 // Each electrode comes straight out of the wall, and is clear of it within three spots.

@@ -69,11 +69,19 @@ pub fn samples_of(tubes: [Tube]) -> List<Sample> {
       for bend in section.run.bends {
         parts = bend.length.ceil_div(1000)
         for part in 0..parts {
-          start = Bend { ..bend, length: bend.length * part / parts, turn: bend.turn * part / parts }
+          start = Bend {
+            ..bend,
+            length: bend.length * part / parts,
+            turn: bend.turn * part / parts,
+          }
+
           at = pose.after([start]).at
-          samples.push(
-            Sample { tube: index, along: along + millimeters(start.length), at, is_electrode }
-          )
+          samples.push(Sample {
+            tube: index,
+            along: along + millimeters(start.length),
+            at,
+            is_electrode,
+          })
         }
 
         pose = pose.after([bend])

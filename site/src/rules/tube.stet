@@ -3,7 +3,7 @@ import ./color { Color }
 import ./divide { Chain, divide }
 import ./limits { Limits }
 import ./piece { Piece, Tip }
-import ./pose { Pose }
+import ./pose { Pose, Spot }
 import ./run { Microns, Run, is_gentle }
 
 part proofs/tube
@@ -188,6 +188,14 @@ fn sections_of(piece: Piece) -> List<Section> {
 // The elbows at a cut are left bare, so that the stroke's line of light is hardly broken.
 fn elbow_finish(tip: Tip) -> Finish {
   if tip.is_cut { :lit } else { :painted }
+}
+
+// Its middle line, from the wall to the wall.
+pub fn Tube.spots(self) -> List<Spot> {
+  claim not result.is_empty()
+
+  var pose = @start()
+  pose.trace(@sections().flat_map(section => section.run.bends))
 }
 
 pub fn Tube.length(self) -> Microns {

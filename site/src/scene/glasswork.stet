@@ -90,7 +90,7 @@ pub fn Stretch.path(self, slant: Point) -> Text {
   path_through(@spots.map(spot => flatten(spot, slant)))
 }
 
-fn flatten(spot: Spot, slant: Point) -> Point { spot.xy() + slant * spot.z }
+pub fn flatten(spot: Spot, slant: Point) -> Point { spot.xy() + slant * spot.z }
 
 pub fn path_along(lines: [List<Point>]) -> Text { lines.map(line => path_through(line)).join("") }
 

@@ -3,12 +3,14 @@
 import vectors { vec2 }
 import ../drawing/shape { Line }
 import ../drawing/wall { paper, wall_height, wall_width }
+import ../rules/rings { Ring }
 import ./glasswork { TracedTube, path_along, path_through }
 import ./labels { Label, labels_of }
+import ./rings as marks { Rings }
 
 const head_on = vec2(0.0, 0.0)
 
-pub view Pattern(tubes: List<TracedTube>, width: F64, pen_lines: List<Line>) {
+pub view Pattern(tubes: List<TracedTube>, rings: List<Ring>, width: F64, pen_lines: List<Line>) {
   <Paper/>
   for tube in tubes {
     <g>
@@ -36,6 +38,7 @@ pub view Pattern(tubes: List<TracedTube>, width: F64, pen_lines: List<Line>) {
     opacity="0.75"
   />
   for tube in tubes { <Arrows tube={tube} width={width}/> }
+  <Rings rings={rings} slant={head_on} color="#d4111f"/>
   <Numbers labels={labels_of(tubes)}/>
 }
 

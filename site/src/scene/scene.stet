@@ -7,12 +7,15 @@ import ./daylight { Daylight }
 import ./glasswork { trace_tubes }
 import ./night { Night }
 import ./pattern { Pattern }
+import ./rings { Rings }
 import ./unbent { Unbent }
 
 live all_traced = trace_tubes(studio.tubes)
 
-live traced =
-  @all_traced.filter(tube => viewing.spotlight is none or viewing.spotlight == tube.number)
+live traced = @all_traced.filter(tube => is_shown(tube.number))
+live rings = studio.rings.filter(ring => ring.tubes.any(index => is_shown(index + 1)))
+
+fn is_shown(number: Int) -> Bool { viewing.spotlight is none or viewing.spotlight == number }
 
 pub view Scene() {
   live width = F64(studio.glass.diameter)
@@ -35,8 +38,16 @@ pub view Scene() {
         slant={viewing.slant}
         is_on={viewing.is_switched_on}
       />
-      :daylight => <Daylight tubes={@traced} width={@width} slant={viewing.slant} depth={@depth}/>
-      :pattern => <Pattern tubes={@traced} width={@width} pen_lines={studio.drawing.lines()}/>
+      :daylight => {
+        <Daylight tubes={@traced} width={@width} slant={viewing.slant} depth={@depth}/>
+        <Rings rings={@rings} slant={viewing.slant} color="#ffee33"/>
+      }
+      :pattern => <Pattern
+        tubes={@traced}
+        rings={@rings}
+        width={@width}
+        pen_lines={studio.drawing.lines()}
+      />
     }
     if viewing.spotlight is none { <Unbent lines={studio.unbent}/> }
   </svg>
