@@ -23,7 +23,7 @@ pub fn parts_list(tubes: [Tube]) -> List<Part> {
   claim every i, part in result {
     part.number == i + 1
       and part.color == tubes[i].color
-      and part.strokes + part.cut_strokes == tubes[i].pieces.size
+      and part.strokes + part.cut_strokes == tubes[i].mounts.size
       and part.lit + part.unlit == part.length
       and (part.length * 10_000 - tubes[i].length()).abs() <= 5000
   }
@@ -32,12 +32,12 @@ pub fn parts_list(tubes: [Tube]) -> List<Part> {
 
   List.filled_by(tubes.size, index => {
     tube = tubes[index]
-    cut_strokes = tube.pieces.count(piece => piece.start.is_cut or piece.end.is_cut)
+    cut_strokes = tube.pieces().count(piece => piece.start.is_cut or piece.end.is_cut)
     (lit, length) = (centimeters(tube.lit_length()), centimeters(tube.length()))
     Part {
       number: index + 1,
       color: tube.color,
-      strokes: tube.pieces.size - cut_strokes,
+      strokes: tube.mounts.size - cut_strokes,
       cut_strokes,
       lit,
       unlit: length - lit,
@@ -64,9 +64,8 @@ pub fn Part.contents(self) -> Text {
 // How many strokes were too long for any tube.
 pub fn count_cut_strokes(tubes: [Tube]) -> Int {
   tubes.sum(
-    tube => tube.pieces.count(
-      piece => piece.span.from == 0 and (piece.start.is_cut or piece.end.is_cut)
-    )
+    tube => tube.pieces()
+      .count(piece => piece.span.from == 0 and (piece.start.is_cut or piece.end.is_cut))
   )
 }
 

@@ -62,7 +62,7 @@ fn link_up(strokes: [Stroke], chosen: Limits) -> List<Tube>? {
 // lines that were bent.
 pub fn carries(tube: Tube, index: Size) -> Bool {
   stroke = @eased[..index].count(earlier => earlier is not none)
-  @eased[index] is not none and tube.pieces.any(piece => piece.span.stroke == stroke)
+  @eased[index] is not none and tube.pieces().any(piece => piece.span.stroke == stroke)
 }
 
 // Changes the drawing, as one step to undo. Returns false if that's too much for the wall. It

@@ -159,7 +159,7 @@ test "the eraser takes the strokes of the tube that's shown, whatever copies of 
     tab.click("Show only tube {i + 1}")
     drag(tab, [(300, 200), (300, 500)])
     var hidden = strokes_in(shapes)
-    for index in tube.pieces.map(piece => piece.span.stroke).sorted().reversed() {
+    for index in tube.pieces().map(piece => piece.span.stroke).sorted().reversed() {
       hidden.remove(index)
     }
 

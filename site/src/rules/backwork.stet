@@ -7,11 +7,13 @@ import ./glass { Glass }
 import ./pose { Point, Pose }
 import ./run { Microns, Microradians, Run, curl_length, microns, microradians, quarter_turn }
 
-// The sign stands this many bend radii out from the wall. The middle of the deepest link is at
-// 3.73.
+// The face of the sign stands this many bend radii out from the wall.
 const radii_to_wall = 4
 
 pub fn wall_depth(glass: Glass) -> F64 { F64(radii_to_wall) * glass.radius() }
+
+// Glass is set forward or back in layers of this many millimeters, which leaves 2 between them.
+pub fn layer_depth(glass: Glass) -> F64 { F64(glass.diameter) + 2.0 }
 
 pub fn elbow_length(glass: Glass) -> Microns { curl_length(glass, quarter_turn) }
 
@@ -45,6 +47,15 @@ pub fn electrode(glass: Glass) -> Run {
   run
 }
 
+// The electrode for an elbow whose top may be in front of the face, or behind it.
+pub fn electrode_to(top: Pose, glass: Glass) -> Run? {
+  claim if result is some(run) { run.glass == glass }
+
+  var run = Run(glass)
+  run.go_straight(try microns(wall_depth(glass) - glass.radius() - top.at.z))
+  run
+}
+
 // Seen from the front, where the glass comes up to a stroke's start, and goes down after its end.
 pub fn foot_before(start: Pose, glass: Glass) -> Point {
   (start.at - start.heading * glass.radius()).xy()
@@ -58,20 +69,24 @@ pub fn wall_pose(start: Pose, glass: Glass) -> Pose {
   Pose { at, heading: vec3(0.0, 0.0, -1.0), side: start.heading }
 }
 
-// The U of glass that joins the elbow after `end` to the elbow before `start`.
+// The U of glass that joins the elbow after `end` to the elbow before `start`. If one is further
+// forward, its side of the U is longer.
 pub fn link(end: Pose, start: Pose, glass: Glass) -> Run {
   claim if succeeds { result.glass == glass }
 
   across = foot_before(start, glass) - foot_after(end, glass)
   bearing = across.y.atan2(across.x)
   flare = microradians(flare_for(across.length(), glass)) else link_is_lost()
+  back = max(end.at.z, start.at.z)
   var run = Run(glass)
   run.roll(roll_by(bearing - end.bearing() - pi))
+  run.go_straight(microns(back - end.at.z) else link_is_lost())
   run.curl(-flare)
   run.curl(quarter_turn + flare)
   run.go_straight(microns(straight_for(across.length(), glass)) else link_is_lost())
   run.curl(quarter_turn + flare)
   run.curl(-flare)
+  run.go_straight(microns(back - start.at.z) else link_is_lost())
   run.roll(roll_by(bearing + pi - start.bearing()))
   run
 }

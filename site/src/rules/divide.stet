@@ -1,14 +1,20 @@
 // Chooses the links at which to divide a chain of pieces that's too long for one tube.
 import ./run { Microns, joined }
 
-// The lengths of some pieces, and of the link after each but the last. `room` is what a tube holds.
-pub data Chain { pieces: List<Microns>, links: List<Microns>, room: Microns }
-  where links.size + 1 == pieces.size
+// The lengths of some pieces, and of the link after each but the last. A tube that starts or ends
+// with a piece also needs that piece's electrode from `starts` or `ends`. `room` is what it holds.
+pub data Chain {
+  pieces: List<Microns>,
+  links: List<Microns>,
+  starts: List<Microns>,
+  ends: List<Microns>,
+  room: Microns,
+} where links.size + 1 == pieces.size and starts.size == pieces.size and ends.size == pieces.size
 
 pub spec fn Chain.length(self, from: Int, to: Int) -> Int {
   require 0 <= from < to <= @pieces.size
 
-  @pieces[from..to].sum() + @links[from..to - 1].sum()
+  @starts[from] + @pieces[from..to].sum() + @links[from..to - 1].sum() + @ends[to - 1]
 }
 
 pub spec fn Chain.fits(self, from: Int, to: Int) -> Bool {
@@ -35,7 +41,7 @@ type Plan { bounds: List<Size>, glass: Microns }
 // Makes as few tubes as it can. Of the ways to do that, it takes the one that needs the least
 // glass, since the link at a division is never made.
 pub fn divide(chain: Chain) -> List<Size> {
-  require every length in chain.pieces { length <= chain.room }
+  require every i, length in chain.pieces { chain.starts[i] + length + chain.ends[i] <= chain.room }
   claim chain.is_best_divided_by(result, chain.pieces.size)
 
   var plans: List<Plan> = [Plan { bounds: [0], glass: 0 }]
@@ -53,20 +59,21 @@ pub fn divide(chain: Chain) -> List<Size> {
 
 // Given the best plan for each smaller number of pieces, tries each start for the last tube.
 fn next_plan(chain: Chain, plans: [Plan]) -> Plan {
-  proved require 0 < plans.size <= chain.pieces.size and chain.pieces[plans.size - 1] <= chain.room
+  proved require 0 < plans.size <= chain.pieces.size and chain.fits(plans.size - 1, plans.size)
   proved require every i, plan in plans { chain.is_best_divided_by(plan.bounds, i) }
   claim chain.is_best_divided_by(result.bounds, plans.size)
 
   to = plans.size
-  var best = to - 1, length = chain.pieces[to - 1]
-  var least_glass = joined(plans[best].glass, length)
+  var best = to - 1, rest = joined(chain.pieces[to - 1], chain.ends[to - 1])
+  var least_glass = joined(plans[best].glass, joined(chain.starts[best], rest))
   for from in reverse 0..to - 1 {
-    invariant length == chain.length(from, to) and chain.fits(best, to)
+    invariant chain.starts[from] + rest == chain.length(from, to) and chain.fits(best, to)
     invariant every other in from..to {
       if chain.fits(other, to) { plans[best].bounds.size <= plans[other].bounds.size }
     }
 
-    length = joined(length, joined(chain.pieces[from], chain.links[from]))
+    rest = joined(rest, joined(chain.pieces[from], chain.links[from]))
+    length = joined(chain.starts[from], rest)
     glass = joined(plans[from].glass, length)
     is_better = (plans[from].bounds.size, glass) < (plans[best].bounds.size, least_glass)
     if length <= chain.room and is_better { (best, least_glass) = (from, glass) }

@@ -38,9 +38,6 @@ pub data Tip { pose: Pose, is_cut: Bool }
 
 pub data Piece { span: Span, color: Color, start: Tip, end: Tip, run: Run }
 
-// This includes the elbow at each tip.
-pub fn Piece.length(self) -> Int { @run.length + 2 * elbow_length(@run.glass) }
-
 pub spec fn Piece.fits(self, limits: Limits) -> Bool {
   @run.glass == limits.glass and @run.length + 2 * elbow_length(limits.glass) <= limits.room()
 }

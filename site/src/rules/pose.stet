@@ -28,6 +28,8 @@ pub spec fn Pose.is_opposite(self, other: Pose) -> Bool {
 
 pub fn Pose.turned_around(self) -> Pose { Pose { at: @at, heading: -@heading, side: -@side } }
 
+pub fn Pose.moved(self, offset: Spot) -> Pose { Pose { ..self, at: @at + offset } }
+
 pub fn Pose.after(self, bends: [Bend]) -> Pose {
   claim never panics
 

@@ -4,6 +4,7 @@ import ./backwork { LostLink, foot_after, foot_before }
 import ./color { Color }
 import ./glass { Glass }
 import ./limits { Limits }
+import ./mount { Mount }
 import ./piece { Piece, Span, Stroke, pieces_of }
 import ./run { too_much_glass }
 import ./tour { Stop, same_stops_cover, short_tour }
@@ -11,6 +12,10 @@ import ./tube { Tube, are_fewest, tubes_along }
 
 // The tubes settle in a few rounds of routing. This only makes sure that it ends.
 const most_rounds = 20
+
+pub spec fn pieces_in(tubes: [Tube]) -> [Piece] {
+  tubes.flat_map(tube => tube.mounts).map(mount => mount.face.piece)
+}
 
 // How many of the pieces carry this step of this stroke.
 pub spec fn carriers(pieces: [Piece], stroke: Int, step: Int) -> Int {
@@ -43,16 +48,14 @@ pub fn make_tubes(strokes: [Stroke], limits: Limits) -> List<Tube> fails LostLin
   // Every step of every stroke is in exactly one piece of one tube.
   claim if succeeds {
     every index, stroke in strokes {
-      every step in 0..stroke.steps() {
-        carriers(result.flat_map(tube => tube.pieces), index, step) == 1
-      }
+      every step in 0..stroke.steps() { carriers(pieces_in(result), index, step) == 1 }
     }
   }
 
   // The tubes hold nothing else, no stroke changes its color, shape or place, and one that fits in
   // a tube isn't cut.
   claim if succeeds {
-    every piece in result.flat_map(tube => tube.pieces) { belongs(piece, strokes, limits) }
+    every piece in pieces_in(result) { belongs(piece, strokes, limits) }
   }
 
   claim if succeeds {
@@ -74,15 +77,14 @@ pub fn make_tubes(strokes: [Stroke], limits: Limits) -> List<Tube> fails LostLin
   for done, color in Color.all {
     invariant every index, stroke in strokes {
       every step in 0..stroke.steps() {
-        carriers(tubes.flat_map(tube => tube.pieces), index, step)
-          == if Int(stroke.color) < done { 1 } else { 0 }
+        carriers(pieces_in(tubes), index, step) == if Int(stroke.color) < done { 1 } else { 0 }
       }
     }
 
     invariant every tube in tubes { Int(tube.color) < done }
 
     route = route_for(color, pieces, strokes, limits)
-    made = tubes_along(route, color, limits)
+    made = tubes_along(laid_flat(route), color, limits)
 
     // The new tubes are all there are of their color, and the other colors keep theirs.
     prove every other: Color {
@@ -97,6 +99,8 @@ pub fn make_tubes(strokes: [Stroke], limits: Limits) -> List<Tube> fails LostLin
 
   tubes
 }
+
+fn laid_flat(route: [Piece]) -> List<Mount> { route.map(piece => Mount.flat(piece)) }
 
 fn route_for(color: Color, pieces: [Piece], strokes: [Stroke], limits: Limits) -> List<Piece> {
   proved require every piece in pieces { is_as_drawn(piece, strokes, limits) }
@@ -127,7 +131,7 @@ fn route_for(color: Color, pieces: [Piece], strokes: [Stroke], limits: Limits) -
     invariant carry_the_same(route, first)
 
     // Shorter links may allow a better division, whose tubes then have to be routed in their turn.
-    next = routed_by_tube(tubes_along(route, color, limits), limits.glass)
+    next = routed_by_tube(tubes_along(laid_flat(route), color, limits), limits.glass)
     if next == route { break }
     prove every piece in next { belongs(piece, strokes, limits) } by {
       prove every given in route {
@@ -150,7 +154,7 @@ proof fn still_belongs(piece: Piece, given: Piece, strokes: [Stroke], limits: Li
 
 // The link at a division is never made, so it should have no say in how either tube is routed.
 fn routed_by_tube(tubes: [Tube], glass: Glass) -> List<Piece> {
-  spec pieces = tubes.flat_map(tube => tube.pieces)
+  spec pieces = pieces_in(tubes)
   proved require every piece in pieces { piece.run.is_flat() }
   claim carry_the_same(result, pieces)
   claim every piece in result {
@@ -159,9 +163,9 @@ fn routed_by_tube(tubes: [Tube], glass: Glass) -> List<Piece> {
 
   var route = List<Piece>()
   for done, next in tubes {
-    invariant carry_the_same(route, tubes[..done].flat_map(tube => tube.pieces))
+    invariant carry_the_same(route, pieces_in(tubes[..done]))
 
-    route.append(routed(next.pieces, glass))
+    route.append(routed(next.pieces(), glass))
   }
 
   route

@@ -9,7 +9,7 @@ import ./run { millimeters }
 import ./tour { tour_length }
 
 fn strokes_in(tubes: [Tube]) -> List<List<Int>> {
-  tubes.map(tube => tube.pieces.map(piece => Int(piece.span.stroke)).sorted()).sorted()
+  tubes.map(tube => tube.pieces().map(piece => Int(piece.span.stroke)).sorted()).sorted()
 }
 
 expect make_tubes([], Limits {}).is_empty()
@@ -34,7 +34,7 @@ test "a stroke is turned round to shorten its link" {
 
 test "strokes that were drawn out of order are linked to their neighbors" {
   tubes = make_tubes([bar(400, 0, 90), bar(0, 0, 90), bar(600, 0, 90), bar(200, 0, 90)], Limits {})
-  order = tubes[0].pieces.map(piece => Int(piece.span.stroke))
+  order = tubes[0].pieces().map(piece => Int(piece.span.stroke))
   expect order == [1, 3, 0, 2] or order == [2, 0, 3, 1]
 }
 
@@ -53,7 +53,7 @@ test "turning part of a tube round wouldn't shorten its links" (seed: u32, lengt
   var rng = random.new(seed)
   strokes = List.filled_by(12, _ => bar(rng.below(600), rng.below(600), rng.below(600) - 300))
   for tube in make_tubes(strokes, Limits { length }) {
-    (pieces, made) = (tube.pieces, tube.links.sum(run => millimeters(run.length)))
+    (pieces, made) = (tube.pieces(), tube.links.sum(run => millimeters(run.length)))
     for to in 1..=pieces.size {
       for from in 0..to {
         turned = pieces[from..to].reversed().map(piece => piece.reversed())
@@ -68,7 +68,7 @@ test "a full wall's tubes have settled before the rounds run out" {
   var rng = random.new(7)
   strokes = List.filled_by(150, _ => bar(rng.below(1600), rng.below(900), rng.below(600) - 300))
   tubes = make_tubes(strokes, Limits {})
-  expect routed_by_tube(tubes, :standard) == tubes.flat_map(tube => tube.pieces)
+  expect routed_by_tube(tubes, :standard) == tubes.flat_map(tube => tube.pieces())
 }
 
 fn linked_length(route: [Piece]) -> F64 {

@@ -1,65 +1,74 @@
-import ./backwork { diving_elbow, electrode, electrode_length, link, rising_elbow, wall_pose }
+import ./backwork { link, wall_pose }
 import ./color { Color }
 import ./divide { Chain, divide }
 import ./limits { Limits }
+import ./mount { Mount }
 import ./piece { Piece, Tip }
 import ./pose { Pose, Spot }
 import ./run { Microns, Run, is_gentle }
 
 part proofs/tube
 
-// Pieces of one color, with a link from each to the next.
+// Mounted pieces of one color, with a link from each to the next.
 pub type Tube {
   pub readonly limits: Limits,
   pub readonly color: Color,
-  pub readonly pieces: List<Piece>,
+  pub readonly mounts: List<Mount>,
   pub readonly links: List<Run>,
 }
-  claim @pieces.size == @links.size + 1
-  claim every piece in @pieces { piece.color == @color and piece.run.glass == @limits.glass }
+  claim @mounts.size == @links.size + 1
+  claim every mount in @mounts { mount.face.piece.color == @color and mount.fits(@limits) }
   claim every run in @links { run.glass == @limits.glass }
-  claim are_linked(@pieces, @links, @limits)
-  claim length_of_tube(@pieces, @links, @limits) <= @limits.length * 1000
+  claim are_linked(@mounts, @links, @limits)
+  claim length_of_tube(@mounts, @links) <= @limits.length * 1000
 
 // Whether each link was made to go from the end of its piece to the start of the next.
-spec fn are_linked(pieces: [Piece], links: [Run], limits: Limits) -> Bool {
-  pieces.size == links.size + 1
-    and every i, run in links { is_link(run, pieces[i], pieces[i + 1], limits) }
+spec fn are_linked(mounts: [Mount], links: [Run], limits: Limits) -> Bool {
+  mounts.size == links.size + 1
+    and every i, run in links { is_link(run, mounts[i], mounts[i + 1], limits) }
 }
 
-spec fn is_link(run: Run, before: Piece, after: Piece, limits: Limits) -> Bool {
-  link(before.end.pose, after.start.pose, limits.glass) returns _
-    and if link(before.end.pose, after.start.pose, limits.glass) returns made {
-      identical(run, made)
-    }
+spec fn is_link(run: Run, before: Mount, after: Mount, limits: Limits) -> Bool {
+  link(before.end.top, after.start.top, limits.glass) returns _
+    and if link(before.end.top, after.start.top, limits.glass) returns made { identical(run, made) }
 }
 
-spec fn length_of_tube(pieces: [Piece], links: [Run], limits: Limits) -> Int {
-  pieces.sum(piece => piece.length())
+spec fn length_of_tube(mounts: [Mount], links: [Run]) -> Int {
+  require not mounts.is_empty()
+
+  mounts[0].start.electrode.length
+    + mounts.sum(mount => mount.length())
     + links.sum(run => run.length)
-    + 2 * electrode_length(limits.glass)
+    + mounts[mounts.size - 1].end.electrode.length
+}
+
+pub fn Tube.pieces(self) -> List<Piece> {
+  claim identical(result, @mounts.map(mount => mount.face.piece))
+
+  @mounts.map(mount => mount.face.piece)
 }
 
 pub type Finish = lit | painted | electrode
 
 pub data Section { finish: Finish, run: Run }
 
-// Whether no fewer tubes could carry the same pieces in the same order, within these limits.
+// Whether no fewer tubes could carry the same pieces, mounted alike and in the same order, within
+// these limits.
 pub spec fn are_fewest(tubes: [Tube], limits: Limits) -> Bool {
   every others: List<Tube> {
-    if carry(others, tubes.flat_map(tube => tube.pieces), limits) { tubes.size <= others.size }
+    if carry(others, tubes.flat_map(tube => tube.mounts), limits) { tubes.size <= others.size }
   }
 }
 
-spec fn carry(tubes: [Tube], route: [Piece], limits: Limits) -> Bool {
-  identical(tubes.flat_map(tube => tube.pieces), route)
+spec fn carry(tubes: [Tube], route: [Mount], limits: Limits) -> Bool {
+  identical(tubes.flat_map(tube => tube.mounts), route)
     and every tube in tubes { tube.limits == limits }
 }
 
 // Links the pieces in the order given, and divides them into as few tubes as that order allows.
-pub fn tubes_along(route: [Piece], color: Color, limits: Limits) -> List<Tube> {
-  proved require every piece in route { piece.color == color and piece.fits(limits) }
-  claim if succeeds { identical(result.flat_map(tube => tube.pieces), route) }
+pub fn tubes_along(route: [Mount], color: Color, limits: Limits) -> List<Tube> {
+  proved require every mount in route { mount.face.piece.color == color and mount.fits(limits) }
+  claim if succeeds { identical(result.flat_map(tube => tube.mounts), route) }
   claim if succeeds {
     every tube in result { tube.limits == limits and tube.color == color }
   }
@@ -72,10 +81,10 @@ pub fn tubes_along(route: [Piece], color: Color, limits: Limits) -> List<Tube> {
   bounds = divide(chain)
   var tubes = List<Tube>()
   for i in 1..bounds.size {
-    invariant identical(tubes.flat_map(tube => tube.pieces), route[..bounds[i - 1]])
+    invariant identical(tubes.flat_map(tube => tube.mounts), route[..bounds[i - 1]])
 
     (from, to) = (bounds[i - 1], bounds[i])
-    tubes.push(Tube { limits, color, pieces: route[from..to], links: links[from..to - 1] })
+    tubes.push(Tube { limits, color, mounts: route[from..to], links: links[from..to - 1] })
   }
 
   // Any fewer tubes would give a better division of the chain than the best.
@@ -90,31 +99,30 @@ pub fn tubes_along(route: [Piece], color: Color, limits: Limits) -> List<Tube> {
   tubes
 }
 
-fn links_along(route: [Piece], limits: Limits) -> List<Run> {
+fn links_along(route: [Mount], limits: Limits) -> List<Run> {
   require not route.is_empty()
   claim if succeeds { are_linked(route, result, limits) }
   claim if succeeds {
     every run in result { run.glass == limits.glass }
   }
 
-  List.filled_by(
-    route.size - 1,
-    i => link(route[i].end.pose, route[i + 1].start.pose, limits.glass),
-  )
+  List.filled_by(route.size - 1, i => link(route[i].end.top, route[i + 1].start.top, limits.glass))
 }
 
-fn chain_of(route: [Piece], links: [Run], limits: Limits) -> Chain {
+fn chain_of(route: [Mount], links: [Run], limits: Limits) -> Chain {
   claim measures(result, route, links, limits)
 
   Chain {
-    pieces: route.map(piece => Microns(piece.length())),
+    pieces: route.map(mount => Microns(mount.length())),
     links: links.map(run => run.length),
-    room: limits.room(),
+    starts: route.map(mount => mount.start.electrode.length),
+    ends: route.map(mount => mount.end.electrode.length),
+    room: limits.length * 1000,
   }
 }
 
 // Where the first of the sections begins.
-pub fn Tube.start(self) -> Pose { wall_pose(@pieces[0].start.pose, @limits.glass) }
+pub fn Tube.start(self) -> Pose { wall_pose(@mounts[0].start.top, @limits.glass) }
 
 // All of the tube's glass, in order. This is what's drawn and measured.
 pub fn Tube.sections(self) -> List<Section> {
@@ -128,60 +136,61 @@ pub fn Tube.sections(self) -> List<Section> {
   }
 
   claim result.sum(section => section.run.length) <= @limits.length * 1000
-  claim result.sum(section => section.run.length) == length_of_tube(@pieces, @links, @limits)
+  claim result.sum(section => section.run.length) == length_of_tube(@mounts, @links)
 
   // Each piece is lit and has an elbow at each tip, which is dark unless it's at a cut. The link
   // that follows is dark.
-  claim result.size == 4 * @pieces.size + 1
-  claim every i, piece in @pieces { shows(result[4 * i + 1..4 * i + 4], piece) }
+  claim result.size == 4 * @mounts.size + 1
+  claim every i, mount in @mounts { shows(result[4 * i + 1..4 * i + 4], mount) }
   claim every i, run in @links { result[4 * i + 4] == Section { finish: :painted, run } }
 
   claim never panics
 
-  end = Section { finish: :electrode, run: electrode(@limits.glass) }
-  var middle = sections_of(@pieces[0])
+  var middle = sections_of(@mounts[0])
   for i, run in @links {
     invariant every section in middle {
       section.finish is not :electrode and section.run.glass == @limits.glass
     }
 
     invariant middle.sum(section => section.run.length)
-      == @pieces[..i + 1].sum(piece => piece.length()) + @links[..i].sum(other => other.length)
+      == @mounts[..i + 1].sum(mount => mount.length()) + @links[..i].sum(other => other.length)
 
     invariant middle.size == 4 * i + 3
-    invariant every k in 0..i + 1 { shows(middle[4 * k..4 * k + 3], @pieces[k]) }
+    invariant every k in 0..i + 1 { shows(middle[4 * k..4 * k + 3], @mounts[k]) }
     invariant every k in 0..i {
       middle[4 * k + 3] == Section { finish: :painted, run: @links[k] }
     }
 
     middle.push(Section { finish: :painted, run })
-    middle.append(sections_of(@pieces[i + 1]))
+    middle.append(sections_of(@mounts[i + 1]))
   }
 
-  [end] + middle + [end]
+  start = Section { finish: :electrode, run: @mounts[0].start.electrode }
+  end = Section { finish: :electrode, run: @mounts[@links.size].end.electrode }
+  [start] + middle + [end]
 }
 
-spec fn shows(sections: [Section], piece: Piece) -> Bool {
+spec fn shows(sections: [Section], mount: Mount) -> Bool {
   sections.size == 3
-    and sections[0].run == rising_elbow(piece.run.glass)
-    and (sections[0].finish is :lit) == piece.start.is_cut
-    and sections[1].run == piece.run
+    and sections[0].run == mount.start.elbow
+    and (sections[0].finish is :lit) == mount.face.piece.start.is_cut
+    and sections[1].run == mount.face.run
     and sections[1].finish is :lit
-    and sections[2].run == diving_elbow(piece.run.glass)
-    and (sections[2].finish is :lit) == piece.end.is_cut
+    and sections[2].run == mount.end.elbow
+    and (sections[2].finish is :lit) == mount.face.piece.end.is_cut
 }
 
-fn sections_of(piece: Piece) -> List<Section> {
-  claim shows(result, piece)
-  claim result.size > 0 and result.sum(section => section.run.length) == piece.length()
+fn sections_of(mount: Mount) -> List<Section> {
+  claim shows(result, mount)
+  claim result.size > 0 and result.sum(section => section.run.length) == mount.length()
   claim every section in result {
-    section.finish is not :electrode and section.run.glass == piece.run.glass
+    section.finish is not :electrode and section.run.glass == mount.face.piece.run.glass
   }
 
   [
-    Section { finish: elbow_finish(piece.start), run: rising_elbow(piece.run.glass) },
-    Section { finish: :lit, run: piece.run },
-    Section { finish: elbow_finish(piece.end), run: diving_elbow(piece.run.glass) },
+    Section { finish: elbow_finish(mount.face.piece.start), run: mount.start.elbow },
+    Section { finish: :lit, run: mount.face.run },
+    Section { finish: elbow_finish(mount.face.piece.end), run: mount.end.elbow },
   ]
 }
 
@@ -199,7 +208,7 @@ pub fn Tube.spots(self) -> List<Spot> {
 }
 
 pub fn Tube.length(self) -> Microns {
-  claim result == length_of_tube(@pieces, @links, @limits)
+  claim result == length_of_tube(@mounts, @links)
   claim never panics
 
   @sections().sum(section => section.run.length)

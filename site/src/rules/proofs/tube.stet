@@ -2,18 +2,22 @@
 part of tube
 
 // Whether the chain has the lengths of these pieces and links, and all the room that a tube does.
-spec fn measures(chain: Chain, route: [Piece], links: [Run], limits: Limits) -> Bool {
+spec fn measures(chain: Chain, route: [Mount], links: [Run], limits: Limits) -> Bool {
   chain.pieces.size == route.size
     and chain.links.size == links.size
-    and chain.room == limits.length * 1000 - 2 * electrode_length(limits.glass)
-    and (every i, piece in route { chain.pieces[i] == piece.length() })
+    and chain.room == limits.length * 1000
+    and (every i, mount in route {
+      chain.starts[i] == mount.start.electrode.length
+        and chain.pieces[i] == mount.length()
+        and chain.ends[i] == mount.end.electrode.length
+    })
     and every i, run in links { chain.links[i] == run.length }
 }
 
 // Any tubes that carry the start of a route give a way to divide that much of its chain.
 proof fn tubes_divide(
   tubes: [Tube],
-  route: [Piece],
+  route: [Mount],
   links: [Run],
   chain: Chain,
   limits: Limits,
@@ -31,10 +35,10 @@ proof fn tubes_divide(
     prove chain.is_divided_by([0], count)
   } else {
     last = tubes[tubes.size - 1]
-    from = count - last.pieces.size
+    from = count - last.mounts.size
     prove identical(
       route[..count],
-      tubes[..tubes.size - 1].flat_map(tube => tube.pieces) + last.pieces,
+      tubes[..tubes.size - 1].flat_map(tube => tube.mounts) + last.mounts,
     )
     tube_fits(last, route, links, chain, from, count)
     tubes_divide(tubes[..tubes.size - 1], route, links, chain, limits, from)
@@ -46,9 +50,9 @@ proof fn tubes_divide(
   }
 }
 
-proof fn tube_fits(tube: Tube, route: [Piece], links: [Run], chain: Chain, from: Int, to: Int) {
+proof fn tube_fits(tube: Tube, route: [Mount], links: [Run], chain: Chain, from: Int, to: Int) {
   require are_linked(route, links, tube.limits), measures(chain, route, links, tube.limits)
-  require 0 <= from < to <= route.size, identical(tube.pieces, route[from..to])
+  require 0 <= from < to <= route.size, identical(tube.mounts, route[from..to])
   claim chain.fits(from, to)
 
   prove chain.links[from..to - 1] == tube.links.map(run => run.length)
