@@ -5,7 +5,7 @@ import math { pi, tau }
 import vectors { Vec3, vec3 }
 import ./glass { Glass }
 import ./pose { Point, Pose }
-import ./run { Microns, Microradians, Run, curl_length, microns, microradians, quarter_turn }
+import ./run { Bend, Microns, Microradians, Run, curl_length, microns, microradians, quarter_turn }
 
 // The face of the sign stands this many bend radii out from the wall.
 const radii_to_wall = 4
@@ -21,22 +21,39 @@ pub fn electrode_length(glass: Glass) -> Microns {
   (radii_to_wall - 1) * glass.tightest_radius * 1000
 }
 
-pub fn rising_elbow(glass: Glass) -> Run {
-  claim result.glass == glass and result.length == elbow_length(glass)
+// How an elbow gets out of the way of other glass. Going out from its stroke, it starts `setback`
+// steps early, swings to one side, and reaches straight on before it turns toward the wall.
+pub data Elbow { setback: Size = 0, swing: Swing = 0, reach: Microns = 0 }
+
+pub type Swing = Microradians where -2 * quarter_turn <= it <= 2 * quarter_turn
+
+pub fn rising_elbow(glass: Glass, shape: Elbow = Elbow {}) -> Run {
+  claim result.glass == glass
+  claim if shape == Elbow {} { result.length == elbow_length(glass) }
 
   var run = Run(glass)
   run.curl(quarter_turn)
   run.roll(-quarter_turn)
+  run.go_straight(shape.reach)
+  run.curl(-shape.swing)
   run
 }
 
-pub fn diving_elbow(glass: Glass) -> Run {
-  claim result.glass == glass and result.length == elbow_length(glass)
+pub fn diving_elbow(glass: Glass, shape: Elbow = Elbow {}) -> Run {
+  claim result.glass == glass
+  claim if shape == Elbow {} { result.length == elbow_length(glass) }
 
   var run = Run(glass)
+  run.curl(shape.swing)
+  run.go_straight(shape.reach)
   run.roll(quarter_turn)
   run.curl(quarter_turn)
   run
+}
+
+// Where an elbow that goes out from `tip` turns toward the wall.
+pub fn Elbow.top(self, tip: Pose, glass: Glass) -> Pose {
+  tip.after([Bend { length: curl_length(glass, @swing), turn: @swing }, Bend { length: @reach }])
 }
 
 pub fn electrode(glass: Glass) -> Run {

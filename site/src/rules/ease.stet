@@ -39,8 +39,23 @@ const farthest_drift = 3.0 - radii_per_step / 2.0
 // longest arc from there. So this only makes sure that steering ends.
 const most_steps_per_target = 64
 
+// To clear a clash, glass may stop this many steps short, and sway this many radii to one side.
+pub const most_setback = 6
+pub const most_sway = 0.25
+
+// That's only allowed while it's this near the pen's line, which keeps it within three radii.
+const drift_with_leeway = 2.5
+
+// How many steps a stroke can spare at each end, and whether it has room to sway.
+pub data Leeway { setback: Setback = 0, can_sway: Bool = false }
+pub type Setback = Int where 0 <= it <= most_setback
+
 // Glass that lies flat on the face of the sign, in one or more steps of equal length.
-pub type Curve { pub readonly start: Pose, pub readonly run: Run }
+pub type Curve {
+  pub readonly start: Pose,
+  pub readonly run: Run,
+  pub readonly leeway: Leeway = Leeway {},
+}
   claim not @run.bends.is_empty() and is_in_steps(@run)
 
 pub spec fn is_in_steps(run: Run) -> Bool {
@@ -74,13 +89,29 @@ pub fn ease(points: [Point], glass: Glass) -> Curve fails Astray {
   curve = follow(relaxed(pen, glass), glass, short_lead)
   if curve.keeps_to(pen, most_drift) {
     proof stays_within(curve.line(), pen, 2.0 * glass.radius(), 2.875 * glass.radius())
-    return curve
+    return curve.with_leeway(pen)
   }
 
   // The pen's own line still has its corners, so the glass needs all the warning that it can get.
   direct = follow(pen, glass, longest_lead)
   if not direct.keeps_to(pen, farthest_drift) { went_astray() }
-  direct
+  direct.with_leeway(pen)
+}
+
+// A stroke always keeps at least a third of its steps, so that none goes dark.
+fn Curve.with_leeway(self, pen: [Point]) -> Curve {
+  require not pen.is_empty()
+  claim identical(result, Curve { ..self, leeway: result.leeway })
+
+  (line, drift) = (@line(), drift_with_leeway * @run.glass.radius())
+  can_sway = stays_near(line, pen, drift)
+  for setback in reverse 1..=min(most_setback, (line.size - 1) / 3) {
+    if stays_near(pen, line[setback..line.size - setback], drift) {
+      return Curve { ..self, leeway: Leeway { setback, can_sway } }
+    }
+  }
+
+  Curve { ..self, leeway: Leeway { can_sway } }
 }
 
 // The glass couldn't be kept to the pen's line.

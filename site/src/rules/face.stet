@@ -3,7 +3,7 @@ import vectors { vec3 }
 import ./backwork { layer_depth }
 import ./piece { Piece }
 import ./pose { Pose }
-import ./run { Run }
+import ./run { Bend, Run }
 
 // The highest is less than eight bend radii from the wall, in every size of glass.
 pub const lowest_level = -1
@@ -26,4 +26,20 @@ pub fn Face.level(take piece: Piece, level: Level) -> Face {
   lift = vec3(0.0, 0.0, -F64(level) * layer_depth(piece.run.glass))
   (start, end) = (piece.start.pose.moved(lift), piece.end.pose.moved(lift))
   Face { start, end, run: copy piece.run, piece }
+}
+
+// Where the glass starts if it leaves out this many steps. The pose faces away from the stroke.
+pub fn Face.first_tip(self, setback: Size) -> Pose {
+  require setback <= @run.bends.size
+
+  @start.after(@run.bends[..setback]).turned_around()
+}
+
+// The same for where it ends.
+pub fn Face.last_tip(self, setback: Size) -> Pose {
+  require setback <= @run.bends.size
+
+  back = @run.bends[@run.bends.size - setback..].reversed()
+    .map(bend => Bend { ..bend, turn: -bend.turn })
+  @end.turned_around().after(back).turned_around()
 }

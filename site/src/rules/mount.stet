@@ -1,19 +1,32 @@
 // A piece as it's mounted on the wall: its lit glass, and the leg that each end stands on.
-import ./backwork { diving_elbow, electrode, electrode_to, rising_elbow }
+import ./backwork { Elbow, diving_elbow, electrode, electrode_to, rising_elbow }
 import ./face { Face }
 import ./limits { Limits }
-import ./piece { Piece }
+import ./piece { Piece, Tip }
 import ./pose { Pose }
 import ./run { Run }
 
 // `top` is where the elbow turns toward the wall. The electrode is only made if a tube ends here.
-pub data Leg { top: Pose, elbow: Run, electrode: Run }
+pub data Leg { shape: Elbow = Elbow {}, top: Pose, elbow: Run, electrode: Run }
 
-pub type Mount { pub readonly face: Face, pub readonly start: Leg, pub readonly end: Leg }
-  claim is_made_for(@start, @face.piece) and is_made_for(@end, @face.piece)
+// `lit` is all of the face's glass, but for what its ends are allowed to leave out.
+pub type Mount {
+  pub readonly face: Face,
+  pub readonly lit: Run,
+  pub readonly start: Leg,
+  pub readonly end: Leg,
+}
+  claim is_made_for(@start, @face.piece.start, @face.piece)
+  claim is_made_for(@end, @face.piece.end, @face.piece)
+  claim @lit.glass == @face.piece.run.glass
+  claim @start.shape.setback + @end.shape.setback < @face.run.bends.size
+  claim @lit.bends
+    == @face.run.bends[@start.shape.setback..@face.run.bends.size - @end.shape.setback]
 
-spec fn is_made_for(leg: Leg, piece: Piece) -> Bool {
-  leg.elbow.glass == piece.run.glass and leg.electrode.glass == piece.run.glass
+spec fn is_made_for(leg: Leg, tip: Tip, piece: Piece) -> Bool {
+  piece.allows(tip, leg.shape)
+    and leg.elbow.glass == piece.run.glass
+    and leg.electrode.glass == piece.run.glass
 }
 
 // At the usual depth, as it would be if nothing were in its way.
@@ -26,32 +39,31 @@ pub fn Mount.flat(take piece: Piece) -> Mount {
   glass = piece.run.glass
   start = Leg { top: piece.start.pose, elbow: rising_elbow(glass), electrode: electrode(glass) }
   end = Leg { top: piece.end.pose, elbow: diving_elbow(glass), electrode: electrode(glass) }
-  Mount { face: Face.level(piece, 0), start, end }
+  Mount { lit: copy piece.run, face: Face.level(piece, 0), start, end }
 }
 
-// This is none if it would be too long for a tube.
-pub fn Mount.of(take face: Face, limits: Limits) -> Mount? {
+// This is none if the piece can't have such elbows, or would then be too long for a tube.
+pub fn Mount.of(take face: Face, first: Elbow, last: Elbow, limits: Limits) -> Mount? {
   claim if result is some(mount) { identical(mount.face, face) and mount.fits(limits) }
 
-  glass = face.piece.run.glass
-  start = Leg {
-    top: face.start,
-    elbow: rising_elbow(glass),
-    electrode: try electrode_to(face.start, glass),
-  }
+  (piece, glass, steps) = (face.piece, face.run.glass, face.run.bends.size)
+  if not piece.allows(piece.start, first) or not piece.allows(piece.end, last) { return none }
+  if first.setback + last.setback >= steps { return none }
 
-  end = Leg {
-    top: face.end,
-    elbow: diving_elbow(glass),
-    electrode: try electrode_to(face.end, glass),
-  }
-
-  mount = Mount { face, start, end }
+  arrival = first.top(face.first_tip(first.setback), glass).turned_around()
+  departure = last.top(face.last_tip(last.setback), glass)
+  start = try leg_of(first, arrival, rising_elbow(glass, first))
+  end = try leg_of(last, departure, diving_elbow(glass, last))
+  mount = Mount { lit: face.run.part(first.setback, steps - last.setback), face, start, end }
   if mount.fits(limits) { mount } else { none }
 }
 
+fn leg_of(shape: Elbow, top: Pose, take elbow: Run) -> Leg? {
+  Leg { shape, top, electrode: try electrode_to(top, elbow.glass), elbow }
+}
+
 // This includes the elbow at each tip.
-pub fn Mount.length(self) -> Int { @start.elbow.length + @face.run.length + @end.elbow.length }
+pub fn Mount.length(self) -> Int { @start.elbow.length + @lit.length + @end.elbow.length }
 
 // Whether it could be a tube by itself.
 pub fn Mount.fits(self, limits: Limits) -> Bool {

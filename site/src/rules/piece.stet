@@ -1,8 +1,8 @@
 // A piece is what a tube carries of a stroke. That's the whole stroke, unless no tube could be that
 // long. Then there's no hidden link to divide it at, so it's cut where it shows.
-import ./backwork { elbow_length, electrode_length }
+import ./backwork { Elbow, elbow_length, electrode_length }
 import ./color { Color }
-import ./ease { Curve, step_length }
+import ./ease { Curve, Leeway, step_length }
 import ./limits { Limits }
 import ./pose { Pose }
 import ./run { Run }
@@ -36,7 +36,12 @@ pub spec fn Span.covers(self, stroke: Int, step: Int) -> Bool {
 
 pub data Tip { pose: Pose, is_cut: Bool }
 
-pub data Piece { span: Span, color: Color, start: Tip, end: Tip, run: Run }
+pub data Piece { span: Span, color: Color, start: Tip, end: Tip, run: Run, leeway: Leeway }
+
+// The elbow at a cut is lit, so it has to keep to the stroke's line.
+pub fn Piece.allows(self, tip: Tip, shape: Elbow) -> Bool {
+  if tip.is_cut { shape == Elbow {} } else { shape.setback <= @leeway.setback }
+}
 
 pub spec fn Piece.fits(self, limits: Limits) -> Bool {
   @run.glass == limits.glass and @run.length + 2 * elbow_length(limits.glass) <= limits.room()
@@ -46,6 +51,7 @@ pub spec fn Piece.fits(self, limits: Limits) -> Bool {
 pub spec fn Piece.is_reverse_of(self, other: Piece) -> Bool {
   @span == other.span
     and @color == other.color
+    and @leeway == other.leeway
     and @start.is_cut == other.end.is_cut
     and @end.is_cut == other.start.is_cut
     and @start.pose.is_opposite(other.end.pose)
@@ -73,6 +79,7 @@ pub spec fn Piece.lies_along(self, stroke: Stroke) -> Bool {
   from = if @start.is_cut { @span.from + setback } else { @span.from }
   to = if @end.is_cut { @span.to - setback } else { @span.to }
   @color == stroke.color
+    and @leeway == stroke.curve.leeway
     and @start.is_cut == (@span.from > 0)
     and @end.is_cut == (@span.to < bends.size)
     and from < to
@@ -176,5 +183,5 @@ fn piece_at(stroke: Stroke, span: Span) -> Piece {
   pose = stroke.curve.start.after(stroke.curve.run.bends[..from])
   start = Tip { pose, is_cut: starts_at_cut }
   end = Tip { pose: pose.after(run.bends), is_cut: ends_at_cut }
-  Piece { span, color: stroke.color, start, end, run }
+  Piece { span, color: stroke.color, start, end, run, leeway: stroke.curve.leeway }
 }

@@ -174,7 +174,7 @@ spec fn shows(sections: [Section], mount: Mount) -> Bool {
   sections.size == 3
     and sections[0].run == mount.start.elbow
     and (sections[0].finish is :lit) == mount.face.piece.start.is_cut
-    and sections[1].run == mount.face.run
+    and sections[1].run == mount.lit
     and sections[1].finish is :lit
     and sections[2].run == mount.end.elbow
     and (sections[2].finish is :lit) == mount.face.piece.end.is_cut
@@ -189,7 +189,7 @@ fn sections_of(mount: Mount) -> List<Section> {
 
   [
     Section { finish: elbow_finish(mount.face.piece.start), run: mount.start.elbow },
-    Section { finish: :lit, run: mount.face.run },
+    Section { finish: :lit, run: mount.lit },
     Section { finish: elbow_finish(mount.face.piece.end), run: mount.end.elbow },
   ]
 }
