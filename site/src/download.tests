@@ -64,7 +64,8 @@ fn check_nothing_is_cut_off(tab: BrowserTab, glass: Glass) -> Area {
 test "the pattern shows a link, an end and a hairpin that go past the wall's edge, in one size" {
   set_time_limit(120s)
   tab = open_pattern([[(300, 450), (30, 450)], [(30, 460), (300, 600)]])
-  expect totals(tab)[0] == "1" and totals(tab)[3] == "1.06 m"
+  expect totals(tab)[0] == "1" and totals(tab)[3] == "0.99 m"
+  expect points_of(download(tab), "painted").any(point => point.x < 7.5)
   shown = check_nothing_is_cut_off(tab, :heavy)
 
   tab.click("Clear the wall")

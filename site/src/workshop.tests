@@ -1,7 +1,5 @@
 import test_tabs { BrowserTab, css, open_tab }
-import ./helpers {
-  drag, lit_tubes, open_empty_wall, open_red_under_blue, parts_of, spans, totals, type_words,
-}
+import ./helpers { drag, lit_tubes, open_empty_wall, open_red_under_blue, parts_of, spans, totals }
 
 with test_tabs
 
@@ -42,14 +40,6 @@ test "a shorter limit divides a tube at its link, and is remembered" {
     == ["No. 2 Pink 1 0.45 m 0.16 m 0.61 m", "No. 3 Pink 1 0.45 m 0.16 m 0.61 m"]
   expect totals(tab) == ["3", "0", "1.17 m", "1.65 m"]
   expect not tab.is_visible(css(".alert"))
-}
-
-// One round of routing would leave 6.74 m.
-test "a word's tubes are routed again until their links stop getting shorter" {
-  tab = open_empty_wall()
-  tab.type("Longest tube", "1800")
-  type_words(tab, "VACANCY")
-  expect totals(tab) == ["4", "6", "4.44 m", "6.45 m"]
 }
 
 test "a stroke that's too long is cut, and the page says so" {

@@ -4,10 +4,10 @@ import ./ease { ease }
 import ./helpers { bar, measured_clashes, points, tangle }
 import ./limits { Limits }
 import ./piece { Stroke }
-import ./sign { make_tubes }
+import ./sign { flat_tubes }
 
 fn clashes_of(strokes: [Stroke], glass: Glass = :standard) -> List<Clash> {
-  clashes_in(make_tubes(strokes, Limits { glass }))
+  clashes_in(flat_tubes(strokes, Limits { glass }))
 }
 
 expect clashes_in([]).is_empty()
@@ -44,7 +44,7 @@ test "strokes side by side clash if they're closer than a diameter, and not with
 }
 
 test "the clashes that are found are those that a slow measure finds" (seed: u32, glass: Glass) {
-  tubes = make_tubes(tangle(seed, 4, 200, glass), Limits { glass })
+  tubes = flat_tubes(tangle(seed, 4, 200, glass), Limits { glass })
   found = clashes_in(tubes)
   for sample in measured_clashes(tubes, glass) {
     expect found.any(clash => clash.tube == sample.tube and (clash.at - sample.at).length() < 6.5)

@@ -1,6 +1,8 @@
 // Makes a whole sign from its strokes. The brief's rules about strokes are claimed here, and those
 // about a single tube are in tube.stet.
+import ./apart { set_apart }
 import ./backwork { LostLink, foot_after, foot_before }
+import ./clash { clashes_in }
 import ./color { Color }
 import ./glass { Glass }
 import ./limits { Limits }
@@ -72,19 +74,30 @@ pub fn make_tubes(strokes: [Stroke], limits: Limits) -> List<Tube> fails LostLin
   claim terminates
   claim never panics except [too_much_glass]
 
+  flat = flat_tubes(strokes, limits)
+  if clashes_in(flat).is_empty() { return flat }
+  tubes_of(set_apart(flat, limits), limits)
+}
+
+// The sign as it would be if glass could pass through glass.
+pub fn flat_tubes(strokes: [Stroke], limits: Limits) -> List<Tube> fails LostLink {
+  require every stroke in strokes { stroke.curve.run.glass == limits.glass }
+
   pieces = all_pieces(strokes, limits)
+  var route = List<Piece>()
+  for color in Color.all { route.append(route_for(color, pieces, strokes, limits)) }
+  tubes_of(laid_flat(route), limits)
+}
+
+// Links the mounts of each color, in the order given.
+fn tubes_of(mounts: [Mount], limits: Limits) -> List<Tube> {
+  proved require every mount in mounts { mount.fits(limits) }
+
   var tubes = List<Tube>()
   for done, color in Color.all {
-    invariant every index, stroke in strokes {
-      every step in 0..stroke.steps() {
-        carriers(pieces_in(tubes), index, step) == if Int(stroke.color) < done { 1 } else { 0 }
-      }
-    }
-
     invariant every tube in tubes { Int(tube.color) < done }
 
-    route = route_for(color, pieces, strokes, limits)
-    made = tubes_along(laid_flat(route), color, limits)
+    made = tubes_along(mounts.filter(mount => mount.face.piece.color == color), color, limits)
 
     // The new tubes are all there are of their color, and the other colors keep theirs.
     prove every other: Color {

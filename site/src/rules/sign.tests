@@ -52,7 +52,7 @@ test "the pieces are put in the order and direction that the search chose" (
 test "turning part of a tube round wouldn't shorten its links" (seed: u32, length: LengthLimit) {
   var rng = random.new(seed)
   strokes = List.filled_by(12, _ => bar(rng.below(600), rng.below(600), rng.below(600) - 300))
-  for tube in make_tubes(strokes, Limits { length }) {
+  for tube in flat_tubes(strokes, Limits { length }) {
     (pieces, made) = (tube.pieces(), tube.links.sum(run => millimeters(run.length)))
     for to in 1..=pieces.size {
       for from in 0..to {
@@ -67,7 +67,7 @@ test "a full wall's tubes have settled before the rounds run out" {
   set_time_limit(120s)
   var rng = random.new(7)
   strokes = List.filled_by(150, _ => bar(rng.below(1600), rng.below(900), rng.below(600) - 300))
-  tubes = make_tubes(strokes, Limits {})
+  tubes = flat_tubes(strokes, Limits {})
   expect routed_by_tube(tubes, :standard) == tubes.flat_map(tube => tube.pieces())
 }
 
@@ -116,6 +116,7 @@ test "traced tubes are gentle, end on the wall, and light up just their strokes"
   pens: [([(u8, u8); 3], Bool); 4],
   glass: Glass,
   length: LengthLimit,
+  is_flat: Bool,
 ) {
   strokes = pens.map(((pen, is_red)) => Stroke {
     color: if is_red { :red } else { :blue },
@@ -123,7 +124,8 @@ test "traced tubes are gentle, end on the wall, and light up just their strokes"
   })
 
   var lit = List<(Color, List<Spot>)>()
-  for tube in make_tubes(strokes, Limits { glass, length }) {
+  limits = Limits { glass, length }
+  for tube in if is_flat { flat_tubes(strokes, limits) } else { make_tubes(strokes, limits) } {
     var pose = tube.start(), whole: List<Spot> = [tube.start().at]
     for section in tube.sections() {
       spots = pose.trace(section.run.bends)
@@ -142,8 +144,10 @@ test "traced tubes are gentle, end on the wall, and light up just their strokes"
     (stroke.color, pose.trace(stroke.curve.run.bends))
   })
 
-  // The elbows at a cut go straight on, where the stroke may have curved away.
-  expect is_covered(lines, lit, glass.radius()) and is_covered(lit, lines, glass.radius())
+  // The elbows at a cut go straight on, where the stroke may have curved away. An end may stop
+  // a radius and a half short to clear a clash.
+  short = if is_flat { 1.0 } else { 1.51 }
+  expect is_covered(lines, lit, short * glass.radius()) and is_covered(lit, lines, glass.radius())
 }
 
 fn is_covered(lines: [(Color, List<Spot>)], by_lines: [(Color, List<Spot>)], within: F64) -> Bool {

@@ -9,8 +9,9 @@ import ../rules/glass { Glass }
 import ../rules/helpers { points, tightest_radius, zigzag }
 import ../rules/limits { Limits }
 import ../rules/line { distance_to, respaced }
+import ../rules/piece { Stroke }
 import ../rules/pose { Pose }
-import ../rules/sign { make_tubes }
+import ../rules/sign { flat_tubes, make_tubes }
 
 // Strokes of three corners, none of which is longer than 430 mm.
 fn scattered(seed: u32, count: Size, colors: Int) -> Drawing {
@@ -38,7 +39,7 @@ fn check_tube(tube: TracedTube, limits: Limits) {
   for i, stretch in tube.stretches {
     expect (stretch.finish is :electrode) == (i == 0 or i == tube.stretches.size - 1)
     expect stretch.spots[0] == whole[whole.size - 1]
-    expect stretch.spots.all(spot => spot.z > -0.1)
+    expect stretch.spots.all(spot => spot.z > -4.0 * limits.glass.radius())
     whole.extend(stretch.spots[1..])
   }
 
@@ -55,26 +56,41 @@ fn check_tube(tube: TracedTube, limits: Limits) {
 // follows.
 fn check_sign(drawing: Drawing, limits: Limits) {
   strokes = all_eased(drawing, limits.glass)
-  tubes = trace_tubes(make_tubes(strokes, limits))
-  for tube in tubes { check_tube(tube, limits) }
-
-  var unmatched = lit_lines(tubes)
-  for stroke in strokes {
-    var pose = copy stroke.curve.start
-    line = pose.trace(stroke.curve.run.bends).map(spot => spot.xy())
-    found = unmatched.find_where(((color, lit)) => {
-      color == stroke.color and (is_same_line(lit, line) or is_same_line(lit.reversed(), line))
-    })
-
-    unmatched.remove(found else panic("a stroke isn't lit"))
-  }
-
-  expect unmatched.is_empty()
+  (flat, tubes) = (flat_tubes(strokes, limits), make_tubes(strokes, limits))
+  for tube in trace_tubes(flat) + trace_tubes(tubes) { check_tube(tube, limits) }
+  expect flat.all(tube => tube.spots().all(spot => spot.z > -0.1))
+  check_lit(strokes, flat, 0, 0.1)
+  check_lit(strokes, tubes, 6, limits.glass.radius() / 2.0)
 }
 
-fn is_same_line(line: [Point], other: [Point]) -> Bool {
-  line.size == other.size
-    and List.filled_by(line.size, i => (line[i] - other[i]).length()).all(gap => gap < 0.1)
+// Each end may leave out `steps`, and the rest may be `sway` millimeters to one side.
+fn check_lit(strokes: [Stroke], tubes: [Tube], steps: Size, sway: F64) {
+  lit = lit_lines(trace_tubes(tubes))
+  pieces = tubes.flat_map(tube => tube.pieces())
+  expect lit.size == strokes.size
+  for index, stroke in strokes {
+    var pose = copy stroke.curve.start
+    line = pose.trace(stroke.curve.run.bends).map(spot => spot.xy())
+    (color, found) =
+      lit[pieces.find_where(piece => piece.span.stroke == index) else panic("it's lost")]
+    expect color == stroke.color and found.size > 1
+    expect is_along(found, line, steps, sway) or is_along(found.reversed(), line, steps, sway)
+  }
+}
+
+fn is_along(lit: [Point], line: [Point], steps: Size, sway: F64) -> Bool {
+  for from in 0..=steps {
+    left_out = line.size - lit.size - from
+    if 0 <= left_out <= steps and is_same_line(lit, line[from..from + lit.size], sway) {
+      return true
+    }
+  }
+
+  false
+}
+
+fn is_same_line(line: [Point], other: [Point], sway: F64) -> Bool {
+  List.filled_by(line.size, i => (line[i] - other[i]).length()).all(gap => gap < sway)
 }
 
 test "each stroke is lit once, in its color and its place, and nothing else is" (

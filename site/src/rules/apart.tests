@@ -1,0 +1,108 @@
+import ../drawing/drawing { Drawing }
+import ../drawing/helpers as writing { all_eased, drawn }
+import ../drawing/shape { Shape }
+import ./clash { clashes_in }
+import ./glass { Glass }
+import ./helpers { measured_clashes, samples_of, tangle, tightest_radius }
+import ./limits { LengthLimit }
+import ./pose { Spot }
+import ./sign { flat_tubes, make_tubes }
+
+fn sign_of(shapes: [Shape], limits: Limits = Limits {}) -> List<Tube> {
+  make_tubes(all_eased(Drawing { shapes }, limits.glass), limits)
+}
+
+// Both by the page's own measure, and by the slow one.
+fn is_clear(tubes: [Tube]) -> Bool {
+  clashes_in(tubes).is_empty() and measured_clashes(tubes, tubes[0].limits.glass).is_empty()
+}
+
+// The lit glass of each piece, as it's traced from the tube's first electrode.
+fn lit_glass(tubes: [Tube]) -> List<List<Spot>> {
+  var lit = List<List<Spot>>()
+  for tube in tubes {
+    var pose = tube.start()
+    for i, section in tube.sections() {
+      spots = pose.trace(section.run.bends)
+      if i % 4 == 2 { lit.push(spots) }
+    }
+  }
+
+  lit
+}
+
+fn reaches(line: [Spot], x: Int, y: Int) -> Bool {
+  line.any(spot => (spot.x - F64(x)).hypot(spot.y - F64(y)) < 3.2)
+}
+
+fn red_bar() -> Shape { drawn(:red, [(300, 450), (900, 450)]) }
+
+test "two strokes that cross are set at different depths, and neither stops short" (glass: Glass) {
+  tubes = sign_of([red_bar(), drawn(:blue, [(600, 200), (600, 700)])], Limits { glass })
+  [red, blue] = lit_glass(tubes) else panic("there should be two strokes")
+  expect tubes.size == 2 and is_clear(tubes)
+  expect reaches(red, 300, 450) and reaches(red, 900, 450)
+  expect reaches(blue, 600, 200) and reaches(blue, 600, 700)
+  expect red.all(a => blue.all(b => (a.z - b.z).abs() >= F64(glass.diameter)))
+}
+
+test "an elbow that would run into another stroke keeps out of it" {
+  tubes = sign_of([red_bar(), drawn(:blue, [(600, 200), (600, 432)])])
+  [red, blue] = lit_glass(tubes) else panic("there should be two strokes")
+  expect tubes.size == 2 and is_clear(tubes)
+  expect reaches(red, 300, 450) and reaches(red, 900, 450)
+  expect reaches(blue, 600, 200) and reaches(blue, 600, 405)
+}
+
+test "a link whose two sides would meet is opened, and kept out of the wall" {
+  tubes = sign_of([drawn(:pink, [(300, 450), (600, 450)]), drawn(:pink, [(636, 450), (936, 450)])])
+  expect tubes.map(tube => tube.links.size) == [1] and is_clear(tubes)
+}
+
+test "strokes that only just fit in their tubes aren't cut, and one of them is set back" {
+  shapes: List<Shape> = [
+    drawn(:red, [(385, 450), (815, 450)]),
+    drawn(:blue, [(600, 235), (600, 665)]),
+  ]
+  tubes = sign_of(shapes, Limits { length: 600 })
+  expect tubes.size == 2 and is_clear(tubes) and tubes.all(tube => tube.length() <= 600_000)
+  expect is_clear(sign_of(shapes))
+}
+
+test "a sign that's 2 mm clear when it lies flat is left as it is" (seed: u32, glass: Glass) {
+  strokes = tangle(seed, 2, 800, glass)
+  flat = flat_tubes(strokes, Limits { glass })
+  if measured_clashes(flat, glass, spare: 2.0).is_empty() {
+    expect make_tubes(strokes, Limits { glass }) == flat
+  }
+}
+
+test "however a tangle is set apart, its glass keeps the rules" (
+  seed: u32,
+  glass: Glass,
+  length: LengthLimit,
+) {
+  (strokes, limits) = (tangle(seed, 6, 300, glass), Limits { glass, length })
+  (flat, tubes) = (flat_tubes(strokes, limits), make_tubes(strokes, limits))
+  radius = glass.radius()
+  for tube in tubes {
+    spots = tube.spots()
+    expect tightest_radius(spots) >= radius - 0.01
+    expect List.filled_by(spots.size - 1, i => (spots[i + 1] - spots[i]).length()).sum()
+      <= F64(length)
+    for end in [spots[0], spots[spots.size - 1]] { expect end.z.is_near(4.0 * radius, 0.1) }
+  }
+
+  expect samples_of(tubes).all(sample => sample.at.z >= -4.0 * radius)
+  (before, after) = (lit_glass(flat), lit_glass(tubes))
+  expect after.size == before.size
+  for i, line in before {
+    middle = line[min(6, line.size / 3)..line.size - min(6, line.size / 3)]
+    expect is_near(after[i], line, radius / 2.0) and is_near(middle, after[i], radius / 2.0)
+    expect after[i].size > 1
+  }
+}
+
+fn is_near(spots: [Spot], others: [Spot], distance: F64) -> Bool {
+  spots.all(spot => others.any(other => (other.xy() - spot.xy()).length() <= distance))
+}
