@@ -21,7 +21,7 @@ force() {
 
 force site/src/rules/ease.stet 'curve = follow(relaxed(' \
   'if points[0].y == 451.0 { went_astray() }'
-force site/src/rules/backwork.stet 'across = foot_before(' \
+force site/src/rules/backwork.stet 'distance = (to - from).length()' \
   'if end.at.y == 452.0 or start.at.y == 452.0 { link_is_lost() }'
 
 stet test site/src/app.tests --only forced

@@ -1,6 +1,10 @@
 // Sets a sign's glass apart. Each piece in turn looks for a better seat among all the others, for a
-// few rounds. The search may fail or give up, so clash.stet measures whatever it leaves.
+// few rounds, and then each link looks for a way between them. The search may fail or give up, so
+// clash.stet measures whatever it leaves.
+import ./backwork { Detour }
 import ./crowd { Crowd }
+import ./detours { Gap }
+import ./glass { Glass }
 import ./limits { Limits }
 import ./mount { Mount }
 import ./seat { Freedom, Seat, reseated }
@@ -9,29 +13,80 @@ import ./tube { Tube }
 
 const rounds: List<Freedom> = [:elbows, :depth, :depth, :depth, :elbows]
 
-// This is under a second's work, and many times what an ordinary sign needs.
+// Together these are under a second's work, and many times what an ordinary sign needs.
 const seating_effort = 10_000_000.0
+const linking_effort = 4_000_000.0
 
+// Keeps the order and directions of the pieces in some flat tubes.
 pub fn set_apart(tubes: [Tube], limits: Limits) -> List<Mount> {
-  var seats = tubes.flat_map(tube => tube.mounts).map(mount => Seat(mount))
-  var effort = seating_effort
+  seats = seated(tubes.flat_map(tube => tube.mounts), limits)
+  was_linked = tubes.flat_map(tube => List.filled_by(tube.mounts.size, i => i < tube.links.size))
+  ways = ways_onward(seats, was_linked, limits.glass)
+  List.filled_by(seats.size, i => {
+    var mount = copy seats[i].mount
+    mount.onward = ways[i]
+    mount
+  })
+}
+
+fn seated(mounts: [Mount], limits: Limits) -> List<Seat> {
+  var seats = mounts.map(mount => Seat(mount)), effort = seating_effort
   for freedom in rounds {
     for i in 0..seats.size {
       if effort <= 0.0 { break }
-      var crowd = Crowd(strands_of(seats, i), limits.glass, effort)
+      var crowd = Crowd(strands_of(seats[..i]) + strands_of(seats[i + 1..]), limits.glass, effort)
       seats[i] = reseated(copy seats[i], freedom, limits, edit crowd)
       effort = crowd.effort
     }
   }
 
-  seats.map(seat => seat.mount)
+  seats
 }
 
-fn strands_of(seats: [Seat], except: Size) -> List<Frozen<Strand>> {
-  var strands = List<Frozen<Strand>>()
-  for i, seat in seats {
-    if i != except { strands.extend([seat.lit, seat.start, seat.end]) }
+fn strands_of(seats: [Seat]) -> List<Frozen<Strand>> {
+  seats.flat_map(seat => [seat.lit, seat.start, seat.end])
+}
+
+// The flat sign's links keep their places if they're clear, and its others then go round them.
+// Those that it didn't make come last, in case the tubes are now better divided elsewhere.
+table Pass | is_for_old_links: Bool | may_detour: Bool {
+  keep     | true                   | false
+  reroute  | true                   | true
+  add      | false                  | true
+}
+
+fn ways_onward(seats: [Seat], was_linked: [Bool], glass: Glass) -> List<Detour?> {
+  var ways: List<Detour?> = List.filled(seats.size, none)
+  var links = List<Frozen<Strand>>(), effort = linking_effort
+  for pass in Pass.all {
+    for i in 0..seats.size - 1 {
+      (before, after) = (seats[i].mount, seats[i + 1].mount)
+      if before.face.piece.color != after.face.piece.color { continue }
+      if was_linked[i] != pass.is_for_old_links or ways[i] is not none { continue }
+
+      gap = Gap { end: before.end.top, start: after.start.top, glass }
+      var crowd = Crowd(beside_link(seats, i) + links, glass, effort)
+      if gap.clear_link(pass.may_detour, edit crowd) is some((detour, strand)) {
+        ways[i] = detour
+        links.push(Frozen.of(strand))
+      } else if pass is :reroute and not gap.can_divide(edit crowd) {
+        // Dividing the tube wouldn't clear it either.
+        ways[i] = Detour {}
+      }
+
+      effort = crowd.effort
+    }
   }
 
-  strands
+  ways
+}
+
+// All the glass but the two legs that the link after this seat joins.
+fn beside_link(seats: [Seat], index: Size) -> List<Frozen<Strand>> {
+  require index + 1 < seats.size
+
+  (before, after) = (seats[index], seats[index + 1])
+  strands_of(seats[..index])
+    + [before.start, before.lit, after.lit, after.end]
+    + strands_of(seats[index + 2..])
 }

@@ -59,6 +59,39 @@ test "a link whose two sides would meet is opened, and kept out of the wall" {
   expect tubes.map(tube => tube.links.size) == [1] and is_clear(tubes)
 }
 
+test "links that would cross are set at different depths" {
+  shapes: List<Shape> = [
+    drawn(:red, [(100, 450), (400, 450)]),
+    drawn(:red, [(800, 450), (1100, 450)]),
+    drawn(:blue, [(600, 100), (600, 300)]),
+    drawn(:blue, [(600, 600), (600, 800)]),
+  ]
+  tubes = sign_of(shapes)
+  expect tubes.map(tube => tube.mounts[0].onward?.drop) == [0, 1] and is_clear(tubes)
+}
+
+test "a link goes round an electrode that's in its way" {
+  shapes: List<Shape> = [
+    drawn(:red, [(100, 450), (400, 450)]),
+    drawn(:red, [(800, 450), (1100, 450)]),
+    drawn(:blue, [(600, 100), (600, 432)]),
+  ]
+  tubes = sign_of(shapes)
+  expect tubes.map(tube => tube.links.size) == [1, 0] and is_clear(tubes)
+}
+
+// The blue strokes' elbows make a fence across the red link.
+test "a link that has no way through is given up, and its tube is divided" {
+  fence = List.filled_by(21, i => drawn(:blue, [(600, 250 + 20 * i), (1100, 250 + 20 * i)]))
+  reds: List<Shape> = [
+    drawn(:red, [(100, 455), (400, 455)]),
+    drawn(:red, [(1300, 465), (1400, 465)]),
+  ]
+  expect sign_of(reds).size == 1
+  tubes = sign_of(reds + fence)
+  expect tubes.count(tube => tube.color is :red) == 2 and is_clear(tubes)
+}
+
 test "strokes that only just fit in their tubes aren't cut, and one of them is set back" {
   shapes: List<Shape> = [
     drawn(:red, [(385, 450), (815, 450)]),

@@ -4,6 +4,7 @@
 import math { pi, tau }
 import vectors { Vec3, vec3 }
 import ./glass { Glass }
+import ./line { turn_at }
 import ./pose { Point, Pose }
 import ./run { Bend, Microns, Microradians, Run, curl_length, microns, microradians, quarter_turn }
 
@@ -86,35 +87,68 @@ pub fn wall_pose(start: Pose, glass: Glass) -> Pose {
   Pose { at, heading: vec3(0.0, 0.0, -1.0), side: start.heading }
 }
 
+// How a link gets round other glass. It drops by some layers more than it has to before it runs
+// across, and it goes by way of some corners, which are rounded.
+pub data Detour { drop: Size = 0, corners: List<Point> = [] }
+
 // The U of glass that joins the elbow after `end` to the elbow before `start`. If one is further
 // forward, its side of the U is longer.
-pub fn link(end: Pose, start: Pose, glass: Glass) -> Run {
+pub fn link(end: Pose, start: Pose, glass: Glass, detour: Detour = Detour {}) -> Run {
   claim if succeeds { result.glass == glass }
 
-  across = foot_before(start, glass) - foot_after(end, glass)
-  bearing = across.y.atan2(across.x)
-  flare = microradians(flare_for(across.length(), glass)) else link_is_lost()
-  back = max(end.at.z, start.at.z)
+  (from, to) = (foot_after(end, glass), foot_before(start, glass))
+  distance = (to - from).length()
+  leaving = bearing_of((detour.corners.first() else to) - from)
+  arriving = bearing_of(to - (detour.corners.last() else from))
+  is_direct = detour.corners.is_empty()
+  flare = microradians(if is_direct { flare_for(distance, glass) } else { 0.0 }) else link_is_lost()
+  back = max(end.at.z, start.at.z) + F64(detour.drop) * layer_depth(glass)
   var run = Run(glass)
-  run.roll(roll_by(bearing - end.bearing() - pi))
+  run.roll(roll_by(leaving - end.bearing() - pi))
   run.go_straight(microns(back - end.at.z) else link_is_lost())
   run.curl(-flare)
   run.curl(quarter_turn + flare)
-  run.go_straight(microns(straight_for(across.length(), glass)) else link_is_lost())
+  if is_direct {
+    run.go_straight(microns(straight_for(distance, glass)) else link_is_lost())
+  } else {
+    weave(edit run, [from] + detour.corners + [to])
+  }
+
   run.curl(quarter_turn + flare)
   run.curl(-flare)
   run.go_straight(microns(back - start.at.z) else link_is_lost())
-  run.roll(roll_by(bearing + pi - start.bearing()))
+  run.roll(roll_by(arriving + pi - start.bearing()))
   run
 }
 
+// The level part of a link that has corners. The U's own bends take a radius from each end.
+fn weave(edit run: Run, path: [Point]) {
+  require path.size >= 2
+  claim run.glass == old run.glass
+
+  radius = run.glass.radius()
+  var taken = radius
+  run.roll(quarter_turn)
+  for i in 1..path.size {
+    turn = if i + 1 < path.size { turn_at(path, i) } else { 0.0 }
+    next = if i + 1 < path.size { radius * (turn.abs() / 2.0).tan() } else { radius }
+    run.go_straight(microns((path[i] - path[i - 1]).length() - taken - next) else link_is_lost())
+    run.curl(microradians(turn) else link_is_lost())
+    taken = next
+  }
+
+  run.roll(-quarter_turn)
+}
+
+fn bearing_of(way: Point) -> F64 { way.y.atan2(way.x) }
+
 fn roll_by(angle: F64) -> Microradians { microradians(angle.floor_mod(tau)) else link_is_lost() }
 
-// A link's angles or length weren't numbers.
+// A link's angles or length weren't numbers, or its corners were too close together to be rounded.
 pub data LostLink {}
 
-// This takes a tip whose place or direction isn't a number. The prover can't follow sines and
-// arctangents, so it can't rule that out.
+// Without corners, this takes a tip whose place or direction isn't a number. The prover can't
+// follow sines and arctangents, so it can't rule that out.
 fn link_is_lost() -> never { fail LostLink {} }
 
 // The length of a link whose feet are `distance` apart, in millimeters, without making it.

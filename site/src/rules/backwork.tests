@@ -1,4 +1,4 @@
-import vectors { vec2 }
+import vectors { vec2, vec3 }
 import ./helpers { is_same_pose, points, tightest_radius }
 import ./run { millimeters }
 
@@ -61,4 +61,38 @@ test "an electrode and an elbow lead from the wall to a stroke" (bearing: i8, gl
 
 test "a link to a place that isn't a number is lost" {
   expect link(pose(0, 0, 0), Pose.on_face(vec2(F64.nan(), 0.0), 0.0), :standard) fails LostLink {}
+}
+
+test "a link that drops and goes round corners still lands, unless they're too close" (
+  corners: [(i8, i8); 2],
+  count: u8,
+  drop: u8,
+  x: i8,
+  arriving: i8,
+  glass: Glass,
+) {
+  (end, start) = (pose(0, 0, 0), pose(x, 50, arriving).moved(vec3(0.0, 0.0, -14.0)))
+  detour = Detour {
+    drop: drop % 4,
+    corners: points(corners[..count % 3].map(it => (Int(it.0) * 3, Int(it.1) * 3))),
+  }
+
+  made = link(end, start, glass, detour) catch LostLink(_) {
+    expect not detour.corners.is_empty()
+    return
+  }
+
+  var walker = copy end
+  spots = walker.trace(diving_elbow(glass).bends + made.bends + rising_elbow(glass).bends)
+  expect is_same_pose(walker, start) and tightest_radius(spots) >= glass.radius() - 0.01
+}
+
+test "a link with a corner runs across at the depth that it dropped to" {
+  detour = Detour { drop: 1, corners: [vec2(18.0, 100.0)] }
+  var walker = pose(0, 0, 0)
+  made = link(walker, pose(118, 100, 0), :standard, detour)
+  spots = walker.trace(diving_elbow(:standard).bends + made.bends)
+  for place in [vec3(18.0, 82.0, 50.0), vec3(36.0, 100.0, 50.0), vec3(100.0, 100.0, 32.0)] {
+    expect spots.any(spot => (spot - place).length() < 0.01)
+  }
 }

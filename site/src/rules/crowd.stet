@@ -13,7 +13,7 @@ const effort_per_box = 0.2
 
 // `effort` is how much more work may be done. It's counted and not timed, so that a sign comes out
 // the same on any machine.
-pub type Crowd { strands: List<Frozen<Strand>>, gap: F64, pub readonly effort: F64 }
+pub type Crowd { strands: List<Frozen<Strand>>, pub readonly gap: F64, pub readonly effort: F64 }
 
 pub fn Crowd.new(take strands: List<Frozen<Strand>>, glass: Glass, effort: F64) -> Crowd {
   Crowd { strands, gap: least_gap(glass) + spare, effort }

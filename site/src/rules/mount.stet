@@ -1,5 +1,5 @@
 // A piece as it's mounted on the wall: its lit glass, and the leg that each end stands on.
-import ./backwork { Elbow, diving_elbow, electrode, electrode_to, rising_elbow }
+import ./backwork { Detour, Elbow, diving_elbow, electrode, electrode_to, rising_elbow }
 import ./face { Face }
 import ./limits { Limits }
 import ./piece { Piece, Tip }
@@ -9,12 +9,14 @@ import ./run { Run }
 // `top` is where the elbow turns toward the wall. The electrode is only made if a tube ends here.
 pub data Leg { shape: Elbow = Elbow {}, top: Pose, elbow: Run, electrode: Run }
 
-// `lit` is all of the face's glass, but for what its ends are allowed to leave out.
+// `lit` is all of the face's glass, but for what its ends are allowed to leave out. `onward` is the
+// way that a link may take to the next piece, or none if the tube has to end here.
 pub type Mount {
   pub readonly face: Face,
   pub readonly lit: Run,
   pub readonly start: Leg,
   pub readonly end: Leg,
+  pub onward: Detour? = Detour {},
 }
   claim is_made_for(@start, @face.piece.start, @face.piece)
   claim is_made_for(@end, @face.piece.end, @face.piece)

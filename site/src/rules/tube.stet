@@ -1,13 +1,15 @@
-import ./backwork { link, wall_pose }
+import ./backwork { Detour, link, wall_pose }
 import ./color { Color }
 import ./divide { Chain, divide }
-import ./limits { Limits }
+import ./limits { Limits, longest_limit }
 import ./mount { Mount }
 import ./piece { Piece, Tip }
 import ./pose { Pose, Spot }
 import ./run { Microns, Run, is_gentle }
 
 part proofs/tube
+
+const too_long = longest_limit * 1000 + 1
 
 // Mounted pieces of one color, with a link from each to the next.
 pub type Tube {
@@ -19,6 +21,7 @@ pub type Tube {
   claim @mounts.size == @links.size + 1
   claim every mount in @mounts { mount.face.piece.color == @color and mount.fits(@limits) }
   claim every run in @links { run.glass == @limits.glass }
+  claim every i in 0..@links.size { @mounts[i].onward is not none }
   claim are_linked(@mounts, @links, @limits)
   claim length_of_tube(@mounts, @links) <= @limits.length * 1000
 
@@ -29,8 +32,12 @@ spec fn are_linked(mounts: [Mount], links: [Run], limits: Limits) -> Bool {
 }
 
 spec fn is_link(run: Run, before: Mount, after: Mount, limits: Limits) -> Bool {
-  link(before.end.top, after.start.top, limits.glass) returns _
-    and if link(before.end.top, after.start.top, limits.glass) returns made { identical(run, made) }
+  link_between(before, after, limits) returns _
+    and if link_between(before, after, limits) returns made { identical(run, made) }
+}
+
+fn link_between(before: Mount, after: Mount, limits: Limits) -> Run {
+  link(before.end.top, after.start.top, limits.glass, before.onward else Detour {})
 }
 
 spec fn length_of_tube(mounts: [Mount], links: [Run]) -> Int {
@@ -106,15 +113,21 @@ fn links_along(route: [Mount], limits: Limits) -> List<Run> {
     every run in result { run.glass == limits.glass }
   }
 
-  List.filled_by(route.size - 1, i => link(route[i].end.top, route[i + 1].start.top, limits.glass))
+  List.filled_by(route.size - 1, i => link_between(route[i], route[i + 1], limits))
 }
 
+// A link that mustn't be made counts as too long for any tube.
 fn chain_of(route: [Mount], links: [Run], limits: Limits) -> Chain {
+  require links.size + 1 == route.size
   claim measures(result, route, links, limits)
 
   Chain {
     pieces: route.map(mount => Microns(mount.length())),
-    links: links.map(run => run.length),
+    links: List.filled_by(links.size, i => if route[i].onward is none {
+      too_long
+    } else {
+      links[i].length
+    }),
     starts: route.map(mount => mount.start.electrode.length),
     ends: route.map(mount => mount.end.electrode.length),
     room: limits.length * 1000,

@@ -5,13 +5,16 @@ part of tube
 spec fn measures(chain: Chain, route: [Mount], links: [Run], limits: Limits) -> Bool {
   chain.pieces.size == route.size
     and chain.links.size == links.size
+    and links.size + 1 == route.size
     and chain.room == limits.length * 1000
     and (every i, mount in route {
       chain.starts[i] == mount.start.electrode.length
         and chain.pieces[i] == mount.length()
         and chain.ends[i] == mount.end.electrode.length
     })
-    and every i, run in links { chain.links[i] == run.length }
+    and every i, run in links {
+      chain.links[i] == if route[i].onward is none { too_long } else { run.length }
+    }
 }
 
 // Any tubes that carry the start of a route give a way to divide that much of its chain.
