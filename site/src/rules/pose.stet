@@ -60,9 +60,12 @@ pub fn Pose.trace(edit self, bends: [Bend]) -> List<Spot> {
   spots
 }
 
+// The directions are squared up first. Otherwise each roll would multiply the error from rounding.
 fn Pose.rolled(self, angle: F64) -> Pose {
   if angle == 0.0 { return self }
-  Pose { ..self, side: @side * angle.cos() + @heading.cross(@side) * angle.sin() }
+  heading = @heading.normalize_or_zero()
+  across = heading.cross(@side).normalize_or_zero()
+  Pose { at: @at, heading, side: across.cross(heading) * angle.cos() + across * angle.sin() }
 }
 
 fn Pose.along(self, length: F64, turn: F64) -> Pose {

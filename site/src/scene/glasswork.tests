@@ -141,3 +141,17 @@ test "the paper has room for a link from glass that has strayed as far as it may
     }
   }
 }
+
+// Each link rolls the glass four times, and rounding once grew with each roll until it was lost.
+test "a tube of fifty dots is traced to each of them, and back to the wall" {
+  var rng = random.new(3)
+  shapes = List.filled_by(150, _ => {
+    Shape { color: :red, lines: [Line(points([(400 + rng.below(300), 300 + rng.below(300))]))] }
+  })
+
+  limits = Limits { glass: :fine, length: 4000 }
+  strokes = all_eased(Drawing { shapes }, :fine)
+  flat = flat_tubes(strokes, limits)
+  for tube in trace_tubes(flat) { check_tube(tube, limits) }
+  check_lit(strokes, flat, 0, 0.1)
+}
