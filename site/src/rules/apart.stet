@@ -11,7 +11,7 @@ import ./seat { Freedom, Seat, reseated }
 import ./strand { Strand }
 import ./tube { Tube }
 
-const rounds: List<Freedom> = [:elbows, :depth, :depth, :depth, :elbows]
+const rounds: List<Freedom> = [:elbows, :level, :level, :ramps, :ramps, :ramps, :elbows]
 
 // Together these are under a second's work, and many times what an ordinary sign needs.
 const seating_effort = 10_000_000.0

@@ -1,6 +1,11 @@
+import random
 import ../drawing/drawing { Drawing }
+import ../drawing/examples { Example }
 import ../drawing/helpers as writing { all_eased, drawn }
+import ../drawing/lettering { write }
+import ../drawing/placing { find_room }
 import ../drawing/shape { Shape }
+import ../drawing/stamps { Stamp }
 import ./clash { clashes_in }
 import ./glass { Glass }
 import ./helpers { measured_clashes, samples_of, tangle, tightest_radius }
@@ -54,6 +59,15 @@ test "an elbow that would run into another stroke keeps out of it" {
   expect reaches(blue, 600, 200) and reaches(blue, 600, 405)
 }
 
+test "a stroke that crosses itself passes over itself, and is lit without a break" (glass: Glass) {
+  tubes =
+    sign_of([drawn(:pink, [(300, 600), (800, 200), (800, 600), (300, 200)])], Limits { glass })
+  [lit] = lit_glass(tubes) else panic("there should be one stroke")
+  expect is_clear(tubes) and reaches(lit, 300, 600) and reaches(lit, 300, 200)
+  depths = lit.filter(spot => reaches([spot], 550, 400)).map(spot => spot.z)
+  expect (depths.max() else 0.0) - (depths.min() else 0.0) >= F64(glass.diameter)
+}
+
 test "a link whose two sides would meet is opened, and kept out of the wall" {
   tubes = sign_of([drawn(:pink, [(300, 450), (600, 450)]), drawn(:pink, [(636, 450), (936, 450)])])
   expect tubes.map(tube => tube.links.size) == [1] and is_clear(tubes)
@@ -100,6 +114,39 @@ test "strokes that only just fit in their tubes aren't cut, and one of them is s
   tubes = sign_of(shapes, Limits { length: 600 })
   expect tubes.size == 2 and is_clear(tubes) and tubes.all(tube => tube.length() <= 600_000)
   expect is_clear(sign_of(shapes))
+}
+
+fn typed(text: Str) -> Drawing {
+  Drawing { shapes: [find_room(Drawing {}, write(text), :pink)] }
+}
+
+// The ticket's figures from before glass was set apart: the tubes, and the lit glass and all of the
+// glass in centimeters.
+test "the examples and some words are clear, for little more glass than when they lay flat" {
+  (drawing, count, lit, length) = each(
+    (Example.bar.drawing(), 6, 639, 1019),
+    (Example.cafe.drawing(), 5, 540, 810),
+    (Example.hello.drawing(), 4, 548, 603),
+    (typed("Rosie's Diner"), 4, 383, 685),
+    (typed("VACANCY"), 4, 443, 621),
+    (typed("Bakery"), 3, 386, 604),
+  )
+  tubes = sign_of(drawing.shapes)
+  expect is_clear(tubes) and tubes.size <= count + 2
+  expect tubes.sum(tube => tube.lit_length()) >= lit * 9000
+  expect tubes.sum(tube => tube.length()) <= length * 12_500
+}
+
+test "each picture is clear" (stamp: Stamp, glass: Glass) {
+  expect is_clear(sign_of([find_room(Drawing {}, stamp.lines(), :pink)], Limits { glass }))
+}
+
+test "a short typed word is clear" (seed: u32) {
+  var rng = random.new(seed)
+  letters =
+    "abcdefghijklmnopqrstuvwxyzABCDEFGHIJKLMNOPQRSTUVWXYZ0123456789&!?.,'-+/:éñüàô".chars.list()
+  word = List.filled_by(1 + rng.below(10), _ => "{letters[rng.below(letters.size)]}").join("")
+  expect clashes_in(sign_of(typed(word).shapes)).is_empty()
 }
 
 test "a sign that's 2 mm clear when it lies flat is left as it is" (seed: u32, glass: Glass) {

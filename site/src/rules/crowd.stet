@@ -2,12 +2,15 @@
 import ./clash { least_gap }
 import ./glass { Glass }
 import ./pose { Spot }
+import ./run { Run }
 import ./strand { Strand }
 
 // The search keeps this many millimeters more than it has to, so that rounding can't undo its work.
 const spare = 0.1
 
-// What it costs to make a spot, and to look at a strand's box, beside that of seeking a spot in it.
+// What it costs to bend and trace a step, to make a spot, and to look at a strand's box. Seeking a
+// spot in a strand costs 1.
+const effort_per_bend = 30.0
 const effort_per_spot = 6.0
 const effort_per_box = 0.2
 
@@ -20,6 +23,10 @@ pub fn Crowd.new(take strands: List<Frozen<Strand>>, glass: Glass, effort: F64) 
 }
 
 pub fn Crowd.is_tired(self) -> Bool { @effort <= 0.0 }
+
+pub fn Crowd.charge_for_bending(edit self, run: Run) {
+  @effort -= effort_per_bend * F64(run.bends.size)
+}
 
 // Whether none of the strand's spots meets the crowd.
 pub fn Crowd.lets_by(edit self, strand: Strand) -> Bool {

@@ -1,9 +1,9 @@
 import ./backwork { Swing, wall_depth }
 import ./ease { ease, most_sway }
-import ./face { Level }
 import ./glass { Glass }
 import ./helpers { bar, points, strays, tightest_radius }
 import ./piece { Stroke, pieces_of }
+import ./relief { Level }
 import ./tube { tubes_along }
 
 fn piece_of(stroke: Stroke, limits: Limits) -> Piece { pieces_of(stroke, 0, limits)[0] }

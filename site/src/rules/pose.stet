@@ -30,6 +30,11 @@ pub fn Pose.turned_around(self) -> Pose { Pose { at: @at, heading: -@heading, si
 
 pub fn Pose.moved(self, offset: Spot) -> Pose { Pose { ..self, at: @at + offset } }
 
+// The roll after which a positive turn bends it toward this direction.
+pub fn Pose.roll_toward(self, way: Spot) -> F64 {
+  way.dot(@heading.cross(@side)).atan2(way.dot(@side))
+}
+
 pub fn Pose.after(self, bends: [Bend]) -> Pose {
   claim never panics
 

@@ -1,31 +1,46 @@
-// Searches for a depth and elbows at which one piece is clear of a crowd of other glass.
+// Searches for depths and elbows at which one piece is clear of a crowd of other glass.
+import vectors { Vec3 }
+import ./backwork { layer_depth }
 import ./crowd { Crowd }
+import ./ease { most_setback }
 import ./elbows { elbows_for, leg_spots, price_of }
-import ./face { Face, Level }
+import ./face { Face }
 import ./limits { Limits }
 import ./mount { Mount }
 import ./piece { Piece }
+import ./pose { Spot }
+import ./relief { Level, Relief }
 import ./strand { Strand }
 
-// One spot that clashes is worse than any way of clearing it.
+// One spot that clashes is worse than any way of clearing it. Going back is worse than coming
+// forward, since the links need that room.
 const clash_price = 200.0
+const leg_price = 4.0 * clash_price
+const ramp_price = 8.0
+const forward_price = 6.0
+const backward_price = 10.0
 
-// Further back is a little worse than further forward, since the links need that room.
 const levels: List<Level> = [0, 1, -1, 2, 3, 4]
 
-// What may be changed. The cheaper ways are tried on the whole sign first.
-pub type Freedom = elbows | depth
+// Of the reliefs that look best in a sketch, only this many are bent and measured.
+const most_trials = 6
+
+// Spots that clash are taken for one place, if they're no more than this many steps apart.
+const trouble_gap = 3
+
+// What may be changed. The simpler ways are tried on the whole sign first.
+pub type Freedom = elbows | level | ramps
 
 // A mount, with its lit glass and its legs as others have to keep clear of them.
 pub data Seat {
   mount: Mount,
-  level: Level = 0,
+  relief: Relief,
   lit: Frozen<Strand>,
   start: Frozen<Strand>,
   end: Frozen<Strand>,
 }
 
-pub fn Seat.new(take mount: Mount, level: Level = 0) -> Seat {
+pub fn Seat.new(take mount: Mount, take relief: Relief = Relief {}) -> Seat {
   (face, first, last) = (mount.face, mount.start.shape, mount.end.shape)
   (tip, glass) = (face.first_tip(first.setback), face.run.glass)
   var pose = tip.turned_around()
@@ -33,46 +48,123 @@ pub fn Seat.new(take mount: Mount, level: Level = 0) -> Seat {
     lit: Frozen.of(Strand(pose.trace(mount.lit.bends), glass)),
     start: Frozen.of(Strand(leg_spots(tip, first, glass), glass)),
     end: Frozen.of(Strand(leg_spots(face.last_tip(last.setback), last, glass), glass)),
-    level,
+    relief,
     mount,
   }
 }
 
-type Trial { seat: Seat, cost: F64 }
+type Trial { seat: Seat, cost: F64, is_start_blocked: Bool, is_end_blocked: Bool }
+
+// `flat` has a spot at the start of each of the piece's steps, and one at its end.
+type Search { piece: Piece, flat: List<Spot>, limits: Limits, best: Trial }
 
 // The best seat that it finds, which may be the one that the piece has.
 pub fn reseated(take seat: Seat, freedom: Freedom, limits: Limits, edit crowd: Crowd) -> Seat {
   present = judged(seat, edit crowd)
   if present.cost == 0.0 { return present.seat }
+
+  // The elbows are chosen afresh, since what they made way for may have moved.
   piece = present.seat.mount.face.piece
-  var best = tried(piece, present.seat.level, limits, edit crowd) else present
-  if freedom is :elbows { return best.seat }
-  for level in levels {
-    if crowd.is_tired() or level_price(level) >= best.cost { break }
-    if tried(piece, level, limits, edit crowd) is some(trial) and trial.cost < best.cost {
-      best = trial
+  var pose = copy piece.start.pose
+  best = tried(piece, present.seat.relief, limits, edit crowd) else present
+  var search = Search { piece, flat: pose.trace(piece.run.bends), limits, best }
+  if freedom is not :elbows {
+    search.try_best_of(levels.map(level => Relief { level }), edit crowd)
+  }
+
+  if freedom is :ramps and piece.leeway.can_sway {
+    for (first, last) in search.troubles(edit crowd) {
+      if crowd.is_tired() or search.best.cost < clash_price { break }
+      reliefs = search.best.seat.relief.changes_around(first, last, piece.run.bends.size)
+      search.try_best_of(reliefs, edit crowd)
     }
   }
 
-  best.seat
+  search.best.seat
 }
 
-fn tried(piece: Piece, level: Level, limits: Limits, edit crowd: Crowd) -> Trial? {
-  face = Face.level(piece, level)
+fn Search.try_best_of(edit self, reliefs: [Relief], edit crowd: Crowd) {
+  var hopes = List<(F64, Relief)>()
+  for relief in reliefs {
+    price = relief_price(relief, @piece)
+    if price >= @best.cost or relief == @best.seat.relief or crowd.is_tired() { continue }
+    hopes.push((price + clash_price * F64(@sketched_clashes(relief, edit crowd).size), relief))
+  }
+
+  hopes.sort_by(it => it.0.to_int_clamped())
+  for (hope, relief) in hopes[..min(most_trials, hopes.size)] {
+    if hope >= @best.cost or crowd.is_tired() { break }
+    if tried(@piece, relief, @limits, edit crowd) is some(trial) and trial.cost < @best.cost {
+      @best = trial
+    }
+  }
+}
+
+// The steps that would clash, if the flat glass could simply be lifted. It leaves out those at the
+// ends, which may stop short.
+fn Search.sketched_clashes(self, relief: Relief, edit crowd: Crowd) -> List<Size> {
+  layer = layer_depth(@limits.glass)
+  var sketch = List<Spot>()
+  for step in most_setback..@flat.size - most_setback {
+    sketch.push(Vec3.of(@flat[step].xy(), -relief.level_at(step) * layer))
+  }
+
+  if sketch.is_empty() { return [] }
+  crowd.clashes(Strand.through(sketch))
+}
+
+// The first and last steps of each place that clashes.
+fn Search.troubles(self, edit crowd: Crowd) -> List<(Size, Size)> {
+  var troubles = List<(Size, Size)>()
+  for index in @sketched_clashes(@best.seat.relief, edit crowd) {
+    step = min(index + most_setback, @flat.size)
+    if troubles.last() is some((first, last)) and step - last <= trouble_gap {
+      troubles[troubles.size - 1] = (first, step)
+    } else {
+      troubles.push((step, step))
+    }
+  }
+
+  if @best.is_start_blocked { troubles.push((0, 0)) }
+  if @best.is_end_blocked { troubles.push((@flat.size, @flat.size)) }
+  troubles
+}
+
+fn tried(piece: Piece, relief: Relief, limits: Limits, edit crowd: Crowd) -> Trial? {
+  crowd.charge_for_bending(piece.run)
+  face = try Face.of(piece, relief)
   (first, last) = elbows_for(face, edit crowd)
-  judged(Seat(try Mount.of(face, first, last, limits), level), edit crowd)
+  judged(Seat(try Mount.of(face, first, last, limits), relief), edit crowd)
 }
 
 fn judged(take seat: Seat, edit crowd: Crowd) -> Trial {
-  whole = Strand(
-    seat.start.spots.reversed() + seat.lit.spots[1..] + seat.end.spots[1..],
-    seat.mount.lit.glass,
-  )
-  price =
-    level_price(seat.level) + price_of(seat.mount.start.shape) + price_of(seat.mount.end.shape)
-  Trial { seat, cost: price + clash_price * F64(crowd.clashes(whole).size) }
+  whole = Strand.through(seat.start.spots.reversed() + seat.lit.spots[1..] + seat.end.spots[1..])
+  clashes = crowd.clashes(whole)
+  (first, last) = (seat.start.spots.size, whole.spots.size - seat.end.spots.size)
+
+  // A leg counts once, or a shorter one would seem better though it cleared nothing.
+  legs = [clashes.any(i => i < first), clashes.any(i => i >= last)].count(is_blocked => is_blocked)
+  Trial {
+    cost: clash_price * F64(clashes.count(i => first <= i < last))
+      + leg_price * F64(legs)
+      + relief_price(seat.relief, seat.mount.face.piece)
+      + price_of(seat.mount.start.shape)
+      + price_of(seat.mount.end.shape),
+    is_start_blocked: clashes.any(i => i - most_setback < first),
+    is_end_blocked: clashes.any(i => last - i <= most_setback),
+    seat,
+  }
 }
 
-fn level_price(level: Level) -> F64 {
-  if level < 0 { 10.0 } else { 6.0 * F64(level) }
+// It goes by the levels at the piece's start, middle and end.
+fn relief_price(relief: Relief, piece: Piece) -> F64 {
+  steps = piece.run.bends.size
+  var price = 0.0
+  for ramp in relief.ramps { price += ramp_price * ramp.rise.abs() }
+  for step in [0, steps / 2, steps] {
+    level = relief.level_at(step)
+    price += max(level * forward_price, -level * backward_price) / 3.0
+  }
+
+  price
 }

@@ -9,7 +9,8 @@ const radii_per_spot = 0.26
 // most of the way round a circle before it can meet itself.
 const neighbors = 16
 
-// `low` and `high` are the corners of a box around the spots.
+// No two spots in a row are more than `spacing` apart. `low` and `high` are the corners of a box
+// around them all.
 pub type Strand { pub readonly spots: List<Spot>, spacing: F64, low: Spot, high: Spot }
 
 // Fills in the longer edges of some traced glass.
@@ -17,13 +18,25 @@ pub fn Strand.new(traced: [Spot], glass: Glass) -> Strand {
   require not traced.is_empty()
 
   spacing = radii_per_spot * glass.radius()
-  var spots: List<Spot> = [traced[0]], low = traced[0], high = traced[0]
+  var spots: List<Spot> = [traced[0]]
   for i in 1..traced.size {
     (from, to) = (traced[i - 1], traced[i])
-    parts = (distance(from, to) / spacing).ceil().to_int_clamped(low: 1)
+    parts = (distance(from, to) / spacing).ceil().to_int(low: 1) else 1
     for part in 1..parts { spots.push(from.mix(to, F64(part) / F64(parts))) }
     spots.push(to)
-    (low, high) = (low.min(to), high.max(to))
+  }
+
+  Strand.through(spots)
+}
+
+// Takes the spots as they are, so that each keeps its index.
+pub fn Strand.through(take spots: List<Spot>) -> Strand {
+  require not spots.is_empty()
+
+  var spacing = 0.0, low = spots[0], high = spots[0]
+  for i in 1..spots.size {
+    spacing = max(spacing, distance(spots[i - 1], spots[i]))
+    (low, high) = (low.min(spots[i]), high.max(spots[i]))
   }
 
   Strand { spots, spacing, low, high }

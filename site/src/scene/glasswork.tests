@@ -78,19 +78,21 @@ fn check_lit(strokes: [Stroke], tubes: [Tube], steps: Size, sway: F64) {
   }
 }
 
+// A step of a ramp may be traced in two halves, so the points are only paired off at the ends.
 fn is_along(lit: [Point], line: [Point], steps: Size, sway: F64) -> Bool {
-  for from in 0..=steps {
-    left_out = line.size - lit.size - from
-    if 0 <= left_out <= steps and is_same_line(lit, line[from..from + lit.size], sway) {
-      return true
-    }
-  }
-
-  false
+  if steps == 0 { return is_same_line(lit, line) }
+  (first, last) = (line[..min(steps + 1, line.size)], line[max(line.size - steps - 1, 0)..])
+  distance_to(first, lit[0]) < sway
+    and distance_to(last, lit[lit.size - 1]) < sway
+    and lit.all(point => distance_to(line, point) < sway)
+    and line[first.size - 1..max(line.size - steps, first.size - 1)].all(
+      point => distance_to(lit, point) < sway
+    )
 }
 
-fn is_same_line(line: [Point], other: [Point], sway: F64) -> Bool {
-  List.filled_by(line.size, i => (line[i] - other[i]).length()).all(gap => gap < sway)
+fn is_same_line(line: [Point], other: [Point]) -> Bool {
+  line.size == other.size
+    and List.filled_by(line.size, i => (line[i] - other[i]).length()).all(gap => gap < 0.1)
 }
 
 test "each stroke is lit once, in its color and its place, and nothing else is" (
