@@ -42,13 +42,16 @@ fn stretches_of(tube: Tube) -> List<Stretch> {
   stretches
 }
 
-// One path for all that has this finish. `slant` is how far a spot seems to move for each
+// All that has this finish, as it's seen. `slant` is how far a spot seems to move for each
 // millimeter that it lies behind the face.
-pub fn TracedTube.path(self, finish: Finish, slant: Point) -> Text {
+pub fn TracedTube.lines(self, finish: Finish, slant: Point) -> List<List<Point>> {
   @stretches
     .filter(stretch => stretch.finish == finish)
-    .map(stretch => stretch.path(slant))
-    .join("")
+    .map(stretch => stretch.spots.map(spot => flatten(spot, slant)))
+}
+
+pub fn TracedTube.path(self, finish: Finish, slant: Point) -> Text {
+  path_along(@lines(finish, slant))
 }
 
 pub fn TracedTube.ends(self, slant: Point) -> List<Point> {
@@ -62,10 +65,10 @@ pub fn TracedTube.shadow(self, slant: Point, depth: F64, sunlight: Point) -> Tex
   path_through(spots.map(spot => spot.xy() + sunlight * (depth - spot.z) + slant * depth))
 }
 
-pub fn TracedTube.posts(self) -> List<Point> {
+pub fn TracedTube.posts(self) -> List<Spot> {
   @long_strokes().flat_map(spots => {
     count = spots.size.ceil_div(spots_per_post)
-    List.filled_by(count, i => spots[spots.size * (2 * i + 1) / (2 * count)].xy())
+    List.filled_by(count, i => spots[spots.size * (2 * i + 1) / (2 * count)])
   })
 }
 

@@ -3,9 +3,16 @@
 import ../drawing/wall { wall_height, wall_width }
 import ../rules/pose { Point }
 import ./blur { Blur }
-import ./glasswork { TracedTube }
+import ./glasswork { TracedTube, path_along }
+import ./slices as slicing { Slice }
 
-pub view Night(tubes: List<TracedTube>, width: F64, slant: Point, is_on: Bool) {
+pub view Night(
+  tubes: List<TracedTube>,
+  slices: List<Slice>,
+  width: F64,
+  slant: Point,
+  is_on: Bool,
+) {
   live burning = if is_on { tubes } else { [] }
 
   <defs>
@@ -18,10 +25,10 @@ pub view Night(tubes: List<TracedTube>, width: F64, slant: Point, is_on: Bool) {
     // The dark overlaps the edges, or a sliver of bright wall could show there.
     <rect x="-10" y="-10" width={wall_width + 20.0} height={wall_height + 20.0} fill="#29273c"/>
     <g filter="url(#spill)" stroke-width="130" opacity="0.8">
-      for tube in @burning { <Light tube={tube} slant={slant}/> }
+      for tube in @burning { <Light tube={tube} path={tube.path(:lit, slant)}/> }
     </g>
     <g filter="url(#wash)" stroke-width="52">
-      for tube in @burning { <Light tube={tube} slant={slant}/> }
+      for tube in @burning { <Light tube={tube} path={tube.path(:lit, slant)}/> }
     </g>
   </g>
   <g stroke-width={width}>
@@ -32,22 +39,44 @@ pub view Night(tubes: List<TracedTube>, width: F64, slant: Point, is_on: Bool) {
     }
   </g>
   <g filter="url(#halo)" stroke-width={width * 2.0} style.mix-blend-mode="screen">
-    for tube in @burning { <Light tube={tube} slant={slant}/> }
+    for tube in @burning { <Light tube={tube} path={tube.path(:lit, slant)}/> }
   </g>
   <g class="lit" stroke-width={width}>
-    for tube in @burning { <Light tube={tube} slant={slant}/> }
+    for tube in @burning { <Light tube={tube} path={tube.path(:lit, slant)}/> }
   </g>
   <g filter="url(#soften)" stroke-width={width * 0.55}>
-    for tube in @burning { <Light tube={tube} slant={slant} is_core={true}/> }
+    for tube in @burning {
+      <Light tube={tube} path={tube.path(:lit, slant)} is_core={true}/>
+    }
+  </g>
+  for slice in slices {
+    if is_on and slice.is_over_lit { <Nearer slice={slice} width={width} slant={slant}/> }
+  }
+}
+
+view Nearer(slice: Slice, width: F64, slant: Point) {
+  live lit = slice.lit_parts()
+
+  <g class="nearer" stroke-width={width} stroke-linecap="butt">
+    <path d={path_along(slice.lines(:painted, slant))} stroke="#0d0b10" opacity="0.55"/>
+    for part in @lit key part.tube.id {
+      <g stroke-linecap="round"><Light tube={part.tube} path={part.tips_path(slant)}/></g>
+      <Light tube={part.tube} path={part.tube.path(:lit, slant)}/>
+    }
+    <g filter="url(#soften)" stroke-width={width * 0.55} stroke-linecap="round">
+      for part in @lit key part.tube.id {
+        <Light tube={part.tube} path={part.tube.path(:lit, slant)} is_core={true}/>
+      }
+    </g>
   </g>
 }
 
 // The tubes strike one after another, each with a stutter.
-view Light(tube: TracedTube, slant: Point, is_core: Bool = false) {
+view Light(tube: TracedTube, path: Text, is_core: Bool = false) {
   <path
     class="flicker"
     style.animation-delay="{tube.number * 130 % 400}ms"
-    d={tube.path(:lit, slant)}
+    d={path}
     stroke={if is_core { tube.color.core } else { tube.color.glow }}
   />
 }

@@ -7,10 +7,17 @@ import ../rules/rings { Ring }
 import ./glasswork { TracedTube, path_along, path_through }
 import ./labels { Label, labels_of }
 import ./rings as marks { Rings }
+import ./slices as slicing { Slice }
 
 const head_on = vec2(0.0, 0.0)
 
-pub view Pattern(tubes: List<TracedTube>, rings: List<Ring>, width: F64, pen_lines: List<Line>) {
+pub view Pattern(
+  tubes: List<TracedTube>,
+  slices: List<Slice>,
+  rings: List<Ring>,
+  width: F64,
+  pen_lines: List<Line>,
+) {
   <Paper/>
   for tube in tubes {
     <g>
@@ -30,6 +37,9 @@ pub view Pattern(tubes: List<TracedTube>, rings: List<Ring>, width: F64, pen_lin
       />
     </g>
   }
+  for slice in slices {
+    if slice.is_over_lit { <Nearer slice={slice} width={width}/> }
+  }
   <path
     class="pencil"
     d={path_along(pen_lines)}
@@ -40,6 +50,17 @@ pub view Pattern(tubes: List<TracedTube>, rings: List<Ring>, width: F64, pen_lin
   for tube in tubes { <Arrows tube={tube} width={width}/> }
   <Rings rings={rings} slant={head_on} color="#d4111f"/>
   <Numbers labels={labels_of(tubes)}/>
+}
+
+view Nearer(slice: Slice, width: F64) {
+  <g class="nearer">
+    for part in slice.lit_parts() key part.tube.id {
+      (tips, line) = (part.tips_path(head_on), part.tube.path(:lit, head_on))
+      <path d={tips} stroke="#2b2a33" stroke-width={width + 3.0}/>
+      <path d={line} stroke="#2b2a33" stroke-width={width + 3.0} stroke-linecap="butt"/>
+      <path d={line} stroke={part.tube.color.unlit} stroke-width={width}/>
+    }
+  </g>
 }
 
 view Paper() {

@@ -8,11 +8,13 @@ import ./glasswork { trace_tubes }
 import ./night { Night }
 import ./pattern { Pattern }
 import ./rings { Rings }
+import ./slices as slicing { slices_of }
 import ./unbent { Unbent }
 
 live all_traced = trace_tubes(studio.tubes)
 
 live traced = @all_traced.filter(tube => is_shown(tube.number))
+live slices = slices_of(@traced, studio.glass)
 live rings = studio.rings.filter(ring => ring.tubes.any(index => is_shown(index + 1)))
 
 fn is_shown(number: Int) -> Bool { viewing.spotlight is none or viewing.spotlight == number }
@@ -34,16 +36,24 @@ pub view Scene() {
     match viewing.shown {
       :night => <Night
         tubes={@traced}
+        slices={@slices}
         width={@width}
         slant={viewing.slant}
         is_on={viewing.is_switched_on}
       />
       :daylight => {
-        <Daylight tubes={@traced} width={@width} slant={viewing.slant} depth={@depth}/>
+        <Daylight
+          tubes={@traced}
+          slices={@slices}
+          width={@width}
+          slant={viewing.slant}
+          depth={@depth}
+        />
         <Rings rings={@rings} slant={viewing.slant} color="#ffee33"/>
       }
       :pattern => <Pattern
         tubes={@traced}
+        slices={@slices}
         rings={@rings}
         width={@width}
         pen_lines={studio.drawing.lines()}
