@@ -45,6 +45,13 @@ pub fn Area.has(self, point: Point) -> Bool {
   @low.x <= point.x <= @high.x and @low.y <= point.y <= @high.y
 }
 
+pub fn Area.meets(self, other: Area) -> Bool {
+  @low.x < other.high.x
+    and other.low.x < @high.x
+    and @low.y < other.high.y
+    and other.low.y < @high.y
+}
+
 // The nearest point that can be drawn on, to a tenth of a millimeter so that it's short to save.
 pub fn on_wall(point: Point) -> Point {
   point.map(n => n.round_to(1)).max(drawable.low).min(drawable.high)

@@ -3,7 +3,7 @@ import ./backwork { Detour, Elbow, diving_elbow, electrode, electrode_to, rising
 import ./face { Face }
 import ./limits { Limits }
 import ./piece { Piece, Tip }
-import ./pose { Pose }
+import ./pose { Pose, Spot }
 import ./run { Run }
 
 // `top` is where the elbow turns toward the wall. The electrode is only made if a tube ends here.
@@ -62,6 +62,13 @@ pub fn Mount.of(take face: Face, first: Elbow, last: Elbow, limits: Limits) -> M
 
 fn leg_of(shape: Elbow, top: Pose, take elbow: Run) -> Leg? {
   Leg { shape, top, electrode: try electrode_to(top, elbow.glass), elbow }
+}
+
+pub fn Mount.lit_spots(self) -> List<Spot> {
+  claim not result.is_empty()
+
+  var pose = @face.first_tip(@start.shape.setback).turned_around()
+  pose.trace(@lit.bends)
 }
 
 // This includes the elbow at each tip.

@@ -42,11 +42,10 @@ pub data Seat {
 
 pub fn Seat.new(take mount: Mount, take relief: Relief = Relief {}) -> Seat {
   (face, first, last) = (mount.face, mount.start.shape, mount.end.shape)
-  (tip, glass) = (face.first_tip(first.setback), face.run.glass)
-  var pose = tip.turned_around()
+  glass = face.run.glass
   Seat {
-    lit: Frozen.of(Strand(pose.trace(mount.lit.bends), glass)),
-    start: Frozen.of(Strand(leg_spots(tip, first, glass), glass)),
+    lit: Frozen.of(Strand(mount.lit_spots(), glass)),
+    start: Frozen.of(Strand(leg_spots(face.first_tip(first.setback), first, glass), glass)),
     end: Frozen.of(Strand(leg_spots(face.last_tip(last.setback), last, glass), glass)),
     relief,
     mount,

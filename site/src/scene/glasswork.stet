@@ -11,8 +11,15 @@ const least_marked = 16
 
 pub data Stretch { finish: Finish, spots: List<Spot> }
 
-// The id stays the same while other colors change, so that only new glass flickers on.
-pub data TracedTube { key id: Text, number: Int, color: Color, stretches: List<Stretch> }
+// The id stays the same while other colors change, so that only new glass flickers on. `strokes`
+// has the glass of each of its pieces, without the elbows that are lit at a cut.
+pub data TracedTube {
+  key id: Text,
+  number: Int,
+  color: Color,
+  stretches: List<Stretch>,
+  strokes: List<List<Spot>> = [],
+}
 
 pub fn trace_tubes(tubes: [Tube]) -> List<TracedTube> {
   claim result.size == tubes.size
@@ -23,7 +30,13 @@ pub fn trace_tubes(tubes: [Tube]) -> List<TracedTube> {
     tube = tubes[index]
     place = tubes[..index].count(other => other.color == tube.color)
     id = "{tube.color.name} {place} {tube.length()}"
-    TracedTube { id, number: index + 1, color: tube.color, stretches: stretches_of(tube) }
+    TracedTube {
+      id,
+      number: index + 1,
+      color: tube.color,
+      stretches: stretches_of(tube),
+      strokes: tube.mounts.map(mount => mount.lit_spots()),
+    }
   })
 }
 

@@ -1,16 +1,19 @@
 // Finds a place on the pattern for the number at each end of each tube.
 import math { pi, tau }
 import vectors { vec2 }
-import ../drawing/wall { paper }
+import ../drawing/wall { Area, paper }
 import ../rules/color { Color }
 import ../rules/pose { Point }
 import ./glasswork { TracedTube }
 
 // A number's circle is this many millimeters across, with its outline.
-const diameter = 32.0
+pub const label_diameter = 32.0
+
+// The paper, without the strip at its foot that states the usual distance from the wall.
+pub const label_room = Area { low: paper.low, high: paper.high - vec2(0.0, 26.0) }
 
 // This many rings of places reach across the paper.
-const most_rings = 70
+pub const most_rings = 70
 
 // `at` is the end itself, unless that would cover an earlier number.
 pub data Label { number: Int, color: Color, end: Point, at: Point }
@@ -32,16 +35,31 @@ pub fn labels_of(tubes: [TracedTube]) -> List<Label> {
 fn clear_place(end: Point, labels: [Label]) -> Point {
   covered = labels.first_where(label => label.meets(end)) else return end
   sideways = (end.y - covered.at.y).atan2(end.x - covered.at.x) - pi / 2.0
-  room = paper.grown(-diameter / 2.0)
-  for ring in 1..=most_rings {
+  room = label_room.grown(-label_diameter / 2.0)
+  place_near(
+    end,
+    sideways,
+    most_rings,
+    at => room.has(at) and not labels.any(label => label.meets(at)),
+  ) else end
+}
+
+// Looks further and further from the point, starting at this angle each time.
+pub fn place_near(
+  point: Point,
+  first_angle: F64,
+  rings: Size,
+  is_free: fn(Point) -> Bool,
+) -> Point? {
+  for ring in 1..=rings {
     for turn in 0..6 * ring {
-      angle = sideways + tau * F64(turn) / F64(6 * ring)
-      at = end + vec2(angle.cos(), angle.sin()) * (F64(ring) * (diameter + 2.0))
-      if room.has(at) and not labels.any(label => label.meets(at)) { return at }
+      angle = first_angle + tau * F64(turn) / F64(6 * ring)
+      at = point + vec2(angle.cos(), angle.sin()) * (F64(ring) * (label_diameter + 2.0))
+      if is_free(at) { return at }
     }
   }
 
-  end
+  none
 }
 
-fn Label.meets(self, other: Point) -> Bool { (other - @at).length() < diameter }
+fn Label.meets(self, other: Point) -> Bool { (other - @at).length() < label_diameter }

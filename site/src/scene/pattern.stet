@@ -4,6 +4,7 @@ import vectors { vec2 }
 import ../drawing/shape { Line }
 import ../drawing/wall { paper, wall_height, wall_width }
 import ../rules/rings { Ring }
+import ./distances as placing { Distance, distances_of }
 import ./glasswork { TracedTube, path_along, path_through }
 import ./labels { Label, labels_of }
 import ./rings as marks { Rings }
@@ -16,8 +17,11 @@ pub view Pattern(
   slices: List<Slice>,
   rings: List<Ring>,
   width: F64,
+  depth: F64,
   pen_lines: List<Line>,
 ) {
+  live labels = labels_of(tubes)
+
   <Paper/>
   for tube in tubes {
     <g>
@@ -49,7 +53,8 @@ pub view Pattern(
   />
   for tube in tubes { <Arrows tube={tube} width={width}/> }
   <Rings rings={rings} slant={head_on} color="#d4111f"/>
-  <Numbers labels={labels_of(tubes)}/>
+  <Distances distances={distances_of(tubes, @labels, depth)} depth={depth}/>
+  <Numbers labels={@labels}/>
 }
 
 view Nearer(slice: Slice, width: F64) {
@@ -93,6 +98,27 @@ view Arrows(tube: TracedTube, width: F64) {
         transform="translate({at.x} {at.y}) rotate({degrees}) scale({width / 12.0})"
       />
     }
+  </g>
+}
+
+view Distances(distances: List<Distance>, depth: F64) {
+  <g stroke="#2b2a33" stroke-width="1.5">
+    for i, distance in distances key i {
+      <path class="pointer" d={path_through([distance.anchor, distance.box.middle()])}/>
+    }
+    for i, distance in distances key i {
+      (corner, size) = (distance.box.low, distance.box.extent())
+      <rect x={corner.x} y={corner.y} width={size.x} height={size.y} rx="5" fill="#fffdf6"/>
+    }
+  </g>
+  <g font-family="sans-serif" font-size="18" text-anchor="middle" fill="#17161c">
+    for i, distance in distances key i {
+      at = distance.box.middle()
+      <text class="distance" x={at.x} y={at.y + 6.5}>{distance.text}</text>
+    }
+    <text class="usual-distance" x={wall_width / 2.0} y={paper.high.y - 10.0}>
+      "The middle line of each stroke is {depth} mm from the wall, unless it's marked."
+    </text>
   </g>
 }
 

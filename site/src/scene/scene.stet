@@ -56,6 +56,7 @@ pub view Scene() {
         slices={@slices}
         rings={@rings}
         width={@width}
+        depth={@depth}
         pen_lines={studio.drawing.lines()}
       />
     }
