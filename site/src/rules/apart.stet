@@ -14,14 +14,19 @@ import ./tube { Tube }
 const rounds: List<Freedom> = [:elbows, :level, :level, :ramps, :ramps, :ramps, :elbows]
 
 // Together these are under a second's work, and many times what an ordinary sign needs.
-const seating_effort = 10_000_000.0
+const seating_effort = 16_000_000.0
 const linking_effort = 4_000_000.0
+
+// A round may only use this much of what's left, so that a tangle can't starve the later ones.
+const share_per_round = 0.35
 
 // Keeps the order and directions of the pieces in some flat tubes.
 pub fn set_apart(tubes: [Tube], limits: Limits) -> List<Mount> {
-  seats = seated(tubes.flat_map(tube => tube.mounts), limits)
+  var seats = tubes.flat_map(tube => tube.mounts).map(mount => Seat(mount))
+  order = by_crowding(seats, limits.glass)
+  reseat(edit seats, order, limits)
   was_linked = tubes.flat_map(tube => List.filled_by(tube.mounts.size, i => i < tube.links.size))
-  ways = ways_onward(seats, was_linked, limits.glass)
+  ways = ways_onward(seats, order, was_linked, limits.glass)
   List.filled_by(seats.size, i => {
     var mount = copy seats[i].mount
     mount.onward = ways[i]
@@ -29,18 +34,37 @@ pub fn set_apart(tubes: [Tube], limits: Limits) -> List<Mount> {
   })
 }
 
-fn seated(mounts: [Mount], limits: Limits) -> List<Seat> {
-  var seats = mounts.map(mount => Seat(mount)), effort = seating_effort
+// The least crowded come first, since they're the likeliest to be cleared before the effort is
+// spent.
+fn by_crowding(seats: [Seat], glass: Glass) -> List<Size> {
+  crowding = List.filled_by(seats.size, i => {
+    var crowd = Crowd(beside_seat(seats, i), glass, 0.0)
+    crowd.clashes(seats[i].lit).size * 10 / (seats[i].lit.spots.size + 1)
+  })
+
+  List.filled_by(seats.size, i => Size(i)).sorted_by(i => crowding[i])
+}
+
+fn reseat(edit seats: List<Seat>, order: [Size], limits: Limits) {
+  var left = seating_effort
   for freedom in rounds {
-    for i in 0..seats.size {
+    var effort = left * share_per_round
+    left -= effort
+    for i in order {
       if effort <= 0.0 { break }
-      var crowd = Crowd(strands_of(seats[..i]) + strands_of(seats[i + 1..]), limits.glass, effort)
+      var crowd = Crowd(beside_seat(seats, i), limits.glass, effort)
       seats[i] = reseated(copy seats[i], freedom, limits, edit crowd)
       effort = crowd.effort
     }
-  }
 
-  seats
+    left += effort
+  }
+}
+
+fn beside_seat(seats: [Seat], index: Size) -> List<Frozen<Strand>> {
+  require index < seats.size
+
+  strands_of(seats[..index]) + strands_of(seats[index + 1..])
 }
 
 fn strands_of(seats: [Seat]) -> List<Frozen<Strand>> {
@@ -55,11 +79,12 @@ table Pass | is_for_old_links: Bool | may_detour: Bool {
   add      | false                  | true
 }
 
-fn ways_onward(seats: [Seat], was_linked: [Bool], glass: Glass) -> List<Detour?> {
+fn ways_onward(seats: [Seat], order: [Size], was_linked: [Bool], glass: Glass) -> List<Detour?> {
   var ways: List<Detour?> = List.filled(seats.size, none)
   var links = List<Frozen<Strand>>(), effort = linking_effort
   for pass in Pass.all {
-    for i in 0..seats.size - 1 {
+    for i in order {
+      if i + 1 == seats.size { continue }
       (before, after) = (seats[i].mount, seats[i + 1].mount)
       if before.face.piece.color != after.face.piece.color { continue }
       if was_linked[i] != pass.is_for_old_links or ways[i] is not none { continue }

@@ -116,6 +116,13 @@ test "strokes that only just fit in their tubes aren't cut, and one of them is s
   expect is_clear(sign_of(shapes))
 }
 
+test "a tangle doesn't use up the search, so the example beside it is cleared" {
+  set_time_limit(120s)
+  reds = List.filled(60, drawn(:red, [(100, 860), (700, 860)]))
+  clashes = clashes_in(sign_of(reds + Example.bar.drawing().shapes))
+  expect not clashes.is_empty() and clashes.all(clash => clash.at.y > 780.0 and clash.at.x < 780.0)
+}
+
 fn typed(text: Str) -> Drawing {
   Drawing { shapes: [find_room(Drawing {}, write(text), :pink)] }
 }

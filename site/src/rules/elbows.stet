@@ -70,7 +70,11 @@ fn choose_in_turn(one: End, other: End, edit crowd: Crowd) -> (Elbow?, Elbow?) {
 
 // The far end of the piece has this leg, and leaves out this many steps.
 fn End.clear_elbow(self, far_leg: [Spot], far_setback: Size, edit crowd: Crowd) -> Elbow? {
+  // No elbow helps if the stroke itself is blocked, so it has to stop before that.
+  outermost = @lit[@lit.size - @tips.size..]
+  clear_tips = crowd.clashes(Strand.through(outermost)).first() else @tips.size
   for shape in shapes {
+    if shape.setback < @tips.size - clear_tips { continue }
     if @is_cut and shape != Elbow {} { break }
     tip = @tips.get(shape.setback) else continue
     leg = leg_spots(tip, shape, @glass)
@@ -79,10 +83,10 @@ fn End.clear_elbow(self, far_leg: [Spot], far_setback: Size, edit crowd: Crowd) 
     }
 
     kept = @lit.size - shape.setback - 1
-    outer = Strand(@lit[@lit.size - @tips.size..kept] + leg, @glass)
+    outer = Strand(leg, @glass)
     if not crowd.lets_by(outer) { continue }
     whole = Strand(far_leg + @lit[far_setback + 1..kept] + leg, @glass)
-    if crowd.ends_clear(whole, outer.spots.size) { return shape }
+    if crowd.ends_clear(whole, outer.spots.size + @tips.size - shape.setback - 1) { return shape }
   }
 
   none
