@@ -123,6 +123,13 @@ test "a tangle doesn't use up the search, so the example beside it is cleared" {
   expect not clashes.is_empty() and clashes.all(clash => clash.at.y > 780.0 and clash.at.x < 780.0)
 }
 
+test "a stroke that fills its tube to the millimeter still passes over itself" {
+  shape = drawn(:pink, [(300, 600), (800, 200), (800, 600), (300, 200), (450, 150), (450, 650)])
+  flat = flat_tubes(all_eased(Drawing { shapes: [shape] }, :standard), Limits { length: 4000 })
+  tubes = sign_of([shape], Limits { length: LengthLimit(flat[0].length().ceil_div(1000)) })
+  expect tubes.size == 1 and is_clear(tubes)
+}
+
 fn typed(text: Str) -> Drawing {
   Drawing { shapes: [find_room(Drawing {}, write(text), :pink)] }
 }

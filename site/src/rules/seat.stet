@@ -71,15 +71,24 @@ pub fn reseated(take seat: Seat, freedom: Freedom, limits: Limits, edit crowd: C
     search.try_best_of(levels.map(level => Relief { level }), edit crowd)
   }
 
-  if freedom is :ramps and piece.leeway.can_sway {
-    for (first, last) in search.troubles(edit crowd) {
-      if crowd.is_tired() or search.best.cost < clash_price { break }
-      reliefs = search.best.seat.relief.changes_around(first, last, piece.run.bends.size)
-      search.try_best_of(reliefs, edit crowd)
-    }
-  }
+  if freedom is not :ramps or not piece.leeway.can_sway { return search.best.seat }
+  search.add_ramps(edit crowd)
+  forward = copy search.best
+  if forward.cost < clash_price or crowd.is_tired() { return forward.seat }
 
-  search.best.seat
+  // A fresh start from the lowest level has more room above it, and shorter electrodes to pay for
+  // its ramps.
+  search.best = tried(piece, Relief { level: -1 }, limits, edit crowd) else return forward.seat
+  search.add_ramps(edit crowd)
+  if search.best.cost < forward.cost { search.best.seat } else { forward.seat }
+}
+
+fn Search.add_ramps(edit self, edit crowd: Crowd) {
+  for (first, last) in @troubles(edit crowd) {
+    if crowd.is_tired() or @best.cost < clash_price { break }
+    reliefs = @best.seat.relief.changes_around(first, last, @piece.run.bends.size)
+    @try_best_of(reliefs, edit crowd)
+  }
 }
 
 fn Search.try_best_of(edit self, reliefs: [Relief], edit crowd: Crowd) {
