@@ -7,6 +7,7 @@ import ./detours { Gap }
 import ./glass { Glass }
 import ./limits { Limits }
 import ./mount { Mount }
+import ./run { too_much_glass }
 import ./seat { Freedom, Seat, reseated }
 import ./strand { Strand }
 import ./tube { Tube }
@@ -22,21 +23,43 @@ const share_per_round = 0.35
 
 // Keeps the order and directions of the pieces in some flat tubes.
 pub fn set_apart(tubes: [Tube], limits: Limits) -> List<Mount> {
-  var seats = tubes.flat_map(tube => tube.mounts).map(mount => Seat(mount))
+  spec flat = tubes.flat_map(tube => tube.mounts)
+  proved require every tube in tubes { tube.limits == limits }
+  claim identical(result.map(mount => mount.face.piece), flat.map(mount => mount.face.piece))
+  claim every mount in result { mount.fits(limits) }
+  claim terminates
+  claim never panics except [too_much_glass]
+
+  var seats = List<Seat>()
+  for done, mount in tubes.flat_map(tube => tube.mounts) {
+    invariant seats.size == done and every i, seat in seats { identical(seat.mount, flat[i]) }
+
+    seats.push(Seat(mount))
+  }
+
   order = by_crowding(seats, limits.glass)
   reseat(edit seats, order, limits)
-  was_linked = tubes.flat_map(tube => List.filled_by(tube.mounts.size, i => i < tube.links.size))
+  tube_ends = Set.of(tubes.map(tube => tube.mounts[tube.links.size].face.piece.span))
+  was_linked = seats.map(seat => not tube_ends.has(seat.mount.face.piece.span))
   ways = ways_onward(seats, order, was_linked, limits.glass)
-  List.filled_by(seats.size, i => {
-    var mount = copy seats[i].mount
-    mount.onward = ways[i]
-    mount
-  })
+  var mounts = List<Mount>()
+  for done, seat in seats {
+    invariant mounts.size == done
+    invariant every i, mount in mounts { mount.stands_in_for(flat[i], limits) }
+
+    var mount = copy seat.mount
+    mount.onward = ways[done]
+    mounts.push(mount)
+  }
+
+  mounts
 }
 
 // The least crowded come first, since they're the likeliest to be cleared before the effort is
 // spent.
 fn by_crowding(seats: [Seat], glass: Glass) -> List<Size> {
+  claim every i in result { i < seats.size }
+
   crowding = List.filled_by(seats.size, i => {
     var crowd = Crowd(beside_seat(seats, i), glass, 0.0)
     crowd.clashes(seats[i].lit).size * 10 / (seats[i].lit.spots.size + 1)
@@ -46,6 +69,10 @@ fn by_crowding(seats: [Seat], glass: Glass) -> List<Size> {
 }
 
 fn reseat(edit seats: List<Seat>, order: [Size], limits: Limits) {
+  proved require every i in order { i < seats.size }
+  claim seats.size == old seats.size
+  claim every i, seat in seats { seat.mount.stands_in_for((old seats)[i].mount, limits) }
+
   var left = seating_effort
   for freedom in rounds {
     var effort = left * share_per_round
@@ -80,6 +107,9 @@ table Pass | is_for_old_links: Bool | may_detour: Bool {
 }
 
 fn ways_onward(seats: [Seat], order: [Size], was_linked: [Bool], glass: Glass) -> List<Detour?> {
+  proved require was_linked.size == seats.size and every i in order { i < seats.size }
+  claim result.size == seats.size
+
   var ways: List<Detour?> = List.filled(seats.size, none)
   var links = List<Frozen<Strand>>(), effort = linking_effort
   for pass in Pass.all {

@@ -35,65 +35,78 @@ fn all_shapes() -> List<Elbow> {
   all.sorted_by(shape => (price_of(shape) * 10.0).to_int_clamped())
 }
 
-// One end of a face. `lit` runs toward it, and `tips` has a pose for each setback that it may have.
-type End { lit: List<Spot>, tips: List<Pose>, is_cut: Bool, glass: Glass }
+// One end of a face. `tips` has a pose for each setback that it may have, and `body` is the glass
+// that neither end can leave out, which runs toward this one.
+type End { tips: List<Pose>, body: List<Spot>, is_cut: Bool, glass: Glass }
+  claim not @tips.is_empty()
 
 // An end that can't be cleared keeps a plain elbow, so no stroke stops short for nothing.
 pub fn elbows_for(face: Face, edit crowd: Crowd) -> (Elbow, Elbow) {
-  var pose = copy face.start
-  lit = pose.trace(face.run.bends)
-  start = end_of(face, face.piece.start, lit.reversed(), setback => face.first_tip(setback))
-  end = end_of(face, face.piece.end, lit, setback => face.last_tip(setback))
+  (piece, glass, steps) = (face.piece, face.run.glass, face.run.bends.size)
+  spare = min(piece.leeway.setback, steps / 3)
+  head = if piece.start.is_cut { 0 } else { spare }
+  tail = if piece.end.is_cut { 0 } else { spare }
+  var pose = face.first_tip(head).turned_around()
+  body = pose.trace(face.run.bends[head..steps - tail])
+
+  var starts = List<Pose>(), ends = List<Pose>()
+  for setback in 0..head + 1 { starts.push(face.first_tip(setback)) }
+  for setback in 0..tail + 1 { ends.push(face.last_tip(setback)) }
+  start = End { tips: starts, body: body.reversed(), is_cut: piece.start.is_cut, glass }
+  end = End { tips: ends, body, is_cut: piece.end.is_cut, glass }
 
   // The end that chooses first may take the only way out that the other has.
   (first, last) = choose_in_turn(start, end, edit crowd)
   if first is not none and last is none {
-    if choose_in_turn(end, start, edit crowd) is (some(closing), some(other)) {
-      return (other, closing)
+    if choose_in_turn(end, start, edit crowd) is (some(closing), some(opening)) {
+      return (opening, closing)
     }
   }
 
   (first else Elbow {}, last else Elbow {})
 }
 
-fn end_of(face: Face, tip: Tip, take lit: List<Spot>, tip_at: fn(Size) -> Pose) -> End {
-  spare = if tip.is_cut { 0 } else { min(face.piece.leeway.setback, face.run.bends.size) }
-  End { lit, tips: List.filled_by(spare + 1, tip_at), is_cut: tip.is_cut, glass: face.run.glass }
-}
-
 fn choose_in_turn(one: End, other: End, edit crowd: Crowd) -> (Elbow?, Elbow?) {
-  first = one.clear_elbow([], other.tips.size - 1, edit crowd)
-  taken = first else Elbow {}
-  leg = one.tips.get(taken.setback).map(tip => leg_spots(tip, taken, one.glass)) else []
-  (first, other.clear_elbow(leg.reversed(), taken.setback, edit crowd))
+  first = one.clear_elbow([], edit crowd)
+  taken = one.beyond_body(first else Elbow {})
+  (first, other.clear_elbow(taken.reversed(), edit crowd))
 }
 
-// The far end of the piece has this leg, and leaves out this many steps.
-fn End.clear_elbow(self, far_leg: [Spot], far_setback: Size, edit crowd: Crowd) -> Elbow? {
-  // No elbow helps if the stroke itself is blocked, so it has to stop before that.
-  outermost = @lit[@lit.size - @tips.size..]
-  clear_tips = crowd.clashes(Strand.through(outermost)).first() else @tips.size
-  for shape in shapes {
-    if shape.setback < @tips.size - clear_tips { continue }
-    if @is_cut and shape != Elbow {} { break }
-    tip = @tips.get(shape.setback) else continue
-    leg = leg_spots(tip, shape, @glass)
-    if (shape.swing != 0 or shape.reach != 0) and not leg.all(spot => whole_wall.has(spot.xy())) {
-      continue
-    }
+// `far_end` is the glass that leads to the body from its other end.
+fn End.clear_elbow(self, far_end: [Spot], edit crowd: Crowd) -> Elbow? {
+  claim if result is some(shape) { shape.setback < @tips.size }
 
-    kept = @lit.size - shape.setback - 1
-    outer = Strand(leg, @glass)
+  // No elbow helps where the stroke itself is blocked, so it has to stop before that.
+  blocked = crowd.clashes(Strand.through(@tips.map(tip => tip.at))).last() else -1
+  for shape in shapes {
+    if @is_cut and shape != Elbow {} { break }
+    if shape.setback <= blocked or shape.setback >= @tips.size { continue }
+    spots = @beyond_body(shape)
+    is_straight = shape.swing == 0 and shape.reach == 0
+    if not is_straight and not spots.all(spot => whole_wall.has(spot.xy())) { continue }
+    outer = Strand(spots, @glass)
     if not crowd.lets_by(outer) { continue }
-    whole = Strand(far_leg + @lit[far_setback + 1..kept] + leg, @glass)
-    if crowd.ends_clear(whole, outer.spots.size + @tips.size - shape.setback - 1) { return shape }
+    if crowd.ends_clear(Strand(far_end + @body[..] + spots, @glass), outer.spots.size) {
+      return shape
+    }
   }
 
   none
 }
 
+// The rest of the lit glass, and then the leg.
+fn End.beyond_body(self, shape: Elbow) -> List<Spot> {
+  require shape.setback < @tips.size
+  claim not result.is_empty()
+
+  lit = @tips[shape.setback + 1..].reversed().map(tip => tip.at)
+  (lit + leg_spots(@tips[shape.setback], shape, @glass))[1..]
+}
+
 // From a tip through its elbow, and on to the wall.
 pub fn leg_spots(tip: Pose, shape: Elbow, glass: Glass) -> List<Spot> {
+  claim result.size >= 2
+
   var pose = tip
   elbow = pose.trace(diving_elbow(glass, shape).bends)
   elbow + [Vec3.of(pose.at.xy(), wall_depth(glass))]

@@ -21,7 +21,7 @@ pub type Mount {
   claim is_made_for(@start, @face.piece.start, @face.piece)
   claim is_made_for(@end, @face.piece.end, @face.piece)
   claim @lit.glass == @face.piece.run.glass
-  claim @start.shape.setback + @end.shape.setback < @face.run.bends.size
+  claim @start.shape.setback + @end.shape.setback < max(@face.run.bends.size, 1)
   claim @lit.bends
     == @face.run.bends[@start.shape.setback..@face.run.bends.size - @end.shape.setback]
 
@@ -78,4 +78,9 @@ pub fn Mount.length(self) -> Int { @start.elbow.length + @lit.length + @end.elbo
 pub fn Mount.fits(self, limits: Limits) -> Bool {
   @face.piece.run.glass == limits.glass
     and @start.electrode.length + @length() + @end.electrode.length <= limits.length * 1000
+}
+
+// Whether it has the same piece as the other, and fits in a tube if that does.
+pub spec fn Mount.stands_in_for(self, other: Mount, limits: Limits) -> Bool {
+  identical(@face.piece, other.face.piece) and if other.fits(limits) { @fits(limits) }
 }

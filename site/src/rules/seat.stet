@@ -41,6 +41,8 @@ pub data Seat {
 }
 
 pub fn Seat.new(take mount: Mount, take relief: Relief = Relief {}) -> Seat {
+  claim identical(result.mount, mount)
+
   (face, first, last) = (mount.face, mount.start.shape, mount.end.shape)
   glass = face.run.glass
   Seat {
@@ -54,11 +56,17 @@ pub fn Seat.new(take mount: Mount, take relief: Relief = Relief {}) -> Seat {
 
 type Trial { seat: Seat, cost: F64, is_start_blocked: Bool, is_end_blocked: Bool }
 
+spec fn is_for(trial: Trial, piece: Piece, limits: Limits) -> Bool {
+  identical(trial.seat.mount.face.piece, piece) and trial.seat.mount.fits(limits)
+}
+
 // `flat` has a spot at the start of each of the piece's steps, and one at its end.
 type Search { piece: Piece, flat: List<Spot>, limits: Limits, best: Trial }
 
 // The best seat that it finds, which may be the one that the piece has.
 pub fn reseated(take seat: Seat, freedom: Freedom, limits: Limits, edit crowd: Crowd) -> Seat {
+  claim result.mount.stands_in_for(seat.mount, limits)
+
   present = judged(seat, edit crowd)
   if present.cost == 0.0 { return present.seat }
 
@@ -84,6 +92,9 @@ pub fn reseated(take seat: Seat, freedom: Freedom, limits: Limits, edit crowd: C
 }
 
 fn Search.add_ramps(edit self, edit crowd: Crowd) {
+  claim identical(@piece, old @piece) and @limits == old @limits
+  claim identical(@best, old @best) or is_for(@best, @piece, @limits)
+
   for (first, last) in @troubles(edit crowd) {
     if crowd.is_tired() or @best.cost < clash_price { break }
     reliefs = @best.seat.relief.changes_around(first, last, @piece.run.bends.size)
@@ -92,6 +103,9 @@ fn Search.add_ramps(edit self, edit crowd: Crowd) {
 }
 
 fn Search.try_best_of(edit self, reliefs: [Relief], edit crowd: Crowd) {
+  claim identical(@piece, old @piece) and @limits == old @limits
+  claim identical(@best, old @best) or is_for(@best, @piece, @limits)
+
   var hopes = List<(F64, Relief)>()
   for relief in reliefs {
     price = relief_price(relief, @piece)
@@ -139,6 +153,8 @@ fn Search.troubles(self, edit crowd: Crowd) -> List<(Size, Size)> {
 }
 
 fn tried(piece: Piece, relief: Relief, limits: Limits, edit crowd: Crowd) -> Trial? {
+  claim if result is some(trial) { is_for(trial, piece, limits) }
+
   crowd.charge_for_bending(piece.run)
   face = try Face.of(piece, relief)
   (first, last) = elbows_for(face, edit crowd)
@@ -146,6 +162,8 @@ fn tried(piece: Piece, relief: Relief, limits: Limits, edit crowd: Crowd) -> Tri
 }
 
 fn judged(take seat: Seat, edit crowd: Crowd) -> Trial {
+  claim identical(result.seat, seat)
+
   whole = Strand.through(seat.start.spots.reversed() + seat.lit.spots[1..] + seat.end.spots[1..])
   clashes = crowd.clashes(whole)
   (first, last) = (seat.start.spots.size, whole.spots.size - seat.end.spots.size)

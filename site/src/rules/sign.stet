@@ -71,6 +71,11 @@ pub fn make_tubes(strokes: [Stroke], limits: Limits) -> List<Tube> fails LostLin
     }
   }
 
+  // A sign that has no clash when it lies flat is left as it is.
+  claim if flat_tubes(strokes, limits) returns plain and clashes_in(plain).is_empty() {
+    succeeds and identical(result, plain)
+  }
+
   claim terminates
   claim never panics except [too_much_glass]
 
@@ -83,18 +88,57 @@ pub fn make_tubes(strokes: [Stroke], limits: Limits) -> List<Tube> fails LostLin
 pub fn flat_tubes(strokes: [Stroke], limits: Limits) -> List<Tube> fails LostLink {
   require every stroke in strokes { stroke.curve.run.glass == limits.glass }
 
+  claim if succeeds {
+    every index, stroke in strokes {
+      every step in 0..stroke.steps() { carriers(pieces_in(result), index, step) == 1 }
+    }
+  }
+
+  claim if succeeds {
+    every piece in pieces_in(result) { belongs(piece, strokes, limits) }
+  }
+
+  claim if succeeds { are_divided_well(result, limits) }
+
   pieces = all_pieces(strokes, limits)
   var route = List<Piece>()
-  for color in Color.all { route.append(route_for(color, pieces, strokes, limits)) }
+  for done, color in Color.all {
+    invariant every index, stroke in strokes {
+      every step in 0..stroke.steps() {
+        carriers(route, index, step) == if Int(stroke.color) < done { 1 } else { 0 }
+      }
+    }
+
+    invariant every piece in route { piece.fits(limits) and belongs(piece, strokes, limits) }
+
+    route.append(route_for(color, pieces, strokes, limits))
+  }
+
   tubes_of(laid_flat(route), limits)
+}
+
+spec fn are_divided_well(tubes: [Tube], limits: Limits) -> Bool {
+  (every tube in tubes { tube.limits == limits }) and every color: Color {
+    are_fewest(tubes.filter(tube => tube.color == color), limits)
+  }
 }
 
 // Links the mounts of each color, in the order given.
 fn tubes_of(mounts: [Mount], limits: Limits) -> List<Tube> {
+  spec pieces = mounts.map(mount => mount.face.piece)
   proved require every mount in mounts { mount.fits(limits) }
+  claim if succeeds { carry_the_same(pieces_in(result), pieces) }
+  claim if succeeds {
+    every piece in pieces_in(result) {
+      any given in pieces { identical(piece, given) }
+    }
+  }
+
+  claim if succeeds { are_divided_well(result, limits) }
 
   var tubes = List<Tube>()
   for done, color in Color.all {
+    invariant carry_the_same(pieces_in(tubes), pieces.filter(piece => Int(piece.color) < done))
     invariant every tube in tubes { Int(tube.color) < done }
 
     made = tubes_along(mounts.filter(mount => mount.face.piece.color == color), color, limits)
@@ -113,7 +157,14 @@ fn tubes_of(mounts: [Mount], limits: Limits) -> List<Tube> {
   tubes
 }
 
-fn laid_flat(route: [Piece]) -> List<Mount> { route.map(piece => Mount.flat(piece)) }
+fn laid_flat(route: [Piece]) -> List<Mount> {
+  claim identical(result.map(mount => mount.face.piece), route)
+  claim every limits: Limits {
+    if route.all(piece => piece.fits(limits)) { result.all(mount => mount.fits(limits)) }
+  }
+
+  route.map(piece => Mount.flat(piece))
+}
 
 fn route_for(color: Color, pieces: [Piece], strokes: [Stroke], limits: Limits) -> List<Piece> {
   proved require every piece in pieces { is_as_drawn(piece, strokes, limits) }

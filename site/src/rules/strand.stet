@@ -12,6 +12,7 @@ const neighbors = 16
 // No two spots in a row are more than `spacing` apart. `low` and `high` are the corners of a box
 // around them all.
 pub type Strand { pub readonly spots: List<Spot>, spacing: F64, low: Spot, high: Spot }
+  claim not @spots.is_empty()
 
 // Fills in the longer edges of some traced glass.
 pub fn Strand.new(traced: [Spot], glass: Glass) -> Strand {

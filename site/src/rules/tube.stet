@@ -91,6 +91,7 @@ pub fn tubes_along(route: [Mount], color: Color, limits: Limits) -> List<Tube> {
     invariant identical(tubes.flat_map(tube => tube.mounts), route[..bounds[i - 1]])
 
     (from, to) = (bounds[i - 1], bounds[i])
+    proof makes_a_tube(route, links, chain, limits, from, to)
     tubes.push(Tube { limits, color, mounts: route[from..to], links: links[from..to - 1] })
   }
 

@@ -60,3 +60,21 @@ proof fn tube_fits(tube: Tube, route: [Mount], links: [Run], chain: Chain, from:
 
   prove chain.links[from..to - 1] == tube.links.map(run => run.length)
 }
+
+// The reverse: what fits in the chain has no link that mustn't be made, and isn't too long.
+proof fn makes_a_tube(
+  route: [Mount],
+  links: [Run],
+  chain: Chain,
+  limits: Limits,
+  from: Int,
+  to: Int,
+) {
+  require measures(chain, route, links, limits), chain.fits(from, to)
+  claim every i in from..to - 1 { route[i].onward is not none }
+  claim length_of_tube(route[from..to], links[from..to - 1]) <= limits.length * 1000
+
+  prove every length in chain.links[from..to - 1] { length < too_long }
+  prove chain.links[from..to - 1] == links[from..to - 1].map(run => run.length)
+  prove chain.pieces[from..to] == route[from..to].map(mount => mount.length())
+}
