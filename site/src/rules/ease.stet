@@ -77,6 +77,15 @@ pub spec fn Curve.is_true_to(self, points: [Point]) -> Bool {
   pen = respaced(points, millimeters(step_length(@run.glass)))
   is_within(@line(), pen, 2.875 * @run.glass.radius())
     and is_within(pen, @line(), 2.0 * @run.glass.radius())
+    and @has_its_leeway(pen)
+}
+
+// Whether it would still be within three radii, after stopping short and swaying as far as it may.
+spec fn Curve.has_its_leeway(self, pen: [Point]) -> Bool {
+  (line, setback, drift) = (@line(), @leeway.setback, 2.5 * @run.glass.radius())
+  3 * setback < line.size
+    and (setback == 0 or is_within(pen, line[setback..line.size - setback], drift))
+    and if @leeway.can_sway { is_within(line, pen, drift) }
 }
 
 pub fn ease(points: [Point], glass: Glass) -> Curve fails Astray {
@@ -101,7 +110,7 @@ pub fn ease(points: [Point], glass: Glass) -> Curve fails Astray {
 // A stroke always keeps at least a third of its steps, so that none goes dark.
 fn Curve.with_leeway(self, pen: [Point]) -> Curve {
   require not pen.is_empty()
-  claim identical(result, Curve { ..self, leeway: result.leeway })
+  claim identical(result, Curve { ..self, leeway: result.leeway }) and result.has_its_leeway(pen)
 
   (line, drift) = (@line(), drift_with_leeway * @run.glass.radius())
   can_sway = stays_near(line, pen, drift)
