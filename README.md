@@ -11,7 +11,7 @@ It's written in Stet, whose pages are experimental. It has only been tried in Ch
 ## Using it
 
 - **Write** on the wall with a mouse, a pen or a finger, or type some words, or add a picture. Hold Shift to go straight from where the pen is. **Move** drags, resizes and recolors, and **Erase** rubs out strokes. A pen or a mouse takes over from a touch, so you can rest your hand first.
-- **Night** shows the sign lit, and **Daylight** shows the glasswork. In either, **Walk past** lets you see behind it. **Pattern** is the bender's drawing, with your pen's line over the glass. A number that would cover another steps aside, with a line to its end. Numbers lie over the glass, so on a crowded sign, show a tube by itself to follow it.
+- **Night** shows the sign lit, and **Daylight** shows the glasswork. In either, **Walk past** lets you see behind it. **Pattern** is the bender's drawing, with your pen's line over the glass. A number that would cover another steps aside, with a line to its end. Numbers lie over the glass, so on a crowded sign, show a tube by itself to follow it. In every view, the nearer glass is drawn on top.
 - Choose the **glass** and the **longest tube**, and the list below the wall gives each tube's length. A tube's number shows it by itself, and the eraser then leaves the hidden strokes alone, even an exact copy of one that it takes.
 - **Clear the wall** and the **Examples** replace the sign. The last sign of your own that was replaced is kept, even after a reload, and **Bring back my sign** restores its drawing, in the glass and limit that are chosen now. Only one is kept. An empty wall or an unchanged example isn't your own, and never displaces it. Bringing a sign back keeps the one that it replaces by the same rule, and so does undoing or redoing any of these steps. Erasing or deleting is only an edit, and keeps nothing.
 - **Download** saves the view as an SVG at its real size. Night and Daylight are the wall, which is 1.6 by 0.9 m. Pattern is 2 by 1.125 m for every sign, since glass and numbers can go past the wall's edge. Its grid covers just the wall. The sign is kept in your browser, and its tabs share it. A change to the drawing in one tab empties the others' Undo.
@@ -21,29 +21,37 @@ It's written in Stet, whose pages are experimental. It has only been tried in Ch
 These are proved for any drawing, glass and limit. Those about tubes say nothing if a link is lost (see below), as the sign then has none. The claims are in site/src/rules, and on `Drawing.eased`.
 
 - **Each line that you draw becomes one stroke,** in its color, unless `ease` gives up on that very line. That it only gives up on glass that fails the measure below is only tested.
-- **Every stroke belongs to exactly one tube,** whole and in its own color. The tube has the stroke's own bends, from the stroke's own start, or the same backward from its end. The one exception is a stroke that's too long for any tube. That's cut into pieces, each of which is in exactly one tube. They have all of its bends, but for a bend radius and a half on each side of a cut, which makes room for the elbows.
+- **Every stroke belongs to exactly one tube,** in its own color. The tube has the stroke's own bends, or the same backward, unless the stroke rises or dips, and then its glass has passed the measure below. Each end may leave out up to a radius and a half, and some glass is always left. The one exception is a stroke that's too long for any tube when it lies flat. That's cut into pieces, each of which is in exactly one tube. They have all of its bends, but for a bend radius and a half on each side of a cut, which makes room for the elbows.
 - **Every tube has one color and two ends.** It's one chain of glass, with an electrode at each end and nowhere else. Its strokes are lit and its links are painted out. So are its elbows, except at a cut.
-- **No bend is tighter than the glass allows.** That includes the links and the elbows behind the sign. A tube is kept as a list of arcs, each of which goes on from the last, so it can't have a corner.
+- **No bend is tighter than the glass allows.** That includes every rise and dip, and the links and the elbows behind the sign. A tube is kept as a list of arcs, each of which goes on from the last, so it can't have a corner.
 - **No tube is longer than the limit,** counting its links and electrodes. The length that's worked out for the list is that one, to the nearest centimeter.
-- **A tube is divided at a hidden link when possible.** A stroke that fits in a tube is never cut, and `pieces_of`, which does all the cutting, cuts a longer one into as few pieces as tubes could hold. No fewer tubes could carry a color's strokes in the order and directions that were chosen, with links of this shape.
-- **Bending a sign always ends.** It can only panic if the lengths add up to millions of kilometers. Tracing the tubes and working out their list can't panic.
+- **A tube is divided at a hidden link when possible.** A stroke that fits in a tube is never cut, and `pieces_of`, which does all the cutting, cuts a longer one into as few pieces as tubes could hold. No fewer tubes could carry a color's strokes in the order, directions and depths that were chosen, with the links that were found for them. A link that's given up to clear a clash doesn't count.
+- **A sign in which no clash is found when it lies flat is left exactly as it is.**
+- **Each clash that's found is in a ring, which is marked as its tube's, and each ring is centered on one.** So there are no rings just when no clash is found. Finding them is only tested.
+- **Bending a sign always ends,** and so does the search that clears it. It can only panic if the lengths add up to millions of kilometers. Tracing the tubes and working out their list can't panic.
 
 The proofs stop at arcs, and at the points where they start. The prover can't follow sines, so where the arcs lead is only tested, and so is that no stroke fails its measure and no link is lost.
 
-This is checked on every call.
+These are checked on every call.
 
 - **The glass stays within three bend radii of what you drew, and reaches all of it.** That's 36, 45, 54 and 75 mm for glass of 8, 10, 12 and 15 mm. Seen from the front, no point of a stroke's lit glass is farther than that from its pen line, and no point of the line is farther from the glass. A stroke that has to be cut is measured before the cut.
   - The glass and the line are compared about every quarter of a radius, with a margin for what lies between. It's proved that no glass is used unless it has passed, and that the comparison misses none of those points. Finding the points is only tested.
   - That every stroke does pass is only tested, on zigzags, scribbles, retraced lines and joined-up words, and by a search for the worst. The measure allows 2.875 radii, and the worst that was found is 2.82.
+  - A stroke may only stop short if what's left is within 2.5 radii of all of the pen's line, and only rise or dip if it's within 2.5 radii of that line.
+- **From the front, glass that rises or dips stays within half a bend radius of where it would lie flat.** It's proved that no such glass is used unless each of its steps is within a quarter of a radius of a step of the flat glass, and the other way round.
 
 These are only tested.
 
 - The examples, pictures and short typed words stay within about one bend radius. A long line of wide capitals is set smaller, and 18 Ws stray by 1.7.
-- Each link lands on the next stroke, and stays behind the face.
+- **"Clashes 0" means that there's none.** The finished tubes are measured afresh, whatever the search did. That measure is compared with a slow one, which follows the true arcs a millimeter at a time. It misses no clash, and passes a gap of 2 mm. The rings hold the clashes from both ends of the walk past.
+- The examples, the pictures and short typed words come out clear in 12 mm glass, with a limit of 2.4 m.
+- No glass is more than eight bend radii from the wall. A stroke only stops short where its end is then clear.
+- Each link lands on the next stroke, and each electrode on the wall.
+- The nearer of two strokes is drawn on top, and posts reach their glass. The pattern's distances agree with the glass, and cover no number and no other distance.
 - The arcs are traced and drawn where they should be. Tests measure the traced glass against the rules again, up to a full wall.
 - The pattern and its download cut off no glass and no number, and are at real size.
 - The last sign of your own that was replaced can always be brought back. Runs of edits, Undo, Redo and reloads are compared with a model.
-- The links are short. A search orders all of a color's strokes, and then each tube's by themselves. It's never worse than the order that it starts from, and on six strokes it nearly always finds the best order, but it may miss that.
+- The flat sign's links are short. A search orders all of a color's strokes, and then each tube's by themselves. It's never worse than the order that it starts from, and on six strokes it nearly always finds the best order, but it may miss that.
 - Of the divisions that give the fewest tubes, the one with the least glass is chosen.
 - The pieces of a stroke that's cut are even.
 - The list's figures for lit and unlit glass. Only their sum is proved.
@@ -53,14 +61,26 @@ These are only tested.
 
 Two runs of glass **clash** where their middle lines come closer, in space, than the glass's diameter. That covers lit glass, elbows, links and electrodes, in different tubes or more than half of the tightest circle apart along one. Glass that goes into the wall clashes too, except where an electrode ends. Posts and sockets don't count, and a gap of under 2 mm may be taken for a clash.
 
-The page clears clashes by itself, and never alters your pen's lines.
+The page first lays the sign flat, four bend radii from the wall. If that's 2 mm clear, it's left as it is. Otherwise the page sets the glass apart, and never alters your pen's lines. The same drawing, glass and limit always give the same sign.
 
-- It may set a stroke or part of one at another depth, up to eight bend radii from the wall, and reshape or reroute links, elbows and electrodes. The bend radius holds in space.
-- From the front, lit glass stays within half a bend radius of where it would lie flat. A stroke's end may stop up to a radius and a half short, where that clears a clash.
-- All added glass counts in the list and toward the limit. Clearing a clash beats fewer tubes and shorter links, but no stroke is cut to clear one.
-- A sign that's 2 mm clear when it lies flat is left as it is. The same drawing, glass and limit always give the same sign.
+- An **end** may stop up to a radius and a half short, and its elbow may swing aside or reach on. Each end is given room for an electrode, so that the tube can be divided there.
+- A **stroke**, or part of one, may be set one layer back or up to four forward. A layer is the glass's diameter and 2 mm, so 12 mm glass stands from 58 to 128 mm out.
+- A **link** may run deeper, or go round corners. If it has no way through, the tube is divided there, as long as the two electrodes are clear.
+- All added glass counts in the list and toward the limit. Clearing a clash beats fewer tubes and shorter links, but no stroke is cut to clear one, and the strokes keep their order and directions.
 
-**Depth** is the distance from the wall to the middle line of the foremost glass. In Daylight and Pattern, each clash that's left is inside a ring, **Clashes** counts the rings, and a notice says that the sign can't be bent as shown. Pattern states the usual distance from the wall, and gives the distance of each stroke that leaves it.
+**Depth** is the distance from the wall to the middle line of the foremost glass. In Daylight and Pattern, each clash that's left is inside a ring that's 98 mm across, **Clashes** counts the rings, and a notice says that the sign can't be bent as shown. A ring has to hold its clashes wherever you stand, so those at very different depths get different rings, which can coincide in Pattern.
+
+Pattern states the usual distance from the wall, and gives the distance of each stroke that leaves it, or its least and greatest. Each piece of a cut stroke has its own figure, which leaves out the lit elbow at the cut.
+
+### What can be left
+
+The search tries the likely ways, and can miss one that a bender would find. A sign with a clash left is still lit and listed.
+
+- More than six runs of glass over one place, or a line that winds round over itself three times or more.
+- Many ends close together, since each needs its own way to the wall.
+- A stroke that so nearly fills its tube that it has no glass to spare, or a cut that falls on a crossing or beside another cut. Another limit usually clears those. "Hello, in one stroke" has such clashes at 0.8 and 0.9 m.
+- Writing so tight that its glass is already near three radii from the pen, and has no room to move.
+- A crowded wall. The search does a fixed amount of work, so that a full wall opens in about a second, and it spends that on the least crowded strokes first.
 
 ## Writing that's too tight
 
@@ -86,7 +106,7 @@ No real stroke is known to cause either of these. So they're only tested by test
 
 | In site/src | |
 |-|-|
-| rules/ | From strokes to tubes. Start at sign.stet |
+| rules/ | From strokes to tubes. Start at sign.stet. apart.stet clears clashes, and clash.stet finds them |
 | drawing/ | What the person has drawn, the alphabet and the pictures |
 | scene/ | The three views, in SVG |
 | studio.stet, hand.stet, viewing.stet | The saved sign and the kept one, the gesture in hand, and the choice of view |

@@ -1,4 +1,4 @@
-import test_tabs { BrowserTab, css }
+import test_tabs { BrowserTab, css, open_tab }
 import vectors { vec2 }
 import ../drawing/drawing { Drawing }
 import ../drawing/helpers as writing { all_eased, drawn }
@@ -34,6 +34,12 @@ fn forty_reds_and_a_blue() -> Drawing {
 test "an empty wall has no depth and no clashes" {
   tab = open_empty_wall()
   expect figure(tab, "Depth") == "0 mm" and figure(tab, "Clashes") == "0" and not has_notice(tab)
+}
+
+test "the opening example is clear" {
+  tab = open_tab("/")
+  tab.click("Daylight")
+  expect figure(tab, "Clashes") == "0" and rings_of(tab).is_empty() and not has_notice(tab)
 }
 
 test "a tangle is lit and listed with a notice, until it's erased" {
