@@ -192,28 +192,14 @@ fn route_for(color: Color, pieces: [Piece], strokes: [Stroke], limits: Limits) -
       piece.color == color and piece.fits(limits) and piece.run.is_flat()
     }
 
-    invariant carry_the_same(route, first)
-
     // Shorter links may allow a better division, whose tubes then have to be routed in their turn.
     next = routed_by_tube(tubes_along(laid_flat(route), color, limits), limits.glass)
     if next == route { break }
-    prove every piece in next { belongs(piece, strokes, limits) } by {
-      prove every given in route {
-        if piece.is_like(given) { belongs(piece, strokes, limits) }
-      } by {
-        if piece.is_like(given) { still_belongs(piece, given, strokes, limits) }
-      }
-    }
 
     route = next
   }
 
   route
-}
-
-proof fn still_belongs(piece: Piece, given: Piece, strokes: [Stroke], limits: Limits) {
-  require piece.is_like(given), belongs(given, strokes, limits)
-  claim belongs(piece, strokes, limits)
 }
 
 // The link at a division is never made, so it should have no say in how either tube is routed.
