@@ -21,7 +21,7 @@ It's written in Stet, whose pages are experimental. It has only been tried in Ch
 These are proved for any drawing, glass and limit. Those about tubes say nothing if a link is lost (see below), as the sign then has none. The claims are in site/src/rules, and on `Drawing.eased`.
 
 - **Each line that you draw becomes one stroke,** in its color, unless `ease` gives up on that very line. That it only gives up on glass that fails the measure below is only tested.
-- **Every stroke belongs to exactly one tube,** in its own color. The tube has the stroke's own bends, or the same backward, unless the stroke rises or dips, and then its glass has passed the measure below. Each end may leave out up to a radius and a half, and some glass is always left. The one exception is a stroke that's too long for any tube when it lies flat. That's cut into pieces, each of which is in exactly one tube. They have all of its bends, but for a bend radius and a half on each side of a cut, which makes room for the elbows.
+- **Every stroke belongs to exactly one tube,** in its own color. The tube has the stroke's own bends, or the same backward, unless the stroke rises or dips, and then its glass has passed the measure below. It starts from the stroke's own tip, moved only in depth. Each end may leave out up to six arcs, which come to a radius and a half, but never all of them. The one exception is a stroke that's too long for any tube when it lies flat. That's cut into pieces, each of which is in exactly one tube. They have all of its bends, but for a bend radius and a half on each side of a cut, which makes room for the elbows.
 - **Every tube has one color and two ends.** It's one chain of glass, with an electrode at each end and nowhere else. Its strokes are lit and its links are painted out. So are its elbows, except at a cut.
 - **No bend is tighter than the glass allows.** That includes every rise and dip, and the links and the elbows behind the sign. A tube is kept as a list of arcs, each of which goes on from the last, so it can't have a corner.
 - **No tube is longer than the limit,** counting its links and electrodes. The length that's worked out for the list is that one, to the nearest centimeter.
@@ -45,7 +45,7 @@ These are only tested.
 - The examples, pictures and short typed words stay within about one bend radius. A long line of wide capitals is set smaller, and 18 Ws stray by 1.7.
 - **"Clashes 0" means that there's none.** The finished tubes are measured afresh, whatever the search did. That measure is compared with a slow one, which follows the true arcs a millimeter at a time. It misses no clash, and passes a gap of 2 mm. The rings hold the clashes from both ends of the walk past.
 - The examples, the pictures and short typed words come out clear in 12 mm glass, with a limit of 2.4 m.
-- No glass is more than eight bend radii from the wall. A stroke only stops short where its end is then clear.
+- No glass is more than eight bend radii from the wall. Strokes that lie on each other and can't be cleared don't stop short.
 - Each link lands on the next stroke, and each electrode on the wall.
 - The nearer of two strokes is drawn on top, and posts reach their glass. The pattern's distances agree with the glass, and cover no number and no other distance.
 - The arcs are traced and drawn where they should be. Tests measure the traced glass against the rules again, up to a full wall.
@@ -63,7 +63,7 @@ Two runs of glass **clash** where their middle lines come closer, in space, than
 
 The page first lays the sign flat, four bend radii from the wall. If that's 2 mm clear, it's left as it is. Otherwise the page sets the glass apart, and never alters your pen's lines. The same drawing, glass and limit always give the same sign.
 
-- An **end** may stop up to a radius and a half short, and its elbow may swing aside or reach on. Each end is given room for an electrode, so that the tube can be divided there.
+- An **end** may stop up to a radius and a half short, and its elbow may swing aside or reach on, where that clears it. Each end is given room for an electrode, so that the tube can be divided there.
 - A **stroke**, or part of one, may be set one layer back or up to four forward. A layer is the glass's diameter and 2 mm, so 12 mm glass stands from 58 to 128 mm out.
 - A **link** may run deeper, or go round corners. If it has no way through, the tube is divided there, as long as the two electrodes are clear.
 - All added glass counts in the list and toward the limit. Clearing a clash beats fewer tubes and shorter links, but no stroke is cut to clear one, and the strokes keep their order and directions.

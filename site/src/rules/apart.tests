@@ -130,6 +130,12 @@ test "a stroke that fills its tube to the millimeter still passes over itself" {
   expect tubes.size == 1 and is_clear(tubes)
 }
 
+test "no stroke stops short where that wouldn't clear it" {
+  mounts = sign_of(List.filled(40, red_bar())).flat_map(tube => tube.mounts)
+  left = mounts.filter(mount => mount.face.start.at.z == 0.0)
+  expect left.size > 30 and left.all(mount => mount.lit == mount.face.piece.run)
+}
+
 fn typed(text: Str) -> Drawing {
   Drawing { shapes: [find_room(Drawing {}, write(text), :pink)] }
 }

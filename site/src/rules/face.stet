@@ -2,6 +2,7 @@
 import vectors { Vec3, vec2, vec3 }
 import ./backwork { layer_depth }
 import ./ease { most_sway, step_length }
+import ./glass { Glass }
 import ./line { is_within, stays_near }
 import ./piece { Piece }
 import ./pose { Point, Pose, Spot }
@@ -11,12 +12,21 @@ import ./run { Bend, Run, microns, microradians, millimeters, radians }
 // It has the piece's own bends, unless it rises or dips. Then it has been measured from the front.
 pub type Face {
   pub readonly piece: Piece,
+  level: Level,
   pub readonly start: Pose,
   pub readonly end: Pose,
   pub readonly run: Run,
 }
   claim @run.glass == @piece.run.glass
-  claim @run == @piece.run or (@piece.leeway.can_sway and keeps_to(@piece, @start, @run))
+  claim identical(@start, lifted(@piece.start.pose, @level, @run.glass))
+  claim (@run == @piece.run and identical(@end, lifted(@piece.end.pose, @level, @run.glass)))
+    or (@piece.leeway.can_sway
+      and keeps_to(@piece, @start, @run)
+      and identical(@end, @start.after(@run.bends)))
+
+fn lifted(pose: Pose, level: Level, glass: Glass) -> Pose {
+  pose.moved(vec3(0.0, 0.0, -F64(level) * layer_depth(glass)))
+}
 
 spec fn keeps_to(piece: Piece, start: Pose, run: Run) -> Bool {
   opaque
@@ -33,19 +43,19 @@ fn front_view(start: Pose, run: Run) -> List<Point> {
   pose.trace(run.bends).map(spot => spot.xy())
 }
 
-pub fn Face.level(take piece: Piece, level: Level) -> Face {
+pub fn Face.at_level(take piece: Piece, level: Level) -> Face {
   claim identical(result.piece, piece) and result.run == piece.run
 
-  lift = vec3(0.0, 0.0, -F64(level) * layer_depth(piece.run.glass))
-  (start, end) = (piece.start.pose.moved(lift), piece.end.pose.moved(lift))
-  Face { start, end, run: copy piece.run, piece }
+  start = lifted(piece.start.pose, level, piece.run.glass)
+  end = lifted(piece.end.pose, level, piece.run.glass)
+  Face { level, start, end, run: copy piece.run, piece }
 }
 
 // This is none if the glass can't take those ramps and keep to its line.
 pub fn Face.of(take piece: Piece, relief: Relief) -> Face? {
   claim if result is some(face) { identical(face.piece, piece) }
 
-  level = Face.level(piece, relief.level)
+  level = Face.at_level(piece, relief.level)
   if relief.ramps.is_empty() { return level }
   if not piece.leeway.can_sway or not relief.suits(piece.run.bends.size) { return none }
 
@@ -53,7 +63,7 @@ pub fn Face.of(take piece: Piece, relief: Relief) -> Face? {
   (flat, raised) = (front_view(piece.start.pose, piece.run), front_view(level.start, run))
   sway = most_sway * run.glass.radius()
   if not stays_near(flat, raised, sway) or not stays_near(raised, flat, sway) { return none }
-  Face { piece, start: level.start, end: level.start.after(run.bends), run }
+  Face { piece, level: relief.level, start: level.start, end: level.start.after(run.bends), run }
 }
 
 // Each step of a ramp ends with the bearing that the flat glass has there, and aims at the depth

@@ -1,5 +1,4 @@
 import ./ease { ease }
-import ./glass { Glass }
 import ./helpers { bar, points, strays, tightest_radius }
 import ./limits { Limits }
 import ./piece { Stroke, pieces_of }

@@ -24,6 +24,23 @@ pub type Mount {
   claim @start.shape.setback + @end.shape.setback < max(@face.run.bends.size, 1)
   claim @lit.bends
     == @face.run.bends[@start.shape.setback..@face.run.bends.size - @end.shape.setback]
+  claim @start.elbow == rising_elbow(@lit.glass, @start.shape)
+  claim @end.elbow == diving_elbow(@lit.glass, @end.shape)
+  claim identical(@start.top, arrival(@face, @start.shape))
+  claim identical(@end.top, departure(@face, @end.shape))
+
+// The tops of the elbows that have these shapes, facing the way that the tube goes.
+fn arrival(face: Face, shape: Elbow) -> Pose {
+  require shape.setback <= face.run.bends.size
+
+  shape.top(face.first_tip(shape.setback), face.run.glass).turned_around()
+}
+
+fn departure(face: Face, shape: Elbow) -> Pose {
+  require shape.setback <= face.run.bends.size
+
+  shape.top(face.last_tip(shape.setback), face.run.glass)
+}
 
 spec fn is_made_for(leg: Leg, tip: Tip, piece: Piece) -> Bool {
   piece.allows(tip, leg.shape)
@@ -38,10 +55,20 @@ pub fn Mount.flat(take piece: Piece) -> Mount {
     if piece.fits(limits) { result.fits(limits) }
   }
 
-  glass = piece.run.glass
-  start = Leg { top: piece.start.pose, elbow: rising_elbow(glass), electrode: electrode(glass) }
-  end = Leg { top: piece.end.pose, elbow: diving_elbow(glass), electrode: electrode(glass) }
-  Mount { lit: copy piece.run, face: Face.level(piece, 0), start, end }
+  (glass, face) = (piece.run.glass, Face.at_level(piece, 0))
+  start = Leg {
+    top: arrival(face, Elbow {}),
+    elbow: rising_elbow(glass),
+    electrode: electrode(glass),
+  }
+
+  end = Leg {
+    top: departure(face, Elbow {}),
+    elbow: diving_elbow(glass),
+    electrode: electrode(glass),
+  }
+
+  Mount { lit: copy face.run, face, start, end }
 }
 
 // This is none if the piece can't have such elbows, or would then be too long for a tube.
@@ -52,10 +79,8 @@ pub fn Mount.of(take face: Face, first: Elbow, last: Elbow, limits: Limits) -> M
   if not piece.allows(piece.start, first) or not piece.allows(piece.end, last) { return none }
   if first.setback + last.setback >= steps { return none }
 
-  arrival = first.top(face.first_tip(first.setback), glass).turned_around()
-  departure = last.top(face.last_tip(last.setback), glass)
-  start = try leg_of(first, arrival, rising_elbow(glass, first))
-  end = try leg_of(last, departure, diving_elbow(glass, last))
+  start = try leg_of(first, arrival(face, first), rising_elbow(glass, first))
+  end = try leg_of(last, departure(face, last), diving_elbow(glass, last))
   mount = Mount { lit: face.run.part(first.setback, steps - last.setback), face, start, end }
   if mount.fits(limits) { mount } else { none }
 }

@@ -12,19 +12,19 @@ fn piece_of(stroke: Stroke, limits: Limits) -> Piece { pieces_of(stroke, 0, limi
 test "a piece can't be set so far forward that it wouldn't fit in a tube" {
   limits = Limits { length: 625 }
   piece = piece_of(bar(0, 0, 432), limits)
-  expect Mount.of(Face.level(piece, 1), Elbow {}, Elbow {}, limits)?.start.electrode.length
+  expect Mount.of(Face.at_level(piece, 1), Elbow {}, Elbow {}, limits)?.start.electrode.length
     == 68_000
-  expect Mount.of(Face.level(piece, 2), Elbow {}, Elbow {}, limits) is none
+  expect Mount.of(Face.at_level(piece, 2), Elbow {}, Elbow {}, limits) is none
 }
 
 test "an end may stop up to a radius and a half short, but not at a cut, and a dot not at all" {
   (limits, plain) = (Limits { length: 1000 }, Elbow {})
-  face = Face.level(piece_of(bar(0, 0, 900), limits), 0)
+  face = Face.at_level(piece_of(bar(0, 0, 900), limits), 0)
   expect Mount.of(face, Elbow { setback: 6 }, plain, limits)?.start.top.at.x == 27.0
   expect Mount.of(face, Elbow { setback: 7 }, plain, limits) is none
   expect Mount.of(face, plain, Elbow { setback: 1 }, limits) is none
   expect Mount.of(face, plain, Elbow { swing: 1000 }, limits) is none
-  dot = Face.level(piece_of(bar(0, 0, 0), limits), 0)
+  dot = Face.at_level(piece_of(bar(0, 0, 0), limits), 0)
   expect Mount.of(dot, Elbow { setback: 1 }, plain, limits) is none
 }
 
@@ -49,7 +49,7 @@ test "a tube goes from the wall to each piece, whatever its level and elbows, an
   limits = Limits { glass, length: 4000 }
   mounts = pens.map(((pen, level, ends)) => {
     curve = ease(points(pen.map(((x, y)) => (Int(x), Int(y)))), glass)
-    face = Face.level(piece_of(Stroke { color: :red, curve }, limits), level)
+    face = Face.at_level(piece_of(Stroke { color: :red, curve }, limits), level)
     expect face.start.at.z == -F64(level * (glass.diameter + 2))
     shapes = ends.map(((setback, swing, reach)) => {
       Elbow { setback: Int(setback) % (curve.leeway.setback + 1), swing, reach }
