@@ -95,6 +95,7 @@ No real stroke is known to cause either of these. So they're only tested by test
 
 ## What the brief left open
 
+- Move and Erase go by the pen's line. From far to one side, glass that's two or more layers forward can seem to be out of their reach.
 - "Exactly one tube" and the length limit can't both hold for a stroke that's longer than the limit. The limit wins, as the owner has agreed. The stroke is cut into even pieces, and the page says so.
 - Glass of 8, 10, 12 and 15 mm bends to a radius of 12, 15, 18 and 25 mm. The limit goes from 0.6 to 4 m. These are plausible figures, and not a glassmaker's. The owner has accepted the radii.
 - A link bends back toward the wall, runs across and comes forward again. So from straight ahead, as in the pattern, it can seem to have corners.

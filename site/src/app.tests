@@ -228,7 +228,10 @@ test "the keyboard can pick a shape that was drawn between two that are alike" {
   tab = open_empty_wall()
   for x in [200, 500, 200] { drag(tab, [(x, 300)]) }
   for key in ["n", "n", "delete"] { tab.press(key) }
-  expect spans(tab, ".lit path", [200, 300, 200, 300])
+
+  // One of the two dots is set forward, so they're only in one place from the front.
+  tab.click("Pattern")
+  expect spans(tab, ".glass", [200, 300, 200, 300])
 }
 
 test "a shape can be nudged just after a view is chosen" {

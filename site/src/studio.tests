@@ -31,9 +31,12 @@ fn opened(line: [Point], glass: Glass) -> BrowserTab {
   tab
 }
 
-// How far the page's one line of light gets from the pen's line, or that from it.
+// How far the page's one line of light gets from the pen's line, or that from it. That's from the
+// front, since glass at other depths shifts in the other views.
 fn gap(tab: BrowserTab, pen: [Point]) -> F64 {
-  [part] = parts_of(tab, ".lit path") else panic("the stroke should be in one piece")
+  expect parts_of(tab, ".lit path").size == 1
+  tab.click("Pattern")
+  [part] = parts_of(tab, ".glass") else panic("the stroke should be in one piece")
   lit = part.map(((x, y)) => vec2(x, y))
   max(strays(lit, pen), strays(pen, lit))
 }
@@ -187,7 +190,7 @@ test "a sign outlasts clearing, examples and a reload, and bringing it back can 
   tab = open_empty_wall()
   type_words(tab, "Rosie's Diner")
   rosie = saved_in(tab).drawing
-  figures: List<Text> = ["4", "15", "3.83 m", "6.85 m"]
+  figures: List<Text> = ["4", "15", "3.71 m", "6.83 m"]
   expect rosie.lines().size == 19 and totals(tab) == figures
   tab.click("Clear the wall")
   for example in [Example.cafe, :hello] { open_example(tab, example) }

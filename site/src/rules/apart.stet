@@ -30,6 +30,13 @@ pub fn set_apart(tubes: [Tube], limits: Limits) -> List<Mount> {
   claim terminates
   claim never panics except [too_much_glass]
 
+  // Without these steps, the proof that the mounts fit takes a long search.
+  prove every tube in tubes {
+    every mount in tube.mounts { mount.fits(limits) }
+  }
+
+  prove every mount in flat { mount.fits(limits) }
+
   var seats = List<Seat>()
   for done, mount in tubes.flat_map(tube => tube.mounts) {
     invariant seats.size == done and every i, seat in seats { identical(seat.mount, flat[i]) }

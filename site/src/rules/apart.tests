@@ -1,14 +1,14 @@
 import random
 import ../drawing/drawing { Drawing }
 import ../drawing/examples { Example }
-import ../drawing/helpers as writing { all_eased, drawn }
+import ../drawing/helpers as writing { all_eased, drawn, joined_up }
 import ../drawing/lettering { write }
 import ../drawing/placing { find_room }
-import ../drawing/shape { Shape }
+import ../drawing/shape { Line, Shape }
 import ../drawing/stamps { Stamp }
 import ./clash { clashes_in }
 import ./glass { Glass }
-import ./helpers { measured_clashes, samples_of, tangle, tightest_radius }
+import ./helpers { measured_clashes, samples_of, strays, tangle, tightest_radius }
 import ./limits { LengthLimit }
 import ./pose { Spot }
 import ./sign { flat_tubes, make_tubes }
@@ -201,6 +201,18 @@ test "however a tangle is set apart, its glass keeps the rules" (
     expect is_near(after[i], line, radius / 2.0) and is_near(middle, after[i], radius / 2.0)
     expect after[i].size > 1
   }
+}
+
+test "small joined-up writing stays within three radii of the pen when it's set apart" (
+  seed: u32,
+  glass: Glass,
+) {
+  var rng = random.new(seed)
+  word = rng.sample(["a", "e", "h", "i", "l", "m", "n", "r", "u", "w"], 3).join("")
+  pen = joined_up(word, 0.1 + 0.6 * rng.float())
+  tubes = sign_of([Shape { color: :red, lines: [Line(pen)] }], Limits { glass, length: 4000 })
+  lit = lit_glass(tubes)[0].map(spot => spot.xy())
+  expect max(strays(lit, pen), strays(pen, lit)) <= 3.0 * glass.radius()
 }
 
 fn is_near(spots: [Spot], others: [Spot], distance: F64) -> Bool {
