@@ -57,6 +57,17 @@ These are only tested.
 - The list's figures for lit and unlit glass. Only their sum is proved.
 - Everything else on the page: its tools, undo, saving, figures and views, and that it passes your drawing, glass and limit to the rules.
 
+## A tube of its own
+
+When Move has picked a stroke, a word or a picture, **Own tube** marks that shape, or takes its mark off. That's one step to undo, and the shape stays picked.
+
+- A marked shape is bent as one tube, which has all of its strokes and no others. Its row in the list says "own". Unmarked shapes of one color are linked to each other, and their tubes come first in that color.
+- **A marked shape never shares a tube with another shape.** Marking never changes your pen's lines or their colors.
+- The length limit outranks a mark, and so does clearing a clash. A marked shape that's too long for one tube, or has a link with no way through, is divided like any other. Each of its tubes is still its own and says so, and a notice says that the mark wasn't followed.
+- A mark stays with its shape when that's moved, resized, recolored or partly erased, and doesn't pass to an exact copy. New shapes have none.
+- Marks are saved and brought back with the sign, and an example that you've marked is your own. Signs that were saved before there were marks open with none.
+- When a marked shape's tube is shown by itself, Pattern has only that tube's pen lines. With any other tube, it has them all.
+
 ## Glass over glass
 
 Two runs of glass **clash** where their middle lines come closer, in space, than the glass's diameter. That covers lit glass, elbows, links and electrodes, in different tubes or more than half of the tightest circle apart along one. Glass that goes into the wall clashes too, except where an electrode ends. Posts and sockets don't count, and a gap of under 2 mm may be taken for a clash.
