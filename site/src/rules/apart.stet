@@ -123,7 +123,7 @@ fn ways_onward(seats: [Seat], order: [Size], was_linked: [Bool], glass: Glass) -
     for i in order {
       if i + 1 == seats.size { continue }
       (before, after) = (seats[i].mount, seats[i + 1].mount)
-      if before.face.piece.color != after.face.piece.color { continue }
+      if before.face.piece.group() != after.face.piece.group() { continue }
       if was_linked[i] != pass.is_for_old_links or ways[i] is not none { continue }
 
       gap = Gap { end: before.end.top, start: after.start.top, glass }

@@ -1,6 +1,7 @@
 import ./backwork { Swing, wall_depth }
 import ./ease { ease, most_sway }
 import ./glass { Glass }
+import ./group { Group }
 import ./helpers { bar, points, strays, tightest_radius }
 import ./piece { Stroke, pieces_of }
 import ./relief { Level }
@@ -58,7 +59,7 @@ test "a tube goes from the wall to each piece, whatever its level and elbows, an
     Mount.of(face, shapes[0], shapes[1], limits) else panic("it should fit")
   })
 
-  for tube in tubes_along(mounts, :red, limits) {
+  for tube in tubes_along(mounts, Group { color: :red, owner: none }, limits) {
     spots = tube.spots()
     expect tightest_radius(spots) >= glass.radius() - 0.01
     expect spots.all(spot => wall_depth(glass) - spot.z < 8.0 * glass.radius())

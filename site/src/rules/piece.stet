@@ -3,6 +3,7 @@
 import ./backwork { Elbow, elbow_length, electrode_length }
 import ./color { Color }
 import ./ease { Curve, Leeway, step_length }
+import ./group { Group }
 import ./limits { Limits }
 import ./pose { Pose }
 import ./run { Run }
@@ -10,7 +11,9 @@ import ./run { Run }
 // Each side of a cut leaves the face this many steps early, so that the two elbows don't touch.
 const setback = 6
 
-pub data Stroke { color: Color, curve: Curve }
+pub data Stroke { color: Color, owner: Size? = none, curve: Curve }
+
+pub fn Stroke.group(self) -> Group { Group { color: @color, owner: @owner } }
 
 pub fn Stroke.steps(self) -> Size { @curve.run.bends.size }
 
@@ -36,7 +39,17 @@ pub spec fn Span.covers(self, stroke: Int, step: Int) -> Bool {
 
 pub data Tip { pose: Pose, is_cut: Bool }
 
-pub data Piece { span: Span, color: Color, start: Tip, end: Tip, run: Run, leeway: Leeway }
+pub data Piece {
+  span: Span,
+  color: Color,
+  owner: Size?,
+  start: Tip,
+  end: Tip,
+  run: Run,
+  leeway: Leeway,
+}
+
+pub fn Piece.group(self) -> Group { Group { color: @color, owner: @owner } }
 
 // The elbow at a cut is lit, so it has to keep to the stroke's line.
 pub fn Piece.allows(self, tip: Tip, shape: Elbow) -> Bool {
@@ -51,6 +64,7 @@ pub spec fn Piece.fits(self, limits: Limits) -> Bool {
 pub spec fn Piece.is_reverse_of(self, other: Piece) -> Bool {
   @span == other.span
     and @color == other.color
+    and @owner == other.owner
     and @leeway == other.leeway
     and @start.is_cut == other.end.is_cut
     and @end.is_cut == other.start.is_cut
@@ -73,12 +87,13 @@ pub fn Piece.reversed(self) -> Piece {
 }
 
 // Whether the piece is the stroke's own glass for its span, bend for bend, in the stroke's color
-// and in its place on the wall. All that it leaves out is the setback at each cut.
+// and group, and in its place on the wall. All that it leaves out is the setback at each cut.
 pub spec fn Piece.lies_along(self, stroke: Stroke) -> Bool {
   bends = stroke.curve.run.bends
   from = if @start.is_cut { @span.from + setback } else { @span.from }
   to = if @end.is_cut { @span.to - setback } else { @span.to }
   @color == stroke.color
+    and @owner == stroke.owner
     and @leeway == stroke.curve.leeway
     and @start.is_cut == (@span.from > 0)
     and @end.is_cut == (@span.to < bends.size)
@@ -183,5 +198,13 @@ fn piece_at(stroke: Stroke, span: Span) -> Piece {
   pose = stroke.curve.start.after(stroke.curve.run.bends[..from])
   start = Tip { pose, is_cut: starts_at_cut }
   end = Tip { pose: pose.after(run.bends), is_cut: ends_at_cut }
-  Piece { span, color: stroke.color, start, end, run, leeway: stroke.curve.leeway }
+  Piece {
+    span,
+    color: stroke.color,
+    owner: stroke.owner,
+    start,
+    end,
+    run,
+    leeway: stroke.curve.leeway,
+  }
 }

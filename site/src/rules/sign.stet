@@ -3,8 +3,8 @@
 import ./apart { set_apart }
 import ./backwork { LostLink, foot_after, foot_before }
 import ./clash { clashes_in }
-import ./color { Color }
 import ./glass { Glass }
+import ./group { Group, distinct_groups }
 import ./limits { Limits }
 import ./mount { Mount }
 import ./piece { Piece, Span, Stroke, pieces_of }
@@ -64,10 +64,10 @@ pub fn make_tubes(strokes: [Stroke], limits: Limits) -> List<Tube> fails LostLin
     every tube in result { tube.limits == limits }
   }
 
-  // A tube is only divided if it has to be: no other choice of links would make fewer of its color.
+  // A tube is only divided if it has to be: no other choice of links would make fewer of its group.
   claim if succeeds {
-    every color: Color {
-      are_fewest(result.filter(tube => tube.color == color), limits)
+    every group: Group {
+      are_fewest(result.filter(tube => tube.group() == group), limits)
     }
   }
 
@@ -101,29 +101,30 @@ pub fn flat_tubes(strokes: [Stroke], limits: Limits) -> List<Tube> fails LostLin
   claim if succeeds { are_divided_well(result, limits) }
 
   pieces = all_pieces(strokes, limits)
+  groups = distinct_groups(strokes.map(stroke => stroke.group()))
   var route = List<Piece>()
-  for done, color in Color.all {
+  for done, group in groups {
     invariant every index, stroke in strokes {
       every step in 0..stroke.steps() {
-        carriers(route, index, step) == if Int(stroke.color) < done { 1 } else { 0 }
+        carriers(route, index, step) == if groups[..done].has(stroke.group()) { 1 } else { 0 }
       }
     }
 
     invariant every piece in route { piece.fits(limits) and belongs(piece, strokes, limits) }
 
-    route.append(route_for(color, pieces, strokes, limits))
+    route.append(route_for(group, pieces, strokes, limits))
   }
 
   tubes_of(laid_flat(route), limits)
 }
 
 spec fn are_divided_well(tubes: [Tube], limits: Limits) -> Bool {
-  (every tube in tubes { tube.limits == limits }) and every color: Color {
-    are_fewest(tubes.filter(tube => tube.color == color), limits)
+  (every tube in tubes { tube.limits == limits }) and every group: Group {
+    are_fewest(tubes.filter(tube => tube.group() == group), limits)
   }
 }
 
-// Links the mounts of each color, in the order given.
+// Links the mounts of each group, in the order given.
 fn tubes_of(mounts: [Mount], limits: Limits) -> List<Tube> {
   spec pieces = mounts.map(mount => mount.face.piece)
   proved require every mount in mounts { mount.fits(limits) }
@@ -136,18 +137,22 @@ fn tubes_of(mounts: [Mount], limits: Limits) -> List<Tube> {
 
   claim if succeeds { are_divided_well(result, limits) }
 
+  groups = distinct_groups(mounts.map(mount => mount.face.piece.group()))
   var tubes = List<Tube>()
-  for done, color in Color.all {
-    invariant carry_the_same(pieces_in(tubes), pieces.filter(piece => Int(piece.color) < done))
-    invariant every tube in tubes { Int(tube.color) < done }
+  for done, group in groups {
+    invariant carry_the_same(
+      pieces_in(tubes),
+      pieces.filter(piece => groups[..done].has(piece.group())),
+    )
+    invariant every tube in tubes { groups[..done].has(tube.group()) }
 
-    made = tubes_along(mounts.filter(mount => mount.face.piece.color == color), color, limits)
+    made = tubes_along(mounts.filter(mount => mount.face.piece.group() == group), group, limits)
 
-    // The new tubes are all there are of their color, and the other colors keep theirs.
-    prove every other: Color {
+    // The new tubes are all there are of their group, and the other groups keep theirs.
+    prove every other: Group {
       identical(
-        (tubes + made).filter(tube => tube.color == other),
-        if other == color { made } else { tubes.filter(tube => tube.color == other) },
+        (tubes + made).filter(tube => tube.group() == other),
+        if other == group { made } else { tubes.filter(tube => tube.group() == other) },
       )
     }
 
@@ -166,10 +171,10 @@ fn laid_flat(route: [Piece]) -> List<Mount> {
   route.map(piece => Mount.flat(piece))
 }
 
-fn route_for(color: Color, pieces: [Piece], strokes: [Stroke], limits: Limits) -> List<Piece> {
+fn route_for(group: Group, pieces: [Piece], strokes: [Stroke], limits: Limits) -> List<Piece> {
   proved require every piece in pieces { is_as_drawn(piece, strokes, limits) }
   claim if succeeds {
-    every piece in result { piece.color == color and piece.fits(limits) }
+    every piece in result { piece.group() == group and piece.fits(limits) }
   }
 
   claim if succeeds {
@@ -180,20 +185,20 @@ fn route_for(color: Color, pieces: [Piece], strokes: [Stroke], limits: Limits) -
     every index, stroke in strokes {
       every step in 0..stroke.steps() {
         carriers(result, index, step)
-          == if stroke.color == color { carriers(pieces, index, step) } else { 0 }
+          == if stroke.group() == group { carriers(pieces, index, step) } else { 0 }
       }
     }
   }
 
-  first = routed(pieces.filter(piece => piece.color == color), limits.glass)
+  first = routed(pieces.filter(piece => piece.group() == group), limits.glass)
   var route = copy first
   for _ in 0..most_rounds {
     invariant every piece in route {
-      piece.color == color and piece.fits(limits) and piece.run.is_flat()
+      piece.group() == group and piece.fits(limits) and piece.run.is_flat()
     }
 
     // Shorter links may allow a better division, whose tubes then have to be routed in their turn.
-    next = routed_by_tube(tubes_along(laid_flat(route), color, limits), limits.glass)
+    next = routed_by_tube(tubes_along(laid_flat(route), group, limits), limits.glass)
     if next == route { break }
 
     route = next

@@ -1,7 +1,8 @@
 import random
 import ./backwork { link, wall_depth }
+import ./color { Color }
 import ./ease { ease }
-import ./helpers { bar, points, tightest_radius }
+import ./helpers { bar, points, tangle, tightest_radius }
 import ./limits { LengthLimit }
 import ./line { distance_to }
 import ./pose { Spot }
@@ -18,6 +19,51 @@ test "strokes are linked by color, however they were interleaved" {
   tubes = make_tubes([bar(0, 0, 90), bar(0, 100, 90, :blue), bar(0, 200, 90)], Limits {})
   expect strokes_in(tubes) == [[0, 2], [1]]
   expect tubes.map(tube => tube.color) == [:blue, :pink]
+}
+
+fn owned(stroke: Stroke, owner: Size) -> Stroke { Stroke { ..stroke, owner } }
+
+test "each owner's strokes are a tube, which comes after the rest of its color" {
+  strokes: List<Stroke> = [
+    owned(bar(0, 0, 90), 1),
+    bar(0, 100, 90),
+    owned(bar(0, 200, 90), 0),
+    owned(bar(200, 0, 90), 1),
+    bar(200, 100, 90),
+    owned(bar(0, 300, 90, :blue), 2),
+  ]
+  tubes = make_tubes(strokes, Limits {})
+  expect tubes.flat_map(tube => strokes_in([tube])) == [[5], [1, 4], [2], [0, 3]]
+  expect tubes.map(tube => tube.owner) == [2, none, 0, 1]
+}
+
+test "an owner's strokes that are a millimeter too long are divided, and still share with none" {
+  strokes = [owned(bar(0, 0, 450), 0), owned(bar(0, 100, 450), 0), bar(0, 200, 90)]
+  expect strokes_in(make_tubes(strokes, Limits { length: 1242 })) == [[0, 1], [2]]
+  expect strokes_in(make_tubes(strokes, Limits { length: 1241 })) == [[0], [1], [2]]
+}
+
+test "in a tangle, an owner's strokes are routed as they would be alone, and share no tube" (
+  seed: u32,
+  owners: [Bool?; 6],
+  length: LengthLimit,
+) {
+  var strokes = tangle(seed, 6, 300, :standard)
+  for i, owner in owners {
+    strokes[i].owner = owner.map(is_first => if is_first { 0 } else { 1 })
+  }
+
+  limits = Limits { length }
+  for tube in make_tubes(strokes, limits) {
+    expect tube.pieces().all(piece => strokes[piece.span.stroke].owner == tube.owner)
+  }
+
+  flat = flat_tubes(strokes, limits)
+  for owner in Set.of(strokes.map(stroke => stroke.owner)) {
+    alone = strokes.filter(it => it.owner == owner).map(it => Stroke { ..it, owner: none })
+    expect flat.filter(tube => tube.owner == owner).map(tube => tube.spots())
+      == flat_tubes(alone, limits).map(tube => tube.spots())
+  }
 }
 
 test "a stroke is turned round to shorten its link" {

@@ -1,6 +1,7 @@
 import ./backwork { Detour, link, wall_pose }
 import ./color { Color }
 import ./divide { Chain, divide }
+import ./group { Group }
 import ./limits { Limits, longest_limit }
 import ./mount { Mount }
 import ./piece { Piece, Tip }
@@ -11,15 +12,17 @@ part proofs/tube
 
 const too_long = longest_limit * 1000 + 1
 
-// Mounted pieces of one color, with a link from each to the next.
+// Mounted pieces of one group, with a link from each to the next.
 pub type Tube {
   pub readonly limits: Limits,
   pub readonly color: Color,
+  pub readonly owner: Size?,
   pub readonly mounts: List<Mount>,
   pub readonly links: List<Run>,
 }
   claim @mounts.size == @links.size + 1
   claim every mount in @mounts { mount.face.piece.color == @color and mount.fits(@limits) }
+  claim every mount in @mounts { mount.face.piece.owner == @owner }
   claim every run in @links { run.glass == @limits.glass }
   claim every i in 0..@links.size { @mounts[i].onward is not none }
   claim are_linked(@mounts, @links, @limits)
@@ -49,6 +52,8 @@ spec fn length_of_tube(mounts: [Mount], links: [Run]) -> Int {
     + mounts[mounts.size - 1].end.electrode.length
 }
 
+pub spec fn Tube.group(self) -> Group { Group { color: @color, owner: @owner } }
+
 pub fn Tube.pieces(self) -> List<Piece> {
   claim identical(result, @mounts.map(mount => mount.face.piece))
 
@@ -73,11 +78,11 @@ spec fn carry(tubes: [Tube], route: [Mount], limits: Limits) -> Bool {
 }
 
 // Links the pieces in the order given, and divides them into as few tubes as that order allows.
-pub fn tubes_along(route: [Mount], color: Color, limits: Limits) -> List<Tube> {
-  proved require every mount in route { mount.face.piece.color == color and mount.fits(limits) }
+pub fn tubes_along(route: [Mount], group: Group, limits: Limits) -> List<Tube> {
+  proved require every mount in route { mount.face.piece.group() == group and mount.fits(limits) }
   claim if succeeds { identical(result.flat_map(tube => tube.mounts), route) }
   claim if succeeds {
-    every tube in result { tube.limits == limits and tube.color == color }
+    every tube in result { tube.limits == limits and tube.group() == group }
   }
 
   claim if succeeds { are_fewest(result, limits) }
@@ -92,7 +97,7 @@ pub fn tubes_along(route: [Mount], color: Color, limits: Limits) -> List<Tube> {
 
     (from, to) = (bounds[i - 1], bounds[i])
     proof makes_a_tube(route, links, chain, limits, from, to)
-    tubes.push(Tube { limits, color, mounts: route[from..to], links: links[from..to - 1] })
+    tubes.push(Tube { limits, color: group.color, owner: group.owner, mounts: route[from..to], links: links[from..to - 1] })
   }
 
   // Any fewer tubes would give a better division of the chain than the best.
