@@ -3,6 +3,7 @@ import json { Json }
 import ../rules/color { Color }
 import ../rules/ease { Astray, ease }
 import ../rules/glass { Glass }
+import ../rules/group { Group }
 import ../rules/line { distance_to, respaced }
 import ../rules/piece { Stroke }
 import ../rules/pose { Point }
@@ -26,17 +27,21 @@ pub fn Drawing.is_too_full(self) -> Bool {
     or @shapes.sum(shape => shape.ink()) > most_ink
 }
 
-// Each of the pen's lines, with the color of the shape that it's in.
-spec fn colored_lines(shapes: [Shape]) -> [(Color, Line)] {
-  shapes.flat_map(shape => shape.lines.map(line => (shape.color, line)))
+// Each of the pen's lines, with the color of the shape that it's in. That shape is the line's owner
+// if it has its own tube.
+spec fn grouped_lines(shapes: [Shape]) -> [(Group, Line)] {
+  shape = shapes.last() else return []
+  index = Size(shapes.size - 1)
+  group = Group { color: shape.color, owner: if shape.has_own_tube { index } else { none } }
+  grouped_lines(shapes[..index]) + shape.lines.map(line => (group, line))
 }
 
-// Whether each line has a stroke, which has its color and keeps to it, unless that line's own glass
+// Whether each line has a stroke, which has its group and keeps to it, unless that line's own glass
 // fails its measure.
-spec fn are_bent_from(strokes: [Stroke?], lines: [(Color, Line)], glass: Glass) -> Bool {
-  strokes.size == lines.size and every i, (color, line) in lines {
+spec fn are_bent_from(strokes: [Stroke?], lines: [(Group, Line)], glass: Glass) -> Bool {
+  strokes.size == lines.size and every i, (group, line) in lines {
     if strokes[i] is some(stroke) {
-      stroke.color == color and stroke.curve.is_true_to(line)
+      stroke.group() == group and stroke.curve.is_true_to(line)
     } else {
       ease(line, glass) fails _
     }
@@ -44,7 +49,7 @@ spec fn are_bent_from(strokes: [Stroke?], lines: [(Color, Line)], glass: Glass) 
 }
 
 pub fn Drawing.eased(self, glass: Glass) -> List<Stroke?> {
-  claim are_bent_from(result, colored_lines(@shapes), glass)
+  claim are_bent_from(result, grouped_lines(@shapes), glass)
   claim every found in result {
     if found is some(stroke) { stroke.curve.run.glass == glass }
   }
@@ -53,22 +58,28 @@ pub fn Drawing.eased(self, glass: Glass) -> List<Stroke?> {
   claim never panics except [too_much_glass]
 
   var strokes = List<Stroke?>()
-  for shape in @shapes { strokes.append(strokes_of(shape, glass)) }
+  for index, shape in @shapes {
+    invariant are_bent_from(strokes, grouped_lines(@shapes[..index]), glass)
+
+    group = Group { color: shape.color, owner: if shape.has_own_tube { index } else { none } }
+    strokes.append(strokes_of(shape.lines, group, glass))
+  }
+
   strokes
 }
 
-fn strokes_of(shape: Shape, glass: Glass) -> List<Stroke?> {
-  claim are_bent_from(result, shape.lines.map(line => (shape.color, line)), glass)
+fn strokes_of(lines: [Line], group: Group, glass: Glass) -> List<Stroke?> {
+  claim are_bent_from(result, lines.map(line => (group, line)), glass)
   claim every found in result {
     if found is some(stroke) { stroke.curve.run.glass == glass }
   }
 
-  shape.lines.map(line => stroke_of(line, shape.color, glass))
+  lines.map(line => stroke_of(line, group, glass))
 }
 
-fn stroke_of(line: Line, color: Color, glass: Glass) -> Stroke? {
+fn stroke_of(line: Line, group: Group, glass: Glass) -> Stroke? {
   curve = ease(line, glass) catch Astray(_) { return none }
-  Stroke { color, curve }
+  Stroke { color: group.color, owner: group.owner, curve }
 }
 
 // The index of the nearest shape that's within reach. A later one wins a tie, as it's on top.
@@ -105,15 +116,20 @@ pub fn Drawing.replacing(self, pick: Pick, shapes: [Shape]) -> Drawing {
   Drawing { shapes: @shapes[..index] + shapes + @shapes[index + 1..] }
 }
 
-// A line, its color and its index among the drawing's lines. As with a pick, the index tells it
-// from an exact copy, and the rest finds it again.
-pub data Mark { index: Size, color: Color, line: Line }
+// A line for the eraser, and its index among the drawing's lines. As with a pick, the index tells
+// it from an exact copy, and the rest finds it again.
+pub data Mark { index: Size, color: Color, has_own_tube: Bool, line: Line }
 
 pub fn Drawing.marks(self) -> List<Mark> {
   var marks = List<Mark>()
   for shape in @shapes {
     for line in shape.lines {
-      marks.push(Mark { index: marks.size, color: shape.color, line })
+      marks.push(Mark {
+        index: marks.size,
+        color: shape.color,
+        has_own_tube: shape.has_own_tube,
+        line,
+      })
     }
   }
 
@@ -130,7 +146,11 @@ pub fn Drawing.marks_between(self, from: Point, to: Point) -> List<Mark> {
 pub fn Drawing.without(self, erased: [Mark]) -> Drawing {
   var left = @marks()
   for mark in erased {
-    moved = left.find_last_where(other => other.color == mark.color and other.line == mark.line)
+    moved = left.find_last_where(
+      other => other.color == mark.color
+        and other.has_own_tube == mark.has_own_tube
+        and other.line == mark.line
+    )
     if (left.find(mark) else moved) is some(at) { left.remove(at) }
   }
 
@@ -138,7 +158,7 @@ pub fn Drawing.without(self, erased: [Mark]) -> Drawing {
   for shape in @shapes {
     next = first + shape.lines.size
     lines = left.filter(mark => first <= mark.index < next).map(mark => mark.line)
-    if not lines.is_empty() { shapes.push(Shape { color: shape.color, lines }) }
+    if not lines.is_empty() { shapes.push(Shape { ..shape, lines }) }
     first = next
   }
 

@@ -79,6 +79,31 @@ test "each line is eased to a stroke in its shape's color, even a dot or a repea
     == [(:red, 20), (:red, 1), (:blue, 20)]
 }
 
+fn with_own_tube(plain: Shape) -> Shape { Shape { ..plain, has_own_tube: true } }
+
+test "a shape that has its own tube owns all of its strokes, and none of an exact copy's" {
+  colon = shape([[(50, 50)], [(50, 150)]])
+  drawing = Drawing { shapes: [with_own_tube(colon), colon, with_own_tube(colon)] }
+  expect all_eased(drawing, :standard).map(stroke => stroke.owner) == [0, 0, none, none, 2, 2]
+}
+
+test "a shape keeps its own tube when it's moved, resized or partly erased" {
+  colon = shape([[(300, 200)], [(300, 400)]])
+  own = with_own_tube(colon)
+  expect own.moved(vec2(50.0, 10.0)) == with_own_tube(colon.moved(vec2(50.0, 10.0)))
+  expect own.scaled(0.5) == with_own_tube(colon.scaled(0.5))
+
+  (drawing, dot) = (Drawing { shapes: [own, colon] }, shape([[(300, 400)]]))
+  erased = drawing.marks_between(vec2(300.0, 200.0), vec2(300.0, 200.0))
+  expect drawing.without(erased).shapes == [with_own_tube(dot), dot]
+}
+
+test "after another tab's change, the eraser still tells a shape with its own tube from a copy" {
+  (dot, other) = (shape([[(300, 200)]]), shape([[(900, 200)]]))
+  erased = Drawing { shapes: [other, with_own_tube(dot), dot] }.marks()[1..2]
+  expect Drawing { shapes: [with_own_tube(dot), dot] }.without(erased).shapes == [dot]
+}
+
 // With so few places to go, the pointer keeps stopping, doubling back and running off the wall.
 test "the glass keeps to a pointer that goes over the same places" (seed: u32, glass: Glass) {
   var rng = random.new(seed), pointer = List<Point>()

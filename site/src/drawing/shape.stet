@@ -11,7 +11,7 @@ const smallest_size = 60.0
 pub type Line = List<Point> where not it.is_empty() and it.all(point => drawable.has(point))
 
 // Strokes that are moved together, such as those of a typed word.
-pub data Shape { color: Color, lines: List<Line> } where not lines.is_empty()
+pub data Shape { color: Color, lines: List<Line>, has_own_tube: Bool = false } where not lines.is_empty()
 pub Shape is Json
 
 // Scales some lines and puts their middle at `middle`, or as near to it as keeps them on the wall.
@@ -36,12 +36,20 @@ pub fn largest_scale(area: Area, room: Area) -> F64 {
 pub fn Shape.area(self) -> Area { Area.around(@lines.flat_map(line => line)) }
 
 pub fn Shape.moved(self, offset: Point) -> Shape {
-  Shape.placed(@color, @lines, @area().middle() + offset, 1.0)
+  claim result.has_own_tube == @has_own_tube
+
+  @placed_again(@area().middle() + offset, 1.0)
 }
 
 pub fn Shape.scaled(self, factor: F64) -> Shape {
+  claim result.has_own_tube == @has_own_tube
+
   if factor < 1.0 and @area().extent().length() * factor < smallest_size { return self }
-  Shape.placed(@color, @lines, @area().middle(), factor)
+  @placed_again(@area().middle(), factor)
+}
+
+fn Shape.placed_again(self, middle: Point, scale: F64) -> Shape {
+  Shape { ..Shape.placed(@color, @lines, middle, scale), has_own_tube: @has_own_tube }
 }
 
 pub fn Shape.ink(self) -> F64 { @lines.sum(line => length_of(line)) }
