@@ -125,6 +125,7 @@ legend { margin-bottom: 0.45rem; padding: 0; font-size: 0.875rem; font-weight: 5
   margin-top: 0.4rem;
 
   button { flex: 1 }
+  [aria-pressed="true"] { background: #ffe3f2; color: #16141a; box-shadow: 0 0 8px #ff2e9a }
 }
 
 .invitation {

@@ -117,6 +117,11 @@ pub fn scale_selected(factor: F64) {
   if @selected is some(shape) { replace_selected(shape.scaled(factor)) }
 }
 
+pub fn toggle_own_tube() {
+  shape = @selected else return
+  replace_selected(Shape { ..shape, has_own_tube: not shape.has_own_tube })
+}
+
 pub fn delete_selected() {
   pick = @picked else return
   studio.change(drawing => drawing.replacing(pick, []))

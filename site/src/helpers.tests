@@ -44,6 +44,8 @@ pub fn type_words(tab: BrowserTab, words: Str) {
 // The tubes, the links, the lit glass and all of the glass.
 pub fn totals(tab: BrowserTab) -> List<Text> { tab.texts(css(".stats dd"))[..4] }
 
+pub fn rows(tab: BrowserTab) -> List<Text> { tab.texts(css("tbody tr")) }
+
 // The figure that has this name.
 pub fn figure(tab: BrowserTab, name: Str) -> Text {
   place = tab.texts(css(".stats dt")).find(name) else panic("there's no such figure")

@@ -99,7 +99,7 @@ fn make_history(tab: BrowserTab) {
   for key in ["n", "shift+down", "shift+down", "control+z", "n"] { tab.press(key) }
 }
 
-type Step = write | add | erase | nudge | delete | undo | redo | clear_and_undo
+type Step = write | add | erase | nudge | mark | delete | undo | redo | clear_and_undo
 
 test "no step loses another tab's stroke, whether or not it has been heard of" {
   set_time_limit(120s)
@@ -114,6 +114,7 @@ test "no step loses another tab's stroke, whether or not it has been heard of" {
       }
       :add => tab.click("Add heart")
       :nudge => tab.press("shift+up")
+      :mark => tab.click("Own tube")
       :delete => tab.press("delete")
       :undo => tab.press("control+z")
       :redo => tab.press("control+y")
@@ -126,6 +127,7 @@ test "no step loses another tab's stroke, whether or not it has been heard of" {
       :write | :add => shapes.size == 3
       :erase | :delete => shapes.size == 1
       :nudge => shapes[1..] == [bar_at(280, :pink)]
+      :mark => shapes[1..] == [Shape { ..bar_at(300, :pink), has_own_tube: true }]
       :undo | :redo | :clear_and_undo => shapes[1..] == [bar_at(300, :pink)]
     }
   }

@@ -36,12 +36,15 @@ view Tools() {
       }
     </div>
     <div class="tool-options">
-      if hand.selected is none {
-        <small class="muted">{hint(hand.tool)}</small>
-      } else {
+      if hand.selected is some(shape) {
         <button class="small" on.click={hand.scale_selected(1.0 / size_step)}>"Smaller"</button>
         <button class="small" on.click={hand.scale_selected(size_step)}>"Larger"</button>
         <button class="small" on.click={hand.delete_selected()}>"Delete"</button>
+        <button class="small" aria-pressed={shape.has_own_tube} on.click={hand.toggle_own_tube()}>
+          "Own tube"
+        </button>
+      } else {
+        <small class="muted">{hint(hand.tool)}</small>
       }
     </div>
   </div>

@@ -86,7 +86,11 @@ pub view TubeList() {
     view cell(part, field) {
       match field {
         "number" => <SpotlightButton number={part.number}/>
-        "color" => <span class="bulb" style.color={part.color.glow}></span> {part.color.label}
+        "color" => {
+          <span class="bulb" style.color={part.color.glow}></span>
+          {part.color.label}
+          if part.is_own { " " <span class="badge">"own"</span> }
+        }
         "strokes" => "{part.contents()}"
         "lit" => "{meters(part.lit)}"
         "unlit" => "{meters(part.unlit)}"

@@ -1,9 +1,9 @@
 import test_tabs { BrowserTab, css, open_tab }
-import ./helpers { drag, lit_tubes, open_empty_wall, open_red_under_blue, parts_of, spans, totals }
+import ./helpers {
+  drag, lit_tubes, open_empty_wall, open_red_under_blue, parts_of, rows, spans, totals,
+}
 
 with test_tabs
-
-fn rows(tab: BrowserTab) -> List<Text> { tab.texts(css("tbody tr")) }
 
 // With 12 mm glass, each stroke has 57 mm of elbows and each tube 108 mm of electrodes. The pink
 // link is 121 mm. So the blue tube is 435 mm long, and the pink one 1,242 mm.

@@ -1,0 +1,137 @@
+// Marking a shape with "Own tube".
+import json
+import test_tabs { BrowserTab, css, open_tab }
+import ./helpers { drag, open_empty_wall, parts_of, rows, spans, totals, type_words }
+
+with test_tabs
+
+fn open_bars(bars: [(Int, Int, Int)]) -> BrowserTab {
+  tab = open_empty_wall()
+  for (left, right, y) in bars { drag(tab, [(left, y), (right, y)]) }
+  tab
+}
+
+fn mark_at(tab: BrowserTab, x: Int, y: Int) {
+  tab.click("Move")
+  drag(tab, [(x, y)])
+  tab.click("Own tube")
+}
+
+// Counts from 1, in the order that the shapes were added.
+fn pick_shape(tab: BrowserTab, number: Int) {
+  tab.click("Move")
+  for _ in 0..number { tab.press("n") }
+}
+
+fn mark_shape(tab: BrowserTab, number: Int) {
+  pick_shape(tab, number)
+  tab.click("Own tube")
+}
+
+fn is_pressed(tab: BrowserTab) -> Bool { tab.attribute("Own tube", "aria-pressed") == "true" }
+
+test "a mark gives a stroke its own tube, as one step to undo, and can be taken off" {
+  tab = open_bars([(200, 500, 300), (200, 500, 500)])
+  linked: List<Text> = ["No. 1 Pink 2 0.60 m 0.44 m 1.04 m"]
+  apart: List<Text> = ["No. 1 Pink 1 0.30 m 0.17 m 0.47 m", "No. 2 Pink own 1 0.30 m 0.17 m 0.47 m"]
+  expect rows(tab) == linked and totals(tab)[1] == "1"
+  mark_at(tab, 300, 300)
+  expect is_pressed(tab) and rows(tab) == apart and totals(tab) == ["2", "0", "0.60 m", "0.94 m"]
+  tab.click("Show only tube 2")
+  expect spans(tab, ".lit path", [200, 300, 500, 300])
+  tab.click("Undo")
+  expect rows(tab) == linked
+  tab.click("Redo")
+  expect rows(tab) == apart
+  mark_at(tab, 300, 300)
+  expect not is_pressed(tab) and rows(tab) == linked
+  tab.click("Undo")
+  expect rows(tab) == apart
+}
+
+test "unmarked strokes are linked past a marked one, and two marked ones aren't linked" {
+  tab = open_bars([(200, 500, 300), (250, 450, 500), (200, 500, 700)])
+  expect totals(tab) == ["1", "2", "0.80 m", "1.53 m"]
+  mark_at(tab, 300, 500)
+  expect rows(tab) == ["No. 1 Pink 2 0.60 m 0.64 m 1.24 m", "No. 2 Pink own 1 0.20 m 0.16 m 0.36 m"]
+  expect totals(tab)[1] == "1"
+  mark_at(tab, 300, 300)
+  expect totals(tab)[..2] == ["3", "0"] and rows(tab).count(row => row.contains("own")) == 2
+}
+
+test "a marked word is one tube, and stays marked through edits and a reload" {
+  set_time_limit(120s)
+  tab = open_empty_wall()
+  type_words(tab, "Hi")
+  drag(tab, [(650, 720), (950, 720)])
+  tab.click("Pattern")
+  pen = parts_of(tab, ".pencil")
+  mark_shape(tab, 1)
+  underline = "No. 1 Pink 1 0.30 m 0.17 m 0.47 m"
+  expect totals(tab)[..2] == ["2", "4"] and rows(tab)[0] == underline
+  expect rows(tab)[1].starts_with("No. 2 Pink own 5 ") and rows(tab)[1].ends_with("1.95 m")
+  expect parts_of(tab, ".pencil") == pen
+
+  (x, y) = pen[4][0]
+  for label in ["Night", "Erase"] { tab.click(label) }
+  drag(tab, [(x.to_int_clamped(), y.to_int_clamped())])
+  pick_shape(tab, 1)
+  tab.press("shift+up")
+  for label in ["Smaller", "Red"] { tab.click(label) }
+  expect rows(tab)[0].starts_with("No. 1 Red own 4 ")
+  tab.click("Pink")
+  tab.reload()
+  pick_shape(tab, 1)
+  expect is_pressed(tab) and totals(tab)[..2] == ["2", "3"] and not tab.is_visible(css(".alert"))
+  expect rows(tab)[0] == underline and rows(tab)[1].starts_with("No. 2 Pink own 4 ")
+}
+
+test "an example that's been marked is one's own sign, and is brought back with its mark" {
+  set_time_limit(120s)
+  tab = open_empty_wall()
+  for label in ["Examples", "Café"] { tab.click(label) }
+  (figures, plain) = (tab.texts(css(".stats dd")), rows(tab))
+  marked = plain.map(row => row.replace("Green", "Green own"))
+  mark_shape(tab, 3)
+  expect tab.texts(css(".stats dd")) == figures and rows(tab) == marked and marked != plain
+  tab.click("Clear the wall")
+  tab.reload()
+  tab.click("Bring back my sign")
+  pick_shape(tab, 3)
+  expect is_pressed(tab) and rows(tab) == marked
+}
+
+test "a mark passes neither to an exact copy nor to a new shape" {
+  tab = open_bars([(300, 900, 450), (300, 900, 450)])
+  mark_at(tab, 600, 450)
+  drag(tab, [(600, 450), (600, 650)])
+  own = "No. 2 Pink own 1 0.60 m 0.16 m 0.76 m"
+  expect rows(tab) == ["No. 1 Pink 1 0.60 m 0.16 m 0.76 m", own]
+  tab.click("Show only tube 2")
+  expect spans(tab, ".lit path", [300, 650, 900, 650])
+  tab.click("Write")
+  drag(tab, [(300, 750), (900, 750)])
+  expect rows(tab)[0].starts_with("No. 1 Pink 2 ") and rows(tab)[1..] == [own]
+}
+
+test "the keyboard marks a shape and takes its mark off" {
+  tab = open_bars([(200, 500, 300), (200, 500, 500)])
+  tab.press("n")
+  tab.focus("Delete")
+  tab.press("tab")
+  tab.press("enter")
+  expect is_pressed(tab) and totals(tab)[0] == "2"
+  tab.press("space")
+  expect not is_pressed(tab) and totals(tab)[0] == "1" and tab.is_focused("Own tube")
+}
+
+test "a sign that was saved before there were marks opens with none" {
+  bars = [300, 500].map(
+    y => json.fill(`{"color":"pink","lines":[[{"x":200,"y":?},{"x":500,"y":?}]]}`, y, y)
+  )
+  tab = open_tab("/")
+  tab.store(:local, "sign", `{"drawing":{"shapes":[` + bars.join(",") + `]}}`)
+  tab.reload()
+  pick_shape(tab, 1)
+  expect not is_pressed(tab) and rows(tab) == ["No. 1 Pink 2 0.60 m 0.44 m 1.04 m"]
+}
