@@ -1,7 +1,12 @@
 // Marking a shape with "Own tube".
 import json
 import test_tabs { BrowserTab, css, open_tab }
-import ./helpers { drag, open_empty_wall, parts_of, rows, spans, totals, type_words }
+import ./drawing/drawing { Drawing }
+import ./drawing/helpers as writing { drawn }
+import ./drawing/shape { Shape }
+import ./helpers {
+  drag, figure, open_empty_wall, open_saved, parts_of, rows, spans, totals, type_words,
+}
 
 with test_tabs
 
@@ -134,4 +139,43 @@ test "a sign that was saved before there were marks opens with none" {
   tab.reload()
   pick_shape(tab, 1)
   expect not is_pressed(tab) and rows(tab) == ["No. 1 Pink 2 0.60 m 0.44 m 1.04 m"]
+}
+
+fn says_divided(tab: BrowserTab, shapes: Str) -> Bool {
+  tab.texts(css(".alert")).any(text => text.starts_with("{shapes} couldn't be bent as one tube"))
+}
+
+fn own_rows(tab: BrowserTab) -> List<Bool> { rows(tab).map(row => row.contains("own")) }
+
+test "a marked word that's too long is divided into tubes of its own, and a notice says so" {
+  tab = open_empty_wall()
+  type_words(tab, "Hi")
+  drag(tab, [(650, 720), (950, 720)])
+  tab.type("Longest tube", "1900")
+  expect not tab.is_visible(css(".alert"))
+  mark_shape(tab, 1)
+  expect own_rows(tab) == [false, true, true] and says_divided(tab, "1 marked shape")
+  expect rows(tab)[0] == "No. 1 Pink 1 0.30 m 0.17 m 0.47 m"
+  tab.type("Longest tube", "2000")
+  expect own_rows(tab) == [false, true] and not tab.is_visible(css(".alert"))
+}
+
+test "the notice counts the marked strokes that had to be cut" {
+  tab = open_bars([(100, 1500, 200), (200, 1100, 400), (200, 500, 600)])
+  tab.type("Longest tube", "600")
+  for number in 1..=3 { mark_shape(tab, number) }
+  expect own_rows(tab).all(is_own => is_own) and says_divided(tab, "2 marked shapes")
+  mark_shape(tab, 1)
+  expect says_divided(tab, "1 marked shape")
+}
+
+// The blue strokes' elbows make a fence across the red link.
+test "a marked shape whose link has no way through is divided, and a notice says so" {
+  set_time_limit(120s)
+  fence = List.filled_by(21, i => drawn(:blue, [(600, 250 + 20 * i), (1100, 250 + 20 * i)]))
+  lines =
+    drawn(:red, [(100, 455), (400, 455)]).lines + drawn(:red, [(1300, 465), (1400, 465)]).lines
+  tab = open_saved(Drawing { shapes: [Shape { color: :red, lines, has_own_tube: true }] + fence })
+  expect own_rows(tab)[..3] == [true, true, false] and says_divided(tab, "1 marked shape")
+  expect figure(tab, "Clashes") == "0"
 }

@@ -72,6 +72,20 @@ pub fn count_cut_strokes(tubes: [Tube]) -> Int {
   )
 }
 
+// The shapes that should each have been one tube, and are in several.
+pub fn divided_owners(tubes: [Tube]) -> Set<Size> {
+  claim every owner: Size { result.has(owner) == (tubes.count(tube => tube.owner == owner) > 1) }
+
+  var seen = Set<Size>(), divided = Set<Size>()
+  for tube in tubes {
+    owner = tube.owner else continue
+    if seen.has(owner) { divided.add(owner) }
+    seen.add(owner)
+  }
+
+  divided
+}
+
 // How many millimeters it is from the wall to the middle line of the foremost glass.
 pub fn depth_of(tubes: [Tube]) -> Int {
   var depth = 0.0

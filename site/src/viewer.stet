@@ -1,6 +1,7 @@
 // The wall, with the choices of how to look at it.
 import icons { Icon }
 import widgets/tabs
+import ./parts { divided_owners }
 import ./stage { Stage }
 import ./studio
 import ./viewing { View }
@@ -52,6 +53,7 @@ pub view Viewer() {
       <Stage/>
       <UnbentNotice/>
       <ClashNotice/>
+      <DividedNotice/>
       <p class="caption muted">
         if viewing.spotlight is some(number) {
           "This is tube {number} by itself. "
@@ -83,6 +85,18 @@ view ClashNotice() {
     <p class="alert warning" role="status">
       "This sign can't be bent as shown, since its glass clashes. Daylight and Pattern ring each place. "
       "Try larger writing or finer glass, or move things apart."
+    </p>
+  }
+}
+
+view DividedNotice() {
+  live count = divided_owners(studio.tubes).size
+
+  if @count > 0 {
+    <p class="alert warning" role="status">
+      "{@count.with_noun("marked shape", "marked shapes")} couldn't be bent as one tube, "
+      "and had to be divided to keep within the limit or clear of other glass. "
+      "No other shape shares those tubes. Try a longer tube or a smaller shape, or move things apart."
     </p>
   }
 }
