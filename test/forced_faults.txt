@@ -81,3 +81,17 @@ test "with a link forced to be lost, the pen's lines show, and Erase and Undo wo
   erase(tab, 452)
   expect not tab.is_visible(no_links) and lit_rows(tab) == [300] and totals(tab)[0] == "1"
 }
+
+test "a mark stays with its shape, past a marked stroke that's forced astray" {
+  tab = open_bars([451, 300, 600, 700])
+  for _ in 0..2 {
+    tab.press("n")
+    tab.click("Own tube")
+  }
+
+  expect tab.is_visible(redraw) and totals(tab)[..2] == ["2", "1"]
+  tab.click("Show only tube 2")
+  expect lit_rows(tab) == [300]
+  tab.click("Pattern")
+  expect spans(tab, ".pencil", [200, 300, 500, 300])
+}

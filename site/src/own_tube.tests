@@ -5,7 +5,8 @@ import ./drawing/drawing { Drawing }
 import ./drawing/helpers as writing { drawn }
 import ./drawing/shape { Shape }
 import ./helpers {
-  drag, figure, open_empty_wall, open_saved, parts_of, rows, spans, totals, type_words,
+  download, drag, figure, open_empty_wall, open_saved, parts_of, points_of, rows, spans, totals,
+  type_words,
 }
 
 with test_tabs
@@ -89,6 +90,34 @@ test "a marked word is one tube, and stays marked through edits and a reload" {
   pick_shape(tab, 1)
   expect is_pressed(tab) and totals(tab)[..2] == ["2", "3"] and not tab.is_visible(css(".alert"))
   expect rows(tab)[0] == underline and rows(tab)[1].starts_with("No. 2 Pink own 4 ")
+}
+
+test "a marked heart isn't linked to the name, and by itself it's just the heart in every view" {
+  set_time_limit(120s)
+  tab = open_empty_wall()
+  type_words(tab, "Rosie's Diner")
+  tab.click("Add heart")
+  mark_shape(tab, 2)
+  expect rows(tab)[4..] == ["No. 5 Pink own 1 1.08 m 0.17 m 1.25 m"]
+  expect rows(tab)[..4].sum(row => row.words().list()[3].to_int() else panic("no count")) == 19
+
+  for label in ["Pattern", "Show only tube 1"] { tab.click(label) }
+  pen = parts_of(tab, ".pencil")
+  expect pen.size == 20
+  tab.click("Show only tube 5")
+
+  // The pen reaches 414 mm, at the corner that the glass rounds.
+  heart = [1150, 86, 1490, 407]
+  expect parts_of(tab, ".pencil") == pen[19..] and spans(tab, ".glass", heart)
+  file = download(tab)
+  expect points_of(file, "glass").map(at => (at.x, at.y))[1..] == parts_of(tab, ".glass")[0]
+  tab.click("Daylight")
+  expect spans(tab, ".glass path:first-child", heart) and tab.count(css(".socket")) == 2
+  tab.click("Night")
+  expect spans(tab, ".lit path", heart)
+
+  for label in ["Pattern", "Delete"] { tab.click(label) }
+  expect parts_of(tab, ".pencil") == pen[..19]
 }
 
 test "an example that's been marked is one's own sign, and is brought back with its mark" {

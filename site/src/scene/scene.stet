@@ -1,4 +1,5 @@
 // The picture of the sign. It's styled by attributes alone, so that it stands by itself as a file.
+import ../drawing/shape { Line }
 import ../rules/backwork { wall_depth }
 import ../studio
 import ../viewing
@@ -18,6 +19,15 @@ live slices = slices_of(@traced, studio.glass)
 live rings = studio.rings.filter(ring => ring.tubes.any(index => is_shown(index + 1)))
 
 fn is_shown(number: Int) -> Bool { viewing.spotlight is none or viewing.spotlight == number }
+
+// A shape's own tube is made apart from the rest, so by itself it has no other shape's pen lines.
+fn pen_lines() -> List<Line> {
+  if viewing.spotlight is some(number) and studio.tubes.get(number - 1)?.owner is some(_) {
+    studio.drawing.marks().filter(it => viewing.is_in_sight(it.index)).map(it => it.line)
+  } else {
+    studio.drawing.lines()
+  }
+}
 
 pub view Scene() {
   live width = F64(studio.glass.diameter)
@@ -57,7 +67,7 @@ pub view Scene() {
         rings={@rings}
         width={@width}
         depth={@depth}
-        pen_lines={studio.drawing.lines()}
+        pen_lines={pen_lines()}
       />
     }
     if viewing.spotlight is none { <Unbent lines={studio.unbent}/> }
