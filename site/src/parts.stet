@@ -74,10 +74,17 @@ pub fn count_cut_strokes(tubes: [Tube]) -> Int {
 
 // The shapes that should each have been one tube, and are in several.
 pub fn divided_owners(tubes: [Tube]) -> Set<Size> {
-  claim every owner: Size { result.has(owner) == (tubes.count(tube => tube.owner == owner) > 1) }
+  claim every owner: Size {
+    result.has(owner) == (tubes.count(tube => tube.owner == owner) > 1)
+  }
 
   var seen = Set<Size>(), divided = Set<Size>()
-  for tube in tubes {
+  for done, tube in tubes {
+    invariant every shape: Size {
+      count = tubes[..done].count(other => other.owner == shape)
+      seen.has(shape) == (count > 0) and divided.has(shape) == (count > 1)
+    }
+
     owner = tube.owner else continue
     if seen.has(owner) { divided.add(owner) }
     seen.add(owner)

@@ -11,7 +11,9 @@ const smallest_size = 60.0
 pub type Line = List<Point> where not it.is_empty() and it.all(point => drawable.has(point))
 
 // Strokes that are moved together, such as those of a typed word.
-pub data Shape { color: Color, lines: List<Line>, has_own_tube: Bool = false } where not lines.is_empty()
+pub data Shape { color: Color, lines: List<Line>, has_own_tube: Bool = false }
+  where not lines.is_empty()
+
 pub Shape is Json
 
 // Scales some lines and puts their middle at `middle`, or as near to it as keeps them on the wall.

@@ -44,6 +44,28 @@ pub spec fn belongs(piece: Piece, strokes: [Stroke], limits: Limits) -> Bool {
   any drawn: Piece { is_as_drawn(drawn, strokes, limits) and piece.is_like(drawn) }
 }
 
+// Whether each tube has only strokes whose owner is the tube's.
+spec fn keep_owners_apart(tubes: [Tube], strokes: [Stroke]) -> Bool {
+  every tube in tubes {
+    every mount in tube.mounts {
+      strokes.get(mount.face.piece.span.stroke) is some(stroke) and stroke.owner == tube.owner
+    }
+  }
+}
+
+proof fn belonging_keeps_owners_apart(tubes: [Tube], strokes: [Stroke], limits: Limits) {
+  require every piece in pieces_in(tubes) { belongs(piece, strokes, limits) }
+  claim keep_owners_apart(tubes, strokes)
+
+  prove every mount in tubes.flat_map(tube => tube.mounts) {
+    belongs(mount.face.piece, strokes, limits)
+  }
+
+  prove every tube in tubes {
+    every mount in tube.mounts { belongs(mount.face.piece, strokes, limits) }
+  }
+}
+
 pub fn make_tubes(strokes: [Stroke], limits: Limits) -> List<Tube> fails LostLink {
   require every stroke in strokes { stroke.curve.run.glass == limits.glass }
 
@@ -64,6 +86,9 @@ pub fn make_tubes(strokes: [Stroke], limits: Limits) -> List<Tube> fails LostLin
     every tube in result { tube.limits == limits }
   }
 
+  // A stroke that has an owner never shares a tube with a stroke that has another, or none.
+  claim if succeeds { keep_owners_apart(result, strokes) }
+
   // A tube is only divided if it has to be: no other choice of links would make fewer of its group.
   claim if succeeds {
     every group: Group {
@@ -80,8 +105,9 @@ pub fn make_tubes(strokes: [Stroke], limits: Limits) -> List<Tube> fails LostLin
   claim never panics except [too_much_glass]
 
   flat = flat_tubes(strokes, limits)
-  if clashes_in(flat).is_empty() { return flat }
-  tubes_of(set_apart(flat, limits), limits)
+  tubes = if clashes_in(flat).is_empty() { flat } else { tubes_of(set_apart(flat, limits), limits) }
+  proof belonging_keeps_owners_apart(tubes, strokes, limits)
+  tubes
 }
 
 // The sign as it would be if glass could pass through glass.

@@ -97,7 +97,13 @@ pub fn tubes_along(route: [Mount], group: Group, limits: Limits) -> List<Tube> {
 
     (from, to) = (bounds[i - 1], bounds[i])
     proof makes_a_tube(route, links, chain, limits, from, to)
-    tubes.push(Tube { limits, color: group.color, owner: group.owner, mounts: route[from..to], links: links[from..to - 1] })
+    tubes.push(Tube {
+      limits,
+      color: group.color,
+      owner: group.owner,
+      mounts: route[from..to],
+      links: links[from..to - 1],
+    })
   }
 
   // Any fewer tubes would give a better division of the chain than the best.
