@@ -10,7 +10,7 @@ It's written in Stet, whose pages are experimental. It has only been tried in Ch
 
 ## Using it
 
-- **Write** on the wall with a mouse, a pen or a finger, or type some words, or add a picture. Hold Shift to go straight from where the pen is. **Move** drags, resizes and recolors, and **Erase** rubs out strokes. A pen or a mouse takes over from a touch, so you can rest your hand first.
+- **Write** on the wall with a mouse, a pen or a finger, or type some words, or add a picture. Hold Shift to go straight from where the pen is. **Move** drags, resizes, recolors and gives a shape [its own tube](#a-tube-of-its-own), and **Erase** rubs out strokes. A pen or a mouse takes over from a touch, so you can rest your hand first.
 - **Night** shows the sign lit, and **Daylight** shows the glasswork. In either, **Walk past** lets you see behind it. **Pattern** is the bender's drawing, with your pen's line over the glass. A number that would cover another steps aside, with a line to its end. Numbers lie over the glass, so on a crowded sign, show a tube by itself to follow it. In every view, the nearer glass is drawn on top.
 - Choose the **glass** and the **longest tube**, and the list below the wall gives each tube's length. A tube's number shows it by itself, and the eraser then leaves the hidden strokes alone, even an exact copy of one that it takes.
 - **Clear the wall** and the **Examples** replace the sign. The last sign of your own that was replaced is kept, even after a reload, and **Bring back my sign** restores its drawing, in the glass and limit that are chosen now. Only one is kept. An empty wall or an unchanged example isn't your own, and never displaces it. Bringing a sign back keeps the one that it replaces by the same rule, and so does undoing or redoing any of these steps. Erasing or deleting is only an edit, and keeps nothing.
@@ -18,14 +18,15 @@ It's written in Stet, whose pages are experimental. It has only been tried in Ch
 
 ## The rules
 
-These are proved for any drawing, glass and limit. Those about tubes say nothing if a link is lost (see below), as the sign then has none. The claims are in site/src/rules, and on `Drawing.eased`.
+These are proved for any drawing, glass and limit. Those about tubes say nothing if a link is lost (see below), as the sign then has none. The claims are in site/src/rules, in site/src/parts.stet, and on `Drawing.eased`.
 
 - **Each line that you draw becomes one stroke,** in its color, unless `ease` gives up on that very line. That it only gives up on glass that fails the measure below is only tested.
 - **Every stroke belongs to exactly one tube,** in its own color. The tube has the stroke's own bends, or the same backward, unless the stroke rises or dips, and then its glass has passed the measure below. It starts from the stroke's own tip, moved only in depth. Each end may leave out up to six arcs, which come to a radius and a half, but never all of them. The one exception is a stroke that's too long for any tube when it lies flat. That's cut into pieces, each of which is in exactly one tube. They have all of its bends, but for a bend radius and a half on each side of a cut, which makes room for the elbows.
 - **Every tube has one color and two ends.** It's one chain of glass, with an electrode at each end and nowhere else. Its strokes are lit and its links are painted out. So are its elbows, except at a cut.
 - **No bend is tighter than the glass allows.** That includes every rise and dip, and the links and the elbows behind the sign. A tube is kept as a list of arcs, each of which goes on from the last, so it can't have a corner.
 - **No tube is longer than the limit,** counting its links and electrodes. The length that's worked out for the list is that one, to the nearest centimeter.
-- **A tube is divided at a hidden link when possible.** A stroke that fits in a tube is never cut, and `pieces_of`, which does all the cutting, cuts a longer one into as few pieces as tubes could hold. No fewer tubes could carry a color's strokes in the order, directions and depths that were chosen, with the links that were found for them. A link that's given up to clear a clash doesn't count.
+- **A tube is divided at a hidden link when possible.** A stroke that fits in a tube is never cut, and `pieces_of`, which does all the cutting, cuts a longer one into as few pieces as tubes could hold. No fewer tubes could carry a color's unmarked strokes, or a marked shape's, in the order, directions and depths that were chosen, with the links that were found for them. A link that's given up to clear a clash doesn't count.
+- **A marked shape never shares a tube with another shape.** Its lines become strokes that it owns, and a tube has the strokes of one owner, or only unmarked ones. The count for the notice has just the marked shapes that are in more than one tube.
 - **A sign in which no clash is found when it lies flat is left exactly as it is.**
 - **Each clash that's found is in a ring, which is marked as its tube's, and each ring is centered on one.** So there are no rings just when no clash is found. Finding them is only tested.
 - **Bending a sign always ends,** and so does the search that clears it. It can only panic if the lengths add up to millions of kilometers. Tracing the tubes and working out their list can't panic.
@@ -51,7 +52,8 @@ These are only tested.
 - The arcs are traced and drawn where they should be. Tests measure the traced glass against the rules again, up to a full wall.
 - The pattern and its download cut off no glass and no number, and are at real size.
 - The last sign of your own that was replaced can always be brought back. Runs of edits, Undo, Redo and reloads are compared with a model.
-- The flat sign's links are short. A search orders all of a color's strokes, and then each tube's by themselves. It's never worse than the order that it starts from, and on six strokes it nearly always finds the best order, but it may miss that.
+- The flat sign's links are short. A search orders all of a color's unmarked strokes, or a marked shape's, and then each tube's by themselves. It's never worse than the order that it starts from, and on six strokes it nearly always finds the best order, but it may miss that.
+- A marked shape that fits comes out as one tube, and is routed as it would be alone. Marking leaves the pen's lines and colors alone, and a mark outlasts edits and saving.
 - Of the divisions that give the fewest tubes, the one with the least glass is chosen.
 - The pieces of a stroke that's cut are even.
 - The list's figures for lit and unlit glass. Only their sum is proved.
@@ -62,8 +64,8 @@ These are only tested.
 When Move has picked a stroke, a word or a picture, **Own tube** marks that shape, or takes its mark off. That's one step to undo, and the shape stays picked.
 
 - A marked shape is bent as one tube, which has all of its strokes and no others. Its row in the list says "own". Unmarked shapes of one color are linked to each other, and their tubes come first in that color.
-- **A marked shape never shares a tube with another shape.** Marking never changes your pen's lines or their colors.
-- The length limit outranks a mark, and so does clearing a clash. A marked shape that's too long for one tube, or has a link with no way through, is divided like any other. Each of its tubes is still its own and says so, and a notice says that the mark wasn't followed.
+- Marking never changes your pen's lines or their colors.
+- The length limit outranks a mark, and so does clearing a clash. A marked shape that's too long for one tube, counting any glass that clears a clash, is divided like any other. So is one with a link for which no way through is found. Each of its tubes is still its own and says so, and a notice says that it couldn't be one tube. A stroke that can't be bent or linked has its usual notice, marked or not.
 - A mark stays with its shape when that's moved, resized, recolored or partly erased, and doesn't pass to an exact copy. New shapes have none.
 - Marks are saved and brought back with the sign, and an example that you've marked is your own. Signs that were saved before there were marks open with none.
 - When a marked shape's tube is shown by itself, Pattern has only that tube's pen lines. With any other tube, it has them all.
@@ -111,7 +113,7 @@ No real stroke is known to cause either of these. So they're only tested by test
 - Glass of 8, 10, 12 and 15 mm bends to a radius of 12, 15, 18 and 25 mm. The limit goes from 0.6 to 4 m. These are plausible figures, and not a glassmaker's. The owner has accepted the radii.
 - A link bends back toward the wall, runs across and comes forward again. So from straight ahead, as in the pattern, it can seem to have corners.
 - The wall takes up to 150 strokes and 50 m of line. A stroke that overfills it is dropped whole, with a notice, when the pen lifts.
-- The keyboard doesn't draw, or erase one stroke of a word. It can type, add pictures, and move, resize, recolor or delete a whole shape.
+- The keyboard doesn't draw, or erase one stroke of a word. It can type, add pictures, and move, resize, recolor, mark or delete a whole shape.
 - Fewer tubes beat shorter links, so a link may cross the whole wall to save one. "Fewest" is for the order that was chosen, and another order might need fewer.
 
 ## The code
