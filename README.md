@@ -18,20 +18,24 @@ It's written in Stet, whose pages are experimental. It has only been tried in Ch
 
 ## The rules
 
-These are proved for any drawing, glass and limit. Those about tubes say nothing if a link is lost (see below), as the sign then has none. The claims are in site/src/rules, in site/src/parts.stet, and on `Drawing.eased`.
+These are proved for any drawing, glass and limit. The claims are in site/src/rules, in site/src/parts.stet, and on `Drawing.eased`.
 
-- **Each line that you draw becomes one stroke,** in its color, unless `ease` gives up on that very line. That it only gives up on glass that fails the measure below is only tested.
-- **Every stroke belongs to exactly one tube,** in its own color. The tube has the stroke's own bends, or the same backward, unless the stroke rises or dips, and then its glass has passed the measure below. It starts from the stroke's own tip, moved only in depth. Each end may leave out up to six arcs, which come to a radius and a half, but never all of them. The one exception is a stroke that's too long for any tube when it lies flat. That's cut into pieces, each of which is in exactly one tube. They have all of its bends, but for a bend radius and a half on each side of a cut, which makes room for the elbows.
-- **Every tube has one color and two ends.** It's one chain of glass, with an electrode at each end and nowhere else. Its strokes are lit and its links are painted out. So are its elbows, except at a cut.
-- **No bend is tighter than the glass allows.** That includes every rise and dip, and the links and the elbows behind the sign. A tube is kept as a list of arcs, each of which goes on from the last, so it can't have a corner.
-- **No tube is longer than the limit,** counting its links and electrodes. The length that's worked out for the list is that one, to the nearest centimeter.
-- **A tube is divided at a hidden link when possible.** A stroke that fits in a tube is never cut, and `pieces_of`, which does all the cutting, cuts a longer one into as few pieces as tubes could hold. No fewer tubes could carry a color's unmarked strokes, or a marked shape's, in the order, directions and depths that were chosen, with the links that were found for them. A link that's given up to clear a clash doesn't count.
-- **A marked shape never shares a tube with another shape.** Its lines become strokes that it owns, and a tube has the strokes of one owner, or only unmarked ones. The count for the notice has just the marked shapes that are in more than one tube.
-- **A sign in which no clash is found when it lies flat is left exactly as it is.**
-- **Each clash that's found is in a ring, which is marked as its tube's, and each ring is centered on one.** So there are no rings just when no clash is found. Finding them is only tested.
-- **Bending a sign always ends,** and so does the search that clears it. It can only panic if the lengths add up to millions of kilometers. Tracing the tubes and working out their list can't panic.
+- **Each line that you draw becomes one stroke of glass,** in its color, unless that line [can't be bent](#if-a-stroke-cant-be-bent).
+- **Every stroke belongs to exactly one tube,** in its own color. It keeps its shape there, except that it may rise or dip, and each end may stop up to a bend radius and a half short. It never goes wholly dark.
+- **A tube is divided at a hidden link when possible.** A stroke is only cut if it's too long for a tube when it lies flat, with its ends at full length. That's the one exception to "exactly one tube". It's cut into as few pieces as will fit, and each is in exactly one tube. They leave out only a radius and a half on each side of a cut.
+- **Every tube has one color and two ends.** It's one chain of glass, with an electrode at each end and nowhere else. Its strokes are lit, and its links are painted out. So are its elbows, where the glass turns toward the wall, except at a cut.
+- **No bend is tighter than the glass allows,** in a stroke, a rise or dip, an elbow or a link. A tube has no corners.
+- **No tube is longer than the limit,** counting its links and electrodes. The list gives that length, to the nearest centimeter.
+- **Strokes are divided into the fewest tubes that the chosen order and links allow.** That goes for each color's unmarked strokes, and for each marked shape. The choosing is only tested, including which links are given up to clear a clash. So it isn't proved that any two strokes get linked, or that a marked shape is one tube.
+- **A marked shape never shares a tube with another shape.** The notice about divided shapes counts just the marked ones that are in more than one tube.
+- **If no clash is found in the flat sign, none of its glass is moved.**
+- **Each clash that's found is in a ring that belongs to its tube, and each ring is centered on a clash.** Finding the clashes is only tested.
+- **Bending a sign and clearing its clashes always end, and can't crash,** short of millions of kilometers of glass. Nor can tracing the tubes or working out their list. Drawing the views is only tested.
 
-The proofs stop at arcs, and at the points where they start. The prover can't follow sines, so where the arcs lead is only tested, and so is that no stroke fails its measure and no link is lost.
+The proofs leave two gaps.
+
+- **They cover the glass's lengths and bends, and not where it ends up.** It's only tested that each link lands on the next stroke, and so that the stroke is drawn in its place. Nothing keeps painted glass behind lit glass, and REVIEWS.md has signs where it's in front.
+- **They allow the page to give up.** A stroke that can't be bent gets no glass, and a sign with a link that can't be worked out gets no tubes. It's only tested that neither happens.
 
 These are checked on every call.
 
