@@ -8,7 +8,7 @@ import ../drawing/shape { Line, Shape }
 import ../drawing/stamps { Stamp }
 import ./clash { clashes_in }
 import ./glass { Glass }
-import ./helpers { measured_clashes, samples_of, strays, tangle, tightest_radius }
+import ./helpers { measured_clashes, measured_covers, samples_of, strays, tangle, tightest_radius }
 import ./limits { LengthLimit }
 import ./pose { Spot }
 import ./sign { flat_tubes, make_tubes }
@@ -155,6 +155,19 @@ test "the examples and some words are clear, for little more glass than when the
   expect is_clear(tubes) and tubes.size <= count + 2
   expect tubes.sum(tube => tube.lit_length()) >= lit * 9000
   expect tubes.sum(tube => tube.length()) <= length * 12_500
+}
+
+test "no painted glass covers the examples, or words whose strokes end on each other" {
+  drawing = each(
+    Example.bar.drawing(),
+    Example.cafe.drawing(),
+    Example.hello.drawing(),
+    typed("Happy Birthday"),
+    typed("Room to rent"),
+    typed("Dream big"),
+  )
+  tubes = sign_of(drawing.shapes)
+  expect is_clear(tubes) and measured_covers(tubes, :standard).first()?.at == none
 }
 
 test "each picture is clear" (stamp: Stamp, glass: Glass) {

@@ -8,7 +8,7 @@ import ./line { distance_to, respaced }
 import ./piece { Stroke }
 import ./pose { Point, Pose, Spot }
 import ./run { Bend, millimeters }
-import ./tube { Tube }
+import ./tube { Finish, Tube }
 
 pub fn points(pairs: [(Int, Int)]) -> List<Point> { pairs.map(((x, y)) => vec2(F64(x), F64(y))) }
 
@@ -57,7 +57,7 @@ pub fn bar(x: Int, y: Int, length: Int, color: Color = :pink) -> Stroke {
 }
 
 // A point of a tube's middle line, and how far along the tube it is.
-pub data Sample { tube: Size, along: F64, at: Spot, is_electrode: Bool }
+pub data Sample { tube: Size, along: F64, at: Spot, finish: Finish }
 
 // The tubes' true arcs, at least once a millimeter.
 pub fn samples_of(tubes: [Tube]) -> List<Sample> {
@@ -65,7 +65,6 @@ pub fn samples_of(tubes: [Tube]) -> List<Sample> {
   for index, tube in tubes {
     var pose = tube.start(), along = 0.0
     for section in tube.sections() {
-      is_electrode = section.finish is :electrode
       for bend in section.run.bends {
         parts = bend.length.ceil_div(1000)
         for part in 0..parts {
@@ -80,7 +79,7 @@ pub fn samples_of(tubes: [Tube]) -> List<Sample> {
             tube: index,
             along: along + millimeters(start.length),
             at,
-            is_electrode,
+            finish: section.finish,
           })
         }
 
@@ -96,6 +95,40 @@ pub fn samples_of(tubes: [Tube]) -> List<Sample> {
 // The samples that clash by the ticket's words, if the glass has to be `spare` millimeters clear.
 pub fn measured_clashes(tubes: [Tube], glass: Glass, spare: F64 = 0.0) -> List<Sample> {
   (samples, diameter) = (samples_of(tubes), F64(glass.diameter))
+  cells = in_cells(samples)
+  samples.filter(sample => {
+    from_wall = 4.0 * glass.radius() - sample.at.z
+    if sample.finish is not :electrode and from_wall < diameter / 2.0 + spare { return true }
+    (cells.get(cell_of(sample.at)) else panic("a sample is in its own cell")).any(other => {
+      (other.tube != sample.tube or (other.along - sample.along).abs() > pi * glass.radius())
+        and (other.at - sample.at).length() < diameter + spare
+    })
+  })
+}
+
+// The samples of painted glass or electrodes that cover lit glass, by the ticket's words. From the
+// front they overlap it by more than `overlap` millimeters, and they're more than `lead` before it.
+pub fn measured_covers(
+  tubes: [Tube],
+  glass: Glass,
+  overlap: F64 = 2.0,
+  lead: F64 = 0.1,
+) -> List<Sample> {
+  samples = samples_of(tubes)
+  lit = in_cells(samples.filter(sample => sample.finish is :lit))
+  samples.filter(sample => {
+    near = lit.get(cell_of(sample.at)) else return false
+    sample.finish is not :lit and near.any(other => {
+      is_join = other.tube == sample.tube and (other.along - sample.along).abs() <= glass.radius()
+      not is_join
+        and (other.at.xy() - sample.at.xy()).length() < F64(glass.diameter) - overlap
+        and other.at.z - sample.at.z > lead
+    })
+  })
+}
+
+// Each sample is in its own cell, and in the eight around that.
+fn in_cells(samples: [Sample]) -> Map<(Int, Int), List<Sample>> {
   var cells = Map<(Int, Int), List<Sample>>()
   for sample in samples {
     (column, row) = cell_of(sample.at)
@@ -104,14 +137,7 @@ pub fn measured_clashes(tubes: [Tube], glass: Glass, spare: F64 = 0.0) -> List<S
     }
   }
 
-  samples.filter(sample => {
-    from_wall = 4.0 * glass.radius() - sample.at.z
-    if not sample.is_electrode and from_wall < diameter / 2.0 + spare { return true }
-    (cells.get(cell_of(sample.at)) else panic("a sample is in its own cell")).any(other => {
-      (other.tube != sample.tube or (other.along - sample.along).abs() > pi * glass.radius())
-        and (other.at - sample.at).length() < diameter + spare
-    })
-  })
+  cells
 }
 
 fn cell_of(spot: Spot) -> (Int, Int) {
