@@ -174,12 +174,19 @@ test "each picture is clear" (stamp: Stamp, glass: Glass) {
   expect is_clear(sign_of([find_room(Drawing {}, stamp.lines(), :pink)], Limits { glass }))
 }
 
-test "a short typed word is clear" (seed: u32) {
+fn short_word(seed: u32) -> Text {
   var rng = random.new(seed)
   letters =
     "abcdefghijklmnopqrstuvwxyzABCDEFGHIJKLMNOPQRSTUVWXYZ0123456789&!?.,'-+/:éñüàô".chars.list()
-  word = List.filled_by(1 + rng.below(10), _ => "{letters[rng.below(letters.size)]}").join("")
-  expect clashes_in(sign_of(typed(word).shapes)).is_empty()
+  List.filled_by(1 + rng.below(10), _ => "{letters[rng.below(letters.size)]}").join("")
+}
+
+test "a short typed word is clear" (seed: u32) {
+  expect clashes_in(sign_of(typed(short_word(seed)).shapes)).is_empty()
+}
+
+test "no painted glass covers a short typed word" (seed: u32) {
+  expect measured_covers(sign_of(typed(short_word(seed)).shapes), :standard).first()?.at == none
 }
 
 test "a sign that's 2 mm clear when it lies flat is left as it is" (seed: u32, glass: Glass) {
