@@ -29,12 +29,13 @@ These are proved for any drawing, glass and limit. The claims are in site/src/ru
 - **Strokes are divided into the fewest tubes that the chosen order and links allow.** That goes for each color's unmarked strokes, and for each marked shape. The choosing is only tested, including which links are given up to clear a clash. So it isn't proved that any two strokes get linked, or that a marked shape is one tube.
 - **A marked shape never shares a tube with another shape.** The notice about divided shapes counts just the marked ones that are in more than one tube.
 - **If no clash is found in the flat sign, none of its glass is moved.**
+- **Uncovering lit glass never adds to the clashes that are found,** in their number of rings or of points. It only changes a sign if fewer covers are then found. Finding them is only tested.
 - **Each clash that's found is in a ring that belongs to its tube, and each ring is centered on a clash.** Finding the clashes is only tested.
-- **Bending a sign and clearing its clashes always end, and can't crash,** short of millions of kilometers of glass. Nor can tracing the tubes or working out their list. Drawing the views is only tested.
+- **Bending a sign, clearing its clashes and uncovering it always end, and can't crash,** short of millions of kilometers of glass. Nor can tracing the tubes or working out their list. Drawing the views is only tested.
 
 The proofs leave two gaps.
 
-- **They cover the glass's lengths and bends, and not where it ends up.** It's only tested that each link lands on the next stroke, and so that the stroke is drawn in its place. Nothing keeps painted glass behind lit glass, and REVIEWS.md has signs where it's in front.
+- **They cover the glass's lengths and bends, and not where it ends up.** It's only tested that each link lands on the next stroke, and so that the stroke is drawn in its place. So is keeping painted glass behind lit glass.
 - **They allow the page to give up.** A stroke that can't be bent gets no glass, and a sign with a link that can't be worked out gets no tubes. It's only tested that neither happens.
 
 These are checked on every call.
@@ -49,7 +50,8 @@ These are only tested.
 
 - The examples, pictures and short typed words stay within about one bend radius. A long line of wide capitals is set smaller, and 18 Ws stray by 1.7.
 - **"Clashes 0" means that there's none.** The finished tubes are measured afresh, whatever the search did. That measure is compared with a slow one, which follows the true arcs a millimeter at a time. It misses no clash, and passes a gap of 2 mm. The rings hold the clashes from both ends of the walk past.
-- The examples, the pictures and short typed words come out clear in 12 mm glass, with a limit of 2.4 m.
+- **Unless a notice says so, no painted glass covers lit glass.** That's measured afresh too, and compared with a slow measure. It misses no overlap of 2 mm, except where the two also clash and are within 4 mm in depth. It finds none where there's a gap.
+- The examples, the pictures and short typed words come out clear in 12 mm glass, with a limit of 2.4 m. The examples and the words that were tried have no covered glass either.
 - No glass is more than eight bend radii from the wall. Strokes that lie on each other and can't be cleared don't stop short.
 - Each link lands on the next stroke, and each electrode on the wall.
 - The nearer of two strokes is drawn on top, and posts reach their glass. The pattern's distances agree with the glass, and cover no number and no other distance.
@@ -89,6 +91,14 @@ The page first lays the sign flat, four bend radii from the wall. If that's 2 mm
 
 Pattern states the usual distance from the wall, and gives the distance of each stroke that leaves it, or its least and greatest. Each piece of a cut stroke has its own figure, which leaves out the lit elbow at the cut.
 
+### Painted glass in front
+
+Painted glass or an electrode **covers** lit glass if, seen from straight ahead, it overlaps it and is farther from the wall. An overlap of under 2 mm may count or not, and a stroke's own elbow doesn't count where the two join. The bare elbow at a cut is lit glass.
+
+If clearing the clashes leaves any glass covered, the page looks again, with the same means: other depths and elbows, a deeper link, or a divided tube. Clearing a clash comes first, and uncovering beats fewer tubes and shorter links. That makes such a sign up to about twice as slow to bend.
+
+Where it finds no way, a notice says that painted glass covers part of the sign. That has no ring, and isn't counted under Clashes. It's likeliest in 15 mm glass, as with "Happy Birthday" or "Open all night", and in a tangle or on a crowded wall. A flat sign with no clash is still left as it is, so an elbow that lies over a cut there gets the notice.
+
 ### What can be left
 
 The search tries the likely ways, and can miss one that a bender would find. A sign with a clash left is still lit and listed.
@@ -124,7 +134,7 @@ No real stroke is known to cause either of these. So they're only tested by test
 
 | In site/src | |
 |-|-|
-| rules/ | From strokes to tubes. Start at sign.stet. apart.stet clears clashes, and clash.stet finds them |
+| rules/ | From strokes to tubes. Start at sign.stet. apart.stet clears clashes and covers, and clash.stet and cover.stet find them |
 | drawing/ | What the person has drawn, the alphabet and the pictures |
 | scene/ | The three views, in SVG |
 | studio.stet, hand.stet, viewing.stet | The saved sign and the kept one, the gesture in hand, and the choice of view |

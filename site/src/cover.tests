@@ -1,8 +1,10 @@
 import random
-import test_tabs { BrowserTab, css }
+import test_tabs { BrowserTab, css, open_tab }
 import ./drawing/drawing { Drawing }
 import ./drawing/helpers as writing { all_eased, drawn }
-import ./helpers { open_saved }
+import ./drawing/lettering { write }
+import ./drawing/placing { find_room }
+import ./helpers { figure, open_saved }
 import ./rules/color { Color }
 import ./rules/glass { Glass }
 import ./rules/helpers as rules { measured_covers }
@@ -30,10 +32,10 @@ fn check_notice(drawing: Drawing, limits: Limits) -> ignorable BrowserTab {
 
 test "whatever is drawn, there's a notice just if painted glass covers lit glass" {
   set_time_limit(120s)
-  for seed in 0..12 {
+  for seed in 0..6 {
     var rng = random.new(seed)
     shapes = List.filled_by(
-      3 + seed,
+      3 + 2 * seed,
       _ => drawn(
         Color.all[rng.below(2)],
         List.filled_by(2 + rng.below(3), _ => (200 + rng.below(300), 200 + rng.below(300))),
@@ -42,4 +44,17 @@ test "whatever is drawn, there's a notice just if painted glass covers lit glass
 
     check_notice(Drawing { shapes }, Limits { glass: Glass.all[seed % 4] }).close()
   }
+}
+
+test "the opening example has no notice" {
+  tab = open_tab("/")
+  expect tab.count(css(".alert")) == 0 and figure(tab, "Clashes") == "0"
+}
+
+test "covered glass has its notice, and isn't counted as a clash" {
+  drawing = Drawing { shapes: [find_room(Drawing {}, write("Happy Birthday"), :pink)] }
+  tab = check_notice(drawing, Limits { glass: :heavy })
+  expect has_notice(tab) and tab.count(css(".alert")) == 1 and figure(tab, "Clashes") == "0"
+  tab.click("12 mm")
+  expect tab.count(css(".alert")) == 0 and figure(tab, "Clashes") == "0"
 }

@@ -8,6 +8,7 @@ import ./drawing/examples { Example }
 import ./drawing/shape { Shape }
 import ./rules/backwork { LostLink }
 import ./rules/clash { clashes_in }
+import ./rules/cover { count_covers }
 import ./rules/glass { Glass }
 import ./rules/limits { LengthLimit, Limits }
 import ./rules/piece { Stroke }
@@ -48,6 +49,7 @@ live linked = link_up(@eased.filter_map(stroke => stroke), @limits)
 pub live tubes = @linked else []
 pub live has_lost_link = @linked is none
 pub live rings = rings_around(clashes_in(@tubes))
+pub live is_covered = count_covers(@tubes) > 0
 
 // The pen's lines that get no glass.
 pub live unbent = @drawing.marks()

@@ -53,6 +53,7 @@ pub view Viewer() {
       <Stage/>
       <UnbentNotice/>
       <ClashNotice/>
+      <CoverNotice/>
       <DividedNotice/>
       <p class="caption muted">
         if viewing.spotlight is some(number) {
@@ -84,6 +85,15 @@ view ClashNotice() {
   if not studio.rings.is_empty() {
     <p class="alert warning" role="status">
       "This sign can't be bent as shown, since its glass clashes. Daylight and Pattern ring each place. "
+      "Try larger writing or finer glass, or move things apart."
+    </p>
+  }
+}
+
+view CoverNotice() {
+  if studio.is_covered {
+    <p class="alert warning" role="status">
+      "Painted glass covers part of the sign, seen from straight ahead. "
       "Try larger writing or finer glass, or move things apart."
     </p>
   }

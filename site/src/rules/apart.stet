@@ -1,31 +1,38 @@
 // Sets a sign's glass apart. Each piece in turn looks for a better seat among all the others, for a
 // few rounds, and then each link looks for a way between them. The search may fail or give up, so
-// clash.stet measures whatever it leaves.
+// clash.stet and cover.stet measure whatever it leaves.
 import ./backwork { Detour }
-import ./crowd { Crowd }
+import ./crowd { Crowd, Finishes }
 import ./detours { Gap }
 import ./glass { Glass }
 import ./limits { Limits }
 import ./mount { Mount }
 import ./run { too_much_glass }
-import ./seat { Freedom, Seat, reseated }
+import ./seat { Freedom, Seat, reseated, uncovered }
 import ./strand { Strand }
 import ./tube { Tube }
 
 const rounds: List<Freedom> = [:elbows, :level, :level, :ramps, :ramps, :ramps, :elbows]
 
-// Together these are under a second's work, and many times what an ordinary sign needs.
-const seating_effort = 16_000_000.0
+// `clear` only minds clashes. The others keep painted glass from covering lit glass too: `mend`
+// starts from a sign that's been cleared, and `redo` from a flat one. Together these are about a
+// second's work, and many times what an ordinary sign needs.
+pub table Aim | seating_effort: F64 {
+  clear       | 16_000_000.0
+  mend        | 4_000_000.0
+  redo        | 8_000_000.0
+}
+
 const linking_effort = 4_000_000.0
 
 // A round may only use this much of what's left, so that a tangle can't starve the later ones.
 const share_per_round = 0.35
 
-// Keeps the order and directions of the pieces in some flat tubes.
-pub fn set_apart(tubes: [Tube], limits: Limits) -> List<Mount> {
-  spec flat = tubes.flat_map(tube => tube.mounts)
+// Keeps the order and directions of the pieces in some tubes.
+pub fn set_apart(tubes: [Tube], limits: Limits, aim: Aim) -> List<Mount> {
+  spec given = tubes.flat_map(tube => tube.mounts)
   proved require every tube in tubes { tube.limits == limits }
-  claim identical(result.map(mount => mount.face.piece), flat.map(mount => mount.face.piece))
+  claim identical(result.map(mount => mount.face.piece), given.map(mount => mount.face.piece))
   claim every mount in result { mount.fits(limits) }
   claim terminates
   claim never panics except [too_much_glass]
@@ -35,24 +42,24 @@ pub fn set_apart(tubes: [Tube], limits: Limits) -> List<Mount> {
     every mount in tube.mounts { mount.fits(limits) }
   }
 
-  prove every mount in flat { mount.fits(limits) }
+  prove every mount in given { mount.fits(limits) }
 
   var seats = List<Seat>()
   for done, mount in tubes.flat_map(tube => tube.mounts) {
-    invariant seats.size == done and every i, seat in seats { identical(seat.mount, flat[i]) }
+    invariant seats.size == done and every i, seat in seats { identical(seat.mount, given[i]) }
 
     seats.push(Seat(mount))
   }
 
-  order = by_crowding(seats, limits.glass)
-  reseat(edit seats, order, limits)
+  order = by_crowding(seats.map(seat => Seat(Mount.flat(seat.mount.face.piece))), limits.glass)
+  reseat(edit seats, order, limits, aim)
   tube_ends = Set.of(tubes.map(tube => tube.mounts[tube.links.size].face.piece.span))
   was_linked = seats.map(seat => not tube_ends.has(seat.mount.face.piece.span))
-  ways = ways_onward(seats, order, was_linked, limits.glass)
+  ways = ways_onward(seats, order, was_linked, limits.glass, aim)
   var mounts = List<Mount>()
   for done, seat in seats {
     invariant mounts.size == done
-    invariant every i, mount in mounts { mount.stands_in_for(flat[i], limits) }
+    invariant every i, mount in mounts { mount.stands_in_for(given[i], limits) }
 
     var mount = copy seat.mount
     mount.onward = ways[done]
@@ -62,8 +69,8 @@ pub fn set_apart(tubes: [Tube], limits: Limits) -> List<Mount> {
   mounts
 }
 
-// The least crowded come first, since they're the likeliest to be cleared before the effort is
-// spent.
+// Those that are least crowded when they lie flat come first, since they're the likeliest to be
+// cleared before the effort is spent.
 fn by_crowding(seats: [Seat], glass: Glass) -> List<Size> {
   claim every i in result { i < seats.size }
 
@@ -75,19 +82,25 @@ fn by_crowding(seats: [Seat], glass: Glass) -> List<Size> {
   List.filled_by(seats.size, i => Size(i)).sorted_by(i => crowding[i])
 }
 
-fn reseat(edit seats: List<Seat>, order: [Size], limits: Limits) {
+fn reseat(edit seats: List<Seat>, order: [Size], limits: Limits, aim: Aim) {
   proved require every i in order { i < seats.size }
   claim seats.size == old seats.size
   claim every i, seat in seats { seat.mount.stands_in_for((old seats)[i].mount, limits) }
 
-  var left = seating_effort
+  var left = aim.seating_effort
   for freedom in rounds {
     var effort = left * share_per_round
     left -= effort
     for i in order {
       if effort <= 0.0 { break }
-      var crowd = Crowd(beside_seat(seats, i), limits.glass, effort)
-      seats[i] = reseated(copy seats[i], freedom, limits, edit crowd)
+      var crowd =
+        Crowd(beside_seat(seats, i), limits.glass, effort, finishes_of(seats, aim, but: i))
+      seats[i] = if aim is :mend {
+        uncovered(copy seats[i], freedom, limits, edit crowd)
+      } else {
+        reseated(copy seats[i], freedom, limits, edit crowd)
+      }
+
       effort = crowd.effort
     }
 
@@ -105,7 +118,19 @@ fn strands_of(seats: [Seat]) -> List<Frozen<Strand>> {
   seats.flat_map(seat => [seat.lit, seat.start, seat.end])
 }
 
-// The flat sign's links keep their places if they're clear, and its others then go round them.
+fn finishes_of(seats: [Seat], aim: Aim, but: Size? = none) -> Finishes? {
+  if aim is :clear { return none }
+  var finishes = Finishes { lit: [], painted: [] }
+  for i, seat in seats {
+    if but == i { continue }
+    finishes.lit.push(seat.glowing)
+    finishes.painted.append(seat.painted())
+  }
+
+  finishes
+}
+
+// The given sign's links keep their places if they're clear, and its others then go round them.
 // Those that it didn't make come last, in case the tubes are now better divided elsewhere.
 table Pass | is_for_old_links: Bool | may_detour: Bool {
   keep     | true                   | false
@@ -113,7 +138,13 @@ table Pass | is_for_old_links: Bool | may_detour: Bool {
   add      | false                  | true
 }
 
-fn ways_onward(seats: [Seat], order: [Size], was_linked: [Bool], glass: Glass) -> List<Detour?> {
+fn ways_onward(
+  seats: [Seat],
+  order: [Size],
+  was_linked: [Bool],
+  glass: Glass,
+  aim: Aim,
+) -> List<Detour?> {
   proved require was_linked.size == seats.size and every i in order { i < seats.size }
   claim result.size == seats.size
 
@@ -127,7 +158,7 @@ fn ways_onward(seats: [Seat], order: [Size], was_linked: [Bool], glass: Glass) -
       if was_linked[i] != pass.is_for_old_links or ways[i] is not none { continue }
 
       gap = Gap { end: before.end.top, start: after.start.top, glass }
-      var crowd = Crowd(beside_link(seats, i) + links, glass, effort)
+      var crowd = Crowd(beside_link(seats, i) + links, glass, effort, finishes_of(seats, aim))
       if gap.clear_link(pass.may_detour, edit crowd) is some((detour, strand)) {
         ways[i] = detour
         links.push(Frozen.of(strand))

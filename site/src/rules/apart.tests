@@ -119,8 +119,10 @@ test "strokes that only just fit in their tubes aren't cut, and one of them is s
 test "a tangle doesn't use up the search, so the example beside it is cleared" {
   set_time_limit(120s)
   reds = List.filled(60, drawn(:red, [(100, 860), (700, 860)]))
-  clashes = clashes_in(sign_of(reds + Example.bar.drawing().shapes))
+  tubes = sign_of(reds + Example.bar.drawing().shapes)
+  clashes = clashes_in(tubes)
   expect not clashes.is_empty() and clashes.all(clash => clash.at.y > 780.0 and clash.at.x < 780.0)
+  expect measured_covers(tubes, :standard).all(cover => cover.at.y > 780.0 and cover.at.x < 780.0)
 }
 
 test "a stroke that fills its tube to the millimeter still passes over itself" {

@@ -1,4 +1,5 @@
-// Searches for a way between two elbows that keeps a link clear of other glass, and of the wall.
+// Searches for a way between two elbows that keeps a link clear of other glass and of the wall, and
+// behind the lit glass if the crowd minds that.
 import math { pi }
 import vectors { Vec3, vec2 }
 import ../drawing/wall { whole_wall }
@@ -37,6 +38,7 @@ fn Gap.link_if_clear(self, detour: Detour, edit crowd: Crowd) -> Strand? {
   is_clear = crowd.lets_by(strand)
     and strand.spots.all(spot => spot.z < deepest(@glass))
     and crowd.ends_clear(strand, strand.spots.size)
+    and not crowd.is_covered_by(strand)
   if is_clear { strand } else { none }
 }
 

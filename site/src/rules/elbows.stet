@@ -72,13 +72,17 @@ fn choose_in_turn(one: End, other: End, edit crowd: Crowd) -> (Elbow?, Elbow?) {
   (first, other.clear_elbow(taken.reversed(), edit crowd))
 }
 
-// `far_end` is the glass that leads to the body from its other end.
+// `far_end` is the glass that leads to the body from its other end. An elbow that covers lit glass
+// is only taken if no other is clear.
 fn End.clear_elbow(self, far_end: [Spot], edit crowd: Crowd) -> Elbow? {
   claim if result is some(shape) { shape.setback < @tips.size }
 
   // No elbow helps where the stroke itself is blocked, so it has to stop before that.
   blocked = crowd.clashes(Strand.through(@tips.map(tip => tip.at))).last() else -1
+  var covering: Elbow? = none
   for shape in shapes {
+    invariant if covering is some(found) { found.setback < @tips.size }
+
     if @is_cut and shape != Elbow {} { break }
     if shape.setback <= blocked or shape.setback >= @tips.size { continue }
     spots = @beyond_body(shape)
@@ -86,12 +90,23 @@ fn End.clear_elbow(self, far_end: [Spot], edit crowd: Crowd) -> Elbow? {
     if not is_straight and not spots.all(spot => whole_wall.has(spot.xy())) { continue }
     outer = Strand(spots, @glass)
     if not crowd.lets_by(outer) { continue }
+    covers = @covers(shape, edit crowd)
+    if covers and covering is not none { continue }
     if crowd.ends_clear(Strand(far_end + @body[..] + spots, @glass), outer.spots.size) {
-      return shape
+      if not covers { return shape }
+      covering = shape
     }
   }
 
-  none
+  covering
+}
+
+fn End.covers(self, shape: Elbow, edit crowd: Crowd) -> Bool {
+  require shape.setback < @tips.size
+
+  crowd.minds_covers()
+    and not @is_cut
+    and crowd.is_covered_by(Strand(leg_spots(@tips[shape.setback], shape, @glass), @glass), @body)
 }
 
 // The rest of the lit glass, and then the leg.

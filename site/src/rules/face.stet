@@ -12,14 +12,14 @@ import ./run { Bend, Run, microns, microradians, millimeters, radians }
 // It has the piece's own bends, unless it rises or dips. Then it has been measured from the front.
 pub type Face {
   pub readonly piece: Piece,
-  level: Level,
+  pub readonly relief: Relief,
   pub readonly start: Pose,
   pub readonly end: Pose,
   pub readonly run: Run,
 }
   claim @run.glass == @piece.run.glass
-  claim identical(@start, lifted(@piece.start.pose, @level, @run.glass))
-  claim (@run == @piece.run and identical(@end, lifted(@piece.end.pose, @level, @run.glass)))
+  claim identical(@start, lifted(@piece.start.pose, @relief.level, @run.glass))
+  claim (@run == @piece.run and identical(@end, lifted(@piece.end.pose, @relief.level, @run.glass)))
     or (@piece.leeway.can_sway
       and keeps_to(@piece, @start, @run)
       and identical(@end, @start.after(@run.bends)))
@@ -48,7 +48,7 @@ pub fn Face.at_level(take piece: Piece, level: Level) -> Face {
 
   start = lifted(piece.start.pose, level, piece.run.glass)
   end = lifted(piece.end.pose, level, piece.run.glass)
-  Face { level, start, end, run: copy piece.run, piece }
+  Face { relief: Relief { level }, start, end, run: copy piece.run, piece }
 }
 
 // This is none if the glass can't take those ramps and keep to its line.
@@ -63,7 +63,7 @@ pub fn Face.of(take piece: Piece, relief: Relief) -> Face? {
   (flat, raised) = (front_view(piece.start.pose, piece.run), front_view(level.start, run))
   sway = most_sway * run.glass.radius()
   if not stays_near(flat, raised, sway) or not stays_near(raised, flat, sway) { return none }
-  Face { piece, level: relief.level, start: level.start, end: level.start.after(run.bends), run }
+  Face { piece, relief, start: level.start, end: level.start.after(run.bends), run }
 }
 
 // Each step of a ramp ends with the bearing that the flat glass has there, and aims at the depth

@@ -96,6 +96,25 @@ pub fn Mount.lit_spots(self) -> List<Spot> {
   pose.trace(@lit.bends)
 }
 
+// All of its glass that glows, which includes the elbow at a cut.
+pub fn Mount.glowing_spots(self) -> List<Spot> {
+  claim not result.is_empty()
+
+  (piece, elbow) = (@face.piece, diving_elbow(@lit.glass).bends)
+  var spots = @lit_spots()
+  if piece.start.is_cut {
+    var tip = @face.first_tip(0)
+    spots = tip.trace(elbow)[1..].reversed() + spots
+  }
+
+  if piece.end.is_cut {
+    var tip = @face.last_tip(0)
+    spots.extend(tip.trace(elbow)[1..])
+  }
+
+  spots
+}
+
 // This includes the elbow at each tip.
 pub fn Mount.length(self) -> Int { @start.elbow.length + @lit.length + @end.elbow.length }
 

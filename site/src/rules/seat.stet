@@ -1,4 +1,5 @@
-// Searches for depths and elbows at which one piece is clear of a crowd of other glass.
+// Searches for depths and elbows at which one piece is clear of a crowd of other glass. If the
+// crowd minds covers, each one is priced, sketched and worked around as a clash is.
 import vectors { Vec3 }
 import ./backwork { layer_depth }
 import ./crowd { Crowd }
@@ -31,30 +32,41 @@ const trouble_gap = 3
 // What may be changed. The simpler ways are tried on the whole sign first.
 pub type Freedom = elbows | level | ramps
 
-// A mount, with its lit glass and its legs as others have to keep clear of them.
+// A mount, with its lit glass and its legs as others have to keep clear of them. `glowing` is what
+// they mustn't cover.
 pub data Seat {
   mount: Mount,
-  relief: Relief,
   lit: Frozen<Strand>,
   start: Frozen<Strand>,
   end: Frozen<Strand>,
+  glowing: Frozen<Strand>,
 }
 
-pub fn Seat.new(take mount: Mount, take relief: Relief = Relief {}) -> Seat {
+pub fn Seat.new(take mount: Mount) -> Seat {
   claim identical(result.mount, mount)
 
   (face, first, last) = (mount.face, mount.start.shape, mount.end.shape)
   glass = face.run.glass
+  lit = Frozen.of(Strand(mount.lit_spots(), glass))
+  is_cut = face.piece.start.is_cut or face.piece.end.is_cut
   Seat {
-    lit: Frozen.of(Strand(mount.lit_spots(), glass)),
+    glowing: if is_cut { Frozen.of(Strand(mount.glowing_spots(), glass)) } else { lit },
+    lit,
     start: Frozen.of(Strand(leg_spots(face.first_tip(first.setback), first, glass), glass)),
     end: Frozen.of(Strand(leg_spots(face.last_tip(last.setback), last, glass), glass)),
-    relief,
     mount,
   }
 }
 
-type Trial { seat: Seat, cost: F64, is_start_blocked: Bool, is_end_blocked: Bool }
+// The legs whose elbows are painted out.
+pub fn Seat.painted(self) -> List<Frozen<Strand>> {
+  var legs = List<Frozen<Strand>>()
+  if not @mount.face.piece.start.is_cut { legs.push(@start) }
+  if not @mount.face.piece.end.is_cut { legs.push(@end) }
+  legs
+}
+
+type Trial { seat: Seat, cost: F64, is_clear: Bool, is_start_blocked: Bool, is_end_blocked: Bool }
 
 spec fn is_for(trial: Trial, piece: Piece, limits: Limits) -> Bool {
   identical(trial.seat.mount.face.piece, piece) and trial.seat.mount.fits(limits)
@@ -73,7 +85,7 @@ pub fn reseated(take seat: Seat, freedom: Freedom, limits: Limits, edit crowd: C
   // The elbows are chosen afresh, since what they made way for may have moved.
   piece = present.seat.mount.face.piece
   var pose = copy piece.start.pose
-  best = tried(piece, present.seat.relief, limits, edit crowd) else present
+  best = tried(piece, present.seat.mount.face.relief, limits, edit crowd) else present
   var search = Search { piece, flat: pose.trace(piece.run.bends), limits, best }
   if freedom is not :elbows {
     search.try_best_of(levels.map(level => Relief { level }), edit crowd)
@@ -91,13 +103,25 @@ pub fn reseated(take seat: Seat, freedom: Freedom, limits: Limits, edit crowd: C
   if search.best.cost < forward.cost { search.best.seat } else { forward.seat }
 }
 
+// Moves a seat that covers or is covered to a better one that has no clash. It leaves one that
+// clashes, or a tangle would take all of the effort.
+pub fn uncovered(take seat: Seat, freedom: Freedom, limits: Limits, edit crowd: Crowd) -> Seat {
+  claim result.mount.stands_in_for(seat.mount, limits)
+
+  if covers_of(seat, edit crowd).price() == 0.0 { return seat }
+  present = judged(seat, edit crowd)
+  if not present.is_clear { return present.seat }
+  found = judged(reseated(copy present.seat, freedom, limits, edit crowd), edit crowd)
+  if found.is_clear and found.cost < present.cost { found.seat } else { present.seat }
+}
+
 fn Search.add_ramps(edit self, edit crowd: Crowd) {
   claim identical(@piece, old @piece) and @limits == old @limits
   claim identical(@best, old @best) or is_for(@best, @piece, @limits)
 
   for (first, last) in @troubles(edit crowd) {
     if crowd.is_tired() or @best.cost < clash_price { break }
-    reliefs = @best.seat.relief.changes_around(first, last, @piece.run.bends.size)
+    reliefs = @best.seat.mount.face.relief.changes_around(first, last, @piece.run.bends.size)
     @try_best_of(reliefs, edit crowd)
   }
 }
@@ -109,7 +133,10 @@ fn Search.try_best_of(edit self, reliefs: [Relief], edit crowd: Crowd) {
   var hopes = List<(F64, Relief)>()
   for relief in reliefs {
     price = relief_price(relief, @piece)
-    if price >= @best.cost or relief == @best.seat.relief or crowd.is_tired() { continue }
+    if price >= @best.cost or relief == @best.seat.mount.face.relief or crowd.is_tired() {
+      continue
+    }
+
     hopes.push((price + clash_price * F64(@sketched_clashes(relief, edit crowd).size), relief))
   }
 
@@ -132,13 +159,14 @@ fn Search.sketched_clashes(self, relief: Relief, edit crowd: Crowd) -> List<Size
   }
 
   if sketch.is_empty() { return [] }
-  crowd.clashes(Strand.through(sketch))
+  strand = Strand.through(sketch)
+  (crowd.clashes(strand) + crowd.covered(strand)).sorted()
 }
 
 // The first and last steps of each place that clashes.
 fn Search.troubles(self, edit crowd: Crowd) -> List<(Size, Size)> {
   var troubles = List<(Size, Size)>()
-  for index in @sketched_clashes(@best.seat.relief, edit crowd) {
+  for index in @sketched_clashes(@best.seat.mount.face.relief, edit crowd) {
     step = min(index + most_setback, @flat.size)
     if troubles.last() is some((first, last)) and step - last <= trouble_gap {
       troubles[troubles.size - 1] = (first, step)
@@ -158,7 +186,7 @@ fn tried(piece: Piece, relief: Relief, limits: Limits, edit crowd: Crowd) -> Tri
   crowd.charge_for_bending(piece.run)
   face = try Face.of(piece, relief)
   (first, last) = elbows_for(face, edit crowd)
-  judged(Seat(try Mount.of(face, first, last, limits), relief), edit crowd)
+  judged(Seat(try Mount.of(face, first, last, limits)), edit crowd)
 }
 
 fn judged(take seat: Seat, edit crowd: Crowd) -> Trial {
@@ -170,16 +198,39 @@ fn judged(take seat: Seat, edit crowd: Crowd) -> Trial {
 
   // A leg counts once, or a shorter one would seem better though it cleared nothing.
   legs = [clashes.any(i => i < first), clashes.any(i => i >= last)].count(is_blocked => is_blocked)
+  covers = covers_of(seat, edit crowd)
   Trial {
-    cost: clash_price * F64(clashes.count(i => first <= i < last))
+    is_clear: clashes.is_empty(),
+    cost: covers.price()
+      + clash_price * F64(clashes.count(i => first <= i < last))
       + leg_price * F64(legs)
-      + relief_price(seat.relief, seat.mount.face.piece)
+      + relief_price(seat.mount.face.relief, seat.mount.face.piece)
       + price_of(seat.mount.start.shape)
       + price_of(seat.mount.end.shape),
-    is_start_blocked: clashes.any(i => i - most_setback < first),
-    is_end_blocked: clashes.any(i => last - i <= most_setback),
+    is_start_blocked: clashes.any(i => i - most_setback < first)
+      or covers.at_start
+      or covers.spots.any(i => i < most_setback),
+    is_end_blocked: clashes.any(i => i + most_setback >= last)
+      or covers.at_end
+      or covers.spots.any(i => i + most_setback >= seat.glowing.spots.size),
     seat,
   }
+}
+
+// The spots of a seat's lit glass that are covered, and whether each of its legs covers any.
+type Covers { spots: List<Size>, at_start: Bool, at_end: Bool }
+
+fn covers_of(seat: Seat, edit crowd: Crowd) -> Covers {
+  (piece, own) = (seat.mount.face.piece, seat.glowing.spots)
+  Covers {
+    spots: crowd.covered(seat.glowing),
+    at_start: not piece.start.is_cut and crowd.is_covered_by(seat.start, own.reversed()),
+    at_end: not piece.end.is_cut and crowd.is_covered_by(seat.end, own),
+  }
+}
+
+fn Covers.price(self) -> F64 {
+  clash_price * F64(@spots.size) + leg_price * F64([@at_start, @at_end].count(covers => covers))
 }
 
 // It goes by the levels at the piece's start, middle and end.

@@ -1,19 +1,24 @@
 // Makes a whole sign from its strokes. The brief's rules about strokes are claimed here, and those
 // about a single tube are in tube.stet.
-import ./apart { set_apart }
+import ./apart { Aim, set_apart }
 import ./backwork { LostLink, foot_after, foot_before }
 import ./clash { clashes_in }
+import ./cover { count_covers }
 import ./glass { Glass }
 import ./group { Group, distinct_groups }
 import ./limits { Limits }
 import ./mount { Mount }
 import ./piece { Piece, Span, Stroke, pieces_of }
+import ./rings { rings_around }
 import ./run { too_much_glass }
 import ./tour { Stop, same_stops_cover, short_tour }
 import ./tube { Tube, are_fewest, tubes_along }
 
 // The tubes settle in a few rounds of routing. This only makes sure that it ends.
 const most_rounds = 20
+
+// Starting afresh seldom clears more pieces than this within its effort, so it would only be slow.
+const most_to_redo = 40
 
 pub spec fn pieces_in(tubes: [Tube]) -> [Piece] {
   tubes.flat_map(tube => tube.mounts).map(mount => mount.face.piece)
@@ -105,9 +110,63 @@ pub fn make_tubes(strokes: [Stroke], limits: Limits) -> List<Tube> fails LostLin
   claim never panics except [too_much_glass]
 
   flat = flat_tubes(strokes, limits)
-  tubes = if clashes_in(flat).is_empty() { flat } else { tubes_of(set_apart(flat, limits), limits) }
+  tubes = if clashes_in(flat).is_empty() { flat } else { cleared(flat, limits) }
   proof belonging_keeps_owners_apart(tubes, strokes, limits)
   tubes
+}
+
+// Clashes are cleared first, with no thought for what covers what. If lit glass is then covered,
+// the sign is mended. Two pieces may each need the other's place, so one that's clear and still
+// covered is also tried afresh.
+fn cleared(flat: [Tube], limits: Limits) -> List<Tube> {
+  proved require every tube in flat { tube.limits == limits }
+  claim if succeeds { is_made_from(result, flat, limits) }
+
+  // Clearing a clash comes first, and no glass is moved unless that leaves less of it covered.
+  claim if succeeds and rebuilt(flat, limits, :clear) returns first {
+    clashes_in(result).size <= clashes_in(first).size
+      and rings_around(clashes_in(result)).size <= rings_around(clashes_in(first)).size
+      and (identical(result, first) or count_covers(result) < count_covers(first))
+  }
+
+  var best = Outcome(rebuilt(flat, limits, :clear))
+  if best.covers > 0 { best.give_way_to(rebuilt(best.tubes, limits, :mend)) }
+  may_redo = best.clashes == 0 and flat.flat_map(tube => tube.pieces()).size <= most_to_redo
+  if best.covers > 0 and may_redo { best.give_way_to(rebuilt(flat, limits, :redo)) }
+  best.tubes
+}
+
+type Outcome { tubes: List<Tube>, clashes: Size, rings: Size, covers: Size }
+
+fn Outcome.new(take tubes: List<Tube>) -> Outcome {
+  clashes = clashes_in(tubes)
+  Outcome {
+    clashes: clashes.size,
+    rings: rings_around(clashes).size,
+    covers: count_covers(tubes),
+    tubes,
+  }
+}
+
+fn Outcome.give_way_to(edit self, take tubes: List<Tube>) {
+  other = Outcome(tubes)
+  if other.covers < @covers and other.clashes <= @clashes and other.rings <= @rings { self = other }
+}
+
+// Whether the tubes have the same pieces as the others, and are divided well.
+spec fn is_made_from(tubes: [Tube], others: [Tube], limits: Limits) -> Bool {
+  are_divided_well(tubes, limits)
+    and carry_the_same(pieces_in(tubes), pieces_in(others))
+    and every piece in pieces_in(tubes) {
+      any given in pieces_in(others) { identical(piece, given) }
+    }
+}
+
+fn rebuilt(tubes: [Tube], limits: Limits, aim: Aim) -> List<Tube> {
+  proved require every tube in tubes { tube.limits == limits }
+  claim if succeeds { is_made_from(result, tubes, limits) }
+
+  tubes_of(set_apart(tubes, limits, aim), limits)
 }
 
 // The sign as it would be if glass could pass through glass.

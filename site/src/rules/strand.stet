@@ -9,6 +9,9 @@ const radii_per_spot = 0.26
 // most of the way round a circle before it can meet itself.
 const neighbors = 16
 
+// Spots whose depths differ by less than this many millimeters are level, but for rounding.
+const level = 0.1
+
 // No two spots in a row are more than `spacing` apart. `low` and `high` are the corners of a box
 // around them all.
 pub type Strand { pub readonly spots: List<Spot>, spacing: F64, low: Spot, high: Spot }
@@ -61,13 +64,42 @@ pub fn Strand.meets_itself(self, index: Size, gap: F64) -> Bool {
     or @meets_between(index + neighbors, @spots.size, @spots[index], gap)
 }
 
+// If this is false, none of it is over the other.
+pub fn Strand.may_cover(self, other: Strand, gap: F64) -> Bool {
+  @may_be_over(other.low, other.high, gap)
+}
+
+pub fn Strand.covers(self, other: Strand, gap: F64) -> Bool {
+  @may_cover(other, gap) and other.spots.any(spot => @is_over(spot, gap))
+}
+
+// Whether any of its spots is further forward than this one, and seems closer to it than `gap`
+// from the front. It skips spots as `meets_between` does.
+pub fn Strand.is_over(self, spot: Spot, gap: F64) -> Bool {
+  if not @may_be_over(spot, spot, gap) { return false }
+  var at = 0
+  while at < @spots.size {
+    room = distance_from_front(@spots[at], spot) - gap
+    if room < 0.0 and @spots[at].z + level < spot.z { return true }
+    at = min(at + 1 + (room / @spacing).to_int_clamped(0, @spots.size), @spots.size)
+  }
+
+  false
+}
+
+fn Strand.may_be_over(self, low: Spot, high: Spot, gap: F64) -> Bool {
+  @low.z + level < high.z and @may_overlap(low, high, gap)
+}
+
 fn Strand.may_reach(self, low: Spot, high: Spot, gap: F64) -> Bool {
+  @may_overlap(low, high, gap) and low.z < @high.z + gap and high.z > @low.z - gap
+}
+
+fn Strand.may_overlap(self, low: Spot, high: Spot, gap: F64) -> Bool {
   low.x < @high.x + gap
     and high.x > @low.x - gap
     and low.y < @high.y + gap
     and high.y > @low.y - gap
-    and low.z < @high.z + gap
-    and high.z > @low.z - gap
 }
 
 // From a spot that's far off, it skips those that are too few steps along to be near.
@@ -87,4 +119,8 @@ fn Strand.meets_between(self, from: Size, to: Int, spot: Spot, gap: F64) -> Bool
 // This is the innermost step of every search, so it makes no vector.
 fn distance(a: Spot, b: Spot) -> F64 {
   ((a.x - b.x) * (a.x - b.x) + (a.y - b.y) * (a.y - b.y) + (a.z - b.z) * (a.z - b.z)).sqrt()
+}
+
+fn distance_from_front(a: Spot, b: Spot) -> F64 {
+  ((a.x - b.x) * (a.x - b.x) + (a.y - b.y) * (a.y - b.y)).sqrt()
 }
