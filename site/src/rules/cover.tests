@@ -22,6 +22,11 @@ test "a cover is found in a tangle just if a slow measure finds one" (seed: u32,
   _ = check_against_slow_measure(make_tubes(tangle(seed, 5, 200, glass), Limits { glass }), glass)
 }
 
+test "both measures find an elbow that only overlaps at its very end" {
+  tubes = make_tubes(tangle(1341579216, 5, 200, :fine), Limits { glass: :fine })
+  expect check_against_slow_measure(tubes, :fine)
+}
+
 // The red is cut at (700, 450), where its two elbows are lit. The blue ends near there.
 fn beside_a_cut(x: Int, y: Int, glass: Glass) -> (List<Tube>, List<Tube>) {
   shapes = [drawn(:red, [(200, 450), (1200, 450)]), drawn(:blue, [(x, 200), (x, y)])]

@@ -59,7 +59,7 @@ pub fn bar(x: Int, y: Int, length: Int, color: Color = :pink) -> Stroke {
 // A point of a tube's middle line, and how far along the tube it is.
 pub data Sample { tube: Size, along: F64, at: Spot, finish: Finish }
 
-// The tubes' true arcs, at least once a millimeter.
+// The tubes' true arcs, at least once a millimeter, and at both ends of each section.
 pub fn samples_of(tubes: [Tube]) -> List<Sample> {
   var samples = List<Sample>()
   for index, tube in tubes {
@@ -86,6 +86,8 @@ pub fn samples_of(tubes: [Tube]) -> List<Sample> {
         pose = pose.after([bend])
         along += millimeters(bend.length)
       }
+
+      samples.push(Sample { tube: index, along, at: pose.at, finish: section.finish })
     }
   }
 
