@@ -6,6 +6,7 @@ import http.server
 import json
 import math
 import os
+import random
 import shutil
 import subprocess
 import sys
@@ -81,10 +82,15 @@ class Page:
     def pixel(self, point):
         return {"x": self.left + point[0] * self.scale, "y": self.top + point[1] * self.scale}
 
-    def mouse(self, kind, point, wait=False):
+    def freeze(self):
+        self.send("Runtime.evaluate",
+                  expression="for (const end = performance.now() + 300; performance.now() < end; );")
+        time.sleep(0.03)
+
+    def mouse(self, kind, point, wait=False, **more):
         (self.call if wait else self.send)(
             "Input.dispatchMouseEvent", type=kind, **self.pixel(point), button="left",
-            buttons=0 if kind == "mouseReleased" else 1, clickCount=1)
+            buttons=0 if kind == "mouseReleased" else 1, clickCount=1, **more)
 
     def stroke(self, points, pause, wait=True):
         self.mouse("mousePressed", points[0])
@@ -139,7 +145,50 @@ def an_o_just_after_another_stroke_is_round(page):
         check_follows(page.saved_lines()[-1], circle, 2)
 
 
-CHECKS = [an_o_just_after_another_stroke_is_round]
+def wandering_line(rng):
+    """Its steps are long enough to be kept, and it turns gently enough not to be rounded off."""
+    at, bearing, line = complex(800, 450), rng.uniform(0, math.tau), []
+    for step in range(40):
+        if step % 8 == 0:
+            turn = rng.choice([-1, 1]) * rng.uniform(0.15, 0.4)
+        line.append((at.real, at.imag))
+        bearing += turn
+        at += complex(math.cos(bearing), math.sin(bearing)) * rng.uniform(8, 10)
+    return line
+
+
+def any_line_is_saved_as_drawn_whenever_the_page_freezes(page):
+    for seed in range(8):
+        rng = random.Random(seed)
+        line, frozen_at = wandering_line(rng), 5 * seed
+        pointer = {"pointerType": ["mouse", "pen"][seed % 2]}
+        page.open_empty_pattern()
+        for i, point in enumerate(line):
+            if i == frozen_at:
+                page.freeze()
+            # The last place is only told when the pen lifts.
+            kind = "mousePressed" if i == 0 else "mouseMoved" if i < 39 else "mouseReleased"
+            page.mouse(kind, point, wait=i == 39, **pointer)
+            time.sleep(0.004)
+        [saved] = page.saved_lines()
+        check_follows(saved, line, 2)
+
+
+def the_eraser_takes_what_it_went_over_while_the_page_froze(page):
+    page.open_empty_pattern()
+    for dot in [(500, 200), (500, 450)]:
+        page.stroke([dot], 0)
+    page.click("Erase")
+    page.freeze()
+    page.stroke([(300, 450), (300, 200), (700, 200), (700, 450)], 0.02)
+    assert page.saved_lines() == [[(500, 450)]], "it took a short cut"
+
+
+CHECKS = [
+    an_o_just_after_another_stroke_is_round,
+    any_line_is_saved_as_drawn_whenever_the_page_freezes,
+    the_eraser_takes_what_it_went_over_while_the_page_froze,
+]
 
 
 def main():
