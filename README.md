@@ -6,11 +6,11 @@ It's written in Stet, whose pages are experimental. It has only been tried in Ch
 
     stet run      # serves it at http://127.0.0.1:8080, and needs Node 22.15 or later
     stet prove
-    stet test     # most of the page's tests need Chromium, and --scripts adds the forced faults
+    stet test     # most page tests need Chromium. --scripts adds forced faults, and a busy page in Python
 
 ## Using it
 
-- **Write** on the wall with a mouse, a pen or a finger, or type some words, or add a picture. Hold Shift to go straight from where the pen is. **Move** drags, resizes, recolors and gives a shape [its own tube](#a-tube-of-its-own), and **Erase** rubs out strokes. A pen or a mouse takes over from a touch, so you can rest your hand first.
+- **Write** on the wall with a mouse, a pen or a finger, or type some words, or add a picture. Hold Shift to go straight from where the pen is. **Move** drags, resizes, recolors and gives a shape [its own tube](#a-tube-of-its-own), and **Erase** rubs out strokes. A pen or a mouse takes over from a touch, so you can rest your hand first. A busy wall may lag behind your hand, but your line and the eraser still go everywhere that the browser says the pen went. A browser may keep some of that from a page that's served over plain http, except from your own machine.
 - **Night** shows the sign lit, and **Daylight** shows the glasswork. In either, **Walk past** lets you see behind it. **Pattern** is the bender's drawing, with your pen's line over the glass. A number that would cover another steps aside, with a line to its end. Numbers lie over the glass, so on a crowded sign, show a tube by itself to follow it. In every view, the nearer glass is drawn on top.
 - Choose the **glass** and the **longest tube**, and the list below the wall gives each tube's length. A tube's number shows it by itself, and the eraser then leaves the hidden strokes alone, even an exact copy of one that it takes.
 - **Clear the wall** and the **Examples** replace the sign. The last sign of your own that was replaced is kept, even after a reload, and **Bring back my sign** restores its drawing, in the glass and limit that are chosen now. Only one is kept. An empty wall or an unchanged example isn't your own, and never displaces it. Bringing a sign back keeps the one that it replaces by the same rule, and so does undoing or redoing any of these steps. Erasing or deleting is only an edit, and keeps nothing.
@@ -57,6 +57,7 @@ These are only tested.
 - The nearer of two strokes is drawn on top, and posts reach their glass. The pattern's distances agree with the glass, and cover no number and no other distance.
 - The arcs are traced and drawn where they should be. Tests measure the traced glass against the rules again, up to a full wall.
 - The pattern and its download cut off no glass and no number, and are at real size.
+- **Your pen's line is saved as you drew it, however busy the page is.** Lines that are drawn on the built page while it's frozen are saved within 2 mm. As always, moves of under 6 mm are taken for a tremor, and a sharp corner loses up to 10 mm on each side.
 - The last sign of your own that was replaced can always be brought back. Runs of edits, Undo, Redo and reloads are compared with a model.
 - The flat sign's links are short. A search orders all of a color's unmarked strokes, or a marked shape's, and then each tube's by themselves. It's never worse than the order that it starts from, and on six strokes it nearly always finds the best order, but it may miss that.
 - A marked shape that fits comes out as one tube, and is routed as it would be alone. Marking leaves the pen's lines and colors alone, and a mark outlasts edits and saving.
@@ -137,6 +138,7 @@ No real stroke is known to cause either of these. So they're only tested by test
 | rules/ | From strokes to tubes. Start at sign.stet. apart.stet clears clashes and covers, and clash.stet and cover.stet find them |
 | drawing/ | What the person has drawn, the alphabet and the pictures |
 | scene/ | The three views, in SVG |
+| stage.stet, moves.stet | The wall, and where the pointer goes on it |
 | studio.stet, hand.stet, viewing.stet | The saved sign and the kept one, the gesture in hand, and the choice of view |
 | The rest | The controls, and the figures that they show |
 

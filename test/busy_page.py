@@ -28,7 +28,7 @@ class Page:
         self.process = subprocess.Popen(
             ["sh", "-c", 'exec "$@" 3<&0 4>&1 </dev/null >/dev/null 2>&1', "sh", chromium,
              "--headless", "--no-sandbox", "--remote-debugging-pipe", "--window-size=1400,1000",
-             f"--user-data-dir={profile}"],
+             "--hide-scrollbars", f"--user-data-dir={profile}"],
             stdin=subprocess.PIPE, stdout=subprocess.PIPE, bufsize=0)
         target = self.call("Target.createTarget", url="about:blank")["targetId"]
         self.session = self.call("Target.attachToTarget", targetId=target, flatten=True)["sessionId"]

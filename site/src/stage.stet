@@ -4,6 +4,7 @@ import vectors { vec2 }
 import ./drawing/drawing { reach }
 import ./drawing/shape { Shape }
 import ./hand
+import ./moves { merged_moves }
 import ./rules/color { Color }
 import ./rules/pose { Point }
 import ./scene/glasswork { path_along }
@@ -35,13 +36,26 @@ view Sheet() {
     hand.press(point_of(event))
   }
 
+  fn follow(event: PointerEvent) {
+    if event.id != @pointer or hand.gesture is :idle { return }
+    last = vec2(event.client_x, event.client_y)
+    for place in merged_moves(event.handle) else [last] {
+      hand.drag(point_of(event, place - last), event.shift)
+    }
+  }
+
+  fn lift(event: PointerEvent) {
+    follow(event)
+    if event.id == @pointer { hand.release() }
+  }
+
   <svg
     class="sheet with-{hand.tool.name}"
     viewBox={viewing.picture.view_box()}
     aria-hidden="true"
     on.pointerdown={press(event)}
-    on.pointermove={if event.id == @pointer { hand.drag(point_of(event), event.shift) }}
-    on.pointerup={if event.id == @pointer { hand.release() }}
+    on.pointermove={follow(event)}
+    on.pointerup={lift(event)}
     on.pointercancel={if event.id == @pointer { hand.cancel() }}
   >
     <Preview/>
@@ -82,6 +96,8 @@ view Frame(shape: Shape) {
   />
 }
 
-fn point_of(event: PointerEvent) -> Point {
-  viewing.picture.low + vec2(event.x, event.y) * (viewing.picture.extent().x / event.width)
+// The place on the wall that's this many pixels from the event's.
+fn point_of(event: PointerEvent, offset: Point = vec2(0.0, 0.0)) -> Point {
+  viewing.picture.low
+    + (vec2(event.x, event.y) + offset) * (viewing.picture.extent().x / event.width)
 }
