@@ -1,11 +1,17 @@
+import random
 import test_tabs { BrowserTab, css }
 import ../drawing/drawing { Drawing }
+import ../drawing/lettering { write }
+import ../drawing/placing as rooms { find_room }
 import ../drawing/helpers as writing { all_eased, drawn }
 import ../helpers { attribute, download, numbers, open_saved }
 import ../rules/color { Color }
+import ../rules/glass { Glass }
+import ../rules/helpers as rules { samples_of }
 import ../rules/limits { Limits }
 import ../rules/line { distance_to }
-import ../rules/pose { Point }
+import ../rules/pose { Point, Spot }
+import ../rules/sign { make_tubes }
 
 with test_tabs
 
@@ -19,7 +25,7 @@ fn drawn_in_pattern(tab: BrowserTab) -> List<Drawn> {
   expect tags.size == tab.count(css("#scene path"))
   tags
     .filter(
-      tag => is_dashed(tag) or Color.all.any(color => attribute(tag, "stroke") == color.unlit)
+      tag => is_dashed(tag) or Color.all.any(color => tag.contains(" stroke=\"{color.unlit}\""))
     )
     .flat_map(tag => attribute(tag, "d").split('M').list()[1..].map(part => Drawn {
       is_dashed: is_dashed(tag),
@@ -46,4 +52,56 @@ test "a stroke hides the dashes of a link that runs behind it, whatever their co
 
   lines = drawn_in_pattern(open_saved(Drawing { shapes }))
   expect layers_at(lines, vec2(500.0, 450.0), 12.0) == [true, false]
+}
+
+// Looks wherever painted glass crosses lit glass that it's clear of. Returns whether the dashes
+// were the nearer, at each such point.
+fn check_crossings(drawing: Drawing, glass: Glass) -> List<Bool> {
+  (limits, width) = (Limits { glass }, F64(glass.diameter))
+  samples = samples_of(make_tubes(all_eased(drawing, glass), limits))
+  lit = samples.filter(it => it.finish is :lit).map(it => it.at)
+  painted = samples.filter(it => it.finish is :painted).map(it => it.at)
+  tab = open_saved(drawing, limits)
+  lines = drawn_in_pattern(tab)
+  tab.close()
+
+  var found = List<Bool>()
+  for i in 0..painted.size by 6 {
+    point = painted[i].xy()
+    middle = foremost(lit, point, width / 2.0 - 1.0) else continue
+    edge = foremost(lit, point, width / 2.0 + 1.0) else middle
+    dashes = foremost(painted, point, 1.5) else painted[i].z
+    is_nearer = painted[i].z < edge - 0.7 * width
+    if is_nearer or middle < dashes - 0.7 * width {
+      expect (point, layers_at(lines, point, width).last()) == (point, some(is_nearer))
+      found.push(is_nearer)
+    }
+  }
+
+  found
+}
+
+// The depth of the foremost spot that seems to be within reach of the point.
+fn foremost(spots: [Spot], point: Point, reach: F64) -> F64? {
+  spots.filter(it => (it.x - point.x).hypot(it.y - point.y) <= reach).map(it => it.z).min()
+}
+
+test "wherever dashes cross lit glass, the nearer is on top" {
+  set_time_limit(120s)
+  word = Drawing { shapes: [find_room(Drawing {}, write("Jalapeño"), :pink)] }
+  var found = check_crossings(word, :standard)
+  for seed, glass in Glass.all {
+    var rng = random.new(seed)
+    shapes = List.filled_by(
+      9,
+      _ => drawn(
+        Color.all[rng.below(3)],
+        List.filled_by(2, _ => (200 + rng.below(250), 200 + rng.below(250))),
+      ),
+    )
+
+    found.append(check_crossings(Drawing { shapes }, glass))
+  }
+
+  expect found.has(true) and found.has(false)
 }
