@@ -11,7 +11,7 @@ It's written in Stet, whose pages are experimental. It has only been tried in Ch
 ## Using it
 
 - **Write** on the wall with a mouse, a pen or a finger, or type some words, or add a picture. Hold Shift to go straight from where the pen is. **Move** drags, resizes, recolors and gives a shape [its own tube](#a-tube-of-its-own), and **Erase** rubs out strokes. A pen or a mouse takes over from a touch, so you can rest your hand first. A busy wall may lag behind your hand, but your line and the eraser still go everywhere that the browser says the pen went. A browser may keep some of that from a page that's served over plain http, except from your own machine.
-- **Night** shows the sign lit, and **Daylight** shows the glasswork. In either, **Walk past** lets you see behind it. **Pattern** is the bender's drawing, with your pen's line over the glass. A number that would cover another steps aside, with a line to its end. Numbers lie over the glass, so on a crowded sign, show a tube by itself to follow it. In every view, the nearer glass is drawn on top.
+- **Night** shows the sign lit, and **Daylight** shows the glasswork. In either, **Walk past** lets you see behind it. **Pattern** is the bender's drawing, with your pen's line over the glass. A number that would cover another steps aside, with a line to its end. Numbers lie over the glass, so on a crowded sign, show a tube by itself to follow it. In every view, the nearer glass is drawn on top, unless the two clash. In Pattern that goes for dashes too.
 - Choose the **glass** and the **longest tube**, and the list below the wall gives each tube's length. A tube's number shows it by itself, and the eraser then leaves the hidden strokes alone, even an exact copy of one that it takes.
 - **Clear the wall** and the **Examples** replace the sign. The last sign of your own that was replaced is kept, even after a reload, and **Bring back my sign** restores its drawing, in the glass and limit that are chosen now. Only one is kept. An empty wall or an unchanged example isn't your own, and never displaces it. Bringing a sign back keeps the one that it replaces by the same rule, and so does undoing or redoing any of these steps. Erasing or deleting is only an edit, and keeps nothing.
 - **Download** saves the view as an SVG at its real size. Night and Daylight are the wall, which is 1.6 by 0.9 m. Pattern is 2 by 1.125 m for every sign, since glass and numbers can go past the wall's edge. Its grid covers just the wall. The sign is kept in your browser, and its tabs share it. A change to the drawing in one tab empties the others' Undo.
@@ -54,7 +54,7 @@ These are only tested.
 - The examples, the pictures and short typed words come out clear in 12 mm glass, with a limit of 2.4 m. The examples and the words that were tried have no covered glass either.
 - No glass is more than eight bend radii from the wall. Strokes that lie on each other and can't be cleared don't stop short.
 - Each link lands on the next stroke, and each electrode on the wall.
-- The nearer of two strokes is drawn on top, and posts reach their glass. The pattern's distances agree with the glass, and cover no number and no other distance.
+- The nearer of two strokes is drawn on top, and so is the nearer of Pattern's dashes and the lit glass that they cross. Posts reach their glass. The pattern's distances agree with the glass, and cover no number and no other distance.
 - The arcs are traced and drawn where they should be. Tests measure the traced glass against the rules again, up to a full wall.
 - The pattern and its download cut off no glass and no number, and are at real size.
 - **Your pen's line is saved as you drew it, however busy the page is.** Lines that are drawn on the built page while it's frozen are saved within 2 mm. As always, moves of under 6 mm are taken for a tremor, and a sharp corner loses up to 10 mm on each side.

@@ -9,7 +9,9 @@ const spots_per_post = 70
 // A stretch with fewer spots than this is too short to need a post or an arrow.
 const least_marked = 16
 
-pub data Stretch { finish: Finish, spots: List<Spot> }
+// If it's a part of a longer stretch, `passed` is how long what comes before it seems from the
+// front.
+pub data Stretch { finish: Finish, spots: List<Spot>, passed: F64 = 0.0 }
 
 // The id stays the same while other colors change, so that only new glass flickers on. `strokes`
 // has the glass of each of its pieces, without the elbows that are lit at a cut.

@@ -23,15 +23,9 @@ pub view Pattern(
   live labels = labels_of(tubes)
 
   <Paper/>
+  for tube in tubes { <Dashes class="painted" d={tube.path(:painted, head_on)}/> }
   for tube in tubes {
     <g>
-      <path
-        class="painted"
-        d={tube.path(:painted, head_on)}
-        stroke="#2b2a33"
-        stroke-width="3"
-        stroke-dasharray="7 8"
-      />
       <path d={tube.path(:lit, head_on)} stroke="#2b2a33" stroke-width={width + 3.0}/>
       <path
         class="glass"
@@ -57,8 +51,14 @@ pub view Pattern(
   <Numbers labels={@labels}/>
 }
 
+view Dashes(...path) {<path stroke="#2b2a33" stroke-width="3" stroke-dasharray="7 8" .../>}
+
 view Nearer(slice: Slice, width: F64) {
   <g class="nearer">
+    // These have to fall on the dashes below, or they'd fill the gaps.
+    for i, stretch in slice.stretches(:painted) key i {
+      <Dashes d={stretch.path(head_on)} stroke-dashoffset={stretch.passed.to_fixed(1)}/>
+    }
     for part in slice.lit_parts() key part.tube.id {
       (tips, line) = (part.tips_path(head_on), part.tube.path(:lit, head_on))
       <path d={tips} stroke="#2b2a33" stroke-width={width + 3.0}/>

@@ -27,10 +27,14 @@ fn drawn_in_pattern(tab: BrowserTab) -> List<Drawn> {
     .filter(
       tag => is_dashed(tag) or Color.all.any(color => tag.contains(" stroke=\"{color.unlit}\""))
     )
-    .flat_map(tag => attribute(tag, "d").split('M').list()[1..].map(part => Drawn {
-      is_dashed: is_dashed(tag),
-      line: numbers(part).chunks(2).map(pair => vec2(pair[0], pair[1])),
-    }))
+    .flat_map(tag => lines_in(tag).map(line => Drawn { is_dashed: is_dashed(tag), line }))
+}
+
+fn lines_in(tag: Str) -> List<List<Point>> {
+  attribute(tag, "d")
+    .split('M')
+    .list()[1..]
+    .map(part => numbers(part).chunks(2).map(pair => vec2(pair[0], pair[1])))
 }
 
 fn is_dashed(tag: Str) -> Bool { tag.contains("stroke-dasharray") }
@@ -104,4 +108,28 @@ test "wherever dashes cross lit glass, the nearer is on top" {
   }
 
   expect found.has(true) and found.has(false)
+}
+
+test "dashes that are drawn again fall on those below them" {
+  tab = open_saved(Drawing { shapes: [find_room(Drawing {}, write("Jalapeño"), :pink)] })
+  tab.click("Pattern")
+  tags = download(tab)
+  below = tags.filter(tag => tag.contains(`class="painted"`)).flat_map(tag => lines_in(tag))
+  again = tags.filter(tag => tag.contains("stroke-dashoffset"))
+  expect again.any(tag => attribute(tag, "stroke-dashoffset") != "0.0")
+  for tag in again {
+    (start, offset) = (lines_in(tag)[0][0], numbers(attribute(tag, "stroke-dashoffset"))[0])
+    expect below.any(line => (point_along(line, offset) - start).length() < 0.5)
+  }
+}
+
+fn point_along(line: [Point], distance: F64) -> Point {
+  var left = distance
+  for i in 1..line.size {
+    edge = (line[i] - line[i - 1]).length()
+    if left < edge { return line[i - 1].mix(line[i], left / edge) }
+    left -= edge
+  }
+
+  line[line.size - 1]
 }

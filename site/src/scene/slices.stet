@@ -2,6 +2,7 @@
 // from back to front, so that the nearer glass is on top wherever two cross.
 import ../rules/backwork { layer_depth }
 import ../rules/glass { Glass }
+import ../rules/line { length_of }
 import ../rules/pose { Point, Spot }
 import ../rules/tube { Finish }
 import ./glasswork { Stretch, TracedTube, flatten, path_through }
@@ -20,6 +21,7 @@ pub fn slices_of(tubes: [TracedTube], glass: Glass) -> List<Slice> {
   for tube in tubes {
     for stretch in tube.stretches {
       cuts = cut_up(stretch.spots, thickness)
+      var passed = 0.0
       for i, (index, spots) in cuts {
         edit parts = found.get_or_insert(index, [])
         if parts.last()?.tube.number != tube.number {
@@ -29,7 +31,8 @@ pub fn slices_of(tubes: [TracedTube], glass: Glass) -> List<Slice> {
         }
 
         edit part = parts[parts.size - 1]
-        part.tube.stretches.push(Stretch { finish: stretch.finish, spots })
+        part.tube.stretches.push(Stretch { finish: stretch.finish, spots, passed })
+        passed += length_of(spots.map(spot => spot.xy()))
         if stretch.finish is not :lit { continue }
         last_lit = max(last_lit, index)
         if i == 0 { part.tips.push(spots[0]) }
@@ -80,3 +83,7 @@ pub fn Slice.lines(self, finish: Finish, slant: Point) -> List<List<Point>> {
 }
 
 pub fn Slice.lit_parts(self) -> List<Part> { @parts.filter(part => part.has(:lit)) }
+
+pub fn Slice.stretches(self, finish: Finish) -> List<Stretch> {
+  @parts.flat_map(part => part.tube.stretches).filter(stretch => stretch.finish == finish)
+}

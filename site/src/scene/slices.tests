@@ -70,11 +70,11 @@ test "the slices go from back to front, and hold all of the glass" (seed: u32, g
 
   sliced = slices.flat_map(slice => slice.parts.map(part => part.tube))
   for finish in Finish.all {
-    expect length_of(sliced, finish).is_near(length_of(tubes, finish), 0.01)
+    expect length_with(sliced, finish).is_near(length_with(tubes, finish), 0.01)
   }
 }
 
-fn length_of(tubes: [TracedTube], finish: Finish) -> F64 {
+fn length_with(tubes: [TracedTube], finish: Finish) -> F64 {
   tubes.flat_map(tube => tube.stretches).filter(it => it.finish == finish).sum(it => {
     List.filled_by(it.spots.size - 1, i => (it.spots[i + 1] - it.spots[i]).length()).sum()
   })
