@@ -1,5 +1,13 @@
-import test_tabs { BrowserTab }
-import ./helpers { drag, open_empty_wall, rows }
+import random
+import test_tabs { BrowserTab, css }
+import vectors { vec2 }
+import ./drawing/drawing { Drawing }
+import ./drawing/shape { Line, Shape }
+import ./helpers { begin_drag, drag, open_empty_wall, open_saved, parts_of, rows }
+import ./rules/color { Color }
+import ./rules/helpers as rules { points }
+import ./rules/limits { Limits }
+import ./rules/line { distance_to }
 
 with test_tabs
 
@@ -41,4 +49,48 @@ test "a hidden piece of a cut stroke is bare wall, and the piece that's shown ho
 
   drag(tab, [(400, 100)])
   expect tab.is_visible("Write your name here")
+}
+
+// The ends of the lines that a press would take with this tool.
+fn held_at(tab: BrowserTab, tool: Str, place: (Int, Int)) -> List<List<(F64, F64)>> {
+  tab.click(tool)
+  begin_drag(tab, [place])
+  path = if tool == "Move" { ".sheet .pen" } else { ".sheet .erased" }
+  held = if tab.count(css(path)) == 0 { [] } else { parts_of(tab, path) }
+  tab.press("escape")
+  tab.pointer_up()
+  held
+}
+
+// Each shape has a color of its own, and two lines that may be cut or in different tubes. Glass is
+// out of reach at 24 mm, and may stop 27 short of its line.
+test "whichever tube is shown, a press holds just what's seen there" {
+  set_time_limit(120s)
+  var rng = random.new(each(0..2))
+  shapes = List.filled_by(2, i => Shape {
+    color: Color.all[i],
+    lines: List.filled_by(2, _ => Line(points([
+      (100 + rng.below(400), 100 + rng.below(700)),
+      (700 + rng.below(800), 100 + rng.below(700)),
+    ]))),
+  })
+
+  tab = open_saved(Drawing { shapes }, Limits { length: 1000 })
+  tab.click("Pattern")
+  for number in 1..=rows(tab).size {
+    tab.click("Show only tube {number}")
+    shown = parts_of(tab, ".glass").map(part => part.map(((x, y)) => vec2(x, y)))
+    shape = shapes.first_where(it => tab.attribute(css(".glass"), "stroke") == it.color.unlit)
+      else panic("a tube has a shape's color")
+    own = shape.lines.map(line => line.map(point => (point.x, point.y)))
+    lines = Drawing { shapes }.lines()
+    places = [shown[0][shown[0].size / 2], lines[rng.below(4)][0], shape.lines[rng.below(2)][1]]
+    for at in places {
+      distance = shown.map(line => distance_to(line, at)).min() else panic("a tube has glass")
+      place = (at.x.round().to_int_clamped(), at.y.round().to_int_clamped())
+      (moved, erased) = (held_at(tab, "Move", place), held_at(tab, "Erase", place))
+      expect (moved == [] and erased == [] and distance > 12.0)
+        or (moved == own and erased != [] and erased.all(line => own.has(line)) and distance < 52.0)
+    }
+  }
 }
