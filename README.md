@@ -12,7 +12,7 @@ It's written in Stet, whose pages are experimental. It has only been tried in Ch
 
 - **Write** on the wall with a mouse, a pen or a finger, or type some words, or add a picture. Hold Shift to go straight from where the pen is. **Move** drags, resizes, recolors and gives a shape [its own tube](#a-tube-of-its-own), and **Erase** rubs out strokes. A pen or a mouse takes over from a touch, so you can rest your hand first. A busy wall may lag behind your hand, but your line and the eraser still go everywhere that the browser says the pen went. A browser may keep some of that from a page that's served over plain http, except from your own machine.
 - **Night** shows the sign lit, and **Daylight** shows the glasswork. In either, **Walk past** lets you see behind it. **Pattern** is the bender's drawing, with your pen's line over the glass. A number that would cover another steps aside, with a line to its end. Numbers lie over the glass, so on a crowded sign, show a tube by itself to follow it. In every view, the nearer glass is drawn on top, unless the two clash. In Pattern that goes for dashes too.
-- Choose the **glass** and the **longest tube**, and the list below the wall gives each tube's length. A tube's number shows it by itself, and the eraser then leaves the hidden strokes alone, even an exact copy of one that it takes.
+- Choose the **glass** and the **longest tube**, and the list below the wall gives each tube's length. A tube's number shows it by itself. Move and Erase then take hold only where its strokes are, and anywhere else is bare wall, even a hidden piece of a cut stroke. Once it has hold, Move takes the whole shape and Erase the whole stroke, but not a hidden copy. A shape that was already picked stays picked, until you press on something else or on bare wall.
 - **Clear the wall** and the **Examples** replace the sign. The last sign of your own that was replaced is kept, even after a reload, and **Bring back my sign** restores its drawing, in the glass and limit that are chosen now. Only one is kept. An empty wall or an unchanged example isn't your own, and never displaces it. Bringing a sign back keeps the one that it replaces by the same rule, and so does undoing or redoing any of these steps. Erasing or deleting is only an edit, and keeps nothing.
 - **Download** saves the view as an SVG at its real size. Night and Daylight are the wall, which is 1.6 by 0.9 m. Pattern is 2 by 1.125 m for every sign, since glass and numbers can go past the wall's edge. Its grid covers just the wall. The sign is kept in your browser, and its tabs share it. A change to the drawing in one tab empties the others' Undo.
 
@@ -58,6 +58,7 @@ These are only tested.
 - The arcs are traced and drawn where they should be. Tests measure the traced glass against the rules again, up to a full wall.
 - The pattern and its download cut off no glass and no number, and are at real size.
 - **Your pen's line is saved as you drew it, however busy the page is.** Lines that are drawn on the built page while it's frozen are saved within 2 mm. As always, moves of under 6 mm are taken for a tremor, and a sharp corner loses up to 10 mm on each side.
+- **A press never takes hold of something that's hidden.** What Move and Erase hold is compared with the glass on the screen.
 - The last sign of your own that was replaced can always be brought back. Runs of edits, Undo, Redo and reloads are compared with a model.
 - The flat sign's links are short. A search orders all of a color's unmarked strokes, or a marked shape's, and then each tube's by themselves. It's never worse than the order that it starts from, and on six strokes it nearly always finds the best order, but it may miss that.
 - A marked shape that fits comes out as one tube, and is routed as it would be alone. Marking leaves the pen's lines and colors alone, and a mark outlasts edits and saving.
@@ -123,12 +124,12 @@ No real stroke is known to cause either of these. So they're only tested by test
 
 ## What the brief left open
 
-- Move and Erase go by the pen's line. From far to one side, glass that's two or more layers forward can seem to be out of their reach.
+- Move and Erase go by the pen's line, except that a piece of a cut stroke that's shown by itself is held by its glass. From far to one side, glass that's two or more layers forward can seem to be out of their reach.
 - "Exactly one tube" and the length limit can't both hold for a stroke that's longer than the limit. The limit wins, as the owner has agreed. The stroke is cut into even pieces, and the page says so.
 - Glass of 8, 10, 12 and 15 mm bends to a radius of 12, 15, 18 and 25 mm. The limit goes from 0.6 to 4 m. These are plausible figures, and not a glassmaker's. The owner has accepted the radii.
 - A link bends back toward the wall, runs across and comes forward again. So from straight ahead, as in the pattern, it can seem to have corners.
 - The wall takes up to 150 strokes and 50 m of line. A stroke that overfills it is dropped whole, with a notice, when the pen lifts.
-- The keyboard doesn't draw, or erase one stroke of a word. It can type, add pictures, and move, resize, recolor, mark or delete a whole shape.
+- The keyboard doesn't draw, or erase one stroke of a word. It can type, add pictures, and move, resize, recolor, mark or delete a whole shape. Its N picks each shape in turn, even one that's hidden.
 - Fewer tubes beat shorter links, so a link may cross the whole wall to save one. "Fewest" is for the order that was chosen, and another order might need fewer.
 
 ## The code

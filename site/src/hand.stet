@@ -1,6 +1,7 @@
 // What the person is doing to the drawing. A gesture changes nothing until it's finished, so one
 // that's interrupted can just be forgotten.
 import ./drawing/drawing { Drawing, Mark, Pick }
+import ./drawing/grip { marks_between, shape_at }
 import ./drawing/pen { extend_stroke, finish_stroke }
 import ./drawing/placing { find_room }
 import ./drawing/shape { Shape }
@@ -49,9 +50,9 @@ pub fn choose_color(chosen: Color) {
 pub fn press(point: Point) {
   match @tool {
     :pen => @gesture = :writing([on_wall(point)], 1)
-    :eraser => @gesture = :erasing(point, rubbed(point, point))
+    :eraser => @gesture = :erasing(point, marks_between(viewing.grips, point, point))
     :mover => {
-      select(studio.drawing.shape_at(point))
+      select(shape_at(viewing.grips, point))
       @gesture = :moving(point, point)
     }
   }
@@ -67,15 +68,11 @@ pub fn drag(point: Point, is_straight: Bool) {
     }
     :moving(_, to) => to = point
     :erasing(last, marks) => {
-      touched = rubbed(last, point).filter(mark => not marks.has(mark))
+      touched = marks_between(viewing.grips, last, point).filter(mark => not marks.has(mark))
       marks.append(touched)
       last = point
     }
   }
-}
-
-fn rubbed(from: Point, to: Point) -> List<Mark> {
-  studio.drawing.marks_between(from, to).filter(mark => viewing.is_in_sight(mark.index))
 }
 
 pub fn release() {

@@ -34,7 +34,7 @@ pub fn parts_list(tubes: [Tube]) -> List<Part> {
 
   List.filled_by(tubes.size, index => {
     tube = tubes[index]
-    cut_strokes = tube.pieces().count(piece => piece.start.is_cut or piece.end.is_cut)
+    cut_strokes = tube.pieces().count(piece => piece.is_cut())
     (lit, length) = (centimeters(tube.lit_length()), centimeters(tube.length()))
     Part {
       number: index + 1,
@@ -68,7 +68,7 @@ pub fn Part.contents(self) -> Text {
 pub fn count_cut_strokes(tubes: [Tube]) -> Int {
   tubes.sum(
     tube => tube.pieces()
-      .count(piece => piece.span.from == 0 and (piece.start.is_cut or piece.end.is_cut))
+      .count(piece => piece.span.from == 0 and piece.is_cut())
   )
 }
 

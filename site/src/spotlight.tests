@@ -51,6 +51,22 @@ test "a hidden piece of a cut stroke is bare wall, and the piece that's shown ho
   expect tab.is_visible("Write your name here")
 }
 
+test "a hidden shape that was already picked stays picked, until bare wall is pressed" {
+  tab = open_empty_wall()
+  for (color, y) in [("Red", 300), ("Blue", 600)] {
+    tab.click(color)
+    drag(tab, [(300, y), (900, y)])
+  }
+
+  before = saved(tab)
+  tab.click("Move")
+  drag(tab, [(600, 600)])
+  tab.click("Show only tube 1")
+  expect tab.is_visible("Delete")
+  drag(tab, [(600, 600), (700, 700)])
+  expect saved(tab) == before and not tab.is_visible("Delete")
+}
+
 // The ends of the lines that a press would take with this tool.
 fn held_at(tab: BrowserTab, tool: Str, place: (Int, Int)) -> List<List<(F64, F64)>> {
   tab.click(tool)

@@ -1,7 +1,7 @@
 // The wall, and the clear sheet over it that follows the pointer. They're separate pictures, so
 // that the browser needn't blur all the light again each time the pen moves.
 import vectors { vec2 }
-import ./drawing/drawing { reach }
+import ./drawing/grip { reach }
 import ./drawing/shape { Shape }
 import ./hand
 import ./moves { merged_moves }

@@ -11,6 +11,7 @@ import ./rules/clash { clashes_in }
 import ./rules/cover { count_covers }
 import ./rules/glass { Glass }
 import ./rules/limits { LengthLimit, Limits }
+import ./rules/mount { Mount }
 import ./rules/piece { Stroke }
 import ./rules/rings { rings_around }
 import ./rules/sign { make_tubes }
@@ -60,11 +61,11 @@ fn link_up(strokes: [Stroke], chosen: Limits) -> List<Tube>? {
   make_tubes(strokes, chosen) catch LostLink(_) { return none }
 }
 
-// Whether the tube has any of the glass of the line that has this index. Its pieces count only the
-// lines that were bent.
-pub fn carries(tube: Tube, index: Size) -> Bool {
+// What the tube has of the line that has this index. Its pieces count only the lines that were bent.
+pub fn mounts_of(tube: Tube, index: Size) -> List<Mount> {
+  if @eased[index] is none { return [] }
   stroke = @eased[..index].count(earlier => earlier is not none)
-  @eased[index] is not none and tube.pieces().any(piece => piece.span.stroke == stroke)
+  tube.mounts.filter(mount => mount.face.piece.span.stroke == stroke)
 }
 
 // Changes the drawing, as one step to undo. Returns false if that's too much for the wall. It

@@ -1,5 +1,6 @@
 // How the sign is being looked at. None of it is saved.
 import vectors { vec2 }
+import ./drawing/grip { Grip, grips_of }
 import ./drawing/wall { paper, whole_wall }
 import ./studio
 
@@ -35,10 +36,17 @@ pub fn toggle_spotlight(number: Int) {
   @spotlight = if @spotlight == number { none } else { number }
 }
 
-// Whether the line that has this index has any glass in a tube that's shown.
-pub fn is_in_sight(index: Size) -> Bool {
-  number = @spotlight else return true
-  studio.carries(studio.tubes[number - 1], index)
+// Whatever is in sight, which is all that a press may take hold of.
+pub live grips = grips_of(studio.drawing).flat_map(grip => in_sight(grip))
+
+// A stroke that's cut may have hidden pieces, so it's held by the glass that's shown.
+fn in_sight(grip: Grip) -> List<Grip> {
+  number = @spotlight else return [grip]
+  tube = studio.tubes.get(number - 1) else return []
+  studio.mounts_of(tube, grip.mark.index).map(mount => {
+    if not mount.face.piece.is_cut() { return grip }
+    Grip { ..grip, along: mount.glowing_spots().map(spot => spot.xy()) }
+  })
 }
 
 pub fn show(chosen: View) { @shown = chosen }

@@ -4,18 +4,13 @@ import ../rules/color { Color }
 import ../rules/ease { Astray, ease }
 import ../rules/glass { Glass }
 import ../rules/group { Group }
-import ../rules/line { distance_to, respaced }
 import ../rules/piece { Stroke }
-import ../rules/pose { Point }
 import ../rules/run { too_much_glass }
 import ./shape { Line, Shape }
 
 // These keep the page quick. The ink is in millimeters.
 pub const most_strokes = 150
 pub const most_ink = 50_000.0
-
-// How near the pointer has to come to a stroke to pick or erase it, in millimeters.
-pub const reach = 24.0
 
 pub data Drawing { shapes: List<Shape> = [] }
 pub Drawing is Json
@@ -82,17 +77,6 @@ fn stroke_of(line: Line, group: Group, glass: Glass) -> Stroke? {
   Stroke { color: group.color, owner: group.owner, curve }
 }
 
-// The index of the nearest shape that's within reach. A later one wins a tie, as it's on top.
-pub fn Drawing.shape_at(self, point: Point) -> Size? {
-  var found: Size? = none, nearest = reach
-  for index, shape in @shapes {
-    distance = shape.distance_to(point)
-    if distance <= nearest { (found, nearest) = (index, distance) }
-  }
-
-  found
-}
-
 // A shape, and its index when it was picked. The index tells it from an exact copy, and the shape
 // finds it again if another tab has changed the drawing.
 pub data Pick { index: Size, shape: Shape }
@@ -134,12 +118,6 @@ pub fn Drawing.marks(self) -> List<Mark> {
   }
 
   marks
-}
-
-// The strokes that an eraser would touch on its way between two points.
-pub fn Drawing.marks_between(self, from: Point, to: Point) -> List<Mark> {
-  path = respaced([from, to], reach / 2.0)
-  @marks().filter(mark => path.any(point => distance_to(mark.line, point) <= reach))
 }
 
 // Each mark takes away one line, unless that has already gone.

@@ -2,12 +2,14 @@ import random
 import vectors { vec2 }
 import ../rules/helpers { gap_in_radii, points }
 import ./examples { Example }
+import ./grip { grips_of, marks_between, shape_at }
 import ./helpers as writing { all_eased, joined_up }
 import ./lettering { write }
 import ./pen { extend_stroke, finish_stroke }
 import ./placing { find_room }
 import ./stamps { Stamp }
 import ./wall { Area, on_wall }
+import ../rules/pose { Point }
 
 fn shape(lines: [List<(Int, Int)>]) -> Shape {
   Shape { color: :red, lines: lines.map(line => Line(points(line))) }
@@ -39,9 +41,9 @@ test "the nearest shape within reach is the one that's picked" {
     shapes: [shape([[(100, 100), (300, 100)]]), shape([[(100, 130), (300, 130)]])],
   }
 
-  expect drawing.shape_at(vec2(200.0, 110.0)) == 0
-  expect drawing.shape_at(vec2(200.0, 120.0)) == 1
-  expect drawing.shape_at(vec2(200.0, 160.0)) is none
+  expect shape_at(grips_of(drawing), vec2(200.0, 110.0)) == 0
+  expect shape_at(grips_of(drawing), vec2(200.0, 120.0)) == 1
+  expect shape_at(grips_of(drawing), vec2(200.0, 160.0)) is none
 }
 
 test "a fast eraser takes the strokes that it jumps over, and leaves the rest of their shapes" {
@@ -50,14 +52,15 @@ test "a fast eraser takes the strokes that it jumps over, and leaves the rest of
     shapes: [Shape { color: :red, lines: [crossed, missed] }, shape([[(300, 200)]])],
   }
 
-  erased = drawing.marks_between(vec2(100.0, 200.0), vec2(400.0, 200.0))
+  erased = marks_between(grips_of(drawing), vec2(100.0, 200.0), vec2(400.0, 200.0))
   expect drawing.without(erased).shapes == [Shape { color: :red, lines: [missed] }]
 }
 
 test "an erased stroke is found again after another tab's change, and its copies are left" {
   (dot, other) = (shape([[(300, 200)]]), shape([[(900, 200)]]))
   blue_dot = Shape { ..dot, color: :blue }
-  erased = Drawing { shapes: [dot, dot] }.marks_between(vec2(300.0, 200.0), vec2(300.0, 200.0))
+  erased =
+    marks_between(grips_of(Drawing { shapes: [dot, dot] }), vec2(300.0, 200.0), vec2(300.0, 200.0))
   changed = Drawing { shapes: [other, other, dot, dot, blue_dot] }
   expect changed.without(erased).shapes == [other, other, blue_dot]
   expect changed.without(erased[..1]).shapes == [other, other, dot, blue_dot]
@@ -94,7 +97,7 @@ test "a shape keeps its own tube when it's moved, resized or partly erased" {
   expect own.scaled(0.5) == with_own_tube(colon.scaled(0.5))
 
   (drawing, dot) = (Drawing { shapes: [own, colon] }, shape([[(300, 400)]]))
-  erased = drawing.marks_between(vec2(300.0, 200.0), vec2(300.0, 200.0))
+  erased = marks_between(grips_of(drawing), vec2(300.0, 200.0), vec2(300.0, 200.0))
   expect drawing.without(erased).shapes == [with_own_tube(dot), dot]
 }
 

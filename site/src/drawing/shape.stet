@@ -1,6 +1,6 @@
 import json { Json }
 import ../rules/color { Color }
-import ../rules/line { distance_to, length_of }
+import ../rules/line { length_of }
 import ../rules/pose { Point }
 import ./wall { Area, drawable, on_wall }
 
@@ -55,7 +55,3 @@ fn Shape.placed_again(self, middle: Point, scale: F64) -> Shape {
 }
 
 pub fn Shape.ink(self) -> F64 { @lines.sum(line => length_of(line)) }
-
-pub fn Shape.distance_to(self, point: Point) -> F64 {
-  @lines.map(line => distance_to(line, point)).min() else panic("a shape has a line")
-}

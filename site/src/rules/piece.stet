@@ -51,6 +51,9 @@ pub data Piece {
 
 pub fn Piece.group(self) -> Group { Group { color: @color, owner: @owner } }
 
+// Whether it's less than its whole stroke.
+pub fn Piece.is_cut(self) -> Bool { @start.is_cut or @end.is_cut }
+
 // The elbow at a cut is lit, so it has to keep to the stroke's line.
 pub fn Piece.allows(self, tip: Tip, shape: Elbow) -> Bool {
   if tip.is_cut { shape == Elbow {} } else { shape.setback <= @leeway.setback }

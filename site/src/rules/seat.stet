@@ -48,9 +48,8 @@ pub fn Seat.new(take mount: Mount) -> Seat {
   (face, first, last) = (mount.face, mount.start.shape, mount.end.shape)
   glass = face.run.glass
   lit = Frozen.of(Strand(mount.lit_spots(), glass))
-  is_cut = face.piece.start.is_cut or face.piece.end.is_cut
   Seat {
-    glowing: if is_cut { Frozen.of(Strand(mount.glowing_spots(), glass)) } else { lit },
+    glowing: if face.piece.is_cut() { Frozen.of(Strand(mount.glowing_spots(), glass)) } else { lit },
     lit,
     start: Frozen.of(Strand(leg_spots(face.first_tip(first.setback), first, glass), glass)),
     end: Frozen.of(Strand(leg_spots(face.last_tip(last.setback), last, glass), glass)),
