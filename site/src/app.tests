@@ -1,5 +1,5 @@
 import test_tabs { BrowserTab, css, open_blank_tab, open_tab }
-import ./helpers { begin_drag, drag, lit_tubes, open_empty_wall, parts_of, spans }
+import ./helpers { begin_drag, drag, figure, lit_tubes, open_empty_wall, parts_of, spans }
 
 with test_tabs
 
@@ -52,6 +52,24 @@ test "pressing Shift partway through a stroke keeps what's been drawn" {
   tab.point_at(css(".sheet"), 900.0, 300.0)
   tab.pointer_up()
   expect spans(tab, ".lit path", [200, 300, 900, 700])
+}
+
+test "letting go of Shift at a corner keeps the line so far, and a key that repeats doesn't" {
+  (lets_go, lit) = each((true, "1.09 m"), (false, "0.78 m"))
+  tab = open_empty_wall()
+  tab.key_down("shift")
+  begin_drag(tab, [(200, 200), (800, 200)])
+  if lets_go {
+    tab.key_up("shift")
+    tab.key_down("shift")
+  } else {
+    tab.key_repeat("shift")
+  }
+
+  tab.point_at(css(".sheet"), 800.0, 700.0)
+  expect parts_of(tab, ".pen")[0].has((800.0, 200.0)) == lets_go
+  tab.pointer_up()
+  expect figure(tab, "Lit glass") == lit and parts_of(tab, ".lit path").size == 1
 }
 
 test "whenever Shift is held, a stroke keeps all but the middles of its straight parts" {
