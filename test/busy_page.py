@@ -14,6 +14,8 @@ import tempfile
 import threading
 import time
 
+SHIFT = 8
+
 
 class QuietHandler(http.server.SimpleHTTPRequestHandler):
     def log_message(self, *_):
@@ -91,6 +93,10 @@ class Page:
         (self.call if wait else self.send)(
             "Input.dispatchMouseEvent", type=kind, **self.pixel(point), button="left",
             buttons=0 if kind == "mouseReleased" else 1, clickCount=1, **more)
+
+    def shift(self, is_down):
+        self.send("Input.dispatchKeyEvent", type="rawKeyDown" if is_down else "keyUp", key="Shift",
+                  code="ShiftLeft", modifiers=SHIFT if is_down else 0)
 
     def stroke(self, points, pause, wait=True):
         self.mouse("mousePressed", points[0])
@@ -184,10 +190,33 @@ def the_eraser_takes_what_it_went_over_while_the_page_froze(page):
     assert page.saved_lines() == [[(500, 450)]], "it took a short cut"
 
 
+def shift_keeps_its_corners_whenever_the_page_freezes(page):
+    """Chromium merges moves right past a key, and tells the page of the key afterward."""
+    corners = [(200, 200), (800, 200), (800, 700), (300, 700)]
+    for frozen_at in range(3):
+        page.open_empty_pattern()
+        page.mouse("mousePressed", corners[0], modifiers=SHIFT)
+        for i, corner in enumerate(corners[1:]):
+            if i == frozen_at:
+                page.freeze()
+            page.shift(True)
+            for point in [(1200, 100 + 200 * i), corner]:
+                time.sleep(0.01)
+                page.mouse("mouseMoved", point, modifiers=SHIFT)
+            time.sleep(0.01)
+            page.shift(False)
+        page.mouse("mouseReleased", corners[-1], wait=True)
+        [saved] = page.saved_lines()
+
+        # A corner is cut across, 10 mm from each side.
+        check_follows(saved, corners, 7.5)
+
+
 CHECKS = [
     an_o_just_after_another_stroke_is_round,
     any_line_is_saved_as_drawn_whenever_the_page_freezes,
     the_eraser_takes_what_it_went_over_while_the_page_froze,
+    shift_keeps_its_corners_whenever_the_page_freezes,
 ]
 
 

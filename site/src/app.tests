@@ -93,6 +93,36 @@ test "whenever Shift is held, a stroke keeps all but the middles of its straight
   }
 }
 
+type Between = holds | repeats | presses_again | lets_go | taps_another_key
+
+test "whatever the keys do between two moves, a straight line ends just where Shift is let go" {
+  set_time_limit(120s)
+  tab = open_empty_wall()
+  for first in Between.all {
+    for second in Between.all {
+      var kept: List<(F64, F64)> = [(100.0, 100.0)], is_held = true
+      tab.key_down("shift")
+      begin_drag(tab, [(100, 100)])
+      for (place, step) in [((300.0, 700.0), first), ((500.0, 200.0), second)] {
+        tab.point_at(css(".sheet"), place.0, place.1)
+        is_let_go = step is :presses_again | :lets_go
+        if not is_held or is_let_go { kept.push(place) }
+        if is_held and is_let_go { tab.key_up("shift") }
+        if is_held and step is :repeats { tab.key_repeat("shift") }
+        if step is :presses_again { tab.key_down("shift") }
+        if step is :taps_another_key { tab.press("q") }
+        if is_let_go { is_held = step is :presses_again }
+      }
+
+      tab.point_at(css(".sheet"), 700.0, 600.0)
+      expect parts_of(tab, ".pen") == [kept + [(700.0, 600.0)]]
+      if is_held { tab.key_up("shift") }
+      tab.press("escape")
+      tab.pointer_up()
+    }
+  }
+}
+
 test "Undo and Redo go back and forth, even over clearing the wall" {
   tab = open_tab("/")
   at_first = lit_tubes(tab)
