@@ -10,7 +10,7 @@ It's written in Stet, whose pages are experimental. It has only been tried in Ch
 
 ## Using it
 
-- **Write** on the wall with a mouse, a pen or a finger, or type some words, or add a picture. Hold Shift to go straight from where the pen is. **Move** drags, resizes, recolors and gives a shape [its own tube](#a-tube-of-its-own), and **Erase** rubs out strokes. A pen or a mouse takes over from a touch, so you can rest your hand first. A busy wall may lag behind your hand, but your line and the eraser still go everywhere that the browser says the pen went. A browser may keep some of that from a page that's served over plain http, except from your own machine.
+- **Write** on the wall with a mouse, a pen or a finger, or type some words, or add a picture. Hold Shift to go straight from where the pen is. Letting go of it keeps that line, so you can press it again at a corner. **Move** drags, resizes, recolors and gives a shape [its own tube](#a-tube-of-its-own), and **Erase** rubs out strokes. A pen or a mouse takes over from a touch, so you can rest your hand first. A busy wall may lag behind your hand, but your line and the eraser still go everywhere that the browser says the pen went. A browser may keep some of that from a page that's served over plain http, except from your own machine.
 - **Night** shows the sign lit, and **Daylight** shows the glasswork. In either, **Walk past** lets you see behind it. **Pattern** is the bender's drawing, with your pen's line over the glass. A number that would cover another steps aside, with a line to its end. Numbers lie over the glass, so on a crowded sign, show a tube by itself to follow it. In every view, the nearer glass is drawn on top, unless the two clash. In Pattern that goes for dashes too.
 - Choose the **glass** and the **longest tube**, and the list below the wall gives each tube's length. A tube's number shows it by itself. Move and Erase then take hold only where its strokes are, and anywhere else is bare wall, even a hidden piece of a cut stroke. Once it has hold, Move takes the whole shape and Erase the whole stroke, but not a hidden copy. A shape that was already picked stays picked, until you press on something else or on bare wall.
 - **Clear the wall** and the **Examples** replace the sign. The last sign of your own that was replaced is kept, even after a reload, and **Bring back my sign** restores its drawing, in the glass and limit that are chosen now. Only one is kept. An empty wall or an unchanged example isn't your own, and never displaces it. Bringing a sign back keeps the one that it replaces by the same rule, and so does undoing or redoing any of these steps. Erasing or deleting is only an edit, and keeps nothing.
@@ -57,7 +57,7 @@ These are only tested.
 - The nearer of two strokes is drawn on top, and so is the nearer of Pattern's dashes and the lit glass that they cross. Posts reach their glass. The pattern's distances agree with the glass, and cover no number and no other distance.
 - The arcs are traced and drawn where they should be. Tests measure the traced glass against the rules again, up to a full wall.
 - The pattern and its download cut off no glass and no number, and are at real size.
-- **Your pen's line is saved as you drew it, however busy the page is.** Lines that are drawn on the built page while it's frozen are saved within 2 mm. As always, moves of under 6 mm are taken for a tremor, and a sharp corner loses up to 10 mm on each side.
+- **Your pen's line is saved as you drew it, however busy the page is.** Lines that are drawn on the built page while it's frozen are saved within 2 mm, and keep the corners where Shift was let go. As always, moves of under 6 mm are taken for a tremor, and a sharp corner loses up to 10 mm on each side.
 - **A press never takes hold of something that's hidden.** What Move and Erase hold is compared with the glass on the screen.
 - The last sign of your own that was replaced can always be brought back. Runs of edits, Undo, Redo and reloads are compared with a model.
 - The flat sign's links are short. A search orders all of a color's unmarked strokes, or a marked shape's, and then each tube's by themselves. It's never worse than the order that it starts from, and on six strokes it nearly always finds the best order, but it may miss that.

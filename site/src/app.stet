@@ -21,6 +21,7 @@ view Page() {
     on.keydown={
       if @listener.press(event, commands + other_keys) is some(chosen) { run_command(chosen) }
     }
+    on.keyup={if not event.shift { hand.end_straight(event.time_stamp) }}
   >
     <Header/>
     <main>

@@ -81,9 +81,9 @@ test "whenever Shift is held, a stroke keeps all but the middles of its straight
     var kept: List<(F64, F64)> = [(100.0, 100.0)]
     begin_drag(tab, [(100, 100)])
     for i, (x, y) in places {
-      if is_held[i] { tab.key_down("shift") }
+      if is_held[i] and (i == 0 or not is_held[i - 1]) { tab.key_down("shift") }
       tab.point_at(css(".sheet"), x, y)
-      if is_held[i] { tab.key_up("shift") }
+      if is_held[i] and is_held.get(i + 1) != true { tab.key_up("shift") }
       if not (is_held[i] and is_held.get(i + 1) == true) { kept.push((x, y)) }
     }
 

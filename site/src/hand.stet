@@ -2,7 +2,7 @@
 // that's interrupted can just be forgotten.
 import ./drawing/drawing { Drawing, Mark, Pick }
 import ./drawing/grip { marks_between, shape_at }
-import ./drawing/pen { extend_stroke, finish_stroke }
+import ./drawing/pen { Trail, finish_stroke }
 import ./drawing/placing { find_room }
 import ./drawing/shape { Shape }
 import ./drawing/wall { on_wall }
@@ -17,10 +17,9 @@ pub table Tool | label: Str {
   eraser       | "Erase"
 }
 
-// `kept` counts the points up to the last that was drawn freehand, where a straight line starts.
 pub type Gesture =
   | idle
-  | writing(points: List<Point>, kept: Size)
+  | writing(trail: Trail)
   | moving(from: Point, to: Point)
   | erasing(last: Point, marks: List<Mark>)
 
@@ -49,7 +48,7 @@ pub fn choose_color(chosen: Color) {
 
 pub fn press(point: Point) {
   match @tool {
-    :pen => @gesture = :writing([on_wall(point)], 1)
+    :pen => @gesture = :writing(Trail(on_wall(point)))
     :eraser => @gesture = :erasing(point, marks_between(viewing.grips, point, point))
     :mover => {
       select(shape_at(viewing.grips, point))
@@ -58,13 +57,13 @@ pub fn press(point: Point) {
   }
 }
 
-pub fn drag(point: Point, is_straight: Bool) {
+pub fn drag(point: Point, time: F64, is_straight: Bool) {
   match edit @gesture {
     :idle => {}
-    :writing(points, kept) => {
-      if is_straight { points.truncate(kept) }
-      extend_stroke(edit points, on_wall(point))
-      if not is_straight { kept = points.size }
+    :writing(trail) => if is_straight {
+      trail.go_straight(on_wall(point), time)
+    } else {
+      trail.go_freehand(on_wall(point))
     }
     :moving(_, to) => to = point
     :erasing(last, marks) => {
@@ -75,10 +74,14 @@ pub fn drag(point: Point, is_straight: Bool) {
   }
 }
 
+pub fn end_straight(time: F64) {
+  if edit @gesture is :writing(trail) { trail.end_straight(time) }
+}
+
 pub fn release() {
   match @gesture {
     :idle => {}
-    :writing(points, _) => studio.add(Shape { color: @color, lines: [finish_stroke(points)] })
+    :writing(trail) => studio.add(Shape { color: @color, lines: [finish_stroke(trail.points)] })
     :moving(from, to) => if (to - from).length() >= least_drag { move_selected(to - from) }
     :erasing(_, marks) => studio.change(drawing => drawing.without(marks))
   }

@@ -38,9 +38,8 @@ view Sheet() {
 
   fn follow(event: PointerEvent) {
     if event.id != @pointer or hand.gesture is :idle { return }
-    last = vec2(event.client_x, event.client_y)
-    for place in merged_moves(event.handle) else [last] {
-      hand.drag(point_of(event, place - last), event.shift)
+    for move in merged_moves(event.handle) {
+      hand.drag(point_of(event, move.offset), event.time_stamp + move.delay, event.shift)
     }
   }
 
@@ -65,7 +64,7 @@ view Sheet() {
 view Preview() {
   match hand.gesture {
     :idle => if hand.selected is some(shape) { <Frame shape={shape}/> }
-    :writing(points, _) => <Ink lines={[points]} color={hand.color}/>
+    :writing(trail) => <Ink lines={[trail.points]} color={hand.color}/>
     :moving(from, to) => if hand.selected is some(shape) {
       moved = shape.moved(to - from)
       <Ink lines={moved.lines} color={moved.color}/>

@@ -9,6 +9,37 @@ const least_move = 6.0
 // Smoothing takes at most this many millimeters off a corner, so one that was meant stays sharp.
 const deepest_cut = 10.0
 
+// Where the pointer went, and when, in milliseconds.
+type Move { to: Point, time: F64 }
+
+// The stroke in hand. A straight line starts from the last of its `kept` points, and `straight` has
+// the moves that have been made since. Only the latest of them is among the points.
+pub type Trail { pub readonly points: List<Point>, kept: Size, straight: List<Move> = [] }
+
+pub fn Trail.new(start: Point) -> Trail { Trail { points: [start], kept: 1 } }
+
+pub fn Trail.go_freehand(edit self, to: Point) {
+  extend_stroke(edit @points, to)
+  @kept = @points.size
+  @straight.clear()
+}
+
+pub fn Trail.go_straight(edit self, to: Point, time: F64) {
+  @points.truncate(@kept)
+  extend_stroke(edit @points, to)
+  @straight.push(Move { to, time })
+}
+
+// Keeps the straight line as it was at this time. A busy page can hear of that after later moves,
+// which then start the next line.
+pub fn Trail.end_straight(edit self, time: F64) {
+  corner = @straight.last_where(move => move.time <= time)?.to else return
+  later = @straight.filter(move => move.time > time)
+  @points.truncate(@kept)
+  @go_freehand(corner)
+  for move in later { @go_straight(move.to, move.time) }
+}
+
 pub fn extend_stroke(edit points: List<Point>, point: Point) {
   if points.last() is some(last) and (point - last).length() < least_move { return }
   points.push(point)

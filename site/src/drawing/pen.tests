@@ -1,3 +1,4 @@
+import vectors { vec2 }
 import ../rules/helpers { gap_in_radii, points }
 
 test "a trembling pointer adds no points" {
@@ -7,6 +8,23 @@ test "a trembling pointer adds no points" {
   }
 
   expect stroke == points([(100, 100), (110, 100)])
+}
+
+test "straight lines have the same corners, however late it's heard that each one ended" (
+  moves: List<(u8, u8, Bool)>,
+) {
+  var prompt = Trail(vec2(0.0, 0.0)), late = Trail(vec2(0.0, 0.0))
+  for i, (x, y, ends) in moves {
+    prompt.go_straight(vec2(F64(x), F64(y)), F64(i))
+    late.go_straight(vec2(F64(x), F64(y)), F64(i))
+    if ends { prompt.end_straight(F64(i) + 0.5) }
+  }
+
+  for i, (_, _, ends) in moves {
+    if ends { late.end_straight(F64(i) + 0.5) }
+  }
+
+  expect late.points == prompt.points
 }
 
 test "a finished stroke keeps its ends, and loses little of a corner" {
