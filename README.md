@@ -26,7 +26,7 @@ These are proved for any drawing, glass and limit. The claims are in site/src/ru
 - **Every tube has one color and two ends.** It's one chain of glass, with an electrode at each end and nowhere else. Its strokes are lit, and its links are painted out. So are its elbows, where the glass turns toward the wall, except at a cut.
 - **No bend is tighter than the glass allows,** in a stroke, a rise or dip, an elbow or a link. A tube has no corners.
 - **No tube is longer than the limit,** counting its links and electrodes. The list gives that length, to the nearest centimeter.
-- **Strokes are divided into the fewest tubes that the chosen order and links allow.** That goes for each color's unmarked strokes, and for each marked shape. The choosing is only tested, including which links are given up to clear a clash. So it isn't proved that any two strokes get linked, or that a marked shape is one tube.
+- **Strokes are divided into the fewest tubes that the chosen order and links allow.** That goes for each color's unmarked strokes, and for each marked shape. The choosing is only tested, including which links are given up to clear a clash or uncover lit glass. So it isn't proved that any two strokes get linked, or that a marked shape is one tube.
 - **A marked shape never shares a tube with another shape.** The notice about divided shapes counts just the marked ones that are in more than one tube.
 - **If no clash is found in the flat sign, none of its glass is moved.**
 - **Uncovering lit glass never adds to the clashes that are found,** in their number of rings or of points. It only changes a sign if fewer covers are then found. Finding them is only tested.
@@ -53,15 +53,15 @@ These are only tested.
 - **Unless a notice says so, no painted glass covers lit glass.** That's measured afresh too, and compared with a slow measure. It misses no overlap of 2 mm, except where the two also clash and are within 4 mm in depth. It finds none where there's a gap.
 - The examples, the pictures and short typed words come out clear in 12 mm glass, with a limit of 2.4 m. The examples and the words that were tried have no covered glass either.
 - No glass is more than eight bend radii from the wall. Strokes that lie on each other and can't be cleared don't stop short.
-- Each link lands on the next stroke, and each electrode on the wall.
-- The nearer of two strokes is drawn on top, and so is the nearer of Pattern's dashes and the lit glass that they cross. Posts reach their glass. The pattern's distances agree with the glass, and cover no number and no other distance.
+- Each link lands on the next stroke, and each electrode at the wall's depth.
+- The nearer of two strokes is drawn on top, and so is the nearer of Pattern's dashes and the lit glass that they cross. Posts reach their glass. Each of the pattern's distances is right for its own stroke, and covers no number and no other distance. Its line [can end on a neighbor](#known-limits).
 - The arcs are traced and drawn where they should be. Tests measure the traced glass against the rules again, up to a full wall.
 - The pattern and its download cut off no glass and no number, and are at real size.
 - **Your pen's line is saved as you drew it, however busy the page is.** Lines that are drawn on the built page while it's frozen are saved within 2 mm, and keep the corners where Shift was let go. As always, moves of under 6 mm are taken for a tremor, and a sharp corner loses up to 10 mm on each side.
 - **A press never takes hold of something that's hidden.** What Move and Erase hold is compared with the glass on the screen.
 - The last sign of your own that was replaced can always be brought back. Runs of edits, Undo, Redo and reloads are compared with a model.
 - The flat sign's links are short. A search orders all of a color's unmarked strokes, or a marked shape's, and then each tube's by themselves. It's never worse than the order that it starts from, and on six strokes it nearly always finds the best order, but it may miss that.
-- A marked shape that fits comes out as one tube, and is routed as it would be alone. Marking leaves the pen's lines and colors alone, and a mark outlasts edits and saving.
+- A marked shape with length to spare comes out as one tube if its links find a way, and is routed as it would be alone. Marking leaves the pen's lines and colors alone, and a mark outlasts edits and saving.
 - Of the divisions that give the fewest tubes, the one with the least glass is chosen.
 - The pieces of a stroke that's cut are even.
 - The list's figures for lit and unlit glass. Only their sum is proved.
@@ -71,9 +71,9 @@ These are only tested.
 
 When Move has picked a stroke, a word or a picture, **Own tube** marks that shape, or takes its mark off. That's one step to undo, and the shape stays picked.
 
-- A marked shape is bent as one tube, which has all of its strokes and no others. Its row in the list says "own". Unmarked shapes of one color are linked to each other, and their tubes come first in that color.
+- A marked shape is bent as one tube where the page can manage it, and that has all of its strokes and no others. Its row in the list says "own". Unmarked shapes of one color are linked to each other, and their tubes come first in that color.
 - Marking never changes your pen's lines or their colors.
-- The length limit outranks a mark, and so does clearing a clash. A marked shape that's too long for one tube, counting any glass that clears a clash, is divided like any other. So is one with a link for which no way through is found. Each of its tubes is still its own and says so, and a notice says that it couldn't be one tube. A stroke that can't be bent or linked has its usual notice, marked or not.
+- The length limit outranks a mark, and so do clearing a clash and uncovering lit glass. A marked shape that's too long for one tube, counting any glass that clears a clash, is divided like any other. So is one with a link for which no way through is found, and one that [only just fits](#known-limits) can be. Each of its tubes is still its own and says so, and a notice says that it couldn't be one tube. A stroke that can't be bent or linked has its usual notice, marked or not.
 - A mark stays with its shape when that's moved, resized, recolored or partly erased, and doesn't pass to an exact copy. New shapes have none.
 - Marks are saved and brought back with the sign, and an example that you've marked is your own. Signs that were saved before there were marks open with none.
 - When a marked shape's tube is shown by itself, Pattern has only that tube's pen lines. With any other tube, it has them all.
@@ -97,7 +97,7 @@ Pattern states the usual distance from the wall, and gives the distance of each 
 
 Painted glass or an electrode **covers** lit glass if, seen from straight ahead, it overlaps it and is farther from the wall. An overlap of under 2 mm may count or not, and a stroke's own elbow doesn't count where the two join. The bare elbow at a cut is lit glass.
 
-If clearing the clashes leaves any glass covered, the page looks again, with the same means: other depths and elbows, a deeper link, or a divided tube. Clearing a clash comes first, and uncovering beats fewer tubes and shorter links. That makes such a sign up to about twice as slow to bend.
+If clearing the clashes leaves any glass covered, the page looks again, with the same means: other depths and elbows, a deeper link, or a divided tube. Clearing a clash comes first, and uncovering beats fewer tubes and shorter links. A full wall then takes about half as long again to bend.
 
 Where it finds no way, a notice says that painted glass covers part of the sign. That has no ring, and isn't counted under Clashes. It's likeliest in 15 mm glass, as with "Happy Birthday" or "Open all night", and in a tangle or on a crowded wall. A flat sign with no clash is still left as it is, so an elbow that lies over a cut there gets the notice.
 
@@ -109,7 +109,7 @@ The search tries the likely ways, and can miss one that a bender would find. A s
 - Many ends close together, since each needs its own way to the wall.
 - A stroke that so nearly fills its tube that it has no glass to spare, or a cut that falls on a crossing or beside another cut. Another limit usually clears those. "Hello, in one stroke" has such clashes at 0.8 and 0.9 m.
 - Writing so tight that its glass is already near three radii from the pen, and has no room to move.
-- A crowded wall. The search does a fixed amount of work, so that a full wall opens in about a second, and it spends that on the least crowded strokes first.
+- A crowded wall. The search does a fixed amount of work, so that a full wall opens in a second or two, and it spends that on the least crowded strokes first.
 
 ## Writing that's too tight
 
@@ -121,6 +121,21 @@ No real stroke is known to cause either of these. So they're only tested by test
 
 - A stroke whose glass fails its measure gets none. It shows as a striped pen line in every view, with a notice to redraw it, and can be erased. The other strokes are lit and listed. While one tube is shown by itself, the striped line is hidden too.
 - A link is lost if its angles or length aren't numbers within range. The sign then has no tubes, and all of your pen's lines show in stripes, with a notice. Erase and Undo still work.
+
+## Known limits
+
+The reviews found these, and the owner has let them stay. REVIEWS.md has the inputs.
+
+- **A marked shape that only just fits can be divided.** "Love" is one tube of 2.68 m at a limit of 2.8 m, and two at 2.7 m. Rarely, one is divided at any limit, because a link finds no way, and then the notice's advice of a longer tube doesn't help.
+- **A distance's line can end on a neighboring stroke,** where the two overlap, so that the figure seems to be the neighbor's.
+- A stroke can be cut though its finished tube would fit, since its flat length decides. The star is 1.39 m, and is cut at 1.4 m.
+- A longer limit can give more tubes. "Merry Christmas" is 4 at 2.3 m, and 5 at 2.4 m.
+- One stray dot makes an example your own, so replacing that displaces the sign that was kept.
+- Near the wall's edge, a tube's end can be past it, and out of the picture in Night and Daylight.
+- Shrinking a shape a long way and enlarging it again leaves it wobbly.
+- Just after a view's tab is clicked, Shift and an arrow change the view, and don't nudge.
+- On a phone held sideways, the wall can fill the screen, and a swipe to scroll then draws.
+- At the foot of Pattern, "unless it's marked" means by a distance, and has nothing to do with Own tube.
 
 ## What the brief left open
 
