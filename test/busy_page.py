@@ -33,7 +33,8 @@ class Page:
              "--hide-scrollbars", f"--user-data-dir={profile}"],
             stdin=subprocess.PIPE, stdout=subprocess.PIPE, bufsize=0)
         target = self.call("Target.createTarget", url="about:blank")["targetId"]
-        self.session = self.call("Target.attachToTarget", targetId=target, flatten=True)["sessionId"]
+        attached = self.call("Target.attachToTarget", targetId=target, flatten=True)
+        self.session = attached["sessionId"]
 
     def send(self, method, **params):
         self.count += 1
@@ -57,7 +58,8 @@ class Page:
                 return reply["result"]
 
     def run(self, script):
-        reply = self.call("Runtime.evaluate", expression=script, awaitPromise=True, returnByValue=True)
+        reply = self.call(
+            "Runtime.evaluate", expression=script, awaitPromise=True, returnByValue=True)
         return reply["result"].get("value")
 
     def settle(self):
@@ -85,8 +87,8 @@ class Page:
         return {"x": self.left + point[0] * self.scale, "y": self.top + point[1] * self.scale}
 
     def freeze(self):
-        self.send("Runtime.evaluate",
-                  expression="for (const end = performance.now() + 300; performance.now() < end; );")
+        spin = "for (const end = performance.now() + 300; performance.now() < end; );"
+        self.send("Runtime.evaluate", expression=spin)
         time.sleep(0.03)
 
     def mouse(self, kind, point, wait=False, **more):

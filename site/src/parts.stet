@@ -66,10 +66,7 @@ pub fn Part.contents(self) -> Text {
 
 // How many strokes were too long for any tube.
 pub fn count_cut_strokes(tubes: [Tube]) -> Int {
-  tubes.sum(
-    tube => tube.pieces()
-      .count(piece => piece.span.from == 0 and piece.is_cut())
-  )
+  tubes.sum(tube => tube.pieces().count(piece => piece.span.from == 0 and piece.is_cut()))
 }
 
 // The shapes that should each have been one tube, and are in several.

@@ -67,7 +67,7 @@ test "a hidden shape that was already picked stays picked, until bare wall is pr
   expect saved(tab) == before and not tab.is_visible("Delete")
 }
 
-// The ends of the lines that a press would take with this tool.
+// The lines that a press would take with this tool.
 fn held_at(tab: BrowserTab, tool: Str, place: (Int, Int)) -> List<List<(F64, F64)>> {
   tab.click(tool)
   begin_drag(tab, [place])

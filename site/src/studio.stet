@@ -61,7 +61,7 @@ fn link_up(strokes: [Stroke], chosen: Limits) -> List<Tube>? {
   make_tubes(strokes, chosen) catch LostLink(_) { return none }
 }
 
-// What the tube has of the line that has this index. Its pieces count only the lines that were bent.
+// What the tube has of the line that has this index. Pieces count only the lines that were bent.
 pub fn mounts_of(tube: Tube, index: Size) -> List<Mount> {
   if @eased[index] is none { return [] }
   stroke = @eased[..index].count(earlier => earlier is not none)

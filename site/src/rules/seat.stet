@@ -49,7 +49,11 @@ pub fn Seat.new(take mount: Mount) -> Seat {
   glass = face.run.glass
   lit = Frozen.of(Strand(mount.lit_spots(), glass))
   Seat {
-    glowing: if face.piece.is_cut() { Frozen.of(Strand(mount.glowing_spots(), glass)) } else { lit },
+    glowing: if face.piece.is_cut() {
+      Frozen.of(Strand(mount.glowing_spots(), glass))
+    } else {
+      lit
+    },
     lit,
     start: Frozen.of(Strand(leg_spots(face.first_tip(first.setback), first, glass), glass)),
     end: Frozen.of(Strand(leg_spots(face.last_tip(last.setback), last, glass), glass)),

@@ -122,7 +122,7 @@ fn cleared(flat: [Tube], limits: Limits) -> List<Tube> {
   proved require every tube in flat { tube.limits == limits }
   claim if succeeds { is_made_from(result, flat, limits) }
 
-  // Clearing a clash comes first, and no glass is moved unless that leaves less of it covered.
+  // Clearing a clash comes first, and the sign only changes again if it then has fewer covers.
   claim if succeeds and rebuilt(flat, limits, :clear) returns first {
     clashes_in(result).size <= clashes_in(first).size
       and rings_around(clashes_in(result)).size <= rings_around(clashes_in(first)).size
