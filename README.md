@@ -6,7 +6,7 @@ It's written in Stet, whose pages are experimental. It has only been tried in Ch
 
     stet run      # serves it at http://127.0.0.1:8080, and needs Node 22.15 or later
     stet prove
-    stet test     # most page tests need Chromium. --scripts adds forced faults, and a busy page in Python
+    stet test     # most page tests need Chromium. --scripts adds forced faults, and real input from Python
 
 ## Using it
 
@@ -128,6 +128,7 @@ The reviews found these, and the owner has let them stay. REVIEWS.md has the inp
 
 - **A marked shape that only just fits can be divided.** "Love" is one tube of 2.68 m at a limit of 2.8 m, and two at 2.7 m. Rarely, one is divided at any limit, because a link finds no way, and then the notice's advice of a longer tube doesn't help.
 - **A distance's line can end on a neighboring stroke,** where the two overlap, so that the figure seems to be the neighbor's.
+- **A lone O that closes smoothly on its own start gets the notice about painted glass,** in every glass, and at each size that was tried. Leaving a gap clears it.
 - A stroke can be cut though its finished tube would fit, since its flat length decides. The star is 1.39 m, and is cut at 1.4 m.
 - A longer limit can give more tubes. "Merry Christmas" is 4 at 2.3 m, and 5 at 2.4 m.
 - One stray dot makes an example your own, so replacing that displaces the sign that was kept.

@@ -1,5 +1,5 @@
 import test_tabs { BrowserTab, css, open_blank_tab, open_tab }
-import ./helpers { begin_drag, drag, figure, lit_tubes, open_empty_wall, parts_of, spans }
+import ./helpers { begin_drag, drag, figure, lit_tubes, open_empty_wall, parts_of, spans, totals }
 
 with test_tabs
 
@@ -138,6 +138,18 @@ test "Undo and Redo go back and forth, even over clearing the wall" {
   expect lit_tubes(tab) == 1 and tab.is_disabled("Redo")
 }
 
+test "Undo and Redo leave the glass and the limit as they were chosen" {
+  tab = open_empty_wall()
+  drag(tab, [(200, 300), (500, 300)])
+  tab.click("8 mm")
+  tab.type("Longest tube", "1000")
+  tab.click("Undo")
+  expect lit_tubes(tab) == 0 and tab.attribute("8 mm", "aria-pressed") == "true"
+  expect tab.texts(css(".limit")) == ["1.00 m"]
+  tab.click("Redo")
+  expect totals(tab) == ["1", "0", "0.30 m", "0.41 m"]
+}
+
 fn open_empty_touch_wall() -> BrowserTab {
   tab = open_blank_tab()
   tab.add_touch_screen()
@@ -199,6 +211,21 @@ test "the sign is still there after a reload" {
   drag(tab, [(200, 300), (500, 350)])
   tab.reload()
   expect spans(tab, ".lit path", [200, 300, 500, 350])
+}
+
+test "a reload forgets the view, the tool, the color and what there was to undo" {
+  tab = open_empty_wall()
+  drag(tab, [(200, 300), (500, 300)])
+  tab.click("Power")
+  tab.type("Walk past", "-40")
+  for label in ["Daylight", "Show only tube 1", "Blue", "Erase"] { tab.click(label) }
+  expect tab.is_visible("Show them all") and tab.is_enabled("Undo")
+  tab.reload()
+  expect spans(tab, ".lit path", [200, 300, 500, 300])
+  expect tab.attribute("Night", "aria-selected") == "true" and tab.is_checked("Power")
+  expect tab.value("Walk past") == "20"
+  for label in ["Write", "Pink"] { expect tab.attribute(label, "aria-pressed") == "true" }
+  expect not tab.is_visible("Show them all") and tab.is_disabled("Undo")
 }
 
 test "two tabs share the sign, and neither can undo the other's work" {

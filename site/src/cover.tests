@@ -1,10 +1,11 @@
+import math { tau }
 import random
 import test_tabs { BrowserTab, css, open_tab }
 import ./drawing/drawing { Drawing }
 import ./drawing/helpers as writing { all_eased, drawn }
 import ./drawing/lettering { write }
 import ./drawing/placing { find_room }
-import ./helpers { figure, open_saved }
+import ./helpers { figure, open_empty_wall, open_saved }
 import ./rules/color { Color }
 import ./rules/glass { Glass }
 import ./rules/helpers as rules { measured_covers }
@@ -57,4 +58,22 @@ test "covered glass has its notice, and isn't counted as a clash" {
   expect has_notice(tab) and tab.count(css(".alert")) == 1 and figure(tab, "Clashes") == "0"
   tab.click("12 mm")
   expect tab.count(css(".alert")) == 0 and figure(tab, "Clashes") == "0"
+}
+
+test "a lone O that closes on its start has the notice in every glass, and one with a gap doesn't" {
+  set_time_limit(120s)
+  (share, is_covered) = each((1.0, true), (0.95, false))
+  tab = open_empty_wall()
+  for move in 0..=60 {
+    angle = tau * share * F64(move) / 60.0
+    tab.point_at(css(".sheet"), 800.0 + 150.0 * angle.sin(), 450.0 - 150.0 * angle.cos())
+    if move == 0 { tab.pointer_down() }
+  }
+
+  tab.pointer_up()
+  for glass in Glass.all {
+    tab.click("{glass.diameter} mm")
+    expect figure(tab, "Tubes") == "1" and figure(tab, "Clashes") == "0"
+    expect has_notice(tab) == is_covered and tab.is_visible(css(".alert")) == is_covered
+  }
 }

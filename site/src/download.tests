@@ -137,3 +137,14 @@ test "the numbers on each side of a cut don't cover each other" {
   [end, _, at] = points_of(download(tab), "leader") else panic("there should be one leader")
   expect end.y == 300.0 and end.x.is_near(850.0, 12.0) and (at - circles[2]).length() < 0.1
 }
+
+test "with the power off, the download has the unlit glass and no glow" {
+  tab = open_empty_wall()
+  drag(tab, [(200, 300), (500, 300)])
+  for is_on in [true, false] {
+    file = download(tab).join("")
+    expect file.contains(Color.pink.unlit)
+    expect file.contains(Color.pink.glow) == is_on and file.contains(Color.pink.core) == is_on
+    tab.click("Power")
+  }
+}

@@ -25,6 +25,20 @@ test "a shape is dragged to a new place, as one step to undo" {
   expect lit_tubes(tab) == 0
 }
 
+test "a drag of 4 mm only picks a shape, and one of 8 mm moves it" {
+  tab = open_empty_wall()
+  drag(tab, [(200, 300), (500, 300)])
+  for label in ["Pattern", "Move"] { tab.click(label) }
+  drag(tab, [(300, 300), (300, 304)])
+  expect tab.is_visible("Delete") and parts_of(tab, ".pencil") == [[(200.0, 300.0), (500.0, 300.0)]]
+  drag(tab, [(300, 300), (300, 308)])
+  expect parts_of(tab, ".pencil") == [[(200.0, 308.0), (500.0, 308.0)]]
+  tab.click("Undo")
+  expect parts_of(tab, ".pencil") == [[(200.0, 300.0), (500.0, 300.0)]]
+  tab.click("Undo")
+  expect tab.is_visible("Write your name here")
+}
+
 test "of two shapes that are equally near, Move takes the later" {
   tab = open_red_under_blue()
   tab.click("Move")

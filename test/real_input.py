@@ -1,6 +1,6 @@
 #!/usr/bin/env python3
-# Draws on the built page while it's busy. A page test waits for the page after each step, so only
-# real input, sent without waiting, makes Chromium hold events back and merge them.
+# Gives the built page the input that a page test can't. That only drags with the left button, and
+# waits for the page after each step, so Chromium never holds its events back and merges them.
 import functools
 import http.server
 import json
@@ -15,6 +15,7 @@ import threading
 import time
 
 SHIFT = 8
+BUTTONS = {"left": 1, "right": 2, "middle": 4}
 
 
 class QuietHandler(http.server.SimpleHTTPRequestHandler):
@@ -91,21 +92,21 @@ class Page:
         self.send("Runtime.evaluate", expression=spin)
         time.sleep(0.03)
 
-    def mouse(self, kind, point, wait=False, **more):
+    def mouse(self, kind, point, wait=False, button="left", **more):
         (self.call if wait else self.send)(
-            "Input.dispatchMouseEvent", type=kind, **self.pixel(point), button="left",
-            buttons=0 if kind == "mouseReleased" else 1, clickCount=1, **more)
+            "Input.dispatchMouseEvent", type=kind, **self.pixel(point), button=button,
+            buttons=0 if kind == "mouseReleased" else BUTTONS[button], clickCount=1, **more)
 
     def shift(self, is_down):
         self.send("Input.dispatchKeyEvent", type="rawKeyDown" if is_down else "keyUp", key="Shift",
                   code="ShiftLeft", modifiers=SHIFT if is_down else 0)
 
-    def stroke(self, points, pause, wait=True):
-        self.mouse("mousePressed", points[0])
+    def stroke(self, points, pause, wait=True, button="left"):
+        self.mouse("mousePressed", points[0], button=button)
         for point in points[1:]:
             time.sleep(pause)
-            self.mouse("mouseMoved", point)
-        self.mouse("mouseReleased", points[-1], wait)
+            self.mouse("mouseMoved", point, button=button)
+        self.mouse("mouseReleased", points[-1], wait, button)
 
     def saved_lines(self):
         self.settle()
@@ -214,11 +215,25 @@ def shift_keeps_its_corners_whenever_the_page_freezes(page):
         check_follows(saved, corners, 7.5)
 
 
+def only_the_left_button_draws(page):
+    page.open_empty_pattern()
+    # Clearing the wall was a step to undo, which a reload forgets.
+    page.open_empty_pattern()
+    line = [(200, 300), (500, 300)]
+    for button, lines in [("right", []), ("middle", []), ("left", [line])]:
+        page.stroke(line, 0.01, button=button)
+        assert page.saved_lines() == lines, f"the {button} button left {page.saved_lines()}"
+        can_undo = page.run("!document.querySelector('[aria-label=Undo]').matches("
+                            "':disabled, [aria-disabled=true]')")
+        assert can_undo == bool(lines), f"Undo is wrong after the {button} button"
+
+
 CHECKS = [
     an_o_just_after_another_stroke_is_round,
     any_line_is_saved_as_drawn_whenever_the_page_freezes,
     the_eraser_takes_what_it_went_over_while_the_page_froze,
     shift_keeps_its_corners_whenever_the_page_freezes,
+    only_the_left_button_draws,
 ]
 
 
