@@ -45,7 +45,7 @@ fn in_sight(grip: Grip) -> List<Grip> {
   tube = studio.tubes.get(number - 1) else return []
   studio.mounts_of(tube, grip.mark.index).map(mount => {
     if not mount.face.piece.is_cut() { return grip }
-    Grip { ..grip, along: mount.glowing_spots().map(spot => spot.xy()) }
+    Grip { ..grip, along: mount.lit_spots().map(spot => spot.xy()) }
   })
 }
 

@@ -76,7 +76,7 @@ fn by_crowding(seats: [Seat], glass: Glass) -> List<Size> {
 
   crowding = List.filled_by(seats.size, i => {
     var crowd = Crowd(beside_seat(seats, i), glass, 0.0)
-    crowd.clashes(seats[i].lit).size * 10 / (seats[i].lit.spots.size + 1)
+    crowd.clashes(seats[i].face).size * 10 / (seats[i].face.spots.size + 1)
   })
 
   List.filled_by(seats.size, i => Size(i)).sorted_by(i => crowding[i])
@@ -115,7 +115,7 @@ fn beside_seat(seats: [Seat], index: Size) -> List<Frozen<Strand>> {
 }
 
 fn strands_of(seats: [Seat]) -> List<Frozen<Strand>> {
-  seats.flat_map(seat => [seat.lit, seat.start, seat.end])
+  seats.flat_map(seat => [seat.face, seat.start, seat.end])
 }
 
 fn finishes_of(seats: [Seat], aim: Aim, but: Size? = none) -> Finishes? {
@@ -123,7 +123,7 @@ fn finishes_of(seats: [Seat], aim: Aim, but: Size? = none) -> Finishes? {
   var finishes = Finishes { lit: [], painted: [] }
   for i, seat in seats {
     if but == i { continue }
-    finishes.lit.push(seat.glowing)
+    finishes.lit.push(seat.lit)
     finishes.painted.append(seat.painted())
   }
 
@@ -180,6 +180,6 @@ fn beside_link(seats: [Seat], index: Size) -> List<Frozen<Strand>> {
 
   (before, after) = (seats[index], seats[index + 1])
   strands_of(seats[..index])
-    + [before.start, before.lit, after.lit, after.end]
+    + [before.start, before.face, after.face, after.end]
     + strands_of(seats[index + 2..])
 }

@@ -27,9 +27,9 @@ fn lit_glass(tubes: [Tube]) -> List<List<Spot>> {
   var lit = List<List<Spot>>()
   for tube in tubes {
     var pose = tube.start()
-    for i, section in tube.sections() {
+    for section in tube.sections() {
       spots = pose.trace(section.run.bends)
-      if i % 4 == 2 { lit.push(spots) }
+      if section.is_face { lit.push(spots) }
     }
   }
 
@@ -135,7 +135,7 @@ test "a stroke that fills its tube to the millimeter still passes over itself" {
 test "no stroke stops short where that wouldn't clear it" {
   mounts = sign_of(List.filled(40, red_bar())).flat_map(tube => tube.mounts)
   left = mounts.filter(mount => mount.face.start.at.z == 0.0)
-  expect left.size > 30 and left.all(mount => mount.lit == mount.face.piece.run)
+  expect left.size > 30 and left.all(mount => mount.run == mount.face.piece.run)
 }
 
 fn typed(text: Str) -> Drawing {

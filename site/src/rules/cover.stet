@@ -16,12 +16,12 @@ const join = 6
 pub fn overlap_gap(glass: Glass) -> F64 { F64(glass.diameter) - margin }
 
 // Whether an elbow covers its own stroke, away from their join. `lit` runs toward the elbow.
-pub fn covers_own(elbow: Strand, lit: [Spot], gap: F64) -> Bool {
+pub fn covers_its_stroke(elbow: Strand, lit: [Spot], gap: F64) -> Bool {
   lit.size > join and elbow.covers(Strand.through(lit[..lit.size - join]), gap)
 }
 
 // The glass of the section that has this index, in the tube that has this one.
-type Placed { tube: Size, section: Size, glass: Glass, strand: Strand }
+type Placed { tube: Size, section: Size, is_face: Bool, glass: Glass, strand: Strand }
 
 // How many painted elbows, links and electrodes cover any lit glass.
 pub fn count_covers(tubes: [Tube]) -> Size {
@@ -31,7 +31,7 @@ pub fn count_covers(tubes: [Tube]) -> Size {
     var pose = tube.start()
     for i, section in tube.sections() {
       strand = Strand(pose.trace(section.run.bends), glass)
-      placed = Placed { tube: index, section: i, glass, strand }
+      placed = Placed { tube: index, section: i, is_face: section.is_face, glass, strand }
       if section.finish is :lit { lit.push(placed) } else { dark.push(placed) }
     }
   }
@@ -39,12 +39,14 @@ pub fn count_covers(tubes: [Tube]) -> Size {
   dark.count(front => lit.any(back => front.covers(back)))
 }
 
-// Every fourth section is a piece's own glass, and has that piece's elbows on each side.
+// The elbow on each side of a face is let off where the two join.
 fn Placed.covers(self, lit: Placed) -> Bool {
   gap = overlap_gap(@glass)
-  if @tube == lit.tube and lit.section % 4 == 2 {
-    if @section == lit.section + 1 { return covers_own(@strand, lit.strand.spots, gap) }
-    if @section == lit.section - 1 { return covers_own(@strand, lit.strand.spots.reversed(), gap) }
+  if @tube == lit.tube and lit.is_face {
+    if @section == lit.section + 1 { return covers_its_stroke(@strand, lit.strand.spots, gap) }
+    if @section == lit.section - 1 {
+      return covers_its_stroke(@strand, lit.strand.spots.reversed(), gap)
+    }
   }
 
   @strand.covers(lit.strand, gap)

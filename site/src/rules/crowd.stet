@@ -1,6 +1,6 @@
 // The glass that a piece or a link has to keep clear of, while a place is found for it.
 import ./clash { least_gap }
-import ./cover { covers_own, overlap_gap }
+import ./cover { covers_its_stroke, overlap_gap }
 import ./glass { Glass }
 import ./pose { Spot }
 import ./run { Run }
@@ -91,7 +91,7 @@ pub fn Crowd.is_covered_by(edit self, painted: Strand, own: [Spot] = []) -> Bool
     if painted.covers(lit, @overlap_gap) { return true }
   }
 
-  covers_own(painted, own, @overlap_gap)
+  covers_its_stroke(painted, own, @overlap_gap)
 }
 
 // The index of each spot of some lit glass that the crowd's painted glass would cover.

@@ -9,23 +9,24 @@ import ./run { Run }
 // `top` is where the elbow turns toward the wall. The electrode is only made if a tube ends here.
 pub data Leg { shape: Elbow = Elbow {}, top: Pose, elbow: Run, electrode: Run }
 
-// `lit` is all of the face's glass, but for what its ends are allowed to leave out. `onward` is the
-// way that a link may take to the next piece, or none if the tube has to end here.
+// `run` is the glass between its elbows: all of the face's, but for what its ends are allowed to
+// leave out. `onward` is the way that a link may take to the next piece, or none if the tube has to
+// end here.
 pub type Mount {
   pub readonly face: Face,
-  pub readonly lit: Run,
+  pub readonly run: Run,
   pub readonly start: Leg,
   pub readonly end: Leg,
   pub onward: Detour? = Detour {},
 }
   claim is_made_for(@start, @face.piece.start, @face.piece)
   claim is_made_for(@end, @face.piece.end, @face.piece)
-  claim @lit.glass == @face.piece.run.glass
+  claim @run.glass == @face.piece.run.glass
   claim @start.shape.setback + @end.shape.setback < max(@face.run.bends.size, 1)
-  claim @lit.bends
+  claim @run.bends
     == @face.run.bends[@start.shape.setback..@face.run.bends.size - @end.shape.setback]
-  claim @start.elbow == rising_elbow(@lit.glass, @start.shape)
-  claim @end.elbow == diving_elbow(@lit.glass, @end.shape)
+  claim @start.elbow == rising_elbow(@run.glass, @start.shape)
+  claim @end.elbow == diving_elbow(@run.glass, @end.shape)
   claim identical(@start.top, arrival(@face, @start.shape))
   claim identical(@end.top, departure(@face, @end.shape))
 
@@ -68,7 +69,7 @@ pub fn Mount.flat(take piece: Piece) -> Mount {
     electrode: electrode(glass),
   }
 
-  Mount { lit: copy face.run, face, start, end }
+  Mount { run: copy face.run, face, start, end }
 }
 
 // This is none if the piece can't have such elbows, or would then be too long for a tube.
@@ -81,7 +82,7 @@ pub fn Mount.of(take face: Face, first: Elbow, last: Elbow, limits: Limits) -> M
 
   start = try leg_of(first, arrival(face, first), rising_elbow(glass, first))
   end = try leg_of(last, departure(face, last), diving_elbow(glass, last))
-  mount = Mount { lit: face.run.part(first.setback, steps - last.setback), face, start, end }
+  mount = Mount { run: face.run.part(first.setback, steps - last.setback), face, start, end }
   if mount.fits(limits) { mount } else { none }
 }
 
@@ -89,19 +90,20 @@ fn leg_of(shape: Elbow, top: Pose, take elbow: Run) -> Leg? {
   Leg { shape, top, electrode: try electrode_to(top, elbow.glass), elbow }
 }
 
-pub fn Mount.lit_spots(self) -> List<Spot> {
+// Its glass from one elbow to the other.
+pub fn Mount.face_spots(self) -> List<Spot> {
   claim not result.is_empty()
 
   var pose = @face.first_tip(@start.shape.setback).turned_around()
-  pose.trace(@lit.bends)
+  pose.trace(@run.bends)
 }
 
-// All of its glass that glows, which includes the elbow at a cut.
-pub fn Mount.glowing_spots(self) -> List<Spot> {
+// All of its glass that's lit, which includes the elbow at a cut.
+pub fn Mount.lit_spots(self) -> List<Spot> {
   claim not result.is_empty()
 
-  (piece, elbow) = (@face.piece, diving_elbow(@lit.glass).bends)
-  var spots = @lit_spots()
+  (piece, elbow) = (@face.piece, diving_elbow(@run.glass).bends)
+  var spots = @face_spots()
   if piece.start.is_cut {
     var tip = @face.first_tip(0)
     spots = tip.trace(elbow)[1..].reversed() + spots
@@ -116,7 +118,7 @@ pub fn Mount.glowing_spots(self) -> List<Spot> {
 }
 
 // This includes the elbow at each tip.
-pub fn Mount.length(self) -> Int { @start.elbow.length + @lit.length + @end.elbow.length }
+pub fn Mount.length(self) -> Int { @start.elbow.length + @run.length + @end.elbow.length }
 
 // Whether it could be a tube by itself.
 pub fn Mount.fits(self, limits: Limits) -> Bool {

@@ -32,14 +32,14 @@ const trouble_gap = 3
 // What may be changed. The simpler ways are tried on the whole sign first.
 pub type Freedom = elbows | level | ramps
 
-// A mount, with its lit glass and its legs as others have to keep clear of them. `glowing` is what
-// they mustn't cover.
+// A mount, with its face and its legs as others have to keep clear of them. `lit` is what they
+// mustn't cover.
 pub data Seat {
   mount: Mount,
-  lit: Frozen<Strand>,
+  face: Frozen<Strand>,
   start: Frozen<Strand>,
   end: Frozen<Strand>,
-  glowing: Frozen<Strand>,
+  lit: Frozen<Strand>,
 }
 
 pub fn Seat.new(take mount: Mount) -> Seat {
@@ -47,14 +47,14 @@ pub fn Seat.new(take mount: Mount) -> Seat {
 
   (face, first, last) = (mount.face, mount.start.shape, mount.end.shape)
   glass = face.run.glass
-  lit = Frozen.of(Strand(mount.lit_spots(), glass))
+  between = Frozen.of(Strand(mount.face_spots(), glass))
   Seat {
-    glowing: if face.piece.is_cut() {
-      Frozen.of(Strand(mount.glowing_spots(), glass))
+    lit: if face.piece.is_cut() {
+      Frozen.of(Strand(mount.lit_spots(), glass))
     } else {
-      lit
+      between
     },
-    lit,
+    face: between,
     start: Frozen.of(Strand(leg_spots(face.first_tip(first.setback), first, glass), glass)),
     end: Frozen.of(Strand(leg_spots(face.last_tip(last.setback), last, glass), glass)),
     mount,
@@ -195,7 +195,7 @@ fn tried(piece: Piece, relief: Relief, limits: Limits, edit crowd: Crowd) -> Tri
 fn judged(take seat: Seat, edit crowd: Crowd) -> Trial {
   claim identical(result.seat, seat)
 
-  whole = Strand.through(seat.start.spots.reversed() + seat.lit.spots[1..] + seat.end.spots[1..])
+  whole = Strand.through(seat.start.spots.reversed() + seat.face.spots[1..] + seat.end.spots[1..])
   clashes = crowd.clashes(whole)
   (first, last) = (seat.start.spots.size, whole.spots.size - seat.end.spots.size)
 
@@ -215,7 +215,7 @@ fn judged(take seat: Seat, edit crowd: Crowd) -> Trial {
       or covers.spots.any(i => i < most_setback),
     is_end_blocked: clashes.any(i => i + most_setback >= last)
       or covers.at_end
-      or covers.spots.any(i => i + most_setback >= seat.glowing.spots.size),
+      or covers.spots.any(i => i + most_setback >= seat.lit.spots.size),
     seat,
   }
 }
@@ -224,9 +224,9 @@ fn judged(take seat: Seat, edit crowd: Crowd) -> Trial {
 type Covers { spots: List<Size>, at_start: Bool, at_end: Bool }
 
 fn covers_of(seat: Seat, edit crowd: Crowd) -> Covers {
-  (piece, own) = (seat.mount.face.piece, seat.glowing.spots)
+  (piece, own) = (seat.mount.face.piece, seat.lit.spots)
   Covers {
-    spots: crowd.covered(seat.glowing),
+    spots: crowd.covered(seat.lit),
     at_start: not piece.start.is_cut and crowd.is_covered_by(seat.start, own.reversed()),
     at_end: not piece.end.is_cut and crowd.is_covered_by(seat.end, own),
   }

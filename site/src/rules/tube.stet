@@ -62,7 +62,8 @@ pub fn Tube.pieces(self) -> List<Piece> {
 
 pub type Finish = lit | painted | electrode
 
-pub data Section { finish: Finish, run: Run }
+// A face is a piece's glass between its two elbows, which are the sections on each side of it.
+pub data Section { finish: Finish, run: Run, is_face: Bool = false }
 
 // Whether no fewer tubes could carry the same pieces, mounted alike and in the same order, within
 // these limits.
@@ -197,10 +198,13 @@ pub fn Tube.sections(self) -> List<Section> {
 
 spec fn shows(sections: [Section], mount: Mount) -> Bool {
   sections.size == 3
+    and not sections[0].is_face
     and sections[0].run == mount.start.elbow
     and (sections[0].finish is :lit) == mount.face.piece.start.is_cut
-    and sections[1].run == mount.lit
+    and sections[1].is_face
+    and sections[1].run == mount.run
     and sections[1].finish is :lit
+    and not sections[2].is_face
     and sections[2].run == mount.end.elbow
     and (sections[2].finish is :lit) == mount.face.piece.end.is_cut
 }
@@ -214,7 +218,7 @@ fn sections_of(mount: Mount) -> List<Section> {
 
   [
     Section { finish: elbow_finish(mount.face.piece.start), run: mount.start.elbow },
-    Section { finish: :lit, run: mount.lit },
+    Section { finish: :lit, run: mount.run, is_face: true },
     Section { finish: elbow_finish(mount.face.piece.end), run: mount.end.elbow },
   ]
 }

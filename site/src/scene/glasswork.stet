@@ -37,7 +37,7 @@ pub fn trace_tubes(tubes: [Tube]) -> List<TracedTube> {
       number: index + 1,
       color: tube.color,
       stretches: stretches_of(tube),
-      strokes: tube.mounts.map(mount => mount.lit_spots()),
+      strokes: tube.mounts.map(mount => mount.face_spots()),
     }
   })
 }
