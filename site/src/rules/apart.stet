@@ -2,25 +2,24 @@
 // few rounds, and then each link looks for a way between them. The search may fail or give up, so
 // clash.stet and cover.stet measure whatever it leaves.
 import ./backwork { Detour }
-import ./crowd { Crowd, Finishes }
+import ./crowd { Crowd, Obstacle }
 import ./detours { Gap }
 import ./glass { Glass }
 import ./limits { Limits }
 import ./mount { Mount }
 import ./run { too_much_glass }
 import ./seat { Freedom, Seat, reseated, uncovered }
-import ./strand { Strand }
 import ./tube { Tube }
 
 const rounds: List<Freedom> = [:elbows, :level, :level, :ramps, :ramps, :ramps, :elbows]
 
-// `clear` only minds clashes. The others keep painted glass from covering lit glass too: `mend`
-// starts from a sign that's been cleared, and `redo` from a flat one. Together these are about a
-// second's work, and many times what an ordinary sign needs.
-pub table Aim | seating_effort: F64 {
-  clear       | 16_000_000.0
-  mend        | 4_000_000.0
-  redo        | 8_000_000.0
+// All that tells one search from another. `clear` and `redo` start from a flat sign, and may move
+// any piece. `mend` starts from one that's been cleared, and only moves a piece to uncover lit
+// glass. Together they're about a second's work, and many times what an ordinary sign needs.
+pub table Aim | minds_covers: Bool | only_uncovers: Bool | seating_effort: F64 {
+  clear       | false              | false               | 16_000_000.0
+  mend        | true               | true                | 4_000_000.0
+  redo        | true               | false               | 8_000_000.0
 }
 
 const linking_effort = 4_000_000.0
@@ -55,7 +54,7 @@ pub fn set_apart(tubes: [Tube], limits: Limits, aim: Aim) -> List<Mount> {
   reseat(edit seats, order, limits, aim)
   tube_ends = Set.of(tubes.map(tube => tube.mounts[tube.links.size].face.piece.span))
   was_linked = seats.map(seat => not tube_ends.has(seat.mount.face.piece.span))
-  ways = ways_onward(seats, order, was_linked, limits.glass, aim)
+  ways = ways_onward(seats, order, was_linked, limits.glass, aim.minds_covers)
   var mounts = List<Mount>()
   for done, seat in seats {
     invariant mounts.size == done
@@ -76,7 +75,8 @@ fn by_crowding(seats: [Seat], glass: Glass) -> List<Size> {
 
   crowding = List.filled_by(seats.size, i => {
     var crowd = Crowd(beside_seat(seats, i), glass, 0.0)
-    crowd.clashes(seats[i].face).size * 10 / (seats[i].face.spots.size + 1)
+    face = seats[i].face.strand
+    crowd.clashes(face).size * 10 / (face.spots.size + 1)
   })
 
   List.filled_by(seats.size, i => Size(i)).sorted_by(i => crowding[i])
@@ -93,9 +93,8 @@ fn reseat(edit seats: List<Seat>, order: [Size], limits: Limits, aim: Aim) {
     left -= effort
     for i in order {
       if effort <= 0.0 { break }
-      var crowd =
-        Crowd(beside_seat(seats, i), limits.glass, effort, finishes_of(seats, aim, but: i))
-      seats[i] = if aim is :mend {
+      var crowd = Crowd(beside_seat(seats, i), limits.glass, effort, aim.minds_covers)
+      seats[i] = if aim.only_uncovers {
         uncovered(copy seats[i], freedom, limits, edit crowd)
       } else {
         reseated(copy seats[i], freedom, limits, edit crowd)
@@ -108,26 +107,14 @@ fn reseat(edit seats: List<Seat>, order: [Size], limits: Limits, aim: Aim) {
   }
 }
 
-fn beside_seat(seats: [Seat], index: Size) -> List<Frozen<Strand>> {
+fn beside_seat(seats: [Seat], index: Size) -> List<Frozen<Obstacle>> {
   require index < seats.size
 
-  strands_of(seats[..index]) + strands_of(seats[index + 1..])
+  obstacles_in(seats[..index]) + obstacles_in(seats[index + 1..])
 }
 
-fn strands_of(seats: [Seat]) -> List<Frozen<Strand>> {
+fn obstacles_in(seats: [Seat]) -> List<Frozen<Obstacle>> {
   seats.flat_map(seat => [seat.face, seat.start, seat.end])
-}
-
-fn finishes_of(seats: [Seat], aim: Aim, but: Size? = none) -> Finishes? {
-  if aim is :clear { return none }
-  var finishes = Finishes { lit: [], painted: [] }
-  for i, seat in seats {
-    if but == i { continue }
-    finishes.lit.push(seat.lit)
-    finishes.painted.append(seat.painted())
-  }
-
-  finishes
 }
 
 // The given sign's links keep their places if they're clear, and its others then go round them.
@@ -143,13 +130,13 @@ fn ways_onward(
   order: [Size],
   was_linked: [Bool],
   glass: Glass,
-  aim: Aim,
+  minds_covers: Bool,
 ) -> List<Detour?> {
   proved require was_linked.size == seats.size and every i in order { i < seats.size }
   claim result.size == seats.size
 
   var ways: List<Detour?> = List.filled(seats.size, none)
-  var links = List<Frozen<Strand>>(), effort = linking_effort
+  var links = List<Frozen<Obstacle>>(), effort = linking_effort
   for pass in Pass.all {
     for i in order {
       if i + 1 == seats.size { continue }
@@ -158,10 +145,10 @@ fn ways_onward(
       if was_linked[i] != pass.is_for_old_links or ways[i] is not none { continue }
 
       gap = Gap { end: before.end.top, start: after.start.top, glass }
-      var crowd = Crowd(beside_link(seats, i) + links, glass, effort, finishes_of(seats, aim))
+      var crowd = Crowd(beside_link(seats, i) + links, glass, effort, minds_covers)
       if gap.clear_link(pass.may_detour, edit crowd) is some((detour, strand)) {
         ways[i] = detour
-        links.push(Frozen.of(strand))
+        links.push(Frozen.of(Obstacle { role: :painted, strand }))
       } else if pass is :reroute and not gap.can_divide(edit crowd) {
         // Dividing the tube wouldn't clear it either.
         ways[i] = Detour {}
@@ -175,11 +162,11 @@ fn ways_onward(
 }
 
 // All the glass but the two legs that the link after this seat joins.
-fn beside_link(seats: [Seat], index: Size) -> List<Frozen<Strand>> {
+fn beside_link(seats: [Seat], index: Size) -> List<Frozen<Obstacle>> {
   require index + 1 < seats.size
 
   (before, after) = (seats[index], seats[index + 1])
-  strands_of(seats[..index])
+  obstacles_in(seats[..index])
     + [before.start, before.face, after.face, after.end]
-    + strands_of(seats[index + 2..])
+    + obstacles_in(seats[index + 2..])
 }

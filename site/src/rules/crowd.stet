@@ -15,35 +15,41 @@ const effort_per_bend = 30.0
 const effort_per_spot = 6.0
 const effort_per_box = 0.2
 
-// The same glass by its finish, for a search that also keeps painted glass from covering lit glass.
-pub data Finishes { lit: List<Frozen<Strand>>, painted: List<Frozen<Strand>> }
+// What some glass has to do with covers. A face is lit, and mustn't be covered. A link, or a leg
+// whose elbow is painted, mustn't cover one. A leg at a cut is bare.
+pub type Role = face | painted | bare
+
+// A face, a leg or a link. Any of them can clash. A face that has been cut also has `with_elbows`,
+// which goes on through the lit elbow at each cut.
+pub data Obstacle { role: Role, strand: Strand, with_elbows: Strand? = none }
+
+// All of a face's lit glass.
+pub fn Obstacle.lit(self) -> read Strand { @with_elbows else @strand }
 
 // `effort` is how much more work may be done. It's counted and not timed, so that a sign comes out
-// the same on any machine.
+// the same on any machine. A crowd that doesn't mind covers finds none, at no cost.
 pub type Crowd {
-  strands: List<Frozen<Strand>>,
-  finishes: Finishes?,
+  obstacles: List<Frozen<Obstacle>>,
+  pub readonly minds_covers: Bool,
   pub readonly gap: F64,
   overlap_gap: F64,
   pub readonly effort: F64,
 }
 
 pub fn Crowd.new(
-  take strands: List<Frozen<Strand>>,
+  take obstacles: List<Frozen<Obstacle>>,
   glass: Glass,
   effort: F64,
-  take finishes: Finishes? = none,
+  minds_covers: Bool = false,
 ) -> Crowd {
   Crowd {
-    strands,
-    finishes,
+    obstacles,
+    minds_covers,
     gap: least_gap(glass) + spare,
     overlap_gap: overlap_gap(glass) + spare,
     effort,
   }
 }
-
-pub fn Crowd.minds_covers(self) -> Bool { @finishes is not none }
 
 pub fn Crowd.is_tired(self) -> Bool { @effort <= 0.0 }
 
@@ -82,40 +88,46 @@ pub fn Crowd.clashes(edit self, strand: Strand) -> List<Size> {
   found
 }
 
-// Whether some painted glass would cover the crowd's lit glass, or the `own` that leads to it.
-pub fn Crowd.is_covered_by(edit self, painted: Strand, own: [Spot] = []) -> Bool {
-  finishes = @finishes else return false
-  @effort -= effort_per_box * F64(finishes.lit.size + own.size)
-  for lit in finishes.lit.filter(it => painted.may_cover(it, @overlap_gap)) {
-    @effort -= effort_per_box * F64(lit.spots.size)
-    if painted.covers(lit, @overlap_gap) { return true }
-  }
-
-  covers_its_stroke(painted, own, @overlap_gap)
-}
-
 // The index of each spot of some lit glass that the crowd's painted glass would cover.
-pub fn Crowd.covered(edit self, lit: Strand) -> List<Size> {
-  finishes = @finishes else return []
-  near = finishes.painted.filter(painted => painted.may_cover(lit, @overlap_gap))
-  @effort -= effort_per_box * (F64(finishes.painted.size) + F64(near.size) * F64(lit.spots.size))
+pub fn Crowd.covered_spots(edit self, lit: Strand) -> List<Size> {
+  if not @minds_covers { return [] }
+  painted = @in_role(:painted)
+  near = painted.filter(it => it.strand.may_cover(lit, @overlap_gap))
+  @effort -= effort_per_box * (F64(painted.size) + F64(near.size) * F64(lit.spots.size))
   var found = List<Size>()
   for i, spot in lit.spots {
-    if near.any(painted => painted.is_over(spot, @overlap_gap)) { found.push(i) }
+    if near.any(it => it.strand.is_over(spot, @overlap_gap)) { found.push(i) }
   }
 
   found
 }
 
-fn Crowd.near(edit self, strand: Strand) -> List<Frozen<Strand>> {
-  @effort -= effort_per_spot * F64(strand.spots.size) + effort_per_box * F64(@strands.size)
-  @strands.filter(other => other.may_meet(strand, @gap))
+// Whether any lit glass is behind some painted glass: the crowd's, or the `stroke` that leads to it.
+pub fn Crowd.has_light_behind(edit self, painted: Strand, stroke: [Spot] = []) -> Bool {
+  if not @minds_covers { return false }
+  faces = @in_role(:face)
+  @effort -= effort_per_box * F64(faces.size + stroke.size)
+  for face in faces.filter(it => painted.may_cover(it.lit(), @overlap_gap)) {
+    @effort -= effort_per_box * F64(face.lit().spots.size)
+    if painted.covers(face.lit(), @overlap_gap) { return true }
+  }
+
+  covers_its_stroke(painted, stroke, @overlap_gap)
 }
 
-fn Crowd.meets(edit self, near: [Frozen<Strand>], spot: Spot) -> Bool {
+fn Crowd.in_role(self, role: Role) -> List<Frozen<Obstacle>> {
+  @obstacles.filter(it => it.role == role)
+}
+
+fn Crowd.near(edit self, strand: Strand) -> List<Frozen<Obstacle>> {
+  @effort -= effort_per_spot * F64(strand.spots.size) + effort_per_box * F64(@obstacles.size)
+  @obstacles.filter(other => other.strand.may_meet(strand, @gap))
+}
+
+fn Crowd.meets(edit self, near: [Frozen<Obstacle>], spot: Spot) -> Bool {
   for other in near {
     @effort -= 1.0
-    if other.meets(spot, @gap) { return true }
+    if other.strand.meets(spot, @gap) { return true }
   }
 
   false

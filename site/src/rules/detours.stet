@@ -38,7 +38,7 @@ fn Gap.link_if_clear(self, detour: Detour, edit crowd: Crowd) -> Strand? {
   is_clear = crowd.lets_by(strand)
     and strand.spots.all(spot => spot.z < deepest(@glass))
     and crowd.ends_clear(strand, strand.spots.size)
-    and not crowd.is_covered_by(strand)
+    and not crowd.has_light_behind(strand)
   if is_clear { strand } else { none }
 }
 

@@ -104,9 +104,9 @@ fn End.clear_elbow(self, far_end: [Spot], edit crowd: Crowd) -> Elbow? {
 fn End.covers(self, shape: Elbow, edit crowd: Crowd) -> Bool {
   require shape.setback < @tips.size
 
-  crowd.minds_covers()
+  crowd.minds_covers
     and not @is_cut
-    and crowd.is_covered_by(Strand(leg_spots(@tips[shape.setback], shape, @glass), @glass), @body)
+    and crowd.has_light_behind(Strand(leg_spots(@tips[shape.setback], shape, @glass), @glass), @body)
 }
 
 // The rest of the lit glass, and then the leg.

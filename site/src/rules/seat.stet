@@ -2,13 +2,14 @@
 // crowd minds covers, each one is priced, sketched and worked around as a clash is.
 import vectors { Vec3 }
 import ./backwork { layer_depth }
-import ./crowd { Crowd }
+import ./crowd { Crowd, Obstacle }
 import ./ease { most_setback }
 import ./elbows { elbows_for, leg_spots, price_of }
 import ./face { Face }
+import ./glass { Glass }
 import ./limits { Limits }
 import ./mount { Mount }
-import ./piece { Piece }
+import ./piece { Piece, Tip }
 import ./pose { Spot }
 import ./relief { Level, Relief }
 import ./strand { Strand }
@@ -32,41 +33,38 @@ const trouble_gap = 3
 // What may be changed. The simpler ways are tried on the whole sign first.
 pub type Freedom = elbows | level | ramps
 
-// A mount, with its face and its legs as others have to keep clear of them. `lit` is what they
-// mustn't cover.
+// A mount, with its face and its two legs as others have to keep clear of them.
 pub data Seat {
   mount: Mount,
-  face: Frozen<Strand>,
-  start: Frozen<Strand>,
-  end: Frozen<Strand>,
-  lit: Frozen<Strand>,
+  face: Frozen<Obstacle>,
+  start: Frozen<Obstacle>,
+  end: Frozen<Obstacle>,
 }
 
 pub fn Seat.new(take mount: Mount) -> Seat {
   claim identical(result.mount, mount)
 
   (face, first, last) = (mount.face, mount.start.shape, mount.end.shape)
-  glass = face.run.glass
-  between = Frozen.of(Strand(mount.face_spots(), glass))
+  (piece, glass) = (face.piece, face.run.glass)
   Seat {
-    lit: if face.piece.is_cut() {
-      Frozen.of(Strand(mount.lit_spots(), glass))
-    } else {
-      between
-    },
-    face: between,
-    start: Frozen.of(Strand(leg_spots(face.first_tip(first.setback), first, glass), glass)),
-    end: Frozen.of(Strand(leg_spots(face.last_tip(last.setback), last, glass), glass)),
+    face: Frozen.of(Obstacle {
+      role: :face,
+      strand: Strand(mount.face_spots(), glass),
+      with_elbows: if piece.is_cut() { Strand(mount.lit_spots(), glass) } else { none },
+    }),
+    start: leg_at(piece.start, leg_spots(face.first_tip(first.setback), first, glass), glass),
+    end: leg_at(piece.end, leg_spots(face.last_tip(last.setback), last, glass), glass),
     mount,
   }
 }
 
-// The legs whose elbows are painted out.
-pub fn Seat.painted(self) -> List<Frozen<Strand>> {
-  var legs = List<Frozen<Strand>>()
-  if not @mount.face.piece.start.is_cut { legs.push(@start) }
-  if not @mount.face.piece.end.is_cut { legs.push(@end) }
-  legs
+fn leg_at(tip: Tip, spots: [Spot], glass: Glass) -> Frozen<Obstacle> {
+  require not spots.is_empty()
+
+  Frozen.of(Obstacle {
+    role: if tip.is_cut { :bare } else { :painted },
+    strand: Strand(spots, glass),
+  })
 }
 
 type Trial { seat: Seat, cost: F64, is_clear: Bool, is_start_blocked: Bool, is_end_blocked: Bool }
@@ -163,7 +161,7 @@ fn Search.sketched_clashes(self, relief: Relief, edit crowd: Crowd) -> List<Size
 
   if sketch.is_empty() { return [] }
   strand = Strand.through(sketch)
-  (crowd.clashes(strand) + crowd.covered(strand)).sorted()
+  (crowd.clashes(strand) + crowd.covered_spots(strand)).sorted()
 }
 
 // The first and last steps of each place that clashes.
@@ -195,9 +193,9 @@ fn tried(piece: Piece, relief: Relief, limits: Limits, edit crowd: Crowd) -> Tri
 fn judged(take seat: Seat, edit crowd: Crowd) -> Trial {
   claim identical(result.seat, seat)
 
-  whole = Strand.through(seat.start.spots.reversed() + seat.face.spots[1..] + seat.end.spots[1..])
+  whole = Strand.through(seat.start.strand.spots.reversed() + seat.face.strand.spots[1..] + seat.end.strand.spots[1..])
   clashes = crowd.clashes(whole)
-  (first, last) = (seat.start.spots.size, whole.spots.size - seat.end.spots.size)
+  (first, last) = (seat.start.strand.spots.size, whole.spots.size - seat.end.strand.spots.size)
 
   // A leg counts once, or a shorter one would seem better though it cleared nothing.
   legs = [clashes.any(i => i < first), clashes.any(i => i >= last)].count(is_blocked => is_blocked)
@@ -215,7 +213,7 @@ fn judged(take seat: Seat, edit crowd: Crowd) -> Trial {
       or covers.spots.any(i => i < most_setback),
     is_end_blocked: clashes.any(i => i + most_setback >= last)
       or covers.at_end
-      or covers.spots.any(i => i + most_setback >= seat.lit.spots.size),
+      or covers.spots.any(i => i + most_setback >= seat.face.lit().spots.size),
     seat,
   }
 }
@@ -224,11 +222,11 @@ fn judged(take seat: Seat, edit crowd: Crowd) -> Trial {
 type Covers { spots: List<Size>, at_start: Bool, at_end: Bool }
 
 fn covers_of(seat: Seat, edit crowd: Crowd) -> Covers {
-  (piece, own) = (seat.mount.face.piece, seat.lit.spots)
+  (start, lit, end) = (seat.start, seat.face.lit(), seat.end)
   Covers {
-    spots: crowd.covered(seat.lit),
-    at_start: not piece.start.is_cut and crowd.is_covered_by(seat.start, own.reversed()),
-    at_end: not piece.end.is_cut and crowd.is_covered_by(seat.end, own),
+    spots: crowd.covered_spots(lit),
+    at_start: start.role is :painted and crowd.has_light_behind(start.strand, lit.spots.reversed()),
+    at_end: end.role is :painted and crowd.has_light_behind(end.strand, lit.spots),
   }
 }
 
