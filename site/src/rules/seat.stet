@@ -1,11 +1,12 @@
-// Searches for depths and elbows at which one piece is clear of a crowd of other glass. If the
-// crowd minds covers, each one is priced, sketched and worked around as a clash is.
+// Searches for depths and elbows at which one piece has no faults among a crowd of other glass. A
+// fault is a clash, or a cover if the crowd minds those.
 import vectors { Vec3 }
 import ./backwork { layer_depth }
 import ./crowd { Crowd, Obstacle }
 import ./ease { most_setback }
 import ./elbows { elbows_for, leg_spots, price_of }
 import ./face { Face }
+import ./faults { Faults, fault_price }
 import ./glass { Glass }
 import ./limits { Limits }
 import ./mount { Mount }
@@ -14,10 +15,7 @@ import ./pose { Spot }
 import ./relief { Level, Relief }
 import ./strand { Strand }
 
-// One spot that clashes is worse than any way of clearing it. Going back is worse than coming
-// forward, since the links need that room.
-const clash_price = 200.0
-const leg_price = 4.0 * clash_price
+// Going back is worse than coming forward, since the links need that room.
 const ramp_price = 8.0
 const forward_price = 6.0
 const backward_price = 10.0
@@ -27,7 +25,7 @@ const levels: List<Level> = [0, 1, -1, 2, 3, 4]
 // Of the reliefs that look best in a sketch, only this many are bent and measured.
 const most_trials = 6
 
-// Spots that clash are taken for one place, if they're no more than this many steps apart.
+// Spots with faults are taken for one place, if they're no more than this many steps apart.
 const trouble_gap = 3
 
 // What may be changed. The simpler ways are tried on the whole sign first.
@@ -95,7 +93,7 @@ pub fn reseated(take seat: Seat, freedom: Freedom, limits: Limits, edit crowd: C
   if freedom is not :ramps or not piece.leeway.can_sway { return search.best.seat }
   search.add_ramps(edit crowd)
   forward = copy search.best
-  if forward.cost < clash_price or crowd.is_tired() { return forward.seat }
+  if forward.cost < fault_price or crowd.is_tired() { return forward.seat }
 
   // A fresh start from the lowest level has more room above it, and shorter electrodes to pay for
   // its ramps.
@@ -109,7 +107,7 @@ pub fn reseated(take seat: Seat, freedom: Freedom, limits: Limits, edit crowd: C
 pub fn uncovered(take seat: Seat, freedom: Freedom, limits: Limits, edit crowd: Crowd) -> Seat {
   claim result.mount.stands_in_for(seat.mount, limits)
 
-  if covers_of(seat, edit crowd).price() == 0.0 { return seat }
+  if covers_of(seat, edit crowd).is_empty() { return seat }
   present = judged(seat, edit crowd)
   if not present.is_clear { return present.seat }
   found = judged(reseated(copy present.seat, freedom, limits, edit crowd), edit crowd)
@@ -121,7 +119,7 @@ fn Search.add_ramps(edit self, edit crowd: Crowd) {
   claim identical(@best, old @best) or is_for(@best, @piece, @limits)
 
   for (first, last) in @troubles(edit crowd) {
-    if crowd.is_tired() or @best.cost < clash_price { break }
+    if crowd.is_tired() or @best.cost < fault_price { break }
     reliefs = @best.seat.mount.face.relief.changes_around(first, last, @piece.run.bends.size)
     @try_best_of(reliefs, edit crowd)
   }
@@ -138,7 +136,7 @@ fn Search.try_best_of(edit self, reliefs: [Relief], edit crowd: Crowd) {
       continue
     }
 
-    hopes.push((price + clash_price * F64(@sketched_clashes(relief, edit crowd).size), relief))
+    hopes.push((price + fault_price * F64(@sketched_faults(relief, edit crowd).size), relief))
   }
 
   hopes.sort_by(it => it.0.to_int_clamped())
@@ -150,9 +148,9 @@ fn Search.try_best_of(edit self, reliefs: [Relief], edit crowd: Crowd) {
   }
 }
 
-// The steps that would clash, if the flat glass could simply be lifted. It leaves out those at the
+// The steps that would have faults, if the flat glass could simply be lifted. It leaves out those at the
 // ends, which may stop short.
-fn Search.sketched_clashes(self, relief: Relief, edit crowd: Crowd) -> List<Size> {
+fn Search.sketched_faults(self, relief: Relief, edit crowd: Crowd) -> List<Size> {
   layer = layer_depth(@limits.glass)
   var sketch = List<Spot>()
   for step in most_setback..@flat.size - most_setback {
@@ -164,10 +162,10 @@ fn Search.sketched_clashes(self, relief: Relief, edit crowd: Crowd) -> List<Size
   (crowd.clashes(strand) + crowd.covered_spots(strand)).sorted()
 }
 
-// The first and last steps of each place that clashes.
+// The first and last steps of each place that has faults.
 fn Search.troubles(self, edit crowd: Crowd) -> List<(Size, Size)> {
   var troubles = List<(Size, Size)>()
-  for index in @sketched_clashes(@best.seat.mount.face.relief, edit crowd) {
+  for index in @sketched_faults(@best.seat.mount.face.relief, edit crowd) {
     step = min(index + most_setback, @flat.size)
     if troubles.last() is some((first, last)) and step - last <= trouble_gap {
       troubles[troubles.size - 1] = (first, step)
@@ -193,45 +191,36 @@ fn tried(piece: Piece, relief: Relief, limits: Limits, edit crowd: Crowd) -> Tri
 fn judged(take seat: Seat, edit crowd: Crowd) -> Trial {
   claim identical(result.seat, seat)
 
-  whole = Strand.through(seat.start.strand.spots.reversed() + seat.face.strand.spots[1..] + seat.end.strand.spots[1..])
-  clashes = crowd.clashes(whole)
-  (first, last) = (seat.start.strand.spots.size, whole.spots.size - seat.end.strand.spots.size)
-
-  // A leg counts once, or a shorter one would seem better though it cleared nothing.
-  legs = [clashes.any(i => i < first), clashes.any(i => i >= last)].count(is_blocked => is_blocked)
+  clashes = clashes_of(seat, edit crowd)
   covers = covers_of(seat, edit crowd)
   Trial {
     is_clear: clashes.is_empty(),
-    cost: covers.price()
-      + clash_price * F64(clashes.count(i => first <= i < last))
-      + leg_price * F64(legs)
+    cost: clashes.price()
+      + covers.price()
       + relief_price(seat.mount.face.relief, seat.mount.face.piece)
       + price_of(seat.mount.start.shape)
       + price_of(seat.mount.end.shape),
-    is_start_blocked: clashes.any(i => i - most_setback < first)
-      or covers.at_start
-      or covers.spots.any(i => i < most_setback),
-    is_end_blocked: clashes.any(i => i + most_setback >= last)
-      or covers.at_end
-      or covers.spots.any(i => i + most_setback >= seat.face.lit().spots.size),
+    is_start_blocked: clashes.blocks_start() or covers.blocks_start(),
+    is_end_blocked: clashes.blocks_end() or covers.blocks_end(),
     seat,
   }
 }
 
-// The spots of a seat's lit glass that are covered, and whether each of its legs covers any.
-type Covers { spots: List<Size>, at_start: Bool, at_end: Bool }
-
-fn covers_of(seat: Seat, edit crowd: Crowd) -> Covers {
-  (start, lit, end) = (seat.start, seat.face.lit(), seat.end)
-  Covers {
-    spots: crowd.covered_spots(lit),
-    at_start: start.role is :painted and crowd.has_light_behind(start.strand, lit.spots.reversed()),
-    at_end: end.role is :painted and crowd.has_light_behind(end.strand, lit.spots),
-  }
+// The piece is measured in one strand, since it can meet itself. Each tip counts with its leg.
+fn clashes_of(seat: Seat, edit crowd: Crowd) -> Faults {
+  (start, face, end) = (seat.start.strand.spots, seat.face.strand.spots, seat.end.strand.spots)
+  whole = Strand.through(start.reversed() + face[1..] + end[1..])
+  Faults(crowd.clashes(whole), start.size, whole.spots.size - end.size)
 }
 
-fn Covers.price(self) -> F64 {
-  clash_price * F64(@spots.size) + leg_price * F64([@at_start, @at_end].count(covers => covers))
+// The spots of its lit glass that are covered, and the legs that cover any.
+fn covers_of(seat: Seat, edit crowd: Crowd) -> Faults {
+  (start, lit, end) = (seat.start, seat.face.lit(), seat.end)
+  var faults = Faults(crowd.covered_spots(lit), 0, lit.spots.size)
+  faults.in_start_leg =
+    start.role is :painted and crowd.has_light_behind(start.strand, lit.spots.reversed())
+  faults.in_end_leg = end.role is :painted and crowd.has_light_behind(end.strand, lit.spots)
+  faults
 }
 
 // It goes by the levels at the piece's start, middle and end.
