@@ -114,7 +114,14 @@ fn beside_seat(seats: [Seat], index: Size) -> List<Frozen<Obstacle>> {
 }
 
 fn obstacles_in(seats: [Seat]) -> List<Frozen<Obstacle>> {
-  seats.flat_map(seat => [seat.face, seat.start, seat.end])
+  var obstacles = List<Frozen<Obstacle>>()
+  for seat in seats {
+    obstacles.push(seat.face)
+    obstacles.push(seat.start)
+    obstacles.push(seat.end)
+  }
+
+  obstacles
 }
 
 // The given sign's links keep their places if they're clear, and its others then go round them.
@@ -148,7 +155,7 @@ fn ways_onward(
       var crowd = Crowd(beside_link(seats, i) + links, glass, effort, minds_covers)
       if gap.clear_link(pass.may_detour, edit crowd) is some((detour, strand)) {
         ways[i] = detour
-        links.push(Frozen.of(Obstacle { role: :painted, strand }))
+        links.push(Frozen.of(Obstacle { role: :painted, strand: Frozen.of(strand) }))
       } else if pass is :reroute and not gap.can_divide(edit crowd) {
         // Dividing the tube wouldn't clear it either.
         ways[i] = Detour {}

@@ -21,10 +21,10 @@ pub type Role = face | painted | bare
 
 // A face, a leg or a link. Any of them can clash. A face that has been cut also has `with_elbows`,
 // which goes on through the lit elbow at each cut.
-pub data Obstacle { role: Role, strand: Strand, with_elbows: Strand? = none }
+pub data Obstacle { role: Role, strand: Frozen<Strand>, with_elbows: Frozen<Strand>? = none }
 
 // All of a face's lit glass.
-pub fn Obstacle.lit(self) -> read Strand { @with_elbows else @strand }
+pub fn Obstacle.lit(self) -> Frozen<Strand> { @with_elbows else @strand }
 
 // `effort` is how much more work may be done. It's counted and not timed, so that a sign comes out
 // the same on any machine. A crowd that doesn't mind covers finds none, at no cost.
@@ -91,23 +91,29 @@ pub fn Crowd.clashes(edit self, strand: Strand) -> List<Size> {
 // The index of each spot of some lit glass that the crowd's painted glass would cover.
 pub fn Crowd.covered_spots(edit self, lit: Strand) -> List<Size> {
   if not @minds_covers { return [] }
-  painted = @in_role(:painted)
-  near = painted.filter(it => it.strand.may_cover(lit, @overlap_gap))
-  @effort -= effort_per_box * (F64(painted.size) + F64(near.size) * F64(lit.spots.size))
+  var near = List<Frozen<Strand>>()
+  for other in @obstacles {
+    if other.role is :painted and other.strand.may_cover(lit, @overlap_gap) {
+      near.push(other.strand)
+    }
+  }
+
+  @effort -= effort_per_box * (F64(@count(:painted)) + F64(near.size) * F64(lit.spots.size))
   var found = List<Size>()
   for i, spot in lit.spots {
-    if near.any(it => it.strand.is_over(spot, @overlap_gap)) { found.push(i) }
+    if near.any(painted => painted.is_over(spot, @overlap_gap)) { found.push(i) }
   }
 
   found
 }
 
-// Whether any lit glass is behind some painted glass: the crowd's, or the `stroke` that leads to it.
+// Whether any lit glass is behind some painted glass: the crowd's, or the `stroke` that leads to
+// it.
 pub fn Crowd.has_light_behind(edit self, painted: Strand, stroke: [Spot] = []) -> Bool {
   if not @minds_covers { return false }
-  faces = @in_role(:face)
-  @effort -= effort_per_box * F64(faces.size + stroke.size)
-  for face in faces.filter(it => painted.may_cover(it.lit(), @overlap_gap)) {
+  @effort -= effort_per_box * F64(@count(:face) + stroke.size)
+  for face in @obstacles {
+    if face.role is not :face or not painted.may_cover(face.lit(), @overlap_gap) { continue }
     @effort -= effort_per_box * F64(face.lit().spots.size)
     if painted.covers(face.lit(), @overlap_gap) { return true }
   }
@@ -115,19 +121,29 @@ pub fn Crowd.has_light_behind(edit self, painted: Strand, stroke: [Spot] = []) -
   covers_its_stroke(painted, stroke, @overlap_gap)
 }
 
-fn Crowd.in_role(self, role: Role) -> List<Frozen<Obstacle>> {
-  @obstacles.filter(it => it.role == role)
+fn Crowd.count(self, role: Role) -> Size {
+  var count = 0
+  for obstacle in @obstacles {
+    if obstacle.role == role { count += 1 }
+  }
+
+  count
 }
 
-fn Crowd.near(edit self, strand: Strand) -> List<Frozen<Obstacle>> {
+fn Crowd.near(edit self, strand: Strand) -> List<Frozen<Strand>> {
   @effort -= effort_per_spot * F64(strand.spots.size) + effort_per_box * F64(@obstacles.size)
-  @obstacles.filter(other => other.strand.may_meet(strand, @gap))
+  var near = List<Frozen<Strand>>()
+  for other in @obstacles {
+    if other.strand.may_meet(strand, @gap) { near.push(other.strand) }
+  }
+
+  near
 }
 
-fn Crowd.meets(edit self, near: [Frozen<Obstacle>], spot: Spot) -> Bool {
+fn Crowd.meets(edit self, near: [Frozen<Strand>], spot: Spot) -> Bool {
   for other in near {
     @effort -= 1.0
-    if other.strand.meets(spot, @gap) { return true }
+    if other.meets(spot, @gap) { return true }
   }
 
   false

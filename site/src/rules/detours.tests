@@ -11,7 +11,7 @@ test "a link between strokes that stand forward drops behind the lit glass that 
   }
 
   strand = Strand([vec3(500.0, 50.0, 0.0), vec3(500.0, 850.0, 0.0)], :standard)
-  lit = Frozen.of(Obstacle { role: :face, strand })
+  lit = Frozen.of(Obstacle { role: :face, strand: Frozen.of(strand) })
   var careless = Crowd([lit], :standard, 1e6)
   var careful = Crowd([lit], :standard, 1e6, minds_covers: true)
   expect gap.clear_link(true, edit careless)?.0 == Detour {}

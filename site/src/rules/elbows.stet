@@ -106,7 +106,10 @@ fn End.covers(self, shape: Elbow, edit crowd: Crowd) -> Bool {
 
   crowd.minds_covers
     and not @is_cut
-    and crowd.has_light_behind(Strand(leg_spots(@tips[shape.setback], shape, @glass), @glass), @body)
+    and crowd.has_light_behind(
+      Strand(leg_spots(@tips[shape.setback], shape, @glass), @glass),
+      @body,
+    )
 }
 
 // The rest of the lit glass, and then the leg.

@@ -47,8 +47,8 @@ pub fn Seat.new(take mount: Mount) -> Seat {
   Seat {
     face: Frozen.of(Obstacle {
       role: :face,
-      strand: Strand(mount.face_spots(), glass),
-      with_elbows: if piece.is_cut() { Strand(mount.lit_spots(), glass) } else { none },
+      strand: Frozen.of(Strand(mount.face_spots(), glass)),
+      with_elbows: if piece.is_cut() { Frozen.of(Strand(mount.lit_spots(), glass)) } else { none },
     }),
     start: leg_at(piece.start, leg_spots(face.first_tip(first.setback), first, glass), glass),
     end: leg_at(piece.end, leg_spots(face.last_tip(last.setback), last, glass), glass),
@@ -61,7 +61,7 @@ fn leg_at(tip: Tip, spots: [Spot], glass: Glass) -> Frozen<Obstacle> {
 
   Frozen.of(Obstacle {
     role: if tip.is_cut { :bare } else { :painted },
-    strand: Strand(spots, glass),
+    strand: Frozen.of(Strand(spots, glass)),
   })
 }
 
@@ -148,8 +148,8 @@ fn Search.try_best_of(edit self, reliefs: [Relief], edit crowd: Crowd) {
   }
 }
 
-// The steps that would have faults, if the flat glass could simply be lifted. It leaves out those at the
-// ends, which may stop short.
+// The steps that would have faults, if the flat glass could simply be lifted. It leaves out those
+// at the ends, which may stop short.
 fn Search.sketched_faults(self, relief: Relief, edit crowd: Crowd) -> List<Size> {
   layer = layer_depth(@limits.glass)
   var sketch = List<Spot>()

@@ -1,4 +1,5 @@
 // A stretch of the glass's middle line, in a form that's quick to measure against other glass.
+import vectors { vec3 }
 import ./glass { Glass }
 import ./pose { Spot }
 
@@ -37,13 +38,17 @@ pub fn Strand.new(traced: [Spot], glass: Glass) -> Strand {
 pub fn Strand.through(take spots: List<Spot>) -> Strand {
   require not spots.is_empty()
 
-  var spacing = 0.0, low = spots[0], high = spots[0]
+  // A search makes a great many strands, so this makes no vector for each spot.
+  var spacing = 0.0, left = spots[0].x, top = spots[0].y, front = spots[0].z
+  var right = left, bottom = top, back = front
   for i in 1..spots.size {
-    spacing = max(spacing, distance(spots[i - 1], spots[i]))
-    (low, high) = (low.min(spots[i]), high.max(spots[i]))
+    spot = spots[i]
+    spacing = max(spacing, distance(spots[i - 1], spot))
+    (left, top, front) = (min(left, spot.x), min(top, spot.y), min(front, spot.z))
+    (right, bottom, back) = (max(right, spot.x), max(bottom, spot.y), max(back, spot.z))
   }
 
-  Strand { spots, spacing, low, high }
+  Strand { spots, spacing, low: vec3(left, top, front), high: vec3(right, bottom, back) }
 }
 
 // If this is false, no spot of either is within `gap` of the other.
