@@ -23,8 +23,8 @@ pub fn parts_list(tubes: [Tube]) -> List<Part> {
   claim result.size == tubes.size
   claim every i, part in result {
     part.number == i + 1
-      and part.color == tubes[i].color
-      and part.is_own == (tubes[i].owner is not none)
+      and part.color == tubes[i].group.color
+      and part.is_own == (tubes[i].group.owner is not none)
       and part.strokes + part.cut_strokes == tubes[i].mounts.size
       and part.lit + part.unlit == part.length
       and (part.length * 10_000 - tubes[i].length()).abs() <= 5000
@@ -38,8 +38,8 @@ pub fn parts_list(tubes: [Tube]) -> List<Part> {
     (lit, length) = (centimeters(tube.lit_length()), centimeters(tube.length()))
     Part {
       number: index + 1,
-      color: tube.color,
-      is_own: tube.owner is not none,
+      color: tube.group.color,
+      is_own: tube.group.owner is not none,
       strokes: tube.mounts.size - cut_strokes,
       cut_strokes,
       lit,
@@ -72,17 +72,17 @@ pub fn count_cut_strokes(tubes: [Tube]) -> Int {
 // The shapes that should each have been one tube, and are in several.
 pub fn divided_owners(tubes: [Tube]) -> Set<Size> {
   claim every owner: Size {
-    result.has(owner) == (tubes.count(tube => tube.owner == owner) > 1)
+    result.has(owner) == (tubes.count(tube => tube.group.owner == owner) > 1)
   }
 
   var seen = Set<Size>(), divided = Set<Size>()
   for done, tube in tubes {
     invariant every shape: Size {
-      count = tubes[..done].count(other => other.owner == shape)
+      count = tubes[..done].count(other => other.group.owner == shape)
       seen.has(shape) == (count > 0) and divided.has(shape) == (count > 1)
     }
 
-    owner = tube.owner else continue
+    owner = tube.group.owner else continue
     if seen.has(owner) { divided.add(owner) }
     seen.add(owner)
   }

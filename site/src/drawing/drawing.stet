@@ -36,7 +36,7 @@ spec fn grouped_lines(shapes: [Shape]) -> [(Group, Line)] {
 spec fn are_bent_from(strokes: [Stroke?], lines: [(Group, Line)], glass: Glass) -> Bool {
   strokes.size == lines.size and every i, (group, line) in lines {
     if strokes[i] is some(stroke) {
-      stroke.group() == group and stroke.curve.is_true_to(line)
+      stroke.group == group and stroke.curve.is_true_to(line)
     } else {
       ease(line, glass) fails _
     }
@@ -74,7 +74,7 @@ fn strokes_of(lines: [Line], group: Group, glass: Glass) -> List<Stroke?> {
 
 fn stroke_of(line: Line, group: Group, glass: Glass) -> Stroke? {
   curve = ease(line, glass) catch Astray(_) { return none }
-  Stroke { color: group.color, owner: group.owner, curve }
+  Stroke { group, curve }
 }
 
 // A shape, and its index when it was picked. The index tells it from an exact copy, and the shape

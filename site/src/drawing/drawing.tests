@@ -78,7 +78,7 @@ test "a drawing is too full with one stroke or one meter too many" {
 test "each line is eased to a stroke in its shape's color, even a dot or a repeat" {
   (dot, dash) = ([(50, 50)], [(100, 100), (190, 100)])
   drawing = Drawing { shapes: [shape([dash, dot]), Shape { ..shape([dash]), color: :blue }] }
-  expect all_eased(drawing, :standard).map(stroke => (stroke.color, Int(stroke.steps())))
+  expect all_eased(drawing, :standard).map(stroke => (stroke.group.color, Int(stroke.steps())))
     == [(:red, 20), (:red, 1), (:blue, 20)]
 }
 
@@ -87,7 +87,7 @@ fn with_own_tube(plain: Shape) -> Shape { Shape { ..plain, has_own_tube: true } 
 test "a shape that has its own tube owns all of its strokes, and none of an exact copy's" {
   colon = shape([[(50, 50)], [(50, 150)]])
   drawing = Drawing { shapes: [with_own_tube(colon), colon, with_own_tube(colon)] }
-  expect all_eased(drawing, :standard).map(stroke => stroke.owner) == [0, 0, none, none, 2, 2]
+  expect all_eased(drawing, :standard).map(stroke => stroke.group.owner) == [0, 0, none, none, 2, 2]
 }
 
 test "a shape keeps its own tube when it's moved, resized or partly erased" {

@@ -148,7 +148,7 @@ fn ways_onward(
     for i in order {
       if i + 1 == seats.size { continue }
       (before, after) = (seats[i].mount, seats[i + 1].mount)
-      if before.face.piece.group() != after.face.piece.group() { continue }
+      if before.face.piece.group != after.face.piece.group { continue }
       if was_linked[i] != pass.is_for_old_links or ways[i] is not none { continue }
 
       gap = Gap { end: before.end.top, start: after.start.top, glass }

@@ -103,7 +103,7 @@ test "a link that has no way through is given up, and its tube is divided" {
   ]
   expect sign_of(reds).size == 1
   tubes = sign_of(reds + fence)
-  expect tubes.count(tube => tube.color is :red) == 2 and is_clear(tubes)
+  expect tubes.count(tube => tube.group.color is :red) == 2 and is_clear(tubes)
 }
 
 test "strokes that only just fit in their tubes aren't cut, and one of them is set back" {

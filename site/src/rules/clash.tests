@@ -1,6 +1,7 @@
 import vectors { vec2 }
 import ./color { Color }
 import ./ease { ease }
+import ./group { Group }
 import ./helpers { bar, measured_clashes, points, tangle }
 import ./limits { Limits }
 import ./piece { Stroke }
@@ -13,7 +14,11 @@ fn clashes_of(strokes: [Stroke], glass: Glass = :standard) -> List<Clash> {
 expect clashes_in([]).is_empty()
 
 test "both of two strokes clash where they cross, and nowhere else" {
-  upright = Stroke { color: :blue, curve: ease(points([(600, 200), (600, 700)]), :standard) }
+  upright = Stroke {
+    group: Group { color: :blue },
+    curve: ease(points([(600, 200), (600, 700)]), :standard),
+  }
+
   clashes = clashes_of([bar(300, 450, 600, :red), upright])
   expect Set.of(clashes.map(clash => clash.tube)).size == 2
   expect clashes.all(clash => (clash.at.x - 600.0).hypot(clash.at.y - 450.0) < 14.0)
@@ -33,7 +38,7 @@ test "strokes side by side clash if they're closer than a diameter, and not with
           (Color.red, 0.0, 0.0),
           (Color.blue, F64(shift) / 2.0, F64(glass.diameter) + spare),
         ].map(((color, x, y)) => Stroke {
-          color,
+          group: Group { color },
           curve: ease([vec2(x, y), vec2(x + 200.0, y)], glass),
         })
 

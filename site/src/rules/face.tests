@@ -1,4 +1,5 @@
 import ./ease { ease }
+import ./group { Group }
 import ./helpers { bar, points, strays, tightest_radius }
 import ./limits { Limits }
 import ./piece { Stroke, pieces_of }
@@ -38,7 +39,7 @@ test "ramps through tight bends are gentle, keep to the line and end level" (
   glass: Glass,
 ) {
   curve = ease(points(pen.map(((x, y)) => (Int(x), Int(y)))), glass)
-  piece = piece_of(Stroke { color: :red, curve })
+  piece = piece_of(Stroke { group: Group { color: :red }, curve })
   steps = piece.run.bends.size
   ramps = places.map(((at, is_up)) => {
     Ramp { middle: 12 + Int(at) % max(steps - 23, 1), rise: if is_up { 1.0 } else { -1.0 } }

@@ -4,6 +4,7 @@ import vectors { vec2 }
 import ./color { Color }
 import ./ease { ease }
 import ./glass { Glass }
+import ./group { Group }
 import ./line { distance_to, respaced }
 import ./piece { Stroke }
 import ./pose { Point, Pose, Spot }
@@ -53,7 +54,7 @@ pub fn is_same_pose(a: Pose, b: Pose) -> Bool {
 
 // A level stroke of 12 mm glass, which is drawn leftward if its length is negative.
 pub fn bar(x: Int, y: Int, length: Int, color: Color = :pink) -> Stroke {
-  Stroke { color, curve: ease(points([(x, y), (x + length, y)]), :standard) }
+  Stroke { group: Group { color }, curve: ease(points([(x, y), (x + length, y)]), :standard) }
 }
 
 // A point of a tube's middle line, and how far along the tube it is.
@@ -151,6 +152,6 @@ pub fn tangle(seed: u32, count: Size, size: Int, glass: Glass) -> List<Stroke> {
   var rng = random.new(seed)
   List.filled_by(count, _ => {
     corners = List.filled_by(1 + rng.below(5), _ => (30 + rng.below(size), 30 + rng.below(size)))
-    Stroke { color: Color.all[rng.below(2)], curve: ease(points(corners), glass) }
+    Stroke { group: Group { color: Color.all[rng.below(2)] }, curve: ease(points(corners), glass) }
   })
 }

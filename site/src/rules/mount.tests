@@ -50,7 +50,7 @@ test "a tube goes from the wall to each piece, whatever its level and elbows, an
   limits = Limits { glass, length: 4000 }
   mounts = pens.map(((pen, level, ends)) => {
     curve = ease(points(pen.map(((x, y)) => (Int(x), Int(y)))), glass)
-    face = Face.at_level(piece_of(Stroke { color: :red, curve }, limits), level)
+    face = Face.at_level(piece_of(Stroke { group: Group { color: :red }, curve }, limits), level)
     expect face.start.at.z == -F64(level * (glass.diameter + 2))
     shapes = ends.map(((setback, swing, reach)) => {
       Elbow { setback: Int(setback) % (curve.leeway.setback + 1), swing, reach }
@@ -59,7 +59,7 @@ test "a tube goes from the wall to each piece, whatever its level and elbows, an
     Mount.of(face, shapes[0], shapes[1], limits) else panic("it should fit")
   })
 
-  for tube in tubes_along(mounts, Group { color: :red, owner: none }, limits) {
+  for tube in tubes_along(mounts, Group { color: :red }, limits) {
     spots = tube.spots()
     expect tightest_radius(spots) >= glass.radius() - 0.01
     expect spots.all(spot => wall_depth(glass) - spot.z < 8.0 * glass.radius())

@@ -1,7 +1,6 @@
 // A piece is what a tube carries of a stroke. That's the whole stroke, unless no tube could be that
 // long. Then there's no hidden link to divide it at, so it's cut where it shows.
 import ./backwork { Elbow, elbow_length, electrode_length }
-import ./color { Color }
 import ./ease { Curve, Leeway, step_length }
 import ./group { Group }
 import ./limits { Limits }
@@ -11,9 +10,7 @@ import ./run { Run }
 // Each side of a cut leaves the face this many steps early, so that the two elbows don't touch.
 const setback = 6
 
-pub data Stroke { color: Color, owner: Size? = none, curve: Curve }
-
-pub fn Stroke.group(self) -> Group { Group { color: @color, owner: @owner } }
+pub data Stroke { group: Group, curve: Curve }
 
 pub fn Stroke.steps(self) -> Size { @curve.run.bends.size }
 
@@ -39,17 +36,7 @@ pub spec fn Span.covers(self, stroke: Int, step: Int) -> Bool {
 
 pub data Tip { pose: Pose, is_cut: Bool }
 
-pub data Piece {
-  span: Span,
-  color: Color,
-  owner: Size?,
-  start: Tip,
-  end: Tip,
-  run: Run,
-  leeway: Leeway,
-}
-
-pub fn Piece.group(self) -> Group { Group { color: @color, owner: @owner } }
+pub data Piece { span: Span, group: Group, start: Tip, end: Tip, run: Run, leeway: Leeway }
 
 // Whether it's less than its whole stroke.
 pub fn Piece.is_cut(self) -> Bool { @start.is_cut or @end.is_cut }
@@ -66,8 +53,7 @@ pub spec fn Piece.fits(self, limits: Limits) -> Bool {
 // Whether it's the same glass as the other, in the same place, but made from its other end.
 pub spec fn Piece.is_reverse_of(self, other: Piece) -> Bool {
   @span == other.span
-    and @color == other.color
-    and @owner == other.owner
+    and @group == other.group
     and @leeway == other.leeway
     and @start.is_cut == other.end.is_cut
     and @end.is_cut == other.start.is_cut
@@ -89,14 +75,13 @@ pub fn Piece.reversed(self) -> Piece {
   Piece { ..self, start, end, run: @run.reversed() }
 }
 
-// Whether the piece is the stroke's own glass for its span, bend for bend, in the stroke's color
-// and group, and in its place on the wall. All that it leaves out is the setback at each cut.
+// Whether the piece is the stroke's own glass for its span, bend for bend, in the stroke's group,
+// and in its place on the wall. All that it leaves out is the setback at each cut.
 pub spec fn Piece.lies_along(self, stroke: Stroke) -> Bool {
   bends = stroke.curve.run.bends
   from = if @start.is_cut { @span.from + setback } else { @span.from }
   to = if @end.is_cut { @span.to - setback } else { @span.to }
-  @color == stroke.color
-    and @owner == stroke.owner
+  @group == stroke.group
     and @leeway == stroke.curve.leeway
     and @start.is_cut == (@span.from > 0)
     and @end.is_cut == (@span.to < bends.size)
@@ -201,13 +186,5 @@ fn piece_at(stroke: Stroke, span: Span) -> Piece {
   pose = stroke.curve.start.after(stroke.curve.run.bends[..from])
   start = Tip { pose, is_cut: starts_at_cut }
   end = Tip { pose: pose.after(run.bends), is_cut: ends_at_cut }
-  Piece {
-    span,
-    color: stroke.color,
-    owner: stroke.owner,
-    start,
-    end,
-    run,
-    leeway: stroke.curve.leeway,
-  }
+  Piece { span, group: stroke.group, start, end, run, leeway: stroke.curve.leeway }
 }

@@ -58,7 +58,10 @@ test "either way round, a piece passes through each place that its stroke does" 
 ) {
   curve = ease(points(pen.map(((x, y)) => (Int(x) * 3, Int(y) * 3))), glass)
   places = places_along(curve.start, curve.run)
-  for piece in pieces_of(Stroke { color: :red, curve }, 0, Limits { glass, length: 600 }) {
+  for piece in pieces_of(Stroke { group: Group { color: :red }, curve }, 0, Limits {
+    glass,
+    length: 600,
+  }) {
     from = if piece.span.from == 0 { 0 } else { piece.span.from + 6 }
     to = if piece.span.to == places.size - 1 { piece.span.to } else { piece.span.to - 6 }
     backward = piece.reversed()
@@ -81,7 +84,8 @@ fn places_along(start: Pose, run: Run) -> List<Pose> {
 test "a stroke that's just too long for the shortest tube leaves glass on both sides of its cut" {
   for (glass, steps) in [(Glass.fine, 164), (:slim, 124), (:standard, 97), (:heavy, 60)] {
     curve = ease(points([(0, 0), (steps * glass.tightest_radius / 4, 0)]), glass)
-    pieces = pieces_of(Stroke { color: :red, curve }, 0, Limits { glass, length: 600 })
+    pieces =
+      pieces_of(Stroke { group: Group { color: :red }, curve }, 0, Limits { glass, length: 600 })
     expect pieces.map(piece => Int(piece.run.bends.size)) == [(steps + 1) / 2 - 6, steps / 2 - 6]
   }
 }

@@ -15,7 +15,7 @@ const most_rounds = 20
 pub fn route_for(group: Group, pieces: [Piece], strokes: [Stroke], limits: Limits) -> List<Piece> {
   proved require every piece in pieces { is_as_drawn(piece, strokes, limits) }
   claim if succeeds {
-    every piece in result { piece.group() == group and piece.fits(limits) }
+    every piece in result { piece.group == group and piece.fits(limits) }
   }
 
   claim if succeeds {
@@ -26,16 +26,16 @@ pub fn route_for(group: Group, pieces: [Piece], strokes: [Stroke], limits: Limit
     every index, stroke in strokes {
       every step in 0..stroke.steps() {
         carriers(result, index, step)
-          == if stroke.group() == group { carriers(pieces, index, step) } else { 0 }
+          == if stroke.group == group { carriers(pieces, index, step) } else { 0 }
       }
     }
   }
 
-  first = routed(pieces.filter(piece => piece.group() == group), limits.glass)
+  first = routed(pieces.filter(piece => piece.group == group), limits.glass)
   var route = copy first
   for _ in 0..most_rounds {
     invariant every piece in route {
-      piece.group() == group and piece.fits(limits) and piece.run.is_flat()
+      piece.group == group and piece.fits(limits) and piece.run.is_flat()
     }
 
     // Shorter links may allow a better division, whose tubes then have to be routed in their turn.
@@ -124,7 +124,7 @@ pub fn laid_flat(route: [Piece]) -> List<Mount> {
 
 pub spec fn are_divided_well(tubes: [Tube], limits: Limits) -> Bool {
   (every tube in tubes { tube.limits == limits }) and every group: Group {
-    are_fewest(tubes.filter(tube => tube.group() == group), limits)
+    are_fewest(tubes.filter(tube => tube.group == group), limits)
   }
 }
 
@@ -141,22 +141,22 @@ pub fn tubes_of(mounts: [Mount], limits: Limits) -> List<Tube> {
 
   claim if succeeds { are_divided_well(result, limits) }
 
-  groups = distinct_groups(mounts.map(mount => mount.face.piece.group()))
+  groups = distinct_groups(mounts.map(mount => mount.face.piece.group))
   var tubes = List<Tube>()
   for done, group in groups {
     invariant carry_the_same(
       pieces_in(tubes),
-      pieces.filter(piece => groups[..done].has(piece.group())),
+      pieces.filter(piece => groups[..done].has(piece.group)),
     )
-    invariant every tube in tubes { groups[..done].has(tube.group()) }
+    invariant every tube in tubes { groups[..done].has(tube.group) }
 
-    made = tubes_along(mounts.filter(mount => mount.face.piece.group() == group), group, limits)
+    made = tubes_along(mounts.filter(mount => mount.face.piece.group == group), group, limits)
 
     // The new tubes are all there are of their group, and the other groups keep theirs.
     prove every other: Group {
       identical(
-        (tubes + made).filter(tube => tube.group() == other),
-        if other == group { made } else { tubes.filter(tube => tube.group() == other) },
+        (tubes + made).filter(tube => tube.group == other),
+        if other == group { made } else { tubes.filter(tube => tube.group == other) },
       )
     }
 

@@ -11,18 +11,18 @@ import ./routing { are_divided_well, laid_flat, route_for, tubes_of }
 import ./run { too_much_glass }
 import ./tube { Tube, are_fewest }
 
-// Whether each tube has only strokes whose owner is the tube's.
-spec fn keep_owners_apart(tubes: [Tube], strokes: [Stroke]) -> Bool {
+// Whether each tube has only strokes of its own group.
+spec fn keep_groups_apart(tubes: [Tube], strokes: [Stroke]) -> Bool {
   every tube in tubes {
     every mount in tube.mounts {
-      strokes.get(mount.face.piece.span.stroke) is some(stroke) and stroke.owner == tube.owner
+      strokes.get(mount.face.piece.span.stroke) is some(stroke) and stroke.group == tube.group
     }
   }
 }
 
-proof fn belonging_keeps_owners_apart(tubes: [Tube], strokes: [Stroke], limits: Limits) {
+proof fn belonging_keeps_groups_apart(tubes: [Tube], strokes: [Stroke], limits: Limits) {
   require every piece in pieces_in(tubes) { belongs(piece, strokes, limits) }
-  claim keep_owners_apart(tubes, strokes)
+  claim keep_groups_apart(tubes, strokes)
 
   prove every mount in tubes.flat_map(tube => tube.mounts) {
     belongs(mount.face.piece, strokes, limits)
@@ -53,13 +53,13 @@ pub fn make_tubes(strokes: [Stroke], limits: Limits) -> List<Tube> fails LostLin
     every tube in result { tube.limits == limits }
   }
 
-  // A stroke that has an owner never shares a tube with a stroke that has another, or none.
-  claim if succeeds { keep_owners_apart(result, strokes) }
+  // Strokes only share a tube if they have the same color, and the same owner or none.
+  claim if succeeds { keep_groups_apart(result, strokes) }
 
   // A tube is only divided if it has to be: no other choice of links would make fewer of its group.
   claim if succeeds {
     every group: Group {
-      are_fewest(result.filter(tube => tube.group() == group), limits)
+      are_fewest(result.filter(tube => tube.group == group), limits)
     }
   }
 
@@ -73,7 +73,7 @@ pub fn make_tubes(strokes: [Stroke], limits: Limits) -> List<Tube> fails LostLin
 
   flat = flat_tubes(strokes, limits)
   tubes = if clashes_in(flat).is_empty() { flat } else { best_attempt(flat, limits) }
-  proof belonging_keeps_owners_apart(tubes, strokes, limits)
+  proof belonging_keeps_groups_apart(tubes, strokes, limits)
   tubes
 }
 
@@ -94,12 +94,12 @@ pub fn flat_tubes(strokes: [Stroke], limits: Limits) -> List<Tube> fails LostLin
   claim if succeeds { are_divided_well(result, limits) }
 
   pieces = all_pieces(strokes, limits)
-  groups = distinct_groups(strokes.map(stroke => stroke.group()))
+  groups = distinct_groups(strokes.map(stroke => stroke.group))
   var route = List<Piece>()
   for done, group in groups {
     invariant every index, stroke in strokes {
       every step in 0..stroke.steps() {
-        carriers(route, index, step) == if groups[..done].has(stroke.group()) { 1 } else { 0 }
+        carriers(route, index, step) == if groups[..done].has(stroke.group) { 1 } else { 0 }
       }
     }
 

@@ -16,10 +16,12 @@ expect make_tubes([], Limits {}).is_empty()
 test "strokes are linked by color, however they were interleaved" {
   tubes = make_tubes([bar(0, 0, 90), bar(0, 100, 90, :blue), bar(0, 200, 90)], Limits {})
   expect strokes_in(tubes) == [[0, 2], [1]]
-  expect tubes.map(tube => tube.color) == [:blue, :pink]
+  expect tubes.map(tube => tube.group.color) == [:blue, :pink]
 }
 
-fn owned(stroke: Stroke, owner: Size) -> Stroke { Stroke { ..stroke, owner } }
+fn owned(stroke: Stroke, owner: Size?) -> Stroke {
+  Stroke { ..stroke, group: Group { ..stroke.group, owner } }
+}
 
 test "each owner's strokes are a tube, which comes after the rest of its color" {
   strokes: List<Stroke> = [
@@ -32,7 +34,7 @@ test "each owner's strokes are a tube, which comes after the rest of its color" 
   ]
   tubes = make_tubes(strokes, Limits {})
   expect tubes.flat_map(tube => strokes_in([tube])) == [[5], [1, 4], [2], [0, 3]]
-  expect tubes.map(tube => tube.owner) == [2, none, 0, 1]
+  expect tubes.map(tube => tube.group.owner) == [2, none, 0, 1]
 }
 
 test "an owner's strokes that are a millimeter too long are divided, and still share with none" {
@@ -48,18 +50,18 @@ test "in a tangle, an owner's strokes are routed as they would be alone, and sha
 ) {
   var strokes = tangle(seed, 6, 300, :standard)
   for i, owner in owners {
-    strokes[i].owner = owner.map(is_first => if is_first { 0 } else { 1 })
+    strokes[i].group.owner = owner.map(is_first => if is_first { 0 } else { 1 })
   }
 
   limits = Limits { length }
   for tube in make_tubes(strokes, limits) {
-    expect tube.pieces().all(piece => strokes[piece.span.stroke].owner == tube.owner)
+    expect tube.pieces().all(piece => strokes[piece.span.stroke].group == tube.group)
   }
 
   flat = flat_tubes(strokes, limits)
-  for owner in Set.of(strokes.map(stroke => stroke.owner)) {
-    alone = strokes.filter(it => it.owner == owner).map(it => Stroke { ..it, owner: none })
-    expect flat.filter(tube => tube.owner == owner).map(tube => tube.spots())
+  for owner in Set.of(strokes.map(stroke => stroke.group.owner)) {
+    alone = strokes.filter(it => it.group.owner == owner).map(it => owned(it, none))
+    expect flat.filter(tube => tube.group.owner == owner).map(tube => tube.spots())
       == flat_tubes(alone, limits).map(tube => tube.spots())
   }
 }
@@ -106,7 +108,7 @@ test "traced tubes are gentle, end on the wall, and light up just their strokes"
   is_flat: Bool,
 ) {
   strokes = pens.map(((pen, is_red)) => Stroke {
-    color: if is_red { :red } else { :blue },
+    group: Group { color: if is_red { :red } else { :blue } },
     curve: ease(points(pen.map(((x, y)) => (Int(x) * 2, Int(y) * 2))), glass),
   })
 
@@ -117,7 +119,7 @@ test "traced tubes are gentle, end on the wall, and light up just their strokes"
     for section in tube.sections() {
       spots = pose.trace(section.run.bends)
       whole.extend(spots[1..])
-      if section.finish is :lit { lit.push((tube.color, spots)) }
+      if section.finish is :lit { lit.push((tube.group.color, spots)) }
     }
 
     expect tightest_radius(whole) >= glass.radius() - 0.01
@@ -128,7 +130,7 @@ test "traced tubes are gentle, end on the wall, and light up just their strokes"
 
   lines = strokes.map(stroke => {
     var pose = copy stroke.curve.start
-    (stroke.color, pose.trace(stroke.curve.run.bends))
+    (stroke.group.color, pose.trace(stroke.curve.run.bends))
   })
 
   // The elbows at a cut go straight on, where the stroke may have curved away. An end may stop

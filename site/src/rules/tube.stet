@@ -1,5 +1,4 @@
 import ./backwork { Detour, link, wall_pose }
-import ./color { Color }
 import ./divide { Chain, divide }
 import ./group { Group }
 import ./limits { Limits, longest_limit }
@@ -15,14 +14,12 @@ const too_long = longest_limit * 1000 + 1
 // Mounted pieces of one group, with a link from each to the next.
 pub type Tube {
   pub readonly limits: Limits,
-  pub readonly color: Color,
-  pub readonly owner: Size?,
+  pub readonly group: Group,
   pub readonly mounts: List<Mount>,
   pub readonly links: List<Run>,
 }
   claim @mounts.size == @links.size + 1
-  claim every mount in @mounts { mount.face.piece.color == @color and mount.fits(@limits) }
-  claim every mount in @mounts { mount.face.piece.owner == @owner }
+  claim every mount in @mounts { mount.face.piece.group == @group and mount.fits(@limits) }
   claim every run in @links { run.glass == @limits.glass }
   claim every i in 0..@links.size { @mounts[i].onward is not none }
   claim are_linked(@mounts, @links, @limits)
@@ -52,8 +49,6 @@ spec fn length_of_tube(mounts: [Mount], links: [Run]) -> Int {
     + mounts[mounts.size - 1].end.electrode.length
 }
 
-pub spec fn Tube.group(self) -> Group { Group { color: @color, owner: @owner } }
-
 pub fn Tube.pieces(self) -> List<Piece> {
   claim identical(result, @mounts.map(mount => mount.face.piece))
 
@@ -80,10 +75,10 @@ spec fn carry(tubes: [Tube], route: [Mount], limits: Limits) -> Bool {
 
 // Links the pieces in the order given, and divides them into as few tubes as that order allows.
 pub fn tubes_along(route: [Mount], group: Group, limits: Limits) -> List<Tube> {
-  proved require every mount in route { mount.face.piece.group() == group and mount.fits(limits) }
+  proved require every mount in route { mount.face.piece.group == group and mount.fits(limits) }
   claim if succeeds { identical(result.flat_map(tube => tube.mounts), route) }
   claim if succeeds {
-    every tube in result { tube.limits == limits and tube.group() == group }
+    every tube in result { tube.limits == limits and tube.group == group }
   }
 
   claim if succeeds { are_fewest(result, limits) }
@@ -98,13 +93,7 @@ pub fn tubes_along(route: [Mount], group: Group, limits: Limits) -> List<Tube> {
 
     (from, to) = (bounds[i - 1], bounds[i])
     proof makes_a_tube(route, links, chain, limits, from, to)
-    tubes.push(Tube {
-      limits,
-      color: group.color,
-      owner: group.owner,
-      mounts: route[from..to],
-      links: links[from..to - 1],
-    })
+    tubes.push(Tube { limits, group, mounts: route[from..to], links: links[from..to - 1] })
   }
 
   // Any fewer tubes would give a better division of the chain than the best.

@@ -25,17 +25,20 @@ pub data TracedTube {
 
 pub fn trace_tubes(tubes: [Tube]) -> List<TracedTube> {
   claim result.size == tubes.size
-  claim every i, traced in result { traced.number == i + 1 and traced.color == tubes[i].color }
+  claim every i, traced in result {
+    traced.number == i + 1 and traced.color == tubes[i].group.color
+  }
+
   claim never panics
 
   List.filled_by(tubes.size, index => {
-    tube = tubes[index]
-    place = tubes[..index].count(other => other.color == tube.color)
-    id = "{tube.color.name} {place} {tube.length()}"
+    (tube, color) = (tubes[index], tubes[index].group.color)
+    place = tubes[..index].count(other => other.group.color == color)
+    id = "{color.name} {place} {tube.length()}"
     TracedTube {
       id,
       number: index + 1,
-      color: tube.color,
+      color,
       stretches: stretches_of(tube),
       strokes: tube.mounts.map(mount => mount.face_spots()),
     }

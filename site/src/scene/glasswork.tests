@@ -73,7 +73,7 @@ fn check_lit(strokes: [Stroke], tubes: [Tube], steps: Size, sway: F64) {
     line = pose.trace(stroke.curve.run.bends).map(spot => spot.xy())
     (color, found) =
       lit[pieces.find_where(piece => piece.span.stroke == index) else panic("it's lost")]
-    expect color == stroke.color and found.size > 1
+    expect color == stroke.group.color and found.size > 1
     expect is_along(found, line, steps, sway) or is_along(found.reversed(), line, steps, sway)
   }
 }

@@ -22,7 +22,7 @@ fn is_shown(number: Int) -> Bool { viewing.spotlight is none or viewing.spotligh
 
 // A shape's own tube is made apart from the rest, so by itself it has no other shape's pen lines.
 fn pen_lines() -> List<Line> {
-  if viewing.spotlight is some(number) and studio.tubes.get(number - 1)?.owner is not none {
+  if viewing.spotlight is some(number) and studio.tubes.get(number - 1)?.group.owner is not none {
     in_sight = Set.of(viewing.grips.map(grip => grip.mark.index))
     studio.drawing.marks().filter(it => in_sight.has(it.index)).map(it => it.line)
   } else {
