@@ -30,9 +30,9 @@ fn rows_of(tab: BrowserTab, selector: Str) -> List<Int> {
 
 fn lit_rows(tab: BrowserTab) -> List<Int> { rows_of(tab, ".lit path") }
 
-fn marked_rows(tab: BrowserTab) -> List<Int> { rows_of(tab, ".unbent path:first-child") }
+fn striped_rows(tab: BrowserTab) -> List<Int> { rows_of(tab, ".unbent path:first-child") }
 
-test "a stroke that's forced astray is marked, and the others are lit and listed" {
+test "a stroke that's forced astray is striped, and the others are lit and listed" {
   tab = open_bars([300, 451, 500])
   for _ in 0..2 {
     expect lit_rows(tab) == [300, 500] and spans(tab, ".unbent path:first-child", [200, 451, 500, 451])
@@ -42,14 +42,14 @@ test "a stroke that's forced astray is marked, and the others are lit and listed
   }
 
   erase(tab, 451)
-  expect not tab.is_visible(redraw) and marked_rows(tab) == [] and lit_rows(tab) == [300, 500]
+  expect not tab.is_visible(redraw) and striped_rows(tab) == [] and lit_rows(tab) == [300, 500]
 }
 
-test "strokes that are forced astray are marked in every view, and counted" {
+test "strokes that are forced astray are striped in every view, and counted" {
   tab = open_bars([451, 451])
   for view in ["Night", "Daylight", "Pattern"] {
     tab.click(view)
-    expect marked_rows(tab) == [451, 451] and totals(tab) == ["0", "0", "0.00 m", "0.00 m"]
+    expect striped_rows(tab) == [451, 451] and totals(tab) == ["0", "0", "0.00 m", "0.00 m"]
     expect tab.has_text(css(".alert"), "2 strokes couldn't be bent")
   }
 }
@@ -62,22 +62,22 @@ test "wherever the stroke that's forced astray was drawn, the eraser takes just 
   for number in 1..=2 {
     tab.click("Show only tube {number}")
     shown = lit_rows(tab)
-    expect shown.size == 1 and marked_rows(tab) == []
+    expect shown.size == 1 and striped_rows(tab) == []
     drag(tab, [(300, 200), (300, 700)])
-    expect (shown + lit_rows(tab)).sorted() == [300, 600] and marked_rows(tab) == [451]
+    expect (shown + lit_rows(tab)).sorted() == [300, 600] and striped_rows(tab) == [451]
     tab.click("Undo")
   }
 }
 
 test "with a link forced to be lost, the pen's lines show, and Erase and Undo work" {
   tab = open_bars([300, 600, 452])
-  expect tab.is_visible(no_links) and marked_rows(tab) == [300, 452, 600] and lit_tubes(tab) == 0
+  expect tab.is_visible(no_links) and striped_rows(tab) == [300, 452, 600] and lit_tubes(tab) == 0
   tab.click("Undo")
-  expect not tab.is_visible(no_links) and marked_rows(tab) == [] and lit_rows(tab) == [300, 600]
+  expect not tab.is_visible(no_links) and striped_rows(tab) == [] and lit_rows(tab) == [300, 600]
   tab.click("Redo")
   tab.reload()
   erase(tab, 600)
-  expect tab.is_visible(no_links) and marked_rows(tab) == [300, 452]
+  expect tab.is_visible(no_links) and striped_rows(tab) == [300, 452]
   erase(tab, 452)
   expect not tab.is_visible(no_links) and lit_rows(tab) == [300] and totals(tab)[0] == "1"
 }

@@ -1,7 +1,7 @@
 // What the person is doing to the drawing. A gesture changes nothing until it's finished, so one
 // that's interrupted can just be forgotten.
-import ./drawing/drawing { Drawing, Mark, Pick }
-import ./drawing/grip { marks_between, shape_at }
+import ./drawing/drawing { Drawing, PenLine, Pick }
+import ./drawing/grip { lines_between, shape_at }
 import ./drawing/pen { Trail, finish_stroke }
 import ./drawing/placing { find_room }
 import ./drawing/shape { Shape }
@@ -21,7 +21,7 @@ pub type Gesture =
   | idle
   | writing(trail: Trail)
   | moving(from: Point, to: Point)
-  | erasing(last: Point, marks: List<Mark>)
+  | erasing(last: Point, erased: List<PenLine>)
 
 // A press that moves less than this many millimeters only picks a shape.
 const least_drag = 6.0
@@ -49,7 +49,7 @@ pub fn choose_color(chosen: Color) {
 pub fn press(point: Point) {
   match @tool {
     :pen => @gesture = :writing(Trail(on_wall(point)))
-    :eraser => @gesture = :erasing(point, marks_between(viewing.grips, point, point))
+    :eraser => @gesture = :erasing(point, lines_between(viewing.grips, point, point))
     :mover => {
       select(shape_at(viewing.grips, point))
       @gesture = :moving(point, point)
@@ -66,9 +66,9 @@ pub fn drag(point: Point, time: F64, is_straight: Bool) {
       trail.go_freehand(on_wall(point))
     }
     :moving(_, to) => to = point
-    :erasing(last, marks) => {
-      touched = marks_between(viewing.grips, last, point).filter(mark => not marks.has(mark))
-      marks.append(touched)
+    :erasing(last, erased) => {
+      touched = lines_between(viewing.grips, last, point).filter(pen_line => not erased.has(pen_line))
+      erased.append(touched)
       last = point
     }
   }
@@ -83,7 +83,7 @@ pub fn release() {
     :idle => {}
     :writing(trail) => studio.add(Shape { color: @color, lines: [finish_stroke(trail.points)] })
     :moving(from, to) => if (to - from).length() >= least_drag { move_selected(to - from) }
-    :erasing(_, marks) => studio.change(drawing => drawing.without(marks))
+    :erasing(_, erased) => studio.change(drawing => drawing.without(erased))
   }
 
   cancel()

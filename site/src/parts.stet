@@ -9,7 +9,7 @@ import ./rules/tube { Tube }
 pub data Part {
   number: Int,
   color: Color,
-  is_own: Bool,
+  is_own_tube: Bool,
   strokes: Int,
   cut_strokes: Int,
   lit: Int,
@@ -24,7 +24,7 @@ pub fn parts_list(tubes: [Tube]) -> List<Part> {
   claim every i, part in result {
     part.number == i + 1
       and part.color == tubes[i].group.color
-      and part.is_own == (tubes[i].group.owner is not none)
+      and part.is_own_tube == (tubes[i].group.owner is not none)
       and part.strokes + part.cut_strokes == tubes[i].mounts.size
       and part.lit + part.unlit == part.length
       and (part.length * 10_000 - tubes[i].length()).abs() <= 5000
@@ -39,7 +39,7 @@ pub fn parts_list(tubes: [Tube]) -> List<Part> {
     Part {
       number: index + 1,
       color: tube.group.color,
-      is_own: tube.group.owner is not none,
+      is_own_tube: tube.group.owner is not none,
       strokes: tube.mounts.size - cut_strokes,
       cut_strokes,
       lit,

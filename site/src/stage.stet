@@ -70,8 +70,8 @@ view Preview() {
       <Ink lines={moved.lines} color={moved.color}/>
       <Frame shape={moved}/>
     }
-    :erasing(at, marks) => {
-      <path class="erased" d={path_along(marks.map(mark => mark.line))}/>
+    :erasing(at, erased) => {
+      <path class="erased" d={path_along(erased.map(pen_line => pen_line.line))}/>
       <circle class="frame" cx={at.x} cy={at.y} r={reach}/>
     }
   }

@@ -53,9 +53,9 @@ pub live rings = rings_around(clashes_in(@tubes))
 pub live is_covered = count_covers(@tubes) > 0
 
 // The pen's lines that get no glass.
-pub live unbent = @drawing.marks()
-  .filter(mark => @has_lost_link or @eased[mark.index] is none)
-  .map(mark => mark.line)
+pub live unbent = @drawing.pen_lines()
+  .filter(pen_line => @has_lost_link or @eased[pen_line.index] is none)
+  .map(pen_line => pen_line.line)
 
 fn link_up(strokes: [Stroke], chosen: Limits) -> List<Tube>? {
   make_tubes(strokes, chosen) catch LostLink(_) { return none }
@@ -125,12 +125,13 @@ pub fn set_length_limit(limit: LengthLimit) { @saved.change(it => it.limits.leng
 fn save(next: Version, is_replacing: Bool) {
   @last_saved = next
   @saved.change(it => {
-    if is_replacing and is_own(it.drawing) { it.kept = copy it.drawing }
+    if is_replacing and is_worth_keeping(it.drawing) { it.kept = copy it.drawing }
     it.drawing = copy next.drawing
   })
 }
 
-fn is_own(sign: Drawing) -> Bool {
+// An empty wall or an unchanged example isn't the person's work.
+fn is_worth_keeping(sign: Drawing) -> Bool {
   not sign.shapes.is_empty() and Example.all.all(example => example.drawing() != sign)
 }
 

@@ -43,7 +43,7 @@ pub live grips = grips_of(studio.drawing).flat_map(grip => in_sight(grip))
 fn in_sight(grip: Grip) -> List<Grip> {
   number = @spotlight else return [grip]
   tube = studio.tubes.get(number - 1) else return []
-  studio.mounts_of(tube, grip.mark.index).map(mount => {
+  studio.mounts_of(tube, grip.pen_line.index).map(mount => {
     if not mount.face.piece.is_cut() { return grip }
     Grip { ..grip, along: mount.lit_spots().map(spot => spot.xy()) }
   })

@@ -89,7 +89,7 @@ pub view TubeList() {
         "color" => {
           <span class="bulb" style.color={part.color.glow}></span>
           {part.color.label}
-          if part.is_own { " " <span class="badge">"own"</span> }
+          if part.is_own_tube { " " <span class="badge">"own"</span> }
         }
         "strokes" => "{part.contents()}"
         "lit" => "{meters(part.lit)}"

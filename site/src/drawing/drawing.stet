@@ -100,16 +100,16 @@ pub fn Drawing.replacing(self, pick: Pick, shapes: [Shape]) -> Drawing {
   Drawing { shapes: @shapes[..index] + shapes + @shapes[index + 1..] }
 }
 
-// A line for the eraser, and its index among the drawing's lines. As with a pick, the index tells
+// One of the pen's lines, and its index among all of the drawing's. As with a pick, the index tells
 // it from an exact copy, and the rest finds it again.
-pub data Mark { index: Size, color: Color, has_own_tube: Bool, line: Line }
+pub data PenLine { index: Size, color: Color, has_own_tube: Bool, line: Line }
 
-pub fn Drawing.marks(self) -> List<Mark> {
-  var marks = List<Mark>()
+pub fn Drawing.pen_lines(self) -> List<PenLine> {
+  var pen_lines = List<PenLine>()
   for shape in @shapes {
     for line in shape.lines {
-      marks.push(Mark {
-        index: marks.size,
+      pen_lines.push(PenLine {
+        index: pen_lines.size,
         color: shape.color,
         has_own_tube: shape.has_own_tube,
         line,
@@ -117,25 +117,25 @@ pub fn Drawing.marks(self) -> List<Mark> {
     }
   }
 
-  marks
+  pen_lines
 }
 
-// Each mark takes away one line, unless that has already gone.
-pub fn Drawing.without(self, erased: [Mark]) -> Drawing {
-  var left = @marks()
-  for mark in erased {
+// Takes away each of the lines, unless that has already gone.
+pub fn Drawing.without(self, erased: [PenLine]) -> Drawing {
+  var left = @pen_lines()
+  for pen_line in erased {
     moved = left.find_last_where(
-      other => other.color == mark.color
-        and other.has_own_tube == mark.has_own_tube
-        and other.line == mark.line
+      other => other.color == pen_line.color
+        and other.has_own_tube == pen_line.has_own_tube
+        and other.line == pen_line.line
     )
-    if (left.find(mark) else moved) is some(at) { left.remove(at) }
+    if (left.find(pen_line) else moved) is some(at) { left.remove(at) }
   }
 
   var shapes = List<Shape>(), first = 0
   for shape in @shapes {
     next = first + shape.lines.size
-    lines = left.filter(mark => first <= mark.index < next).map(mark => mark.line)
+    lines = left.filter(pen_line => first <= pen_line.index < next).map(pen_line => pen_line.line)
     if not lines.is_empty() { shapes.push(Shape { ..shape, lines }) }
     first = next
   }

@@ -2,7 +2,7 @@ import random
 import vectors { vec2 }
 import ../rules/helpers { gap_in_radii, points }
 import ./examples { Example }
-import ./grip { grips_of, marks_between, shape_at }
+import ./grip { grips_of, lines_between, shape_at }
 import ./helpers as writing { all_eased, joined_up }
 import ./lettering { write }
 import ./pen { extend_stroke, finish_stroke }
@@ -52,7 +52,7 @@ test "a fast eraser takes the strokes that it jumps over, and leaves the rest of
     shapes: [Shape { color: :red, lines: [crossed, missed] }, shape([[(300, 200)]])],
   }
 
-  erased = marks_between(grips_of(drawing), vec2(100.0, 200.0), vec2(400.0, 200.0))
+  erased = lines_between(grips_of(drawing), vec2(100.0, 200.0), vec2(400.0, 200.0))
   expect drawing.without(erased).shapes == [Shape { color: :red, lines: [missed] }]
 }
 
@@ -60,7 +60,7 @@ test "an erased stroke is found again after another tab's change, and its copies
   (dot, other) = (shape([[(300, 200)]]), shape([[(900, 200)]]))
   blue_dot = Shape { ..dot, color: :blue }
   erased =
-    marks_between(grips_of(Drawing { shapes: [dot, dot] }), vec2(300.0, 200.0), vec2(300.0, 200.0))
+    lines_between(grips_of(Drawing { shapes: [dot, dot] }), vec2(300.0, 200.0), vec2(300.0, 200.0))
   changed = Drawing { shapes: [other, other, dot, dot, blue_dot] }
   expect changed.without(erased).shapes == [other, other, blue_dot]
   expect changed.without(erased[..1]).shapes == [other, other, dot, blue_dot]
@@ -97,13 +97,13 @@ test "a shape keeps its own tube when it's moved, resized or partly erased" {
   expect own.scaled(0.5) == with_own_tube(colon.scaled(0.5))
 
   (drawing, dot) = (Drawing { shapes: [own, colon] }, shape([[(300, 400)]]))
-  erased = marks_between(grips_of(drawing), vec2(300.0, 200.0), vec2(300.0, 200.0))
+  erased = lines_between(grips_of(drawing), vec2(300.0, 200.0), vec2(300.0, 200.0))
   expect drawing.without(erased).shapes == [with_own_tube(dot), dot]
 }
 
 test "after another tab's change, the eraser still tells a shape with its own tube from a copy" {
   (dot, other) = (shape([[(300, 200)]]), shape([[(900, 200)]]))
-  erased = Drawing { shapes: [other, with_own_tube(dot), dot] }.marks()[1..2]
+  erased = Drawing { shapes: [other, with_own_tube(dot), dot] }.pen_lines()[1..2]
   expect Drawing { shapes: [with_own_tube(dot), dot] }.without(erased).shapes == [dot]
 }
 

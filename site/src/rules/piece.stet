@@ -8,7 +8,7 @@ import ./pose { Pose }
 import ./run { Run }
 
 // Each side of a cut leaves the face this many steps early, so that the two elbows don't touch.
-const setback = 6
+const cut_margin = 6
 
 pub data Stroke { group: Group, curve: Curve }
 
@@ -24,7 +24,7 @@ pub spec fn Stroke.fits(self, limits: Limits) -> Bool {
 spec fn Stroke.fits_in(self, tubes: Int, limits: Limits) -> Bool {
   ends = 2 * (elbow_length(limits.glass) + electrode_length(limits.glass))
   steps_per_tube = (limits.length * 1000 - ends) / step_length(limits.glass)
-  @steps() - (tubes - 1) * 2 * setback <= tubes * steps_per_tube
+  @steps() - (tubes - 1) * 2 * cut_margin <= tubes * steps_per_tube
 }
 
 // Some of the steps of the stroke that has this index.
@@ -76,11 +76,11 @@ pub fn Piece.reversed(self) -> Piece {
 }
 
 // Whether the piece is the stroke's own glass for its span, bend for bend, in the stroke's group,
-// and in its place on the wall. All that it leaves out is the setback at each cut.
+// and in its place on the wall. All that it leaves out is the margin at each cut.
 pub spec fn Piece.lies_along(self, stroke: Stroke) -> Bool {
   bends = stroke.curve.run.bends
-  from = if @start.is_cut { @span.from + setback } else { @span.from }
-  to = if @end.is_cut { @span.to - setback } else { @span.to }
+  from = if @start.is_cut { @span.from + cut_margin } else { @span.from }
+  to = if @end.is_cut { @span.to - cut_margin } else { @span.to }
   @group == stroke.group
     and @leeway == stroke.curve.leeway
     and @start.is_cut == (@span.from > 0)
@@ -121,7 +121,7 @@ pub fn pieces_of(stroke: Stroke, index: Size, limits: Limits) -> List<Piece> {
       } else if done == shares.size {
         stroke.steps()
       } else {
-        stroke.steps() - shares[done..].sum() - (2 * (shares.size - done) - 1) * setback
+        stroke.steps() - shares[done..].sum() - (2 * (shares.size - done) - 1) * cut_margin
       }
 
     invariant done == 0 or from > 0
@@ -134,7 +134,7 @@ pub fn pieces_of(stroke: Stroke, index: Size, limits: Limits) -> List<Piece> {
       pieces.count(piece => piece.span.covers(index, step)) == if step < from { 1 } else { 0 }
     }
 
-    to = from + setback_if(done > 0) + share + setback_if(done < shares.size - 1)
+    to = from + margin_if(done > 0) + share + margin_if(done < shares.size - 1)
     next = piece_at(stroke, Span { stroke: index, from, to })
 
     // Without this step, the proof that the piece fits takes a long search.
@@ -146,24 +146,24 @@ pub fn pieces_of(stroke: Stroke, index: Size, limits: Limits) -> List<Piece> {
   pieces
 }
 
-fn setback_if(is_cut: Bool) -> Size {
-  if is_cut { setback } else { 0 }
+fn margin_if(is_cut: Bool) -> Size {
+  if is_cut { cut_margin } else { 0 }
 }
 
 // How many of a stroke's steps each piece keeps, if a tube has room for `most`.
 fn shares_of(steps: Size, most: Size) -> List<Size> {
-  require steps > 0, most > 4 * setback
-  claim result.size > 0 and result.sum() == steps - (result.size - 1) * 2 * setback
+  require steps > 0, most > 4 * cut_margin
+  claim result.size > 0 and result.sum() == steps - (result.size - 1) * 2 * cut_margin
   claim every share in result { 0 < share <= most }
-  claim every fewer in 1..result.size { steps - (fewer - 1) * 2 * setback > fewer * most }
+  claim every fewer in 1..result.size { steps - (fewer - 1) * 2 * cut_margin > fewer * most }
   claim if steps <= most { result.size == 1 }
 
-  // There's one cut fewer than there are pieces, and each leaves out two setbacks.
-  count = (steps + 2 * setback).ceil_div(most + 2 * setback)
-  var shares = List<Size>(), left = steps - (count - 1) * 2 * setback
+  // There's one cut fewer than there are pieces, and each leaves out two margins.
+  count = (steps + 2 * cut_margin).ceil_div(most + 2 * cut_margin)
+  var shares = List<Size>(), left = steps - (count - 1) * 2 * cut_margin
   for done in 0..count {
     invariant count - done <= left <= (count - done) * most
-    invariant shares.size == done and shares.sum() + left == steps - (count - 1) * 2 * setback
+    invariant shares.size == done and shares.sum() + left == steps - (count - 1) * 2 * cut_margin
 
     share = left.ceil_div(count - done)
     shares.push(share)
@@ -174,14 +174,14 @@ fn shares_of(steps: Size, most: Size) -> List<Size> {
 }
 
 fn piece_at(stroke: Stroke, span: Span) -> Piece {
-  spec kept = span.to - span.from - setback_if(span.from > 0) - setback_if(span.to < stroke.steps())
+  spec kept = span.to - span.from - margin_if(span.from > 0) - margin_if(span.to < stroke.steps())
   proved require span.to <= stroke.steps() and kept > 0
   claim result.span == span and result.lies_along(stroke)
   claim result.run.glass == stroke.curve.run.glass
   claim result.run.length == kept * step_length(result.run.glass)
 
   (starts_at_cut, ends_at_cut) = (span.from > 0, span.to < stroke.steps())
-  (from, to) = (span.from + setback_if(starts_at_cut), span.to - setback_if(ends_at_cut))
+  (from, to) = (span.from + margin_if(starts_at_cut), span.to - margin_if(ends_at_cut))
   run = stroke.curve.run.part(from, to)
   pose = stroke.curve.start.after(stroke.curve.run.bends[..from])
   start = Tip { pose, is_cut: starts_at_cut }

@@ -147,7 +147,8 @@ fn reverse_if_shorter(edit tour: List<Stop>, from: Size, to: Size, glass: Glass)
 
   (before, after) = (exit_before(tour, from), entry_at(tour, to))
   (entry, exit) = (tour[from].entry, tour[to - 1].exit)
-  saving = detour(before, entry, exit, after, glass) - detour(before, exit, entry, after, glass)
+  saving = added_length(before, entry, exit, after, glass)
+    - added_length(before, exit, entry, after, glass)
   if saving < least_saving { return false }
   turn_around(edit tour, from, to)
   true
@@ -159,12 +160,12 @@ fn move_if_shorter(edit tour: List<Stop>, from: Size, to: Size, glass: Glass) ->
   claim has_same_stops(tour, old tour)
 
   (entry, exit) = (tour[from].entry, tour[to - 1].exit)
-  cost = detour(exit_before(tour, from), entry, exit, entry_at(tour, to), glass)
+  cost = added_length(exit_before(tour, from), entry, exit, entry_at(tour, to), glass)
   for gap in 0..=tour.size {
     if from <= gap <= to { continue }
     (before, after) = (exit_before(tour, gap), entry_at(tour, gap))
-    forward = detour(before, entry, exit, after, glass)
-    backward = detour(before, exit, entry, after, glass)
+    forward = added_length(before, entry, exit, after, glass)
+    backward = added_length(before, exit, entry, after, glass)
     if cost - min(forward, backward) < least_saving { continue }
     if backward < forward { turn_around(edit tour, from, to) }
     tour = if gap < from {
@@ -180,7 +181,7 @@ fn move_if_shorter(edit tour: List<Stop>, from: Size, to: Size, glass: Glass) ->
 }
 
 // What it adds to the links to take in a stretch between two points.
-fn detour(before: Point?, entry: Point, exit: Point, after: Point?, glass: Glass) -> F64 {
+fn added_length(before: Point?, entry: Point, exit: Point, after: Point?, glass: Glass) -> F64 {
   hop(before, entry, glass) + hop(exit, after, glass) - hop(before, after, glass)
 }
 

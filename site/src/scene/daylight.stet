@@ -84,10 +84,10 @@ view Nearer(slice: Slice, width: F64, slant: Point) {
   <g class="nearer">
     <RodSlice lines={slice.lines(:electrode, slant)} look={electrode_look(width)}/>
     <RodSlice lines={slice.lines(:painted, slant)} look={painted_look(width)}/>
-    for part in slice.lit_parts() key part.tube.id {
-      look = bare_look(width, part.tube.color)
-      if not part.tips.is_empty() { <Rod path={part.tips_path(slant)} look={look}/> }
-      <RodSlice lines={part.tube.lines(:lit, slant)} look={look}/>
+    for sliver in slice.lit_slivers() key sliver.tube.id {
+      look = bare_look(width, sliver.tube.color)
+      if not sliver.tips.is_empty() { <Rod path={sliver.tips_path(slant)} look={look}/> }
+      <RodSlice lines={sliver.tube.lines(:lit, slant)} look={look}/>
     }
   </g>
 }

@@ -7,7 +7,7 @@ import ../rules/tube { Finish, Tube }
 const spots_per_post = 70
 
 // A stretch with fewer spots than this is too short to need a post or an arrow.
-const least_marked = 16
+const fewest_for_post = 16
 
 // If it's a part of a longer stretch, `passed` is how long what comes before it seems from the
 // front.
@@ -103,7 +103,7 @@ pub fn TracedTube.arrows(self) -> List<(Point, Int)> {
 
 fn TracedTube.long_strokes(self) -> List<List<Spot>> {
   @stretches
-    .filter(stretch => stretch.finish is :lit and stretch.spots.size >= least_marked)
+    .filter(stretch => stretch.finish is :lit and stretch.spots.size >= fewest_for_post)
     .map(stretch => stretch.spots)
 }
 

@@ -55,17 +55,17 @@ pub view Night(
 }
 
 view Nearer(slice: Slice, width: F64, slant: Point) {
-  live lit = slice.lit_parts()
+  live lit = slice.lit_slivers()
 
   <g class="nearer" stroke-width={width} stroke-linecap="butt">
     <path d={path_along(slice.lines(:painted, slant))} stroke="#0d0b10" opacity="0.55"/>
-    for part in @lit key part.tube.id {
-      <g stroke-linecap="round"><Light tube={part.tube} path={part.tips_path(slant)}/></g>
-      <Light tube={part.tube} path={part.tube.path(:lit, slant)}/>
+    for sliver in @lit key sliver.tube.id {
+      <g stroke-linecap="round"><Light tube={sliver.tube} path={sliver.tips_path(slant)}/></g>
+      <Light tube={sliver.tube} path={sliver.tube.path(:lit, slant)}/>
     }
     <g filter="url(#soften)" stroke-width={width * 0.55} stroke-linecap="round">
-      for part in @lit key part.tube.id {
-        <Light tube={part.tube} path={part.tube.path(:lit, slant)} is_core={true}/>
+      for sliver in @lit key sliver.tube.id {
+        <Light tube={sliver.tube} path={sliver.tube.path(:lit, slant)} is_core={true}/>
       }
     </g>
   </g>

@@ -7,7 +7,7 @@ import ../rules/rings { Ring }
 import ./distances as placing { Distance, distances_of }
 import ./glasswork { TracedTube, path_along, path_through }
 import ./labels { Label, labels_of }
-import ./rings as marks { Rings }
+import ./rings as ringing { Rings }
 import ./slices as slicing { Slice }
 
 const head_on = vec2(0.0, 0.0)
@@ -59,11 +59,11 @@ view Nearer(slice: Slice, width: F64) {
     for i, stretch in slice.stretches(:painted) key i {
       <Dashes d={stretch.path(head_on)} stroke-dashoffset={stretch.passed.to_fixed(1)}/>
     }
-    for part in slice.lit_parts() key part.tube.id {
-      (tips, line) = (part.tips_path(head_on), part.tube.path(:lit, head_on))
+    for sliver in slice.lit_slivers() key sliver.tube.id {
+      (tips, line) = (sliver.tips_path(head_on), sliver.tube.path(:lit, head_on))
       <path d={tips} stroke="#2b2a33" stroke-width={width + 3.0}/>
       <path d={line} stroke="#2b2a33" stroke-width={width + 3.0} stroke-linecap="butt"/>
-      <path d={line} stroke={part.tube.color.unlit} stroke-width={width}/>
+      <path d={line} stroke={sliver.tube.color.unlit} stroke-width={width}/>
     }
   </g>
 }

@@ -2,7 +2,7 @@ import ../rules/pose { Point }
 import ../rules/rings { Ring, ring_radius, ring_width }
 import ./glasswork { flatten }
 
-// Marks the clashes that are left.
+// Rings the clashes that are left.
 pub view Rings(rings: List<Ring>, slant: Point, color: Literal) {
   for i, ring in rings key i {
     at = flatten(ring.at, slant)

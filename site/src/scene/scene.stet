@@ -21,10 +21,10 @@ live rings = studio.rings.filter(ring => ring.tubes.any(index => is_shown(index 
 fn is_shown(number: Int) -> Bool { viewing.spotlight is none or viewing.spotlight == number }
 
 // A shape's own tube is made apart from the rest, so by itself it has no other shape's pen lines.
-fn pen_lines() -> List<Line> {
+fn pencil_lines() -> List<Line> {
   if viewing.spotlight is some(number) and studio.tubes.get(number - 1)?.group.owner is not none {
-    in_sight = Set.of(viewing.grips.map(grip => grip.mark.index))
-    studio.drawing.marks().filter(it => in_sight.has(it.index)).map(it => it.line)
+    in_sight = Set.of(viewing.grips.map(grip => grip.pen_line.index))
+    studio.drawing.pen_lines().filter(it => in_sight.has(it.index)).map(it => it.line)
   } else {
     studio.drawing.lines()
   }
@@ -68,7 +68,7 @@ pub view Scene() {
         rings={@rings}
         width={@width}
         depth={@depth}
-        pen_lines={pen_lines()}
+        pen_lines={pencil_lines()}
       />
     }
     if viewing.spotlight is none { <Unbent lines={studio.unbent}/> }

@@ -7,42 +7,42 @@ import ../rules/pose { Point, Spot }
 import ../rules/tube { Finish }
 import ./glasswork { Stretch, TracedTube, flatten, path_through }
 
-// `tube` has just the glass that's in the slice. That's drawn with square ends, which leave no seam
-// on the whole tube below, so `tips` has the real ends of its lit glass, which are round.
-pub data Part { tube: TracedTube, tips: List<Spot> = [] }
+// What a slice has of one tube. That's drawn with square ends, which leave no seam on the whole
+// tube below, so `tips` has the real ends of its lit glass, which are round.
+pub data Sliver { tube: TracedTube, tips: List<Spot> = [] }
 
 // A greater index is further back. `is_over_lit` says whether any lit glass is behind the slice.
-pub data Slice { key index: Int, parts: List<Part>, is_over_lit: Bool }
+pub data Slice { key index: Int, slivers: List<Sliver>, is_over_lit: Bool }
 
 pub fn slices_of(tubes: [TracedTube], glass: Glass) -> List<Slice> {
   // Glass that's clear is further apart in depth than this, wherever it seems to cross.
   thickness = layer_depth(glass) / 2.0
-  var found = Map<Int, List<Part>>(), last_lit = Int.min_value()
+  var found = Map<Int, List<Sliver>>(), last_lit = Int.min_value()
   for tube in tubes {
     for stretch in tube.stretches {
       cuts = cut_up(stretch.spots, thickness)
       var passed = 0.0
       for i, (index, spots) in cuts {
-        edit parts = found.get_or_insert(index, [])
-        if parts.last()?.tube.number != tube.number {
-          parts.push(Part {
+        edit slivers = found.get_or_insert(index, [])
+        if slivers.last()?.tube.number != tube.number {
+          slivers.push(Sliver {
             tube: TracedTube { id: tube.id, number: tube.number, color: tube.color, stretches: [] },
           })
         }
 
-        edit part = parts[parts.size - 1]
-        part.tube.stretches.push(Stretch { finish: stretch.finish, spots, passed })
+        edit sliver = slivers[slivers.size - 1]
+        sliver.tube.stretches.push(Stretch { finish: stretch.finish, spots, passed })
         passed += length_of(spots.map(spot => spot.xy()))
         if stretch.finish is not :lit { continue }
         last_lit = max(last_lit, index)
-        if i == 0 { part.tips.push(spots[0]) }
-        if i == cuts.size - 1 { part.tips.push(spots[spots.size - 1]) }
+        if i == 0 { sliver.tips.push(spots[0]) }
+        if i == cuts.size - 1 { sliver.tips.push(spots[spots.size - 1]) }
       }
     }
   }
 
   found
-    .map((index, parts) => Slice { index, parts, is_over_lit: index < last_lit })
+    .map((index, slivers) => Slice { index, slivers, is_over_lit: index < last_lit })
     .sorted_by(slice => -slice.index)
 }
 
@@ -69,21 +69,21 @@ fn slice_at(spot: Spot, thickness: F64) -> Int {
   (spot.z / thickness).round().to_int() else panic("a spot's depth is a number")
 }
 
-fn Part.has(self, finish: Finish) -> Bool {
+fn Sliver.has(self, finish: Finish) -> Bool {
   @tube.stretches.any(stretch => stretch.finish == finish)
 }
 
 // A dot at each tip.
-pub fn Part.tips_path(self, slant: Point) -> Text {
+pub fn Sliver.tips_path(self, slant: Point) -> Text {
   @tips.map(tip => path_through([flatten(tip, slant)])).join("")
 }
 
 pub fn Slice.lines(self, finish: Finish, slant: Point) -> List<List<Point>> {
-  @parts.flat_map(part => part.tube.lines(finish, slant))
+  @slivers.flat_map(sliver => sliver.tube.lines(finish, slant))
 }
 
-pub fn Slice.lit_parts(self) -> List<Part> { @parts.filter(part => part.has(:lit)) }
+pub fn Slice.lit_slivers(self) -> List<Sliver> { @slivers.filter(sliver => sliver.has(:lit)) }
 
 pub fn Slice.stretches(self, finish: Finish) -> List<Stretch> {
-  @parts.flat_map(part => part.tube.stretches).filter(stretch => stretch.finish == finish)
+  @slivers.flat_map(sliver => sliver.tube.stretches).filter(stretch => stretch.finish == finish)
 }

@@ -63,12 +63,12 @@ test "the slices go from back to front, and hold all of the glass" (seed: u32, g
   thickness = F64(glass.diameter + 2) / 2.0
   for i, slice in slices {
     expect i == 0 or slices[i - 1].index > slice.index
-    for stretch in slice.parts.flat_map(part => part.tube.stretches) {
+    for stretch in slice.slivers.flat_map(sliver => sliver.tube.stretches) {
       expect stretch.spots.all(spot => (spot.z / thickness).is_near(F64(slice.index), 0.501))
     }
   }
 
-  sliced = slices.flat_map(slice => slice.parts.map(part => part.tube))
+  sliced = slices.flat_map(slice => slice.slivers.map(sliver => sliver.tube))
   for finish in Finish.all {
     expect length_with(sliced, finish).is_near(length_with(tubes, finish), 0.01)
   }
