@@ -67,8 +67,10 @@ pub fn drag(point: Point, time: F64, is_straight: Bool) {
     }
     :moving(_, to) => to = point
     :erasing(last, erased) => {
-      touched = lines_between(viewing.grips, last, point).filter(pen_line => not erased.has(pen_line))
-      erased.append(touched)
+      for touched in lines_between(viewing.grips, last, point) {
+        if not erased.any(earlier => earlier.is_same_as(touched)) { erased.push(touched) }
+      }
+
       last = point
     }
   }

@@ -3,6 +3,7 @@ import json { Json }
 import storage
 import extra/undo { History }
 import widgets/toasts
+import ./drawing/bent as bending { Bent }
 import ./drawing/drawing { Drawing }
 import ./drawing/examples { Example }
 import ./drawing/shape { Shape }
@@ -11,7 +12,6 @@ import ./rules/clash { clashes_in }
 import ./rules/cover { count_covers }
 import ./rules/glass { Glass }
 import ./rules/limits { LengthLimit, Limits }
-import ./rules/mount { Mount }
 import ./rules/piece { Stroke }
 import ./rules/rings { rings_around }
 import ./rules/sign { make_tubes }
@@ -45,27 +45,18 @@ pub live can_redo = @history.can_redo()
 
 // Easing is the slow part, so it has its own value, which doesn't follow the length limit.
 pub live glass = @limits.glass
-live eased = @drawing.eased(@glass)
-live linked = link_up(@eased.filter_map(stroke => stroke), @limits)
+pub live bent = Bent(@drawing.pen_lines(), @drawing.eased(@glass))
+live linked = link_up(@bent.strokes, @limits)
 pub live tubes = @linked else []
 pub live has_lost_link = @linked is none
 pub live rings = rings_around(clashes_in(@tubes))
 pub live is_covered = count_covers(@tubes) > 0
 
 // The pen's lines that get no glass.
-pub live unbent = @drawing.pen_lines()
-  .filter(pen_line => @has_lost_link or @eased[pen_line.index] is none)
-  .map(pen_line => pen_line.line)
+pub live unbent = if @has_lost_link { @drawing.lines() } else { @bent.unbent }
 
 fn link_up(strokes: [Stroke], chosen: Limits) -> List<Tube>? {
   make_tubes(strokes, chosen) catch LostLink(_) { return none }
-}
-
-// What the tube has of the line that has this index. Pieces count only the lines that were bent.
-pub fn mounts_of(tube: Tube, index: Size) -> List<Mount> {
-  if @eased[index] is none { return [] }
-  stroke = @eased[..index].count(earlier => earlier is not none)
-  tube.mounts.filter(mount => mount.face.piece.span.stroke == stroke)
 }
 
 // Changes the drawing, as one step to undo. Returns false if that's too much for the wall. It

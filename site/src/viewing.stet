@@ -1,6 +1,6 @@
 // How the sign is being looked at. None of it is saved.
 import vectors { vec2 }
-import ./drawing/grip { Grip, grips_of }
+import ./drawing/grip { grips_of, grips_on }
 import ./drawing/wall { paper, whole_wall }
 import ./studio
 
@@ -36,17 +36,14 @@ pub fn toggle_spotlight(number: Int) {
   @spotlight = if @spotlight == number { none } else { number }
 }
 
-// Whatever is in sight, which is all that a press may take hold of.
-pub live grips = grips_of(studio.drawing).flat_map(grip => in_sight(grip))
+// The tube that's shown by itself.
+pub live lone_tube = @spotlight.map(number => studio.tubes.get(number - 1)) else none
 
-// A stroke that's cut may have hidden pieces, so it's held by the glass that's shown.
-fn in_sight(grip: Grip) -> List<Grip> {
-  number = @spotlight else return [grip]
-  tube = studio.tubes.get(number - 1) else return []
-  studio.mounts_of(tube, grip.pen_line.index).map(mount => {
-    if not mount.face.piece.is_cut() { return grip }
-    Grip { ..grip, along: mount.lit_spots().map(spot => spot.xy()) }
-  })
+// Whatever is in sight, which is all that a press may take hold of.
+pub live grips = if @spotlight is none {
+  grips_of(studio.drawing)
+} else {
+  @lone_tube.map(tube => grips_on(tube, studio.bent)) else []
 }
 
 pub fn show(chosen: View) { @shown = chosen }

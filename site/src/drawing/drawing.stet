@@ -100,16 +100,27 @@ pub fn Drawing.replacing(self, pick: Pick, shapes: [Shape]) -> Drawing {
   Drawing { shapes: @shapes[..index] + shapes + @shapes[index + 1..] }
 }
 
-// One of the pen's lines, and its index among all of the drawing's. As with a pick, the index tells
-// it from an exact copy, and the rest finds it again.
-pub data PenLine { index: Size, color: Color, has_own_tube: Bool, line: Line }
+// One of the pen's lines. `index` is its place among all of the drawing's, and `shape` is the index
+// of the shape that it's in.
+pub data PenLine { index: Size, shape: Size, color: Color, has_own_tube: Bool, line: Line }
+
+// As with a pick, the index tells a line from an exact copy, and the rest finds it again if another
+// tab has changed the drawing.
+pub fn PenLine.is_same_as(self, other: PenLine) -> Bool {
+  @index == other.index and @is_like(other)
+}
+
+fn PenLine.is_like(self, other: PenLine) -> Bool {
+  @color == other.color and @has_own_tube == other.has_own_tube and @line == other.line
+}
 
 pub fn Drawing.pen_lines(self) -> List<PenLine> {
   var pen_lines = List<PenLine>()
-  for shape in @shapes {
+  for shape_index, shape in @shapes {
     for line in shape.lines {
       pen_lines.push(PenLine {
         index: pen_lines.size,
+        shape: shape_index,
         color: shape.color,
         has_own_tube: shape.has_own_tube,
         line,
@@ -123,21 +134,16 @@ pub fn Drawing.pen_lines(self) -> List<PenLine> {
 // Takes away each of the lines, unless that has already gone.
 pub fn Drawing.without(self, erased: [PenLine]) -> Drawing {
   var left = @pen_lines()
-  for pen_line in erased {
-    moved = left.find_last_where(
-      other => other.color == pen_line.color
-        and other.has_own_tube == pen_line.has_own_tube
-        and other.line == pen_line.line
-    )
-    if (left.find(pen_line) else moved) is some(at) { left.remove(at) }
+  for gone in erased {
+    found =
+      left.find_where(it => it.is_same_as(gone)) else left.find_last_where(it => it.is_like(gone))
+    if found is some(at) { left.remove(at) }
   }
 
-  var shapes = List<Shape>(), first = 0
-  for shape in @shapes {
-    next = first + shape.lines.size
-    lines = left.filter(pen_line => first <= pen_line.index < next).map(pen_line => pen_line.line)
+  var shapes = List<Shape>()
+  for index, shape in @shapes {
+    lines = left.filter(it => it.shape == index).map(it => it.line)
     if not lines.is_empty() { shapes.push(Shape { ..shape, lines }) }
-    first = next
   }
 
   Drawing { shapes }

@@ -67,6 +67,13 @@ test "an erased stroke is found again after another tab's change, and its copies
   expect Drawing { shapes: [blue_dot] }.without(erased).shapes == [blue_dot]
 }
 
+test "a line that keeps its place is told from a copy, though another tab has regrouped the rest" {
+  (dot, other) = (shape([[(300, 200)]]), shape([[(900, 200)]]))
+  erased = Drawing { shapes: [other, other, dot] }.pen_lines()[2..]
+  pair = shape([[(900, 200)], [(900, 200)]])
+  expect Drawing { shapes: [pair, dot, other, dot] }.without(erased).shapes == [pair, other, dot]
+}
+
 test "a drawing is too full with one stroke or one meter too many" {
   (dot, meter) = (shape([[(50, 50)]]), shape([[(100, 50), (1100, 50)]]))
   expect not Drawing { shapes: List.filled(150, dot) }.is_too_full()

@@ -22,9 +22,8 @@ fn is_shown(number: Int) -> Bool { viewing.spotlight is none or viewing.spotligh
 
 // A shape's own tube is made apart from the rest, so by itself it has no other shape's pen lines.
 fn pencil_lines() -> List<Line> {
-  if viewing.spotlight is some(number) and studio.tubes.get(number - 1)?.group.owner is not none {
-    in_sight = Set.of(viewing.grips.map(grip => grip.pen_line.index))
-    studio.drawing.pen_lines().filter(it => in_sight.has(it.index)).map(it => it.line)
+  if viewing.lone_tube is some(tube) and tube.group.owner is not none {
+    studio.bent.lines_in(tube)
   } else {
     studio.drawing.lines()
   }
