@@ -9,6 +9,8 @@ import ./piece { Piece, Span, Stroke }
 import ./tour { Stop, same_stops_cover, short_tour }
 import ./tube { Tube, are_fewest, tubes_along }
 
+part proofs/routing
+
 // The tubes settle in a few rounds of routing. This only makes sure that it ends.
 const most_rounds = 20
 
@@ -36,6 +38,11 @@ pub fn route_for(group: Group, pieces: [Piece], strokes: [Stroke], limits: Limit
   for _ in 0..most_rounds {
     invariant every piece in route {
       piece.group == group and piece.fits(limits) and piece.run.is_flat()
+    }
+
+    invariant carry_the_same(route, first)
+    invariant every piece in route {
+      any given in pieces { piece.is_like(given) }
     }
 
     // Shorter links may allow a better division, whose tubes then have to be routed in their turn.
@@ -144,24 +151,16 @@ pub fn tubes_of(mounts: [Mount], limits: Limits) -> List<Tube> {
   groups = distinct_groups(mounts.map(mount => mount.face.piece.group))
   var tubes = List<Tube>()
   for done, group in groups {
-    invariant carry_the_same(
-      pieces_in(tubes),
-      pieces.filter(piece => groups[..done].has(piece.group)),
-    )
+    invariant carry_just(tubes, pieces, groups[..done])
     invariant every tube in tubes { groups[..done].has(tube.group) }
+    invariant are_divided_well(tubes, limits)
 
     made = tubes_along(mounts.filter(mount => mount.face.piece.group == group), group, limits)
-
-    // The new tubes are all there are of their group, and the other groups keep theirs.
-    prove every other: Group {
-      identical(
-        (tubes + made).filter(tube => tube.group == other),
-        if other == group { made } else { tubes.filter(tube => tube.group == other) },
-      )
-    }
-
+    proof carry_another_group(tubes, made, mounts, groups, done)
+    proof stay_divided_well(tubes, made, group, limits)
     tubes.append(made)
   }
 
+  proof carry_every_group(tubes, pieces, groups)
   tubes
 }
