@@ -1,7 +1,7 @@
 // forced_faults.sh runs these on a copy of the page. There, a stroke that starts 451 mm down fails
 // its measure, and a level one at 452 mm loses any link.
 import test_tabs { BrowserTab, css }
-import ./helpers { drag, lit_tubes, open_empty_wall, parts_of, spans, totals }
+import ./helpers { drag, lit_heights, lit_tubes, open_empty_wall, heights_at, spans, totals }
 
 with test_tabs
 
@@ -20,36 +20,26 @@ fn erase(tab: BrowserTab, y: Int) {
   drag(tab, [(300, y)])
 }
 
-// How far down the wall each part of these paths starts.
-fn rows_of(tab: BrowserTab, selector: Str) -> List<Int> {
-  List
-    .filled_by(tab.count(css(selector)), i => parts_of(tab, "{selector}:nth-child({i + 1})"))
-    .flat_map(parts => parts.map(part => part[0].1.round().to_int_clamped()))
-    .sorted()
-}
-
-fn lit_rows(tab: BrowserTab) -> List<Int> { rows_of(tab, ".lit path") }
-
-fn striped_rows(tab: BrowserTab) -> List<Int> { rows_of(tab, ".unbent path:first-child") }
+fn striped_heights(tab: BrowserTab) -> List<Int> { heights_at(tab, ".unbent path:first-child") }
 
 test "a stroke that's forced astray is striped, and the others are lit and listed" {
   tab = open_bars([300, 451, 500])
   for _ in 0..2 {
-    expect lit_rows(tab) == [300, 500] and spans(tab, ".unbent path:first-child", [200, 451, 500, 451])
+    expect lit_heights(tab) == [300, 500] and spans(tab, ".unbent path:first-child", [200, 451, 500, 451])
     expect tab.texts(css("tbody tr")) == ["No. 1 Pink 2 0.60 m 0.44 m 1.04 m"]
     expect tab.is_visible(redraw)
     tab.reload()
   }
 
   erase(tab, 451)
-  expect not tab.is_visible(redraw) and striped_rows(tab) == [] and lit_rows(tab) == [300, 500]
+  expect not tab.is_visible(redraw) and striped_heights(tab) == [] and lit_heights(tab) == [300, 500]
 }
 
 test "strokes that are forced astray are striped in every view, and counted" {
   tab = open_bars([451, 451])
   for view in ["Night", "Daylight", "Pattern"] {
     tab.click(view)
-    expect striped_rows(tab) == [451, 451] and totals(tab) == ["0", "0", "0.00 m", "0.00 m"]
+    expect striped_heights(tab) == [451, 451] and totals(tab) == ["0", "0", "0.00 m", "0.00 m"]
     expect tab.has_text(css(".alert"), "2 strokes couldn't be bent")
   }
 }
@@ -61,25 +51,25 @@ test "wherever the stroke that's forced astray was drawn, the eraser takes just 
   tab.click("Erase")
   for number in 1..=2 {
     tab.click("Show only tube {number}")
-    shown = lit_rows(tab)
-    expect shown.size == 1 and striped_rows(tab) == []
+    shown = lit_heights(tab)
+    expect shown.size == 1 and striped_heights(tab) == []
     drag(tab, [(300, 200), (300, 700)])
-    expect (shown + lit_rows(tab)).sorted() == [300, 600] and striped_rows(tab) == [451]
+    expect (shown + lit_heights(tab)).sorted() == [300, 600] and striped_heights(tab) == [451]
     tab.click("Undo")
   }
 }
 
 test "with a link forced to be lost, the pen's lines show, and Erase and Undo work" {
   tab = open_bars([300, 600, 452])
-  expect tab.is_visible(no_links) and striped_rows(tab) == [300, 452, 600] and lit_tubes(tab) == 0
+  expect tab.is_visible(no_links) and striped_heights(tab) == [300, 452, 600] and lit_tubes(tab) == 0
   tab.click("Undo")
-  expect not tab.is_visible(no_links) and striped_rows(tab) == [] and lit_rows(tab) == [300, 600]
+  expect not tab.is_visible(no_links) and striped_heights(tab) == [] and lit_heights(tab) == [300, 600]
   tab.click("Redo")
   tab.reload()
   erase(tab, 600)
-  expect tab.is_visible(no_links) and striped_rows(tab) == [300, 452]
+  expect tab.is_visible(no_links) and striped_heights(tab) == [300, 452]
   erase(tab, 452)
-  expect not tab.is_visible(no_links) and lit_rows(tab) == [300] and totals(tab)[0] == "1"
+  expect not tab.is_visible(no_links) and lit_heights(tab) == [300] and totals(tab)[0] == "1"
 }
 
 test "a mark stays with its shape, past a marked stroke that's forced astray" {
@@ -91,7 +81,7 @@ test "a mark stays with its shape, past a marked stroke that's forced astray" {
 
   expect tab.is_visible(redraw) and totals(tab)[..2] == ["2", "1"]
   tab.click("Show only tube 2")
-  expect lit_rows(tab) == [300]
+  expect lit_heights(tab) == [300]
   tab.click("Pattern")
   expect spans(tab, ".pencil", [200, 300, 500, 300])
 }

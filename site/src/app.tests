@@ -1,5 +1,7 @@
 import test_tabs { BrowserTab, css, open_blank_tab, open_tab }
-import ./helpers { begin_drag, drag, figure, lit_tubes, open_empty_wall, parts_of, spans, totals }
+import vectors { vec2 }
+import ./helpers { begin_drag, drag, figure, lit_tubes, open_empty_wall, lines_at, spans, totals }
+import ./rules/helpers as rules { points }
 
 with test_tabs
 
@@ -23,7 +25,7 @@ test "strokes of one color share a tube that's dark between them, and another co
   tab = open_empty_wall()
   drag(tab, [(200, 300), (500, 300)])
   drag(tab, [(200, 400), (500, 400)])
-  expect parts_of(tab, ".lit path").size == 2 and lit_tubes(tab) == 1
+  expect lines_at(tab, ".lit path").size == 2 and lit_tubes(tab) == 1
   tab.click("Blue")
   drag(tab, [(200, 500), (500, 500)])
   expect lit_tubes(tab) == 2
@@ -67,27 +69,27 @@ test "letting go of Shift at a corner keeps the line so far, and a key that repe
   }
 
   tab.point_at(css(".sheet"), 800.0, 700.0)
-  expect parts_of(tab, ".pen")[0].has((800.0, 200.0)) == lets_go
+  expect lines_at(tab, ".pen")[0].has(vec2(800.0, 200.0)) == lets_go
   tab.pointer_up()
-  expect figure(tab, "Lit glass") == lit and parts_of(tab, ".lit path").size == 1
+  expect figure(tab, "Lit glass") == lit and lines_at(tab, ".lit path").size == 1
 }
 
 test "whenever Shift is held, a stroke keeps all but the middles of its straight parts" {
   set_time_limit(120s)
   tab = open_empty_wall()
-  places = [(300.0, 700.0), (500.0, 200.0), (700.0, 600.0), (900.0, 300.0)]
+  places = [(300, 700), (500, 200), (700, 600), (900, 300)]
   for pattern in 0..16 {
     is_held = List.filled_by(places.size, i => (pattern >> i) % 2 == 1)
-    var kept: List<(F64, F64)> = [(100.0, 100.0)]
+    var kept: List<(Int, Int)> = [(100, 100)]
     begin_drag(tab, [(100, 100)])
     for i, (x, y) in places {
       if is_held[i] and (i == 0 or not is_held[i - 1]) { tab.key_down("shift") }
-      tab.point_at(css(".sheet"), x, y)
+      tab.point_at(css(".sheet"), F64(x), F64(y))
       if is_held[i] and is_held.get(i + 1) != true { tab.key_up("shift") }
       if not (is_held[i] and is_held.get(i + 1) == true) { kept.push((x, y)) }
     }
 
-    expect parts_of(tab, ".pen") == [kept]
+    expect lines_at(tab, ".pen") == [points(kept)]
     tab.press("escape")
     tab.pointer_up()
   }
@@ -100,11 +102,11 @@ test "whatever the keys do between two moves, a straight line ends just where Sh
   tab = open_empty_wall()
   for first in Between.all {
     for second in Between.all {
-      var kept: List<(F64, F64)> = [(100.0, 100.0)], is_held = true
+      var kept: List<(Int, Int)> = [(100, 100)], is_held = true
       tab.key_down("shift")
       begin_drag(tab, [(100, 100)])
-      for (place, step) in [((300.0, 700.0), first), ((500.0, 200.0), second)] {
-        tab.point_at(css(".sheet"), place.0, place.1)
+      for (place, step) in [((300, 700), first), ((500, 200), second)] {
+        tab.point_at(css(".sheet"), F64(place.0), F64(place.1))
         is_let_go = step is :presses_again | :lets_go
         if not is_held or is_let_go { kept.push(place) }
         if is_held and is_let_go { tab.key_up("shift") }
@@ -115,7 +117,7 @@ test "whatever the keys do between two moves, a straight line ends just where Sh
       }
 
       tab.point_at(css(".sheet"), 700.0, 600.0)
-      expect parts_of(tab, ".pen") == [kept + [(700.0, 600.0)]]
+      expect lines_at(tab, ".pen") == [points(kept + [(700, 600)])]
       if is_held { tab.key_up("shift") }
       tab.press("escape")
       tab.pointer_up()

@@ -5,7 +5,8 @@ import ./drawing/drawing { Drawing }
 import ./drawing/shape { Line, Shape }
 import ./drawing/wall { Area, on_wall, wall_height, wall_width }
 import ./helpers {
-  attribute, download, drag, middle_of, numbers, open_empty_wall, open_saved, points_of, totals,
+  attribute, download, drag, middle_of, numbers, open_empty_wall, open_saved, lines_of_class,
+  totals,
 }
 import ./rules/color { Color }
 import ./rules/glass { Glass }
@@ -47,11 +48,13 @@ fn check_nothing_is_cut_off(tab: BrowserTab, glass: Glass) -> Area {
   expect attribute(tags[1], "width") == "{width}mm" and attribute(tags[1], "height") == "{height}mm"
 
   // The glass has an outline of 1.5 mm, and the circles one of 1 mm.
-  (lit, painted, circles) = (points_of(tags, "glass"), points_of(tags, "painted"), circles_of(tags))
+  (lit, painted) = (lines_of_class(tags, "glass"), lines_of_class(tags, "painted"))
+  circles = circles_of(tags)
   expect not lit.is_empty() and not painted.is_empty()
-  expect (lit + painted).filter(
-    point => not shown.grown(-F64(glass.diameter) / 2.0 - 1.5).has(point)
-  ) == []
+  expect (lit + painted)
+      .flat_map(line => line)
+      .filter(point => not shown.grown(-F64(glass.diameter) / 2.0 - 1.5).has(point))
+    == []
   expect "{circles.size / 2}" == totals(tab)[0]
   expect circles.filter(point => not shown.grown(-16.0).has(point)) == []
   expect count_covered(circles) == 0
@@ -65,13 +68,14 @@ test "the pattern shows a link, an end and a hairpin that go past the wall's edg
   set_time_limit(120s)
   tab = open_pattern([[(300, 450), (30, 450)], [(30, 460), (300, 600)]])
   expect totals(tab)[0] == "1" and totals(tab)[3] == "0.99 m"
-  expect points_of(download(tab), "painted").any(point => point.x < 7.5)
+  expect lines_of_class(download(tab), "painted").any(line => line.any(point => point.x < 7.5))
   shown = check_nothing_is_cut_off(tab, :heavy)
 
   tab.click("Clear the wall")
   drag(tab, [(1200, 600), (1570, 600)])
   expect check_nothing_is_cut_off(tab, :heavy) == shown
-  expect Area.around(points_of(download(tab), "pencil")).extent() == vec2(370.0, 0.0)
+  [pencil] = lines_of_class(download(tab), "pencil") else panic("there should be one line")
+  expect Area.around(pencil).extent() == vec2(370.0, 0.0)
 
   tab.click("Clear the wall")
   drag(tab, [(500, 30), (900, 30), (500, 30)])
@@ -134,7 +138,7 @@ test "the numbers on each side of a cut don't cover each other" {
   expect circles.size == 4 and count_covered(circles) == 0
 
   // The one that has stepped aside is joined to its end, which is on the stroke.
-  [end, _, at] = points_of(download(tab), "leader") else panic("there should be one leader")
+  [[end, at]] = lines_of_class(download(tab), "leader") else panic("there should be one leader")
   expect end.y == 300.0 and end.x.is_near(850.0, 12.0) and (at - circles[2]).length() < 0.1
 }
 

@@ -54,19 +54,34 @@ pub fn figure(tab: BrowserTab, name: Str) -> Text {
 
 pub fn lit_tubes(tab: BrowserTab) -> Int { tab.count(css(".lit path")) }
 
-// The points of each part of a path that the page drew.
-pub fn parts_of(tab: BrowserTab, selector: Str) -> List<List<(F64, F64)>> {
-  path = tab.attribute(css(selector), "d") else panic("there's no such path")
-  path.split('M').list()[1..].map(part => part.words().list()[1..].map(pair => {
-    (x, y) = pair.cut(',')
-    (x.to_float() else panic("bad x"), y?.to_float() else panic("bad y"))
-  }))
+// The lines of a path that the page drew. It writes the first point of each twice.
+fn parse_path(path: Str) -> List<List<Point>> {
+  path.split('M').list()[1..].map(part => {
+    line = numbers(part.replace(",", " ")).chunks(2).map(pair => vec2(pair[0], pair[1]))
+    expect line[0] == line[1]
+    line[1..]
+  })
 }
+
+// The lines of a path that's on the screen.
+pub fn lines_at(tab: BrowserTab, selector: Str) -> List<List<Point>> {
+  parse_path(tab.attribute(css(selector), "d") else panic("there's no such path"))
+}
+
+// How far down the wall each line of these paths starts, from the highest to the lowest.
+pub fn heights_at(tab: BrowserTab, selector: Str) -> List<Int> {
+  List
+    .filled_by(tab.count(css(selector)), i => lines_at(tab, "{selector}:nth-child({i + 1})"))
+    .flat_map(lines => lines.map(line => line[0].y.round().to_int_clamped()))
+    .sorted()
+}
+
+pub fn lit_heights(tab: BrowserTab) -> List<Int> { heights_at(tab, ".lit path") }
 
 // Whether a path's points reach these left, top, right and bottom edges, to within a step of glass.
 pub fn spans(tab: BrowserTab, selector: Str, edges: [Int; 4]) -> Bool {
-  points = parts_of(tab, selector).flat_map(part => part)
-  (xs, ys) = (points.map(it => it.0), points.map(it => it.1))
+  points = lines_at(tab, selector).flat_map(line => line)
+  (xs, ys) = (points.map(it => it.x), points.map(it => it.y))
   found = [xs.min(), ys.min(), xs.max(), ys.max()]
   List.filled_by(4, i => (found[i] else 0.0).is_near(F64(edges[i]), 5.0)).all(it => it)
 }
@@ -94,19 +109,14 @@ pub fn attribute(tag: Str, name: Str) -> Str {
 }
 
 pub fn numbers(text: Str) -> List<F64> {
-  text
-    .replace("mm", "")
-    .replace("M", " ")
-    .replace(",", " ")
-    .words()
-    .list()
-    .map(word => word.to_float() else panic("that's no number"))
+  text.replace("mm", "").words().list().map(word => word.to_float() else panic("that's no number"))
 }
 
-pub fn points_of(tags: [Text], class: Str) -> List<Point> {
-  tags
-    .filter(tag => tag.contains("class=\"{class}\""))
-    .flat_map(tag => numbers(attribute(tag, "d")).chunks(2).map(pair => vec2(pair[0], pair[1])))
+// The lines of a path that's in a download.
+pub fn lines_in(tag: Str) -> List<List<Point>> { parse_path(attribute(tag, "d")) }
+
+pub fn lines_of_class(tags: [Text], class: Str) -> List<List<Point>> {
+  tags.filter(tag => tag.contains("class=\"{class}\"")).flat_map(tag => lines_in(tag))
 }
 
 pub fn middle_of(circle: Str) -> Point {

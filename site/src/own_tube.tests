@@ -5,8 +5,8 @@ import ./drawing/drawing { Drawing }
 import ./drawing/helpers as writing { drawn }
 import ./drawing/shape { Shape }
 import ./helpers {
-  download, drag, figure, open_empty_wall, open_saved, parts_of, points_of, rows, spans, totals,
-  type_words,
+  download, drag, figure, open_empty_wall, open_saved, lines_at, lines_of_class, rows, spans,
+  totals, type_words,
 }
 
 with test_tabs
@@ -71,16 +71,16 @@ test "a marked word is one tube, and stays marked through edits and a reload" {
   type_words(tab, "Hi")
   drag(tab, [(650, 720), (950, 720)])
   tab.click("Pattern")
-  pen = parts_of(tab, ".pencil")
+  pen = lines_at(tab, ".pencil")
   mark_shape(tab, 1)
   underline = "No. 1 Pink 1 0.30 m 0.17 m 0.47 m"
   expect totals(tab)[..2] == ["2", "4"] and rows(tab)[0] == underline
   expect rows(tab)[1].starts_with("No. 2 Pink own 5 ") and rows(tab)[1].ends_with("1.95 m")
-  expect parts_of(tab, ".pencil") == pen
+  expect lines_at(tab, ".pencil") == pen
 
-  (x, y) = pen[4][0]
+  at = pen[4][0]
   for label in ["Night", "Erase"] { tab.click(label) }
-  drag(tab, [(x.to_int_clamped(), y.to_int_clamped())])
+  drag(tab, [(at.x.to_int_clamped(), at.y.to_int_clamped())])
   pick_shape(tab, 1)
   tab.press("shift+up")
   for label in ["Smaller", "Red"] { tab.click(label) }
@@ -102,22 +102,21 @@ test "a marked heart isn't linked to the name, and by itself it's just the heart
   expect rows(tab)[..4].sum(row => row.words().list()[3].to_int() else panic("no count")) == 19
 
   for label in ["Pattern", "Show only tube 1"] { tab.click(label) }
-  pen = parts_of(tab, ".pencil")
+  pen = lines_at(tab, ".pencil")
   expect pen.size == 20
   tab.click("Show only tube 5")
 
   // The pen reaches 414 mm, at the corner that the glass rounds.
   heart = [1150, 86, 1490, 407]
-  expect parts_of(tab, ".pencil") == pen[19..] and spans(tab, ".glass", heart)
-  file = download(tab)
-  expect points_of(file, "glass").map(at => (at.x, at.y))[1..] == parts_of(tab, ".glass")[0]
+  expect lines_at(tab, ".pencil") == pen[19..] and spans(tab, ".glass", heart)
+  expect lines_of_class(download(tab), "glass") == lines_at(tab, ".glass")[..1]
   tab.click("Daylight")
   expect spans(tab, ".glass path:first-child", heart) and tab.count(css(".socket")) == 2
   tab.click("Night")
   expect spans(tab, ".lit path", heart)
 
   for label in ["Pattern", "Delete"] { tab.click(label) }
-  expect parts_of(tab, ".pencil") == pen[..19]
+  expect lines_at(tab, ".pencil") == pen[..19]
 }
 
 test "an example that's been marked is one's own sign, and is brought back with its mark" {

@@ -1,13 +1,13 @@
 import random
 import test_tabs { BrowserTab, css }
-import vectors { vec2 }
 import ./drawing/drawing { Drawing }
 import ./drawing/shape { Line, Shape }
-import ./helpers { begin_drag, drag, open_empty_wall, open_saved, parts_of, rows }
+import ./helpers { begin_drag, drag, open_empty_wall, open_saved, lines_at, rows }
 import ./rules/color { Color }
 import ./rules/helpers as rules { points }
 import ./rules/limits { Limits }
 import ./rules/line { distance_to }
+import ./rules/pose { Point }
 
 with test_tabs
 
@@ -68,11 +68,11 @@ test "a hidden shape that was already picked stays picked, until bare wall is pr
 }
 
 // The lines that a press would take with this tool.
-fn held_at(tab: BrowserTab, tool: Str, place: (Int, Int)) -> List<List<(F64, F64)>> {
+fn held_at(tab: BrowserTab, tool: Str, place: (Int, Int)) -> List<List<Point>> {
   tab.click(tool)
   begin_drag(tab, [place])
   path = if tool == "Move" { ".sheet .pen" } else { ".sheet .erased" }
-  held = if tab.count(css(path)) == 0 { [] } else { parts_of(tab, path) }
+  held = if tab.count(css(path)) == 0 { [] } else { lines_at(tab, path) }
   tab.press("escape")
   tab.pointer_up()
   held
@@ -95,10 +95,10 @@ test "whichever tube is shown, a press holds just what's seen there" {
   tab.click("Pattern")
   for number in 1..=rows(tab).size {
     tab.click("Show only tube {number}")
-    shown = parts_of(tab, ".glass").map(part => part.map(((x, y)) => vec2(x, y)))
+    shown = lines_at(tab, ".glass")
     shape = shapes.first_where(it => tab.attribute(css(".glass"), "stroke") == it.color.unlit)
       else panic("a tube has a shape's color")
-    own = shape.lines.map(line => line.map(point => (point.x, point.y)))
+    own: List<List<Point>> = shape.lines.map(line => line)
     lines = Drawing { shapes }.lines()
     places = [shown[0][shown[0].size / 2], lines[rng.below(4)][0], shape.lines[rng.below(2)][1]]
     for at in places {

@@ -1,10 +1,9 @@
 import random
 import test_tabs { BrowserTab, css, open_tab }
-import vectors { vec2 }
 import ./drawing/helpers as writing { all_eased, joined_up }
 import ./drawing/pen { finish_stroke }
 import ./drawing/shape { Line }
-import ./helpers { drag, lit_tubes, open_empty_wall, parts_of, totals, type_words }
+import ./helpers { drag, lit_tubes, open_empty_wall, lines_at, totals, type_words }
 import ./rules/color { Color }
 import ./rules/helpers as rules { points, strays, zigzag }
 import ./rules/pose { Point }
@@ -34,10 +33,9 @@ fn opened(line: [Point], glass: Glass) -> BrowserTab {
 // How far the page's one line of light gets from the pen's line, or that from it. That's from the
 // front, since glass at other depths shifts in the other views.
 fn gap(tab: BrowserTab, pen: [Point]) -> F64 {
-  expect parts_of(tab, ".lit path").size == 1
+  expect lines_at(tab, ".lit path").size == 1
   tab.click("Pattern")
-  [part] = parts_of(tab, ".glass") else panic("the stroke should be in one piece")
-  lit = part.map(((x, y)) => vec2(x, y))
+  [lit] = lines_at(tab, ".glass") else panic("the stroke should be in one piece")
   max(strays(lit, pen), strays(pen, lit))
 }
 

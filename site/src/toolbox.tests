@@ -1,7 +1,8 @@
 import test_tabs { BrowserTab, css, open_tab }
 import ./helpers {
-  begin_drag, drag, lit_tubes, open_empty_wall, open_red_under_blue, parts_of, spans,
+  begin_drag, drag, lit_tubes, open_empty_wall, open_red_under_blue, lines_at, spans,
 }
+import ./rules/helpers as rules { points }
 
 with test_tabs
 
@@ -30,11 +31,11 @@ test "a drag of 4 mm only picks a shape, and one of 8 mm moves it" {
   drag(tab, [(200, 300), (500, 300)])
   for label in ["Pattern", "Move"] { tab.click(label) }
   drag(tab, [(300, 300), (300, 304)])
-  expect tab.is_visible("Delete") and parts_of(tab, ".pencil") == [[(200.0, 300.0), (500.0, 300.0)]]
+  expect tab.is_visible("Delete") and lines_at(tab, ".pencil") == [points([(200, 300), (500, 300)])]
   drag(tab, [(300, 300), (300, 308)])
-  expect parts_of(tab, ".pencil") == [[(200.0, 308.0), (500.0, 308.0)]]
+  expect lines_at(tab, ".pencil") == [points([(200, 308), (500, 308)])]
   tab.click("Undo")
-  expect parts_of(tab, ".pencil") == [[(200.0, 300.0), (500.0, 300.0)]]
+  expect lines_at(tab, ".pencil") == [points([(200, 300), (500, 300)])]
   tab.click("Undo")
   expect tab.is_visible("Write your name here")
 }
@@ -98,7 +99,7 @@ test "typed words are set in the chosen color, and the field is cleared" {
   expect tab.value("Or type some words") == ""
 
   // The H has three strokes, and the i has two.
-  expect parts_of(tab, ".lit path").size == 5
+  expect lines_at(tab, ".lit path").size == 5
   expect tab.attribute(css(".lit path"), "stroke") == "#19e0f0"
 }
 
@@ -118,8 +119,8 @@ test "a picture that's added twice lands in two places" {
   tab.click("Blue")
   tab.click("Add heart")
   (blue, pink) =
-    (parts_of(tab, ".lit path:first-child")[0], parts_of(tab, ".lit path:last-child")[0])
-  expect blue.all(((x, y)) => pink.all(((px, py)) => (x - px).hypot(y - py) > 20.0))
+    (lines_at(tab, ".lit path:first-child")[0], lines_at(tab, ".lit path:last-child")[0])
+  expect blue.all(at => pink.all(other => (at - other).length() > 20.0))
 }
 
 test "a full wall refuses more, says why, and keeps the words" {

@@ -1,5 +1,7 @@
 import test_tabs { BrowserTab, css }
-import ./helpers { drag, lit_tubes, open_empty_wall, parts_of, spans }
+import vectors { vec2 }
+import ./helpers { drag, lit_tubes, open_empty_wall, lines_at, spans }
+import ./rules/helpers as rules { points }
 
 with test_tabs
 
@@ -35,13 +37,13 @@ test "by day, a tube has two sockets, and its glass stays put while they shift w
 test "the pattern shows the pen's line, the link, the direction and the numbered ends" {
   tab = open_two_bars()
   tab.click("Pattern")
-  expect parts_of(tab, ".pencil")
-    == [[(200.0, 300.0), (650.0, 300.0)], [(380.0, 400.0), (650.0, 400.0)]]
+  expect lines_at(tab, ".pencil")
+    == [points([(200, 300), (650, 300)]), points([(380, 400), (650, 400)])]
   expect tab.texts(css(".end-number")) == ["1", "1"]
 
-  [_, link, _] = parts_of(tab, ".painted") else panic("there should be a link between two elbows")
-  expect link.all(((x, y)) => 650.0 <= x <= 668.0 and 300.0 <= y <= 400.0)
-  expect link.has((668.0, 300.0)) and link.has((668.0, 400.0))
+  [_, link, _] = lines_at(tab, ".painted") else panic("there should be a link between two elbows")
+  expect link.all(at => 650.0 <= at.x <= 668.0 and 300.0 <= at.y <= 400.0)
+  expect link.has(vec2(668.0, 300.0)) and link.has(vec2(668.0, 400.0))
 
   // Whichever bar comes first, it's bent toward the link, and the other away from it.
   expect tab.count(css(".arrow:nth-of-type(1)[transform*='rotate(0)']")) == 1
@@ -53,8 +55,8 @@ test "a corner is eased in the glass, and stays sharp in the pen's line" {
   drag(tab, [(200, 700), (400, 200), (600, 700)])
   tab.click("Pattern")
   top_of = (
-    parts_of(tab, ".pencil")[0].map(it => it.1).min() else 0.0,
-    parts_of(tab, ".glass")[0].map(it => it.1).min() else 0.0,
+    lines_at(tab, ".pencil")[0].map(it => it.y).min() else 0.0,
+    lines_at(tab, ".glass")[0].map(it => it.y).min() else 0.0,
   )
   expect top_of.0 < 210.0 and top_of.0 + 3.0 < top_of.1 < 235.0
 }
@@ -67,8 +69,8 @@ test "by day, the link is black and behind the face, and the glass has its unlit
   expect tab.attribute(css(".painted path:nth-child(2)"), "stroke") == "#1d1d21"
 
   // The link runs 36 mm back, so from 45 degrees it seems to be that much further right.
-  link = parts_of(tab, ".painted path:first-child")[1]
-  expect link.map(it => it.0).max() == 704.0
+  link = lines_at(tab, ".painted path:first-child")[1]
+  expect link.map(it => it.x).max() == 704.0
 }
 
 test "the pattern numbers its tubes as the list does" {

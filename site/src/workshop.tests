@@ -1,6 +1,7 @@
 import test_tabs { BrowserTab, css, open_tab }
 import ./helpers {
-  drag, lit_tubes, open_empty_wall, open_red_under_blue, parts_of, rows, spans, totals, type_words,
+  drag, lit_heights, lit_tubes, open_empty_wall, open_red_under_blue, lines_at, rows, spans, totals,
+  type_words,
 }
 
 with test_tabs
@@ -101,7 +102,7 @@ test "thicker glass is drawn thicker, and rounds a corner more" {
 
     // A quarter circle misses its corner by 0.41 of its radius.
     miss =
-      parts_of(tab, ".lit path")[0].map(((x, y)) => (x - 600.0).hypot(y - 200.0)).min() else 0.0
+      lines_at(tab, ".lit path")[0].map(at => (at.x - 600.0).hypot(at.y - 200.0)).min() else 0.0
     expect miss.is_near(0.41 * F64(radius), 2.5)
   }
 }
@@ -154,9 +155,9 @@ test "whichever tube is shown, an eraser that crosses them all takes just that o
     tab.type("Longest tube", limit)
     for number in 1..=count {
       tab.click("Show only tube {number}")
-      shown = lit_rows(tab)
+      shown = lit_heights(tab)
       drag(tab, [(300, 200), (300, 700)])
-      expect (shown + lit_rows(tab)).sorted() == [300, 400, 600]
+      expect (shown + lit_heights(tab)).sorted() == [300, 400, 600]
       tab.click("Undo")
     }
   }
@@ -169,13 +170,6 @@ test "the eraser leaves a hidden stroke that's exactly like the one that it take
   tab.click("Erase")
   drag(tab, [(600, 400), (600, 500)])
   expect rows(tab) == ["No. 1 {left} 1 0.60 m 0.16 m 0.76 m"]
-}
-
-// How far down the wall each lit bar is.
-fn lit_rows(tab: BrowserTab) -> List<Int> {
-  List
-    .filled_by(lit_tubes(tab), i => parts_of(tab, ".lit path:nth-child({i + 1})"))
-    .flat_map(bars => bars.map(bar => bar[0].1.round().to_int_clamped()))
 }
 
 test "the page fits a phone" {

@@ -3,7 +3,7 @@ import vectors { vec3 }
 import ../drawing/drawing { Drawing }
 import ../drawing/examples { Example }
 import ../drawing/helpers as writing { all_eased, drawn }
-import ../helpers { drag, figure, open_empty_wall, open_saved, parts_of, totals }
+import ../helpers { drag, figure, open_empty_wall, open_saved, lines_at, totals }
 import ../rules/limits { Limits }
 import ../rules/line { distance_to }
 import ../rules/sign { make_tubes }
@@ -25,7 +25,7 @@ test "of two strokes that cross, one has its distance, until the other is erased
   tab.click("Pattern")
   expect totals(tab)[..2] == ["2", "0"] and figure(tab, "Clashes") == "0"
   expect distances(tab) == ["86 mm"] and figure(tab, "Depth") == "86 mm" and states_usual(tab, 72)
-  expect parts_of(tab, ".pointer")[0][0].1 == 450.0
+  expect lines_at(tab, ".pointer")[0][0].y == 450.0
 
   tab.click("Erase")
   drag(tab, [(600, 250)])

@@ -4,7 +4,7 @@ import ../drawing/drawing { Drawing }
 import ../drawing/lettering { write }
 import ../drawing/placing as rooms { find_room }
 import ../drawing/helpers as writing { all_eased, drawn }
-import ../helpers { attribute, download, numbers, open_saved }
+import ../helpers { attribute, download, lines_in, lines_of_class, numbers, open_saved }
 import ../rules/color { Color }
 import ../rules/glass { Glass }
 import ../rules/helpers as rules { samples_of }
@@ -28,13 +28,6 @@ fn drawn_in_pattern(tab: BrowserTab) -> List<Drawn> {
       tag => is_dashed(tag) or Color.all.any(color => tag.contains(" stroke=\"{color.unlit}\""))
     )
     .flat_map(tag => lines_in(tag).map(line => Drawn { is_dashed: is_dashed(tag), line }))
-}
-
-fn lines_in(tag: Str) -> List<List<Point>> {
-  attribute(tag, "d")
-    .split('M')
-    .list()[1..]
-    .map(part => numbers(part).chunks(2).map(pair => vec2(pair[0], pair[1])))
 }
 
 fn is_dashed(tag: Str) -> Bool { tag.contains("stroke-dasharray") }
@@ -114,7 +107,7 @@ test "dashes that are drawn again fall on those below them" {
   tab = open_saved(Drawing { shapes: [find_room(Drawing {}, write("Jalapeño"), :pink)] })
   tab.click("Pattern")
   tags = download(tab)
-  below = tags.filter(tag => tag.contains(`class="painted"`)).flat_map(tag => lines_in(tag))
+  below = lines_of_class(tags, "painted")
   again = tags.filter(tag => tag.contains("stroke-dashoffset"))
   expect again.any(tag => attribute(tag, "stroke-dashoffset") != "0.0")
   for tag in again {

@@ -2,7 +2,7 @@ import test_tabs { BrowserTab }
 import vectors { vec2 }
 import ../drawing/drawing { Drawing }
 import ../drawing/helpers as writing { all_eased, drawn }
-import ../helpers { attribute, download, figure, numbers, open_saved }
+import ../helpers { attribute, download, figure, lines_in, lines_of_class, open_saved }
 import ../rules/color { Color }
 import ../rules/helpers as rules { tangle }
 import ../rules/limits { LengthLimit, Limits }
@@ -10,13 +10,11 @@ import ../rules/line { distance_to }
 import ../rules/sign { make_tubes }
 import ./glasswork { trace_tubes }
 
-// Each line of each path that the test picks, in the order that they're drawn, with its color.
-fn lines_of(tab: BrowserTab, is_wanted: fn(Str) -> Bool) -> List<(Text, List<Point>)> {
-  download(tab).filter(tag => tag.starts_with("path") and is_wanted(tag)).flat_map(tag => {
-    attribute(tag, "d").split('M').list()[1..].map(part => {
-      (Text(attribute(tag, "stroke")), numbers(part).chunks(2).map(pair => vec2(pair[0], pair[1])))
-    })
-  })
+// Each line that's in a shade of these colors, with its shade, in the order that they're drawn.
+fn shaded_lines(tab: BrowserTab, colors: [Color]) -> List<(Text, List<Point>)> {
+  download(tab)
+    .filter(tag => tag.starts_with("path") and colors.any(color => has_color(tag, color)))
+    .flat_map(tag => lines_in(tag).map(line => (Text(attribute(tag, "stroke")), line)))
 }
 
 fn has_color(tag: Str, color: Color) -> Bool {
@@ -32,7 +30,7 @@ test "in every view, the nearer of two strokes is drawn last where they cross" w
   expect figure(tab, "Depth") == "{depth} mm" and figure(tab, "Clashes") == "0"
   for view in ["Night", "Daylight", "Pattern"] {
     tab.click(view)
-    over = lines_of(tab, tag => has_color(tag, :red) or has_color(tag, :blue))
+    over = shaded_lines(tab, [:red, :blue])
       .filter(((_, line)) => distance_to(line, vec2(600.0, 450.0)) < 6.0)
     expect over.last()?.0 == Text(if view == "Night" { front.core } else { front.unlit })
 
@@ -48,11 +46,11 @@ test "a stroke that's set forward shifts as the viewer walks past, and its posts
   for view in ["Night", "Daylight"] {
     tab.click(view)
     tab.type("Walk past", "45")
-    expect lines_of(tab, tag => has_color(tag, :red)).all(it => it.1.all(point => point.x == 586.0))
+    expect shaded_lines(tab, [:red]).all(it => it.1.all(point => point.x == 586.0))
   }
 
-  glass = lines_of(tab, tag => has_color(tag, :red) or has_color(tag, :blue))
-  posts = lines_of(tab, tag => tag.contains(`class="post"`)).map(it => it.1[2])
+  glass = shaded_lines(tab, [:red, :blue])
+  posts = lines_of_class(download(tab), "post").map(line => line[1])
   expect posts.size == 4
   expect posts.all(post => glass.any(it => distance_to(it.1, post) < 0.2))
 }
