@@ -2,10 +2,8 @@ import math { tau }
 import random
 import test_tabs { BrowserTab, css, open_tab }
 import ./drawing/drawing { Drawing }
-import ./drawing/helpers as writing { all_eased, drawn }
-import ./drawing/lettering { write }
-import ./drawing/placing { find_room }
-import ./helpers { figure, open_empty_wall, open_saved }
+import ./drawing/helpers as writing { all_eased, drawn, typed }
+import ./helpers { figure, has_notice, open_empty_wall, open_saved }
 import ./rules/color { Color }
 import ./rules/glass { Glass }
 import ./rules/helpers as rules { measured_covers }
@@ -14,15 +12,13 @@ import ./rules/sign { make_tubes }
 
 with test_tabs
 
-fn has_notice(tab: BrowserTab) -> Bool {
-  tab.texts(css(".alert")).any(text => text.starts_with("Painted glass covers part of the sign"))
-}
+const covered = "Painted glass covers part of the sign"
 
 // An overlap of under 2 mm may have the notice or not.
 fn check_notice(drawing: Drawing, limits: Limits) -> ignorable BrowserTab {
   tubes = make_tubes(all_eased(drawing, limits.glass), limits)
   tab = open_saved(drawing, limits)
-  if has_notice(tab) {
+  if has_notice(tab, covered) {
     expect not measured_covers(tubes, limits.glass, overlap: 0.0).is_empty()
   } else {
     expect measured_covers(tubes, limits.glass).first()?.at == none
@@ -53,9 +49,11 @@ test "the opening example has no notice" {
 }
 
 test "covered glass has its notice, and isn't counted as a clash" {
-  drawing = Drawing { shapes: [find_room(Drawing {}, write("Happy Birthday"), :pink)] }
+  drawing = typed("Happy Birthday")
   tab = check_notice(drawing, Limits { glass: :heavy })
-  expect has_notice(tab) and tab.count(css(".alert")) == 1 and figure(tab, "Clashes") == "0"
+  expect has_notice(tab, covered)
+    and tab.count(css(".alert")) == 1
+    and figure(tab, "Clashes") == "0"
   tab.click("12 mm")
   expect tab.count(css(".alert")) == 0 and figure(tab, "Clashes") == "0"
 }
@@ -74,6 +72,6 @@ test "a lone O that closes on its start has the notice in every glass, and one w
   for glass in Glass.all {
     tab.click("{glass.diameter} mm")
     expect figure(tab, "Tubes") == "1" and figure(tab, "Clashes") == "0"
-    expect has_notice(tab) == is_covered and tab.is_visible(css(".alert")) == is_covered
+    expect has_notice(tab, covered) == is_covered and tab.is_visible(css(".alert")) == is_covered
   }
 }

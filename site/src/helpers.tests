@@ -1,7 +1,8 @@
-import json
+import json { Json }
 import test_tabs { BrowserTab, css, open_tab }
 import vectors { vec2 }
 import ./drawing/drawing { Drawing }
+import ./drawing/shape { Shape }
 import ./rules/limits { Limits }
 import ./rules/pose { Point }
 
@@ -52,6 +53,10 @@ pub fn figure(tab: BrowserTab, name: Str) -> Text {
   tab.texts(css(".stats dd"))[place]
 }
 
+pub fn has_notice(tab: BrowserTab, opening: Str) -> Bool {
+  tab.texts(css(".alert")).any(text => text.starts_with(opening))
+}
+
 pub fn lit_tubes(tab: BrowserTab) -> Int { tab.count(css(".lit path")) }
 
 // The lines of a path that the page drew. It writes the first point of each twice.
@@ -86,13 +91,29 @@ pub fn spans(tab: BrowserTab, selector: Str, edges: [Int; 4]) -> Bool {
   List.filled_by(4, i => (found[i] else 0.0).is_near(F64(edges[i]), 5.0)).all(it => it)
 }
 
+// What the page saves. It's declared again here, since a saved sign's names mustn't change.
+pub data Stored { drawing: Drawing, limits: Limits = Limits {}, kept: Drawing? = none }
+pub Stored is Json
+
+pub fn saved_in(tab: BrowserTab) -> Stored {
+  json.decode<Stored>(tab.stored(:local, "sign") else panic("nothing is saved"))
+}
+
+// Saves a sign as another tab would.
+pub fn save_elsewhere(
+  tab: BrowserTab,
+  shapes: [Shape],
+  limits: Limits = Limits {},
+  kept: Drawing? = none,
+  is_heard: Bool = true,
+) {
+  sign = Stored { drawing: Drawing { shapes }, limits, kept }
+  tab.store(:local, "sign", json.encode(sign), is_heard: is_heard)
+}
+
 pub fn open_saved(drawing: Drawing, limits: Limits = Limits {}) -> BrowserTab {
   tab = open_tab("/")
-  tab.store(
-    :local,
-    "sign",
-    "\{\"drawing\":{json.encode(drawing)},\"limits\":{json.encode(limits)}}",
-  )
+  save_elsewhere(tab, drawing.shapes, limits: limits)
   tab
 }
 

@@ -5,8 +5,8 @@ import ./drawing/drawing { Drawing }
 import ./drawing/helpers as writing { drawn }
 import ./drawing/shape { Shape }
 import ./helpers {
-  download, drag, figure, open_empty_wall, open_saved, lines_at, lines_of_class, rows, spans,
-  totals, type_words,
+  download, drag, figure, has_notice, open_empty_wall, open_saved, lines_at, lines_of_class, rows,
+  spans, totals, type_words,
 }
 
 with test_tabs
@@ -170,7 +170,7 @@ test "a sign that was saved before there were marks opens with none" {
 }
 
 fn says_divided(tab: BrowserTab, shapes: Str) -> Bool {
-  tab.texts(css(".alert")).any(text => text.starts_with("{shapes} couldn't be bent as one tube"))
+  has_notice(tab, "{shapes} couldn't be bent as one tube")
 }
 
 fn own_rows(tab: BrowserTab) -> List<Bool> { rows(tab).map(row => row.contains("own")) }
@@ -192,7 +192,7 @@ test "the notice counts the marked strokes that had to be cut" {
   tab = open_bars([(100, 1500, 200), (200, 1100, 400), (200, 500, 600)])
   tab.type("Longest tube", "600")
   for number in 1..=3 { mark_shape(tab, number) }
-  expect own_rows(tab).all(is_own => is_own) and says_divided(tab, "2 marked shapes")
+  expect own_rows(tab).all(it => it) and says_divided(tab, "2 marked shapes")
   mark_shape(tab, 1)
   expect says_divided(tab, "1 marked shape")
 }

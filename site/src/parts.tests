@@ -1,7 +1,4 @@
-import ./drawing/drawing { Drawing }
-import ./drawing/helpers as writing { all_eased }
-import ./drawing/lettering { write }
-import ./drawing/placing { find_room }
+import ./drawing/helpers as writing { all_eased, typed }
 import ./rules/helpers { bar }
 import ./rules/limits { Limits }
 import ./rules/sign { flat_tubes, make_tubes }
@@ -29,7 +26,7 @@ test "a cut stroke is counted once, however its pieces are turned and shared out
 
 // One round of routing would leave 6.74 m.
 test "a word's tubes are routed again until their links stop getting shorter" {
-  drawing = Drawing { shapes: [find_room(Drawing {}, write("VACANCY"), :pink)] }
+  drawing = typed("VACANCY")
   tubes = flat_tubes(all_eased(drawing, :standard), Limits { length: 1800 })
   parts = parts_list(tubes)
   expect tubes.size == 4 and tubes.sum(tube => tube.links.size) == 6

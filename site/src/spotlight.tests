@@ -2,7 +2,7 @@ import random
 import test_tabs { BrowserTab, css }
 import ./drawing/drawing { Drawing }
 import ./drawing/shape { Line, Shape }
-import ./helpers { begin_drag, drag, open_empty_wall, open_saved, lines_at, rows }
+import ./helpers { begin_drag, drag, open_empty_wall, open_saved, lines_at, rows, saved_in }
 import ./rules/color { Color }
 import ./rules/helpers as rules { points }
 import ./rules/limits { Limits }
@@ -11,8 +11,6 @@ import ./rules/pose { Point }
 
 with test_tabs
 
-fn saved(tab: BrowserTab) -> Text? { tab.stored(:local, "sign") }
-
 test "with one tube shown, Move takes it where a hidden stroke crosses, and nothing elsewhere" {
   tab = open_empty_wall()
   tab.click(each("Night", "Pattern"))
@@ -20,11 +18,11 @@ test "with one tube shown, Move takes it where a hidden stroke crosses, and noth
   drag(tab, [(300, 450), (900, 450)])
   tab.click("Blue")
   drag(tab, [(600, 200), (600, 700)])
-  before = saved(tab)
+  before = saved_in(tab)
   tab.click("Move")
   tab.click("Show only tube 1")
   drag(tab, [(600, 250), (700, 250)])
-  expect saved(tab) == before and not tab.is_visible("Delete")
+  expect saved_in(tab) == before and not tab.is_visible("Delete")
 
   drag(tab, [(600, 450)])
   tab.press("delete")
@@ -39,12 +37,12 @@ test "a hidden piece of a cut stroke is bare wall, and the piece that's shown ho
   tab = open_empty_wall()
   drag(tab, [(100, 100), (1500, 100), (1500, 800), (100, 800)])
   expect rows(tab).size == 2 and rows(tab).all(row => row.ends_with("1.88 m"))
-  before = saved(tab)
+  before = saved_in(tab)
   tab.click("Show only tube 1")
   for tool in ["Move", "Erase"] {
     tab.click(tool)
     drag(tab, [(400, 800)])
-    expect saved(tab) == before and not tab.is_visible("Delete")
+    expect saved_in(tab) == before and not tab.is_visible("Delete")
   }
 
   drag(tab, [(400, 100)])
@@ -58,13 +56,13 @@ test "a hidden shape that was already picked stays picked, until bare wall is pr
     drag(tab, [(300, y), (900, y)])
   }
 
-  before = saved(tab)
+  before = saved_in(tab)
   tab.click("Move")
   drag(tab, [(600, 600)])
   tab.click("Show only tube 1")
   expect tab.is_visible("Delete")
   drag(tab, [(600, 600), (700, 700)])
-  expect saved(tab) == before and not tab.is_visible("Delete")
+  expect saved_in(tab) == before and not tab.is_visible("Delete")
 }
 
 // The lines that a press would take with this tool.

@@ -3,7 +3,10 @@ import test_tabs { BrowserTab, css, open_tab }
 import ./drawing/helpers as writing { all_eased, joined_up }
 import ./drawing/pen { finish_stroke }
 import ./drawing/shape { Line }
-import ./helpers { drag, lit_tubes, open_empty_wall, lines_at, totals, type_words }
+import ./helpers {
+  Stored, drag, lit_tubes, open_empty_wall, lines_at, open_saved, save_elsewhere, saved_in, totals,
+  type_words,
+}
 import ./rules/color { Color }
 import ./rules/helpers as rules { points, strays, zigzag }
 import ./rules/pose { Point }
@@ -18,18 +21,6 @@ fn dragged(places: [(Int, Int)], glass: Glass) -> BrowserTab {
   tab
 }
 
-fn opened(line: [Point], glass: Glass) -> BrowserTab {
-  sign = Drawing { shapes: [Shape { color: :pink, lines: [Line(line)] }] }
-  tab = open_tab("/")
-  tab.store(:local, "sign", json.encode(Saved {
-    drawing: sign,
-    limits: Limits { glass, length: 4000 },
-  }))
-
-  tab.reload()
-  tab
-}
-
 // How far the page's one line of light gets from the pen's line, or that from it. That's from the
 // front, since glass at other depths shifts in the other views.
 fn gap(tab: BrowserTab, pen: [Point]) -> F64 {
@@ -37,6 +28,13 @@ fn gap(tab: BrowserTab, pen: [Point]) -> F64 {
   tab.click("Pattern")
   [lit] = lines_at(tab, ".glass") else panic("the stroke should be in one piece")
   max(strays(lit, pen), strays(pen, lit))
+}
+
+fn gap_after_reload(pen: [Point], glass: Glass) -> F64 {
+  shapes = [Shape { color: :pink, lines: [Line(pen)] }]
+  tab = open_saved(Drawing { shapes }, Limits { glass, length: 4000 })
+  tab.reload()
+  gap(tab, pen)
 }
 
 test "a zigzag that's drawn is lit from end to end" {
@@ -48,19 +46,19 @@ test "a zigzag that's drawn is lit from end to end" {
 
 test "a zigzag that was saved is lit from end to end" {
   (narrow, wide) = (points(zigzag(30, 25, 100)), points(zigzag(30, 40, 110)))
-  expect gap(opened(narrow, :standard), narrow) <= 54.0
-  expect gap(opened(wide, :heavy), wide) <= 75.0
+  expect gap_after_reload(narrow, :standard) <= 54.0
+  expect gap_after_reload(wide, :heavy) <= 75.0
 }
 
 test "a small word in joined-up writing is lit from end to end" {
   (small, larger) = (joined_up("minimum", 0.35), joined_up("minimum", 0.5))
-  expect gap(opened(small, :slim), small) <= 45.0
-  expect gap(opened(larger, :standard), larger) <= 54.0
+  expect gap_after_reload(small, :slim) <= 45.0
+  expect gap_after_reload(larger, :standard) <= 54.0
 }
 
 test "a stroke that was saved lights up, though it comes back exactly the way it went" {
   line = finish_stroke(points([(213, 216), (226, 225), (343, 348), (226, 225), (213, 216)]))
-  expect gap(opened(line, :standard), line) <= 54.0
+  expect gap_after_reload(line, :standard) <= 54.0
 }
 
 test "a corner that has room is just rounded" {
@@ -71,24 +69,6 @@ test "a corner that has room is just rounded" {
 
 fn bar_at(y: Int, color: Color) -> Shape {
   Shape { color, lines: [Line(points([(200, y), (500, y)]))] }
-}
-
-fn save_elsewhere(
-  tab: BrowserTab,
-  shapes: [Shape],
-  limits: Limits = Limits {},
-  is_heard: Bool = true,
-) {
-  tab.store(
-    :local,
-    "sign",
-    json.encode(Saved { drawing: Drawing { shapes }, limits }),
-    is_heard: is_heard,
-  )
-}
-
-fn saved_in(tab: BrowserTab) -> Saved {
-  json.decode<Saved>(tab.stored(:local, "sign") else panic("nothing is saved"))
 }
 
 // Leaves a pink bar picked at 300 mm, which Undo would move up by 20 and Redo down.
@@ -139,7 +119,7 @@ test "Undo and Redo outlast another tab's choice of glass or limit, and leave it
       make_history(tab)
       save_elsewhere(tab, [bar_at(300, :pink)], limits: limits, is_heard: is_heard)
       tab.press(key)
-      expect saved_in(tab) == Saved { drawing: Drawing { shapes: [bar_at(y, :pink)] }, limits }
+      expect saved_in(tab) == Stored { drawing: Drawing { shapes: [bar_at(y, :pink)] }, limits }
     }
   }
 }
@@ -340,9 +320,9 @@ test "another tab's sign is kept, and brought back, whether or not it has been h
 
   (red, green) =
     (Drawing { shapes: [bar_at(100, :red)] }, Drawing { shapes: [bar_at(200, :green)] })
-  tab.store(:local, "sign", json.encode(Saved { drawing: red, kept: green }), is_heard: is_heard)
+  save_elsewhere(tab, red.shapes, kept: green, is_heard: is_heard)
   tab.click(offer)
-  expect saved_in(tab) == Saved { drawing: green, kept: red }
+  expect saved_in(tab) == Stored { drawing: green, kept: red }
 }
 
 test "when the browser can't save, a cleared sign can be brought back, or is there after a reload" {

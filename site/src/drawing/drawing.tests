@@ -3,8 +3,7 @@ import vectors { vec2 }
 import ../rules/helpers { gap_in_radii, points }
 import ./examples { Example }
 import ./grip { grips_of, lines_between, shape_at }
-import ./helpers as writing { all_eased, joined_up }
-import ./lettering { write }
+import ./helpers as writing { all_eased, joined_up, typed }
 import ./pen { extend_stroke, finish_stroke }
 import ./placing { find_room }
 import ./stamps { Stamp }
@@ -132,7 +131,7 @@ test "the glass keeps to joined-up writing of any size" (seed: u32, glass: Glass
 test "the glass keeps much closer to the examples, pictures and typed words" {
   var shapes = Example.all.flat_map(example => example.drawing().shapes)
   for stamp in Stamp.all { shapes.push(find_room(Drawing {}, stamp.lines(), :red)) }
-  shapes.push(find_room(Drawing {}, write("Waxy MNZ 247"), :red))
+  shapes.append(typed("Waxy MNZ 247").shapes)
   for line in Drawing { shapes }.lines() {
     for glass in Glass.all { expect gap_in_radii(line, glass) < 1.1 }
   }

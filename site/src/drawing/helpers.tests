@@ -11,9 +11,15 @@ import ./placing { find_room }
 import ./shape { Shape }
 import ./wall { Area, on_wall }
 
+// Words as they're set on an empty wall.
+pub fn typed(words: Str) -> Drawing {
+  Drawing { shapes: [find_room(Drawing {}, write(words), :pink)] }
+}
+
 // A word as it's typed on an empty wall, but shrunk, and in one stroke that leaves out its dots.
 pub fn joined_up(word: Str, scale: F64) -> List<Point> {
-  find_room(Drawing {}, write(word), :pink).lines
+  typed(word)
+    .lines()
     .filter(line => Area.around(line).extent().length() > 20.0)
     .flat_map(line => line.map(point => on_wall(vec2(800.0, 450.0).mix(point, scale))))
 }

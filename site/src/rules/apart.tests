@@ -1,14 +1,13 @@
 import random
 import ../drawing/drawing { Drawing }
 import ../drawing/examples { Example }
-import ../drawing/helpers as writing { all_eased, drawn, joined_up }
-import ../drawing/lettering { write }
+import ../drawing/helpers as writing { all_eased, drawn, joined_up, typed }
 import ../drawing/placing { find_room }
 import ../drawing/shape { Line, Shape }
 import ../drawing/stamps { Stamp }
 import ./clash { clashes_in }
 import ./glass { Glass }
-import ./helpers { measured_clashes, measured_covers, samples_of, strays, tangle, tightest_radius }
+import ./helpers { check_traced, measured_clashes, measured_covers, samples_of, strays, tangle }
 import ./limits { LengthLimit }
 import ./pose { Spot }
 import ./sign { flat_tubes, make_tubes }
@@ -138,12 +137,8 @@ test "no stroke stops short where that wouldn't clear it" {
   expect left.size > 30 and left.all(mount => mount.run == mount.face.piece.run)
 }
 
-fn typed(text: Str) -> Drawing {
-  Drawing { shapes: [find_room(Drawing {}, write(text), :pink)] }
-}
-
-// The ticket's figures from before glass was set apart: the tubes, and the lit glass and all of the
-// glass in centimeters.
+// The figures are for each sign as it lies flat: its tubes, and its lit glass and all of its glass
+// in centimeters.
 test "the examples and some words are clear, for little more glass than when they lay flat" {
   (drawing, count, lit, length) = each(
     (Example.bar.drawing(), 6, 639, 1019),
@@ -207,14 +202,7 @@ test "however a tangle is set apart, its glass keeps the rules" (
   (strokes, limits) = (tangle(seed, 6, 300, glass), Limits { glass, length })
   (flat, tubes) = (flat_tubes(strokes, limits), make_tubes(strokes, limits))
   radius = glass.radius()
-  for tube in tubes {
-    spots = tube.spots()
-    expect tightest_radius(spots) >= radius - 0.01
-    expect List.filled_by(spots.size - 1, i => (spots[i + 1] - spots[i]).length()).sum()
-      <= F64(length)
-    for end in [spots[0], spots[spots.size - 1]] { expect end.z.is_near(4.0 * radius, 0.1) }
-  }
-
+  for tube in tubes { check_traced(tube.spots(), limits) }
   expect samples_of(tubes).all(sample => sample.at.z >= -4.0 * radius)
   (before, after) = (lit_glass(flat), lit_glass(tubes))
   expect after.size == before.size

@@ -1,13 +1,8 @@
 import ./ease { ease }
 import ./group { Group }
-import ./helpers { bar, points, strays, tightest_radius }
-import ./limits { Limits }
-import ./piece { Stroke, pieces_of }
+import ./helpers { bar, first_piece, points, strays, tightest_radius }
+import ./piece { Stroke }
 import ./relief { Ramp }
-
-fn piece_of(stroke: Stroke) -> Piece {
-  pieces_of(stroke, 0, Limits { glass: stroke.curve.run.glass, length: 4000 })[0]
-}
 
 fn spots_of(face: Face) -> List<Spot> {
   var pose = copy face.start
@@ -16,14 +11,14 @@ fn spots_of(face: Face) -> List<Spot> {
 
 test "a straight stroke rises by a layer over three bend radii, and is level on both sides" {
   relief = Relief { ramps: [Ramp { middle: 50, rise: 1.0 }] }
-  spots = spots_of(Face.of(piece_of(bar(0, 0, 450)), relief) else panic("it should bend"))
+  spots = spots_of(Face.of(first_piece(bar(0, 0, 450)), relief) else panic("it should bend"))
   expect spots.all(spot => spot.x > 198.0 or spot.z == 0.0)
   expect spots.all(spot => spot.x < 252.0 or spot.z.is_near(-14.0, 0.1))
   expect spots[spots.size - 1].x.is_near(450.0, 0.1)
 }
 
 test "a ramp can't be at an end, or lead out of the levels" {
-  piece = piece_of(bar(0, 0, 450))
+  piece = first_piece(bar(0, 0, 450))
   for (level, middle, rise, is_made) in [
     (0, 12, 1.0, true), (0, 11, 1.0, false), (0, 88, -1.0, true), (0, 89, -1.0, false),
     (4, 50, 1.0, false), (-1, 50, -1.0, false),
@@ -39,7 +34,7 @@ test "ramps through tight bends are gentle, keep to the line and end level" (
   glass: Glass,
 ) {
   curve = ease(points(pen.map(((x, y)) => (Int(x), Int(y)))), glass)
-  piece = piece_of(Stroke { group: Group { color: :red }, curve })
+  piece = first_piece(Stroke { group: Group { color: :red }, curve })
   steps = piece.run.bends.size
   ramps = places.map(((at, is_up)) => {
     Ramp { middle: 12 + Int(at) % max(steps - 23, 1), rise: if is_up { 1.0 } else { -1.0 } }

@@ -5,8 +5,9 @@ import ./color { Color }
 import ./ease { ease }
 import ./glass { Glass }
 import ./group { Group }
+import ./limits { LengthLimit, Limits }
 import ./line { distance_to, respaced }
-import ./piece { Stroke }
+import ./piece { Piece, Stroke, pieces_of }
 import ./pose { Point, Pose, Spot }
 import ./run { Bend, millimeters }
 import ./tube { Finish, Tube }
@@ -46,6 +47,18 @@ pub fn tightest_radius(spots: [Spot]) -> F64 {
   tightest
 }
 
+pub fn traced_length(spots: [Spot]) -> F64 {
+  List.filled_by(spots.size - 1, i => (spots[i + 1] - spots[i]).length()).sum()
+}
+
+// Checks from its spots alone that a tube is gentle and short enough, and ends on the wall.
+pub fn check_traced(spots: [Spot], limits: Limits) {
+  radius = limits.glass.radius()
+  expect tightest_radius(spots) >= radius - 0.01
+  expect traced_length(spots) <= F64(limits.length)
+  for end in [spots[0], spots[spots.size - 1]] { expect end.z.is_near(4.0 * radius, 0.1) }
+}
+
 pub fn is_same_pose(a: Pose, b: Pose) -> Bool {
   (a.at - b.at).length() < 0.1
     and (a.heading - b.heading).length() < 0.001
@@ -55,6 +68,11 @@ pub fn is_same_pose(a: Pose, b: Pose) -> Bool {
 // A level stroke of 12 mm glass, which is drawn leftward if its length is negative.
 pub fn bar(x: Int, y: Int, length: Int, color: Color = :pink) -> Stroke {
   Stroke { group: Group { color }, curve: ease(points([(x, y), (x + length, y)]), :standard) }
+}
+
+// The whole stroke, unless it has to be cut to be within this limit.
+pub fn first_piece(stroke: Stroke, length: LengthLimit = 4000) -> Piece {
+  pieces_of(stroke, 0, Limits { glass: stroke.curve.run.glass, length })[0]
 }
 
 // A point of a tube's middle line, and how far along the tube it is.
@@ -95,7 +113,7 @@ pub fn samples_of(tubes: [Tube]) -> List<Sample> {
   samples
 }
 
-// The samples that clash by the ticket's words, if the glass has to be `spare` millimeters clear.
+// The samples that clash as README.md defines it, if the glass has to be `spare` millimeters clear.
 pub fn measured_clashes(tubes: [Tube], glass: Glass, spare: F64 = 0.0) -> List<Sample> {
   (samples, diameter) = (samples_of(tubes), F64(glass.diameter))
   cells = in_cells(samples)
@@ -109,7 +127,7 @@ pub fn measured_clashes(tubes: [Tube], glass: Glass, spare: F64 = 0.0) -> List<S
   })
 }
 
-// The samples of painted glass or electrodes that cover lit glass, by the ticket's words. From the
+// The samples of painted glass or electrodes that cover lit glass, as README.md has it. From the
 // front they overlap it by more than `overlap` millimeters, and they're more than `lead` before it.
 pub fn measured_covers(
   tubes: [Tube],

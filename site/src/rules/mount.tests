@@ -2,17 +2,15 @@ import ./backwork { Swing, wall_depth }
 import ./ease { ease, most_sway }
 import ./glass { Glass }
 import ./group { Group }
-import ./helpers { bar, points, strays, tightest_radius }
-import ./piece { Stroke, pieces_of }
+import ./helpers { bar, check_traced, first_piece, points, strays }
+import ./piece { Stroke }
 import ./relief { Level }
 import ./tube { tubes_along }
-
-fn piece_of(stroke: Stroke, limits: Limits) -> Piece { pieces_of(stroke, 0, limits)[0] }
 
 // Flat, this bar's tube is 596.55 mm long. Each level adds 14 mm to both of its electrodes.
 test "a piece can't be set so far forward that it wouldn't fit in a tube" {
   limits = Limits { length: 625 }
-  piece = piece_of(bar(0, 0, 432), limits)
+  piece = first_piece(bar(0, 0, 432), limits.length)
   expect Mount.of(Face.at_level(piece, 1), Elbow {}, Elbow {}, limits)?.start.electrode.length
     == 68_000
   expect Mount.of(Face.at_level(piece, 2), Elbow {}, Elbow {}, limits) is none
@@ -20,12 +18,12 @@ test "a piece can't be set so far forward that it wouldn't fit in a tube" {
 
 test "an end may stop up to a radius and a half short, but not at a cut, and a dot not at all" {
   (limits, plain) = (Limits { length: 1000 }, Elbow {})
-  face = Face.at_level(piece_of(bar(0, 0, 900), limits), 0)
+  face = Face.at_level(first_piece(bar(0, 0, 900), limits.length), 0)
   expect Mount.of(face, Elbow { setback: 6 }, plain, limits)?.start.top.at.x == 27.0
   expect Mount.of(face, Elbow { setback: 7 }, plain, limits) is none
   expect Mount.of(face, plain, Elbow { setback: 1 }, limits) is none
   expect Mount.of(face, plain, Elbow { swing: 1000 }, limits) is none
-  dot = Face.at_level(piece_of(bar(0, 0, 0), limits), 0)
+  dot = Face.at_level(first_piece(bar(0, 0, 0), limits.length), 0)
   expect Mount.of(dot, Elbow { setback: 1 }, plain, limits) is none
 }
 
@@ -50,7 +48,7 @@ test "a tube goes from the wall to each piece, whatever its level and elbows, an
   limits = Limits { glass, length: 4000 }
   mounts = pens.map(((pen, level, ends)) => {
     curve = ease(points(pen.map(((x, y)) => (Int(x), Int(y)))), glass)
-    face = Face.at_level(piece_of(Stroke { group: Group { color: :red }, curve }, limits), level)
+    face = Face.at_level(first_piece(Stroke { group: Group { color: :red }, curve }), level)
     expect face.start.at.z == -F64(level * (glass.diameter + 2))
     shapes = ends.map(((setback, swing, reach)) => {
       Elbow { setback: Int(setback) % (curve.leeway.setback + 1), swing, reach }
@@ -61,9 +59,8 @@ test "a tube goes from the wall to each piece, whatever its level and elbows, an
 
   for tube in tubes_along(mounts, Group { color: :red }, limits) {
     spots = tube.spots()
-    expect tightest_radius(spots) >= glass.radius() - 0.01
+    check_traced(spots, limits)
     expect spots.all(spot => wall_depth(glass) - spot.z < 8.0 * glass.radius())
-    for end in [spots[0], spots[spots.size - 1]] { expect end.z.is_near(wall_depth(glass), 0.1) }
     for mount in tube.mounts {
       var pose = copy mount.face.start
       whole = pose.trace(mount.face.run.bends)

@@ -1,8 +1,7 @@
-import ./backwork { wall_depth }
 import ./color { Color }
 import ./ease { ease }
 import ./glass { Glass }
-import ./helpers { bar, points, tangle, tightest_radius }
+import ./helpers { bar, check_traced, points, tangle }
 import ./limits { LengthLimit }
 import ./line { distance_to }
 import ./pose { Spot }
@@ -122,10 +121,7 @@ test "traced tubes are gentle, end on the wall, and light up just their strokes"
       if section.finish is :lit { lit.push((tube.group.color, spots)) }
     }
 
-    expect tightest_radius(whole) >= glass.radius() - 0.01
-    expect pose.at.z.is_near(wall_depth(glass), 0.1)
-    expect List.filled_by(whole.size - 1, i => (whole[i + 1] - whole[i]).length()).sum()
-      <= F64(length)
+    check_traced(whole, limits)
   }
 
   lines = strokes.map(stroke => {

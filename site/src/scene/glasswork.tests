@@ -4,9 +4,9 @@ import ../drawing/drawing { Drawing }
 import ../drawing/helpers as writing { all_eased }
 import ../drawing/shape { Line, Shape }
 import ../drawing/wall { drawable, paper }
-import ../rules/backwork { diving_elbow, link, rising_elbow, wall_depth }
+import ../rules/backwork { diving_elbow, link, rising_elbow }
 import ../rules/glass { Glass }
-import ../rules/helpers { points, tightest_radius, zigzag }
+import ../rules/helpers { check_traced, points, zigzag }
 import ../rules/limits { Limits }
 import ../rules/line { distance_to, respaced }
 import ../rules/piece { Stroke }
@@ -43,13 +43,7 @@ fn check_tube(tube: TracedTube, limits: Limits) {
     whole.extend(stretch.spots[1..])
   }
 
-  for end in [whole[0], whole[whole.size - 1]] {
-    expect end.z.is_near(wall_depth(limits.glass), 0.1)
-  }
-
-  expect tightest_radius(whole) >= limits.glass.radius() - 0.01
-  expect List.filled_by(whole.size - 1, i => (whole[i + 1] - whole[i]).length()).sum()
-    <= F64(limits.length)
+  check_traced(whole, limits)
 }
 
 // A tube is traced in one go from its first electrode, so a slip in any link moves all that

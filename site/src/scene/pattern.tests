@@ -1,9 +1,7 @@
 import random
 import test_tabs { BrowserTab, css }
 import ../drawing/drawing { Drawing }
-import ../drawing/lettering { write }
-import ../drawing/placing as rooms { find_room }
-import ../drawing/helpers as writing { all_eased, drawn }
+import ../drawing/helpers as writing { all_eased, drawn, typed }
 import ../helpers { attribute, download, lines_in, lines_of_class, numbers, open_saved }
 import ../rules/color { Color }
 import ../rules/glass { Glass }
@@ -85,7 +83,7 @@ fn foremost(spots: [Spot], point: Point, reach: F64) -> F64? {
 
 test "wherever dashes cross lit glass, the nearer is on top" {
   set_time_limit(120s)
-  word = Drawing { shapes: [find_room(Drawing {}, write("Jalapeño"), :pink)] }
+  word = typed("Jalapeño")
   var found = check_crossings(word, :standard)
   for seed, glass in Glass.all {
     var rng = random.new(seed)
@@ -104,7 +102,7 @@ test "wherever dashes cross lit glass, the nearer is on top" {
 }
 
 test "dashes that are drawn again fall on those below them" {
-  tab = open_saved(Drawing { shapes: [find_room(Drawing {}, write("Jalapeño"), :pink)] })
+  tab = open_saved(typed("Jalapeño"))
   tab.click("Pattern")
   tags = download(tab)
   below = lines_of_class(tags, "painted")

@@ -3,7 +3,8 @@ import vectors { vec2 }
 import ../drawing/drawing { Drawing }
 import ../drawing/helpers as writing { all_eased, drawn }
 import ../helpers {
-  attribute, download, drag, figure, middle_of, numbers, open_empty_wall, open_saved, totals,
+  attribute, download, drag, figure, has_notice, middle_of, numbers, open_empty_wall, open_saved,
+  totals,
 }
 import ../rules/helpers as rules { measured_clashes }
 import ../rules/limits { Limits }
@@ -11,9 +12,7 @@ import ../rules/sign { make_tubes }
 
 with test_tabs
 
-fn has_notice(tab: BrowserTab) -> Bool {
-  tab.texts(css(".alert")).any(text => text.starts_with("This sign can't be bent as shown"))
-}
+const clashing = "This sign can't be bent as shown"
 
 // The rings in the download, which has as many as the screen.
 fn rings_of(tab: BrowserTab) -> List<Point> {
@@ -33,29 +32,36 @@ fn forty_reds_and_a_blue() -> Drawing {
 
 test "an empty wall has no depth and no clashes" {
   tab = open_empty_wall()
-  expect figure(tab, "Depth") == "0 mm" and figure(tab, "Clashes") == "0" and not has_notice(tab)
+  expect figure(tab, "Depth") == "0 mm"
+    and figure(tab, "Clashes") == "0"
+    and not has_notice(tab, clashing)
 }
 
 test "the opening example is clear" {
   tab = open_tab("/")
   tab.click("Daylight")
-  expect figure(tab, "Clashes") == "0" and rings_of(tab).is_empty() and not has_notice(tab)
+  expect figure(tab, "Clashes") == "0"
+    and rings_of(tab).is_empty()
+    and not has_notice(tab, clashing)
 }
 
 test "a tangle is lit and listed with a notice, until it's erased" {
   set_time_limit(120s)
   tab = open_saved(forty_reds_and_a_blue())
   figures = tab.texts(css(".stats dd"))
-  expect has_notice(tab) and tab.has_text(css(".alert"), "larger writing or finer glass, or move")
+  expect has_notice(tab, clashing)
+    and tab.has_text(css(".alert"), "larger writing or finer glass, or move")
   expect numbers(figure(tab, "Clashes"))[0] > 0.0 and numbers(figure(tab, "Depth"))[0] <= 144.0
   expect tab.texts(css("tbody td:nth-child(3)")).sum(text => numbers(text)[0]) == 41.0
   expect rings_of(tab).is_empty()
 
   tab.reload()
-  expect tab.texts(css(".stats dd")) == figures and has_notice(tab)
+  expect tab.texts(css(".stats dd")) == figures and has_notice(tab, clashing)
   tab.click("Erase")
   drag(tab, [(600, 450)])
-  expect figure(tab, "Clashes") == "0" and figure(tab, "Depth") == "72 mm" and not has_notice(tab)
+  expect figure(tab, "Clashes") == "0"
+    and figure(tab, "Depth") == "72 mm"
+    and not has_notice(tab, clashing)
 }
 
 test "Daylight and Pattern ring every clash, and a tube that's shown by itself has only its own" {

@@ -4,7 +4,7 @@ import ../drawing/drawing { Drawing }
 import ../drawing/helpers as writing { all_eased, drawn }
 import ../helpers { attribute, download, figure, lines_in, lines_of_class, open_saved }
 import ../rules/color { Color }
-import ../rules/helpers as rules { tangle }
+import ../rules/helpers as rules { tangle, traced_length }
 import ../rules/limits { LengthLimit, Limits }
 import ../rules/line { distance_to }
 import ../rules/sign { make_tubes }
@@ -73,7 +73,8 @@ test "the slices go from back to front, and hold all of the glass" (seed: u32, g
 }
 
 fn length_with(tubes: [TracedTube], finish: Finish) -> F64 {
-  tubes.flat_map(tube => tube.stretches).filter(it => it.finish == finish).sum(it => {
-    List.filled_by(it.spots.size - 1, i => (it.spots[i + 1] - it.spots[i]).length()).sum()
-  })
+  tubes
+    .flat_map(tube => tube.stretches)
+    .filter(it => it.finish == finish)
+    .sum(it => traced_length(it.spots))
 }
