@@ -1,6 +1,6 @@
 import test_tabs { BrowserTab, css, open_blank_tab, open_tab }
 import vectors { vec2 }
-import ./helpers { begin_drag, drag, figure, lit_tubes, open_empty_wall, lines_at, spans, totals }
+import ./helpers { begin_drag, drag, figure, lines_at, lit_tubes, open_empty_wall, spans, totals }
 import ./rules/helpers as rules { points }
 
 with test_tabs
@@ -228,32 +228,6 @@ test "a reload forgets the view, the tool, the color and what there was to undo"
   expect tab.value("Walk past") == "20"
   for label in ["Write", "Pink"] { expect tab.attribute(label, "aria-pressed") == "true" }
   expect not tab.is_visible("Show them all") and tab.is_disabled("Undo")
-}
-
-test "two tabs share the sign, and neither can undo the other's work" {
-  first = open_empty_wall()
-  second = open_tab("/")
-  begin_drag(first, [(200, 300), (500, 300)])
-  drag(second, [(200, 400), (500, 400)])
-  expect first.is_disabled("Undo")
-  first.pointer_up()
-  expect spans(second, ".lit path", [200, 300, 500, 400])
-}
-
-test "a cleared sign can still be brought back after another tab has chosen other glass" {
-  first = open_empty_wall()
-  open_tab("/").click("8 mm")
-  expect first.is_enabled("Undo")
-  first.click("Undo")
-  expect lit_tubes(first) > 3 and first.attribute("8 mm", "aria-pressed") == "true"
-}
-
-test "a new stroke doesn't wipe out one from another tab that hasn't been heard of yet" {
-  tab = open_empty_wall()
-  saved = `{"drawing":{"shapes":[{"color":"pink","lines":[[{"x":100,"y":100}]]}]}}`
-  tab.store(:local, "sign", saved, is_heard: false)
-  drag(tab, [(200, 300), (500, 300)])
-  expect spans(tab, ".lit path", [100, 100, 500, 300])
 }
 
 test "a saved sign that makes no sense gives way to the example" {

@@ -26,6 +26,18 @@ pub fn drag(tab: BrowserTab, places: [(Int, Int)]) {
   tab.pointer_up()
 }
 
+// With 12 mm glass, each stroke has 57 mm of elbows and each tube 108 mm of electrodes. The pink
+// link is 121 mm. So the blue tube is 435 mm long, and the pink one 1,242 mm.
+pub fn open_three_bars() -> BrowserTab {
+  tab = open_empty_wall()
+  drag(tab, [(200, 300), (650, 300)])
+  tab.click("Blue")
+  drag(tab, [(200, 600), (470, 600)])
+  tab.click("Pink")
+  drag(tab, [(200, 400), (650, 400)])
+  tab
+}
+
 // A red line, and exactly the same line in blue.
 pub fn open_red_under_blue() -> BrowserTab {
   tab = open_empty_wall()
@@ -34,6 +46,14 @@ pub fn open_red_under_blue() -> BrowserTab {
     drag(tab, [(300, 450), (900, 450)])
   }
 
+  tab
+}
+
+pub fn open_picked_slash() -> BrowserTab {
+  tab = open_empty_wall()
+  drag(tab, [(400, 300), (800, 500)])
+  tab.click("Move")
+  drag(tab, [(600, 400)])
   tab
 }
 

@@ -1,15 +1,51 @@
+// Showing one tube by itself, and what Move and Erase can then take hold of.
 import random
-import test_tabs { BrowserTab, css }
+import test_tabs { BrowserTab, css, open_tab }
 import ./drawing/drawing { Drawing }
+import ./drawing/helpers as writing { all_eased, bar_at }
 import ./drawing/shape { Line, Shape }
-import ./helpers { begin_drag, drag, open_empty_wall, open_saved, lines_at, rows, saved_in }
+import ./helpers {
+  begin_drag, drag, lines_at, lit_heights, lit_tubes, open_empty_wall, open_red_under_blue,
+  open_saved, open_three_bars, rows, save_elsewhere, saved_in, spans, totals,
+}
 import ./rules/color { Color }
 import ./rules/helpers as rules { points }
 import ./rules/limits { Limits }
 import ./rules/line { distance_to }
 import ./rules/pose { Point }
+import ./rules/sign { make_tubes }
 
 with test_tabs
+
+test "one tube can be shown by itself, until the sign changes" {
+  tab = open_three_bars()
+  tab.click("Show only tube 1")
+  expect lit_tubes(tab) == 1 and spans(tab, ".lit path", [200, 600, 470, 600])
+  tab.click("Show them all")
+  expect lit_tubes(tab) == 2
+  tab.click("Show only tube 2")
+  tab.click("Undo")
+  expect lit_tubes(tab) == 2 and not tab.is_visible("Show them all")
+}
+
+test "a longer limit shows the whole sign again, though the tube that was shown has gone" {
+  tab = open_empty_wall()
+  for y in [300, 500] { drag(tab, [(200, y), (500, y)]) }
+  tab.type("Longest tube", "600")
+  expect totals(tab) == ["2", "0", "0.60 m", "0.94 m"]
+  tab.click("Show only tube 2")
+  tab.type("Longest tube", "2400")
+  expect lit_tubes(tab) == 1 and spans(tab, ".lit path", [200, 300, 500, 500])
+  expect totals(tab) == ["1", "1", "0.60 m", "1.04 m"]
+}
+
+test "other glass shows the whole sign again" {
+  tab = open_three_bars()
+  tab.click("Show only tube 2")
+  expect lit_tubes(tab) == 1
+  tab.click("8 mm")
+  expect lit_tubes(tab) == 2
+}
 
 test "with one tube shown, Move takes it where a hidden stroke crosses, and nothing elsewhere" {
   tab = open_empty_wall()
@@ -107,4 +143,74 @@ test "whichever tube is shown, a press holds just what's seen there" {
         or (moved == own and erased != [] and erased.all(line => own.has(line)) and distance < 52.0)
     }
   }
+}
+
+test "the eraser leaves a hidden stroke that crosses the tube that's shown" {
+  tab = open_three_bars()
+  tab.click("Red")
+  drag(tab, [(300, 500), (300, 700)])
+  tab.click("Show only tube 1")
+  tab.click("Erase")
+  drag(tab, [(300, 600)])
+  expect totals(tab) == ["2", "1", "1.17 m", "1.67 m"]
+}
+
+test "whichever tube is shown, an eraser that crosses them all takes just that one" {
+  set_time_limit(120s)
+  tab = open_three_bars()
+  tab.click("Erase")
+  for (limit, count) in [("2400", 2), ("1200", 3)] {
+    tab.type("Longest tube", limit)
+    for number in 1..=count {
+      tab.click("Show only tube {number}")
+      shown = lit_heights(tab)
+      drag(tab, [(300, 200), (300, 700)])
+      expect (shown + lit_heights(tab)).sorted() == [300, 400, 600]
+      tab.click("Undo")
+    }
+  }
+}
+
+test "the eraser leaves a hidden stroke that's exactly like the one that it takes" {
+  (number, left) = each((1, "Blue"), (2, "Red"))
+  tab = open_red_under_blue()
+  tab.click("Show only tube {number}")
+  tab.click("Erase")
+  drag(tab, [(600, 400), (600, 500)])
+  expect rows(tab) == ["No. 1 {left} 1 0.60 m 0.16 m 0.76 m"]
+}
+
+// Two or three shapes, made from two bars in two colors, so that most strokes have a copy: in
+// another color, another shape or their own. A limit of 0.6 m gives each stroke a tube.
+test "the eraser takes the strokes of the tube that's shown, whatever copies of them there are" {
+  set_time_limit(120s)
+  var rng = random.new(each(0..6))
+  shapes = List.filled_by(2 + rng.below(2), _ => Shape {
+    color: Color.all[rng.below(2)],
+    lines: List.filled_by(1 + rng.below(2), _ => bar_at(300 + 100 * rng.below(2), :red).lines[0]),
+  })
+
+  (tab, chosen) = (open_tab("/"), Limits { length: each(600, 4000) })
+  made = make_tubes(all_eased(Drawing { shapes }, :standard), chosen)
+  tab.click("Erase")
+  for i, tube in made {
+    save_elsewhere(tab, shapes, limits: chosen)
+    tab.click("Show only tube {i + 1}")
+    drag(tab, [(300, 200), (300, 500)])
+    var hidden = strokes_in(shapes)
+    for index in tube.pieces().map(piece => piece.span.stroke).sorted().reversed() {
+      hidden.remove(index)
+    }
+
+    expect strokes_in(saved_in(tab).drawing.shapes) == hidden
+  }
+
+  // With no tube chosen, every copy is in sight.
+  save_elsewhere(tab, shapes, limits: chosen)
+  drag(tab, [(300, 200), (300, 500)])
+  expect saved_in(tab).drawing.shapes == []
+}
+
+fn strokes_in(shapes: [Shape]) -> List<(Color, Line)> {
+  shapes.flat_map(shape => shape.lines.map(line => (shape.color, line)))
 }

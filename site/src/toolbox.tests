@@ -1,18 +1,10 @@
-import test_tabs { BrowserTab, css, open_tab }
+import test_tabs { css }
 import ./helpers {
-  begin_drag, drag, lit_tubes, open_empty_wall, open_red_under_blue, lines_at, spans,
+  drag, lines_at, lit_tubes, open_empty_wall, open_picked_slash, open_red_under_blue, spans,
 }
 import ./rules/helpers as rules { points }
 
 with test_tabs
-
-fn open_picked_slash() -> BrowserTab {
-  tab = open_empty_wall()
-  drag(tab, [(400, 300), (800, 500)])
-  tab.click("Move")
-  drag(tab, [(600, 400)])
-  tab
-}
 
 test "a shape is dragged to a new place, as one step to undo" {
   tab = open_picked_slash()
@@ -67,16 +59,6 @@ test "dragging bare wall drops the picked shape, and a new color then leaves it 
   tab.click("Blue")
   expect spans(tab, ".lit path", [400, 300, 800, 500])
   expect tab.attribute(css(".lit path"), "stroke") == "#ff2e9a"
-}
-
-test "a shape that another tab takes away mid-drag isn't brought back" {
-  tab = open_picked_slash()
-  other = open_tab("/")
-  begin_drag(tab, [(600, 400), (700, 600)])
-  other.click("Clear the wall")
-  drag(other, [(100, 100), (300, 100)])
-  tab.pointer_up()
-  expect spans(tab, ".lit path", [100, 100, 300, 100]) and not tab.is_visible("Delete")
 }
 
 test "the eraser takes the strokes that it crosses, as one step to undo" {

@@ -1,22 +1,9 @@
 import test_tabs { BrowserTab, css, open_tab }
 import ./helpers {
-  drag, lit_heights, lit_tubes, open_empty_wall, open_red_under_blue, lines_at, rows, spans, totals,
-  type_words,
+  drag, lines_at, lit_tubes, open_empty_wall, open_three_bars, rows, totals, type_words,
 }
 
 with test_tabs
-
-// With 12 mm glass, each stroke has 57 mm of elbows and each tube 108 mm of electrodes. The pink
-// link is 121 mm. So the blue tube is 435 mm long, and the pink one 1,242 mm.
-fn open_three_bars() -> BrowserTab {
-  tab = open_empty_wall()
-  drag(tab, [(200, 300), (650, 300)])
-  tab.click("Blue")
-  drag(tab, [(200, 600), (470, 600)])
-  tab.click("Pink")
-  drag(tab, [(200, 400), (650, 400)])
-  tab
-}
 
 fn column(tab: BrowserTab, heading: Str) -> List<Text> {
   index = tab.texts(css("thead th")).find(heading) else panic("there's no such column")
@@ -105,71 +92,6 @@ test "thicker glass is drawn thicker, and rounds a corner more" {
       lines_at(tab, ".lit path")[0].map(at => (at.x - 600.0).hypot(at.y - 200.0)).min() else 0.0
     expect miss.is_near(0.41 * F64(radius), 2.5)
   }
-}
-
-test "one tube can be shown by itself, until the sign changes" {
-  tab = open_three_bars()
-  tab.click("Show only tube 1")
-  expect lit_tubes(tab) == 1 and spans(tab, ".lit path", [200, 600, 470, 600])
-  tab.click("Show them all")
-  expect lit_tubes(tab) == 2
-  tab.click("Show only tube 2")
-  tab.click("Undo")
-  expect lit_tubes(tab) == 2 and not tab.is_visible("Show them all")
-}
-
-test "a longer limit shows the whole sign again, though the tube that was shown has gone" {
-  tab = open_empty_wall()
-  for y in [300, 500] { drag(tab, [(200, y), (500, y)]) }
-  tab.type("Longest tube", "600")
-  expect totals(tab) == ["2", "0", "0.60 m", "0.94 m"]
-  tab.click("Show only tube 2")
-  tab.type("Longest tube", "2400")
-  expect lit_tubes(tab) == 1 and spans(tab, ".lit path", [200, 300, 500, 500])
-  expect totals(tab) == ["1", "1", "0.60 m", "1.04 m"]
-}
-
-test "other glass shows the whole sign again" {
-  tab = open_three_bars()
-  tab.click("Show only tube 2")
-  expect lit_tubes(tab) == 1
-  tab.click("8 mm")
-  expect lit_tubes(tab) == 2
-}
-
-test "the eraser leaves a hidden stroke that crosses the tube that's shown" {
-  tab = open_three_bars()
-  tab.click("Red")
-  drag(tab, [(300, 500), (300, 700)])
-  tab.click("Show only tube 1")
-  tab.click("Erase")
-  drag(tab, [(300, 600)])
-  expect totals(tab) == ["2", "1", "1.17 m", "1.67 m"]
-}
-
-test "whichever tube is shown, an eraser that crosses them all takes just that one" {
-  set_time_limit(120s)
-  tab = open_three_bars()
-  tab.click("Erase")
-  for (limit, count) in [("2400", 2), ("1200", 3)] {
-    tab.type("Longest tube", limit)
-    for number in 1..=count {
-      tab.click("Show only tube {number}")
-      shown = lit_heights(tab)
-      drag(tab, [(300, 200), (300, 700)])
-      expect (shown + lit_heights(tab)).sorted() == [300, 400, 600]
-      tab.click("Undo")
-    }
-  }
-}
-
-test "the eraser leaves a hidden stroke that's exactly like the one that it takes" {
-  (number, left) = each((1, "Blue"), (2, "Red"))
-  tab = open_red_under_blue()
-  tab.click("Show only tube {number}")
-  tab.click("Erase")
-  drag(tab, [(600, 400), (600, 500)])
-  expect rows(tab) == ["No. 1 {left} 1 0.60 m 0.16 m 0.76 m"]
 }
 
 test "the page fits a phone" {

@@ -8,7 +8,7 @@ import ./drawing { Drawing }
 import ./lettering { write }
 import ./pen { finish_stroke }
 import ./placing { find_room }
-import ./shape { Shape }
+import ./shape { Line, Shape }
 import ./wall { Area, on_wall }
 
 // Words as they're set on an empty wall.
@@ -31,4 +31,9 @@ pub fn all_eased(drawing: Drawing, glass: Glass) -> List<Stroke> {
 // A shape of one stroke, as the pen draws it through these places.
 pub fn drawn(color: Color, places: [(Int, Int)]) -> Shape {
   Shape { color, lines: [finish_stroke(points(places))] }
+}
+
+// A level stroke that's 300 mm long, at this height.
+pub fn bar_at(y: Int, color: Color) -> Shape {
+  Shape { color, lines: [Line(points([(200, y), (500, y)]))] }
 }

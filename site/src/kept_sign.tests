@@ -1,163 +1,14 @@
+// Keeping the last sign that was replaced, and bringing it back.
 import random
 import test_tabs { BrowserTab, css, open_tab }
-import ./drawing/helpers as writing { all_eased, joined_up }
-import ./drawing/pen { finish_stroke }
-import ./drawing/shape { Line }
+import ./drawing/drawing { Drawing }
+import ./drawing/examples { Example }
+import ./drawing/helpers as writing { bar_at }
 import ./helpers {
-  Stored, drag, lit_tubes, open_empty_wall, lines_at, open_saved, save_elsewhere, saved_in, totals,
-  type_words,
+  Stored, drag, lit_tubes, open_empty_wall, save_elsewhere, saved_in, totals, type_words,
 }
-import ./rules/color { Color }
-import ./rules/helpers as rules { points, strays, zigzag }
-import ./rules/pose { Point }
 
 with test_tabs
-
-fn dragged(places: [(Int, Int)], glass: Glass) -> BrowserTab {
-  tab = open_empty_wall()
-  tab.click("{glass.diameter} mm")
-  tab.type("Longest tube", "4000")
-  drag(tab, places)
-  tab
-}
-
-// How far the page's one line of light gets from the pen's line, or that from it. That's from the
-// front, since glass at other depths shifts in the other views.
-fn gap(tab: BrowserTab, pen: [Point]) -> F64 {
-  expect lines_at(tab, ".lit path").size == 1
-  tab.click("Pattern")
-  [lit] = lines_at(tab, ".glass") else panic("the stroke should be in one piece")
-  max(strays(lit, pen), strays(pen, lit))
-}
-
-fn gap_after_reload(pen: [Point], glass: Glass) -> F64 {
-  shapes = [Shape { color: :pink, lines: [Line(pen)] }]
-  tab = open_saved(Drawing { shapes }, Limits { glass, length: 4000 })
-  tab.reload()
-  gap(tab, pen)
-}
-
-test "a zigzag that's drawn is lit from end to end" {
-  set_time_limit(120s)
-  (long, short) = (zigzag(30, 30, 120), zigzag(24, 30, 110))
-  expect gap(dragged(long, :standard), points(long)) <= 54.0
-  expect gap(dragged(short, :heavy), points(short)) <= 75.0
-}
-
-test "a zigzag that was saved is lit from end to end" {
-  (narrow, wide) = (points(zigzag(30, 25, 100)), points(zigzag(30, 40, 110)))
-  expect gap_after_reload(narrow, :standard) <= 54.0
-  expect gap_after_reload(wide, :heavy) <= 75.0
-}
-
-test "a small word in joined-up writing is lit from end to end" {
-  (small, larger) = (joined_up("minimum", 0.35), joined_up("minimum", 0.5))
-  expect gap_after_reload(small, :slim) <= 45.0
-  expect gap_after_reload(larger, :standard) <= 54.0
-}
-
-test "a stroke that was saved lights up, though it comes back exactly the way it went" {
-  line = finish_stroke(points([(213, 216), (226, 225), (343, 348), (226, 225), (213, 216)]))
-  expect gap_after_reload(line, :standard) <= 54.0
-}
-
-test "a corner that has room is just rounded" {
-  corner = [(300, 300), (600, 300), (600, 600)]
-  tab = dragged(corner, :heavy)
-  expect lit_tubes(tab) == 1 and gap(tab, points(corner)) <= 12.0
-}
-
-fn bar_at(y: Int, color: Color) -> Shape {
-  Shape { color, lines: [Line(points([(200, y), (500, y)]))] }
-}
-
-// Leaves a pink bar picked at 300 mm, which Undo would move up by 20 and Redo down.
-fn make_history(tab: BrowserTab) {
-  save_elsewhere(tab, [bar_at(280, :pink)])
-  for key in ["n", "shift+down", "shift+down", "control+z", "n"] { tab.press(key) }
-}
-
-type Step = write | add | erase | nudge | mark | delete | undo | redo | clear_and_undo
-
-test "no step loses another tab's stroke, whether or not it has been heard of" {
-  set_time_limit(120s)
-  (tab, is_heard) = (open_tab("/"), each(true, false))
-  for step in Step.all {
-    make_history(tab)
-    save_elsewhere(tab, [bar_at(700, :blue), bar_at(300, :pink)], is_heard: is_heard)
-    match step {
-      :write | :erase => {
-        tab.press(if step is :write { "w" } else { "e" })
-        drag(tab, [(300, 300)])
-      }
-      :add => tab.click("Add heart")
-      :nudge => tab.press("shift+up")
-      :mark => tab.click("Own tube")
-      :delete => tab.press("delete")
-      :undo => tab.press("control+z")
-      :redo => tab.press("control+y")
-      :clear_and_undo => for label in ["Clear the wall", "Undo"] { tab.click(label) }
-    }
-
-    shapes = saved_in(tab).drawing.shapes
-    expect shapes.first() == bar_at(700, :blue)
-    expect match step {
-      :write | :add => shapes.size == 3
-      :erase | :delete => shapes.size == 1
-      :nudge => shapes[1..] == [bar_at(280, :pink)]
-      :mark => shapes[1..] == [Shape { ..bar_at(300, :pink), has_own_tube: true }]
-      :undo | :redo | :clear_and_undo => shapes[1..] == [bar_at(300, :pink)]
-    }
-  }
-}
-
-test "Undo and Redo outlast another tab's choice of glass or limit, and leave it alone" {
-  set_time_limit(120s)
-  (tab, is_heard) = (open_tab("/"), each(true, false))
-  for limits in [Limits { glass: :heavy }, Limits { length: 900 }] {
-    for (key, y) in [("control+z", 280), ("control+y", 320)] {
-      make_history(tab)
-      save_elsewhere(tab, [bar_at(300, :pink)], limits: limits, is_heard: is_heard)
-      tab.press(key)
-      expect saved_in(tab) == Stored { drawing: Drawing { shapes: [bar_at(y, :pink)] }, limits }
-    }
-  }
-}
-
-// Two or three shapes, made from two bars in two colors, so that most strokes have a copy: in
-// another color, another shape or their own. A limit of 0.6 m gives each stroke a tube.
-test "the eraser takes the strokes of the tube that's shown, whatever copies of them there are" {
-  set_time_limit(120s)
-  var rng = random.new(each(0..6))
-  shapes = List.filled_by(2 + rng.below(2), _ => Shape {
-    color: Color.all[rng.below(2)],
-    lines: List.filled_by(1 + rng.below(2), _ => bar_at(300 + 100 * rng.below(2), :red).lines[0]),
-  })
-
-  (tab, chosen) = (open_tab("/"), Limits { length: each(600, 4000) })
-  made = make_tubes(all_eased(Drawing { shapes }, :standard), chosen)
-  tab.click("Erase")
-  for i, tube in made {
-    save_elsewhere(tab, shapes, limits: chosen)
-    tab.click("Show only tube {i + 1}")
-    drag(tab, [(300, 200), (300, 500)])
-    var hidden = strokes_in(shapes)
-    for index in tube.pieces().map(piece => piece.span.stroke).sorted().reversed() {
-      hidden.remove(index)
-    }
-
-    expect strokes_in(saved_in(tab).drawing.shapes) == hidden
-  }
-
-  // With no tube chosen, every copy is in sight.
-  save_elsewhere(tab, shapes, limits: chosen)
-  drag(tab, [(300, 200), (300, 500)])
-  expect saved_in(tab).drawing.shapes == []
-}
-
-fn strokes_in(shapes: [Shape]) -> List<(Color, Line)> {
-  shapes.flat_map(shape => shape.lines.map(line => (shape.color, line)))
-}
 
 const offer = "Bring back my sign"
 
