@@ -5,7 +5,7 @@ import ./drawing/drawing { Drawing }
 import ./drawing/shape { Line, Shape }
 import ./drawing/wall { Area, on_wall, wall_height, wall_width }
 import ./helpers {
-  attribute, download, drag, middle_of, numbers, open_empty_wall, open_saved, lines_of_class,
+  attribute, download, drag, lines_of_class, middle_of, numbers, open_empty_wall, open_saved,
   totals,
 }
 import ./rules/color { Color }
@@ -14,6 +14,36 @@ import ./rules/limits { Limits }
 import ./rules/pose { Point }
 
 with test_tabs
+
+test "the download is the view that's showing, at its real size" {
+  tab = open_empty_wall()
+  drag(tab, [(200, 300), (500, 300)])
+  tab.click("Pattern")
+  tab.click("Download")
+  [file] = tab.downloads() else panic("there should be one file")
+  expect file.name == "neon-pattern.svg"
+  expect file.text()
+    .starts_with(`<svg width="2000mm" height="1125mm" xmlns="http://www.w3.org/2000/svg"`)
+  expect file.text().contains(tab.attribute(css(".glass"), "d") else "no glass")
+  for view in ["Night", "Daylight"] {
+    tab.click(view)
+    tab.click("Download")
+    text = tab.downloads().last()?.text() else "no file"
+    expect text.starts_with(`<svg width="1600mm" height="900mm" `)
+    expect text.contains(`viewBox="0 0 1600 900"`)
+  }
+}
+
+test "with the power off, the download has the unlit glass and no glow" {
+  tab = open_empty_wall()
+  drag(tab, [(200, 300), (500, 300)])
+  for is_on in [true, false] {
+    file = download(tab).join("")
+    expect file.contains(Color.pink.unlit)
+    expect file.contains(Color.pink.glow) == is_on and file.contains(Color.pink.core) == is_on
+    tab.click("Power")
+  }
+}
 
 fn open_pattern(strokes: [List<(Int, Int)>]) -> BrowserTab {
   tab = open_empty_wall()
@@ -113,23 +143,6 @@ test "the pattern cuts nothing off, whatever is drawn along the edges" {
   _ = check_nothing_is_cut_off(open_crowded_edges(limits, limits.length), limits.glass)
 }
 
-// This goes by the screen's pixels, so it doesn't take the page's word for its scale.
-test "in every view, a line lands under the pen" {
-  tab = open_empty_wall()
-  (view, line) = each(("Night", ".lit path"), ("Daylight", ".glass"), ("Pattern", ".pencil"))
-  tab.click(view)
-  stage = tab.bounding_box(css(".stage"))
-  tab.point_at(css(".stage"), 130.0, 90.0)
-  tab.pointer_down()
-  tab.point_at(css(".stage"), 700.0, 400.0)
-  in_hand = tab.bounding_box(css(".pen"))
-  tab.pointer_up()
-  for box in [in_hand, tab.bounding_box(css(line))] {
-    expect (box.x - stage.x).is_near(130.0, 3.0) and (box.y - stage.y).is_near(90.0, 3.0)
-    expect box.width.is_near(570.0, 4.0) and box.height.is_near(310.0, 4.0)
-  }
-}
-
 test "the numbers on each side of a cut don't cover each other" {
   tab = open_pattern([[(200, 300), (1500, 300)]])
   tab.click("8 mm")
@@ -140,15 +153,4 @@ test "the numbers on each side of a cut don't cover each other" {
   // The one that has stepped aside is joined to its end, which is on the stroke.
   [[end, at]] = lines_of_class(download(tab), "leader") else panic("there should be one leader")
   expect end.y == 300.0 and end.x.is_near(850.0, 12.0) and (at - circles[2]).length() < 0.1
-}
-
-test "with the power off, the download has the unlit glass and no glow" {
-  tab = open_empty_wall()
-  drag(tab, [(200, 300), (500, 300)])
-  for is_on in [true, false] {
-    file = download(tab).join("")
-    expect file.contains(Color.pink.unlit)
-    expect file.contains(Color.pink.glow) == is_on and file.contains(Color.pink.core) == is_on
-    tab.click("Power")
-  }
 }

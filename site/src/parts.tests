@@ -1,7 +1,6 @@
-import ./drawing/helpers as writing { all_eased, typed }
 import ./rules/helpers { bar }
 import ./rules/limits { Limits }
-import ./rules/sign { flat_tubes, make_tubes }
+import ./rules/sign { make_tubes }
 
 // A meter's tube has room for a stroke of 833 mm, so these come to 1, 2 or 3 pieces.
 table Length | millimeters: Int | pieces: Int {
@@ -22,13 +21,4 @@ test "a cut stroke is counted once, however its pieces are turned and shared out
   expect count_cut_strokes(tubes) == cut.size
   expect parts_list(tubes).sum(part => part.strokes) == bars.size - cut.size
   expect parts_list(tubes).sum(part => part.cut_strokes) == cut.sum(length => length.pieces)
-}
-
-// One round of routing would leave 6.74 m.
-test "a word's tubes are routed again until their links stop getting shorter" {
-  drawing = typed("VACANCY")
-  tubes = flat_tubes(all_eased(drawing, :standard), Limits { length: 1800 })
-  parts = parts_list(tubes)
-  expect tubes.size == 4 and tubes.sum(tube => tube.links.size) == 6
-  expect parts.sum(part => part.lit) == 444 and parts.sum(part => part.length) == 645
 }

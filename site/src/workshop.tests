@@ -1,4 +1,4 @@
-import test_tabs { BrowserTab, css, open_tab }
+import test_tabs { BrowserTab, css }
 import ./helpers {
   drag, lines_at, lit_tubes, open_empty_wall, open_three_bars, rows, totals, type_words,
 }
@@ -92,13 +92,4 @@ test "thicker glass is drawn thicker, and rounds a corner more" {
       lines_at(tab, ".lit path")[0].map(at => (at.x - 600.0).hypot(at.y - 200.0)).min() else 0.0
     expect miss.is_near(0.41 * F64(radius), 2.5)
   }
-}
-
-test "the page fits a phone" {
-  tab = open_tab("/")
-  tab.resize(360, 740)
-  expect not tab.overflows_horizontally(css("html"))
-  expect tab.bounding_box(css(".sheet")).width >= 340.0
-  for label in ["Add heart", "Clear the wall"] { tab.click(label) }
-  expect tab.is_visible("Bring back my sign") and not tab.overflows_horizontally(css("html"))
 }

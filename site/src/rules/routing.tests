@@ -1,4 +1,6 @@
 import random
+import ../drawing/helpers as writing { all_eased, typed }
+import ../parts { parts_list }
 import ./backwork { link }
 import ./helpers { bar }
 import ./limits { LengthLimit }
@@ -61,4 +63,13 @@ test "a full wall's tubes have settled before the rounds run out" {
   strokes = List.filled_by(150, _ => bar(rng.below(1600), rng.below(900), rng.below(600) - 300))
   tubes = flat_tubes(strokes, Limits {})
   expect routed_by_tube(tubes, :standard) == tubes.flat_map(tube => tube.pieces())
+}
+
+// One round of routing would leave 6.74 m.
+test "a word's tubes are routed again until their links stop getting shorter" {
+  drawing = typed("VACANCY")
+  tubes = flat_tubes(all_eased(drawing, :standard), Limits { length: 1800 })
+  rows = parts_list(tubes)
+  expect tubes.size == 4 and tubes.sum(tube => tube.links.size) == 6
+  expect rows.sum(part => part.lit) == 444 and rows.sum(part => part.length) == 645
 }
