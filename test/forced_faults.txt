@@ -25,14 +25,16 @@ fn striped_heights(tab: BrowserTab) -> List<Int> { heights_at(tab, ".unbent path
 test "a stroke that's forced astray is striped, and the others are lit and listed" {
   tab = open_bars([300, 451, 500])
   for _ in 0..2 {
-    expect lit_heights(tab) == [300, 500] and spans(tab, ".unbent path:first-child", [200, 451, 500, 451])
+    expect lit_heights(tab) == [300, 500]
+    expect spans(tab, ".unbent path:first-child", [200, 451, 500, 451])
     expect tab.texts(css("tbody tr")) == ["No. 1 Pink 2 0.60 m 0.44 m 1.04 m"]
     expect tab.is_visible(redraw)
     tab.reload()
   }
 
   erase(tab, 451)
-  expect not tab.is_visible(redraw) and striped_heights(tab) == [] and lit_heights(tab) == [300, 500]
+  expect not tab.is_visible(redraw) and striped_heights(tab) == []
+  expect lit_heights(tab) == [300, 500]
 }
 
 test "strokes that are forced astray are striped in every view, and counted" {
@@ -61,9 +63,11 @@ test "wherever the stroke that's forced astray was drawn, the eraser takes just 
 
 test "with a link forced to be lost, the pen's lines show, and Erase and Undo work" {
   tab = open_bars([300, 600, 452])
-  expect tab.is_visible(no_links) and striped_heights(tab) == [300, 452, 600] and lit_tubes(tab) == 0
+  expect tab.is_visible(no_links) and striped_heights(tab) == [300, 452, 600]
+  expect lit_tubes(tab) == 0
   tab.click("Undo")
-  expect not tab.is_visible(no_links) and striped_heights(tab) == [] and lit_heights(tab) == [300, 600]
+  expect not tab.is_visible(no_links) and striped_heights(tab) == []
+  expect lit_heights(tab) == [300, 600]
   tab.click("Redo")
   tab.reload()
   erase(tab, 600)

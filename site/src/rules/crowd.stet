@@ -107,8 +107,7 @@ pub fn Crowd.covered_spots(edit self, lit: Strand) -> List<Size> {
   found
 }
 
-// Whether any lit glass is behind some painted glass: the crowd's, or the `stroke` that leads to
-// it.
+// Whether lit glass is behind some painted glass: the crowd's, or the `stroke` that leads to it.
 pub fn Crowd.has_light_behind(edit self, painted: Strand, stroke: [Spot] = []) -> Bool {
   if not @minds_covers { return false }
   @effort -= effort_per_box * F64(@count(:face) + stroke.size)

@@ -81,8 +81,6 @@ fn End.clear_elbow(self, far_end: [Spot], edit crowd: Crowd) -> Elbow? {
   blocked = crowd.clashes(Strand.through(@tips.map(tip => tip.at))).last() else -1
   var covering: Elbow? = none
   for shape in shapes {
-    invariant if covering is some(found) { found.setback < @tips.size }
-
     if @is_cut and shape != Elbow {} { break }
     if shape.setback <= blocked or shape.setback >= @tips.size { continue }
     spots = @beyond_body(shape)

@@ -58,8 +58,6 @@ proof fn carry_every_group(tubes: [Tube], pieces: [Piece], groups: [Group]) {
   claim every piece in pieces_in(tubes) {
     any given in pieces { identical(piece, given) }
   }
-
-  filter_all(pieces, piece => groups.has(piece.group))
 }
 
 proof fn stay_divided_well(tubes: [Tube], made: [Tube], group: Group, limits: Limits) {
